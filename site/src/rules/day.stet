@@ -1,0 +1,148 @@
+// All that the host decides. Who sits where isn't kept here, since it's worked out from this.
+import json { Json }
+import ./clock { Span, TimeOfDay }
+
+pub const most_seats = 12
+pub const shortest_play = 15
+pub const longest_play = 8 * clock.hour
+pub const longest_teaching = clock.hour
+
+pub type PersonId = distinct Int
+pub type GameId = distinct Int
+pub type TableId = distinct Int
+pub type SessionId = distinct Int
+
+pub type Seats = Int where 1 <= it <= most_seats
+pub type PlayMinutes = Int where shortest_play <= it <= longest_play
+pub type TeachMinutes = Int where 1 <= it <= longest_teaching
+
+pub type Color = red | orange | yellow | green | teal | blue | purple | pink
+
+// Whom a session needs as its players.
+pub type Audience = newcomers | anyone | experienced
+
+pub data Person { key id: PersonId, name: Text, arrives: TimeOfDay, leaves: TimeOfDay }
+  where arrives < leaves
+
+pub data Game {
+  key id: GameId,
+  title: Text,
+  designer: PersonId,
+  teach_minutes: TeachMinutes,
+  color: Color,
+  known_by: List<PersonId> = [],  // These people played it before today.
+}
+
+pub data Table { key id: TableId, name: Text }
+
+// The designer runs a session, and doesn't count as one of its players.
+pub data Session {
+  key id: SessionId,
+  game: GameId,
+  table: TableId,
+  start: TimeOfDay,
+  play_minutes: PlayMinutes,
+  fewest: Seats,
+  most: Seats,
+  audience: Audience,
+} where fewest <= most
+
+pub type Day {
+  pub title: Text,
+  pub readonly people: Map<PersonId, Person> = Map(),
+  pub readonly games: Map<GameId, Game> = Map(),
+  pub readonly tables: Map<TableId, Table> = Map(),
+  pub readonly sessions: Map<SessionId, Session> = Map(),
+}
+  claim every id, person in @people { person.id == id }
+  claim every id, table in @tables { table.id == id }
+  claim every id, game in @games { game.id == id and @people.has(game.designer) }
+  claim every id, session in @sessions {
+    session.id == id and @games.has(session.game) and @tables.has(session.table)
+  }
+
+pub Day is Json
+
+pub table Audience.admits(self, is_new: Bool) -> Bool {
+  :newcomers   | false => false
+  :experienced | true  => false
+  _            | _     => true
+}
+
+pub fn Person.hours(self) -> Span { Span { start: @arrives, end: @leaves } }
+
+pub fn Game.was_known_by(self, person: PersonId) -> Bool {
+  person == @designer or @known_by.has(person)
+}
+
+pub fn Session.span(self, teach_minutes: Int) -> Span {
+  Span { start: @start, end: @start + teach_minutes + @play_minutes }
+}
+
+pub fn Day.new(title: Str) -> Day { Day { title } }
+
+pub fn Day.person(self, id: PersonId) -> read Person {
+  @people.get(id) else panic("there's no such person")
+}
+
+pub fn Day.game(self, id: GameId) -> read Game { @games.get(id) else panic("there's no such game") }
+
+pub fn Day.table(self, id: TableId) -> read Table {
+  @tables.get(id) else panic("there's no such table")
+}
+
+pub fn Day.session(self, id: SessionId) -> read Session {
+  @sessions.get(id) else panic("there's no such session")
+}
+
+pub fn Day.sessions_in_order(self) -> List<Session> {
+  @sessions.values().sorted_by(session => (session.start, Int(session.id)))
+}
+
+// Returns a number that nothing in this day has as its id.
+pub fn Day.unused_id(self) -> Int {
+  var highest = 0
+  for id, _ in @people { highest = max(highest, Int(id)) }
+  for id, _ in @games { highest = max(highest, Int(id)) }
+  for id, _ in @tables { highest = max(highest, Int(id)) }
+  for id, _ in @sessions { highest = max(highest, Int(id)) }
+  highest + 1
+}
+
+pub fn Day.put_person(edit self, person: Person) { @people[person.id] = person }
+
+pub fn Day.put_table(edit self, table: Table) { @tables[table.id] = table }
+
+pub fn Day.put_game(edit self, game: Game) {
+  require @people.has(game.designer)
+
+  @games[game.id] = game
+}
+
+pub fn Day.put_session(edit self, session: Session) {
+  require @games.has(session.game) and @tables.has(session.table)
+
+  @sessions[session.id] = session
+}
+
+pub fn Day.remove_session(edit self, id: SessionId) { @sessions.retain((other, _) => other != id) }
+
+// The table's sessions go too.
+pub fn Day.remove_table(edit self, id: TableId) {
+  @sessions.retain((_, session) => session.table != id)
+  @tables.retain((other, _) => other != id)
+}
+
+// The game's sessions go too.
+pub fn Day.remove_game(edit self, id: GameId) {
+  @sessions.retain((_, session) => session.game != id)
+  @games.retain((other, _) => other != id)
+}
+
+// The person's games go too. So does every mention of their id, which may be given out again.
+pub fn Day.remove_person(edit self, id: PersonId) {
+  @games.retain((_, game) => game.designer != id)
+  @sessions.retain((_, session) => @games.has(session.game))
+  @people.retain((other, _) => other != id)
+  for _, edit game in @games { game.known_by.retain(other => other != id) }
+}

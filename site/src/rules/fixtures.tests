@@ -1,0 +1,61 @@
+// Short ways to write a day in a test.
+import ./day { Audience, Day, Game, GameId, Person, PersonId, PlayMinutes, Seats, Session }
+import ./day { SessionId, Table, TableId }
+import ./clock { TimeOfDay }
+
+pub fn at(hour: Int, minute: Int = 0) -> TimeOfDay { hour * 60 + minute }
+
+pub fn people(numbers: [Int]) -> List<PersonId> { numbers.map(number => PersonId(number)) }
+
+// People 0, 1 and 2 designed games 0, 1 and 2, which take 15 minutes to teach. There are three
+// tables, and everyone stays from 10:00 to 18:00.
+pub fn room(headcount: Int) -> Day {
+  var day = Day("Test day")
+  for number in 0..headcount { set_hours(edit day, number, at(10), at(18)) }
+  for number in 0..3 {
+    day.put_table(Table { id: TableId(number), name: "Table {number}" })
+    day.put_game(Game {
+      id: GameId(number),
+      title: ["Azure", "Bramble", "Comet"][number],
+      designer: PersonId(number),
+      teach_minutes: 15,
+      color: :blue,
+    })
+  }
+
+  day
+}
+
+pub fn set_hours(edit day: Day, person: Int, arrives: TimeOfDay, leaves: TimeOfDay) {
+  name = ["Ann", "Bo", "Cy", "Di", "Ed", "Flo", "Gus"].get(person) else "Guest {person}"
+  day.put_person(Person { id: PersonId(person), name, arrives, leaves })
+}
+
+pub fn set_known_by(edit day: Day, game: Int, known_by: [Int]) {
+  day.put_game(Game { ..day.game(GameId(game)), known_by: people(known_by) })
+}
+
+// Unless a table is given, each game is played at the table that has its number.
+pub fn book(
+  edit day: Day,
+  game: Int,
+  start: TimeOfDay,
+  seats: (Seats, Seats),
+  audience: Audience = :anyone,
+  table: Int? = none,
+  play_minutes: PlayMinutes = 60,
+) -> ignorable SessionId {
+  id = SessionId(day.unused_id())
+  day.put_session(Session {
+    id,
+    game: GameId(game),
+    table: TableId(table else game),
+    start,
+    play_minutes,
+    fewest: seats.0,
+    most: seats.1,
+    audience,
+  })
+
+  id
+}
