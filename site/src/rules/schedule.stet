@@ -1,0 +1,157 @@
+// The sessions that go ahead, and who plays in them. The rules of seating are claims on Schedule,
+// so they hold however the players were chosen.
+import ./clock { Span }
+import ./day { Day, Game, PersonId, Session, SessionId }
+
+// A session that goes ahead. `newcomers` are those of its players who are new to the game.
+pub data Sitting {
+  session: Session,
+  game: Game,
+  players: List<PersonId>,
+  newcomers: List<PersonId>,
+  span: Span,
+}
+
+pub type Schedule { pub readonly day: Day, pub readonly sittings: List<Sitting> = [] }
+  // Each sitting is one of the day's sessions, and they're in order of their starts.
+  claim every sitting in @sittings {
+    @day.sessions.get(sitting.session.id) == sitting.session
+      and @day.games.get(sitting.session.game) == sitting.game
+  }
+  claim every later in 0..@sittings.size {
+    every earlier in 0..later { @sittings[earlier].span.start <= @sittings[later].span.start }
+  }
+  // Sittings that overlap share no table, player or designer.
+  claim every later in 0..@sittings.size {
+    every earlier in 0..later { are_apart(@sittings[earlier], @sittings[later]) }
+  }
+  // Nobody sits down before they arrive, or is kept past their leaving time.
+  claim every sitting in @sittings {
+    is_present(@day, sitting.game.designer, sitting.span)
+      and every player in sitting.players { is_present(@day, player, sitting.span) }
+  }
+  // A player is new just if they've never played the game, earlier today or before.
+  claim every sitting in @sittings {
+    every person: PersonId {
+      sitting.newcomers.has(person)
+        == (sitting.players.has(person)
+          and not knows(@sittings, person, sitting.game, sitting.span.start))
+    }
+  }
+  // Teaching time is added just when someone is new.
+  claim every sitting in @sittings {
+    teaching = if sitting.newcomers.is_empty() { 0 } else { sitting.game.teach_minutes }
+    sitting.span.start == sitting.session.start
+      and sitting.span.end == sitting.session.start + teaching + sitting.session.play_minutes
+  }
+  claim every sitting in @sittings { has_the_players_it_needs(sitting) }
+
+spec fn are_apart(a: Sitting, b: Sitting) -> Bool {
+  a.span.end <= b.span.start
+    or b.span.end <= a.span.start
+    or (a.session.table != b.session.table
+      and every person: PersonId { not (a.involves(person) and b.involves(person)) })
+}
+
+spec fn has_the_players_it_needs(sitting: Sitting) -> Bool {
+  (session, players) = (sitting.session, sitting.players)
+  session.fewest <= players.size <= session.most
+    and not players.has(sitting.game.designer)
+    and every at in 0..players.size { not players[..at].has(players[at]) }
+    and match session.audience {
+      :newcomers => every player in players { sitting.newcomers.has(player) }
+      :experienced => every player in players { not sitting.newcomers.has(player) }
+      :anyone => true
+    }
+}
+
+// Whether the person is at this table, to play or to run the game.
+pub fn Sitting.involves(self, person: PersonId) -> Bool {
+  person == @game.designer or @players.has(person)
+}
+
+pub fn Sitting.teach_minutes(self) -> Int { @span.minutes() - @session.play_minutes }
+
+fn is_present(day: Day, id: PersonId, span: Span) -> Bool {
+  claim result
+    == (day.people.get(id) is some(who) and who.arrives <= span.start and span.end <= who.leaves)
+
+  day.people.get(id) is some(person) and person.hours().covers(span)
+}
+
+fn knows(sittings: [Sitting], person: PersonId, game: Game, time: Int) -> Bool {
+  game.was_known_by(person) or sittings.any(earlier => {
+    earlier.game.id == game.id and earlier.span.start < time and earlier.players.has(person)
+  })
+}
+
+fn clashes(a: Sitting, b: Sitting) -> Bool {
+  claim result == not are_apart(a, b)
+
+  a.span.overlaps(b.span)
+    and (a.session.table == b.session.table
+      or b.involves(a.game.designer)
+      or a.players.any(player => b.involves(player)))
+}
+
+fn suits_its_session(sitting: Sitting) -> Bool {
+  claim result == has_the_players_it_needs(sitting)
+
+  (session, players) = (sitting.session, sitting.players)
+  for at, player in players {
+    if player == sitting.game.designer or players[..at].has(player) { return false }
+    if not session.audience.admits(sitting.newcomers.has(player)) { return false }
+  }
+
+  session.fewest <= players.size <= session.most
+}
+
+pub fn Schedule.new(day: Day) -> Schedule { Schedule { day } }
+
+pub fn Schedule.sitting(self, id: SessionId) -> read Sitting? {
+  @sittings.first_where(sitting => sitting.session.id == id)
+}
+
+pub fn Schedule.is_new(self, person: PersonId, game: Game, time: Int) -> Bool {
+  not knows(@sittings, person, game, time)
+}
+
+// Adds a sitting, or returns false if that would break a rule. Sessions have to be seated in order
+// of their starts, since who's new depends on what came before.
+pub fn Schedule.seat(edit self, id: SessionId, players: List<PersonId>) -> Bool {
+  claim identical(@day, old @day)
+  claim if not result { identical(self, old self) }
+  claim if result {
+    @sittings.last() is some(added)
+      and @sittings == old @sittings + [added]
+      and added.session.id == id
+      and added.players == players
+  }
+
+  session = @day.session(id)
+  game = @day.game(session.game)
+  newcomers = players.filter(player => @is_new(player, game, session.start))
+  span = session.span(if newcomers.is_empty() { 0 } else { game.teach_minutes })
+  sitting = Sitting { session, game, players, newcomers, span }
+
+  if not suits_its_session(sitting) { return false }
+  if not is_present(@day, game.designer, span) { return false }
+  if not players.all(player => is_present(@day, player, span)) { return false }
+  if @sittings.any(other => other.span.start > span.start or clashes(other, sitting)) {
+    return false
+  }
+
+  @sittings.push(sitting)
+  true
+}
+
+// This is the harm that the rule about newcomers is there to prevent, stated without its helpers.
+pub proof fn nobody_has_two_first_impressions(schedule: Schedule, person: PersonId, later: Size) {
+  require later < schedule.sittings.size
+  require schedule.sittings[later].newcomers.has(person)
+  claim not schedule.sittings[later].game.known_by.has(person)
+  claim every earlier in 0..later {
+    schedule.sittings[earlier].game.id != schedule.sittings[later].game.id
+      or not schedule.sittings[earlier].players.has(person)
+  }
+}
