@@ -1,0 +1,70 @@
+// Player-minutes. Each player gives the whole length of a sitting, teaching included, and its
+// designer receives that much from each of them.
+import ./day { PersonId }
+import ./schedule { Sitting }
+
+pub type Ledger { given: Map<PersonId, Int> = Map(), received: Map<PersonId, Int> = Map() }
+  claim @given.values().sum() == @received.values().sum()
+
+pub fn Ledger.of(sittings: [Sitting]) -> Ledger {
+  claim every person: PersonId {
+    result.given_by(person) == sittings.sum(sitting => minutes_given(sitting, person))
+  }
+
+  claim every person: PersonId {
+    result.received_by(person) == sittings.sum(sitting => minutes_received(sitting, person))
+  }
+
+  var ledger = Ledger {}
+  for sitting in sittings { ledger.record(sitting) }
+  ledger
+}
+
+spec fn minutes_given(sitting: Sitting, person: PersonId) -> Int {
+  sitting.players.count(player => player == person) * (sitting.span.end - sitting.span.start)
+}
+
+spec fn minutes_received(sitting: Sitting, person: PersonId) -> Int {
+  if person != sitting.game.designer { return 0 }
+  sitting.players.size * (sitting.span.end - sitting.span.start)
+}
+
+fn Ledger.record(edit self, sitting: Sitting) {
+  claim every person: PersonId {
+    @given_by(person) == (old self).given_by(person) + minutes_given(sitting, person)
+  }
+
+  claim every person: PersonId {
+    @received_by(person) == (old self).received_by(person) + minutes_received(sitting, person)
+  }
+
+  minutes = sitting.span.minutes()
+  for at, player in sitting.players {
+    invariant every person: PersonId {
+      seats = sitting.players[..at].count(other => other == person)
+      @given_by(person) == (old self).given_by(person) + seats * minutes
+    }
+
+    invariant every person: PersonId {
+      gained = if person == sitting.game.designer { at * minutes } else { 0 }
+      @received_by(person) == (old self).received_by(person) + gained
+    }
+
+    @given.get_or_insert(player, 0) += minutes
+    @received.get_or_insert(sitting.game.designer, 0) += minutes
+  }
+}
+
+pub fn Ledger.given_by(self, person: PersonId) -> Int { @given.get(person) else 0 }
+
+pub fn Ledger.received_by(self, person: PersonId) -> Int { @received.get(person) else 0 }
+
+// This is positive for someone who has given more than they've received.
+pub fn Ledger.balance(self, person: PersonId) -> Int { @given_by(person) - @received_by(person) }
+
+// Returns all the minutes given, and then all the minutes received.
+pub fn Ledger.totals(self) -> (Int, Int) {
+  claim result.0 == result.1
+
+  (@given.values().sum(), @received.values().sum())
+}
