@@ -1,0 +1,151 @@
+// The planner's working copy of a seating. Unlike a Schedule it can be changed in any order, and
+// may have tables that are still short of players. Nothing here is proved, since a Schedule checks
+// whatever comes of it.
+import ./clock { Span }
+import ./day { Day, Game, Person, PersonId, Session }
+
+// A session's position among the day's sessions, in order of their starts.
+pub type Slot = Size
+
+// A person's position among the day's people.
+pub type Attendee = Size
+
+// `knew_before` says, for each attendee, whether they knew the game before today.
+pub data Booking { session: Session, game: Game, designer: Attendee, knew_before: List<Bool> }
+
+pub type Draft {
+  // The planner copies a draft for each thing that it tries, so what never changes is shared.
+  pub readonly people: Frozen<List<Person>>,
+  pub readonly bookings: Frozen<List<Booking>>,
+  // Each attendee's diary has the slots that they play in or run, in order.
+  pub readonly diaries: List<List<Slot>>,
+  pub readonly player_counts: List<Int>,
+  newcomer_counts: List<Int>,
+  // This slot keeps its teaching time even while it has no newcomers.
+  pub held_for_teaching: Slot? = none,
+}
+
+pub fn Draft.new(day: Day) -> Draft {
+  people = day.people.values()
+  bookings = day.sessions_in_order().map(session => {
+    game = day.game(session.game)
+    designer = people.find_where(it => it.id == game.designer) else panic("a game has a designer")
+    Booking { session, game, designer, knew_before: people.map(it => game.was_known_by(it.id)) }
+  })
+
+  Draft {
+    diaries: List.filled(people.size, List<Slot>()),
+    player_counts: List.filled(bookings.size, 0),
+    newcomer_counts: List.filled(bookings.size, 0),
+    people: Frozen.of(people),
+    bookings: Frozen.of(bookings),
+  }
+}
+
+pub fn Draft.session(self, slot: Slot) -> read Session { @bookings[slot].session }
+
+pub fn Draft.designer(self, slot: Slot) -> Attendee { @bookings[slot].designer }
+
+pub fn Draft.slots(self) -> List<Slot> { List.filled_by(@bookings.size, slot => slot) }
+
+pub fn Draft.attendees(self) -> List<Attendee> { List.filled_by(@people.size, person => person) }
+
+// A slot is open once its designer has sat down.
+pub fn Draft.is_open(self, slot: Slot) -> Bool { @diaries[@designer(slot)].has(slot) }
+
+pub fn Draft.players(self, slot: Slot) -> List<Attendee> {
+  @attendees().filter(person => person != @designer(slot) and @diaries[person].has(slot))
+}
+
+pub fn Draft.player_ids(self, slot: Slot) -> List<PersonId> {
+  @players(slot).map(person => @people[person].id)
+}
+
+pub fn Draft.is_short(self, slot: Slot) -> Bool { @player_counts[slot] < @session(slot).fewest }
+
+pub fn Draft.is_full(self, slot: Slot) -> Bool { @player_counts[slot] >= @session(slot).most }
+
+pub fn Draft.is_same_game(self, a: Slot, b: Slot) -> Bool { @session(a).game == @session(b).game }
+
+pub fn Draft.span(self, slot: Slot) -> Span {
+  is_taught = @newcomer_counts[slot] > 0 or @held_for_teaching == slot
+  @session(slot).span(if is_taught { @bookings[slot].game.teach_minutes } else { 0 })
+}
+
+pub fn Draft.overlap(self, a: Slot, b: Slot) -> Bool { a != b and @span(a).overlaps(@span(b)) }
+
+pub fn Draft.is_new(self, person: Attendee, slot: Slot) -> Bool {
+  not @bookings[slot].knew_before[person]
+    and not @diaries[person].any(other => other < slot and @is_same_game(other, slot))
+}
+
+// Returns an open slot that needs the same table at the same time.
+pub fn Draft.rival_for_table(self, slot: Slot) -> Slot? {
+  for other, booking in @bookings {
+    if booking.session.table != @session(slot).table { continue }
+    if @overlap(slot, other) and @is_open(other) { return other }
+  }
+
+  none
+}
+
+pub fn Draft.join(edit self, person: Attendee, slot: Slot) -> Bool {
+  @set_diary(person, @diaries[person] + [slot])
+}
+
+pub fn Draft.leave(edit self, person: Attendee, slot: Slot) -> Bool {
+  @set_diary(person, @diaries[person].filter(other => other != slot))
+}
+
+// Returns false, and changes nothing, if the diary would break a rule for anyone.
+pub fn Draft.set_diary(edit self, person: Attendee, diary: [Slot]) -> Bool {
+  before = copy @diaries[person]
+  @write_diary(person, diary.sorted())
+  if @can_keep_diary(person) and diary.all(slot => @has_time_to_teach(person, slot)) { return true }
+  @write_diary(person, before)
+  false
+}
+
+fn Draft.write_diary(edit self, person: Attendee, take diary: List<Slot>) {
+  @count_seats(person, -1)
+  @diaries[person] = diary
+  @count_seats(person, 1)
+}
+
+fn Draft.count_seats(edit self, person: Attendee, change: Int) {
+  for slot in copy @diaries[person] {
+    if person != @designer(slot) { @player_counts[slot] += change }
+    if @is_new(person, slot) { @newcomer_counts[slot] += change }
+  }
+}
+
+fn Draft.can_keep_diary(self, person: Attendee) -> Bool {
+  var free_from: Int = @people[person].arrives
+  for slot in @diaries[person] {
+    is_welcome = @session(slot).audience.admits(@is_new(person, slot))
+    if person != @designer(slot) and not is_welcome { return false }
+    if @session(slot).start < free_from { return false }
+    free_from = @span(slot).end
+  }
+
+  free_from <= @people[person].leaves
+}
+
+// A table's first newcomer makes it end later, which has to suit everyone who's there.
+fn Draft.has_time_to_teach(self, person: Attendee, slot: Slot) -> Bool {
+  is_first_newcomer = @newcomer_counts[slot] == 1 and @is_new(person, slot)
+  if not is_first_newcomer { return true }
+  @rival_for_table(slot) is none
+    and @can_keep_diary(@designer(slot))
+    and @players(slot).all(player => @can_keep_diary(player))
+}
+
+// Returns a designer's minutes given less their minutes received. It's 0 for someone who runs
+// nothing, since they neither owe time nor are owed it.
+pub fn Draft.credit(self, person: Attendee) -> Int {
+  diary = @diaries[person]
+  if not diary.any(slot => @designer(slot) == person) { return 0 }
+  diary.sum(slot => {
+    @span(slot).minutes() * if @designer(slot) == person { -@player_counts[slot] } else { 1 }
+  })
+}
