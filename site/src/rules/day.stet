@@ -99,6 +99,11 @@ pub fn Day.sessions_in_order(self) -> List<Session> {
   @sessions.values().sorted_by(session => (session.start, Int(session.id)))
 }
 
+// Returns the most time that a session can take, which includes teaching if it admits newcomers.
+pub fn Day.longest_span(self, session: Session) -> Span {
+  session.span(if session.audience is :experienced { 0 } else { @game(session.game).teach_minutes })
+}
+
 // Returns a number that nothing in this day has as its id.
 pub fn Day.unused_id(self) -> Int {
   var highest = 0

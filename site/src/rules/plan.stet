@@ -1,0 +1,37 @@
+// A day with everything that follows from it.
+import ./clock { Span }
+import ./day { Day, Session, SessionId }
+import ./ledger { Ledger }
+import ./planner { Shortfall }
+import ./schedule { Schedule }
+
+pub type Plan {
+  pub readonly schedule: Schedule,
+  pub readonly ledger: Ledger,
+  pub readonly shortfalls: Map<SessionId, Shortfall>,
+}
+
+pub fn Plan.of(day: Day) -> Plan {
+  claim identical(result.schedule.day, day)
+
+  proposal = planner.propose(day)
+  var schedule = Schedule(day)
+
+  // If the planner ever proposes a table that breaks a rule, that table stays empty.
+  for id, players in proposal.players { _ = schedule.seat(id, players) }
+  Plan { ledger: Ledger.of(schedule.sittings), schedule, shortfalls: proposal.shortfalls }
+}
+
+pub fn Plan.day(self) -> read Day { @schedule.day }
+
+pub fn Plan.fills(self, id: SessionId) -> Bool { @schedule.sitting(id) is not none }
+
+pub fn Plan.unfilled(self) -> List<Session> {
+  @day().sessions_in_order().filter(session => not @fills(session.id))
+}
+
+// A session that can't fill is given the time that it would take if it had newcomers, unless it
+// can't have any.
+pub fn Plan.span_of(self, session: Session) -> Span {
+  @schedule.sitting(session.id)?.span else @day().longest_span(session)
+}

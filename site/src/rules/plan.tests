@@ -1,0 +1,65 @@
+import ./day { PersonId }
+import ./fixtures { at, book, people, room, set_hours, set_known_by }
+
+fn players(plan: Plan, id: SessionId) -> List<PersonId> {
+  plan.schedule.sitting(id)?.players else []
+}
+
+// Leaves the people with no time in which to play.
+fn send_home(edit day: Day, numbers: [Int]) {
+  for person in numbers { set_hours(edit day, person, at(8), at(9)) }
+}
+
+test "a morning table leaves the newcomers whom the afternoon's first-impression test needs" {
+  var day = room(7)
+  send_home(edit day, [1, 2])
+  for person in [5, 6] { set_hours(edit day, person, at(10), at(12)) }
+  morning = book(edit day, 0, at(10), (2, 4))
+  afternoon = book(edit day, 0, at(14), (2, 2), audience: :newcomers)
+  plan = Plan.of(day)
+  expect players(plan, morning) == people([5, 6])
+  expect players(plan, afternoon) == people([3, 4])
+}
+
+test "a first-impression test keeps its newcomers, even if an earlier table then can't fill" {
+  var day = room(3)
+  morning = book(edit day, 0, at(10), (2, 2))
+  afternoon = book(edit day, 0, at(14), (1, 1), audience: :newcomers)
+  plan = Plan.of(day)
+  expect plan.fills(afternoon) and plan.shortfalls.get(morning) == :too_few(1)
+}
+
+test "the morning's seat goes to the one who can stay for the experienced table" {
+  var day = room(5)
+  for person in [1, 2, 3] { set_hours(edit day, person, at(10), at(12)) }
+  lesson = book(edit day, 0, at(10), (1, 1))
+  deep = book(edit day, 0, at(14), (1, 1), audience: :experienced)
+  plan = Plan.of(day)
+  expect players(plan, lesson) == people([4]) and players(plan, deep) == people([4])
+}
+
+test "a designer and a scarce player are taken from a table that can replace them" {
+  var day = room(5)
+  set_known_by(edit day, 1, [2])
+  first = book(edit day, 0, at(10), (2, 2))
+  second = book(edit day, 1, at(10, minute: 30), (1, 1), audience: :experienced)
+  plan = Plan.of(day)
+  expect players(plan, first) == people([3, 4]) and players(plan, second) == people([2])
+}
+
+test "each session that can't fill has a reason, and holds nobody" {
+  var day = room(3)
+  full = book(edit day, 0, at(10), (2, 2))
+  same_table = book(edit day, 1, at(11), (1, 1), table: 0)
+  needed_elsewhere = book(edit day, 2, at(11), (1, 1))
+  too_large = book(edit day, 1, at(13), (3, 4))
+  too_tight = book(edit day, 1, at(17), (1, 1))
+  too_late = book(edit day, 2, at(17, minute: 30), (1, 1))
+  plan = Plan.of(day)
+  expect plan.shortfalls.get(same_table) == :table_taken(full)
+  expect plan.shortfalls.get(needed_elsewhere) == :designer_busy(full)
+  expect plan.shortfalls.get(too_large) == :too_few(2)
+  expect plan.shortfalls.get(too_tight) == :no_time_to_teach
+  expect plan.shortfalls.get(too_late) == :designer_away
+  expect plan.unfilled().size == 5 and plan.ledger.totals() == (150, 150)
+}

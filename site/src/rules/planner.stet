@@ -1,0 +1,79 @@
+// Proposes who should sit where. It's a search that can miss a seating, and isn't proved.
+import ./day { Day, PersonId, SessionId }
+import ./draft { Draft, Slot }
+import ./recruiting
+
+// Why a session can't go ahead. `too_few` has the number of players who could be found.
+pub type Shortfall =
+  | table_taken(by: SessionId)
+  | designer_away
+  | designer_busy(at: SessionId)
+  | no_time_to_teach
+  | too_few(found: Int)
+
+pub data Proposal { players: Map<SessionId, List<PersonId>>, shortfalls: Map<SessionId, Shortfall> }
+
+pub fn propose(day: Day) -> Proposal {
+  var draft = Draft(day)
+  shortfalls = open_sessions(edit draft)
+  open = draft.slots().filter(slot => draft.is_open(slot))
+  players = Map.of(open, slot => (draft.session(slot).id, draft.player_ids(slot)))
+  Proposal { players, shortfalls }
+}
+
+// Gives each session that isn't open yet its fewest players, and returns why any went without.
+// First-impression tests choose first, since their players are the hardest to replace. Otherwise
+// the earlier session does. One that has opened is never closed for another's sake.
+fn open_sessions(edit draft: Draft) -> Map<SessionId, Shortfall> {
+  var shortfalls = Map<SessionId, Shortfall>()
+  for slot in draft.slots().sorted_by(it => draft.session(it).audience is not :newcomers) {
+    if draft.is_open(slot) { continue }
+    draft = opened(draft, slot) catch shortfall {
+      shortfalls[draft.session(slot).id] = shortfall
+      continue
+    }
+  }
+
+  shortfalls
+}
+
+fn opened(draft: Draft, slot: Slot) -> Draft {
+  plain = gathered(draft, slot)
+  if not plain.is_short(slot) { return plain }
+  found = plain.player_counts[slot]
+  if draft.session(slot).audience is :experienced { fail Shortfall.too_few(found) }
+
+  // Someone who sat down early may have left no time to teach, so try with that time set aside.
+  var held = draft
+  held.held_for_teaching = slot
+  var taught = gathered(held, slot) catch _ { fail Shortfall.no_time_to_teach }
+  if taught.is_short(slot) {
+    fail Shortfall.too_few(max(found, taught.player_counts[slot]))
+  }
+
+  taught.held_for_teaching = none
+  taught
+}
+
+// Seats the designer, and as many of the fewest players as can be found.
+fn gathered(take draft: Draft, slot: Slot) -> Draft {
+  seat_designer(edit draft, slot)
+  while draft.is_short(slot) {
+    if not recruiting.recruit(edit draft, slot, :may_shrink) { break }
+  }
+
+  draft
+}
+
+fn seat_designer(edit draft: Draft, slot: Slot) {
+  designer = draft.designer(slot)
+  if not draft.people[designer].hours().covers(draft.span(slot)) { fail Shortfall.designer_away }
+  if draft.rival_for_table(slot) is some(rival) {
+    fail Shortfall.table_taken(draft.session(rival).id)
+  }
+
+  if recruiting.bring(edit draft, designer, slot) { return }
+  clash = draft.diaries[designer].first_where(other => draft.overlap(slot, other))
+    else panic("only a clash keeps a designer who's here from a free table")
+  fail Shortfall.designer_busy(draft.session(clash).id)
+}

@@ -1,0 +1,112 @@
+// Finds one more player for a table. If nobody is free, someone is taken from another table, which
+// then recruits in its turn, much as a matching grows along an augmenting path.
+import ./draft { Attendee, Draft, Slot }
+
+// What may happen to a table that gives up a player and can't find another.
+pub type Donors = may_shrink | stay_as_full
+
+// Each attendee is moved at most once in a search, which bounds its time.
+type Search { donors: Donors, was_moved: List<Bool> }
+
+// Returns false, and changes nothing, if nobody was found.
+pub fn recruit(edit draft: Draft, slot: Slot, donors: Donors) -> Bool {
+  var search = Search { donors, was_moved: List.filled(draft.people.size, false) }
+  search.recruit(edit draft, slot)
+}
+
+// The same, for one person in particular.
+pub fn bring(edit draft: Draft, person: Attendee, slot: Slot) -> Bool {
+  var search = Search { donors: :may_shrink, was_moved: List.filled(draft.people.size, false) }
+  search.bring(edit draft, person, slot)
+}
+
+// The same, but it leaves every other table alone.
+pub fn seat_someone_free(edit draft: Draft, slot: Slot) -> Bool {
+  for person in candidates(draft, slot) {
+    if draft.join(person, slot) { return true }
+  }
+
+  false
+}
+
+// Returns those who are here for the slot, best first. People who know the game come before
+// newcomers, who can only be new once. After that it goes by who owes the most time, and then by
+// who has had the least to do.
+pub fn candidates(draft: Draft, slot: Slot) -> List<Attendee> {
+  span = draft.span(slot)
+  draft.attendees()
+    .filter(it => draft.people[it].hours().covers(span) and not draft.diaries[it].has(slot))
+    .sorted_by(it => (draft.is_new(it, slot), draft.credit(it), draft.diaries[it].size))
+}
+
+fn Search.recruit(edit self, edit draft: Draft, slot: Slot) -> Bool {
+  if seat_someone_free(edit draft, slot) { return true }
+  for person in candidates(draft, slot) {
+    if not @was_moved[person] and @bring(edit draft, person, slot) { return true }
+  }
+
+  false
+}
+
+fn Search.bring(edit self, edit draft: Draft, person: Attendee, slot: Slot) -> Bool {
+  for route in routes(draft, person, slot) {
+    if @try_route(edit draft, person, route) { return true }
+  }
+
+  false
+}
+
+// A route is the seats that someone has to take to play in a slot. A newcomer's route to an
+// experienced table goes by way of an earlier session, where they learn the game.
+fn routes(draft: Draft, person: Attendee, slot: Slot) -> List<List<Slot>> {
+  audience = draft.session(slot).audience
+  if person == draft.designer(slot) or audience.admits(draft.is_new(person, slot)) {
+    return [[slot]]
+  }
+
+  if audience is :newcomers { return [] }
+  draft.slots()[..slot]
+    .filter(lesson => draft.is_same_game(lesson, slot) and draft.is_open(lesson))
+    .map(lesson => [lesson, slot])
+}
+
+fn Search.try_route(edit self, edit draft: Draft, person: Attendee, route: List<Slot>) -> Bool {
+  diary = copy draft.diaries[person]
+  given_up = diary.filter(held => route.any(wanted => are_exclusive(draft, person, held, wanted)))
+  if given_up.any(slot => draft.designer(slot) == person) { return false }
+
+  var trial = draft
+  if not trial.set_diary(person, diary.filter(slot => not given_up.has(slot)) + route) {
+    return false
+  }
+
+  for slot in route {
+    if draft.is_full(slot) and not unseat_someone(edit trial, slot) { return false }
+  }
+
+  @was_moved[person] = true
+  for donor in given_up {
+    can_spare = @donors is :may_shrink and not trial.is_short(donor)
+    if not can_spare and not @recruit(edit trial, donor) { return false }
+  }
+
+  draft = trial
+  true
+}
+
+// Whether a seat in one slot rules out a seat in the other.
+fn are_exclusive(draft: Draft, person: Attendee, a: Slot, b: Slot) -> Bool {
+  spoils_a_first_impression = draft.is_same_game(a, b)
+    and person != draft.designer(a)
+    and draft.session(max(a, b)).audience is :newcomers
+  draft.overlap(a, b) or spoils_a_first_impression
+}
+
+// Whoever needs this lesson for a later table can't leave, so they aren't the one to go.
+fn unseat_someone(edit draft: Draft, slot: Slot) -> Bool {
+  for player in draft.players(slot) {
+    if draft.leave(player, slot) { return true }
+  }
+
+  false
+}
