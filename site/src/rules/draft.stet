@@ -53,6 +53,12 @@ pub fn Draft.attendees(self) -> List<Attendee> { List.filled_by(@people.size, pe
 // A slot is open once its designer has sat down.
 pub fn Draft.is_open(self, slot: Slot) -> Bool { @diaries[@designer(slot)].has(slot) }
 
+pub fn Draft.open_slots(self) -> List<Slot> { @slots().filter(slot => @is_open(slot)) }
+
+pub fn Draft.runs_a_session(self, person: Attendee) -> Bool {
+  @diaries[person].any(slot => @designer(slot) == person)
+}
+
 pub fn Draft.players(self, slot: Slot) -> List<Attendee> {
   @attendees().filter(person => person != @designer(slot) and @diaries[person].has(slot))
 }
@@ -68,11 +74,30 @@ pub fn Draft.is_full(self, slot: Slot) -> Bool { @player_counts[slot] >= @sessio
 pub fn Draft.is_same_game(self, a: Slot, b: Slot) -> Bool { @session(a).game == @session(b).game }
 
 pub fn Draft.span(self, slot: Slot) -> Span {
-  is_taught = @newcomer_counts[slot] > 0 or @held_for_teaching == slot
-  @session(slot).span(if is_taught { @bookings[slot].game.teach_minutes } else { 0 })
+  is_taught = @newcomer_counts[slot] > 0
+    or @held_for_teaching == slot
+    or @session(slot).audience is :newcomers
+  if is_taught { @taught_span(slot) } else { @session(slot).span(0) }
+}
+
+// Returns the span that the slot would have once the person had joined it.
+pub fn Draft.span_with(self, person: Attendee, slot: Slot) -> Span {
+  if @is_new(person, slot) and @session(slot).audience is :anyone {
+    @taught_span(slot)
+  } else {
+    @span(slot)
+  }
+}
+
+fn Draft.taught_span(self, slot: Slot) -> Span {
+  @session(slot).span(@bookings[slot].game.teach_minutes)
 }
 
 pub fn Draft.overlap(self, a: Slot, b: Slot) -> Bool { a != b and @span(a).overlaps(@span(b)) }
+
+pub fn Draft.is_busy(self, person: Attendee, slot: Slot) -> Bool {
+  @diaries[person].any(other => @overlap(slot, other))
+}
 
 pub fn Draft.is_new(self, person: Attendee, slot: Slot) -> Bool {
   not @bookings[slot].knew_before[person]
@@ -143,9 +168,8 @@ fn Draft.has_time_to_teach(self, person: Attendee, slot: Slot) -> Bool {
 // Returns a designer's minutes given less their minutes received. It's 0 for someone who runs
 // nothing, since they neither owe time nor are owed it.
 pub fn Draft.credit(self, person: Attendee) -> Int {
-  diary = @diaries[person]
-  if not diary.any(slot => @designer(slot) == person) { return 0 }
-  diary.sum(slot => {
+  if not @runs_a_session(person) { return 0 }
+  @diaries[person].sum(slot => {
     @span(slot).minutes() * if @designer(slot) == person { -@player_counts[slot] } else { 1 }
   })
 }

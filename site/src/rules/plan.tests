@@ -63,3 +63,33 @@ test "each session that can't fill has a reason, and holds nobody" {
   expect plan.shortfalls.get(too_late) == :designer_away
   expect plan.unfilled().size == 5 and plan.ledger.totals() == (150, 150)
 }
+
+test "a first-impression test's spare seats are filled before an earlier table's" {
+  var day = room(6)
+  morning = book(edit day, 0, at(10), (1, 5))
+  afternoon = book(edit day, 0, at(14), (1, 3), audience: :newcomers)
+  plan = Plan.of(day)
+  expect (players(plan, morning).size, players(plan, afternoon).size) == (2, 3)
+}
+
+test "tables that run together share the spare players" {
+  var day = room(8)
+  sessions = [0, 1].map(game => book(edit day, game, at(10), (1, 6)))
+  plan = Plan.of(day)
+  expect sessions.map(id => players(plan, id).size) == [3, 3]
+}
+
+test "designers pay each other back before a guest is asked" {
+  var day = room(6)
+  for game in 0..3 { book(edit day, game, at(10 + 2 * game), (2, 2)) }
+  ledger = Plan.of(day).ledger
+  expect day.people.keys().map(person => ledger.given_by(person)) == [150, 150, 150, 0, 0, 0]
+  expect day.people.keys().all(person => ledger.balance(person) == 0)
+}
+
+test "a designer whose own session comes later still pays for it in the morning" {
+  var day = room(4)
+  morning = book(edit day, 0, at(10), (1, 1))
+  book(edit day, 2, at(14), (1, 1))
+  expect players(Plan.of(day), morning) == people([2])
+}

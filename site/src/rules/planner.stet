@@ -2,6 +2,7 @@
 import ./day { Day, PersonId, SessionId }
 import ./draft { Draft, Slot }
 import ./recruiting
+import ./sharing
 
 // Why a session can't go ahead. `too_few` has the number of players who could be found.
 pub type Shortfall =
@@ -15,9 +16,19 @@ pub data Proposal { players: Map<SessionId, List<PersonId>>, shortfalls: Map<Ses
 
 pub fn propose(day: Day) -> Proposal {
   var draft = Draft(day)
-  shortfalls = open_sessions(edit draft)
-  open = draft.slots().filter(slot => draft.is_open(slot))
-  players = Map.of(open, slot => (draft.session(slot).id, draft.player_ids(slot)))
+  var shortfalls = open_sessions(edit draft)
+
+  // Spare seats teach more people the games, which may let another session go ahead after all.
+  loop {
+    sharing.fill_spare_seats(edit draft)
+    sharing.even_out(edit draft)
+    sharing.fill_spare_seats(edit draft)
+    unfilled = shortfalls.size
+    shortfalls = open_sessions(edit draft)
+    if shortfalls.size == unfilled { break }
+  }
+
+  players = Map.of(draft.open_slots(), slot => (draft.session(slot).id, draft.player_ids(slot)))
   Proposal { players, shortfalls }
 }
 
@@ -29,8 +40,10 @@ fn open_sessions(edit draft: Draft) -> Map<SessionId, Shortfall> {
   for slot in draft.slots().sorted_by(it => draft.session(it).audience is not :newcomers) {
     if draft.is_open(slot) { continue }
     draft = opened(draft, slot) catch shortfall {
-      shortfalls[draft.session(slot).id] = shortfall
-      continue
+      opened_by_skipping_a_lesson(draft, slot) else {
+        shortfalls[draft.session(slot).id] = shortfall
+        continue
+      }
     }
   }
 
@@ -55,14 +68,37 @@ fn opened(draft: Draft, slot: Slot) -> Draft {
   taught
 }
 
+// If only an earlier table's teaching time is in the way, that table may manage without newcomers.
+fn opened_by_skipping_a_lesson(draft: Draft, slot: Slot) -> Draft? {
+  for earlier in draft.open_slots() {
+    session = draft.session(earlier)
+    if session.audience is not :anyone or not draft.overlap(earlier, slot) { continue }
+    if session.span(0).overlaps(draft.span(slot)) { continue }
+
+    var trial = draft
+    for player in draft.players(earlier) {
+      if draft.is_new(player, earlier) { _ = trial.leave(player, earlier) }
+    }
+
+    trial = opened(trial, slot) catch _ { continue }
+    recruit_the_fewest(edit trial, earlier)
+    if not trial.is_short(earlier) { return trial }
+  }
+
+  none
+}
+
 // Seats the designer, and as many of the fewest players as can be found.
 fn gathered(take draft: Draft, slot: Slot) -> Draft {
   seat_designer(edit draft, slot)
-  while draft.is_short(slot) {
-    if not recruiting.recruit(edit draft, slot, :may_shrink) { break }
-  }
-
+  recruit_the_fewest(edit draft, slot)
   draft
+}
+
+fn recruit_the_fewest(edit draft: Draft, slot: Slot) {
+  while draft.is_short(slot) {
+    if not recruiting.recruit(edit draft, slot, :may_shrink) { return }
+  }
 }
 
 fn seat_designer(edit draft: Draft, slot: Slot) {

@@ -56,18 +56,24 @@ fn Search.bring(edit self, edit draft: Draft, person: Attendee, slot: Slot) -> B
   false
 }
 
-// A route is the seats that someone has to take to play in a slot. A newcomer's route to an
-// experienced table goes by way of an earlier session, where they learn the game.
+// A route is the seats that someone takes in order to play in a slot. A newcomer's may go by way of
+// an earlier session, where they learn the game.
 fn routes(draft: Draft, person: Attendee, slot: Slot) -> List<List<Slot>> {
+  if person == draft.designer(slot) { return [[slot]] }
   audience = draft.session(slot).audience
-  if person == draft.designer(slot) or audience.admits(draft.is_new(person, slot)) {
-    return [[slot]]
+
+  // Someone who only learns the game today can give up that seat, and be new after all.
+  if audience is :newcomers {
+    return if draft.bookings[slot].knew_before[person] { [] } else { [[slot]] }
   }
 
-  if audience is :newcomers { return [] }
-  draft.slots()[..slot]
-    .filter(lesson => draft.is_same_game(lesson, slot) and draft.is_open(lesson))
-    .map(lesson => [lesson, slot])
+  if not draft.is_new(person, slot) { return [[slot]] }
+  var found: List<List<Slot>> = if audience is :anyone { [[slot]] } else { [] }
+  for lesson in 0..slot {
+    if draft.is_same_game(lesson, slot) and draft.is_open(lesson) { found.push([lesson, slot]) }
+  }
+
+  found
 }
 
 fn Search.try_route(edit self, edit draft: Draft, person: Attendee, route: List<Slot>) -> Bool {
@@ -94,12 +100,12 @@ fn Search.try_route(edit self, edit draft: Draft, person: Attendee, route: List<
   true
 }
 
-// Whether a seat in one slot rules out a seat in the other.
-fn are_exclusive(draft: Draft, person: Attendee, a: Slot, b: Slot) -> Bool {
-  spoils_a_first_impression = draft.is_same_game(a, b)
-    and person != draft.designer(a)
-    and draft.session(max(a, b)).audience is :newcomers
-  draft.overlap(a, b) or spoils_a_first_impression
+// Whether the person has to give up a seat that they hold, to take one that's wanted.
+fn are_exclusive(draft: Draft, person: Attendee, held: Slot, wanted: Slot) -> Bool {
+  spoils_a_first_impression = draft.is_same_game(held, wanted)
+    and person != draft.designer(wanted)
+    and draft.session(max(held, wanted)).audience is :newcomers
+  draft.span(held).overlaps(draft.span_with(person, wanted)) or spoils_a_first_impression
 }
 
 // Whoever needs this lesson for a later table can't leave, so they aren't the one to go.

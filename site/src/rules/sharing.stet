@@ -1,0 +1,68 @@
+// Shares out the seats that are left once every table that can go ahead has its fewest players.
+import ./draft { Attendee, Draft, Slot }
+import ./recruiting
+
+pub fn fill_spare_seats(edit draft: Draft) {
+  open = draft.open_slots()
+
+  // First-impression tests fill right up before any other table can use up a newcomer.
+  for slot in open.filter(it => draft.session(it).audience is :newcomers) {
+    while not draft.is_full(slot) {
+      if not recruiting.recruit(edit draft, slot, :stay_as_full) { break }
+    }
+  }
+
+  // The tables then take turns, so that one doesn't get every spare player.
+  var is_growing = true
+  while is_growing {
+    is_growing = false
+    for slot in open {
+      if draft.is_full(slot) { continue }
+      if recruiting.seat_someone_free(edit draft, slot) { is_growing = true }
+    }
+  }
+}
+
+// Passes seats from designers who are ahead to those who owe time, for as long as that helps.
+pub fn even_out(edit draft: Draft) {
+  var is_improving = true
+  while is_improving {
+    is_improving = false
+    for slot in draft.open_slots() {
+      if pass_on_a_seat(edit draft, slot) { is_improving = true }
+    }
+  }
+}
+
+fn pass_on_a_seat(edit draft: Draft, slot: Slot) -> Bool {
+  before = imbalance(draft)
+  takers = recruiting.candidates(draft, slot).filter(person => not draft.is_busy(person, slot))
+  for giver in draft.players(slot) {
+    for taker in takers {
+      if not looks_fairer(draft, slot, giver, taker) { continue }
+      var trial = draft
+
+      // An exchange can add or remove teaching time, so it's measured as well as estimated.
+      if trial.leave(giver, slot) and trial.join(taker, slot) and imbalance(trial) < before {
+        draft = trial
+        return true
+      }
+    }
+  }
+
+  false
+}
+
+// Squaring makes one large debt count for more than several small ones.
+fn imbalance(draft: Draft) -> Int { draft.attendees().sum(person => draft.credit(person).pow(2)) }
+
+fn looks_fairer(draft: Draft, slot: Slot, giver: Attendee, taker: Attendee) -> Bool {
+  minutes = draft.span(slot).minutes()
+  added_imbalance(draft, giver, -minutes) + added_imbalance(draft, taker, minutes) < 0
+}
+
+fn added_imbalance(draft: Draft, person: Attendee, minutes: Int) -> Int {
+  if not draft.runs_a_session(person) { return 0 }
+  credit = draft.credit(person)
+  (credit + minutes).pow(2) - credit.pow(2)
+}
