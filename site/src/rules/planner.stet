@@ -51,13 +51,13 @@ fn open_sessions(edit draft: Draft) -> Map<SessionId, Shortfall> {
 }
 
 fn opened(draft: Draft, slot: Slot) -> Draft {
-  plain = gathered(draft, slot)
+  plain = gathered(copy draft, slot)
   if not plain.is_short(slot) { return plain }
   found = plain.player_counts[slot]
   if draft.session(slot).audience is :experienced { fail Shortfall.too_few(found) }
 
   // Someone who sat down early may have left no time to teach, so try with that time set aside.
-  var held = draft
+  var held = copy draft
   held.held_for_teaching = slot
   var taught = gathered(held, slot) catch _ { fail Shortfall.no_time_to_teach }
   if taught.is_short(slot) {

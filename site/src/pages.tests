@@ -1,0 +1,26 @@
+// What the page tests share.
+import json
+import test_tabs { BrowserTab, open_blank_tab }
+import ./rules/day { Day }
+import ./rules/fixtures { at, book, room, set_hours, set_known_by }
+
+// This day has only one possible seating, so its figures can be worked out by hand.
+// - Ann's Azure runs 10:00–11:15 for Bo, Cy and Di, who all have to be taught.
+// - Bo's Bramble runs 12:00–12:45 for Ann and Cy, who know it.
+// - Cy's Comet needs three newcomers at 15:00, but Di has left at 14:30.
+pub fn small_day() -> Day {
+  var day = room(4)
+  set_hours(edit day, 3, at(10), at(14, minute: 30))
+  set_known_by(edit day, 1, [0, 2])
+  book(edit day, 0, at(10), (3, 4))
+  book(edit day, 1, at(12), (2, 2), audience: :experienced, play_minutes: 45)
+  book(edit day, 2, at(15), (3, 3), audience: :newcomers)
+  day
+}
+
+pub fn open_day(day: Day) -> BrowserTab {
+  tab = open_blank_tab()
+  tab.store(:local, "day", json.encode(day))
+  tab.visit("/")
+  tab
+}

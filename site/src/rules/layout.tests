@@ -1,0 +1,17 @@
+import ./fixtures { at, book, room, set_hours }
+
+test "the board has whole hours, and grows to fit people and sessions" {
+  var day = room(3)
+  set_hours(edit day, 0, at(9, minute: 45), at(12))
+  book(edit day, 0, at(18), (1, 1))
+  expect board_hours(day).label() == "9:00–20:00"
+  expect board_hours(Day("Empty")).label() == "10:00–17:00"
+}
+
+test "only sessions that overlap on a table share its column" {
+  var day = room(3)
+  for start in [10, 11, 12, 15] { book(edit day, 0, at(start), (3, 3)) }
+  book(edit day, 1, at(10), (3, 3))
+  places = placements(Plan.of(day)).map(it => (it.column, it.lane, it.lanes))
+  expect places == [(0, 0, 2), (0, 1, 2), (0, 0, 2), (0, 0, 1), (1, 0, 1)]
+}

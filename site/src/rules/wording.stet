@@ -1,0 +1,49 @@
+// The words in which the page describes a plan.
+import ./clock { time_label }
+import ./day { Audience, Day, Session, SessionId }
+import ./plan { Plan }
+
+pub table audience_label(audience: Audience) -> Str {
+  :newcomers   => "First impressions"
+  :anyone      => "Anyone"
+  :experienced => "Knows the game"
+}
+
+table player_noun(audience: Audience) -> Str {
+  :newcomers   => "newcomer"
+  :anyone      => "player"
+  :experienced => "experienced player"
+}
+
+pub fn session_name(day: Day, session: Session) -> Text {
+  "{day.game(session.game).title} at {time_label(session.start)}"
+}
+
+pub fn player_range(session: Session) -> Text {
+  if session.fewest == session.most { "{session.most}" } else { "{session.fewest}–{session.most}" }
+}
+
+pub fn why_unfilled(plan: Plan, session: Session) -> Text {
+  day = plan.day()
+  designer = day.person(day.game(session.game).designer)
+  shortfall = plan.shortfalls.get(session.id) else return "No seating was found."
+  match shortfall {
+    :table_taken(other) => "The table is taken by {title_and_span(plan, other)}."
+    :designer_busy(other) => "{designer.name} is needed at {title_and_span(plan, other)}."
+    :designer_away => "{designer.name} is only here {designer.hours().label()}."
+    :no_time_to_teach => "Too few know the game, and there's no time to teach it."
+    :too_few(found) => {
+      needed = session.fewest.with_noun(player_noun(session.audience))
+      if found == 0 {
+        "Needs {needed}, and has none."
+      } else {
+        "Needs {needed}, and has only {found}."
+      }
+    }
+  }
+}
+
+fn title_and_span(plan: Plan, id: SessionId) -> Text {
+  session = plan.day().session(id)
+  "{plan.day().game(session.game).title}, {plan.span_of(session).label()}"
+}

@@ -1,0 +1,40 @@
+.board {
+  --table-width: 13rem;
+  display: grid;
+  grid-template-columns: 2.75rem minmax(min-content, 1fr);
+  padding-bottom: 0.75rem;
+  overflow-x: auto;
+}
+
+.table-names, #surface {
+  display: grid;
+  grid-auto-columns: minmax(var(--table-width), 1fr);
+  grid-auto-flow: column;
+  grid-column: 2;
+}
+
+.table-names h2 { margin: 0 0 0.25rem; font-size: 1rem; text-align: center; }
+
+.ruler { position: sticky; left: 0; z-index: 3; background: var(--paper); }
+
+.ruler span {
+  position: absolute;
+  right: 0.4rem;
+  translate: 0 -50%;
+  color: var(--muted-foreground);
+  font-size: 0.75rem;
+  font-variant-numeric: tabular-nums;
+}
+
+#surface { position: relative; user-select: none; -webkit-user-select: none; }
+
+.felt {
+  position: relative;
+  margin: 0 3px;
+  border-radius: 10px;
+  background-color: var(--felt);
+  background-image: linear-gradient(#ffffff26 1px, #0000 1px 50%, #ffffff0d 50% calc(50% + 1px), #0000 0);
+  box-shadow: 0 0 28px #0004 inset;
+}
+
+.placed { position: absolute; padding: 1px 8px; }

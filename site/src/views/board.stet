@@ -1,0 +1,49 @@
+// The tables side by side, with the day running down them.
+import ../rules/clock { Span }
+import ../rules/layout { Placement, percent_of }
+import ../store
+import ./session_card { SessionCard }
+
+const pixels_per_hour = 104
+
+live hours = layout.board_hours(store.day)
+
+pub view Board() {
+  <section class="board" aria-label="Tables">
+    <div class="table-names">
+      for table in store.day.tables.values() { <h2>{table.name}</h2> }
+    </div>
+    <Ruler/>
+    <div id="surface" style.height="{@hours.minutes() / clock.hour * pixels_per_hour}px">
+      for table in store.day.tables.values() {
+        <div class="felt" style.background-size="100% {pixels_per_hour}px"></div>
+      }
+      for placement in layout.placements(store.plan) key placement.session.id {
+        <PlacedSession placement={placement}/>
+      }
+    </div>
+  </section>
+}
+
+view Ruler() {
+  <div class="ruler" aria-hidden="true">
+    for time in @hours.start..=@hours.end by clock.hour {
+      <span style.top="{percent_of(time - @hours.start, @hours)}%">{clock.time_label(time)}</span>
+    }
+  </div>
+}
+
+view PlacedSession(placement: Placement) {
+  Placement { session, span, column, lane, lanes } = placement
+  width = 100.0 / F64(store.day.tables.size * lanes)
+
+  <div
+    class="placed"
+    style.top="{percent_of(span.start - @hours.start, @hours)}%"
+    style.height="{percent_of(span.minutes(), @hours)}%"
+    style.left="{F64(column * lanes + lane) * width}%"
+    style.width="{width}%"
+  >
+    <SessionCard plan={store.plan} session={session} is_crowded={lanes > 1}/>
+  </div>
+}
