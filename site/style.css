@@ -70,3 +70,23 @@ html, body { background: var(--paper); }
   letter-spacing: 0.09em;
   text-transform: uppercase;
 }
+
+.panel {
+  position: relative;
+  display: grid;
+  grid-template-columns: minmax(0, 1fr);
+  align-content: start;
+  gap: 0.5rem;
+  padding: 0.9rem 1rem;
+  border: 1px solid var(--border);
+  border-radius: 12px;
+  background: var(--sheet);
+  overflow-wrap: anywhere;
+}
+
+.panel h2, dialog h2 { margin: 0; font: 700 1.2rem/1.2 var(--font-heading); }
+.hint { margin: 0; color: var(--muted-foreground); font-size: 0.82rem; }
+
+@media (prefers-reduced-motion: reduce) {
+  * { transition: none !important; }
+}

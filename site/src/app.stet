@@ -1,5 +1,5 @@
 import ./store
-import ./views/board { Board }
+import ./views/tables_tab { TablesTab }
 import ./views/tokens { Meeple }
 
 view Page() {
@@ -11,6 +11,6 @@ view Page() {
         <h1>{store.day.title}</h1>
       </hgroup>
     </header>
-    <main><Board/></main>
+    <main><TablesTab/></main>
   </div>
 }

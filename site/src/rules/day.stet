@@ -95,6 +95,14 @@ pub fn Day.session(self, id: SessionId) -> read Session {
   @sessions.get(id) else panic("there's no such session")
 }
 
+pub fn Day.games_by(self, designer: PersonId) -> List<Game> {
+  @games.values().filter(game => game.designer == designer)
+}
+
+pub fn Day.designers(self) -> List<Person> {
+  @people.values().filter(person => not @games_by(person.id).is_empty())
+}
+
 pub fn Day.sessions_in_order(self) -> List<Session> {
   @sessions.values().sorted_by(session => (session.start, Int(session.id)))
 }

@@ -15,6 +15,11 @@ table player_noun(audience: Audience) -> Str {
   :experienced => "experienced player"
 }
 
+pub fn signed(number: Int) -> Text {
+  sign = if number > 0 { "+" } else if number < 0 { "−" } else { "" }
+  "{sign}{number.abs().with_commas()}"
+}
+
 pub fn session_name(day: Day, session: Session) -> Text {
   "{day.game(session.game).title} at {time_label(session.start)}"
 }

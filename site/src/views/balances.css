@@ -1,0 +1,45 @@
+.axis, .balances li { display: grid; grid-template-columns: 1fr 1fr; gap: 2px; }
+
+.axis {
+  gap: 1rem;
+  color: var(--muted-foreground);
+  font-size: 0.68rem;
+  font-weight: 700;
+  letter-spacing: 0.07em;
+  text-transform: uppercase;
+}
+
+.axis :first-child { text-align: end; }
+.balances { display: grid; gap: 0.55rem; margin: 0; padding: 0; list-style: none; }
+.balances li { margin: 0; }
+.who { display: flex; grid-column: 1 / -1; align-items: center; gap: 0.4rem; min-width: 0; }
+.name { flex: 1; overflow: hidden; font-weight: 600; text-overflow: ellipsis; white-space: nowrap; }
+.net, .side, .totals dd { font-variant-numeric: tabular-nums; }
+
+.side {
+  display: flex;
+  align-items: center;
+  gap: 5px;
+  color: var(--muted-foreground);
+  font-size: 0.72rem;
+  line-height: 1;
+}
+
+.received { flex-direction: row-reverse; }
+.bar { height: 11px; border-radius: 0 6px 6px 0; background: var(--game); transition: width 0.2s; }
+.received .bar { border-radius: 6px 0 0 6px; opacity: 0.45; }
+
+.totals {
+  display: flex;
+  flex-wrap: wrap;
+  justify-content: space-between;
+  gap: 0.2rem 0.5rem;
+  margin: 0.3rem 0 0;
+  padding-top: 0.6rem;
+  border-top: 1px solid var(--border);
+  font-size: 0.8rem;
+}
+
+.totals dt { color: var(--muted-foreground); font-weight: 400; }
+.totals dt:first-child { width: 80%; }
+.totals dd { margin: 0; font-weight: 600; }
