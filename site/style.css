@@ -59,6 +59,7 @@ html, body { background: var(--paper); }
 
 .masthead { display: flex; flex-wrap: wrap; align-items: center; gap: 0.5rem 0.75rem; padding: 0.85rem 0; }
 .masthead > .meeple { color: #d9622b; font-size: 2.4rem; rotate: -8deg; }
+.masthead .commands { --gap: 0.25rem; }
 .masthead hgroup { display: block; flex: 1 1 0; min-width: 0; }
 .masthead h1 { margin: 0; font-size: 1.55rem; line-height: 1.15; overflow-wrap: anywhere; }
 

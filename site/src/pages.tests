@@ -1,6 +1,6 @@
 // What the page tests share.
 import json
-import test_tabs { BrowserTab, open_blank_tab }
+import test_tabs { BrowserTab, css, open_blank_tab }
 import ./rules/day { Day }
 import ./rules/fixtures { at, book, room, set_hours, set_known_by }
 
@@ -23,4 +23,9 @@ pub fn open_day(day: Day) -> BrowserTab {
   tab.store(:local, "day", json.encode(day))
   tab.visit("/")
   tab
+}
+
+// Returns each card's start and end, in the order that the sessions were added.
+pub fn times(tab: BrowserTab) -> List<Text> {
+  tab.texts(css(".session-card .when")).map(line => "{line.cut(' ').0}")
 }

@@ -3,7 +3,7 @@ import ./fixtures { at, book, room, set_hours }
 test "the board has whole hours, and grows to fit people and sessions" {
   var day = room(3)
   set_hours(edit day, 0, at(9, minute: 45), at(12))
-  book(edit day, 0, at(18), (1, 1))
+  book(edit day, 0, at(18, minute: 15), (1, 1))
   expect board_hours(day).label() == "9:00–20:00"
   expect board_hours(Day("Empty")).label() == "10:00–17:00"
 }

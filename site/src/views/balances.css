@@ -16,6 +16,15 @@
 .name { flex: 1; overflow: hidden; font-weight: 600; text-overflow: ellipsis; white-space: nowrap; }
 .net, .side, .totals dd { font-variant-numeric: tabular-nums; }
 
+.shift {
+  padding: 0 0.45rem;
+  border-radius: 99px;
+  background: var(--gold);
+  color: #3d2c00;
+  font-size: 0.72rem;
+  font-weight: 700;
+}
+
 .side {
   display: flex;
   align-items: center;

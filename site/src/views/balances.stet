@@ -1,10 +1,12 @@
 // Each designer's minutes given against their minutes received.
 import ../rules/day { Person }
+import ../rules/ledger { Ledger }
 import ../rules/plan { Plan }
 import ../rules/wording { signed }
 import ./tokens { Meeple }
 
-pub view Balances(plan: Plan) {
+// Each balance is marked with how far it has moved since `before`.
+pub view Balances(plan: Plan, before: Ledger) {
   (day, ledger) = (plan.day(), plan.ledger)
   designers = day.designers()
   guests = day.people.keys().filter(person => day.games_by(person).is_empty())
@@ -20,7 +22,7 @@ pub view Balances(plan: Plan) {
     }
     <ul class="balances">
       for designer in designers {
-        <Balance plan={plan} designer={designer} longest_bar={max(longest_bar, 1)}/>
+        <Balance plan={plan} before={before} designer={designer} longest_bar={max(longest_bar, 1)}/>
       }
     </ul>
     <dl class="totals">
@@ -32,13 +34,19 @@ pub view Balances(plan: Plan) {
   </section>
 }
 
-view Balance(plan: Plan, designer: Person, longest_bar: Int) {
+view Balance(plan: Plan, before: Ledger, designer: Person, longest_bar: Int) {
   ledger = plan.ledger
+  shift = ledger.balance(designer.id) - before.balance(designer.id)
 
   <li data-color={plan.day().games_by(designer.id).first()?.color}>
     <div class="who">
       <Meeple/>
       <span class="name">{designer.name}</span>
+      if shift != 0 {
+        <span class="shift" data-tip="What your latest change did">
+          "{if shift > 0 { "up" } else { "down" }} {shift.abs()}"
+        </span>
+      }
       <strong class="net">"{signed(ledger.balance(designer.id))} min"</strong>
     </div>
     <div class="side received">

@@ -37,4 +37,17 @@
   box-shadow: 0 0 28px #0004 inset;
 }
 
-.placed { position: absolute; padding: 1px 8px; }
+.placed { position: absolute; padding: 2px 9px 1px; transition: 0.12s ease-out; transition-property: top, left, width, height; }
+
+.cover {
+  position: absolute;
+  inset: 2px 9px 1px;
+  width: auto;
+  height: auto;
+  min-height: 0;
+  border-radius: 8px;
+  background: none;
+}
+
+.cover:hover { box-shadow: 0 0 0 2px #fff8; }
+.cover:focus-visible { outline: 3px solid var(--gold); outline-offset: 0; }

@@ -1,6 +1,9 @@
 // The tables side by side, with the day running down them.
 import ../rules/clock { Span }
 import ../rules/layout { Placement, percent_of }
+import ../rules/day { SessionId }
+import ../rules/moves
+import ../rules/wording
 import ../store
 import ./session_card { SessionCard }
 
@@ -40,10 +43,39 @@ view PlacedSession(placement: Placement) {
   <div
     class="placed"
     style.top="{percent_of(span.start - @hours.start, @hours)}%"
-    style.height="{percent_of(span.minutes(), @hours)}%"
+    style.height="{percent_of(min(span.end, @hours.end) - span.start, @hours)}%"
     style.left="{F64(column * lanes + lane) * width}%"
     style.width="{width}%"
   >
     <SessionCard plan={store.plan} session={session} is_crowded={lanes > 1}/>
+    <button
+      class="plain cover"
+      aria-label="{wording.session_name(store.day, session)}, {store.day.table(session.table).name}"
+      aria-describedby="board-help"
+      on.keydown={nudge(session.id, event)}
+    ></button>
   </div>
+}
+
+fn nudge(id: SessionId, key: KeyEvent) {
+  if key.alt or key.ctrl or key.meta { return }
+  (across, down) = match key.key {
+    "ArrowLeft" => (-1, 0)
+    "ArrowRight" => (1, 0)
+    "ArrowUp" => (0, -clock.quarter_hour)
+    "ArrowDown" => (0, clock.quarter_hour)
+    else => return
+  }
+
+  key.prevent_default()
+  store.change(day => {
+    session = day.session(id)
+    nudged = if key.shift {
+      moves.lengthened(day, session, down)
+    } else {
+      moves.moved(day, session, moves.column_of(day, session) + across, session.start + down)
+    }
+
+    day.put_session(nudged)
+  })
 }

@@ -1,5 +1,5 @@
-import test_tabs { css }
-import ../pages { open_day, small_day }
+import test_tabs { css, open_tab }
+import ../pages { open_day, small_day, times }
 
 with test_tabs
 
@@ -20,4 +20,54 @@ test "a card is drawn on its table, at its time" {
   card = tab.bounding_box(css(".placed", showing: "Bramble"))
   expect ((card.y - surface.y).round(), card.height.round()) == (208.0, 78.0)
   expect (card.x - surface.x - surface.width / 3.0).abs() < 1.0
+}
+
+test "moving a session fills its table, and shows what that does to each balance" {
+  tab = open_day(small_day())
+  tab.focus("Comet at 15:00, Table 2")
+  for _ in 0..6 { tab.press("up") }
+  expect tab.count(css(".unfilled")) == 1 and tab.count(css(".shift")) == 0
+
+  // At 13:15 it ends just as Di leaves.
+  tab.press("up")
+  expect times(tab)[2] == "13:15–14:30" and tab.is_visible("Every table fills")
+  expect tab.texts(css(".net")) == ["−105 min", "+60 min", "−105 min"]
+  expect tab.texts(css(".shift")) == ["up 75", "up 75", "down 225"]
+}
+
+test "keys stop at the board's edges, and a session keeps the focus from table to table" {
+  tab = open_day(small_day())
+  tab.focus("Azure at 10:00, Table 0")
+  for key in ["up", "left"] { tab.press(key) }
+  expect tab.is_disabled("Undo")
+  for key in ["right", "right", "right", "shift+down"] { tab.press(key) }
+  expect tab.is_focused("Azure at 10:00, Table 2") and times(tab)[0] == "10:00–11:30"
+}
+
+test "a session says what is in its way" {
+  tab = open_day(small_day())
+  tab.focus("Bramble at 12:00, Table 1")
+  for _ in 0..4 { tab.press("up") }
+  expect tab.texts(css(".problem p"))[0] == "Bo is needed at Azure, 10:00–11:15."
+  tab.press("left")
+  expect tab.texts(css(".problem p"))[0] == "The table is taken by Azure, 10:00–11:15."
+}
+
+test "a move can be undone and redone, and outlasts a reload" {
+  tab = open_day(small_day())
+  tab.press_in("Bramble at 12:00, Table 1", "down")
+  tab.press("ctrl+z")
+  expect times(tab)[1] == "12:00–12:45"
+  tab.click("Redo")
+  tab.reload()
+  expect times(tab)[1] == "12:15–13:00"
+}
+
+test "two tabs keep each other's moves, and neither can undo the other's" {
+  first = open_day(small_day())
+  second = open_tab("/")
+  first.press_in("Bramble at 12:00, Table 1", "down")
+  second.press_in("Azure at 10:00, Table 0", "down")
+  expect times(first) == ["10:15–11:30", "12:15–13:00", "15:00–16:15"]
+  expect times(second) == times(first) and first.is_disabled("Undo")
 }

@@ -10,11 +10,14 @@ import ./trouble { Trouble }
 pub view TablesTab() {
   <div class="tables-tab">
     <div>
+      <p id="board-help" class="hint">
+        "Arrow keys move a session, and with Shift they change its length."
+      </p>
       <Board/>
       <Legend/>
     </div>
     <aside>
-      <Balances plan={store.plan}/>
+      <Balances plan={store.plan} before={(store.previous else store.plan).ledger}/>
       <Trouble plan={store.plan}/>
     </aside>
   </div>
