@@ -88,6 +88,13 @@ html, body { background: var(--paper); }
 .panel h2, dialog h2 { margin: 0; font: 700 1.2rem/1.2 var(--font-heading); }
 .hint { margin: 0; color: var(--muted-foreground); font-size: 0.82rem; }
 
+.toolbar { display: flex; flex-wrap: wrap; align-items: center; justify-content: space-between; gap: 0.5rem; margin-bottom: 0.7rem; }
+
+dialog { background: var(--sheet); }
+dialog.roomy { width: min(54rem, 100vw - 1.5rem); max-width: none; }
+.pairs { display: grid; grid-template-columns: repeat(2, minmax(0, 1fr)); align-items: start; gap: 0.75rem; }
+.form-buttons .remove { margin-inline-end: auto; color: var(--destructive); }
+
 @media (prefers-reduced-motion: reduce) {
   * { transition: none !important; }
 }

@@ -1,7 +1,11 @@
+import icons { Icon }
 import widgets/shortcuts { Command }
+import widgets/toasts
 import widgets/tooltips
+import ./rules/moves
 import ./store
 import ./views/masthead { Masthead }
+import ./views/session_dialog { SessionDialog }
 import ./views/tables_tab { TablesTab }
 
 type Shortcut = undo | redo
@@ -24,7 +28,25 @@ view Page() {
 
   <div class="app" on.keydown={press(event)}>
     <Masthead/>
+    <div class="toolbar"><NewSession/></div>
     <main><TablesTab/></main>
+    if store.editing is some(subject) { <Editor subject={subject}/> }
+    <toasts.ToastList/>
     <tooltips.Tooltips/>
   </div>
+}
+
+view NewSession() {
+  session = moves.fresh_session(store.day) else return
+
+  <button class="primary" on.click={store.open_editor(:session(session))}>
+    <Icon name={icons.plus}/>
+    "New session"
+  </button>
+}
+
+view Editor(subject: store.Subject) {
+  match subject {
+    :session(session) => <SessionDialog key={session.id} original={session}/>
+  }
 }

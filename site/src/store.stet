@@ -1,14 +1,17 @@
 // The day that's open, which is kept in the browser, and the history of changes to it.
 import storage
 import extra/undo
-import ./rules/day { Day }
+import widgets/toasts
+import ./rules/day { Day, Session }
 import ./rules/plan { Plan }
 import ./rules/sample
 
+// What a dialog is editing. It may not have been added to the day yet.
+pub type Subject = session(Session)
+
 var history = undo.History<Day>.new(max_steps: 200)
 
-// Undo would erase what another tab has done, so the history starts again from there.
-live saved = storage.slot("day", sample.sample_day(), on.outside_change: forget_history())
+live saved = storage.slot("day", sample.sample_day(), on.outside_change: follow_other_tab())
 
 pub live day = @saved.value
 pub live plan = Plan.of(@day)
@@ -17,6 +20,17 @@ pub live can_redo = @history.can_redo()
 
 // The plan as it was before the latest change, so that the page can show what that did.
 pub var previous: Plan? = none
+
+pub var editing: Subject? = none
+
+pub fn open_editor(subject: Subject) { @editing = subject }
+
+pub fn close_editor() { @editing = none }
+
+pub fn finish_editing(make_change: fn(edit Day)) {
+  change(make_change)
+  close_editor()
+}
 
 pub fn change(make_change: fn(edit Day)) {
   var next = copy @day
@@ -42,7 +56,13 @@ fn save(next: Day) {
   @saved.set(next)
 }
 
-fn forget_history() {
+// Undo, or a dialog that was opened earlier, could erase what the other tab has done.
+fn follow_other_tab() {
+  if @editing is not none {
+    toasts.show("Another tab changed this day, so your edit was closed.", kind: :warning)
+  }
+
+  close_editor()
   @history.clear()
   @previous = none
 }

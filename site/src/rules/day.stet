@@ -138,6 +138,11 @@ pub fn Day.put_session(edit self, session: Session) {
   @sessions[session.id] = session
 }
 
+pub fn Day.with_session(take self, session: Session) -> Day {
+  @put_session(session)
+  self
+}
+
 pub fn Day.remove_session(edit self, id: SessionId) { @sessions.retain((other, _) => other != id) }
 
 // The table's sessions go too.

@@ -1,6 +1,6 @@
 // What the host's gestures do to a session. They all keep it on the board.
 import ./clock { quarter_hour }
-import ./day { Day, Session, longest_play, shortest_play }
+import ./day { Day, Session, SessionId, longest_play, shortest_play }
 import ./layout
 
 pub fn column_of(day: Day, session: Session) -> Int {
@@ -26,4 +26,20 @@ pub fn lengthened(day: Day, session: Session, minutes: Int) -> Session {
   room = layout.board_hours(day).end - session.start
   wanted = session.play_minutes + nearest_quarter(minutes)
   Session { ..session, play_minutes: min(wanted, room).clamp(shortest_play, longest_play) }
+}
+
+// Returns a session to start from, of the game that has the fewest so far. It's none until the day
+// has a game and a table.
+pub fn fresh_session(day: Day) -> Session? {
+  game = try day.games.keys().min_by(id => day.sessions.count((_, session) => session.game == id))
+  Session {
+    id: SessionId(day.unused_id()),
+    game,
+    table: try day.tables.keys().first(),
+    start: layout.board_hours(day).start,
+    play_minutes: clock.hour,
+    fewest: 2,
+    most: 4,
+    audience: :anyone,
+  }
 }

@@ -2,6 +2,7 @@
 import ./clock { time_label }
 import ./day { Audience, Day, Session, SessionId }
 import ./plan { Plan }
+import ./schedule { Sitting }
 
 pub table audience_label(audience: Audience) -> Str {
   :newcomers   => "First impressions"
@@ -26,6 +27,16 @@ pub fn session_name(day: Day, session: Session) -> Text {
 
 pub fn player_range(session: Session) -> Text {
   if session.fewest == session.most { "{session.most}" } else { "{session.fewest}–{session.most}" }
+}
+
+pub fn describe_sitting(day: Day, sitting: Sitting) -> Text {
+  teaching = if sitting.newcomers.is_empty() {
+    "and nobody needs teaching"
+  } else {
+    "with {sitting.teach_minutes()} min to teach it"
+  }
+
+  "{day.person(sitting.game.designer).name} runs it {sitting.span.label()}, {teaching}."
 }
 
 pub fn why_unfilled(plan: Plan, session: Session) -> Text {

@@ -52,6 +52,7 @@ view PlacedSession(placement: Placement) {
       class="plain cover"
       aria-label="{wording.session_name(store.day, session)}, {store.day.table(session.table).name}"
       aria-describedby="board-help"
+      on.click={store.open_editor(:session(session))}
       on.keydown={nudge(session.id, event)}
     ></button>
   </div>

@@ -1,0 +1,50 @@
+// The parts that the dialogs share.
+import icons { Icon }
+import ../rules/clock { quarter_hour }
+import ../store
+
+const times_of_day = List.filled_by(clock.midnight / quarter_hour + 1, at => at * quarter_hour)
+
+pub view TimeSelect(label: Str, time: Int, latest: Int = clock.midnight, on.pick: Int) {
+  <NumberSelect
+    label={label}
+    number={time}
+    choices={times_of_day.filter(it => it <= latest)}
+    describe={it => clock.time_label(it)}
+    on.pick={on.pick(value)}
+  />
+}
+
+// The present number is always among the options, even if it isn't one of the usual choices.
+pub view NumberSelect(
+  label: Str,
+  number: Int,
+  choices: List<Int>,
+  describe: fn(Int) -> Text,
+  on.pick: Int,
+) {
+  <label>
+    {label}
+    <select value={number} on.change={on.pick(value)}>
+      for choice in (choices.filter(it => it != number) + [number]).sorted() {
+        <option value={choice}>{describe(choice)}</option>
+      }
+    </select>
+  </label>
+}
+
+// The buttons at the foot of a form that adds or edits a `noun`.
+pub view FormButtons(noun: Str, is_new: Bool, on.remove) {
+  <footer class="form-buttons">
+    if not is_new {
+      <button type="button" class="ghost remove" on.click={on.remove()}>
+        <Icon name={icons.trash_2}/>
+        "Remove"
+      </button>
+    }
+    <button type="button" on.click={store.close_editor()}>"Cancel"</button>
+    <button class="primary">
+      if is_new { "Add {noun}" } else { "Save" }
+    </button>
+  </footer>
+}
