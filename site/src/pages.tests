@@ -20,6 +20,7 @@ pub fn small_day() -> Day {
 
 pub fn open_day(day: Day) -> BrowserTab {
   tab = open_blank_tab()
+  tab.resize(1400, 1100)
   tab.store(:local, "day", json.encode(day))
   tab.visit("/")
   tab
@@ -28,4 +29,10 @@ pub fn open_day(day: Day) -> BrowserTab {
 // Returns each card's start and end, in the order that the sessions were added.
 pub fn times(tab: BrowserTab) -> List<Text> {
   tab.texts(css(".session-card .when")).map(line => "{line.cut(' ').0}")
+}
+
+// Points at the middle of one of the small day's three tables, where an hour is 104 pixels.
+pub fn point(tab: BrowserTab, column: Int, time: Int) {
+  width = tab.bounding_box(css("#surface")).width / 3.0
+  tab.point_at(css("#surface"), (F64(column) + 0.5) * width, F64(time - at(10)) * 104.0 / 60.0)
 }

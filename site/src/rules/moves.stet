@@ -3,11 +3,30 @@ import ./clock { quarter_hour }
 import ./day { Day, Session, SessionId, longest_play, shortest_play }
 import ./layout
 
+// A point on the board.
+pub data Spot { column: Int, time: Int }
+
+// What a drag has hold of.
+pub type Grip = card(SessionId) | bottom_edge(SessionId) | bare_table
+
+pub fn dragged(day: Day, grip: Grip, from: Spot, to: Spot) -> Session? {
+  distance = to.time - from.time
+  match grip {
+    :card(id) => moved(day, day.session(id), to.column, day.session(id).start + distance)
+    :bottom_edge(id) => lengthened(day, day.session(id), distance)
+    :bare_table => {
+      sliver = Session { ..try fresh_session(day), play_minutes: shortest_play }
+      placed = moved(day, sliver, from.column, min(from.time, to.time))
+      lengthened(day, placed, max(from.time, to.time) - placed.span(0).end)
+    }
+  }
+}
+
 pub fn column_of(day: Day, session: Session) -> Int {
   day.tables.keys().find(session.table) else panic("a session has a table")
 }
 
-pub fn nearest_quarter(minutes: Int) -> Int {
+fn nearest_quarter(minutes: Int) -> Int {
   (minutes + quarter_hour / 2).floor_div(quarter_hour) * quarter_hour
 }
 

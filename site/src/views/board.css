@@ -35,6 +35,7 @@
   background-color: var(--felt);
   background-image: linear-gradient(#ffffff26 1px, #0000 1px 50%, #ffffff0d 50% calc(50% + 1px), #0000 0);
   box-shadow: 0 0 28px #0004 inset;
+  cursor: crosshair;
 }
 
 .placed { position: absolute; padding: 2px 9px 1px; transition: 0.12s ease-out; transition-property: top, left, width, height; }
@@ -47,7 +48,16 @@
   min-height: 0;
   border-radius: 8px;
   background: none;
+  cursor: grab;
 }
 
 .cover:hover { box-shadow: 0 0 0 2px #fff8; }
 .cover:focus-visible { outline: 3px solid var(--gold); outline-offset: 0; }
+.held { z-index: 2; filter: drop-shadow(0 8px 10px #0008); }
+.held .cover { box-shadow: 0 0 0 3px var(--gold); cursor: grabbing; }
+
+.bottom-edge { position: absolute; inset: auto 9px 0; height: 8px; cursor: ns-resize; }
+
+.placed:hover .bottom-edge {
+  background: linear-gradient(#8889, #8889) center top / 2rem 3px no-repeat;
+}

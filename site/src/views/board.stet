@@ -1,4 +1,5 @@
 // The tables side by side, with the day running down them.
+import ../hand
 import ../rules/clock { Span }
 import ../rules/layout { Placement, percent_of }
 import ../rules/day { SessionId }
@@ -17,11 +18,19 @@ pub view Board() {
       for table in store.day.tables.values() { <h2>{table.name}</h2> }
     </div>
     <Ruler/>
-    <div id="surface" style.height="{@hours.minutes() / clock.hour * pixels_per_hour}px">
+    <div
+      id="surface"
+      on.touchmove={if hand.held is not none { event.prevent_default() }}
+      style.height="{@hours.minutes() / clock.hour * pixels_per_hour}px"
+    >
       for table in store.day.tables.values() {
-        <div class="felt" style.background-size="100% {pixels_per_hour}px"></div>
+        <div
+          class="felt"
+          on.pointerdown={hand.press(:bare_table, event)}
+          style.background-size="100% {pixels_per_hour}px"
+        ></div>
       }
-      for placement in layout.placements(store.plan) key placement.session.id {
+      for placement in layout.placements(hand.plan) key placement.session.id {
         <PlacedSession placement={placement}/>
       }
     </div>
@@ -42,19 +51,25 @@ view PlacedSession(placement: Placement) {
 
   <div
     class="placed"
+    class.held={hand.held?.id == session.id}
     style.top="{percent_of(span.start - @hours.start, @hours)}%"
     style.height="{percent_of(min(span.end, @hours.end) - span.start, @hours)}%"
     style.left="{F64(column * lanes + lane) * width}%"
     style.width="{width}%"
   >
-    <SessionCard plan={store.plan} session={session} is_crowded={lanes > 1}/>
+    <SessionCard plan={hand.plan} session={session} is_crowded={lanes > 1}/>
     <button
       class="plain cover"
       aria-label="{wording.session_name(store.day, session)}, {store.day.table(session.table).name}"
       aria-describedby="board-help"
-      on.click={store.open_editor(:session(session))}
+      on.click={
+        is_by_key = event.click_count == 0
+        if is_by_key or not hand.was_dragged { store.open_editor(:session(session)) }
+      }
       on.keydown={nudge(session.id, event)}
+      on.pointerdown={hand.press(:card(session.id), event)}
     ></button>
+    <div class="bottom-edge" on.pointerdown={hand.press(:bottom_edge(session.id), event)}></div>
   </div>
 }
 

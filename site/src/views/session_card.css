@@ -51,4 +51,5 @@
 
 /* A short or narrow card keeps what matters most. */
 .brief { padding-top: 2px; }
-.brief .when, .crowded .designer, .crowded .needs { display: none; }
+.brief .when { height: 0; margin: 0; }
+.crowded .designer, .crowded .needs { display: none; }

@@ -1,7 +1,7 @@
 // The board, with what follows from it at its side.
+import ../hand
 import ../rules/day { Audience }
 import ../rules/wording
-import ../store
 import ./balances { Balances }
 import ./board { Board }
 import ./tokens { AudienceIcon, PlayerToken }
@@ -11,14 +11,14 @@ pub view TablesTab() {
   <div class="tables-tab">
     <div>
       <p id="board-help" class="hint">
-        "Arrow keys move a session, and with Shift they change its length."
+        "Drag on a bare table to draw a session. Move one by dragging or with the arrow keys, and click it to edit."
       </p>
       <Board/>
       <Legend/>
     </div>
     <aside>
-      <Balances plan={store.plan} before={(store.previous else store.plan).ledger}/>
-      <Trouble plan={store.plan}/>
+      <Balances plan={hand.plan} before={hand.baseline.ledger}/>
+      <Trouble plan={hand.plan}/>
     </aside>
   </div>
 }

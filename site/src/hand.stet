@@ -1,0 +1,87 @@
+// The session that the host is dragging or drawing. The day doesn't change until it's let go.
+import page
+import extra/sortable/dragging
+import ./rules/day { Day, Session }
+import ./rules/layout
+import ./rules/moves { Grip, Spot }
+import ./rules/plan { Plan }
+import ./store
+
+// `day` is the day as it was when the session was lifted.
+data Hold { grip: Grip, day: Day, session: Session? = none }
+
+var pressed_at = Spot { column: 0, time: 0 }
+var hold: Hold? = none
+
+// The browser sends a click at the end of a drag, which mustn't open the session.
+pub var was_dragged = false
+
+live drag = dragging.drag<Grip>(
+  on.lift: lift(value),
+  on.follow: follow(),
+  on.drop: let_go(),
+  on.cancel: @hold = none,
+)
+
+// A drag counts for nothing once the day has changed under it, as by Undo or another tab.
+pub live held: Session? = if @hold is some(hold) and hold.day == store.day {
+  hold.session
+} else {
+  none
+}
+
+// The plan as it would be if the session were let go now, and the one to compare that with.
+pub live plan = if @held is some(session) {
+  Plan.of(store.day.with_session(session))
+} else {
+  store.plan
+}
+
+pub live baseline = if @held is none { store.previous else store.plan } else { store.plan }
+
+task put_back_at_escape {
+  run while @hold is not none
+
+  await Window.wait_for_key("Escape")
+  @hold = none
+}
+
+pub fn press(grip: Grip, pointer: PointerEvent) {
+  spot = spot_at(pointer.client_x, pointer.client_y) else return
+  if @drag.begin(grip, pointer.handle) { (@pressed_at, @was_dragged) = (spot, false) }
+}
+
+fn lift(grip: Grip) {
+  @was_dragged = true
+  @hold = Hold { grip, day: store.day }
+  follow()
+}
+
+fn follow() {
+  spot = spot_at(@drag.pointer.x, @drag.pointer.y) else return
+  current = copy (@hold else return)
+  session = moves.dragged(current.day, current.grip, @pressed_at, spot)
+  if session != current.session { @hold = Hold { ..current, session } }
+}
+
+fn let_go() {
+  dropped = copy @held
+  @hold = none
+  session = dropped else return
+  if store.day.sessions.has(session.id) {
+    store.change(day => day.put_session(session))
+  } else {
+    store.open_editor(:session(session))
+  }
+}
+
+fn spot_at(x: F64, y: F64) -> Spot? {
+  surface = try page.rect("#surface")
+  hours = layout.board_hours(store.day)
+  column = (x - surface.x) / surface.width * F64(store.day.tables.size)
+  minutes = (y - surface.y) / surface.height * F64(hours.minutes())
+  Spot {
+    column: column.floor().to_int_clamped(0, store.day.tables.size - 1),
+    time: hours.start + minutes.round().to_int_clamped(0, hours.minutes()),
+  }
+}
