@@ -4,6 +4,7 @@ import extra/sortable/dragging
 import ./rules/day { Day, Session }
 import ./rules/layout
 import ./rules/moves { Grip, Spot }
+import ./rules/openings { Opening }
 import ./rules/plan { Plan }
 import ./store
 
@@ -38,6 +39,28 @@ pub live plan = if @held is some(session) {
 }
 
 pub live baseline = if @held is none { store.previous else store.plan } else { store.plan }
+
+// The places where the session that's being moved would fill.
+pub var openings_found: List<Opening> = []
+
+live lifted: Session? = if @hold is some(hold) and hold.grip is :card(id) {
+  hold.day.session(id)
+} else {
+  none
+}
+
+task find_openings {
+  restart on @lifted
+
+  @openings_found = []
+  session = copy (@lifted else return)
+  before = copy store.plan
+  for start in openings.starts_to_try(before.day(), session) {
+    // Each time takes a whole plan, so the drag gets a turn in between.
+    await sleep(1ms)
+    @openings_found += openings.openings_at(before, session, start)
+  }
+}
 
 task put_back_at_escape {
   run while @hold is not none

@@ -24,6 +24,18 @@ test "the seats and balances follow a drag, and its drop is one step" {
   expect tab.count(css("dialog")) == 1
 }
 
+test "while a session is held, the board marks where it would fill" {
+  tab = holding_comet_at_quarter_past_one()
+  wait(1s)
+
+  // Comet needs everyone, so it has to follow Bramble and end before Di leaves.
+  expect tab.texts(css(".opening:not(.costly)")).sorted()
+    == ["12:45", "13:00", "13:15"].flat_map(time => List.filled(3, "{time} fills"))
+  expect tab.texts(css(".opening.costly")).has("12:30 fills, but another won't")
+  tab.pointer_up()
+  expect tab.count(css(".opening")) == 0
+}
+
 test "Escape puts a dragged session back" {
   tab = holding_comet_at_quarter_past_one()
   tab.press("escape")

@@ -61,3 +61,16 @@
 .placed:hover .bottom-edge {
   background: linear-gradient(#8889, #8889) center top / 2rem 3px no-repeat;
 }
+
+.opening {
+  position: absolute;
+  padding: 3px 8px;
+  border: solid #0000;
+  border-width: 1px 3px;
+  background: #5ff0a85c padding-box;
+  color: #fff;
+  font-size: 0.72rem;
+  pointer-events: none;
+}
+
+.opening.costly { background-color: #b8741a70; color: #ffe9bd; }

@@ -4,6 +4,7 @@ import ../rules/clock { Span }
 import ../rules/layout { Placement, percent_of }
 import ../rules/day { SessionId }
 import ../rules/moves
+import ../rules/openings { Opening }
 import ../rules/wording
 import ../store
 import ./session_card { SessionCard }
@@ -30,6 +31,9 @@ pub view Board() {
           style.background-size="100% {pixels_per_hour}px"
         ></div>
       }
+      for opening in hand.openings_found key (opening.session.table, opening.session.start) {
+        <OpeningMark opening={opening}/>
+      }
       for placement in layout.placements(hand.plan) key placement.session.id {
         <PlacedSession placement={placement}/>
       }
@@ -42,6 +46,23 @@ view Ruler() {
     for time in @hours.start..=@hours.end by clock.hour {
       <span style.top="{percent_of(time - @hours.start, @hours)}%">{clock.time_label(time)}</span>
     }
+  </div>
+}
+
+view OpeningMark(opening: Opening) {
+  column = store.day.tables.keys().find(opening.session.table) else return
+  width = 100.0 / F64(store.day.tables.size)
+
+  <div
+    class="opening"
+    class.costly={opening.is_costly}
+    style.top="{percent_of(opening.session.start - @hours.start, @hours)}%"
+    style.height="{percent_of(clock.quarter_hour, @hours)}%"
+    style.left="{F64(column) * width}%"
+    style.width="{width}%"
+  >
+    "{clock.time_label(opening.session.start)} fills"
+    if opening.is_costly { ", but another won't" }
   </div>
 }
 

@@ -1,7 +1,12 @@
 // The sessions that can't fill, and why.
 import icons { Icon }
+import ../hand
+import ../rules/clock
+import ../rules/day { Session }
+import ../rules/openings
 import ../rules/plan { Plan }
 import ../rules/wording
+import ../store
 
 pub view Trouble(plan: Plan) {
   unfilled = plan.unfilled()
@@ -23,7 +28,42 @@ pub view Trouble(plan: Plan) {
       <div class="problem">
         <strong>{wording.session_name(plan.day(), session)}</strong>
         <p class="hint">{wording.why_unfilled(plan, session)}</p>
+        if hand.held is none { <Remedy session={session}/> }
       </div>
     }
   </section>
+}
+
+type Search = looking | found(Session) | exhausted
+
+// Offers the nearest move that fills the session and empties no other table.
+view Remedy(session: Session) {
+  var search = Search.looking
+
+  task look {
+    restart on store.day
+
+    @search = :looking
+    for start in openings.starts_to_try(store.day, session) {
+      await sleep(1ms)
+      if openings.openings_at(store.plan, session, start).first() is some(opening)
+          and not opening.is_costly {
+        @search = :found(opening.session)
+        return
+      }
+    }
+
+    @search = :exhausted
+  }
+
+  match @search {
+    :looking => <button class="small" disabled>"Looking for a better time…"</button>
+    :found(moved) => {
+      <button class="small" on.click={store.change(day => day.put_session(moved))}>
+        <Icon name={icons.wand_sparkles}/>
+        "Move to {clock.time_label(moved.start)}, {store.day.tables.get(moved.table)?.name else ""}"
+      </button>
+    }
+    :exhausted => <p class="hint">"No clear time was found for it. Try changing who it needs."</p>
+  }
 }

@@ -1,0 +1,21 @@
+import test_tabs { css, wait }
+import ../pages { open_day, small_day }
+import ../rules/fixtures { set_known_by }
+
+with test_tabs
+
+test "the nearest time that works is offered, and one click moves the session there" {
+  tab = open_day(small_day())
+  wait(2s)
+  tab.click("Move to 13:15, Table 2")
+  expect tab.is_visible("Comet at 13:15, Table 2") and tab.is_visible("Every table fills")
+}
+
+test "it says so if no move would help" {
+  var day = small_day()
+  set_known_by(edit day, 2, [3])
+  tab = open_day(day)
+  wait(2s)
+  expect tab.has_text(css(".problem"), "No clear time was found")
+    and tab.count(css(".problem button")) == 0
+}
