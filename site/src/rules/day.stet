@@ -21,6 +21,9 @@ pub type Color = red | orange | yellow | green | teal | blue | purple | pink
 // Whom a session needs as its players.
 pub type Audience = newcomers | anyone | experienced
 
+// What the host wants for one person at one session.
+pub type Wish = automatic | ask_for | leave_out
+
 pub data Person { key id: PersonId, name: Text, arrives: TimeOfDay, leaves: TimeOfDay }
   where arrives < leaves
 
@@ -45,6 +48,9 @@ pub data Session {
   fewest: Seats,
   most: Seats,
   audience: Audience,
+  asked_for: List<PersonId> = [],  // These people are seated first, if the rules allow it.
+  left_out: List<PersonId> = [],
+  is_locked: Bool = false,  // A locked session takes only those who were asked for.
 } where fewest <= most
 
 pub type Day {
@@ -78,6 +84,36 @@ pub fn Game.was_known_by(self, person: PersonId) -> Bool {
 pub fn Session.span(self, teach_minutes: Int) -> Span {
   Span { start: @start, end: @start + teach_minutes + @play_minutes }
 }
+
+pub fn Session.allows(self, person: PersonId) -> Bool {
+  not @left_out.has(person) and (not @is_locked or @asked_for.has(person))
+}
+
+pub fn Session.wish_for(self, person: PersonId) -> Wish {
+  if not @allows(person) {
+    :leave_out
+  } else if @asked_for.has(person) {
+    :ask_for
+  } else {
+    :automatic
+  }
+}
+
+pub fn Session.set_wish(edit self, person: PersonId, wish: Wish) {
+  @asked_for.retain(other => other != person)
+  @left_out.retain(other => other != person)
+  match wish {
+    :automatic => {}
+    :ask_for => @asked_for.push(person)
+    :leave_out => @left_out.push(person)
+  }
+}
+
+pub fn Session.lock(edit self, players: List<PersonId>) {
+  (@is_locked, @asked_for) = (true, players)
+}
+
+pub fn Session.unlock(edit self) { (@is_locked, @asked_for) = (false, []) }
 
 pub fn Day.new(title: Str) -> Day { Day { title } }
 
@@ -163,4 +199,5 @@ pub fn Day.remove_person(edit self, id: PersonId) {
   @sessions.retain((_, session) => @games.has(session.game))
   @people.retain((other, _) => other != id)
   for _, edit game in @games { game.known_by.retain(other => other != id) }
+  for _, edit session in @sessions { session.set_wish(id, :automatic) }
 }

@@ -5,7 +5,9 @@ test "removing a designer removes their game, its sessions and what they knew" {
   set_known_by(edit day, 1, [0, 3])
   book(edit day, 0, at(10), (1, 2))
   kept = book(edit day, 1, at(10), (1, 2))
+  day.put_session(Session { ..day.session(kept), asked_for: people([0, 2]) })
   day.remove_person(PersonId(0))
+  expect day.session(kept).asked_for == people([2])
   expect day.people.keys() == people([1, 2, 3])
   expect day.games.keys() == [GameId(1), GameId(2)]
   expect day.sessions.keys() == [kept]

@@ -95,6 +95,15 @@ fn Draft.taught_span(self, slot: Slot) -> Span {
 
 pub fn Draft.overlap(self, a: Slot, b: Slot) -> Bool { a != b and @span(a).overlaps(@span(b)) }
 
+pub fn Draft.is_allowed(self, person: Attendee, slot: Slot) -> Bool {
+  @session(slot).allows(@people[person].id)
+}
+
+// Whether the person, once seated, has to stay.
+pub fn Draft.is_fixed(self, person: Attendee, slot: Slot) -> Bool {
+  person == @designer(slot) or @session(slot).asked_for.has(@people[person].id)
+}
+
 pub fn Draft.is_busy(self, person: Attendee, slot: Slot) -> Bool {
   @diaries[person].any(other => @overlap(slot, other))
 }
@@ -119,7 +128,8 @@ pub fn Draft.join(edit self, person: Attendee, slot: Slot) -> Bool {
 }
 
 pub fn Draft.leave(edit self, person: Attendee, slot: Slot) -> Bool {
-  @set_diary(person, @diaries[person].filter(other => other != slot))
+  not @is_fixed(person, slot)
+    and @set_diary(person, @diaries[person].filter(other => other != slot))
 }
 
 // Returns false, and changes nothing, if the diary would break a rule for anyone.
@@ -147,7 +157,7 @@ fn Draft.count_seats(edit self, person: Attendee, change: Int) {
 fn Draft.can_keep_diary(self, person: Attendee) -> Bool {
   var free_from: Int = @people[person].arrives
   for slot in @diaries[person] {
-    is_welcome = @session(slot).audience.admits(@is_new(person, slot))
+    is_welcome = @is_allowed(person, slot) and @session(slot).audience.admits(@is_new(person, slot))
     if person != @designer(slot) and not is_welcome { return false }
     if @session(slot).start < free_from { return false }
     free_from = @span(slot).end

@@ -93,3 +93,17 @@ test "a designer whose own session comes later still pays for it in the morning"
   book(edit day, 2, at(14), (1, 1))
   expect players(Plan.of(day), morning) == people([2])
 }
+
+test "the host's wishes outrank the balance, but not the rules" {
+  var day = room(6)
+  set_hours(edit day, 4, at(12), at(18))
+  id = book(edit day, 0, at(10), (2, 2))
+  book(edit day, 1, at(14), (1, 1))
+  day.put_session(Session {
+    ..day.session(id),
+    asked_for: people([4, 5]),
+    left_out: people([1, 2]),
+  })
+
+  expect players(Plan.of(day), id) == people([3, 5])
+}

@@ -1,5 +1,5 @@
 // Proposes who should sit where. It's a search that can miss a seating, and isn't proved.
-import ./day { Day, PersonId, SessionId }
+import ./day { Day, PersonId, Session, SessionId }
 import ./draft { Draft, Slot }
 import ./recruiting
 import ./sharing
@@ -33,11 +33,10 @@ pub fn propose(day: Day) -> Proposal {
 }
 
 // Gives each session that isn't open yet its fewest players, and returns why any went without.
-// First-impression tests choose first, since their players are the hardest to replace. Otherwise
-// the earlier session does. One that has opened is never closed for another's sake.
+// One that has opened is never closed for another's sake.
 fn open_sessions(edit draft: Draft) -> Map<SessionId, Shortfall> {
   var shortfalls = Map<SessionId, Shortfall>()
-  for slot in draft.slots().sorted_by(it => draft.session(it).audience is not :newcomers) {
+  for slot in draft.slots().sorted_by(it => turn(draft.session(it))) {
     if draft.is_open(slot) { continue }
     draft = opened(draft, slot) catch shortfall {
       opened_by_skipping_a_lesson(draft, slot) else {
@@ -48,6 +47,12 @@ fn open_sessions(edit draft: Draft) -> Map<SessionId, Shortfall> {
   }
 
   shortfalls
+}
+
+// Locked sessions choose first, since they may have been played already. First-impression tests are
+// next, since their players are the hardest to replace. In each turn, earlier sessions go first.
+fn turn(session: Session) -> Int {
+  if session.is_locked { 0 } else if session.audience is :newcomers { 1 } else { 2 }
 }
 
 fn opened(draft: Draft, slot: Slot) -> Draft {
@@ -88,9 +93,15 @@ fn opened_by_skipping_a_lesson(draft: Draft, slot: Slot) -> Draft? {
   none
 }
 
-// Seats the designer, and as many of the fewest players as can be found.
+// Seats the designer, those who were asked for, and as many of the fewest players as can be found.
 fn gathered(take draft: Draft, slot: Slot) -> Draft {
   seat_designer(edit draft, slot)
+  for person in recruiting.candidates(draft, slot) {
+    if draft.is_fixed(person, slot) and not draft.is_full(slot) {
+      _ = recruiting.bring(edit draft, person, slot)
+    }
+  }
+
   recruit_the_fewest(edit draft, slot)
   draft
 }

@@ -1,6 +1,6 @@
 // Tries the planner on many days, against the proved Schedule and an exhaustive search.
 import random
-import ./day { Audience, Session }
+import ./day { Audience, Wish }
 import ./fixtures { at, book, room, set_hours, set_known_by }
 import ./plan { Plan }
 import ./schedule { Schedule }
@@ -22,6 +22,20 @@ fn crowded_day(seed: u64, headcount: Int, session_count: Int) -> Day {
     seats = (fewest, fewest + rng.below(3))
     (game, table, audience) = (rng.below(3), rng.below(3), Audience.all[rng.below(3)])
     book(edit day, game, at(10) + 15 * rng.below(20), seats, audience: audience, table: table)
+  }
+
+  day
+}
+
+fn with_wishes(take day: Day, seed: u64) -> Day {
+  var rng = random.new(seed)
+  for id in day.sessions.keys() {
+    var session = Session { ..day.session(id), is_locked: rng.below(5) == 0 }
+    for person in day.people.keys() {
+      if rng.below(2) == 0 { session.set_wish(person, Wish.all[rng.below(3)]) }
+    }
+
+    day.put_session(session)
   }
 
   day
@@ -54,9 +68,30 @@ type Headcount = Int where 3 <= it <= 14
 type SessionCount = Int where 0 <= it <= 12
 
 test "every proposal keeps the rules" (seed: u64, headcount: Headcount, sessions: SessionCount) {
-  day = crowded_day(seed, headcount, sessions)
-  plan = Plan.of(day)
-  for id, _ in day.sessions { expect plan.fills(id) != plan.shortfalls.has(id) }
+  plain = crowded_day(seed, headcount, sessions)
+  for day in [with_wishes(plain, seed), plain] {
+    plan = Plan.of(day)
+    for id, _ in day.sessions { expect plan.fills(id) != plan.shortfalls.has(id) }
+  }
+}
+
+test "a locked morning stays as it is when the afternoon goes" (seed: u64, headcount: Headcount) {
+  var day = crowded_day(seed, headcount, 10)
+  morning = Plan.of(day).schedule.sittings.filter(sitting => sitting.span.start < at(12))
+  for sitting in morning {
+    var session = copy sitting.session
+    session.lock(sitting.players)
+    day.put_session(session)
+  }
+
+  for session in day.sessions_in_order() {
+    if session.start < at(12) { continue }
+    day.remove_session(session.id)
+    schedule = Plan.of(day).schedule
+    for sitting in morning {
+      expect schedule.sitting(sitting.session.id)?.players == sitting.players
+    }
+  }
 }
 
 // The planner isn't exhaustive. Of the next 9,000 seeds it misses six, such as 8678, where a table

@@ -79,7 +79,7 @@ fn routes(draft: Draft, person: Attendee, slot: Slot) -> List<List<Slot>> {
 fn Search.try_route(edit self, edit draft: Draft, person: Attendee, route: List<Slot>) -> Bool {
   diary = copy draft.diaries[person]
   given_up = diary.filter(held => route.any(wanted => are_exclusive(draft, person, held, wanted)))
-  if given_up.any(slot => draft.designer(slot) == person) { return false }
+  if given_up.any(slot => draft.is_fixed(person, slot)) { return false }
 
   var trial = draft
   if not trial.set_diary(person, diary.filter(slot => not given_up.has(slot)) + route) {

@@ -57,6 +57,8 @@ spec fn has_the_players_it_needs(sitting: Sitting) -> Bool {
   (session, players) = (sitting.session, sitting.players)
   session.fewest <= players.size <= session.most
     and not players.has(sitting.game.designer)
+    and every player in players { not session.left_out.has(player) }
+    and every player in players { not session.is_locked or session.asked_for.has(player) }
     and every at in 0..players.size { not players[..at].has(players[at]) }
     and match session.audience {
       :newcomers => every player in players { sitting.newcomers.has(player) }
@@ -100,6 +102,7 @@ fn suits_its_session(sitting: Sitting) -> Bool {
   (session, players) = (sitting.session, sitting.players)
   for at, player in players {
     if player == sitting.game.designer or players[..at].has(player) { return false }
+    if not session.allows(player) { return false }
     if not session.audience.admits(sitting.newcomers.has(player)) { return false }
   }
 
