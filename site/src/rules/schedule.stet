@@ -115,6 +115,10 @@ pub fn Schedule.sitting(self, id: SessionId) -> read Sitting? {
   @sittings.first_where(sitting => sitting.session.id == id)
 }
 
+pub fn Schedule.itinerary(self, person: PersonId) -> List<Sitting> {
+  @sittings.filter(sitting => sitting.involves(person))
+}
+
 pub fn Schedule.is_new(self, person: PersonId, game: Game, time: Int) -> Bool {
   not knows(@sittings, person, game, time)
 }

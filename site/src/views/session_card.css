@@ -19,10 +19,10 @@
 }
 
 .heading { display: flex; align-items: baseline; gap: 5px; white-space: nowrap; }
-.title, .designer, .when { overflow: hidden; text-overflow: ellipsis; white-space: nowrap; }
-.title { font: 700 0.98rem/1.2 var(--font-heading); }
-.designer { flex: 1 1 0; color: var(--game-ink); }
-.when { margin-bottom: 4px; color: var(--game-ink); font-variant-numeric: tabular-nums; }
+.title, .details { overflow: hidden; text-overflow: ellipsis; white-space: nowrap; }
+.title { flex: 1; font: 700 0.98rem/1.2 var(--font-heading); }
+.designer { margin-right: 0.4rem; font-weight: 700; }
+.details { margin-bottom: 4px; color: var(--game-ink); font-variant-numeric: tabular-nums; }
 
 .needs {
   display: inline-flex;
@@ -51,5 +51,5 @@
 
 /* A short or narrow card keeps what matters most. */
 .brief { padding-top: 2px; }
-.brief .when { height: 0; margin: 0; }
+.brief .details { height: 0; margin: 0; }
 .crowded .designer, .crowded .needs { display: none; }

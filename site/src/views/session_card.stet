@@ -23,16 +23,21 @@ pub view SessionCard(plan: Plan, session: Session, is_crowded: Bool) {
     <div class="teaching-band" style.height="{layout.percent_of(teaching, span)}%"></div>
     <div class="heading">
       <strong class="title">{game.title}</strong>
-      <span class="designer">{day.person(game.designer).name}</span>
+      if session.is_locked {
+        <span role="img" aria-label="Seats locked"><Icon name={icons.lock}/></span>
+      }
       <span class="needs" data-audience={session.audience}>
         <AudienceIcon audience={session.audience}/>
         <span class="sr-only">"{wording.audience_label(session.audience)}, "</span>
         {wording.player_range(session)}
       </span>
     </div>
-    <div class="when">
-      {span.label()}
-      if teaching > 0 { " · {teaching} min teach" }
+    <div class="details">
+      <span class="designer">{day.person(game.designer).name}</span>
+      <span class="when">
+        {span.label()}
+        if teaching > 0 { " · {teaching} min teach" }
+      </span>
     </div>
     if plan.schedule.sitting(session.id) is some(sitting) {
       <Players day={day} sitting={sitting}/>

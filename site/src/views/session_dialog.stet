@@ -7,6 +7,7 @@ import ../rules/wording
 import ../store
 import ./fields { FormButtons, NumberSelect, TimeSelect }
 import ./outcome { Outcome }
+import ./roster { Roster }
 import ./tokens { AudienceIcon }
 
 const seat_counts = List.filled_by(most_seats, at => at + 1)
@@ -39,6 +40,7 @@ pub view SessionDialog(original: Session) {
         </div>
         <div class="stack">
           <Outcome plan={@preview} before={store.plan} session={@session}/>
+          <Roster plan={@preview} session={edit @session}/>
         </div>
       </div>
       <FormButtons

@@ -1,0 +1,54 @@
+// Why each person is, or isn't, at a session's table.
+import ./clock { time_label }
+import ./day { Person, Session }
+import ./plan { Plan }
+
+pub type Status = seated | free | saved | busy | unsuited | away | left_out
+
+pub data Standing { person: Person, status: Status, note: Text }
+
+// Returns everyone but the game's designer.
+pub fn roster(plan: Plan, session: Session) -> List<Standing> {
+  designer = plan.day().game(session.game).designer
+  plan.day().people.values().filter(person => person.id != designer).map(person => {
+    (status, note) = explain(plan, session, person)
+    Standing { person, status, note }
+  })
+}
+
+fn explain(plan: Plan, session: Session, person: Person) -> (Status, Text) {
+  schedule = plan.schedule
+  is_new = schedule.is_new(person.id, plan.day().game(session.game), session.start)
+  players = schedule.sitting(session.id)?.players else []
+  if players.has(person.id) {
+    return (:seated, if is_new { "Seated, new to it" } else { "Seated, knows it" })
+  }
+
+  if not session.allows(person.id) { return (:left_out, "Left out") }
+
+  span = plan.span_of(session)
+  if person.arrives > span.start { return (:away, "Arrives at {time_label(person.arrives)}") }
+  if person.leaves < span.end { return (:away, "Leaves at {time_label(person.leaves)}") }
+  if not session.audience.admits(is_new) {
+    return (:unsuited, if is_new { "Hasn't played it yet" } else { "Has already played it" })
+  }
+
+  for other in schedule.itinerary(person.id) {
+    if other.span.overlaps(span) {
+      verb = if other.game.designer == person.id { "Running" } else { "Playing" }
+      return (:busy, "{verb} {other.game.title}")
+    }
+
+    is_later_test = other.session.audience is :newcomers and other.span.start > span.start
+    if is_later_test and other.game.id == session.game {
+      return (:saved, "Saved for first impressions at {time_label(other.span.start)}")
+    }
+  }
+
+  is_untaught = span.minutes() == session.play_minutes
+  if is_new and is_untaught and players.size < session.most {
+    return (:unsuited, "New, with no time to teach")
+  }
+
+  (:free, "Free")
+}

@@ -1,0 +1,35 @@
+import ./day { Day, SessionId }
+import ./fixtures { at, book, room, set_hours, set_known_by }
+
+fn notes(day: Day, id: SessionId) -> List<Text> {
+  roster(Plan.of(day), day.session(id)).map(it => "{it.person.name}: {it.note}")
+}
+
+test "everyone who isn't seated has a reason" {
+  var day = room(7)
+  set_known_by(edit day, 0, [1, 2, 3, 5, 6])
+  set_known_by(edit day, 1, [2])
+  set_hours(edit day, 5, at(12), at(18))
+  set_hours(edit day, 6, at(10), at(10, minute: 30))
+  morning = book(edit day, 0, at(10), (1, 4))
+  beside = book(edit day, 1, at(10), (1, 1), audience: :experienced)
+  afternoon = book(edit day, 0, at(14), (1, 1), audience: :newcomers)
+  expect notes(day, morning) == [
+    "Bo: Running Bramble",
+    "Cy: Playing Bramble",
+    "Di: Seated, knows it",
+    "Ed: Saved for first impressions at 14:00",
+    "Flo: Arrives at 12:00",
+    "Gus: Leaves at 10:30",
+  ]
+  expect notes(day, beside).has("Ed: Hasn't played it yet")
+  expect notes(day, afternoon).has("Di: Has already played it")
+}
+
+test "a spare seat stays empty if teaching would run into the table's next session" {
+  var day = room(3)
+  set_known_by(edit day, 0, [1])
+  first = book(edit day, 0, at(10), (1, 2))
+  book(edit day, 1, at(11), (1, 1), table: 0)
+  expect notes(day, first) == ["Bo: Seated, knows it", "Cy: New, with no time to teach"]
+}

@@ -1,0 +1,35 @@
+import test_tabs { css }
+import ../pages { open_day, small_day }
+
+with test_tabs
+
+const lock = "Lock these seats, so that other moves don't reshuffle them"
+
+test "someone who's left out loses their seat, until that's pressed again" {
+  tab = open_day(small_day())
+  tab.click("Azure at 10:00, Table 0")
+  tab.click("Leave out Cy")
+  expect tab.texts(css(".note")) == ["Free", "Left out", "Free"] and tab.is_disabled(lock)
+  tab.click("Leave out Cy")
+  expect tab.texts(css(".note")) == List.filled(3, "Seated, new to it")
+}
+
+test "someone who's asked for gets the only seat" {
+  tab = open_day(small_day())
+  tab.click("Azure at 10:00, Table 0")
+  tab.type("Most players", "1")
+  expect tab.texts(css(".note")) == ["Seated, new to it", "Free", "Free"]
+  tab.click("Ask for Di")
+  tab.click("Save")
+  expect tab.texts(css(".session-card .token")) == ["Di (new)", "Ann", "Cy"]
+}
+
+test "a locked table keeps its players, even from a first-impression test" {
+  tab = open_day(small_day())
+  tab.click("Bramble at 12:00, Table 1")
+  tab.click(lock)
+  tab.click("Save")
+  tab.click("Comet at 15:00, Table 2")
+  tab.type("Starts", "12:00")
+  expect tab.texts(css(".outcome p")) == ["Cy is needed at Bramble, 12:00–12:45."]
+}
