@@ -90,6 +90,9 @@ html, body { background: var(--paper); }
 
 .toolbar { display: flex; flex-wrap: wrap; align-items: center; justify-content: space-between; gap: 0.5rem; margin-bottom: 0.7rem; }
 
+.toolbar [role="tablist"] { flex: 1; }
+[role="tabpanel"] { margin: 0; padding: 0; }
+
 dialog { background: var(--sheet); }
 dialog.roomy { width: min(54rem, 100vw - 1.5rem); max-width: none; }
 .pairs { display: grid; grid-template-columns: repeat(2, minmax(0, 1fr)); align-items: start; gap: 0.75rem; }

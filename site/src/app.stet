@@ -1,12 +1,21 @@
 import icons { Icon }
+import widgets/dialog
 import widgets/shortcuts { Command }
+import widgets/tabs
 import widgets/toasts
 import widgets/tooltips
 import ./rules/moves
 import ./store
 import ./views/masthead { Masthead }
+import ./views/people_tab { PeopleTab }
+import ./views/person_dialog { PersonDialog }
 import ./views/session_dialog { SessionDialog }
 import ./views/tables_tab { TablesTab }
+
+table Tab | label: Str {
+  tables  | "Tables"
+  people  | "People"
+}
 
 type Shortcut = undo | redo
 
@@ -14,6 +23,8 @@ const commands = [
   Command { id: Shortcut.undo, label: "Undo", keys: "mod+z" },
   Command { id: Shortcut.redo, label: "Redo", keys: "mod+shift+z" },
 ]
+
+var shown_tab = Tab.tables
 
 view Page() {
   var listener = shortcuts.Listener()
@@ -28,25 +39,51 @@ view Page() {
 
   <div class="app" on.keydown={press(event)}>
     <Masthead/>
-    <div class="toolbar"><NewSession/></div>
-    <main><TablesTab/></main>
+    <div class="toolbar">
+      <tabs.Tabs
+        id="views"
+        aria-label="Views"
+        items={Tab.all}
+        selected={@shown_tab}
+        on.select={@shown_tab = value}
+      >
+        view label(item) { {item.label} }
+      </tabs.Tabs>
+      <MainButton/>
+    </div>
+    <main>
+      <tabs.Panel id="views">
+        match @shown_tab {
+          :tables => <TablesTab/>
+          :people => <PeopleTab/>
+        }
+      </tabs.Panel>
+    </main>
     if store.editing is some(subject) { <Editor subject={subject}/> }
+    <dialog.ConfirmDialog/>
     <toasts.ToastList/>
     <tooltips.Tooltips/>
   </div>
 }
 
-view NewSession() {
-  session = moves.fresh_session(store.day) else return
+view MainButton() {
+  match @shown_tab {
+    :tables => <AddButton
+      label="New session"
+      disabled={moves.fresh_session(store.day) is none}
+      on.click={tables_tab.add_session()}
+    />
+    :people => <AddButton label="Add people" on.click={people_tab.add_people()}/>
+  }
+}
 
-  <button class="primary" on.click={store.open_editor(:session(session))}>
-    <Icon name={icons.plus}/>
-    "New session"
-  </button>
+view AddButton(label: Str, ...button) {
+  <button class="primary" ...><Icon name={icons.plus}/>{label}</button>
 }
 
 view Editor(subject: store.Subject) {
   match subject {
     :session(session) => <SessionDialog key={session.id} original={session}/>
+    :person(person) => <PersonDialog key={person.id} original={person}/>
   }
 }

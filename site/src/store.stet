@@ -2,12 +2,12 @@
 import storage
 import extra/undo
 import widgets/toasts
-import ./rules/day { Day, Session }
+import ./rules/day { Day, Person, Session }
 import ./rules/plan { Plan }
 import ./rules/sample
 
 // What a dialog is editing. It may not have been added to the day yet.
-pub type Subject = session(Session)
+pub type Subject = session(Session) | person(Person)
 
 var history = undo.History<Day>.new(max_steps: 200)
 
@@ -34,7 +34,8 @@ pub fn finish_editing(make_change: fn(edit Day)) {
 
 pub fn change(make_change: fn(edit Day)) {
   var next = copy @day
-  @history.change(edit next, make_change)
+  make_change(edit next)
+  if next != @day { @history.record(@day) }
   save(next)
 }
 

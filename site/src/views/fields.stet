@@ -1,5 +1,6 @@
 // The parts that the dialogs share.
 import icons { Icon }
+import widgets/dialog
 import ../rules/clock { quarter_hour }
 import ../store
 
@@ -33,8 +34,23 @@ pub view NumberSelect(
   </label>
 }
 
-// The buttons at the foot of a form that adds or edits a `noun`.
-pub view FormButtons(noun: Str, is_new: Bool, on.remove) {
+pub view Problem(message: Text?) {
+  if message is some(text) { <p class="alert danger" role="alert">{text}</p> }
+}
+
+// It asks only if `count` other things would go too.
+pub fn confirm_removal(name: Str, count: Int, noun: Str) -> Bool {
+  if count == 0 { return true }
+  detail = "This also removes {count.with_noun(noun)}."
+  await dialog.confirm(
+    "Remove {name}?",
+    detail: detail,
+    accept: "Remove anyway",
+    is_destructive: true,
+  )
+}
+
+pub view FormButtons(add_label: Str, is_new: Bool, on.remove) {
   <footer class="form-buttons">
     if not is_new {
       <button type="button" class="ghost remove" on.click={on.remove()}>
@@ -44,7 +60,7 @@ pub view FormButtons(noun: Str, is_new: Bool, on.remove) {
     }
     <button type="button" on.click={store.close_editor()}>"Cancel"</button>
     <button class="primary">
-      if is_new { "Add {noun}" } else { "Save" }
+      if is_new { {add_label} } else { "Save" }
     </button>
   </footer>
 }

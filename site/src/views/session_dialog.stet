@@ -44,7 +44,7 @@ pub view SessionDialog(original: Session) {
         </div>
       </div>
       <FormButtons
-        noun="session"
+        add_label="Add session"
         is_new={@is_new}
         on.remove={store.finish_editing(day => day.remove_session(original.id))}
       />

@@ -1,11 +1,17 @@
 // The board, with what follows from it at its side.
 import ../hand
 import ../rules/day { Audience }
+import ../rules/moves
 import ../rules/wording
+import ../store
 import ./balances { Balances }
 import ./board { Board }
 import ./tokens { AudienceIcon, PlayerToken }
 import ./trouble { Trouble }
+
+pub fn add_session() {
+  store.open_editor(:session(moves.fresh_session(store.day) else return))
+}
 
 pub view TablesTab() {
   <div class="tables-tab">

@@ -1,0 +1,62 @@
+// Edits a person, or adds any number of people who have the same hours.
+import unicode
+import widgets/dialog
+import ../rules/day { Person, PersonId }
+import ../rules/names
+import ../store
+import ./fields { FormButtons, Problem, TimeSelect, confirm_removal }
+
+pub view PersonDialog(original: Person) {
+  var typed = original.name
+  var arrives: Int = original.arrives
+  var leaves: Int = original.leaves
+  var problem: Text? = none
+  live is_new = not store.day.people.has(original.id)
+
+  fn save() {
+    entered: List<Text> = if @is_new { names.split(@typed) } else { [unicode.trim(@typed)] }
+    others = store.day.people.values().filter(person => person.id != original.id)
+    @problem = names.problem(entered, others.map(person => person.name))
+    if @leaves <= @arrives { @problem = "The leaving time has to be after the arrival." }
+    if @problem is not none { return }
+    store.finish_editing(day => {
+      for name in entered {
+        id = if @is_new { PersonId(day.unused_id()) } else { original.id }
+        day.put_person(Person { id, name, arrives: @arrives, leaves: @leaves })
+      }
+    })
+  }
+
+  action remove() {
+    skip if running
+
+    if await confirm_removal(original.name, store.day.games_by(original.id).size, "game") {
+      store.finish_editing(day => day.remove_person(original.id))
+    }
+  }
+
+  <dialog.AlertDialog aria-labelledby="dialog-title" on.close={store.close_editor()}>
+    <form on.submit={save()}>
+      <h2 id="dialog-title">
+        if @is_new { "Add people" } else { "Edit {original.name}" }
+      </h2>
+      if @is_new {
+        <label>
+          "Names"
+          <textarea
+            placeholder="One name, or paste your whole sign-up list"
+            value={edit @typed}
+          ></textarea>
+        </label>
+      } else {
+        <label>"Name" <input value={edit @typed}/></label>
+      }
+      <div class="pairs">
+        <TimeSelect label="Arrives" time={@arrives} on.pick={@arrives = value}/>
+        <TimeSelect label="Leaves" time={@leaves} on.pick={@leaves = value}/>
+      </div>
+      <Problem message={@problem}/>
+      <FormButtons add_label="Add them" is_new={@is_new} on.remove={remove()}/>
+    </form>
+  </dialog.AlertDialog>
+}
