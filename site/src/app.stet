@@ -6,6 +6,8 @@ import widgets/toasts
 import widgets/tooltips
 import ./rules/moves
 import ./store
+import ./views/game_dialog { GameDialog }
+import ./views/games_tab { GamesTab }
 import ./views/masthead { Masthead }
 import ./views/people_tab { PeopleTab }
 import ./views/person_dialog { PersonDialog }
@@ -15,6 +17,7 @@ import ./views/tables_tab { TablesTab }
 table Tab | label: Str {
   tables  | "Tables"
   people  | "People"
+  games   | "Games"
 }
 
 type Shortcut = undo | redo
@@ -56,6 +59,7 @@ view Page() {
         match @shown_tab {
           :tables => <TablesTab/>
           :people => <PeopleTab/>
+          :games => <GamesTab/>
         }
       </tabs.Panel>
     </main>
@@ -74,6 +78,11 @@ view MainButton() {
       on.click={tables_tab.add_session()}
     />
     :people => <AddButton label="Add people" on.click={people_tab.add_people()}/>
+    :games => <AddButton
+      label="New game"
+      disabled={store.day.people.is_empty()}
+      on.click={games_tab.add_game()}
+    />
   }
 }
 
@@ -85,5 +94,6 @@ view Editor(subject: store.Subject) {
   match subject {
     :session(session) => <SessionDialog key={session.id} original={session}/>
     :person(person) => <PersonDialog key={person.id} original={person}/>
+    :game(game) => <GameDialog key={game.id} original={game}/>
   }
 }
