@@ -4,7 +4,6 @@ import widgets/shortcuts { Command }
 import widgets/tabs
 import widgets/toasts
 import widgets/tooltips
-import ./rules/moves
 import ./store
 import ./views/game_dialog { GameDialog }
 import ./views/games_tab { GamesTab }
@@ -12,6 +11,8 @@ import ./views/masthead { Masthead }
 import ./views/people_tab { PeopleTab }
 import ./views/person_dialog { PersonDialog }
 import ./views/session_dialog { SessionDialog }
+import ./views/setup { Setup }
+import ./views/table_dialog { TableDialog }
 import ./views/tables_tab { TablesTab }
 
 table Tab | label: Str {
@@ -28,6 +29,7 @@ const commands = [
 ]
 
 var shown_tab = Tab.tables
+live is_set_up = not store.day.games.is_empty() and not store.day.tables.is_empty()
 
 view Page() {
   var listener = shortcuts.Listener()
@@ -52,12 +54,17 @@ view Page() {
       >
         view label(item) { {item.label} }
       </tabs.Tabs>
+      if @shown_tab is :tables and @is_set_up {
+        <button class="ghost" on.click={table_dialog.add_table()}>
+          <Icon name={icons.plus}/>"New table"
+        </button>
+      }
       <MainButton/>
     </div>
     <main>
       <tabs.Panel id="views">
         match @shown_tab {
-          :tables => <TablesTab/>
+          :tables => if @is_set_up { <TablesTab/> } else { <Setup/> }
           :people => <PeopleTab/>
           :games => <GamesTab/>
         }
@@ -74,7 +81,7 @@ view MainButton() {
   match @shown_tab {
     :tables => <AddButton
       label="New session"
-      disabled={moves.fresh_session(store.day) is none}
+      disabled={not @is_set_up}
       on.click={tables_tab.add_session()}
     />
     :people => <AddButton label="Add people" on.click={people_tab.add_people()}/>
@@ -95,5 +102,6 @@ view Editor(subject: store.Subject) {
     :session(session) => <SessionDialog key={session.id} original={session}/>
     :person(person) => <PersonDialog key={person.id} original={person}/>
     :game(game) => <GameDialog key={game.id} original={game}/>
+    :table(table) => <TableDialog key={table.id} original={table}/>
   }
 }

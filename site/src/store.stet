@@ -2,12 +2,12 @@
 import storage
 import extra/undo
 import widgets/toasts
-import ./rules/day { Day, Game, Person, Session }
+import ./rules/day { Day, Game, Person, Session, Table }
 import ./rules/plan { Plan }
 import ./rules/sample
 
 // What a dialog is editing. It may not have been added to the day yet.
-pub type Subject = session(Session) | person(Person) | game(Game)
+pub type Subject = session(Session) | person(Person) | game(Game) | table(Table)
 
 var history = undo.History<Day>.new(max_steps: 200)
 

@@ -1,6 +1,6 @@
 import test_tabs { css }
 import ../pages { open_day, small_day }
-import ../rules/day { Day }
+import ../rules/fixtures { room }
 
 with test_tabs
 
@@ -25,8 +25,8 @@ test "the sessions that can't fill are counted and named" {
   expect tab.texts(css(".problem strong")) == ["Comet at 15:00"]
 }
 
-test "an empty day has nothing to balance" {
-  tab = open_day(Day("Empty"))
+test "a day with no sessions has nothing to balance" {
+  tab = open_day(room(3))
   expect tab.texts(css(".totals dd")) == ["0", "0 received = 0 given"]
   expect tab.is_visible("No sessions yet")
 }

@@ -13,7 +13,13 @@
   grid-column: 2;
 }
 
-.table-names h2 { margin: 0 0 0.25rem; font-size: 1rem; text-align: center; }
+.table-names button {
+  margin: 3px;
+  color: var(--foreground);
+  font: 700 1.05rem var(--font-heading);
+  overflow-wrap: anywhere;
+  white-space: normal;
+}
 
 .ruler { position: sticky; left: 0; z-index: 3; background: var(--paper); }
 

@@ -16,7 +16,15 @@ live hours = layout.board_hours(store.day)
 pub view Board() {
   <section class="board" aria-label="Tables">
     <div class="table-names">
-      for table in store.day.tables.values() { <h2>{table.name}</h2> }
+      for table in store.day.tables.values() {
+        <button
+          class="ghost small"
+          aria-label="Edit {table.name}"
+          on.click={store.open_editor(:table(table))}
+        >
+          {table.name}
+        </button>
+      }
     </div>
     <Ruler/>
     <div
