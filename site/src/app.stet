@@ -5,6 +5,7 @@ import widgets/tabs
 import widgets/toasts
 import widgets/tooltips
 import ./store
+import ./views/day_menu { FileDialog, TitleDialog }
 import ./views/game_dialog { GameDialog }
 import ./views/games_tab { GamesTab }
 import ./views/masthead { Masthead }
@@ -44,6 +45,11 @@ view Page() {
 
   <div class="app" on.keydown={press(event)}>
     <Masthead/>
+    if store.is_unreadable {
+      <p class="alert warning">
+        "The day that this browser saved couldn't be read, so here's the sample."
+      </p>
+    }
     <div class="toolbar">
       <tabs.Tabs
         id="views"
@@ -103,5 +109,7 @@ view Editor(subject: store.Subject) {
     :person(person) => <PersonDialog key={person.id} original={person}/>
     :game(game) => <GameDialog key={game.id} original={game}/>
     :table(table) => <TableDialog key={table.id} original={table}/>
+    :title => <TitleDialog/>
+    :file => <FileDialog/>
   }
 }

@@ -1,3 +1,4 @@
+import json
 import test_tabs { BrowserTab, css, wait }
 import ./pages { open_day, point, small_day, times }
 import ./rules/fixtures { at }
@@ -45,7 +46,7 @@ test "Escape puts a dragged session back" {
 
 test "a drag ends if another tab removes its session" {
   tab = holding_comet_at_quarter_past_one()
-  tab.store(:local, "day", `{"title":"Emptied"}`)
+  tab.store(:local, "day", json.encode(Day("Emptied")))
   tab.pointer_up()
   expect tab.texts(css("h1")) == ["Emptied"] and times(tab) == [] and tab.count(css("dialog")) == 0
 }

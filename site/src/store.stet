@@ -7,7 +7,7 @@ import ./rules/plan { Plan }
 import ./rules/sample
 
 // What a dialog is editing. It may not have been added to the day yet.
-pub type Subject = session(Session) | person(Person) | game(Game) | table(Table)
+pub type Subject = session(Session) | person(Person) | game(Game) | table(Table) | title | file
 
 var history = undo.History<Day>.new(max_steps: 200)
 
@@ -15,6 +15,7 @@ live saved = storage.slot("day", sample.sample_day(), on.outside_change: follow_
 
 pub live day = @saved.value
 pub live plan = Plan.of(@day)
+pub live is_unreadable = @saved.is_unreadable
 pub live can_undo = @history.can_undo()
 pub live can_redo = @history.can_redo()
 

@@ -55,10 +55,10 @@ pub data Session {
 
 pub type Day {
   pub title: Text,
-  pub readonly people: Map<PersonId, Person> = Map(),
-  pub readonly games: Map<GameId, Game> = Map(),
-  pub readonly tables: Map<TableId, Table> = Map(),
-  pub readonly sessions: Map<SessionId, Session> = Map(),
+  pub readonly people: Map<PersonId, Person>,
+  pub readonly games: Map<GameId, Game>,
+  pub readonly tables: Map<TableId, Table>,
+  pub readonly sessions: Map<SessionId, Session>,
 }
   claim every id, person in @people { person.id == id }
   claim every id, table in @tables { table.id == id }
@@ -115,7 +115,9 @@ pub fn Session.lock(edit self, players: List<PersonId>) {
 
 pub fn Session.unlock(edit self) { (@is_locked, @asked_for) = (false, []) }
 
-pub fn Day.new(title: Str) -> Day { Day { title } }
+pub fn Day.new(title: Str) -> Day {
+  Day { title, people: Map(), games: Map(), tables: Map(), sessions: Map() }
+}
 
 pub fn Day.person(self, id: PersonId) -> read Person {
   @people.get(id) else panic("there's no such person")
@@ -178,6 +180,8 @@ pub fn Day.with_session(take self, session: Session) -> Day {
   @put_session(session)
   self
 }
+
+pub fn Day.clear_sessions(edit self) { @sessions = Map() }
 
 pub fn Day.remove_session(edit self, id: SessionId) { @sessions.retain((other, _) => other != id) }
 

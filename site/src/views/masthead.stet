@@ -1,6 +1,7 @@
 // The day's title, and the commands that apply to the whole day.
 import icons { Icon }
 import ../store
+import ./day_menu { DayMenu }
 import ./tokens { Meeple }
 
 pub view Masthead() {
@@ -29,6 +30,7 @@ pub view Masthead() {
       >
         <Icon name={icons.redo_2}/>
       </button>
+      <DayMenu/>
     </div>
   </header>
 }

@@ -1,0 +1,37 @@
+// Carries what people have learned over to the group's next meeting.
+import ./day { Day, Game, PersonId }
+import ./schedule { Schedule, Sitting }
+
+// Returns a day with the same people, games and tables, and no sessions.
+pub fn after(schedule: Schedule) -> Day {
+  claim every id, game in schedule.day.games {
+    result.games.get(id) is some(next) and remembers(next, game, schedule.sittings)
+  }
+
+  var day = schedule.day
+  day.title = "The next playtest day"
+  day.clear_sessions()
+  for _, game in schedule.day.games { day.put_game(with_new_players(game, schedule.sittings)) }
+  day
+}
+
+// Those who have played a game before are those who had already, and those who played it today.
+spec fn remembers(next: Game, game: Game, sittings: [Sitting]) -> Bool {
+  every person: PersonId {
+    played = any sitting in sittings { sitting.game.id == game.id and sitting.players.has(person) }
+    next.known_by.has(person) == (game.known_by.has(person) or played)
+  }
+}
+
+fn with_new_players(game: Game, sittings: [Sitting]) -> Game {
+  claim result.id == game.id and remembers(result, game, sittings)
+
+  var known_by = game.known_by
+  for sitting in sittings {
+    if sitting.game.id != game.id { continue }
+    learners = sitting.players.filter(player => not known_by.has(player))
+    known_by += learners
+  }
+
+  Game { ..game, known_by }
+}

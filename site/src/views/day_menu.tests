@@ -1,0 +1,59 @@
+import test_tabs { BrowserTab, css, open_tab, role }
+import ../pages { open_day, small_day, times }
+
+with test_tabs
+
+fn choose(tab: BrowserTab, item: Str) {
+  tab.click("Day")
+  tab.click(item)
+}
+
+test "at the next meeting, nobody is new to a game that they played at this one" {
+  tab = open_day(small_day())
+  choose(tab, "Plan the next meeting…")
+  tab.click("Replace it")
+  expect times(tab) == []
+  tab.click(role(:tab, "Games"))
+  expect tab.texts(css("header + .crowd h3")) == [3, 2, 0].map(count => "Played it before: {count}")
+}
+
+test "a saved file brings the day back, and any other file changes nothing" {
+  tab = open_day(small_day())
+  choose(tab, "Save to a file")
+  tab.add_file("day.json", "application/json", tab.downloads()[0].body)
+  tab.add_file("other.json", "application/json", `{"title":"A recipe"}`.bytes)
+  choose(tab, "Start an empty day…")
+  tab.click("Replace it")
+  choose(tab, "Open a file…")
+  tab.drop_files(css(".drop-zone"), ["other.json"])
+  expect tab.is_visible("That isn't a day that this page saved.")
+  tab.drop_files(css(".drop-zone"), ["day.json"])
+  expect times(tab) == ["10:00–11:15", "12:00–12:45", "15:00–16:15"]
+}
+
+test "the day can be renamed, but not to nothing" {
+  tab = open_day(small_day())
+  choose(tab, "Rename…")
+  tab.type("Name", " ")
+  expect tab.is_disabled("Save")
+  tab.type("Name", "March meetup")
+  tab.click("Save")
+  expect tab.texts(css("h1")) == ["March meetup"]
+}
+
+test "a dialog closes if another tab replaces the day" {
+  first = open_day(small_day())
+  first.click("Comet at 15:00, Table 2")
+  second = open_tab("/")
+  choose(second, "Start an empty day…")
+  second.click("Replace it")
+  expect first.is_visible("Another tab changed this day, so your edit was closed.")
+  expect first.is_visible("Set up your day")
+}
+
+test "a saved day that can't be read is reported" {
+  tab = open_day(small_day())
+  tab.store(:local, "day", "damaged")
+  tab.reload()
+  expect tab.has_text(css(".alert"), "couldn't be read")
+}
