@@ -101,3 +101,8 @@ dialog.roomy { width: min(54rem, 100vw - 1.5rem); max-width: none; }
 @media (prefers-reduced-motion: reduce) {
   * { transition: none !important; }
 }
+
+@media print {
+  :root { --paper: #fff; --sheet: #fff; print-color-adjust: exact; }
+  .toolbar, .masthead .commands { display: none; }
+}

@@ -8,6 +8,7 @@ import ./store
 import ./views/day_menu { FileDialog, TitleDialog }
 import ./views/game_dialog { GameDialog }
 import ./views/games_tab { GamesTab }
+import ./views/handouts_tab { HandoutsTab }
 import ./views/masthead { Masthead }
 import ./views/people_tab { PeopleTab }
 import ./views/person_dialog { PersonDialog }
@@ -16,10 +17,11 @@ import ./views/setup { Setup }
 import ./views/table_dialog { TableDialog }
 import ./views/tables_tab { TablesTab }
 
-table Tab | label: Str {
-  tables  | "Tables"
-  people  | "People"
-  games   | "Games"
+table Tab  | label: Str {
+  tables   | "Tables"
+  people   | "People"
+  games    | "Games"
+  handouts | "Handouts"
 }
 
 type Shortcut = undo | redo
@@ -60,12 +62,7 @@ view Page() {
       >
         view label(item) { {item.label} }
       </tabs.Tabs>
-      if @shown_tab is :tables and @is_set_up {
-        <button class="ghost" on.click={table_dialog.add_table()}>
-          <Icon name={icons.plus}/>"New table"
-        </button>
-      }
-      <MainButton/>
+      <TabButtons/>
     </div>
     <main>
       <tabs.Panel id="views">
@@ -73,6 +70,7 @@ view Page() {
           :tables => if @is_set_up { <TablesTab/> } else { <Setup/> }
           :people => <PeopleTab/>
           :games => <GamesTab/>
+          :handouts => <HandoutsTab/>
         }
       </tabs.Panel>
     </main>
@@ -83,19 +81,26 @@ view Page() {
   </div>
 }
 
-view MainButton() {
+view TabButtons() {
   match @shown_tab {
-    :tables => <AddButton
-      label="New session"
-      disabled={not @is_set_up}
-      on.click={tables_tab.add_session()}
-    />
+    :tables => {
+      <button on.click={table_dialog.add_table()}><Icon name={icons.plus}/>"New table"</button>
+      <AddButton label="New session" disabled={not @is_set_up} on.click={tables_tab.add_session()}/>
+    }
     :people => <AddButton label="Add people" on.click={people_tab.add_people()}/>
-    :games => <AddButton
-      label="New game"
-      disabled={store.day.people.is_empty()}
-      on.click={games_tab.add_game()}
-    />
+    :games => {
+      <AddButton
+        label="New game"
+        disabled={store.day.people.is_empty()}
+        on.click={games_tab.add_game()}
+      />
+    }
+    :handouts => {
+      <button on.click={handouts_tab.copy_schedule()}>
+        <Icon name={icons.clipboard}/>"Copy as text"
+      </button>
+      <button class="primary" on.click={Window.print()}><Icon name={icons.printer}/>"Print"</button>
+    }
   }
 }
 

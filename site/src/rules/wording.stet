@@ -1,6 +1,6 @@
 // The words in which the page describes a plan.
 import ./clock { time_label }
-import ./day { Audience, Day, Session, SessionId }
+import ./day { Audience, Day, PersonId, Session, SessionId }
 import ./plan { Plan }
 import ./schedule { Sitting }
 
@@ -37,6 +37,25 @@ pub fn describe_sitting(day: Day, sitting: Sitting) -> Text {
   }
 
   "{day.person(sitting.game.designer).name} runs it {sitting.span.label()}, {teaching}."
+}
+
+pub fn part_in(sitting: Sitting, person: PersonId) -> Text {
+  if person == sitting.game.designer { return "you run it" }
+  if sitting.newcomers.has(person) { "new to you" } else { "you know it" }
+}
+
+// Returns the whole schedule as plain text.
+pub fn announcement(plan: Plan) -> Text {
+  day = plan.day()
+  var text = day.title
+  for sitting in plan.schedule.sittings {
+    table = day.table(sitting.session.table)
+    players = sitting.players.map(player => day.person(player).name).join(", ")
+    text.add("\n\n{sitting.span.label()} {sitting.game.title} ({table.name})")
+    text.add("\n{day.person(sitting.game.designer).name} runs it for {players}.")
+  }
+
+  text
 }
 
 pub fn why_unfilled(plan: Plan, session: Session) -> Text {
