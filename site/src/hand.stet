@@ -54,6 +54,7 @@ task find_openings {
 
   @openings_found = []
   session = copy (@lifted else return)
+  if not openings.is_quick_to_search(store.day) { return }
   before = copy store.plan
   for start in openings.starts_to_try(before.day(), session) {
     // Each time takes a whole plan, so the drag gets a turn in between.

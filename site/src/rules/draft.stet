@@ -104,8 +104,11 @@ pub fn Draft.is_fixed(self, person: Attendee, slot: Slot) -> Bool {
   person == @designer(slot) or @session(slot).asked_for.has(@people[person].id)
 }
 
-pub fn Draft.is_busy(self, person: Attendee, slot: Slot) -> Bool {
-  @diaries[person].any(other => @overlap(slot, other))
+// A quick test that rules out most of those whom `join` would refuse.
+pub fn Draft.might_join(self, person: Attendee, slot: Slot) -> Bool {
+  span = @span(slot)
+  @session(slot).audience.admits(@is_new(person, slot))
+    and not @diaries[person].any(other => @span(other).overlaps(span))
 }
 
 pub fn Draft.is_new(self, person: Attendee, slot: Slot) -> Bool {

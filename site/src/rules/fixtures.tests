@@ -1,5 +1,6 @@
 // Short ways to write a day in a test.
-import ./day { Audience, Day, Game, GameId, Person, PersonId, PlayMinutes, Seats, Session }
+import random
+import ./day { Audience, Color, Day, Game, GameId, Person, PersonId, PlayMinutes, Seats, Session }
 import ./day { SessionId, Table, TableId }
 import ./clock { TimeOfDay }
 
@@ -58,4 +59,41 @@ pub fn book(
   })
 
   id
+}
+
+// Sixty people and sixty sessions, which is more than they can fill.
+pub fn convention() -> Day {
+  var rng = random.new(1), day = room(60)
+  for person in 30..60 {
+    set_hours(edit day, person, at(10 + rng.below(3)), at(14 + rng.below(5)))
+  }
+
+  for table in 0..12 {
+    day.put_table(Table { id: TableId(table), name: "Table {table}" })
+  }
+
+  for game in 0..24 {
+    day.put_game(Game {
+      id: GameId(game),
+      title: "Game {game}",
+      designer: PersonId(game),
+      teach_minutes: 15,
+      color: Color.all[game % Color.all.size],
+      known_by: people(List.filled_by(5, _ => rng.below(60))),
+    })
+  }
+
+  for number in 0..60 {
+    start = at(10) + number / 12 * 90 + 15 * rng.below(2)
+    book(
+      edit day,
+      number % 24,
+      start,
+      (4, 5),
+      audience: Audience.all[rng.below(3)],
+      table: number % 12,
+    )
+  }
+
+  day
 }

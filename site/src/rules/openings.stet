@@ -7,6 +7,10 @@ import ./plan { Plan }
 // The session as it would be at a time where it fills. It's costly if another then can't.
 pub data Opening { session: Session, is_costly: Bool }
 
+// Each time that's tried takes a whole plan, which is a tenth of a second for 60 people and 60
+// sessions. So the page searches without being asked only on a day that's well short of that.
+pub fn is_quick_to_search(day: Day) -> Bool { day.people.size * day.sessions.size <= 1000 }
+
 // Returns every start that keeps the session on the board, the nearest to its own first.
 pub fn starts_to_try(day: Day, session: Session) -> List<Int> {
   hours = layout.board_hours(day)

@@ -96,10 +96,8 @@ fn opened_by_skipping_a_lesson(draft: Draft, slot: Slot) -> Draft? {
 // Seats the designer, those who were asked for, and as many of the fewest players as can be found.
 fn gathered(take draft: Draft, slot: Slot) -> Draft {
   seat_designer(edit draft, slot)
-  for person in recruiting.candidates(draft, slot) {
-    if draft.is_fixed(person, slot) and not draft.is_full(slot) {
-      _ = recruiting.bring(edit draft, person, slot)
-    }
+  for person in recruiting.candidates(draft, slot, it => draft.is_fixed(it, slot)) {
+    if not draft.is_full(slot) { _ = recruiting.bring(edit draft, person, slot) }
   }
 
   recruit_the_fewest(edit draft, slot)

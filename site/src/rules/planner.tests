@@ -1,7 +1,7 @@
 // Tries the planner on many days, against the proved Schedule and an exhaustive search.
 import random
 import ./day { Audience, Wish }
-import ./fixtures { at, book, room, set_hours, set_known_by }
+import ./fixtures { at, book, convention, room, set_hours, set_known_by }
 import ./plan { Plan }
 import ./schedule { Schedule }
 
@@ -100,4 +100,9 @@ test "on 3,000 small days, what can't fill couldn't have under any seating" {
   set_time_limit(2m)
   seeds = List.filled_by(3000, seed => u64(seed))
   expect seeds.filter(seed => missed_a_seating(crowded_day(seed, 6, 5))) == []
+}
+
+test "a convention's proposal keeps the rules too, and fills most tables" {
+  plan = Plan.of(convention())
+  expect plan.unfilled().size == plan.shortfalls.size and plan.shortfalls.size < 30
 }

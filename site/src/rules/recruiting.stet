@@ -22,26 +22,31 @@ pub fn bring(edit draft: Draft, person: Attendee, slot: Slot) -> Bool {
 
 // The same, but it leaves every other table alone.
 pub fn seat_someone_free(edit draft: Draft, slot: Slot) -> Bool {
-  for person in candidates(draft, slot) {
+  for person in candidates(draft, slot, it => draft.might_join(it, slot)) {
     if draft.join(person, slot) { return true }
   }
 
   false
 }
 
-// Returns those who are here for the slot, best first. People who know the game come before
-// newcomers, who can only be new once. After that it goes by who owes the most time, and then by
-// who has had the least to do.
-pub fn candidates(draft: Draft, slot: Slot) -> List<Attendee> {
+// Returns those who are here for the slot and pass the test, best first. People who know the game
+// come before newcomers, who can only be new once. After that it goes by who owes the most time,
+// and then by who has had the least to do.
+pub fn candidates(draft: Draft, slot: Slot, passes: fn(Attendee) -> Bool) -> List<Attendee> {
   span = draft.span(slot)
-  draft.attendees()
-    .filter(it => draft.people[it].hours().covers(span) and not draft.diaries[it].has(slot))
-    .sorted_by(it => (draft.is_new(it, slot), draft.credit(it), draft.diaries[it].size))
+  var ranked = List<(Bool, Int, Size, Attendee)>()
+  for person, diary in draft.diaries {
+    if passes(person) and draft.people[person].hours().covers(span) and not diary.has(slot) {
+      ranked.push((draft.is_new(person, slot), draft.credit(person), diary.size, person))
+    }
+  }
+
+  ranked.sorted().map(rank => rank.3)
 }
 
 fn Search.recruit(edit self, edit draft: Draft, slot: Slot) -> Bool {
   if seat_someone_free(edit draft, slot) { return true }
-  for person in candidates(draft, slot) {
+  for person in candidates(draft, slot, it => not @was_moved[it]) {
     if not @was_moved[person] and @bring(edit draft, person, slot) { return true }
   }
 

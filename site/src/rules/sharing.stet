@@ -36,7 +36,7 @@ pub fn even_out(edit draft: Draft) {
 
 fn pass_on_a_seat(edit draft: Draft, slot: Slot) -> Bool {
   before = imbalance(draft)
-  takers = recruiting.candidates(draft, slot).filter(person => not draft.is_busy(person, slot))
+  takers = recruiting.candidates(draft, slot, person => draft.might_join(person, slot))
   for giver in draft.players(slot) {
     for taker in takers {
       if not looks_fairer(draft, slot, giver, taker) { continue }

@@ -2,7 +2,7 @@
 import icons { Icon }
 import ../hand
 import ../rules/clock
-import ../rules/day { Session }
+import ../rules/day { Day, Session }
 import ../rules/openings
 import ../rules/plan { Plan }
 import ../rules/wording
@@ -39,8 +39,11 @@ type Search = looking | found(Session) | exhausted
 // Offers the nearest move that fills the session and empties no other table.
 view Remedy(session: Session) {
   var search = Search.looking
+  var asked_about: Day? = none
+  live is_wanted = openings.is_quick_to_search(store.day) or @asked_about == store.day
 
   task look {
+    run while @is_wanted
     restart on store.day
 
     @search = :looking
@@ -57,6 +60,9 @@ view Remedy(session: Session) {
   }
 
   match @search {
+    _ if not @is_wanted => <button class="small" on.click={@asked_about = store.day}>
+      "Look for a better time"
+    </button>
     :looking => <button class="small" disabled>"Looking for a better time…"</button>
     :found(moved) => {
       <button class="small" on.click={store.change(day => day.put_session(moved))}>

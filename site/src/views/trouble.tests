@@ -1,6 +1,6 @@
 import test_tabs { css, wait }
 import ../pages { open_day, small_day }
-import ../rules/fixtures { set_known_by }
+import ../rules/fixtures { at, set_hours, set_known_by }
 
 with test_tabs
 
@@ -18,4 +18,14 @@ test "it says so if no move would help" {
   wait(2s)
   expect tab.has_text(css(".problem"), "No clear time was found")
     and tab.count(css(".problem button")) == 0
+}
+
+test "a very large day is searched only when the host asks" {
+  var day = small_day()
+  for person in 4..340 { set_hours(edit day, person, at(10), at(10, minute: 15)) }
+  tab = open_day(day)
+  wait(2s)
+  tab.click("Look for a better time")
+  wait(2s)
+  expect tab.is_visible("Move to 13:15, Table 2")
 }
