@@ -17,6 +17,7 @@ pub type Draft {
   // The planner copies a draft for each thing that it tries, so what never changes is shared.
   pub readonly people: Frozen<List<Person>>,
   pub readonly bookings: Frozen<List<Booking>>,
+  pub readonly has_a_game: Frozen<List<Bool>>,
   // Each attendee's diary has the slots that they play in or run, in order.
   pub readonly diaries: List<List<Slot>>,
   pub readonly player_counts: List<Int>,
@@ -37,6 +38,7 @@ pub fn Draft.new(day: Day) -> Draft {
     diaries: List.filled(people.size, List<Slot>()),
     player_counts: List.filled(bookings.size, 0),
     newcomer_counts: List.filled(bookings.size, 0),
+    has_a_game: Frozen.of(people.map(person => not day.games_by(person.id).is_empty())),
     people: Frozen.of(people),
     bookings: Frozen.of(bookings),
   }
@@ -54,10 +56,6 @@ pub fn Draft.attendees(self) -> List<Attendee> { List.filled_by(@people.size, pe
 pub fn Draft.is_open(self, slot: Slot) -> Bool { @diaries[@designer(slot)].has(slot) }
 
 pub fn Draft.open_slots(self) -> List<Slot> { @slots().filter(slot => @is_open(slot)) }
-
-pub fn Draft.runs_a_session(self, person: Attendee) -> Bool {
-  @diaries[person].any(slot => @designer(slot) == person)
-}
 
 pub fn Draft.players(self, slot: Slot) -> List<Attendee> {
   @attendees().filter(person => person != @designer(slot) and @diaries[person].has(slot))
@@ -178,10 +176,10 @@ fn Draft.has_time_to_teach(self, person: Attendee, slot: Slot) -> Bool {
     and @players(slot).all(player => @can_keep_diary(player))
 }
 
-// Returns a designer's minutes given less their minutes received. It's 0 for someone who runs
-// nothing, since they neither owe time nor are owed it.
+// Returns a designer's minutes given less their minutes received. It's 0 for someone who has no
+// game, since they neither owe time nor are owed it.
 pub fn Draft.credit(self, person: Attendee) -> Int {
-  if not @runs_a_session(person) { return 0 }
+  if not @has_a_game[person] { return 0 }
   @diaries[person].sum(slot => {
     @span(slot).minutes() * if @designer(slot) == person { -@player_counts[slot] } else { 1 }
   })

@@ -107,3 +107,9 @@ test "the host's wishes outrank the balance, but not the rules" {
 
   expect players(Plan.of(day), id) == people([3, 5])
 }
+
+test "a designer who has received nothing isn't asked before a guest" {
+  var day = room(4)
+  id = book(edit day, 0, at(10), (1, 1))
+  expect players(Plan.of(day), id) == people([3])
+}

@@ -62,7 +62,7 @@ fn looks_fairer(draft: Draft, slot: Slot, giver: Attendee, taker: Attendee) -> B
 }
 
 fn added_imbalance(draft: Draft, person: Attendee, minutes: Int) -> Int {
-  if not draft.runs_a_session(person) { return 0 }
+  if not draft.has_a_game[person] { return 0 }
   credit = draft.credit(person)
   (credit + minutes).pow(2) - credit.pow(2)
 }
