@@ -98,6 +98,17 @@ dialog.roomy { width: min(54rem, 100vw - 1.5rem); max-width: none; }
 .pairs { display: grid; grid-template-columns: repeat(2, minmax(0, 1fr)); align-items: start; gap: 0.75rem; }
 .form-buttons .remove { margin-inline-end: auto; color: var(--destructive); }
 
+/* A long form scrolls, but its buttons stay in sight. */
+.roomy .form-buttons { position: sticky; bottom: 0; background: var(--sheet); box-shadow: 0 2rem var(--sheet); }
+
+@media (max-width: 640px) {
+  .app { padding-inline: 0.75rem; }
+  .masthead > .meeple { display: none; }
+  .masthead h1 { font-size: 1.15rem; }
+  .toolbar [role="tablist"] { flex-basis: 100%; }
+  .toolbar > button { flex: 1; }
+}
+
 @media (prefers-reduced-motion: reduce) {
   * { transition: none !important; }
 }

@@ -11,8 +11,6 @@ table Guest | label: Str | arrives: Int | leaves: Int {
   wen       | "Wen"      | 1000         | 1700
   ines      | "Ines"     | 1100         | 1700
   sam       | "Sam"      | 1000         | 1700
-  dev       | "Dev"      | 1000         | 1500
-  lucia     | "Lucia"    | 1000         | 1500
   omar      | "Omar"     | 1000         | 1530
   bea       | "Bea"      | 1000         | 1300
   kit       | "Kit"      | 1130         | 1700
@@ -20,13 +18,15 @@ table Guest | label: Str | arrives: Int | leaves: Int {
   felix     | "Felix"    | 1000         | 1600
 }
 
-table Prototype | title: Str             | designer: Guest | teach_minutes: TeachMinutes | color: Color {
-  lantern       | "Lantern Market"       | :mara           | 15                          | :orange
-  moth          | "Moth & Flame"         | :theo           | 15                          | :yellow
-  tidepool      | "Tidepool"             | :priya          | 10                          | :blue
-  orchard       | "Iron Orchard"         | :jonas          | 20                          | :green
-  vesper        | "Last Train to Vesper" | :wen            | 15                          | :purple
-  goblin        | "Goblin Post Office"   | :ines           | 10                          | :pink
+table Prototype | title: Str       | designer: Guest | teach_minutes: TeachMinutes | color: Color {
+  lantern       | "Lantern Market" | :mara           | 15                          | :orange
+  moth          | "Moth & Flame"   | :theo           | 15                          | :yellow
+  tidepool      | "Tidepool"       | :priya          | 10                          | :blue
+  orchard       | "Iron Orchard"   | :jonas          | 20                          | :green
+  vesper        | "Vesper Express" | :wen            | 15                          | :purple
+  goblin        | "Goblin Post"    | :ines           | 10                          | :pink
+  salt          | "Salt Roads"     | :omar           | 15                          | :teal
+  dragons       | "Tiny Dragons"   | :kit            | 10                          | :red
 }
 
 table Spot | label: Str {
@@ -44,6 +44,8 @@ fn Prototype.known_by(self) -> List<Guest> {
     :orchard => [:priya]
     :vesper => [:mara, :jonas, :sam, :theo, :kit]
     :goblin => []
+    :salt => [:jonas]
+    :dragons => [:mara, :wen]
   }
 }
 
@@ -55,16 +57,17 @@ pub fn sample_day() -> Day {
     day.put_table(Table { id: TableId(Int(spot)), name: spot.label })
   }
 
-  book(edit day, :lantern, :window, 1000, 60, (3, 4), :anyone)
-  book(edit day, :orchard, :long, 1000, 90, (3, 4), :anyone)
+  book(edit day, :lantern, :window, 1000, 60, (2, 3), :anyone)
+  book(edit day, :orchard, :long, 1000, 75, (2, 2), :anyone)
   book(edit day, :tidepool, :corner, 1015, 45, (2, 2), :newcomers)
-  book(edit day, :moth, :window, 1130, 60, (3, 4), :newcomers)
-  book(edit day, :goblin, :back, 1200, 50, (4, 5), :anyone)
-  book(edit day, :tidepool, :corner, 1315, 60, (2, 4), :experienced)
-  book(edit day, :lantern, :window, 1345, 60, (3, 4), :newcomers)
-  book(edit day, :orchard, :long, 1515, 90, (2, 4), :experienced)
-  book(edit day, :vesper, :back, 1530, 60, (4, 5), :newcomers)
-  book(edit day, :moth, :window, 1530, 60, (2, 4), :anyone)
+  book(edit day, :moth, :corner, 1130, 60, (3, 4), :newcomers)
+  book(edit day, :goblin, :back, 1145, 50, (4, 5), :anyone)
+  book(edit day, :vesper, :long, 1215, 60, (3, 4), :experienced)
+  book(edit day, :lantern, :window, 1400, 45, (3, 3), :newcomers)
+  book(edit day, :salt, :back, 1400, 75, (2, 3), :anyone)
+  book(edit day, :tidepool, :corner, 1415, 60, (2, 3), :experienced)
+  book(edit day, :orchard, :long, 1530, 75, (2, 2), :experienced)
+  book(edit day, :dragons, :window, 1545, 50, (3, 5), :anyone)
   day
 }
 

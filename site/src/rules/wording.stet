@@ -39,6 +39,20 @@ pub fn describe_sitting(day: Day, sitting: Sitting) -> Text {
   "{day.person(sitting.game.designer).name} runs it {sitting.span.label()}, {teaching}."
 }
 
+pub fn summary(plan: Plan) -> Text {
+  sittings = plan.schedule.sittings
+  taken = sittings.sum(sitting => sitting.players.size)
+  offered = sittings.sum(sitting => sitting.session.most)
+  idle = plan.day().people.values().filter(person => plan.schedule.itinerary(person.id).is_empty())
+  ending = if idle.is_empty() {
+    "Everyone has a table."
+  } else {
+    "Not seated all day: {idle.map(person => person.name).join(", ")}."
+  }
+
+  "{taken} of {offered.with_noun("seat")} taken, in {sittings.size.with_noun("session")}. {ending}"
+}
+
 pub fn part_in(sitting: Sitting, person: PersonId) -> Text {
   if person == sitting.game.designer { return "you run it" }
   if sitting.newcomers.has(person) { "new to you" } else { "you know it" }

@@ -39,10 +39,8 @@
 .received .bar { border-radius: 6px 0 0 6px; opacity: 0.45; }
 
 .totals {
-  display: flex;
-  flex-wrap: wrap;
-  justify-content: space-between;
-  gap: 0.2rem 0.5rem;
+  display: grid;
+  gap: 0.2rem;
   margin: 0.3rem 0 0;
   padding-top: 0.6rem;
   border-top: 1px solid var(--border);
@@ -50,5 +48,5 @@
 }
 
 .totals dt { color: var(--muted-foreground); font-weight: 400; }
-.totals dt:first-child { width: 80%; }
+.totals div { display: flex; justify-content: space-between; }
 .totals dd { margin: 0; font-weight: 600; }

@@ -26,10 +26,14 @@ pub view Balances(plan: Plan, before: Ledger) {
       }
     </ul>
     <dl class="totals">
-      <dt>"Given by players with no game"</dt>
-      <dd>{guests.sum(guest => ledger.given_by(guest)).with_commas()}</dd>
-      <dt>"In all"</dt>
-      <dd>"{received.with_commas()} received = {given.with_commas()} given"</dd>
+      <div>
+        <dt>"Given by players with no game"</dt>
+        <dd>{guests.sum(guest => ledger.given_by(guest)).with_commas()}</dd>
+      </div>
+      <div>
+        <dt>"In all"</dt>
+        <dd>"{received.with_commas()} received = {given.with_commas()} given"</dd>
+      </div>
     </dl>
   </section>
 }

@@ -6,7 +6,7 @@ with test_tabs
 test "each card has its times, its teaching, and its players or why it has none" {
   tab = open_day(small_day())
   expect tab.texts(css(".session-card .when"))
-    == ["10:00–11:15 · 15 min teach", "12:00–12:45", "15:00–16:15 · 15 min teach"]
+    == ["10:00–11:15 · teach 15", "12:00–12:45", "15:00–16:15 · teach 15"]
   expect tab.texts(css(".session-card .designer")) == ["Ann", "Bo", "Cy"]
   expect tab.texts(css(".needs")) == ["Anyone, 3–4", "Knows the game, 2", "First impressions, 3"]
   expect tab.texts(css(".session-card .token"))

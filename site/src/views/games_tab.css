@@ -1,5 +1,5 @@
 .shelf { display: grid; grid-template-columns: repeat(auto-fill, minmax(min(20rem, 100%), 1fr)); gap: 1rem; }
-article { display: flex; flex-direction: column; gap: 0.7rem; overflow: hidden; }
+article.panel { display: flex; flex-direction: column; gap: 0.7rem; overflow: hidden; }
 
 header {
   display: flex;
@@ -13,7 +13,7 @@ header {
   font-size: 0.85rem;
 }
 
-header h2 { color: var(--foreground); font-size: 1.4rem; }
+.panel header h2 { color: var(--foreground); font-size: 1.4rem; }
 h3 { margin: 0 0 0.25rem; color: var(--muted-foreground); font: 600 0.78rem var(--font-sans); }
 .crowd :global(.token) { background: var(--game-soft); font-size: 0.8rem; }
 

@@ -1,4 +1,4 @@
-.panel { --background: var(--sheet); }
+.panel :global(tr) { --row-background: var(--sheet); }
 .panel :global(.day-cell) { width: 100%; }
 .name { color: var(--input); }
 .name strong { color: var(--foreground); }

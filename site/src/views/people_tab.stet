@@ -54,7 +54,7 @@ pub view PeopleTab() {
         }
       }
     </data_table.Table>
-    if @rows.size > 10 { <data_table.Footer table={@table}/> }
+    if @rows.size > 25 or @table.page_count > 1 { <data_table.Footer table={@table}/> }
   </section>
 }
 

@@ -26,7 +26,7 @@ pub view Roster(plan: Plan, edit session: Session) {
       disabled={@players.is_empty() and not @session.is_locked}
       on.change={if checked { @session.lock(copy @players) } else { @session.unlock() }}
     />
-    "Lock these seats, so that other moves don't reshuffle them"
+    "Lock these seats against reshuffling"
   </label>
 }
 

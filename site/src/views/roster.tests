@@ -3,7 +3,7 @@ import ../pages { open_day, small_day }
 
 with test_tabs
 
-const lock = "Lock these seats, so that other moves don't reshuffle them"
+const lock = "Lock these seats against reshuffling"
 
 test "someone who's left out loses their seat, until that's pressed again" {
   tab = open_day(small_day())

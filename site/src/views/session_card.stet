@@ -36,7 +36,7 @@ pub view SessionCard(plan: Plan, session: Session, is_crowded: Bool) {
       <span class="designer">{day.person(game.designer).name}</span>
       <span class="when">
         {span.label()}
-        if teaching > 0 { " · {teaching} min teach" }
+        if teaching > 0 { " · teach {teaching}" }
       </span>
     </div>
     if plan.schedule.sitting(session.id) is some(sitting) {

@@ -5,6 +5,7 @@ aside {
   top: 0.5rem;
   display: grid;
   grid-template-columns: minmax(0, 1fr);
+  grid-auto-rows: max-content;
   gap: 0.75rem;
   max-height: calc(100dvh - 1rem);
   overflow-y: auto;
@@ -16,6 +17,6 @@ aside {
 
 @media (max-width: 900px) {
   .tables-tab { grid-template-columns: minmax(0, 1fr); }
-  aside { position: static; max-height: none; }
+  aside { display: contents; }
   .legend { padding-left: 0; }
 }

@@ -23,8 +23,8 @@ pub view TablesTab() {
       <Legend/>
     </div>
     <aside>
-      <Balances plan={hand.plan} before={hand.baseline.ledger}/>
       <Trouble plan={hand.plan}/>
+      <Balances plan={hand.plan} before={hand.baseline.ledger}/>
     </aside>
   </div>
 }

@@ -24,6 +24,7 @@ pub view Trouble(plan: Plan) {
         "{unfilled.size} of {total.with_noun("session")} can't fill"
       }
     </h2>
+    if unfilled.is_empty() and total > 0 { <p class="hint">{wording.summary(plan)}</p> }
     for session in unfilled {
       <div class="problem">
         <strong>{wording.session_name(plan.day(), session)}</strong>
