@@ -1,4 +1,5 @@
 // The session that the host is dragging or drawing. The day doesn't change until it's let go.
+import browser
 import page
 import extra/sortable/dragging
 import ./rules/day { Day, Session }
@@ -68,6 +69,19 @@ task put_back_at_escape {
 
   await Window.wait_for_key("Escape")
   @hold = none
+}
+
+task scroll_near_edges {
+  run while @hold is not none
+
+  surface = document.get_element_by_id("surface")?.as<HTMLElement>() else return
+  var last_frame = await Window.next_frame()
+  loop {
+    now = await Window.next_frame()
+    @drag.scroll_near_edges(surface, now - last_frame)
+    last_frame = now
+    follow()
+  }
 }
 
 pub fn press(grip: Grip, pointer: PointerEvent) {

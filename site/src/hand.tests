@@ -82,3 +82,14 @@ test "a finger lifts a session by resting on it, and an interruption puts it bac
   tab.cancel_touch()
   expect times(tab)[1] == "12:00–12:45"
 }
+
+test "a drag at the edge of a phone scrolls on to the tables that were out of sight" {
+  tab = open_day(small_day())
+  tab.resize(390, 900)
+  tab.point_at("Azure at 10:00, Table 0", 40.0, 40.0)
+  tab.pointer_down()
+  tab.point_at(css("#surface"), 315.0, 42.0)
+  wait(2s)
+  tab.pointer_up()
+  expect tab.is_visible("Azure at 10:00, Table 2")
+}
