@@ -36,6 +36,20 @@ pub fn openings_at(plan: Plan, session: Session, start: Int) -> List<Opening> {
   options.map(option => Opening { session: option, is_costly })
 }
 
+// Returns the session at the nearest opening that isn't costly, if the day is quick to search.
+pub fn good_place(plan: Plan, session: Session) -> Session? {
+  if not is_quick_to_search(plan.day()) { return none }
+  for start in starts_to_try(plan.day(), session) {
+    if good_place_at(plan, session, start) is some(placed) { return placed }
+  }
+
+  none
+}
+
+pub fn good_place_at(plan: Plan, session: Session, start: Int) -> Session? {
+  openings_at(plan, session, start).first_where(opening => not opening.is_costly)?.session
+}
+
 fn has_table_to_itself(day: Day, session: Session) -> Bool {
   span = day.longest_span(session)
   not day.sessions.any((id, other) => {

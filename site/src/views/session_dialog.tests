@@ -58,3 +58,10 @@ test "a removed session comes back with Undo" {
   tab.click("Undo")
   expect tab.texts(css(".title")) == ["Azure", "Bramble", "Comet"]
 }
+
+test "a new session starts out at the first time where it fills and spoils nothing" {
+  tab = open_day(small_day())
+  tab.click("New session")
+  tab.click("Add session")
+  expect times(tab)[3] == "12:45–13:45"
+}

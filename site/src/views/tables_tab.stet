@@ -2,6 +2,7 @@
 import ../hand
 import ../rules/day { Audience }
 import ../rules/moves
+import ../rules/openings
 import ../rules/wording
 import ../store
 import ./balances { Balances }
@@ -10,7 +11,8 @@ import ./tokens { AudienceIcon, PlayerToken }
 import ./trouble { Trouble }
 
 pub fn add_session() {
-  store.open_editor(:session(moves.fresh_session(store.day) else return))
+  session = moves.fresh_session(store.day) else return
+  store.open_editor(:session(openings.good_place(store.plan, session) else session))
 }
 
 pub view TablesTab() {

@@ -50,9 +50,8 @@ view Remedy(session: Session) {
     @search = :looking
     for start in openings.starts_to_try(store.day, session) {
       await sleep(1ms)
-      if openings.openings_at(store.plan, session, start).first() is some(opening)
-          and not opening.is_costly {
-        @search = :found(opening.session)
+      if openings.good_place_at(store.plan, session, start) is some(moved) {
+        @search = :found(moved)
         return
       }
     }
