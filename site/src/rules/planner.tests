@@ -106,3 +106,11 @@ test "a convention's proposal keeps the rules too, and fills most tables" {
   plan = Plan.of(convention())
   expect plan.unfilled().size == plan.shortfalls.size and plan.shortfalls.size < 30
 }
+
+test "a table that's refilled by way of a lesson isn't refilled again" {
+  plain = crowded_day(49895, 14, 16)
+  for day in [with_wishes(plain, 49895), plain] {
+    plan = Plan.of(day)
+    expect plan.unfilled().size == plan.shortfalls.size
+  }
+}

@@ -97,6 +97,8 @@ fn Search.try_route(edit self, edit draft: Draft, person: Attendee, route: List<
 
   @was_moved[person] = true
   for donor in given_up {
+    // Refilling one donor may have sent someone to another for a lesson, and so filled that too.
+    if trial.is_full(donor) { continue }
     can_spare = @donors is :may_shrink and not trial.is_short(donor)
     if not can_spare and not @recruit(edit trial, donor) { return false }
   }
