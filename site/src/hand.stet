@@ -34,7 +34,7 @@ pub live held: Session? = if @hold is some(hold) and hold.day == store.day {
 
 // The plan as it would be if the session were let go now, and the one to compare that with.
 pub live plan = if @held is some(session) {
-  Plan.of(store.day.with_session(session))
+  Plan.of(store.day.with_sessions([session]))
 } else {
   store.plan
 }

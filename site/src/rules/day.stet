@@ -176,8 +176,8 @@ pub fn Day.put_session(edit self, session: Session) {
   @sessions[session.id] = session
 }
 
-pub fn Day.with_session(take self, session: Session) -> Day {
-  @put_session(session)
+pub fn Day.with_sessions(take self, sessions: [Session]) -> Day {
+  for session in sessions { @put_session(session) }
   self
 }
 

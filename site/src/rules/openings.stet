@@ -30,7 +30,8 @@ pub fn openings_at(plan: Plan, session: Session, start: Int) -> List<Opening> {
     .filter(option => has_table_to_itself(day, option))
 
   // One clear table seats the same people as another, so one plan answers for all of them.
-  trial = Plan.of(day.with_session(options.first() else return []))
+  first = options.first() else return []
+  trial = Plan.of(day.with_sessions([first]))
   if not trial.fills(session.id) { return [] }
   is_costly = trial.unfilled().any(other => plan.fills(other.id))
   options.map(option => Opening { session: option, is_costly })

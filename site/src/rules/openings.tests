@@ -21,7 +21,7 @@ test "each of the sample day's openings does what it says, when the move is made
   for id, session in day.sessions {
     for opening in starts_to_try(day, session)
         .flat_map(start => openings_at(plan, session, start)) {
-      moved = Plan.of(day.with_session(opening.session))
+      moved = Plan.of(day.with_sessions([opening.session]))
       expect moved.fills(id)
       expect opening.is_costly == plan.schedule.sittings.any(it => not moved.fills(it.session.id))
     }

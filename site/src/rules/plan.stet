@@ -35,3 +35,15 @@ pub fn Plan.unfilled(self) -> List<Session> {
 pub fn Plan.span_of(self, session: Session) -> Span {
   @schedule.sitting(session.id)?.span else @day().longest_span(session)
 }
+
+// Returns the earlier sessions of the same game, locked as they're seated now. They have to be
+// locked along with a session, since they decide which of its players know the game.
+pub fn Plan.locked_lessons(self, session: Session) -> List<Session> {
+  @schedule.sittings
+    .filter(sitting => sitting.game.id == session.game and sitting.span.start < session.start)
+    .map(sitting => {
+      var lesson = sitting.session
+      lesson.lock(sitting.players)
+      lesson
+    })
+}

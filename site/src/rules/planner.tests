@@ -114,3 +114,13 @@ test "a table that's refilled by way of a lesson isn't refilled again" {
     expect plan.unfilled().size == plan.shortfalls.size
   }
 }
+
+test "locking a session keeps its players" (seed: u64, headcount: Headcount) {
+  plan = Plan.of(crowded_day(seed, headcount, 10))
+  for sitting in plan.schedule.sittings {
+    var day = copy plan.day(), session = copy sitting.session
+    session.lock(sitting.players)
+    for locked in plan.locked_lessons(session) + [session] { day.put_session(locked) }
+    expect Plan.of(day).schedule.sitting(session.id)?.players == sitting.players
+  }
+}

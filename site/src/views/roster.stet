@@ -5,8 +5,15 @@ import ../rules/plan { Plan }
 import ../rules/standing { Standing }
 import ./tokens { Meeple }
 
-pub view Roster(plan: Plan, edit session: Session) {
+// `lessons` are the other sessions that are to be locked along with this one.
+pub view Roster(plan: Plan, edit session: Session, edit lessons: List<Session>) {
   live players = plan.schedule.sitting(@session.id)?.players else []
+
+  fn set_locked(is_locked: Bool) {
+    seated = copy @players
+    @lessons = if is_locked { plan.locked_lessons(@session) } else { [] }
+    if is_locked { @session.lock(seated) } else { @session.unlock() }
+  }
 
   <ul class="roster" aria-label="Who can play">
     for entry in standing.roster(plan, @session) key entry.person.id {
@@ -24,9 +31,9 @@ pub view Roster(plan: Plan, edit session: Session) {
       role="switch"
       checked={@session.is_locked}
       disabled={@players.is_empty() and not @session.is_locked}
-      on.change={if checked { @session.lock(copy @players) } else { @session.unlock() }}
+      on.change={set_locked(checked)}
     />
-    "Lock these seats against reshuffling"
+    "Lock these seats, and this game's earlier ones"
   </label>
 }
 

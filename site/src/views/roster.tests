@@ -1,9 +1,10 @@
 import test_tabs { css }
 import ../pages { open_day, small_day }
+import ../rules/fixtures { at, book }
 
 with test_tabs
 
-const lock = "Lock these seats against reshuffling"
+const lock = "Lock these seats, and this game's earlier ones"
 
 test "someone who's left out loses their seat, until that's pressed again" {
   tab = open_day(small_day())
@@ -32,4 +33,16 @@ test "a locked table keeps its players, even from a first-impression test" {
   tab.click("Comet at 15:00, Table 2")
   tab.type("Starts", "12:00")
   expect tab.texts(css(".outcome p")) == ["Cy is needed at Bramble, 12:00–12:45."]
+}
+
+test "a lock takes in the game's earlier session, unless it's turned off again" {
+  var day = small_day()
+  book(edit day, 0, at(13), (2, 2), audience: :experienced)
+  tab = open_day(day)
+  for (clicks, locks) in [(2, 0), (1, 2)] {
+    tab.click("Azure at 13:00, Table 0")
+    for _ in 0..clicks { tab.click(lock) }
+    tab.click("Save")
+    expect tab.count(css("[aria-label='Seats locked']")) == locks
+  }
 }

@@ -25,11 +25,12 @@ table audience_hint(audience: Audience) -> Str {
 
 pub view SessionDialog(original: Session) {
   var session = original
-  live preview = Plan.of(store.day.with_session(@session))
+  var lessons: List<Session> = []
+  live preview = Plan.of(store.day.with_sessions(@lessons + [@session]))
   live is_new = not store.day.sessions.has(original.id)
 
   <dialog.AlertDialog class="roomy" aria-labelledby="dialog-title" on.close={store.close_editor()}>
-    <form on.submit={store.finish_editing(day => day.put_session(@session))}>
+    <form on.submit={store.finish_editing(day => day = @preview.day())}>
       <h2 id="dialog-title">
         if @is_new { "New session" } else { "Edit session" }
       </h2>
@@ -40,7 +41,7 @@ pub view SessionDialog(original: Session) {
         </div>
         <div class="stack">
           <Outcome plan={@preview} before={store.plan} session={@session}/>
-          <Roster plan={@preview} session={edit @session}/>
+          <Roster plan={@preview} session={edit @session} lessons={edit @lessons}/>
         </div>
       </div>
       <FormButtons
