@@ -57,7 +57,14 @@ html, body { background: var(--paper); }
 
 .app { max-width: 100rem; margin: 0 auto; padding: 0 1.25rem 2rem; outline: none; }
 
-.masthead { display: flex; flex-wrap: wrap; align-items: center; gap: 0.5rem 0.75rem; padding: 0.85rem 0; }
+.masthead {
+  display: flex;
+  flex-wrap: wrap;
+  align-items: center;
+  gap: 0.5rem 0.75rem;
+  padding: 0.85rem 0;
+}
+
 .masthead > .meeple { color: #d9622b; font-size: 2.4rem; rotate: -8deg; }
 .masthead .commands { --gap: 0.25rem; }
 .masthead hgroup { display: block; flex: 1 1 0; min-width: 0; }
@@ -88,18 +95,37 @@ html, body { background: var(--paper); }
 .panel h2, dialog h2 { margin: 0; font: 700 1.2rem/1.2 var(--font-heading); }
 .hint { margin: 0; color: var(--muted-foreground); font-size: 0.82rem; }
 
-.toolbar { display: flex; flex-wrap: wrap; align-items: center; justify-content: space-between; gap: 0.5rem; margin-bottom: 0.7rem; }
+.toolbar {
+  display: flex;
+  flex-wrap: wrap;
+  align-items: center;
+  justify-content: space-between;
+  gap: 0.5rem;
+  margin-bottom: 0.7rem;
+}
 
 .toolbar [role="tablist"] { flex: 1; }
 [role="tabpanel"] { margin: 0; padding: 0; }
 
 dialog { background: var(--sheet); }
 dialog.roomy { width: min(54rem, 100vw - 1.5rem); max-width: none; }
-.pairs { display: grid; grid-template-columns: repeat(2, minmax(0, 1fr)); align-items: start; gap: 0.75rem; }
+
+.pairs {
+  display: grid;
+  grid-template-columns: repeat(2, minmax(0, 1fr));
+  align-items: start;
+  gap: 0.75rem;
+}
+
 .form-buttons .remove { margin-inline-end: auto; color: var(--destructive); }
 
 /* A long form scrolls, but its buttons stay in sight. */
-.roomy .form-buttons { position: sticky; bottom: 0; background: var(--sheet); box-shadow: 0 2rem var(--sheet); }
+.roomy .form-buttons {
+  position: sticky;
+  bottom: 0;
+  background: var(--sheet);
+  box-shadow: 0 2rem var(--sheet);
+}
 
 @media (max-width: 640px) {
   .app { padding-inline: 0.75rem; }

@@ -44,7 +44,12 @@
   cursor: crosshair;
 }
 
-.placed { position: absolute; padding: 2px 9px 1px; transition: 0.12s ease-out; transition-property: top, left, width, height; }
+.placed {
+  position: absolute;
+  padding: 2px 9px 1px;
+  transition: 0.12s ease-out;
+  transition-property: top, left, width, height;
+}
 
 .cover {
   position: absolute;

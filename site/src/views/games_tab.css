@@ -1,4 +1,9 @@
-.shelf { display: grid; grid-template-columns: repeat(auto-fill, minmax(min(20rem, 100%), 1fr)); gap: 1rem; }
+.shelf {
+  display: grid;
+  grid-template-columns: repeat(auto-fill, minmax(min(20rem, 100%), 1fr));
+  gap: 1rem;
+}
+
 article.panel { display: flex; flex-direction: column; gap: 0.7rem; overflow: hidden; }
 
 header {

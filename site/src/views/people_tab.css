@@ -19,4 +19,9 @@
   white-space: nowrap;
 }
 
-.running { background: color-mix(in oklab, var(--game) 74%, black); box-shadow: none; color: #fff; font-weight: 700; }
+.running {
+  background: color-mix(in oklab, var(--game) 74%, black);
+  box-shadow: none;
+  color: #fff;
+  font-weight: 700;
+}

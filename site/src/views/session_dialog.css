@@ -1,4 +1,9 @@
-.halves { display: grid; grid-template-columns: repeat(auto-fit, minmax(min(18rem, 100%), 1fr)); align-items: start; gap: 1.5rem; }
+.halves {
+  display: grid;
+  grid-template-columns: repeat(auto-fit, minmax(min(18rem, 100%), 1fr));
+  align-items: start;
+  gap: 1.5rem;
+}
 
 .audiences { display: grid; gap: 0.35rem; }
 

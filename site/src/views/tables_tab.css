@@ -1,4 +1,9 @@
-.tables-tab { display: grid; grid-template-columns: minmax(0, 1fr) 20rem; align-items: start; gap: 1.1rem; }
+.tables-tab {
+  display: grid;
+  grid-template-columns: minmax(0, 1fr) 20rem;
+  align-items: start;
+  gap: 1.1rem;
+}
 
 aside {
   position: sticky;
@@ -11,7 +16,13 @@ aside {
   overflow-y: auto;
 }
 
-.legend { gap: 0.4rem 1rem; padding-left: 3rem; color: var(--muted-foreground); font-size: 0.78rem; }
+.legend {
+  gap: 0.4rem 1rem;
+  padding-left: 3rem;
+  color: var(--muted-foreground);
+  font-size: 0.78rem;
+}
+
 .legend li { display: inline-flex; align-items: center; gap: 0.3rem; margin: 0; }
 .hatched { width: 8px; height: 1rem; background: var(--hatching), var(--felt); }
 
