@@ -45,7 +45,7 @@ pub view SessionCard(plan: Plan, session: Session, is_crowded: Bool) {
       <p class="why">
         <Icon name={icons.triangle_alert}/>
         <strong>"Can't fill. "</strong>
-        {wording.why_unfilled(plan, session)}
+        if not is_crowded { {wording.why_unfilled(plan, session)} }
       </p>
     }
   </div>
