@@ -31,7 +31,7 @@ These are **proved**, for every seating that the page can work out:
 
 A planner, which isn't proved, proposes the seats. A proved `Schedule` checks each table that's proposed, and would leave it empty if it broke a rule. So the proofs don't say that any table fills. These are **only tested**:
 
-- That tables fill when they can. The planner can miss a seating. On 12,000 small, crowded days, an exhaustive search found six where one more session could have gone ahead. The tests repeat the first 3,000, where there are none. Larger days haven't been compared.
+- That tables fill when they can. The planner can miss a seating. On 12,000 small, crowded days, an exhaustive search found three where one more session could have gone ahead. The tests repeat the first 3,000, where there are none. Larger days haven't been compared.
 - That newcomers are saved, that seats go to designers who owe time, and that people who are asked for or locked in keep their seats. The balance is improved one seat at a time, and may not be the best possible.
 - The reasons, the suggested moves, dragging, saving, and all that the page draws.
 

@@ -20,11 +20,11 @@ pub fn Ledger.of(sittings: [Sitting]) -> Ledger {
   ledger
 }
 
-spec fn minutes_given(sitting: Sitting, person: PersonId) -> Int {
+pub spec fn minutes_given(sitting: Sitting, person: PersonId) -> Int {
   sitting.players.count(player => player == person) * (sitting.span.end - sitting.span.start)
 }
 
-spec fn minutes_received(sitting: Sitting, person: PersonId) -> Int {
+pub spec fn minutes_received(sitting: Sitting, person: PersonId) -> Int {
   if person != sitting.game.designer { return 0 }
   sitting.players.size * (sitting.span.end - sitting.span.start)
 }

@@ -1,7 +1,7 @@
 // A day with everything that follows from it.
 import ./clock { Span }
-import ./day { Day, Session, SessionId }
-import ./ledger { Ledger }
+import ./day { Day, PersonId, Session, SessionId }
+import ./ledger { Ledger, minutes_given, minutes_received }
 import ./planner { Shortfall }
 import ./schedule { Schedule }
 
@@ -13,6 +13,11 @@ pub type Plan {
 
 pub fn Plan.of(day: Day) -> Plan {
   claim identical(result.schedule.day, day)
+  claim every person: PersonId {
+    sittings = result.schedule.sittings
+    result.ledger.given_by(person) == sittings.sum(it => minutes_given(it, person))
+      and result.ledger.received_by(person) == sittings.sum(it => minutes_received(it, person))
+  }
 
   proposal = planner.propose(day)
   var schedule = Schedule(day)

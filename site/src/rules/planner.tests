@@ -94,8 +94,8 @@ test "a locked morning stays as it is when the afternoon goes" (seed: u64, headc
   }
 }
 
-// The planner isn't exhaustive. Of the next 9,000 seeds it misses six, such as 8678, where a table
-// would have to change several players at once.
+// The planner isn't exhaustive. Of the next 9,000 seeds it misses three, such as 9283, where a
+// table would have to change several players at once.
 test "on 3,000 small days, what can't fill couldn't have under any seating" {
   set_time_limit(2m)
   seeds = List.filled_by(3000, seed => u64(seed))

@@ -34,8 +34,7 @@ pub type Schedule { pub readonly day: Day, pub readonly sittings: List<Sitting> 
   claim every sitting in @sittings {
     every person: PersonId {
       sitting.newcomers.has(person)
-        == (sitting.players.has(person)
-          and not knows(@sittings, person, sitting.game, sitting.span.start))
+        == (sitting.players.has(person) and not has_played_before(sitting, person, @sittings))
     }
   }
   // Teaching time is added just when someone is new.
@@ -46,11 +45,24 @@ pub type Schedule { pub readonly day: Day, pub readonly sittings: List<Sitting> 
   }
   claim every sitting in @sittings { has_the_players_it_needs(sitting) }
 
+// The claims use these definitions of their own, so that a slip in the code can't change them too.
+spec fn has_played_before(sitting: Sitting, person: PersonId, sittings: [Sitting]) -> Bool {
+  sitting.game.known_by.has(person) or any earlier in sittings {
+    earlier.game.id == sitting.game.id
+      and earlier.span.start < sitting.span.start
+      and earlier.players.has(person)
+  }
+}
+
+spec fn is_at(sitting: Sitting, person: PersonId) -> Bool {
+  person == sitting.game.designer or sitting.players.has(person)
+}
+
 spec fn are_apart(a: Sitting, b: Sitting) -> Bool {
   a.span.end <= b.span.start
     or b.span.end <= a.span.start
     or (a.session.table != b.session.table
-      and every person: PersonId { not (a.involves(person) and b.involves(person)) })
+      and every person: PersonId { not (is_at(a, person) and is_at(b, person)) })
 }
 
 spec fn has_the_players_it_needs(sitting: Sitting) -> Bool {
@@ -90,6 +102,7 @@ fn knows(sittings: [Sitting], person: PersonId, game: Game, time: Int) -> Bool {
 fn clashes(a: Sitting, b: Sitting) -> Bool {
   claim result == not are_apart(a, b)
 
+  prove is_at(a, a.game.designer) and every player in a.players { is_at(a, player) }
   a.span.overlaps(b.span)
     and (a.session.table == b.session.table
       or b.involves(a.game.designer)
