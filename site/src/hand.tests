@@ -33,6 +33,8 @@ test "while a session is held, the board marks where it would fill" {
   expect tab.texts(css(".opening:not(.costly)")).sorted()
     == ["12:45", "13:00", "13:15"].flat_map(time => List.filled(3, "{time} fills"))
   expect tab.texts(css(".opening.costly")).has("12:30 fills, but another won't")
+  mark = tab.bounding_boxes(css(".opening", text: "13:00 fills"))[0]
+  expect (mark.y - tab.bounding_box(css("#surface")).y).round() == 3.0 * 104.0
   tab.pointer_up()
   expect tab.count(css(".opening")) == 0
 }

@@ -113,3 +113,10 @@ test "a designer who has received nothing isn't asked before a guest" {
   id = book(edit day, 0, at(10), (1, 1))
   expect players(Plan.of(day), id) == people([3])
 }
+
+test "between two guests, an open table takes the one who knows the game" {
+  var day = room(5)
+  set_known_by(edit day, 0, [4])
+  id = book(edit day, 0, at(10), (1, 1))
+  expect players(Plan.of(day), id) == people([4])
+}

@@ -22,6 +22,13 @@ test "a card is drawn on its table, at its time" {
   expect (card.x - surface.x - surface.width / 3.0).abs() < 1.0
 }
 
+test "the hatching covers a card's teaching time" {
+  tab = open_day(small_day())
+  card = tab.bounding_boxes(css(".session-card"))[0]
+  band = tab.bounding_boxes(css(".teaching-band"))[0]
+  expect (75.0 * band.height / card.height).round() == 15.0
+}
+
 test "moving a session fills its table, and shows what that does to each balance" {
   tab = open_day(small_day())
   tab.focus("Comet at 15:00, Table 2")
