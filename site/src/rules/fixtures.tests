@@ -8,12 +8,12 @@ pub fn at(hour: Int, minute: Int = 0) -> TimeOfDay { hour * 60 + minute }
 
 pub fn people(numbers: [Int]) -> List<PersonId> { numbers.map(number => PersonId(number)) }
 
-// People 0, 1 and 2 designed games 0, 1 and 2, which take 15 minutes to teach. There are three
-// tables, and everyone stays from 10:00 to 18:00.
-pub fn room(headcount: Int) -> Day {
+// People 0, 1 and 2 designed games 0, 1 and 2, which take 15 minutes to teach. There's a table for
+// each game, and everyone stays from 10:00 to 18:00.
+pub fn room(headcount: Int, games: Int = 3) -> Day {
   var day = Day("Test day")
   for number in 0..headcount { set_hours(edit day, number, at(10), at(18)) }
-  for number in 0..3 {
+  for number in 0..games {
     day.put_table(Table { id: TableId(number), name: "Table {number}" })
     day.put_game(Game {
       id: GameId(number),

@@ -120,3 +120,83 @@ test "between two guests, an open table takes the one who knows the game" {
   id = book(edit day, 0, at(10), (1, 1))
   expect players(Plan.of(day), id) == people([4])
 }
+
+// Returns each session's players, in order of their starts.
+fn seating(plan: Plan) -> List<List<Int>> {
+  plan.day().sessions_in_order().map(session => players(plan, session.id).map(id => Int(id)))
+}
+
+// Bo, Cy and Di know Azure, but Bo leaves before the second session, so that needs Ed to learn it.
+fn day_that_needs_ed_taught() -> Day {
+  var day = room(5, games: 1)
+  set_hours(edit day, 1, at(10), at(14))
+  set_known_by(edit day, 0, [1, 2, 3])
+  book(edit day, 0, at(13), (3, 3))
+  book(edit day, 0, at(16), (3, 3), audience: :experienced)
+  day
+}
+
+test "a newcomer is taught in place of someone who leaves, however many came for the morning" {
+  var day = day_that_needs_ed_taught()
+  for guest in 0..each(0, 9, 100) { set_hours(edit day, 5 + guest, at(10), at(12)) }
+  plan = Plan.of(day)
+  expect seating(plan) == [[2, 3, 4], [2, 3, 4]]
+  lesson = plan.schedule.sittings[0]
+  expect lesson.span.label() == "13:00–14:15" and lesson.newcomers == people([4])
+  expect plan.ledger.totals() == (405, 405)
+}
+
+test "someone who was asked for keeps their seat, though a later session then can't fill" {
+  var day = day_that_needs_ed_taught()
+  day.put_session(Session { ..day.sessions_in_order()[0], asked_for: people([1]) })
+  plan = Plan.of(day)
+  expect seating(plan) == [[1, 2, 3], []]
+  expect plan.schedule.sittings[0].span.label() == "13:00–14:00"
+  expect plan.ledger.totals() == (180, 180)
+}
+
+test "one lesson teaches the players of two later sessions" {
+  var day = room(5, games: 1)
+  set_hours(edit day, 1, at(10), at(16))
+  book(edit day, 0, at(11), (3, 3))
+  book(edit day, 0, at(14), (2, 2), audience: :experienced)
+  book(edit day, 0, at(16, minute: 30), (3, 3), audience: :experienced)
+  plan = Plan.of(day)
+  expect seating(plan) is [[2, 3, 4], [_, _], [2, 3, 4]]
+  expect plan.ledger.totals() == (525, 525)
+}
+
+test "a second session gains teaching time, so that a third has its players" {
+  var day = room(4, games: 1)
+  set_hours(edit day, 1, at(10), at(15))
+  book(edit day, 0, at(10, minute: 30), (2, 2))
+  book(edit day, 0, at(14), (2, 2))
+  book(edit day, 0, at(16), (2, 2), audience: :experienced)
+  expect seating(Plan.of(day)) is [[_, _], [2, 3], [2, 3]]
+}
+
+test "a lesson may run into another game's session, if someone else can play that" {
+  var day = room(4, games: 2)
+  set_known_by(edit day, 0, [1])
+  book(edit day, 0, at(11), (1, 1))
+  book(edit day, 1, at(12), (1, 1), audience: :newcomers)
+  book(edit day, 0, at(14), (2, 2), audience: :experienced)
+  plan = Plan.of(day)
+  expect seating(plan) is [[2], [3], [1, 2]] | [[3], [2], [1, 3]]
+  expect plan.schedule.sittings[0].span.label() == "11:00–12:15"
+  expect plan.ledger.totals() == (270, 270)
+}
+
+test "three tables change their players, to free a designer and the one who knows their game" {
+  var day = room(6)
+  set_hours(edit day, 1, at(10), at(14))
+  set_known_by(edit day, 2, [1, 5])
+  for (game, hour) in [(1, 10), (0, 11), (0, 13)] {
+    book(edit day, game, at(hour), (2, 2), audience: :newcomers)
+  }
+
+  book(edit day, 2, at(14), (1, 1), audience: :experienced)
+  plan = Plan.of(day)
+  expect seating(plan) == [[3, 4], [2, 5], [3, 4], [5]]
+  expect plan.ledger.totals() == (510, 510)
+}
