@@ -61,6 +61,63 @@ pub fn book(
   id
 }
 
+// Over half of the people come late or leave early, the games take 10 to 30 minutes to teach, and a
+// few people know each.
+pub fn club(edit rng: random.Rng, headcount: Int, games: Int) -> Day {
+  var day = room(headcount)
+  for person in 0..headcount {
+    arrives = at(10) + if rng.below(3) == 0 { 30 * rng.between(1, 6) } else { 0 }
+    leaves = at(18) - if rng.below(5) < 2 { 30 * rng.between(1, 8) } else { 0 }
+    set_hours(edit day, person, arrives, leaves)
+  }
+
+  for game in 0..games {
+    day.put_game(Game {
+      id: GameId(game),
+      title: "Game {game}",
+      designer: PersonId(game),
+      teach_minutes: 5 * rng.between(2, 6),
+      color: Color.all[game],
+      known_by: people(List.filled_by(rng.below(headcount / 2), _ => rng.below(headcount))),
+    })
+  }
+
+  day
+}
+
+// A game tends to be taught in its first session, and tested in depth in a later one.
+pub fn likely_audience(edit rng: random.Rng, day: Day, game: Int) -> Audience {
+  if rng.below(2) == 0 { return Audience.all[rng.below(3)] }
+  if day.sessions.any((_, it) => it.game == GameId(game)) { :experienced } else { :anyone }
+}
+
+// Fourteen people, eight games, and up to 15 sessions, one after another on three tables.
+pub fn usual_day(seed: u64) -> Day {
+  var rng = random.new(seed)
+  var day = club(edit rng, 14, 8), free_from = [at(10); 3]
+  for number in 0..15 {
+    (table, game, minutes) = (number % 3, rng.below(8), 15 * rng.between(2, 6))
+    if free_from[table] + minutes > at(18) { continue }
+    fewest = rng.between(2, 4)
+    id = book(
+      edit day,
+      game,
+      free_from[table],
+      (fewest, fewest + rng.below(3)),
+      audience: likely_audience(edit rng, day, game),
+      table: table,
+      play_minutes: minutes,
+    )
+
+    // The host leaves time for teaching, more often than not.
+    session = day.session(id)
+    span = if rng.below(4) == 0 { session.span(0) } else { day.longest_span(session) }
+    free_from[table] = span.end.ceil_div(15) * 15
+  }
+
+  day
+}
+
 // Sixty people and sixty sessions, which is more than they can fill.
 pub fn convention() -> Day {
   var rng = random.new(1), day = room(60)

@@ -1,7 +1,8 @@
 // Tries the planner on many days, against the proved Schedule and an exhaustive search.
 import random
 import ./day { Audience, Wish }
-import ./fixtures { at, book, convention, room, set_hours, set_known_by }
+import ./fixtures { at, book, club, convention, likely_audience, room, set_hours, set_known_by }
+import ./fixtures { usual_day }
 import ./plan { Plan }
 import ./schedule { Schedule }
 
@@ -27,6 +28,49 @@ fn crowded_day(seed: u64, headcount: Int, session_count: Int) -> Day {
   day
 }
 
+// Up to six people and five sessions, spread out so that a game can be taught and then tested.
+fn teaching_day(seed: u64) -> Day {
+  var rng = random.new(seed)
+  (headcount, games) = (rng.between(4, 6), rng.between(1, 3))
+  var day = club(edit rng, headcount, games)
+  for start in List.filled_by(rng.between(3, 5), _ => at(10) + 15 * rng.below(28)).sorted() {
+    (game, fewest, minutes) = (rng.below(games), rng.between(1, 3), 15 * rng.between(2, 6))
+    seats = (fewest, fewest + rng.below(4) / 3)
+    audience = likely_audience(edit rng, day, game)
+    book(edit day, game, start, seats, audience: audience, play_minutes: minutes)
+  }
+
+  day
+}
+
+// Seats people at random, and has each session need no more than it got. So all can go ahead.
+fn cut_to_a_seating(take day: Day, seed: u64) -> Day {
+  sessions = day.sessions_in_order()
+  var rng = random.new(seed)
+  var schedule = Schedule(day.with_sessions(sessions.map(it => Session { ..it, fewest: 1 })))
+  for session in sessions {
+    var players = List<PersonId>()
+    for person in rng.sample(day.people.keys(), day.people.size) {
+      if players.size == session.fewest { break }
+      var trial = copy schedule
+      if trial.seat(session.id, players + [person]) { players.push(person) }
+    }
+
+    if schedule.seat(session.id, players) {
+      day.put_session(Session { ..session, fewest: players.size })
+    } else {
+      day.remove_session(session.id)
+    }
+  }
+
+  day
+}
+
+fn with_a_few_wishes(take day: Day, seed: u64) -> Day {
+  var rng = random.new(seed)
+  day.with_sessions(rng.sample(with_wishes(day, seed).sessions.values(), 2))
+}
+
 fn with_wishes(take day: Day, seed: u64) -> Day {
   var rng = random.new(seed)
   for id in day.sessions.keys() {
@@ -41,15 +85,19 @@ fn with_wishes(take day: Day, seed: u64) -> Day {
   day
 }
 
-// Whether any seating at all fills these sessions. It tries every group of people at each.
-fn can_all_fill(schedule: Schedule, sessions: [Session]) -> Bool {
+// Whether any seating at all fills these sessions, and keeps the plan's seats that the host asked
+// for or locked. It tries every group of people at each.
+fn can_all_fill(plan: Plan, schedule: Schedule, sessions: [Session]) -> Bool {
   session = sessions.first() else return true
+  kept =
+    (plan.schedule.sitting(session.id)?.players else []).filter(it => session.asked_for.has(it))
   everyone = schedule.day.people.keys()
   for group in 0..(1 << everyone.size) {
     players = everyone.filter(person => (group >> Int(person)) & 1 == 1)
     if not session.fewest <= players.size <= session.most { continue }
+    if not kept.all(person => players.has(person)) { continue }
     var next = schedule
-    if next.seat(session.id, players) and can_all_fill(next, sessions[1..]) { return true }
+    if next.seat(session.id, players) and can_all_fill(plan, next, sessions[1..]) { return true }
   }
 
   false
@@ -60,7 +108,7 @@ fn missed_a_seating(day: Day) -> Bool {
   plan = Plan.of(day)
   plan.unfilled().any(extra => {
     wanted = day.sessions_in_order().filter(it => it.id == extra.id or plan.fills(it.id))
-    can_all_fill(Schedule(day), wanted)
+    can_all_fill(plan, Schedule(day), wanted)
   })
 }
 
@@ -94,12 +142,37 @@ test "a locked morning stays as it is when the afternoon goes" (seed: u64, headc
   }
 }
 
-// The planner isn't exhaustive. Of the next 9,000 seeds it misses three, such as 9283, where a
-// table would have to change several players at once.
-test "on 3,000 small days, what can't fill couldn't have under any seating" {
-  set_time_limit(2m)
-  seeds = List.filled_by(3000, seed => u64(seed))
-  expect seeds.filter(seed => missed_a_seating(crowded_day(seed, 6, 5))) == []
+fn seeds(count: Int) -> List<u64> { List.filled_by(count, seed => u64(seed)) }
+
+test "on 3,000 small, crowded days, what can't fill couldn't have under any seating" {
+  set_time_limit(5m)
+  expect seeds(3000).filter(seed => missed_a_seating(crowded_day(seed, 6, 5))) == []
+}
+
+test "nor could it on crowded days where a table has to change several players at once" {
+  expect not missed_a_seating(crowded_day(each(5672, 9283, 9563), 6, 5))
+}
+
+test "on 10,000 small teaching days, what can't fill couldn't have under any seating" {
+  set_time_limit(5m)
+  expect seeds(10000).filter(seed => missed_a_seating(teaching_day(seed))) == []
+}
+
+test "nor could it once the host has asked for people, left some out or locked them in" {
+  set_time_limit(5m)
+  expect seeds(10000).filter(it => missed_a_seating(with_a_few_wishes(teaching_day(it), it))) == []
+}
+
+test "nor could it on a small day from any other seed" (seed: u64) {
+  for day in [teaching_day(seed), crowded_day(seed, 6, 5)] {
+    expect not missed_a_seating(day) and not missed_a_seating(with_wishes(day, seed))
+  }
+}
+
+test "on 500 usual days where every session could go ahead, every one does" {
+  set_time_limit(5m)
+  expect seeds(500).filter(it => Plan.of(cut_to_a_seating(usual_day(it), it)).unfilled() != [])
+    == []
 }
 
 test "a convention's proposal keeps the rules too, and fills most tables" {
