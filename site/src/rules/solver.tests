@@ -1,0 +1,53 @@
+import random
+
+const fact_count = 7
+
+data PlainRule { needed: Int, facts: List<Fact> }
+
+fn are_kept(rules: [PlainRule], holds: [Bool]) -> Bool {
+  rules.all(rule => rule.facts.count(fact => holds[fact]) >= rule.needed)
+}
+
+fn some_facts(edit rng: random.Rng, count: Int) -> List<Fact> {
+  List.filled_by(count, _ => rng.below(2 * fact_count))
+}
+
+test "as rules are added, it finds an answer just when trying them all does" (seed: u64) {
+  answers = List.filled_by(1 << fact_count, bits => {
+    List.filled_by(2 * fact_count, fact => (bits >> (fact / 2)) & 1 == fact % 2)
+  })
+
+  var rng = random.new(seed), solver = Solver(), rules = List<PlainRule>()
+  for _ in 0..fact_count { _ = solver.add_fact(rng.below(2) == 0) }
+  for _ in 0..16 {
+    facts = some_facts(edit rng, rng.between(1, 7))
+    needed = rng.between(1, facts.size.ceil_div(2))
+    if facts is [only] { solver.always(only) } else { solver.at_least(needed, copy facts) }
+    rules.push(PlainRule { needed, facts })
+
+    wanted = some_facts(edit rng, rng.below(3))
+    asked = copy rules + [PlainRule { needed: wanted.size, facts: copy wanted }]
+    before = copy solver.holds
+    if solver.solve(wanted, none) {
+      expect answers.has(solver.holds) and are_kept(asked, solver.holds)
+    } else {
+      expect solver.holds == before and not answers.any(holds => are_kept(asked, holds))
+    }
+  }
+}
+
+test "it stops when its steps run out, and leaves the guess as it was" {
+  var solver = Solver()
+  facts = List.filled_by(20, _ => solver.add_fact(false))
+  solver.at_least(10, facts)
+  expect not solver.solve([], 50) and facts.count(fact => solver.holds[fact]) == 0
+  expect solver.solve([], 500) and facts.count(fact => solver.holds[fact]) == 10
+}
+
+test "a fact that always holds outlasts a search that fails" {
+  var solver = Solver()
+  fact = solver.add_fact(false)
+  solver.always(fact)
+  expect not solver.solve([opposite(fact)], none)
+  expect solver.solve([], none) and solver.holds[fact]
+}
