@@ -87,7 +87,7 @@ pub fn Draft.span_with(self, person: Attendee, slot: Slot) -> Span {
   }
 }
 
-fn Draft.taught_span(self, slot: Slot) -> Span {
+pub fn Draft.taught_span(self, slot: Slot) -> Span {
   @session(slot).span(@bookings[slot].game.teach_minutes)
 }
 
@@ -140,6 +140,13 @@ pub fn Draft.set_diary(edit self, person: Attendee, diary: [Slot]) -> Bool {
   if @can_keep_diary(person) and diary.all(slot => @has_time_to_teach(person, slot)) { return true }
   @write_diary(person, before)
   false
+}
+
+// Replaces every seat at once, since the rules may not hold partway.
+pub fn Draft.reseat(edit self, is_seated: fn(Attendee, Slot) -> Bool) {
+  for person in @attendees() {
+    @write_diary(person, @slots().filter(slot => is_seated(person, slot)))
+  }
 }
 
 fn Draft.write_diary(edit self, person: Attendee, take diary: List<Slot>) {

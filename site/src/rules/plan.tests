@@ -200,3 +200,31 @@ test "three tables change their players, to free a designer and the one who know
   expect seating(plan) == [[3, 4], [2, 5], [3, 4], [5]]
   expect plan.ledger.totals() == (510, 510)
 }
+
+test "a session that fills by reseating has the people it asked for, if it can" {
+  var day = room(6, games: 1)
+  set_hours(edit day, 1, at(10), at(14))
+  set_known_by(edit day, 0, [1, 2, 3])
+  book(edit day, 0, at(13), (3, 3))
+  id = book(edit day, 0, at(16), (3, 3), audience: :experienced)
+  day.put_session(Session { ..day.session(id), asked_for: people([1, 4, 5]) })
+  expect seating(Plan.of(day)) is [[_, 4, 5], [_, 4, 5]]
+}
+
+test "if reseating could fill either of two sessions, the one whose turn is first gets it" {
+  var day = day_that_needs_ed_taught()
+  var later =
+    copy day.session(book(edit day, 0, at(16, minute: 30), (3, 3), audience: :experienced))
+  expect seating(Plan.of(day)) == [[2, 3, 4], [2, 3, 4], []]
+  later.lock(people([2, 3, 4]))
+  expect seating(Plan.of(day.with_sessions([later]))) == [[2, 3, 4], [], [2, 3, 4]]
+}
+
+test "after reseating, a first-impression test still has the first pick of the spare players" {
+  var day = room(6, games: 2)
+  set_known_by(edit day, 1, [2, 5])
+  book(edit day, 1, at(11), (2, 3))
+  book(edit day, 0, at(12), (1, 2), audience: :newcomers)
+  book(edit day, 1, at(14), (3, 5), audience: :experienced)
+  expect seating(Plan.of(day)).map(it => it.size) == [2, 2, 3]
+}

@@ -1,7 +1,9 @@
-// Proposes who should sit where. It's a search that can miss a seating, and isn't proved.
+// Proposes who should sit where. Recruiting fills most sessions, and reseating then searches for a
+// way to fill each of the rest. Neither is proved.
 import ./day { Day, PersonId, Session, SessionId }
 import ./draft { Draft, Slot }
 import ./recruiting
+import ./reseating
 import ./sharing
 
 // Why a session can't go ahead. `too_few` has the number of players who could be found.
@@ -14,29 +16,39 @@ pub type Shortfall =
 
 pub data Proposal { players: Map<SessionId, List<PersonId>>, shortfalls: Map<SessionId, Shortfall> }
 
-pub fn propose(day: Day) -> Proposal {
-  var draft = Draft(day)
-  var shortfalls = open_sessions(edit draft)
+pub fn propose(day: Day) -> Proposal { propose_within(day, reseating.step_limit(day)) }
 
-  // Spare seats teach more people the games, which may let another session go ahead after all.
-  loop {
-    sharing.fill_spare_seats(edit draft)
-    sharing.even_out(edit draft)
-    sharing.fill_spare_seats(edit draft)
-    unfilled = shortfalls.size
-    shortfalls = open_sessions(edit draft)
-    if shortfalls.size == unfilled { break }
+fn propose_within(day: Day, step_limit: Int?) -> Proposal {
+  var draft = Draft(day)
+  _ = open_sessions(edit draft)
+  var shortfalls = share_out(edit draft)
+  if reseating.open_more(edit draft, turns(draft), step_limit) {
+    sharing.clear_spare_seats(edit draft)
+    shortfalls = share_out(edit draft)
   }
 
   players = Map.of(draft.open_slots(), slot => (draft.session(slot).id, draft.player_ids(slot)))
   Proposal { players, shortfalls }
 }
 
+// Fills the spare seats, and returns why any session is still unfilled. Spare seats teach more
+// people the games, which may let another session go ahead after all.
+fn share_out(edit draft: Draft) -> Map<SessionId, Shortfall> {
+  loop {
+    sharing.fill_spare_seats(edit draft)
+    sharing.even_out(edit draft)
+    sharing.fill_spare_seats(edit draft)
+    unfilled = draft.slots().count(slot => not draft.is_open(slot))
+    shortfalls = open_sessions(edit draft)
+    if shortfalls.size == unfilled { return shortfalls }
+  }
+}
+
 // Gives each session that isn't open yet its fewest players, and returns why any went without.
 // One that has opened is never closed for another's sake.
 fn open_sessions(edit draft: Draft) -> Map<SessionId, Shortfall> {
   var shortfalls = Map<SessionId, Shortfall>()
-  for slot in draft.slots().sorted_by(it => turn(draft.session(it))) {
+  for slot in turns(draft) {
     if draft.is_open(slot) { continue }
     draft = opened(draft, slot) catch shortfall {
       opened_by_skipping_a_lesson(draft, slot) else {
@@ -48,6 +60,8 @@ fn open_sessions(edit draft: Draft) -> Map<SessionId, Shortfall> {
 
   shortfalls
 }
+
+fn turns(draft: Draft) -> List<Slot> { draft.slots().sorted_by(it => turn(draft.session(it))) }
 
 // Locked sessions choose first, since they may have been played already. First-impression tests are
 // next, since their players are the hardest to replace. In each turn, earlier sessions go first.

@@ -85,32 +85,33 @@ fn with_wishes(take day: Day, seed: u64) -> Day {
   day
 }
 
-// Whether any seating at all fills these sessions, and keeps the plan's seats that the host asked
-// for or locked. It tries every group of people at each.
-fn can_all_fill(plan: Plan, schedule: Schedule, sessions: [Session]) -> Bool {
+// Whether any seating at all fills these sessions, and keeps the seats in `before` that the host
+// asked for or locked. It tries every group of people at each.
+fn can_all_fill(before: Schedule, schedule: Schedule, sessions: [Session]) -> Bool {
   session = sessions.first() else return true
-  kept =
-    (plan.schedule.sitting(session.id)?.players else []).filter(it => session.asked_for.has(it))
+  kept = (before.sitting(session.id)?.players else []).filter(it => session.asked_for.has(it))
   everyone = schedule.day.people.keys()
   for group in 0..(1 << everyone.size) {
     players = everyone.filter(person => (group >> Int(person)) & 1 == 1)
     if not session.fewest <= players.size <= session.most { continue }
     if not kept.all(person => players.has(person)) { continue }
     var next = schedule
-    if next.seat(session.id, players) and can_all_fill(plan, next, sessions[1..]) { return true }
+    if next.seat(session.id, players) and can_all_fill(before, next, sessions[1..]) { return true }
   }
 
   false
 }
 
 // Whether a session was left unfilled that could have gone ahead along with all the filled ones.
-fn missed_a_seating(day: Day) -> Bool {
-  plan = Plan.of(day)
-  plan.unfilled().any(extra => {
-    wanted = day.sessions_in_order().filter(it => it.id == extra.id or plan.fills(it.id))
-    can_all_fill(plan, Schedule(day), wanted)
+fn could_fill_another(schedule: Schedule) -> Bool {
+  sessions = schedule.day.sessions_in_order()
+  sessions.filter(it => schedule.sitting(it.id) is none).any(extra => {
+    wanted = sessions.filter(it => it.id == extra.id or schedule.sitting(it.id) is not none)
+    can_all_fill(schedule, Schedule(schedule.day), wanted)
   })
 }
+
+fn missed_a_seating(day: Day) -> Bool { could_fill_another(Plan.of(day).schedule) }
 
 type Headcount = Int where 3 <= it <= 14
 type SessionCount = Int where 0 <= it <= 12
@@ -173,6 +174,41 @@ test "on 500 usual days where every session could go ahead, every one does" {
   set_time_limit(5m)
   expect seeds(500).filter(it => Plan.of(cut_to_a_seating(usual_day(it), it)).unfilled() != [])
     == []
+}
+
+// Recruiting leaves it little to find, so here it has to seat the whole day.
+test "reseating alone keeps the rules, and misses nothing on a small day" {
+  set_time_limit(5m)
+  for seed in seeds(1000) {
+    for plain in [teaching_day(seed), crowded_day(seed, 5, 5)] {
+      for day in [with_wishes(plain, seed), plain] {
+        var draft = Draft(day), schedule = Schedule(day)
+        _ = reseating.open_more(edit draft, turns(draft), reseating.step_limit(day))
+        for slot in draft.open_slots() {
+          expect schedule.seat(draft.session(slot).id, draft.player_ids(slot))
+        }
+
+        expect not could_fill_another(schedule)
+      }
+    }
+  }
+}
+
+test "reseating empties no session, and unseats nobody who was asked for or locked in" {
+  set_time_limit(5m)
+  var reseated = 0
+  for seed in seeds(1000) {
+    day = with_a_few_wishes(usual_day(seed), seed)
+    (before, plan) = (propose_within(day, 0), Plan.of(day))
+    has_more = plan.schedule.sittings.size > before.players.size
+    if has_more { reseated += 1 } else { expect plan.shortfalls == before.shortfalls }
+    for id, players in before.players {
+      kept = players.filter(it => not has_more or day.session(id).asked_for.has(it))
+      expect plan.schedule.sitting(id) is some(now) and kept.all(it => now.players.has(it))
+    }
+  }
+
+  expect reseated > 20
 }
 
 test "a convention's proposal keeps the rules too, and fills most tables" {

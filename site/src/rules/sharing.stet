@@ -2,6 +2,16 @@
 import ./draft { Attendee, Draft, Slot }
 import ./recruiting
 
+// Takes each table back toward its fewest players, so that the rest can be shared out afresh. Later
+// tables go first, since nobody can leave a lesson that they still need.
+pub fn clear_spare_seats(edit draft: Draft) {
+  for slot in draft.open_slots().reversed() {
+    for player in draft.players(slot) {
+      if draft.player_counts[slot] > draft.session(slot).fewest { _ = draft.leave(player, slot) }
+    }
+  }
+}
+
 pub fn fill_spare_seats(edit draft: Draft) {
   open = draft.open_slots()
 

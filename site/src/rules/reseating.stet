@@ -1,0 +1,67 @@
+// Opens the sessions that recruiting couldn't, by a search that may change every seat at once.
+import ./day { Day }
+import ./draft { Draft, Slot }
+import ./puzzle { Puzzle }
+import ./solver { Fact, opposite }
+
+// Returns how long to look for each session's seating. On a small day the search never gives up.
+pub fn step_limit(day: Day) -> Int? {
+  if day.people.size <= 6 and day.sessions.size <= 5 { none } else { 40_000 }
+}
+
+// Opens each slot, in its turn, if some seating fills it along with all that are open. Those stay
+// open, and keep the players who were asked for. Returns whether the draft changed.
+pub fn open_more(edit draft: Draft, turns: [Slot], limit: Int?) -> Bool {
+  var waiting = turns.filter(slot => not draft.is_open(slot) and not is_hopeless(draft, slot))
+  unfilled = waiting.size
+  if unfilled == 0 { return false }
+
+  var puzzle = Puzzle.of(draft)
+
+  // The seats of designers, and of those who were asked for, are never given up once they're taken.
+  var wishes = turns.flat_map(slot => {
+    draft.attendees().filter(it => draft.is_fixed(it, slot)).map(it => puzzle.seats[slot][it])
+  })
+
+  for seat in wishes {
+    if puzzle.solver.holds[seat] { puzzle.solver.always(seat) }
+  }
+
+  wishes.retain(seat => not puzzle.solver.holds[seat])
+
+  // A session that opens can teach the players for one whose turn has passed.
+  var is_opening = true
+  while is_opening {
+    is_opening = false
+    for slot in copy waiting {
+      others = waiting.filter(it => it != slot)
+      if not secure(edit puzzle, puzzle.goes_ahead[slot], others, limit) { continue }
+      (waiting, is_opening) = (others, true)
+
+      // Those who were asked for are seated, if they can be, before the next session chooses.
+      wishes.retain(seat => not secure(edit puzzle, seat, waiting, limit))
+    }
+  }
+
+  if waiting.size == unfilled { return false }
+  draft.reseat((person, slot) => puzzle.solver.holds[puzzle.seats[slot][person]])
+  true
+}
+
+// Whether the slot lacks its table or its designer, whoever plays where. That's often so during a
+// drag, and on a large day it's much quicker to see than a puzzle is to build.
+fn is_hopeless(draft: Draft, slot: Slot) -> Bool {
+  (session, designer) = (draft.session(slot), draft.designer(slot))
+  not draft.people[designer].hours().covers(session.span(0)) or draft.open_slots().any(other => {
+    draft.session(other).span(0).overlaps(session.span(0))
+      and (draft.session(other).table == session.table or draft.designer(other) == designer)
+  })
+}
+
+// Fills the seat for good, if that can be done while the waiting slots stay closed.
+fn secure(edit puzzle: Puzzle, seat: Fact, waiting: [Slot], limit: Int?) -> Bool {
+  closed = waiting.map(slot => opposite(puzzle.goes_ahead[slot]))
+  if not puzzle.solver.solve([seat] + closed, limit) { return false }
+  puzzle.solver.always(seat)
+  true
+}
