@@ -2,7 +2,7 @@
 import random
 import ./day { Audience, Color, Day, Game, GameId, Person, PersonId, PlayMinutes, Seats, Session }
 import ./day { SessionId, Table, TableId }
-import ./clock { TimeOfDay }
+import ./clock { Span, TimeOfDay }
 
 pub fn at(hour: Int, minute: Int = 0) -> TimeOfDay { hour * 60 + minute }
 
@@ -96,8 +96,10 @@ pub fn usual_day(seed: u64) -> Day {
   var rng = random.new(seed)
   var day = club(edit rng, 14, 8), free_from = [at(10); 3]
   for number in 0..15 {
-    (table, game, minutes) = (number % 3, rng.below(8), 15 * rng.between(2, 6))
-    if free_from[table] + minutes > at(18) { continue }
+    (table, minutes) = (number % 3, 15 * rng.between(2, 6))
+    wanted = Span { start: free_from[table], end: free_from[table] + minutes }
+    games = day.games.values().filter(it => is_designer_free(day, it, wanted))
+    game = rng.choice(games.map(it => Int(it.id))) else continue
     fewest = rng.between(2, 4)
     id = book(
       edit day,
@@ -116,6 +118,11 @@ pub fn usual_day(seed: u64) -> Day {
   }
 
   day
+}
+
+fn is_designer_free(day: Day, game: Game, span: Span) -> Bool {
+  day.person(game.designer).hours().covers(span)
+    and not day.sessions.any((_, it) => it.game == game.id and it.span(0).overlaps(span))
 }
 
 // Sixty people and sixty sessions, which is more than they can fill.

@@ -176,6 +176,17 @@ test "on 500 usual days where every session could go ahead, every one does" {
     == []
 }
 
+fn gave_up_too_soon(day: Day) -> Bool {
+  filled = propose(day).players
+  propose_within(day, none).players.any((id, _) => not filled.has(id))
+}
+
+// README.md's figure comes from running this on 10,000 days.
+test "the limit on steps costs a seating on at most one of 1,000 usual days" {
+  set_time_limit(5m)
+  expect seeds(1000).count(seed => gave_up_too_soon(usual_day(seed))) <= 1
+}
+
 // Recruiting leaves it little to find, so here it has to seat the whole day.
 test "reseating alone keeps the rules, and misses nothing on a small day" {
   set_time_limit(5m)
