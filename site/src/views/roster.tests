@@ -1,6 +1,6 @@
 import test_tabs { css }
 import ../pages { open_day, small_day }
-import ../rules/fixtures { at, book }
+import ../rules/fixtures { at, book, room }
 
 with test_tabs
 
@@ -45,4 +45,18 @@ test "a lock takes in the game's earlier session, unless it's turned off again" 
     tab.click("Save")
     expect tab.count(css("[aria-label='Seats locked']")) == locks
   }
+}
+
+test "a session that's short while people are free says where its designer is playing" {
+  var day = room(5, games: 2)
+  book(edit day, 1, at(10), (4, 4))
+  book(edit day, 0, at(15), (2, 2))
+  book(edit day, 1, at(15, minute: 30), (2, 2))
+  reason = "Needs 2 players, and has only 1. Bo is playing Azure, 15:00–16:15."
+  tab = open_day(day)
+  expect tab.texts(css(".why")) == ["Can't fill. {reason}"]
+    and tab.has_text(css(".problem"), reason)
+  tab.click("Bramble at 15:30, Table 1")
+  expect tab.texts(css(".outcome p")) == [reason]
+  expect tab.texts(css(".note")).count(note => note == "Free") == 2
 }
