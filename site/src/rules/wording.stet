@@ -83,11 +83,15 @@ pub fn why_unfilled(plan: Plan, session: Session) -> Text {
     :no_time_to_teach => "Too few know the game, and there's no time to teach it."
     :too_few(found) => {
       needed = session.fewest.with_noun(player_noun(session.audience))
-      if found == 0 {
-        "Needs {needed}, and has none."
-      } else {
-        "Needs {needed}, and has only {found}."
-      }
+      count = if found == 0 { "none" } else { "only {found}" }
+      shortage = "Needs {needed}, and has {count}."
+
+      // Someone who looks free may be needed to take over the designer's seat.
+      playing = plan.schedule.sittings.first_where(other => {
+        other.players.has(designer.id) and other.span.overlaps(plan.span_of(session))
+      }) else return shortage
+
+      "{shortage} {designer.name} is playing {title_and_span(plan, playing.session.id)}."
     }
   }
 }
