@@ -31,7 +31,9 @@ These are **proved**, for every seating that the page can work out:
 
 A planner, which isn't proved, proposes the seats. A proved `Schedule` checks each table that's proposed, and would leave it empty if it broke a rule. So the proofs don't say that any table fills. These are **only tested**:
 
-- That tables fill when they can. The planner can miss a seating. On 12,000 small, crowded days, an exhaustive search found three where one more session could have gone ahead. The tests repeat the first 3,000, where there are none. Larger days haven't been compared.
+- That a session is left unfilled only if no seating fills it along with all those that go ahead. To fill it, the page may change any seat that isn't asked for or locked, and teaching time may come or go. It never empties another session.
+  - **Up to six people and five sessions,** the search never gives up, so "Can't fill" is always true. The tests compare over 20,000 such days with trying every seating.
+  - **On a larger day,** it stops after 40,000 steps, a few milliseconds, on each try at a session. So it can miss a seating, and did on **2 of 10,000** generated days, as judged by the same search with no limit. Those days had 14 people, over half of them coming late or leaving early, 8 games, and about 15 sessions on 3 tables. The tests repeat the first 1,000. Misses on still larger days haven't been counted.
 - That newcomers are saved, that seats go to designers who owe time, and that people who are asked for or locked in keep their seats. The balance is improved one seat at a time, and may not be the best possible.
 - The reasons, the suggested moves, dragging, saving, and all that the page draws.
 
@@ -40,13 +42,15 @@ A planner, which isn't proved, proposes the seats. A proved `Schedule` checks ea
 - A designer runs their own session. They don't count toward its player range, and give no minutes there.
 - A session that can't reach its fewest players doesn't go ahead. It holds nobody, teaches nobody and earns no minutes.
 - When sessions compete, locked ones choose first, then first-impression tests, and then the rest, each by starting time. Every table that can gets its fewest players before spare seats are filled.
+- A session that fills only after a search of the whole day's seats takes its turn, in that same order, after those that fill without one. So it never displaces them.
+- When a session is short of players, its reason names the earliest overlapping session that its designer plays in. The overlap goes by the times on its card, which include teaching unless it's for people who know the game.
 - Players with no game give minutes and receive none, so the designers' balances together fall short of zero by that much.
 - The board takes in everyone's hours, within one calendar day. Sessions start on quarter hours.
-- Planning for 60 people and 60 sessions takes about a tenth of a second. Once people times sessions is over 1,000, the board doesn't mark times during a drag, and looks for a better time only when asked.
+- Planning for 14 people and 15 sessions takes about 2 ms, and took 32 ms on the slowest of those 10,000 days. For 60 people and 60 sessions it takes a tenth or two of a second. Once people times sessions is over 1,000, the board doesn't mark times during a drag, and looks for a better time only when asked.
 
 ## The code
 
-site/src/rules has no vars or views. Start with day.stet, schedule.stet and ledger.stet, which have most of the claims, and then planner.stet. The page's state is in store.stet and hand.stet, and its views are in site/src/views.
+site/src/rules has no vars or views. Start with day.stet, schedule.stet and ledger.stet, which have most of the claims, and then planner.stet. What recruiting.stet can't fill goes to reseating.stet, and puzzle.stet states the rules for its solver, so a change to the rules of seating belongs there too. The page's state is in store.stet and hand.stet, and its views are in site/src/views.
 
 It uses Stet's look, data table, dialogs, menus, tabs, toasts, tooltips, shortcuts, MultiSelect, uploads, icons and undo. It leaves out these parts:
 
