@@ -33,7 +33,7 @@ A planner, which isn't proved, proposes the seats. A proved `Schedule` checks ea
 
 - That a session is left unfilled only if no seating fills it along with all those that go ahead. To fill it, the page may change any seat that isn't asked for or locked, and teaching time may come or go. It never empties another session.
   - **Up to six people and five sessions,** the search never gives up, so "Can't fill" is always true. The tests compare over 20,000 such days with trying every seating.
-  - **On a larger day,** it stops after 40,000 steps, a few milliseconds, on each try at a session. So it can miss a seating, and did on **2 of 10,000** generated days, as judged by the same search with no limit. Those days had 14 people, over half of them coming late or leaving early, 8 games, and about 15 sessions on 3 tables. The tests repeat the first 1,000. Misses on still larger days haven't been counted.
+  - **On a larger day,** it stops after 40,000 steps, a few milliseconds, on each try at a session. So it can miss a seating, and did on **2 of 10,000** generated days, as judged by the same search with no limit. Those days had 14 people, about three in five of them coming late or leaving early, 8 games, and about 15 sessions on 3 tables. The tests repeat the first 1,000. Misses on still larger days haven't been counted.
 - That newcomers are saved, that seats go to designers who owe time, and that people who are asked for or locked in keep their seats. The balance is improved one seat at a time, and may not be the best possible.
 - The reasons, the suggested moves, dragging, saving, and all that the page draws.
 

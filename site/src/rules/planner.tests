@@ -165,6 +165,7 @@ test "nor could it once the host has asked for people, left some out or locked t
 }
 
 test "nor could it on a small day from any other seed" (seed: u64) {
+  set_time_limit(5m)
   for day in [teaching_day(seed), crowded_day(seed, 6, 5)] {
     expect not missed_a_seating(day) and not missed_a_seating(with_wishes(day, seed))
   }
