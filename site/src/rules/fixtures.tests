@@ -1,8 +1,10 @@
 // Short ways to write a day in a test.
 import random
 import ./day { Audience, Color, Day, Game, GameId, Person, PersonId, PlayMinutes, Seats, Session }
-import ./day { SessionId, Table, TableId }
-import ./clock { Span, TimeOfDay }
+import ./day {
+  SessionId, Table, TableId, longest_play, longest_teaching, most_seats, shortest_play,
+}
+import ./clock { Span, TimeOfDay, midnight }
 
 pub fn at(hour: Int, minute: Int = 0) -> TimeOfDay { hour * 60 + minute }
 
@@ -123,6 +125,52 @@ pub fn usual_day(seed: u64) -> Day {
 fn is_designer_free(day: Day, game: Game, span: Span) -> Bool {
   day.person(game.designer).hours().covers(span)
     and not day.sessions.any((_, it) => it.game == game.id and it.span(0).overlaps(span))
+}
+
+// Takes its times from all that a day may have: any hours, to the minute, 1 to 60 minutes of
+// teaching and 15 to 480 of play. Many sessions start, and many people leave, just as another
+// session ends, where a minute or a lesson decides who can play.
+pub fn odd_day(seed: u64, headcount: Int, session_count: Int) -> Day {
+  var rng = random.new(seed), day = club(edit rng, headcount, 3)
+  for game in day.games.values() {
+    day.put_game(Game { ..game, teach_minutes: odd_length(edit rng, 1, longest_teaching) })
+  }
+
+  var edges: List<Int> = [0]
+  for _ in 0..session_count {
+    edge = if rng.below(3) == 0 { rng.below(midnight) } else { edges[rng.below(edges.size)] }
+    (game, fewest) = (rng.below(3), rng.between(1, min(headcount / 2, most_seats)))
+    id = book(
+      edit day,
+      game,
+      min((edge + 14 * rng.below(2)) / 15 * 15, at(23, minute: 45)),
+      (fewest, min(fewest + rng.below(3), most_seats)),
+      audience: likely_audience(edit rng, day, game),
+      table: rng.below(3),
+      play_minutes: odd_length(edit rng, shortest_play, longest_play),
+    )
+
+    edges += [day.session(id).span(0).end, day.longest_span(day.session(id)).end]
+  }
+
+  for person in 0..headcount {
+    times = List.filled_by(2, _ => edges[rng.below(edges.size)] + rng.between(-1, 1)).sorted()
+    arrives = if rng.below(4) == 0 { times[0].clamp(0, midnight - 1) } else { 0 }
+    leaves = if rng.below(3) == 0 { times[1].clamp(arrives + 1, midnight) } else { midnight }
+    set_hours(edit day, person, arrives, leaves)
+  }
+
+  day
+}
+
+// It leans toward the two limits, and toward a minute either side of a quarter hour.
+fn odd_length(edit rng: random.Rng, shortest: Int, longest: Int) -> Int {
+  match rng.below(6) {
+    0 => shortest
+    1 => longest
+    2 | 3 => rng.between(shortest, longest)
+    else => (15 * rng.between(1, 4) + rng.between(-1, 1)).clamp(shortest, longest)
+  }
 }
 
 // Sixty people and sixty sessions, which is more than they can fill.

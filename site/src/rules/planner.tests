@@ -2,7 +2,7 @@
 import random
 import ./day { Audience, Wish }
 import ./fixtures { at, book, club, convention, likely_audience, room, set_hours, set_known_by }
-import ./fixtures { usual_day }
+import ./fixtures { odd_day, usual_day }
 import ./plan { Plan }
 import ./schedule { Schedule }
 
@@ -117,10 +117,11 @@ type Headcount = Int where 3 <= it <= 14
 type SessionCount = Int where 0 <= it <= 12
 
 test "every proposal keeps the rules" (seed: u64, headcount: Headcount, sessions: SessionCount) {
-  plain = crowded_day(seed, headcount, sessions)
-  for day in [with_wishes(plain, seed), plain] {
-    plan = Plan.of(day)
-    for id, _ in day.sessions { expect plan.fills(id) != plan.shortfalls.has(id) }
+  for plain in [crowded_day(seed, headcount, sessions), odd_day(seed, headcount, sessions)] {
+    for day in [with_wishes(plain, seed), plain] {
+      plan = Plan.of(day)
+      for id, _ in day.sessions { expect plan.fills(id) != plan.shortfalls.has(id) }
+    }
   }
 }
 
@@ -164,11 +165,24 @@ test "nor could it once the host has asked for people, left some out or locked t
   expect seeds(10000).filter(it => missed_a_seating(with_a_few_wishes(teaching_day(it), it))) == []
 }
 
+test "nor could it on 2,000 small days with odd times, with or without wishes" {
+  set_time_limit(5m)
+  expect seeds(2000).filter(it => missed_a_seating(odd_day(it, 6, 5))) == []
+  expect seeds(2000).filter(it => missed_a_seating(with_a_few_wishes(odd_day(it, 6, 5), it))) == []
+}
+
 test "nor could it on a small day from any other seed" (seed: u64) {
   set_time_limit(5m)
-  for day in [teaching_day(seed), crowded_day(seed, 6, 5)] {
+  for day in [teaching_day(seed), crowded_day(seed, 6, 5), odd_day(seed, 6, 5)] {
     expect not missed_a_seating(day) and not missed_a_seating(with_wishes(day, seed))
   }
+}
+
+test "on the odd days, sessions go ahead at each limit of the times that a day may have" {
+  sittings = seeds(2000).flat_map(seed => Plan.of(odd_day(seed, 6, 5)).schedule.sittings)
+  expect [1, 60].all(minutes => sittings.any(it => it.teach_minutes() == minutes))
+  expect [15, 480].all(minutes => sittings.any(it => it.session.play_minutes == minutes))
+  expect sittings.any(it => it.span.start == 0) and sittings.any(it => it.span.end == at(24))
 }
 
 test "on 500 usual days where every session could go ahead, every one does" {
@@ -192,7 +206,7 @@ test "the limit on steps costs a seating on at most one of 1,000 usual days" {
 test "reseating alone keeps the rules, and misses nothing on a small day" {
   set_time_limit(5m)
   for seed in seeds(1000) {
-    for plain in [teaching_day(seed), crowded_day(seed, 5, 5)] {
+    for plain in [teaching_day(seed), crowded_day(seed, 5, 5), odd_day(seed, 5, 5)] {
       for day in [with_wishes(plain, seed), plain] {
         var draft = Draft(day), schedule = Schedule(day)
         _ = reseating.open_more(edit draft, turns(draft), reseating.step_limit(day))
