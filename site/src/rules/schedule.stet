@@ -79,6 +79,17 @@ spec fn has_the_players_it_needs(sitting: Sitting) -> Bool {
     }
 }
 
+// Whether `part` is what there'd be on the way to seating `whole`, just before `next`.
+pub spec fn leads_up_to(part: Schedule, next: Sitting, whole: Schedule) -> Bool {
+  identical(part.day, whole.day)
+    and every done in part.sittings {
+      whole.sittings.has(done) and done != next and done.span.start <= next.span.start
+    }
+    and every other in whole.sittings {
+      other.span.start >= next.span.start or part.sittings.has(other)
+    }
+}
+
 // Whether the person is at this table, to play or to run the game.
 pub fn Sitting.involves(self, person: PersonId) -> Bool {
   person == @game.designer or @players.has(person)
@@ -139,6 +150,8 @@ pub fn Schedule.is_new(self, person: PersonId, game: Game, time: Int) -> Bool {
 // Adds a sitting, or returns false if that would break a rule. Sessions have to be seated in order
 // of their starts, since who's new depends on what came before.
 pub fn Schedule.seat(edit self, id: SessionId, players: List<PersonId>) -> Bool {
+  require @day.sessions.has(id)
+  claim never panics
   claim identical(@day, old @day)
   claim if not result { identical(self, old self) }
   claim if result {
@@ -146,6 +159,15 @@ pub fn Schedule.seat(edit self, id: SessionId, players: List<PersonId>) -> Bool 
       and @sittings == old @sittings + [added]
       and added.session.id == id
       and added.players == players
+  }
+
+  // It never refuses a table that keeps the rules, which are the claims on Schedule itself.
+  claim every whole: Schedule {
+    every next in whole.sittings {
+      if next.session.id == id and next.players == players and leads_up_to(old self, next, whole) {
+        result
+      }
+    }
   }
 
   session = @day.session(id)

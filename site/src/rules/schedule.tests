@@ -62,3 +62,14 @@ test "players have to be in range, all different, and not the designer" {
   expect not schedule.seat(session, people([3, 0]))
   expect schedule.seat(session, people([3, 4]))
 }
+
+test "sessions that start together are seated in either order, but not after a later one" {
+  var day = room(6)
+  early = book(edit day, 2, at(10), (1, 1))
+  together = [0, 1].map(game => book(edit day, game, at(12), (1, 1)))
+  var schedule = Schedule(day)
+  first = each(0, 1)
+  expect schedule.seat(together[first], people([3]))
+  expect schedule.seat(together[1 - first], people([4]))
+  expect not schedule.seat(early, people([5]))
+}
