@@ -183,25 +183,94 @@ pub fn Day.with_sessions(take self, sessions: [Session]) -> Day {
 
 pub fn Day.clear_sessions(edit self) { @sessions = Map() }
 
-pub fn Day.remove_session(edit self, id: SessionId) { @sessions.retain((other, _) => other != id) }
+pub fn Day.remove_session(edit self, id: SessionId) {
+  claim @people == old @people and @games == old @games and @tables == old @tables
+  claim keeps_just(@sessions, old @sessions, it => it.id != id)
+
+  @sessions.retain((other, _) => other != id)
+}
 
 // The table's sessions go too.
 pub fn Day.remove_table(edit self, id: TableId) {
+  claim @people == old @people and @games == old @games
+  claim keeps_just(@tables, old @tables, it => it.id != id)
+  claim keeps_just(@sessions, old @sessions, it => it.table != id)
+
   @sessions.retain((_, session) => session.table != id)
   @tables.retain((other, _) => other != id)
 }
 
 // The game's sessions go too.
 pub fn Day.remove_game(edit self, id: GameId) {
+  claim @people == old @people and @tables == old @tables
+  claim keeps_just(@games, old @games, it => it.id != id)
+  claim keeps_just(@sessions, old @sessions, it => it.game != id)
+
   @sessions.retain((_, session) => session.game != id)
   @games.retain((other, _) => other != id)
 }
 
 // The person's games go too. So does every mention of their id, which may be given out again.
 pub fn Day.remove_person(edit self, id: PersonId) {
+  claim not mentions(self, id)
+
+  // Nothing else is lost.
+  claim @tables == old @tables and keeps_just(@people, old @people, it => it.id != id)
+  claim every _, game in old @games {
+    game.designer == id or @games.get(game.id) == game.without(id)
+  }
+
+  claim every _, session in old @sessions {
+    not @games.has(session.game) or @sessions.get(session.id) == session.without(id)
+  }
+
   @games.retain((_, game) => game.designer != id)
   @sessions.retain((_, session) => @games.has(session.game))
+  forget_past_player(edit @games, id)
+  forget_wishes(edit @sessions, id)
   @people.retain((other, _) => other != id)
-  for _, edit game in @games { game.known_by.retain(other => other != id) }
-  for _, edit session in @sessions { session.set_wish(id, :automatic) }
+}
+
+fn forget_past_player(edit games: Map<GameId, Game>, person: PersonId) {
+  claim every id: GameId {
+    games.get(id) == (old games).get(id).map(it => it.without(person))
+  }
+
+  for _, edit game in games { game.known_by.retain(other => other != person) }
+}
+
+fn forget_wishes(edit sessions: Map<SessionId, Session>, person: PersonId) {
+  claim every id: SessionId {
+    sessions.get(id) == (old sessions).get(id).map(it => it.without(person))
+  }
+
+  for _, edit session in sessions { session.set_wish(person, :automatic) }
+}
+
+spec fn Game.without(self, person: PersonId) -> Game {
+  Game { ..self, known_by: @known_by.filter(it => it != person) }
+}
+
+spec fn Session.without(self, person: PersonId) -> Session {
+  Session {
+    ..self,
+    asked_for: @asked_for.filter(it => it != person),
+    left_out: @left_out.filter(it => it != person),
+  }
+}
+
+spec fn mentions(day: Day, person: PersonId) -> Bool {
+  day.people.has(person)
+    or any _, game in day.games { game.designer == person or game.known_by.has(person) }
+    or any _, it in day.sessions { it.asked_for.has(person) or it.left_out.has(person) }
+}
+
+spec fn keeps_just<K: Key, V: Equal>(
+  after: Map<K, V>,
+  before: Map<K, V>,
+  stays: fn(V) -> Bool,
+) -> Bool {
+  every id, _ in after { before.has(id) } and every id, it in before {
+    if stays(it) { after.get(id) == it } else { not after.has(id) }
+  }
 }

@@ -4,6 +4,10 @@ import ./schedule { Schedule, Sitting }
 
 // Returns a day with the same people, games and tables, and no sessions.
 pub fn after(schedule: Schedule) -> Day {
+  claim identical(result.people, schedule.day.people)
+  claim identical(result.tables, schedule.day.tables)
+  claim result.sessions.is_empty()
+  claim every id, _ in result.games { schedule.day.games.has(id) }
   claim every id, game in schedule.day.games {
     result.games.get(id) is some(next) and remembers(next, game, schedule.sittings)
   }
@@ -16,15 +20,16 @@ pub fn after(schedule: Schedule) -> Day {
 }
 
 // Those who have played a game before are those who had already, and those who played it today.
+// Nothing else about the game changes.
 spec fn remembers(next: Game, game: Game, sittings: [Sitting]) -> Bool {
-  every person: PersonId {
+  next == Game { ..game, known_by: next.known_by } and every person: PersonId {
     played = any sitting in sittings { sitting.game.id == game.id and sitting.players.has(person) }
     next.known_by.has(person) == (game.known_by.has(person) or played)
   }
 }
 
 fn with_new_players(game: Game, sittings: [Sitting]) -> Game {
-  claim result.id == game.id and remembers(result, game, sittings)
+  claim remembers(result, game, sittings)
 
   var known_by = game.known_by
   for sitting in sittings {
