@@ -6,6 +6,7 @@ pub const most_seats = 12
 pub const shortest_play = 15
 pub const longest_play = 8 * clock.hour
 pub const longest_teaching = clock.hour
+const last_id = Int.max_value() - 1  // So every id has a number after it.
 
 pub type PersonId = distinct Int
 pub type GameId = distinct Int
@@ -60,14 +61,30 @@ pub type Day {
   pub readonly tables: Map<TableId, Table>,
   pub readonly sessions: Map<SessionId, Session>,
 }
-  claim every id, person in @people { person.id == id }
-  claim every id, table in @tables { table.id == id }
-  claim every id, game in @games { game.id == id and @people.has(game.designer) }
-  claim every id, session in @sessions {
-    session.id == id and @games.has(session.game) and @tables.has(session.table)
+  claim every id, person in @people { person.id == id and Int(id) <= last_id }
+  claim every id, table in @tables { table.id == id and Int(id) <= last_id }
+  claim every id, game in @games { game.id == id and Int(id) <= last_id }
+  claim every id, session in @sessions { session.id == id and Int(id) <= last_id }
+  claim every _, game in @games { @people.has(game.designer) }
+  claim every _, session in @sessions { @games.has(session.game) and @tables.has(session.table) }
+  // An id may be given out again, and its new owner mustn't inherit anything.
+  // allow(slow-guard): it looks each mention up once.
+  claim every _, game in @games { are_among(game.known_by, @people) }
+  // allow(slow-guard): it looks each mention up once.
+  claim every _, session in @sessions {
+    are_among(session.asked_for, @people) and are_among(session.left_out, @people)
   }
+  claim every _, session in @sessions { can_start_at(session.start) }
 
 pub Day is Json
+
+fn are_among(ids: [PersonId], people: Map<PersonId, Person>) -> Bool {
+  ids.all(id => people.has(id))
+}
+
+pub fn can_start_at(time: Int) -> Bool {
+  0 <= time < clock.midnight and time % clock.quarter_hour == 0
+}
 
 pub table Audience.admits(self, is_new: Bool) -> Bool {
   :newcomers   | false => false
@@ -152,31 +169,57 @@ pub fn Day.longest_span(self, session: Session) -> Span {
 
 // Returns a number that nothing in this day has as its id.
 pub fn Day.unused_id(self) -> Int {
+  claim not @people.has(PersonId(result)) and not @games.has(GameId(result))
+  claim not @tables.has(TableId(result)) and not @sessions.has(SessionId(result))
+
   var highest = 0
   for id, _ in @people { highest = max(highest, Int(id)) }
   for id, _ in @games { highest = max(highest, Int(id)) }
   for id, _ in @tables { highest = max(highest, Int(id)) }
   for id, _ in @sessions { highest = max(highest, Int(id)) }
-  highest + 1
+
+  // Only a file that was edited by hand can have run out of numbers, and then they start again.
+  var id = if highest < last_id { highest + 1 } else { 0 }
+  while @uses(id) { id += 1 }
+  id
 }
 
-pub fn Day.put_person(edit self, person: Person) { @people[person.id] = person }
+fn Day.uses(self, id: Int) -> Bool {
+  @people.has(PersonId(id))
+    or @games.has(GameId(id))
+    or @tables.has(TableId(id))
+    or @sessions.has(SessionId(id))
+}
 
-pub fn Day.put_table(edit self, table: Table) { @tables[table.id] = table }
+pub fn Day.put_person(edit self, person: Person) {
+  require Int(person.id) <= last_id
+
+  @people[person.id] = person
+}
+
+pub fn Day.put_table(edit self, table: Table) {
+  require Int(table.id) <= last_id
+
+  @tables[table.id] = table
+}
 
 pub fn Day.put_game(edit self, game: Game) {
-  require @people.has(game.designer)
+  require Int(game.id) <= last_id
+  require @people.has(game.designer) and are_among(game.known_by, @people)
 
   @games[game.id] = game
 }
 
 pub fn Day.put_session(edit self, session: Session) {
+  require Int(session.id) <= last_id and can_start_at(session.start)
   require @games.has(session.game) and @tables.has(session.table)
+  require are_among(session.asked_for, @people) and are_among(session.left_out, @people)
 
   @sessions[session.id] = session
 }
 
 pub fn Day.with_sessions(take self, sessions: [Session]) -> Day {
+  // allow(slow-guard): it looks each mention up once.
   for session in sessions { @put_session(session) }
   self
 }
@@ -212,7 +255,7 @@ pub fn Day.remove_game(edit self, id: GameId) {
 
 // The person's games go too. So does every mention of their id, which may be given out again.
 pub fn Day.remove_person(edit self, id: PersonId) {
-  claim not mentions(self, id)
+  claim not @people.has(id) and not mentions(self, id)
 
   // Nothing else is lost.
   claim @tables == old @tables and keeps_just(@people, old @people, it => it.id != id)
@@ -228,6 +271,14 @@ pub fn Day.remove_person(edit self, id: PersonId) {
   @sessions.retain((_, session) => @games.has(session.game))
   forget_past_player(edit @games, id)
   forget_wishes(edit @sessions, id)
+  @drop_person(id)
+}
+
+fn Day.drop_person(edit self, id: PersonId) {
+  proved require not mentions(self, id)
+  claim identical(@games, old @games) and identical(@sessions, old @sessions)
+  claim @tables == old @tables and keeps_just(@people, old @people, it => it.id != id)
+
   @people.retain((other, _) => other != id)
 }
 
@@ -260,8 +311,7 @@ spec fn Session.without(self, person: PersonId) -> Session {
 }
 
 spec fn mentions(day: Day, person: PersonId) -> Bool {
-  day.people.has(person)
-    or any _, game in day.games { game.designer == person or game.known_by.has(person) }
+  any _, game in day.games { game.designer == person or game.known_by.has(person) }
     or any _, it in day.sessions { it.asked_for.has(person) or it.left_out.has(person) }
 }
 

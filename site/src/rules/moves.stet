@@ -1,6 +1,6 @@
 // What the host's gestures do to a session. They all keep it on the board.
 import ./clock { quarter_hour }
-import ./day { Day, Session, SessionId, longest_play, shortest_play }
+import ./day { Day, Session, SessionId, can_start_at, longest_play, shortest_play }
 import ./layout
 
 // A point on the board.
@@ -31,6 +31,9 @@ fn nearest_quarter(minutes: Int) -> Int {
 }
 
 pub fn moved(day: Day, session: Session, column: Int, start: Int) -> Session {
+  claim can_start_at(result.start) and day.tables.has(result.table)
+  claim result == Session { ..session, table: result.table, start: result.start }
+
   hours = layout.board_hours(day)
   tables = day.tables.keys()
   latest = (hours.end - session.play_minutes) / quarter_hour * quarter_hour
@@ -42,6 +45,8 @@ pub fn moved(day: Day, session: Session, column: Int, start: Int) -> Session {
 }
 
 pub fn lengthened(day: Day, session: Session, minutes: Int) -> Session {
+  claim result == Session { ..session, play_minutes: result.play_minutes }
+
   room = layout.board_hours(day).end - session.start
   wanted = session.play_minutes + nearest_quarter(minutes)
   Session { ..session, play_minutes: min(wanted, room).clamp(shortest_play, longest_play) }
@@ -50,6 +55,8 @@ pub fn lengthened(day: Day, session: Session, minutes: Int) -> Session {
 // Returns a session to start from, of the game that has the fewest so far. It's none until the day
 // has a game and a table.
 pub fn fresh_session(day: Day) -> Session? {
+  claim if result is some(fresh) { can_start_at(fresh.start) }
+
   game = try day.games.keys().min_by(id => day.sessions.count((_, session) => session.game == id))
   Session {
     id: SessionId(day.unused_id()),

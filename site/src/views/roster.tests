@@ -1,4 +1,4 @@
-import test_tabs { css }
+import test_tabs { css, role }
 import ../pages { open_day, small_day }
 import ../rules/fixtures { at, book, room }
 
@@ -59,4 +59,18 @@ test "a session that's short while people are free says where its designer is pl
   tab.click("Bramble at 15:30, Table 1")
   expect tab.texts(css(".outcome p")) == [reason]
   expect tab.texts(css(".note")).count(note => note == "Free") == 2
+}
+
+test "Undo can't take a person away while a dialog is asking for them" {
+  tab = open_day(small_day())
+  tab.click(role(:tab, "People"))
+  tab.click("Add people")
+  tab.type("Names", "Zed")
+  tab.click("Add them")
+  tab.click(role(:tab, "Tables"))
+  tab.click("Comet at 15:00, Table 2")
+  tab.click("Ask for Zed")
+  tab.press("ctrl+z")
+  tab.click("Save")
+  expect tab.texts(css(".session-card .token")).last() == "Zed (new)"
 }
