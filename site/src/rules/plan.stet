@@ -2,7 +2,7 @@
 import ./clock { Span }
 import ./day { Day, PersonId, Session, SessionId }
 import ./ledger { Ledger, minutes_given, minutes_received }
-import ./planner { Shortfall }
+import ./planner { Proposal, Shortfall }
 import ./schedule { Schedule }
 
 pub type Plan {
@@ -10,28 +10,60 @@ pub type Plan {
   pub readonly ledger: Ledger,
   pub readonly shortfalls: Map<SessionId, Shortfall>,
 }
+  // Each session either goes ahead or has a reason, and never both.
+  claim every id: SessionId {
+    @shortfalls.has(id) == (@schedule.day.sessions.has(id) and not goes_ahead(@schedule, id))
+  }
+  claim every person: PersonId {
+    sittings = @schedule.sittings
+    @ledger.given_by(person) == sittings.sum(it => minutes_given(it, person))
+      and @ledger.received_by(person) == sittings.sum(it => minutes_received(it, person))
+  }
+
+spec fn goes_ahead(schedule: Schedule, id: SessionId) -> Bool {
+  any sitting in schedule.sittings { sitting.session.id == id }
+}
 
 pub fn Plan.of(day: Day) -> Plan {
   claim identical(result.schedule.day, day)
-  claim every person: PersonId {
-    sittings = result.schedule.sittings
-    result.ledger.given_by(person) == sittings.sum(it => minutes_given(it, person))
-      and result.ledger.received_by(person) == sittings.sum(it => minutes_received(it, person))
+
+  Plan.checked(day, planner.propose(day))
+}
+
+// Takes as much of the proposal as keeps the rules. A table that would break one stays empty.
+fn Plan.checked(day: Day, proposal: Proposal) -> Plan {
+  claim identical(result.schedule.day, day)
+
+  var schedule = Schedule(day)
+  for id, players in proposal.players { _ = schedule.seat(id, players) }
+  Plan { ledger: Ledger.of(schedule.sittings), shortfalls: reasons(schedule, proposal), schedule }
+}
+
+fn reasons(schedule: Schedule, proposal: Proposal) -> Map<SessionId, Shortfall> {
+  claim every id: SessionId {
+    result.has(id) == (schedule.day.sessions.has(id) and not goes_ahead(schedule, id))
   }
 
-  proposal = planner.propose(day)
-  var schedule = Schedule(day)
+  var shortfalls = Map<SessionId, Shortfall>()
+  for id, _ in schedule.day.sessions {
+    if schedule.sitting(id) is none { shortfalls[id] = proposal.shortfalls.get(id) else :refused }
+  }
 
-  // If the planner ever proposes a table that breaks a rule, that table stays empty.
-  for id, players in proposal.players { _ = schedule.seat(id, players) }
-  Plan { ledger: Ledger.of(schedule.sittings), schedule, shortfalls: proposal.shortfalls }
+  shortfalls
 }
 
 pub fn Plan.day(self) -> read Day { @schedule.day }
 
-pub fn Plan.fills(self, id: SessionId) -> Bool { @schedule.sitting(id) is not none }
+pub fn Plan.fills(self, id: SessionId) -> Bool {
+  claim result == goes_ahead(@schedule, id)
+
+  @schedule.sitting(id) is not none
+}
 
 pub fn Plan.unfilled(self) -> List<Session> {
+  claim every session in result { @shortfalls.has(session.id) }
+  claim every id, session in @schedule.day.sessions { result.has(session) == @shortfalls.has(id) }
+
   @day().sessions_in_order().filter(session => not @fills(session.id))
 }
 

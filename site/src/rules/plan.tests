@@ -1,5 +1,6 @@
 import ./day { PersonId }
 import ./fixtures { at, book, people, room, set_hours, set_known_by }
+import ./wording
 
 fn players(plan: Plan, id: SessionId) -> List<PersonId> {
   plan.schedule.sitting(id)?.players else []
@@ -227,4 +228,19 @@ test "after reseating, a first-impression test still has the first pick of the s
   book(edit day, 0, at(12), (1, 2), audience: :newcomers)
   book(edit day, 1, at(14), (3, 5), audience: :experienced)
   expect seating(Plan.of(day)).map(it => it.size) == [2, 2, 3]
+}
+
+test "whatever is proposed, a session has a reason just if it doesn't go ahead" {
+  var day = room(5)
+  [seated, clashing, forgotten, short] =
+    [0, 1, 2, 2].map(it => book(edit day, it, at(10), (1, 1))) else panic("there are four")
+  plan = Plan.checked(day, Proposal {
+    players: Map.of([seated, clashing], id => (id, people([3]))),
+    shortfalls: Map.of([seated, short], id => (id, Shortfall.too_few(0))),
+  })
+
+  expect seating(plan) == [[3], [], [], []]
+  expect plan.shortfalls.keys() == [clashing, forgotten, short]
+  expect plan.shortfalls.values() == [:refused, :refused, :too_few(0)]
+  expect wording.why_unfilled(plan, day.session(clashing)) == "No seating was found."
 }

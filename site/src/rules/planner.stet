@@ -7,12 +7,14 @@ import ./reseating
 import ./sharing
 
 // Why a session can't go ahead. `too_few` has the number of players who could be found.
+// `refused` is for a slip of the planner's, when a Plan doesn't accept what it proposed.
 pub type Shortfall =
   | table_taken(by: SessionId)
   | designer_away
   | designer_busy(at: SessionId)
   | no_time_to_teach
   | too_few(found: Int)
+  | refused
 
 pub data Proposal { players: Map<SessionId, List<PersonId>>, shortfalls: Map<SessionId, Shortfall> }
 

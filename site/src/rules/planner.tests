@@ -113,15 +113,20 @@ fn could_fill_another(schedule: Schedule) -> Bool {
 
 fn missed_a_seating(day: Day) -> Bool { could_fill_another(Plan.of(day).schedule) }
 
+// A Plan hides a slip of the planner's, so this compares it with what was proposed.
+fn is_accepted(day: Day) -> Bool {
+  (proposal, plan) = (propose(day), Plan.of(day))
+  proposal.players == Map.of(plan.schedule.sittings, it => (it.session.id, it.players))
+    and proposal.shortfalls == plan.shortfalls
+    and not plan.shortfalls.values().has(:refused)
+}
+
 type Headcount = Int where 3 <= it <= 14
 type SessionCount = Int where 0 <= it <= 12
 
 test "every proposal keeps the rules" (seed: u64, headcount: Headcount, sessions: SessionCount) {
   for plain in [crowded_day(seed, headcount, sessions), odd_day(seed, headcount, sessions)] {
-    for day in [with_wishes(plain, seed), plain] {
-      plan = Plan.of(day)
-      for id, _ in day.sessions { expect plan.fills(id) != plan.shortfalls.has(id) }
-    }
+    expect is_accepted(plain) and is_accepted(with_wishes(plain, seed))
   }
 }
 
@@ -238,16 +243,12 @@ test "reseating empties no session, and unseats nobody who was asked for or lock
 }
 
 test "a convention's proposal keeps the rules too, and fills most tables" {
-  plan = Plan.of(convention())
-  expect plan.unfilled().size == plan.shortfalls.size and plan.shortfalls.size < 30
+  expect is_accepted(convention()) and Plan.of(convention()).shortfalls.size < 30
 }
 
 test "a table that's refilled by way of a lesson isn't refilled again" {
   plain = crowded_day(49895, 14, 16)
-  for day in [with_wishes(plain, 49895), plain] {
-    plan = Plan.of(day)
-    expect plan.unfilled().size == plan.shortfalls.size
-  }
+  expect is_accepted(plain) and is_accepted(with_wishes(plain, 49895))
 }
 
 test "locking a session keeps its players" (seed: u64, headcount: Headcount) {

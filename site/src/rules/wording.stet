@@ -75,8 +75,8 @@ pub fn announcement(plan: Plan) -> Text {
 pub fn why_unfilled(plan: Plan, session: Session) -> Text {
   day = plan.day()
   designer = day.person(day.game(session.game).designer)
-  shortfall = plan.shortfalls.get(session.id) else return "No seating was found."
-  match shortfall {
+  match plan.shortfalls.get(session.id) else :refused {
+    :refused => "No seating was found."
     :table_taken(other) => "The table is taken by {title_and_span(plan, other)}."
     :designer_busy(other) => "{designer.name} is needed at {title_and_span(plan, other)}."
     :designer_away => "{designer.name} is only here {designer.hours().label()}."
