@@ -212,6 +212,17 @@ test "a session that fills by reseating has the people it asked for, if it can" 
   expect seating(Plan.of(day)) is [[_, 4, 5], [_, 4, 5]]
 }
 
+test "someone who's asked for is taught, though that means new players for two other tables" {
+  var day = room(5, games: 2)
+  set_known_by(edit day, 0, [2])
+  set_known_by(edit day, 1, [0, 2, 4])
+  book(edit day, 0, at(12), (1, 1))
+  book(edit day, 1, at(13), (2, 2), audience: :experienced)
+  id = book(edit day, 0, at(15), (1, 1), audience: :experienced)
+  day.put_session(Session { ..day.session(id), asked_for: people([3]) })
+  expect seating(Plan.of(day)) == [[3], [2, 4], [3]]
+}
+
 test "if reseating could fill either of two sessions, the one whose turn is first gets it" {
   var day = day_that_needs_ed_taught()
   var later =

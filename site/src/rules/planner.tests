@@ -85,18 +85,28 @@ fn with_wishes(take day: Day, seed: u64) -> Day {
   day
 }
 
-// Whether any seating at all fills these sessions, and keeps the seats in `before` that the host
-// asked for or locked. It tries every group of people at each.
-fn can_all_fill(before: Schedule, schedule: Schedule, sessions: [Session]) -> Bool {
+data Seat { session: SessionId, person: PersonId }
+
+// Returns the seats that the host asked for or locked, at the sessions that go ahead.
+fn wishes(schedule: Schedule, are_met: Bool = true) -> List<Seat> {
+  schedule.sittings.flat_map(sitting => {
+    sitting.session.asked_for
+      .filter(person => sitting.players.has(person) == are_met)
+      .map(person => Seat { session: sitting.session.id, person })
+  })
+}
+
+// Whether any seating at all fills these sessions, and has the seats that are to be kept. It tries
+// every group of people at each.
+fn can_all_fill(kept: [Seat], schedule: Schedule, sessions: [Session]) -> Bool {
   session = sessions.first() else return true
-  kept = (before.sitting(session.id)?.players else []).filter(it => session.asked_for.has(it))
   everyone = schedule.day.people.keys()
   for group in 0..(1 << everyone.size) {
     players = everyone.filter(person => (group >> Int(person)) & 1 == 1)
     if not session.fewest <= players.size <= session.most { continue }
-    if not kept.all(person => players.has(person)) { continue }
+    if kept.any(seat => seat.session == session.id and not players.has(seat.person)) { continue }
     var next = schedule
-    if next.seat(session.id, players) and can_all_fill(before, next, sessions[1..]) { return true }
+    if next.seat(session.id, players) and can_all_fill(kept, next, sessions[1..]) { return true }
   }
 
   false
@@ -107,11 +117,21 @@ fn could_fill_another(schedule: Schedule) -> Bool {
   sessions = schedule.day.sessions_in_order()
   sessions.filter(it => schedule.sitting(it.id) is none).any(extra => {
     wanted = sessions.filter(it => it.id == extra.id or schedule.sitting(it.id) is not none)
-    can_all_fill(schedule, Schedule(schedule.day), wanted)
+    can_all_fill(wishes(schedule), Schedule(schedule.day), wanted)
   })
 }
 
 fn missed_a_seating(day: Day) -> Bool { could_fill_another(Plan.of(day).schedule) }
+
+// Whether someone who was asked for could have had their seat, at no cost to a session that goes
+// ahead or to another wish.
+fn missed_a_wish(day: Day) -> Bool {
+  schedule = Plan.of(day).schedule
+  sessions = schedule.sittings.map(it => it.session)
+  wishes(schedule, are_met: false).any(seat => {
+    can_all_fill(wishes(schedule) + [seat], Schedule(day), sessions)
+  })
+}
 
 // A Plan hides a slip of the planner's, so this compares it with what was proposed.
 fn is_accepted(day: Day) -> Bool {
@@ -190,6 +210,13 @@ test "on the odd days, sessions go ahead at each limit of the times that a day m
   expect sittings.any(it => it.span.start == 0) and sittings.any(it => it.span.end == at(24))
 }
 
+test "on 6,000 small days, nobody who's asked for is passed over if they could be seated" {
+  set_time_limit(5m)
+  expect seeds(2000).filter(it => missed_a_wish(with_wishes(crowded_day(it, 6, 5), it))) == []
+  expect seeds(2000).filter(it => missed_a_wish(with_wishes(teaching_day(it), it))) == []
+  expect seeds(2000).filter(it => missed_a_wish(with_wishes(odd_day(it, 6, 5), it))) == []
+}
+
 test "on 500 usual days where every session could go ahead, every one does" {
   set_time_limit(5m)
   expect seeds(500).filter(it => Plan.of(cut_to_a_seating(usual_day(it), it)).unfilled() != [])
@@ -227,19 +254,22 @@ test "reseating alone keeps the rules, and misses nothing on a small day" {
 
 test "reseating empties no session, and unseats nobody who was asked for or locked in" {
   set_time_limit(5m)
-  var reseated = 0
+  var reseated = 0, for_a_wish = 0
   for seed in seeds(1000) {
     day = with_a_few_wishes(usual_day(seed), seed)
     (before, plan) = (propose_within(day, 0), Plan.of(day))
-    has_more = plan.schedule.sittings.size > before.players.size
-    if has_more { reseated += 1 } else { expect plan.shortfalls == before.shortfalls }
+    opens_more = plan.schedule.sittings.size > before.players.size
+    has_more =
+      opens_more or wishes(plan.schedule).any(it => not before.players[it.session].has(it.person))
+    if opens_more { reseated += 1 } else if has_more { for_a_wish += 1 }
+    if not has_more { expect plan.shortfalls == before.shortfalls }
     for id, players in before.players {
       kept = players.filter(it => not has_more or day.session(id).asked_for.has(it))
       expect plan.schedule.sitting(id) is some(now) and kept.all(it => now.players.has(it))
     }
   }
 
-  expect reseated > 20
+  expect reseated > 20 and for_a_wish > 0
 }
 
 test "a convention's proposal keeps the rules too, and fills most tables" {

@@ -1,4 +1,5 @@
-// Opens the sessions that recruiting couldn't, by a search that may change every seat at once.
+// Opens the sessions that recruiting couldn't, and seats those who were asked for whom it couldn't,
+// by a search that may change every seat at once.
 import ./day { Day }
 import ./draft { Draft, Slot }
 import ./puzzle { Puzzle }
@@ -10,11 +11,12 @@ pub fn step_limit(day: Day) -> Int? {
 }
 
 // Opens each slot, in its turn, if some seating fills it along with all that are open. Those stay
-// open, and keep the players who were asked for. Returns whether the draft changed.
+// open, and keep the players who were asked for. Anyone else who was asked for is then seated if
+// they can be. Returns whether the draft changed.
 pub fn open_more(edit draft: Draft, turns: [Slot], limit: Int?) -> Bool {
   var waiting = turns.filter(slot => not draft.is_open(slot) and not is_hopeless(draft, slot))
   unfilled = waiting.size
-  if unfilled == 0 { return false }
+  if unfilled == 0 and not draft.open_slots().any(it => has_a_wish_to_try(draft, it)) { return false }
 
   var puzzle = Puzzle.of(draft)
 
@@ -28,6 +30,7 @@ pub fn open_more(edit draft: Draft, turns: [Slot], limit: Int?) -> Bool {
   }
 
   wishes.retain(seat => not puzzle.solver.holds[seat])
+  unmet = wishes.size
 
   // A session that opens can teach the players for one whose turn has passed.
   var is_opening = true
@@ -43,7 +46,11 @@ pub fn open_more(edit draft: Draft, turns: [Slot], limit: Int?) -> Bool {
     }
   }
 
-  if waiting.size == unfilled { return false }
+  if waiting.size == unfilled {
+    wishes.retain(seat => not secure(edit puzzle, seat, waiting, limit))
+    if wishes.size == unmet { return false }
+  }
+
   draft.reseat((person, slot) => puzzle.solver.holds[puzzle.seats[slot][person]])
   true
 }
@@ -55,6 +62,15 @@ fn is_hopeless(draft: Draft, slot: Slot) -> Bool {
   not draft.people[designer].hours().covers(session.span(0)) or draft.open_slots().any(other => {
     draft.session(other).span(0).overlaps(session.span(0))
       and (draft.session(other).table == session.table or draft.designer(other) == designer)
+  })
+}
+
+// Whether someone who was asked for is here for the slot, but isn't seated at it.
+fn has_a_wish_to_try(draft: Draft, slot: Slot) -> Bool {
+  draft.attendees().any(person => {
+    draft.is_fixed(person, slot)
+      and not draft.diaries[person].has(slot)
+      and draft.people[person].hours().covers(draft.session(slot).span(0))
   })
 }
 
