@@ -241,6 +241,29 @@ test "after reseating, a first-impression test still has the first pick of the s
   expect seating(Plan.of(day)).map(it => it.size) == [2, 2, 3]
 }
 
+test "a locked session chooses first, even if its players learn the game at one that isn't" {
+  var day = room(5)
+  book(edit day, 0, at(10), (1, 1))
+  var locked = copy day.session(book(edit day, 0, at(14), (each(1, 2), 2), audience: :experienced))
+  set_known_by(edit day, 0, [3])
+  locked.lock(people([3, 4]))
+
+  // Only Ed could fill this, and he's locked in.
+  book(edit day, 1, at(14), (1, 1), audience: :newcomers)
+  set_known_by(edit day, 1, [2, 3])
+  expect seating(Plan.of(day.with_sessions([locked]))) == [[4], [3, 4], []]
+}
+
+test "a session that wins a locked one no player waits for its turn" {
+  var day = room(5)
+  send_home(edit day, [4])
+  book(edit day, 0, at(10), (1, 1))
+  book(edit day, 1, at(10), (1, 1), audience: :newcomers, table: 0)
+  var locked = copy day.session(book(edit day, 0, at(14), (1, 2)))
+  locked.lock(people([3, 4]))
+  expect seating(Plan.of(day.with_sessions([locked]))) is [[], [_], [3]]
+}
+
 test "whatever is proposed, a session has a reason just if it doesn't go ahead" {
   var day = room(5)
   [seated, clashing, forgotten, short] =

@@ -22,7 +22,10 @@ pub fn propose(day: Day) -> Proposal { propose_within(day, reseating.step_limit(
 
 fn propose_within(day: Day, step_limit: Int?) -> Proposal {
   var draft = Draft(day)
-  _ = open_sessions(edit draft)
+  locked = draft.slots().filter(slot => draft.session(slot).is_locked)
+  _ = open_sessions(edit draft, locked)
+  for slot in locked { open_lessons_for(edit draft, slot) }
+  _ = open_sessions(edit draft, turns(draft))
   var shortfalls = share_out(edit draft)
   if reseating.open_more(edit draft, turns(draft), step_limit) {
     sharing.clear_spare_seats(edit draft)
@@ -41,16 +44,16 @@ fn share_out(edit draft: Draft) -> Map<SessionId, Shortfall> {
     sharing.even_out(edit draft)
     sharing.fill_spare_seats(edit draft)
     unfilled = draft.slots().count(slot => not draft.is_open(slot))
-    shortfalls = open_sessions(edit draft)
+    shortfalls = open_sessions(edit draft, turns(draft))
     if shortfalls.size == unfilled { return shortfalls }
   }
 }
 
-// Gives each session that isn't open yet its fewest players, and returns why any went without.
+// Gives each slot that isn't open yet its fewest players, and returns why any went without.
 // One that has opened is never closed for another's sake.
-fn open_sessions(edit draft: Draft) -> Map<SessionId, Shortfall> {
+fn open_sessions(edit draft: Draft, slots: [Slot]) -> Map<SessionId, Shortfall> {
   var shortfalls = Map<SessionId, Shortfall>()
-  for slot in turns(draft) {
+  for slot in slots {
     if draft.is_open(slot) { continue }
     draft = opened(draft, slot) catch shortfall {
       opened_by_skipping_a_lesson(draft, slot) else {
@@ -61,6 +64,19 @@ fn open_sessions(edit draft: Draft) -> Map<SessionId, Shortfall> {
   }
 
   shortfalls
+}
+
+// A locked session may need an earlier one that isn't locked, to teach its players or those of a
+// table whose teaching time is in its way. That opens out of turn, if it wins this one a player.
+fn open_lessons_for(edit draft: Draft, slot: Slot) {
+  learners = [slot] + draft.open_slots().filter(it => draft.overlap(it, slot))
+  var trial = draft
+  for lesson in 0..slot {
+    if trial.is_open(lesson) or not learners.any(it => trial.is_same_game(lesson, it)) { continue }
+    trial = opened(trial, lesson) catch _ { continue }
+    trial = opened(trial, slot) catch _ { continue }
+    if trial.player_counts[slot] > draft.player_counts[slot] { draft = copy trial }
+  }
 }
 
 fn turns(draft: Draft) -> List<Slot> { draft.slots().sorted_by(it => turn(draft.session(it))) }
@@ -111,7 +127,7 @@ fn opened_by_skipping_a_lesson(draft: Draft, slot: Slot) -> Draft? {
 
 // Seats the designer, those who were asked for, and as many of the fewest players as can be found.
 fn gathered(take draft: Draft, slot: Slot) -> Draft {
-  seat_designer(edit draft, slot)
+  if not draft.is_open(slot) { seat_designer(edit draft, slot) }
   for person in recruiting.candidates(draft, slot, it => draft.is_fixed(it, slot)) {
     if not draft.is_full(slot) { _ = recruiting.bring(edit draft, person, slot) }
   }

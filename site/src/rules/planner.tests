@@ -281,12 +281,29 @@ test "a table that's refilled by way of a lesson isn't refilled again" {
   expect is_accepted(plain) and is_accepted(with_wishes(plain, 49895))
 }
 
-test "locking a session keeps its players" (seed: u64, headcount: Headcount) {
-  plan = Plan.of(crowded_day(seed, headcount, 10))
-  for sitting in plan.schedule.sittings {
-    var day = copy plan.day(), session = copy sitting.session
+// Whether each session that goes ahead has the same players once the host has locked it.
+fn can_be_locked(day: Day) -> Bool {
+  plan = Plan.of(day)
+  plan.schedule.sittings.all(sitting => {
+    var session = copy sitting.session
     session.lock(sitting.players)
-    for locked in plan.locked_lessons(session) + [session] { day.put_session(locked) }
-    expect Plan.of(day).schedule.sitting(session.id)?.players == sitting.players
-  }
+    locked = day.with_sessions(plan.locked_lessons(session) + [session])
+    Plan.of(locked).schedule.sitting(session.id)?.players == sitting.players
+  })
+}
+
+test "locking a session keeps its players" (seed: u64, headcount: Headcount) {
+  expect can_be_locked(crowded_day(seed, headcount, 10))
+  expect can_be_locked(odd_day(seed, headcount, 10))
+}
+
+test "it does so too on days that already have wishes and locks" {
+  set_time_limit(5m)
+  expect seeds(2000).filter(it => not can_be_locked(with_wishes(odd_day(it, 6, 5), it))) == []
+  expect seeds(600).filter(it => not can_be_locked(with_wishes(crowded_day(it, 8, 10), it))) == []
+}
+
+test "and where it needs another locked table to have been taught already" {
+  seed: u64 = each(11257, 14444, 18915)
+  expect can_be_locked(with_wishes(crowded_day(seed, 8, 10), seed))
 }
