@@ -159,6 +159,14 @@ pub fn Day.designers(self) -> List<Person> {
 }
 
 pub fn Day.sessions_in_order(self) -> List<Session> {
+  claim every session in result { @sessions.get(session.id) == session }
+  claim every _, session in @sessions { result.has(session) }
+  claim every later in 0..result.size {
+    every earlier in 0..later {
+      result[earlier].start <= result[later].start and result[earlier].id != result[later].id
+    }
+  }
+
   @sessions.values().sorted_by(session => (session.start, Int(session.id)))
 }
 

@@ -2,6 +2,7 @@
 import ./clock { Span }
 import ./day { Day, PersonId, Session, SessionId }
 import ./ledger { Ledger, minutes_given, minutes_received }
+import ./locks
 import ./planner { Proposal, Shortfall }
 import ./schedule { Schedule }
 
@@ -14,6 +15,7 @@ pub type Plan {
   claim every id: SessionId {
     @shortfalls.has(id) == (@schedule.day.sessions.has(id) and not goes_ahead(@schedule, id))
   }
+  claim locks.are_kept(@schedule)
   claim every person: PersonId {
     sittings = @schedule.sittings
     @ledger.given_by(person) == sittings.sum(it => minutes_given(it, person))
@@ -36,6 +38,7 @@ fn Plan.checked(day: Day, proposal: Proposal) -> Plan {
 
   var schedule = Schedule(day)
   for id, players in proposal.players { _ = schedule.seat(id, players) }
+  locks.enforce(edit schedule)
   Plan { ledger: Ledger.of(schedule.sittings), shortfalls: reasons(schedule, proposal), schedule }
 }
 

@@ -264,6 +264,34 @@ test "a session that wins a locked one no player waits for its turn" {
   expect seating(Plan.of(day.with_sessions([locked]))) is [[], [_], [3]]
 }
 
+test "a lock that can't be kept whole doesn't take a player from one that can" {
+  var day = room(5)
+  var overfull = copy day.session(book(edit day, 0, at(10), (1, 1)))
+  var whole = copy day.session(book(edit day, 1, at(10, minute: 30), (1, 1)))
+  overfull.lock(people([3, 4]))
+  whole.lock(people([3]))
+  expect seating(Plan.of(day.with_sessions([overfull, whole]))) == [[4], [3]]
+}
+
+test "of two locked sessions that need the same player, the earlier has them" {
+  var day = room(5)
+  var later = copy day.session(book(edit day, 1, at(10, minute: 30), (1, 2)))
+  var earlier = copy day.session(book(edit day, 0, at(10), (1, 1)))
+  later.lock(people([3, 4]))
+  earlier.lock(people([3]))
+  expect seating(Plan.of(day.with_sessions([earlier, later]))) == [[3], [4]]
+}
+
+test "a proposal that drops a locked player is set aside" {
+  var day = room(5)
+  other = book(edit day, 0, at(10), (1, 1))
+  var locked = copy day.session(book(edit day, 1, at(10, minute: 30), (1, 2)))
+  locked.lock(people([3, 4]))
+  players = Map.of_pairs([(other, people([3])), (locked.id, people([4]))])
+  plan = Plan.checked(day.with_sessions([locked]), Proposal { players, shortfalls: Map() })
+  expect seating(plan) == [[], [3, 4]] and plan.shortfalls.get(other) == :refused
+}
+
 test "whatever is proposed, a session has a reason just if it doesn't go ahead" {
   var day = room(5)
   [seated, clashing, forgotten, short] =

@@ -2,6 +2,7 @@
 // way to fill each of the rest. Neither is proved.
 import ./day { Day, PersonId, Session, SessionId }
 import ./draft { Draft, Slot }
+import ./locks
 import ./recruiting
 import ./reseating
 import ./sharing
@@ -21,7 +22,7 @@ pub data Proposal { players: Map<SessionId, List<PersonId>>, shortfalls: Map<Ses
 pub fn propose(day: Day) -> Proposal { propose_within(day, reseating.step_limit(day)) }
 
 fn propose_within(day: Day, step_limit: Int?) -> Proposal {
-  var draft = Draft(day)
+  var draft = with_settled_locks(day)
   locked = draft.slots().filter(slot => draft.session(slot).is_locked)
   _ = open_sessions(edit draft, locked)
   for slot in locked { open_lessons_for(edit draft, slot) }
@@ -34,6 +35,17 @@ fn propose_within(day: Day, step_limit: Int?) -> Proposal {
 
   players = Map.of(draft.open_slots(), slot => (draft.session(slot).id, draft.player_ids(slot)))
   Proposal { players, shortfalls }
+}
+
+fn with_settled_locks(day: Day) -> Draft {
+  (settled, people) = (locks.settled(day), day.people.keys())
+  var draft = Draft(day)
+  ids = draft.bookings.map(booking => booking.session.id)
+  draft.reseat((person, slot) => {
+    settled.sitting(ids[slot]) is some(sitting) and sitting.involves(people[person])
+  })
+
+  draft
 }
 
 // Fills the spare seats, and returns why any session is still unfilled. Spare seats teach more

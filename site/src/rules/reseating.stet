@@ -16,7 +16,9 @@ pub fn step_limit(day: Day) -> Int? {
 pub fn open_more(edit draft: Draft, turns: [Slot], limit: Int?) -> Bool {
   var waiting = turns.filter(slot => not draft.is_open(slot) and not is_hopeless(draft, slot))
   unfilled = waiting.size
-  if unfilled == 0 and not draft.open_slots().any(it => has_a_wish_to_try(draft, it)) { return false }
+  if unfilled == 0 and not draft.open_slots().any(it => has_a_wish_to_try(draft, it)) {
+    return false
+  }
 
   var puzzle = Puzzle.of(draft)
 

@@ -79,14 +79,25 @@ spec fn has_the_players_it_needs(sitting: Sitting) -> Bool {
     }
 }
 
+// Two such sittings can differ only in how they list their newcomers.
+pub spec fn is_like(a: Sitting, b: Sitting) -> Bool {
+  a.session == b.session and a.game == b.game and a.players == b.players and a.span == b.span
+}
+
+pub spec fn has_one_like(schedule: Schedule, sitting: Sitting) -> Bool {
+  any other in schedule.sittings { is_like(other, sitting) }
+}
+
 // Whether `part` is what there'd be on the way to seating `whole`, just before `next`.
 pub spec fn leads_up_to(part: Schedule, next: Sitting, whole: Schedule) -> Bool {
   identical(part.day, whole.day)
     and every done in part.sittings {
-      whole.sittings.has(done) and done != next and done.span.start <= next.span.start
+      has_one_like(whole, done)
+        and done.session != next.session
+        and done.span.start <= next.span.start
     }
     and every other in whole.sittings {
-      other.span.start >= next.span.start or part.sittings.has(other)
+      other.span.start >= next.span.start or has_one_like(part, other)
     }
 }
 
@@ -168,7 +179,7 @@ pub fn Schedule.seat(edit self, id: SessionId, players: List<PersonId>) -> Bool 
   claim every whole: Schedule {
     every next in whole.sittings {
       if next.session.id == id and next.players == players and leads_up_to(old self, next, whole) {
-        result
+        result and @sittings.last() is some(added) and is_like(added, next)
       }
     }
   }
@@ -178,6 +189,15 @@ pub fn Schedule.seat(edit self, id: SessionId, players: List<PersonId>) -> Bool 
   newcomers = players.filter(player => @is_new(player, game, session.start))
   span = session.span(if newcomers.is_empty() { 0 } else { game.teach_minutes })
   sitting = Sitting { session, game, players, newcomers, span }
+  prove every whole: Schedule {
+    every next in whole.sittings {
+      if next.session.id == id and next.players == players and leads_up_to(self, next, whole) {
+        is_like(sitting, next) and has_the_players_it_needs(sitting) and has_room_for(self, sitting)
+      }
+    }
+  } by {
+    works_out_the_same(self, sitting, next, whole)
+  }
 
   if not suits_its_session(sitting) { return false }
   if not is_present(@day, game.designer, span) { return false }
@@ -188,6 +208,37 @@ pub fn Schedule.seat(edit self, id: SessionId, players: List<PersonId>) -> Bool 
 
   @sittings.push(sitting)
   true
+}
+
+spec fn has_room_for(schedule: Schedule, sitting: Sitting) -> Bool {
+  every other in schedule.sittings {
+    other.span.start <= sitting.span.start and are_apart(other, sitting)
+  }
+}
+
+// `part` has all the sittings that decide who's new at `next`, and so how long it takes.
+proof fn works_out_the_same(part: Schedule, sitting: Sitting, next: Sitting, whole: Schedule) {
+  require whole.sittings.has(next) and leads_up_to(part, next, whole)
+  require sitting.session == next.session and sitting.game == next.game
+  require sitting.players == next.players
+  require sitting.newcomers
+    == next.players.filter(player => part.is_new(player, next.game, next.session.start))
+  require sitting.span
+    == next.session.span(if sitting.newcomers.is_empty() { 0 } else { next.game.teach_minutes })
+  claim is_like(sitting, next)
+  claim has_the_players_it_needs(sitting)
+  claim has_room_for(part, sitting)
+
+  prove every player in next.players {
+    part.is_new(player, next.game, next.session.start)
+      == not has_played_before(next, player, whole.sittings)
+  }
+
+  prove every person: PersonId { sitting.newcomers.has(person) == next.newcomers.has(person) }
+  prove every person in next.newcomers { sitting.newcomers.has(person) }
+  prove every person in sitting.newcomers { next.newcomers.has(person) }
+  prove sitting.span == next.span
+  prove every other in whole.sittings { other == next or are_apart(other, next) }
 }
 
 // This is the harm that the rule about newcomers is there to prevent, stated without its helpers.

@@ -1,0 +1,99 @@
+// The seats that the host has locked, which are settled before anything is planned.
+import ./day { Day, Session }
+import ./schedule { Schedule, Sitting, has_one_like, is_like, leads_up_to }
+
+// If the locked sessions keep the rules by themselves, each goes ahead with all of its players,
+// whatever else the day has.
+pub spec fn are_kept(schedule: Schedule) -> Bool {
+  every wanted: Schedule {
+    if is_just_the_locks(wanted, schedule.day) {
+      every _, session in schedule.day.sessions {
+        not session.is_locked or has_all_it_asked_for(schedule, session)
+      }
+    }
+  }
+}
+
+// There's such a Schedule just if the day's locked sessions keep the rules by themselves.
+spec fn is_just_the_locks(schedule: Schedule, day: Day) -> Bool {
+  identical(schedule.day, day)
+    and every sitting in schedule.sittings { is_as_locked(sitting) }
+    and every _, session in day.sessions {
+      not session.is_locked or any sitting in schedule.sittings { sitting.session == session }
+    }
+}
+
+spec fn is_as_locked(sitting: Sitting) -> Bool {
+  sitting.session.is_locked and sitting.players == sitting.session.asked_for
+}
+
+spec fn has_all_it_asked_for(schedule: Schedule, session: Session) -> Bool {
+  any sitting in schedule.sittings {
+    sitting.session.id == session.id and every it in session.asked_for { sitting.players.has(it) }
+  }
+}
+
+// If the schedule has lost a player who was locked in, only the locked sessions go ahead. That
+// would take a slip of the planner's.
+pub fn enforce(edit schedule: Schedule) {
+  claim identical(schedule.day, old schedule.day) and are_kept(schedule)
+
+  locked = settled(schedule.day)
+  if not locked.sittings.all(it => keeps_lock(schedule, it.session)) { schedule = locked }
+}
+
+fn keeps_lock(schedule: Schedule, session: Session) -> Bool {
+  claim result == has_all_it_asked_for(schedule, session)
+
+  sitting = schedule.sitting(session.id) else return false
+  session.asked_for.all(person => sitting.players.has(person))
+}
+
+// Returns the locked sessions that can have all of their players, with no help from any other. If
+// two of them clash, the earlier is kept.
+pub fn settled(day: Day) -> Schedule {
+  claim identical(result.day, day)
+  claim every sitting in result.sittings { is_as_locked(sitting) }
+  claim every wanted: Schedule {
+    if is_just_the_locks(wanted, day) {
+      every it in wanted.sittings { has_one_like(result, it) }
+    }
+  }
+
+  var schedule = Schedule(day)
+  sessions = day.sessions_in_order()
+  for at, session in sessions {
+    invariant identical(schedule.day, day)
+    invariant every done in schedule.sittings {
+      is_as_locked(done) and sessions[..at].has(done.session)
+    }
+
+    invariant every wanted: Schedule {
+      if is_just_the_locks(wanted, day) { agree_on(sessions[..at], schedule, wanted) }
+    }
+
+    if not session.is_locked { continue }
+    spec before = schedule
+    prove every it in sessions[..at] { it != session and it.start <= session.start }
+    prove every _, it in day.sessions { it.start >= session.start or sessions[..at].has(it) }
+    _ = schedule.seat(session.id, session.asked_for)
+    prove every wanted: Schedule {
+      if is_just_the_locks(wanted, day) { agree_on(sessions[..at + 1], schedule, wanted) }
+    } by {
+      prove any it in wanted.sittings { it.session == session }
+      if wanted.sittings.first_where(it => it.session == session) is some(next) {
+        prove leads_up_to(before, next, wanted)
+        prove schedule.sittings.last() is some(added)
+          and is_like(added, next)
+          and schedule.sittings == before.sittings + [added]
+      }
+    }
+  }
+
+  schedule
+}
+
+spec fn agree_on(sessions: [Session], part: Schedule, whole: Schedule) -> Bool {
+  every it in part.sittings { has_one_like(whole, it) }
+    and every it in whole.sittings { not sessions.has(it.session) or has_one_like(part, it) }
+}
