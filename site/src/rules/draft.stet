@@ -1,6 +1,6 @@
 // The planner's working copy of a seating. Unlike a Schedule it can be changed in any order, and
-// may have tables that are still short of players. Nothing here is proved, since a Schedule checks
-// whatever comes of it.
+// may have tables that are still short of players. It isn't proved to keep the rules of seating,
+// since a Schedule checks whatever comes of it.
 import ./clock { Span }
 import ./day { Day, Game, Person, PersonId, Session }
 
@@ -25,6 +25,7 @@ pub type Draft {
   // This slot keeps its teaching time even while it has no newcomers.
   pub held_for_teaching: Slot? = none,
 }
+  claim @diaries.size == @people.size
 
 pub fn Draft.new(day: Day) -> Draft {
   people = day.people.values()
@@ -62,6 +63,10 @@ pub fn Draft.players(self, slot: Slot) -> List<Attendee> {
 }
 
 pub fn Draft.player_ids(self, slot: Slot) -> List<PersonId> {
+  claim every person in 0..@people.size {
+    if @diaries[person].has(slot) and person != @designer(slot) { result.has(@people[person].id) }
+  }
+
   @players(slot).map(person => @people[person].id)
 }
 
@@ -99,7 +104,30 @@ pub fn Draft.is_allowed(self, person: Attendee, slot: Slot) -> Bool {
 
 // Whether the person, once seated, has to stay.
 pub fn Draft.is_fixed(self, person: Attendee, slot: Slot) -> Bool {
+  claim result == has_to_stay(@people, @bookings, person, slot)
+
   person == @designer(slot) or @session(slot).asked_for.has(@people[person].id)
+}
+
+// Every designer who had sat down still has their seat, and so does everyone who was asked for.
+pub spec fn Draft.keeps_fixed_seats(self, before: Draft) -> Bool {
+  @is_same_day_as(before) and every person in 0..before.diaries.size {
+    every slot in before.diaries[person] {
+      not has_to_stay(before.people, before.bookings, person, slot) or @diaries[person].has(slot)
+    }
+  }
+}
+
+spec fn Draft.is_same_day_as(self, other: Draft) -> Bool {
+  identical(@people, other.people)
+    and identical(@bookings, other.bookings)
+    and @diaries.size == other.diaries.size
+}
+
+spec fn has_to_stay(people: [Person], bookings: [Booking], person: Int, slot: Slot) -> Bool {
+  booking = bookings.get(slot) else return false
+  person == booking.designer
+    or (people.get(person) is some(who) and booking.session.asked_for.has(who.id))
 }
 
 // A quick test that rules out most of those whom `join` would refuse.
@@ -125,16 +153,26 @@ pub fn Draft.rival_for_table(self, slot: Slot) -> Slot? {
 }
 
 pub fn Draft.join(edit self, person: Attendee, slot: Slot) -> Bool {
+  claim @keeps_fixed_seats(old self)
+
   @set_diary(person, @diaries[person] + [slot])
 }
 
 pub fn Draft.leave(edit self, person: Attendee, slot: Slot) -> Bool {
+  claim @keeps_fixed_seats(old self)
+
   not @is_fixed(person, slot)
     and @set_diary(person, @diaries[person].filter(other => other != slot))
 }
 
 // Returns false, and changes nothing, if the diary would break a rule for anyone.
 pub fn Draft.set_diary(edit self, person: Attendee, diary: [Slot]) -> Bool {
+  spec has_every_fixed_seat = every slot in old @diaries[person] {
+    diary.has(slot) or not has_to_stay(old @people, old @bookings, person, slot)
+  }
+
+  claim if has_every_fixed_seat { @keeps_fixed_seats(old self) }
+
   before = copy @diaries[person]
   @write_diary(person, diary.sorted())
   if @can_keep_diary(person) and diary.all(slot => @has_time_to_teach(person, slot)) { return true }
@@ -142,10 +180,16 @@ pub fn Draft.set_diary(edit self, person: Attendee, diary: [Slot]) -> Bool {
   false
 }
 
-// Replaces every seat at once, since the rules may not hold partway.
+// Replaces every seat that isn't fixed, all at once, since the rules may not hold partway.
 pub fn Draft.reseat(edit self, is_seated: fn(Attendee, Slot) -> Bool) {
+  claim @keeps_fixed_seats(old self)
+
   for person in @attendees() {
-    @write_diary(person, @slots().filter(slot => is_seated(person, slot)))
+    invariant @keeps_fixed_seats(old self)
+
+    fixed = @diaries[person].filter(slot => @is_fixed(person, slot))
+    others = @slots().filter(slot => is_seated(person, slot) and not fixed.has(slot))
+    @write_diary(person, (fixed + others).sorted())
   }
 }
 
@@ -156,6 +200,8 @@ fn Draft.write_diary(edit self, person: Attendee, take diary: List<Slot>) {
 }
 
 fn Draft.count_seats(edit self, person: Attendee, change: Int) {
+  claim @is_same_day_as(old self) and @diaries == old @diaries
+
   for slot in copy @diaries[person] {
     if person != @designer(slot) { @player_counts[slot] += change }
     if @is_new(person, slot) { @newcomer_counts[slot] += change }

@@ -1,5 +1,6 @@
 // Proposes who should sit where. Recruiting fills most sessions, and reseating then searches for a
-// way to fill each of the rest. Neither is proved.
+// way to fill each of the rest. All that's proved of them is that no step unseats a designer,
+// or anyone who was asked for.
 import ./day { Day, PersonId, Session, SessionId }
 import ./draft { Draft, Slot }
 import ./locks
@@ -23,16 +24,7 @@ pub fn propose(day: Day) -> Proposal { propose_within(day, reseating.step_limit(
 
 fn propose_within(day: Day, step_limit: Int?) -> Proposal {
   var draft = with_settled_locks(day)
-  locked = draft.slots().filter(slot => draft.session(slot).is_locked)
-  _ = open_sessions(edit draft, locked)
-  for slot in locked { open_lessons_for(edit draft, slot) }
-  _ = open_sessions(edit draft, turns(draft))
-  var shortfalls = share_out(edit draft)
-  if reseating.open_more(edit draft, turns(draft), step_limit) {
-    sharing.clear_spare_seats(edit draft)
-    shortfalls = share_out(edit draft)
-  }
-
+  shortfalls = complete(edit draft, step_limit)
   players = Map.of(draft.open_slots(), slot => (draft.session(slot).id, draft.player_ids(slot)))
   Proposal { players, shortfalls }
 }
@@ -48,9 +40,28 @@ fn with_settled_locks(day: Day) -> Draft {
   draft
 }
 
+// Seats the rest of the day, and returns why any session is unfilled.
+fn complete(edit draft: Draft, step_limit: Int?) -> Map<SessionId, Shortfall> {
+  claim draft.keeps_fixed_seats(old draft)
+
+  locked = draft.slots().filter(slot => draft.session(slot).is_locked)
+  _ = open_sessions(edit draft, locked)
+  for slot in locked { open_lessons_for(edit draft, slot) }
+  _ = open_sessions(edit draft, turns(draft))
+  var shortfalls = share_out(edit draft)
+  if reseating.open_more(edit draft, turns(draft), step_limit) {
+    sharing.clear_spare_seats(edit draft)
+    shortfalls = share_out(edit draft)
+  }
+
+  shortfalls
+}
+
 // Fills the spare seats, and returns why any session is still unfilled. Spare seats teach more
 // people the games, which may let another session go ahead after all.
 fn share_out(edit draft: Draft) -> Map<SessionId, Shortfall> {
+  claim draft.keeps_fixed_seats(old draft)
+
   loop {
     sharing.fill_spare_seats(edit draft)
     sharing.even_out(edit draft)
@@ -64,6 +75,8 @@ fn share_out(edit draft: Draft) -> Map<SessionId, Shortfall> {
 // Gives each slot that isn't open yet its fewest players, and returns why any went without.
 // One that has opened is never closed for another's sake.
 fn open_sessions(edit draft: Draft, slots: [Slot]) -> Map<SessionId, Shortfall> {
+  claim draft.keeps_fixed_seats(old draft)
+
   var shortfalls = Map<SessionId, Shortfall>()
   for slot in slots {
     if draft.is_open(slot) { continue }
@@ -81,9 +94,13 @@ fn open_sessions(edit draft: Draft, slots: [Slot]) -> Map<SessionId, Shortfall> 
 // A locked session may need an earlier one that isn't locked, to teach its players or those of a
 // table whose teaching time is in its way. That opens out of turn, if it wins this one a player.
 fn open_lessons_for(edit draft: Draft, slot: Slot) {
+  claim draft.keeps_fixed_seats(old draft)
+
   learners = [slot] + draft.open_slots().filter(it => draft.overlap(it, slot))
   var trial = draft
   for lesson in 0..slot {
+    invariant draft.keeps_fixed_seats(old draft) and trial.keeps_fixed_seats(draft)
+
     if trial.is_open(lesson) or not learners.any(it => trial.is_same_game(lesson, it)) { continue }
     trial = opened(trial, lesson) catch _ { continue }
     trial = opened(trial, slot) catch _ { continue }
@@ -100,6 +117,8 @@ fn turn(session: Session) -> Int {
 }
 
 fn opened(draft: Draft, slot: Slot) -> Draft {
+  claim if succeeds { result.keeps_fixed_seats(draft) }
+
   plain = gathered(copy draft, slot)
   if not plain.is_short(slot) { return plain }
   found = plain.player_counts[slot]
@@ -119,6 +138,8 @@ fn opened(draft: Draft, slot: Slot) -> Draft {
 
 // If only an earlier table's teaching time is in the way, that table may manage without newcomers.
 fn opened_by_skipping_a_lesson(draft: Draft, slot: Slot) -> Draft? {
+  claim if result is some(found) { found.keeps_fixed_seats(draft) }
+
   for earlier in draft.open_slots() {
     session = draft.session(earlier)
     if session.audience is not :anyone or not draft.overlap(earlier, slot) { continue }
@@ -139,6 +160,8 @@ fn opened_by_skipping_a_lesson(draft: Draft, slot: Slot) -> Draft? {
 
 // Seats the designer, those who were asked for, and as many of the fewest players as can be found.
 fn gathered(take draft: Draft, slot: Slot) -> Draft {
+  claim if succeeds { result.keeps_fixed_seats(old draft) }
+
   if not draft.is_open(slot) { seat_designer(edit draft, slot) }
   for person in recruiting.candidates(draft, slot, it => draft.is_fixed(it, slot)) {
     if not draft.is_full(slot) { _ = recruiting.bring(edit draft, person, slot) }
@@ -149,12 +172,16 @@ fn gathered(take draft: Draft, slot: Slot) -> Draft {
 }
 
 fn recruit_the_fewest(edit draft: Draft, slot: Slot) {
+  claim draft.keeps_fixed_seats(old draft)
+
   while draft.is_short(slot) {
     if not recruiting.recruit(edit draft, slot, :may_shrink) { return }
   }
 }
 
 fn seat_designer(edit draft: Draft, slot: Slot) {
+  claim draft.keeps_fixed_seats(old draft)
+
   designer = draft.designer(slot)
   if not draft.people[designer].hours().covers(draft.span(slot)) { fail Shortfall.designer_away }
   if draft.rival_for_table(slot) is some(rival) {

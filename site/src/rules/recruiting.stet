@@ -10,18 +10,24 @@ type Search { donors: Donors, was_moved: List<Bool> }
 
 // Returns false, and changes nothing, if nobody was found.
 pub fn recruit(edit draft: Draft, slot: Slot, donors: Donors) -> Bool {
+  claim draft.keeps_fixed_seats(old draft)
+
   var search = Search { donors, was_moved: List.filled(draft.people.size, false) }
   search.recruit(edit draft, slot)
 }
 
 // The same, for one person in particular.
 pub fn bring(edit draft: Draft, person: Attendee, slot: Slot) -> Bool {
+  claim draft.keeps_fixed_seats(old draft)
+
   var search = Search { donors: :may_shrink, was_moved: List.filled(draft.people.size, false) }
   search.bring(edit draft, person, slot)
 }
 
 // The same, but it leaves every other table alone.
 pub fn seat_someone_free(edit draft: Draft, slot: Slot) -> Bool {
+  claim draft.keeps_fixed_seats(old draft)
+
   for person in candidates(draft, slot, it => draft.might_join(it, slot)) {
     if draft.join(person, slot) { return true }
   }
@@ -45,6 +51,8 @@ pub fn candidates(draft: Draft, slot: Slot, passes: fn(Attendee) -> Bool) -> Lis
 }
 
 fn Search.recruit(edit self, edit draft: Draft, slot: Slot) -> Bool {
+  claim draft.keeps_fixed_seats(old draft)
+
   if seat_someone_free(edit draft, slot) { return true }
   for person in candidates(draft, slot, it => not @was_moved[it]) {
     if not @was_moved[person] and @bring(edit draft, person, slot) { return true }
@@ -54,6 +62,8 @@ fn Search.recruit(edit self, edit draft: Draft, slot: Slot) -> Bool {
 }
 
 fn Search.bring(edit self, edit draft: Draft, person: Attendee, slot: Slot) -> Bool {
+  claim draft.keeps_fixed_seats(old draft)
+
   for route in routes(draft, person, slot) {
     if @try_route(edit draft, person, route) { return true }
   }
@@ -82,6 +92,8 @@ fn routes(draft: Draft, person: Attendee, slot: Slot) -> List<List<Slot>> {
 }
 
 fn Search.try_route(edit self, edit draft: Draft, person: Attendee, route: List<Slot>) -> Bool {
+  claim draft.keeps_fixed_seats(old draft)
+
   diary = copy draft.diaries[person]
   given_up = diary.filter(held => route.any(wanted => are_exclusive(draft, person, held, wanted)))
   if given_up.any(slot => draft.is_fixed(person, slot)) { return false }
@@ -117,6 +129,8 @@ fn are_exclusive(draft: Draft, person: Attendee, held: Slot, wanted: Slot) -> Bo
 
 // Whoever needs this lesson for a later table can't leave, so they aren't the one to go.
 fn unseat_someone(edit draft: Draft, slot: Slot) -> Bool {
+  claim draft.keeps_fixed_seats(old draft)
+
   for player in draft.players(slot) {
     if draft.leave(player, slot) { return true }
   }

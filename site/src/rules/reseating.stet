@@ -14,6 +14,8 @@ pub fn step_limit(day: Day) -> Int? {
 // open, and keep the players who were asked for. Anyone else who was asked for is then seated if
 // they can be. Returns whether the draft changed.
 pub fn open_more(edit draft: Draft, turns: [Slot], limit: Int?) -> Bool {
+  claim draft.keeps_fixed_seats(old draft)
+
   var waiting = turns.filter(slot => not draft.is_open(slot) and not is_hopeless(draft, slot))
   unfilled = waiting.size
   if unfilled == 0 and not draft.open_slots().any(it => has_a_wish_to_try(draft, it)) {

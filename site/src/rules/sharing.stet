@@ -5,6 +5,8 @@ import ./recruiting
 // Takes each table back toward its fewest players, so that the rest can be shared out afresh. Later
 // tables go first, since nobody can leave a lesson that they still need.
 pub fn clear_spare_seats(edit draft: Draft) {
+  claim draft.keeps_fixed_seats(old draft)
+
   for slot in draft.open_slots().reversed() {
     for player in draft.players(slot) {
       if draft.player_counts[slot] > draft.session(slot).fewest { _ = draft.leave(player, slot) }
@@ -13,6 +15,8 @@ pub fn clear_spare_seats(edit draft: Draft) {
 }
 
 pub fn fill_spare_seats(edit draft: Draft) {
+  claim draft.keeps_fixed_seats(old draft)
+
   open = draft.open_slots()
 
   // First-impression tests fill right up before any other table can use up a newcomer.
@@ -35,6 +39,8 @@ pub fn fill_spare_seats(edit draft: Draft) {
 
 // Passes seats from designers who are ahead to those who owe time, for as long as that helps.
 pub fn even_out(edit draft: Draft) {
+  claim draft.keeps_fixed_seats(old draft)
+
   var is_improving = true
   while is_improving {
     is_improving = false
@@ -45,6 +51,8 @@ pub fn even_out(edit draft: Draft) {
 }
 
 fn pass_on_a_seat(edit draft: Draft, slot: Slot) -> Bool {
+  claim draft.keeps_fixed_seats(old draft)
+
   before = imbalance(draft)
   takers = recruiting.candidates(draft, slot, person => draft.might_join(person, slot))
   for giver in draft.players(slot) {
