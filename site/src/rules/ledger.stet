@@ -15,6 +15,8 @@ pub fn Ledger.of(sittings: [Sitting]) -> Ledger {
     result.received_by(person) == sittings.sum(sitting => minutes_received(sitting, person))
   }
 
+  claim result.total() == sittings.sum(player_minutes)
+
   var ledger = Ledger {}
   for sitting in sittings { ledger.record(sitting) }
   ledger
@@ -29,6 +31,12 @@ pub spec fn minutes_received(sitting: Sitting, person: PersonId) -> Int {
   sitting.players.size * (sitting.span.end - sitting.span.start)
 }
 
+pub spec fn player_minutes(sitting: Sitting) -> Int {
+  sitting.players.size * (sitting.span.end - sitting.span.start)
+}
+
+pub spec fn Ledger.total(self) -> Int { @given.values().sum() }
+
 fn Ledger.record(edit self, sitting: Sitting) {
   claim every person: PersonId {
     @given_by(person) == (old self).given_by(person) + minutes_given(sitting, person)
@@ -37,6 +45,8 @@ fn Ledger.record(edit self, sitting: Sitting) {
   claim every person: PersonId {
     @received_by(person) == (old self).received_by(person) + minutes_received(sitting, person)
   }
+
+  claim @total() == (old self).total() + player_minutes(sitting)
 
   minutes = sitting.span.minutes()
   for at, player in sitting.players {
@@ -49,6 +59,8 @@ fn Ledger.record(edit self, sitting: Sitting) {
       gained = if person == sitting.game.designer { at * minutes } else { 0 }
       @received_by(person) == (old self).received_by(person) + gained
     }
+
+    invariant @total() == (old self).total() + at * minutes
 
     @given.get_or_insert(player, 0) += minutes
     @received.get_or_insert(sitting.game.designer, 0) += minutes
@@ -65,6 +77,7 @@ pub fn Ledger.balance(self, person: PersonId) -> Int { @given_by(person) - @rece
 // Returns all the minutes given, and then all the minutes received.
 pub fn Ledger.totals(self) -> (Int, Int) {
   claim result.0 == result.1
+  claim result.0 == @total()
 
   (@given.values().sum(), @received.values().sum())
 }

@@ -1,7 +1,7 @@
 // A day with everything that follows from it.
 import ./clock { Span }
 import ./day { Day, PersonId, Session, SessionId }
-import ./ledger { Ledger, minutes_given, minutes_received }
+import ./ledger { Ledger, minutes_given, minutes_received, player_minutes }
 import ./locks
 import ./planner { Proposal, Shortfall }
 import ./schedule { Schedule }
@@ -21,6 +21,7 @@ pub type Plan {
     @ledger.given_by(person) == sittings.sum(it => minutes_given(it, person))
       and @ledger.received_by(person) == sittings.sum(it => minutes_received(it, person))
   }
+  claim @ledger.total() == @schedule.sittings.sum(player_minutes)
 
 spec fn goes_ahead(schedule: Schedule, id: SessionId) -> Bool {
   any sitting in schedule.sittings { sitting.session.id == id }

@@ -154,10 +154,20 @@ pub fn Schedule.sitting(self, id: SessionId) -> read Sitting? {
 }
 
 pub fn Schedule.itinerary(self, person: PersonId) -> List<Sitting> {
+  claim result == @sittings.filter(sitting => is_at(sitting, person))
+
   @sittings.filter(sitting => sitting.involves(person))
 }
 
 pub fn Schedule.is_new(self, person: PersonId, game: Game, time: Int) -> Bool {
+  // The roster and the Games tab ask this, and mustn't disagree with a session's card.
+  claim every sitting in @sittings {
+    if sitting.game == game and sitting.players.has(person) {
+      time < sitting.span.start
+        or result == (time == sitting.span.start and sitting.newcomers.has(person))
+    }
+  }
+
   not knows(@sittings, person, game, time)
 }
 
