@@ -1,4 +1,4 @@
-import ./fixtures { at, book, room, set_hours }
+import ./fixtures { at, book, odd_day, room, set_hours }
 
 test "the board has whole hours, and grows to fit people and sessions" {
   var day = room(3)
@@ -14,4 +14,17 @@ test "only sessions that overlap on a table share its column" {
   book(edit day, 1, at(10), (3, 3))
   places = placements(Plan.of(day)).map(it => (it.column, it.lane, it.lanes))
   expect places == [(0, 0, 2), (0, 1, 2), (0, 0, 2), (0, 0, 1), (1, 0, 1)]
+}
+
+test "each session has one card, and no card hides another" (seed: u64) {
+  day = odd_day(seed, 6, 10)
+  cards = placements(Plan.of(day))
+  expect cards.map(it => it.session) == day.sessions.values()
+  for index, card in cards {
+    expect day.tables.keys()[card.column] == card.session.table and 0 <= card.lane < card.lanes
+    for other in cards[..index] {
+      if other.column != card.column or not other.span.overlaps(card.span) { continue }
+      expect other.lane != card.lane and other.lanes == card.lanes
+    }
+  }
 }

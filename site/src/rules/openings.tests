@@ -1,4 +1,4 @@
-import ./fixtures { at, book, room }
+import ./fixtures { at, book, odd_day, room }
 import ./sample
 
 test "a time is costly if another table would lose its players" {
@@ -15,8 +15,7 @@ test "a time is costly if another table would lose its players" {
   expect openings_at(plan, session, at(17)) == []
 }
 
-test "each of the sample day's openings does what it says, when the move is made" {
-  day = sample.sample_day()
+fn expect_true_openings(day: Day) {
   plan = Plan.of(day)
   for id, session in day.sessions {
     for opening in starts_to_try(day, session)
@@ -26,4 +25,13 @@ test "each of the sample day's openings does what it says, when the move is made
       expect opening.is_costly == plan.schedule.sittings.any(it => not moved.fills(it.session.id))
     }
   }
+}
+
+test "each of the sample day's openings does what it says, when the move is made" {
+  expect_true_openings(sample.sample_day())
+}
+
+test "so does each opening on a day with odd times" {
+  set_time_limit(5m)
+  expect_true_openings(odd_day(u64(each(0..20)), 6, 5))
 }

@@ -307,3 +307,33 @@ test "and where it needs another locked table to have been taught already" {
   seed: u64 = each(11257, 14444, 18915)
   expect can_be_locked(with_wishes(crowded_day(seed, 8, 10), seed))
 }
+
+// Whether the host would see that this is so, from the session's card and the others on the board.
+fn is_borne_out(plan: Plan, session: Session, shortfall: Shortfall) -> Bool {
+  designer = plan.day().person(plan.day().game(session.game).designer)
+  card = plan.span_of(session)
+  beside = plan.schedule.sittings.filter(it => it.span.overlaps(card))
+  on_its_table = beside.filter(it => it.session.table == session.table).map(it => it.session.id)
+  with_its_designer = beside.filter(it => it.involves(designer.id)).map(it => it.session.id)
+  is_away = not designer.hours().covers(card)
+  match shortfall {
+    :table_taken(other) => on_its_table.has(other)
+    :designer_busy(other) => with_its_designer.has(other)
+    :designer_away => is_away
+    :no_time_to_teach => is_away or on_its_table != [] or with_its_designer != []
+    :too_few(found) => 0 <= found < session.fewest
+    :refused => false
+  }
+}
+
+fn has_a_false_reason(day: Day) -> Bool {
+  plan = Plan.of(day)
+  plan.shortfalls.any((id, shortfall) => not is_borne_out(plan, day.session(id), shortfall))
+}
+
+test "on 3,000 days, the board bears out every reason" {
+  set_time_limit(5m)
+  expect seeds(1000).filter(it => has_a_false_reason(odd_day(it, 8, 10))) == []
+  expect seeds(1000).filter(it => has_a_false_reason(with_wishes(crowded_day(it, 8, 10), it))) == []
+  expect seeds(1000).filter(it => has_a_false_reason(usual_day(it))) == []
+}

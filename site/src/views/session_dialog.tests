@@ -65,3 +65,12 @@ test "a new session starts out at the first time where it fills and spoils nothi
   tab.click("Add session")
   expect times(tab)[3] == "12:45–13:45"
 }
+
+test "the dialog tells of a table that the change would fill" {
+  tab = open_day(small_day())
+  tab.focus("Bramble at 12:00, Table 1")
+  for _ in 0..4 { tab.press("up") }
+  tab.click("Azure at 10:00, Table 0")
+  tab.type("Playing time", "45 min")
+  expect tab.texts(css(".outcome .success")) == ["Bramble at 11:00 would now fill."]
+}
