@@ -282,6 +282,18 @@ test "of two locked sessions that need the same player, the earlier has them" {
   expect seating(Plan.of(day.with_sessions([earlier, later]))) == [[3], [4]]
 }
 
+test "but while the earlier needs a lesson that isn't locked, the later has them" {
+  var day = room(5)
+  var lesson = copy day.session(book(edit day, 0, at(10), (1, 1)))
+  var earlier = copy day.session(book(edit day, 0, at(13), (1, 1), audience: :experienced))
+  var later = copy day.session(book(edit day, 1, at(13, minute: 30), (1, 1)))
+  lesson.lock(people([3]))
+  earlier.lock(people([3]))
+  later.lock(people([3]))
+  expect seating(Plan.of(day.with_sessions([earlier, later]))) is [[_], [], [3]]
+  expect seating(Plan.of(day.with_sessions([lesson, earlier, later]))) == [[3], [3], []]
+}
+
 test "a proposal that drops a locked player is set aside" {
   var day = room(5)
   other = book(edit day, 0, at(10), (1, 1))
