@@ -1,7 +1,7 @@
 // Opens the sessions that recruiting couldn't, and seats those who were asked for whom it couldn't,
 // by a search that may change every seat at once.
 import ./day { Day }
-import ./draft { Draft, Slot }
+import ./draft { Attendee, Draft, Slot }
 import ./puzzle { Puzzle }
 import ./solver { Fact, opposite }
 
@@ -18,9 +18,8 @@ pub fn open_more(edit draft: Draft, turns: [Slot], limit: Int?) -> Bool {
 
   var waiting = turns.filter(slot => not draft.is_open(slot) and not is_hopeless(draft, slot))
   unfilled = waiting.size
-  if unfilled == 0 and not draft.open_slots().any(it => has_a_wish_to_try(draft, it)) {
-    return false
-  }
+  unmet = turns.flat_map(slot => passed_over(draft, slot).map(person => (slot, person)))
+  if unfilled == 0 and unmet.is_empty() { return false }
 
   var puzzle = Puzzle.of(draft)
 
@@ -34,7 +33,6 @@ pub fn open_more(edit draft: Draft, turns: [Slot], limit: Int?) -> Bool {
   }
 
   wishes.retain(seat => not puzzle.solver.holds[seat])
-  unmet = wishes.size
 
   // A session that opens can teach the players for one whose turn has passed.
   var is_opening = true
@@ -51,8 +49,9 @@ pub fn open_more(edit draft: Draft, turns: [Slot], limit: Int?) -> Bool {
   }
 
   if waiting.size == unfilled {
+    wishes = unmet.map(((slot, person)) => puzzle.seats[slot][person])
     wishes.retain(seat => not secure(edit puzzle, seat, waiting, limit))
-    if wishes.size == unmet { return false }
+    if wishes.size == unmet.size { return false }
   }
 
   draft.reseat((person, slot) => puzzle.solver.holds[puzzle.seats[slot][person]])
@@ -69,12 +68,16 @@ fn is_hopeless(draft: Draft, slot: Slot) -> Bool {
   })
 }
 
-// Whether someone who was asked for is here for the slot, but isn't seated at it.
-fn has_a_wish_to_try(draft: Draft, slot: Slot) -> Bool {
-  draft.attendees().any(person => {
+// Returns those who were asked for at an open slot and are here for it, but aren't seated, though
+// not every seat has gone to someone who was asked for.
+fn passed_over(draft: Draft, slot: Slot) -> List<Attendee> {
+  session = draft.session(slot)
+  if session.asked_for.is_empty() or not draft.is_open(slot) { return [] }
+  if draft.players(slot).count(it => draft.is_fixed(it, slot)) == session.most { return [] }
+  draft.attendees().filter(person => {
     draft.is_fixed(person, slot)
       and not draft.diaries[person].has(slot)
-      and draft.people[person].hours().covers(draft.session(slot).span(0))
+      and draft.people[person].hours().covers(session.span(0))
   })
 }
 
