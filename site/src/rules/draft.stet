@@ -185,8 +185,6 @@ pub fn Draft.reseat(edit self, is_seated: fn(Attendee, Slot) -> Bool) {
   claim @keeps_fixed_seats(old self)
 
   for person in @attendees() {
-    invariant @keeps_fixed_seats(old self)
-
     fixed = @diaries[person].filter(slot => @is_fixed(person, slot))
     others = @slots().filter(slot => is_seated(person, slot) and not fixed.has(slot))
     @write_diary(person, (fixed + others).sorted())

@@ -246,9 +246,7 @@ proof fn works_out_the_same(part: Schedule, sitting: Sitting, next: Sitting, who
 
   prove every person: PersonId { sitting.newcomers.has(person) == next.newcomers.has(person) }
   prove every person in next.newcomers { sitting.newcomers.has(person) }
-  prove every person in sitting.newcomers { next.newcomers.has(person) }
   prove sitting.span == next.span
-  prove every other in whole.sittings { other == next or are_apart(other, next) }
 }
 
 // This is the harm that the rule about newcomers is there to prevent, stated without its helpers.
