@@ -27,14 +27,28 @@ These are **proved**, for every seating that the page can work out:
 - Nobody is seated before they arrive or past their leaving time.
 - A session goes ahead only within its player range, with the kind of players it needs, and with nobody who was left out.
 - Each player gives a session's whole length, and its designer receives that from each. The minutes given and received total the same.
-- At the next meeting, a game's past players are just those it had, and those who were seated at it today.
+- Each session either goes ahead or has a reason, and never both. Whether the reason is true is only tested.
 
-A planner, which isn't proved, proposes the seats. A proved `Schedule` checks each table that's proposed, and would leave it empty if it broke a rule. So the proofs don't say that any table fills. These are **only tested**:
+These are **proved** of a day:
+
+- Every designer, past player, and person asked for or left out is among its people. Every session has a game and a table, and starts on a quarter hour before 24:00. A new id is never one that's in use.
+- Removing a person leaves no mention of them. Their games go too, as do the sessions of a game or a table that's removed, and no other person, game, table or session is lost.
+- The next meeting has the same people, tables and games, and no sessions. A game's past players are then just those it had, and those who were seated at it today.
+
+A planner proposes the seats. It's **proved** that once it has seated someone who was asked for, or opened a session, none of its later steps takes that back. It isn't proved to keep the rules of seating, so the proofs above rest on what's **checked at run time**:
+
+- **Each table that's proposed.** A `Schedule` is proved to accept it just if it keeps the rules, when tables come in order of their starts. One that's refused stays empty, and says "No seating was found."
+- **The locks, on every plan.** If the locked sessions keep the rules by themselves, each goes ahead with all of its players. That's proved, but by way of this check: should the planner lose one of them, only locked sessions would go ahead. The proof doesn't cover a day on which two locks clash, or one names someone who can't play or needs a lesson that isn't locked.
+- **A day that's read from a file or the browser.** It's refused if it names someone or something that it lacks, starts a session off the quarter hour or at 24:00, or uses the largest id. An edit that did so would panic, and change nothing.
+
+The tests expect the planner never to fail those checks. Apart from the locks, the proofs don't say that any table fills. These are **only tested**:
 
 - That a session is left unfilled only if no seating fills it along with all those that go ahead. To fill it, the page may change any seat that isn't asked for or locked, and teaching time may come or go. It never empties another session.
-  - **Up to six people and five sessions,** the search never gives up, so "Can't fill" is always true. The tests compare over 20,000 such days with trying every seating.
+  - **Up to six people and five sessions,** the search never gives up, so "Can't fill" is always true. The tests compare over 20,000 such days with trying every seating. Of those, 4,000 draw on all the times that a day may have: any hours, 1 to 60 minutes of teaching, and 15 to 480 of play.
   - **On a larger day,** it stops after 40,000 steps, a few milliseconds, on each try at a session. So it can miss a seating, and did on **2 of 10,000** generated days, as judged by the same search with no limit. Those days had 14 people, about three in five of them coming late or leaving early, 8 games, and about 15 sessions on 3 tables. The tests repeat the first 1,000. Misses on still larger days haven't been counted.
-- That newcomers are saved, that seats go to designers who owe time, and that people who are asked for or locked in keep their seats. The balance is improved one seat at a time, and may not be the best possible.
+- That someone who's asked for gets a seat, unless it would cost a session that goes ahead, or another seat that was asked for. The same search does this, with the same limit, and the tests compare 6,000 small days with trying every seating.
+- That a session has the same players just after you lock it, though see below for two locks that clash.
+- That newcomers are saved, and that seats go to designers who owe time. The balance is improved one seat at a time, and may not be the best possible.
 - The reasons, the suggested moves, dragging, saving, and all that the page draws.
 
 ## Where the brief was silent
@@ -42,6 +56,8 @@ A planner, which isn't proved, proposes the seats. A proved `Schedule` checks ea
 - A designer runs their own session. They don't count toward its player range, and give no minutes there.
 - A session that can't reach its fewest players doesn't go ahead. It holds nobody, teaches nobody and earns no minutes.
 - When sessions compete, locked ones choose first, then first-impression tests, and then the rest, each by starting time. Every table that can gets its fewest players before spare seats are filled.
+- Among locked sessions, those that can have all of their players with no unlocked session's help choose first. If one of the rest needs an unlocked session to teach someone, that session chooses along with it. So where two locks clash and the earlier needs such a lesson, the later wins until the lesson is locked too. The dialog shows what that would empty.
+- A locked session that can't have all of its players goes ahead with the others, if they're enough.
 - A session that fills only after a search of the whole day's seats takes its turn, in that same order, after those that fill without one. So it never displaces them.
 - When a session is short of players, its reason names the earliest overlapping session that its designer plays in. The overlap goes by the times on its card, which include teaching unless it's for people who know the game.
 - Players with no game give minutes and receive none, so the designers' balances together fall short of zero by that much.
@@ -50,7 +66,7 @@ A planner, which isn't proved, proposes the seats. A proved `Schedule` checks ea
 
 ## The code
 
-site/src/rules has no vars or views. Start with day.stet, schedule.stet and ledger.stet, which have most of the claims, and then planner.stet. What recruiting.stet can't fill goes to reseating.stet, and puzzle.stet states the rules for its solver, so a change to the rules of seating belongs there too. The page's state is in store.stet and hand.stet, and its views are in site/src/views.
+site/src/rules has no vars or views. Start with day.stet, schedule.stet, ledger.stet, locks.stet and plan.stet, which have the main claims, and then planner.stet. What recruiting.stet can't fill goes to reseating.stet, and puzzle.stet states the rules for its solver, so a change to the rules of seating belongs there too. The page's state is in store.stet and hand.stet, and its views are in site/src/views.
 
 It uses Stet's look, data table, dialogs, menus, tabs, toasts, tooltips, shortcuts, MultiSelect, uploads, icons and undo. It leaves out these parts:
 

@@ -49,7 +49,7 @@ fn keeps_lock(schedule: Schedule, session: Session) -> Bool {
   session.asked_for.all(person => sitting.players.has(person))
 }
 
-// Returns the locked sessions that can have all of their players, with no help from any other. If
+// Returns the locked sessions that can have all of their players, with no help from the rest. If
 // two of them clash, the earlier is kept.
 pub fn settled(day: Day) -> Schedule {
   claim identical(result.day, day)
