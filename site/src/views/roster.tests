@@ -1,4 +1,4 @@
-import test_tabs { css, role }
+import test_tabs { css, open_tab, role }
 import ../pages { open_day, small_day }
 import ../rules/fixtures { at, book, room }
 
@@ -45,6 +45,17 @@ test "a lock takes in the game's earlier session, unless it's turned off again" 
     tab.click("Save")
     expect tab.count(css("[aria-label='Seats locked']")) == locks
   }
+}
+
+test "locking a session that has been played leaves the morning's players where they sat" {
+  tab = open_tab("/")
+  tab.click("Moth & Flame at 11:30, Corner booth")
+  tab.click(lock)
+  tab.click("Save")
+
+  // These are the players of Lantern Market, Iron Orchard and Tidepool, as on a first visit.
+  expect tab.texts(css(".session-card .token.new"))[..6]
+    == ["Wen", "Felix", "Sam", "Omar", "Theo", "Bea"].map(name => "{name} (new)")
 }
 
 test "a session that's short while people are free says where its designer is playing" {
