@@ -281,29 +281,34 @@ test "a table that's refilled by way of a lesson isn't refilled again" {
   expect is_accepted(plain) and is_accepted(with_wishes(plain, 49895))
 }
 
-// Whether each session that goes ahead has the same players once the host has locked it.
+// Whether the host can lock any session that goes ahead, once it has been played, and still see the
+// players and times of every table that had sat down by then.
 fn can_be_locked(day: Day) -> Bool {
   plan = Plan.of(day)
   plan.schedule.sittings.all(sitting => {
     var session = copy sitting.session
     session.lock(sitting.players)
-    locked = day.with_sessions(plan.locked_lessons(session) + [session])
-    Plan.of(locked).schedule.sitting(session.id)?.players == sitting.players
+    locked = Plan.of(day.with_sessions(plan.locked_lessons(session) + [session]))
+    plan.schedule.sittings.filter(it => it.span.start < sitting.span.end).all(played => {
+      locked.schedule.sitting(played.session.id) is some(now)
+        and (now.players, now.span) == (played.players, played.span)
+    })
   })
 }
 
-test "locking a session keeps its players" (seed: u64, headcount: Headcount) {
+test "locking a session changes nothing that has been played" (seed: u64, headcount: Headcount) {
   expect can_be_locked(crowded_day(seed, headcount, 10))
   expect can_be_locked(odd_day(seed, headcount, 10))
+  expect can_be_locked(usual_day(seed))
 }
 
-test "it does so too on days that already have wishes and locks" {
+test "nor does it on days that already have wishes and locks" {
   set_time_limit(5m)
   expect seeds(2000).filter(it => not can_be_locked(with_wishes(odd_day(it, 6, 5), it))) == []
   expect seeds(600).filter(it => not can_be_locked(with_wishes(crowded_day(it, 8, 10), it))) == []
 }
 
-test "and where it needs another locked table to have been taught already" {
+test "nor where it needs another locked table to have been taught already" {
   seed: u64 = each(11257, 14444, 18915)
   expect can_be_locked(with_wishes(crowded_day(seed, 8, 10), seed))
 }
