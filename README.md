@@ -13,7 +13,7 @@ It opens on a sample day, which has one table that can't fill. To begin your own
 
 - **Draw** a session by dragging on a bare table, and give it a player range and the kind of players it needs.
 - **Move** it by dragging, or with the arrow keys. The seats and balances follow as you go, and the board marks the times where it would fill. Its bottom edge, or Shift with Up or Down, changes its length. On a touch screen, rest a finger on it first.
-- **Click** it to see why each person is or isn't seated. You can ask for someone, leave someone out, or lock the seats. Any change may reshuffle the seats that aren't locked, so lock a session once it has been played.
+- **Click** it to see why each person is or isn't seated. You can ask for someone, leave someone out, or lock the seats. Any change may reshuffle the seats that aren't locked, so lock a session once it has been played. That also locks every session that starts before it ends, so the one that ends last locks the whole day.
 - **People** and **Games** have the hours, teaching times and past players. **Handouts** has a card for each person.
 - **Day** saves or opens a file, or plans the next meeting, where today's players are no longer new. Any change can be undone until you reload, or another tab changes the day.
 
@@ -47,7 +47,7 @@ The tests expect the planner never to fail those checks. Apart from the locks, t
   - **Up to six people and five sessions,** the search never gives up, so "Can't fill" is always true. The tests compare over 20,000 such days with trying every seating. Of those, 4,000 draw on all the times that a day may have: any hours, 1 to 60 minutes of teaching, and 15 to 480 of play.
   - **On a larger day,** it stops after 40,000 steps, a few milliseconds, on each try at a session. So it can miss a seating, and did on **2 of 10,000** generated days, as judged by the same search with no limit. Those days had 14 people, about three in five of them coming late or leaving early, 8 games, and about 15 sessions on 3 tables. The tests repeat the first 1,000. Misses on still larger days haven't been counted.
 - That someone who's asked for gets a seat, unless it would cost a session that goes ahead, or another seat that was asked for. The same search does this, with the same limit, and the tests compare 6,000 small days with trying every seating.
-- That a session has the same players just after you lock it, though see below for two locks that clash.
+- That just after you lock a session, it and all that start before it ends have the same players and times, though see below for two locks that clash.
 - That newcomers are saved, and that seats go to designers who owe time. The balance is improved one seat at a time, and may not be the best possible.
 - The reasons, the suggested moves, dragging, saving, and all that the page draws.
 

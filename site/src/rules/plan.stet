@@ -77,14 +77,15 @@ pub fn Plan.span_of(self, session: Session) -> Span {
   @schedule.sitting(session.id)?.span else @day().longest_span(session)
 }
 
-// Returns the earlier sessions of the same game, locked as they're seated now. They have to be
-// locked along with a session, since they decide which of its players know the game.
-pub fn Plan.locked_lessons(self, session: Session) -> List<Session> {
+// Returns the other sessions that start before this one ends, locked as they're seated now. Once it
+// has been played their players have sat down too, and its lock alone could reshuffle them.
+pub fn Plan.locked_along_with(self, session: Session) -> List<Session> {
+  end = session.span(@schedule.sitting(session.id)?.teach_minutes() else 0).end
   @schedule.sittings
-    .filter(sitting => sitting.game.id == session.game and sitting.span.start < session.start)
+    .filter(sitting => sitting.session.id != session.id and sitting.span.start < end)
     .map(sitting => {
-      var lesson = sitting.session
-      lesson.lock(sitting.players)
-      lesson
+      var other = sitting.session
+      other.lock(sitting.players)
+      other
     })
 }

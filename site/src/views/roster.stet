@@ -5,13 +5,13 @@ import ../rules/plan { Plan }
 import ../rules/standing { Standing }
 import ./tokens { Meeple }
 
-// `lessons` are the other sessions that are to be locked along with this one.
-pub view Roster(plan: Plan, edit session: Session, edit lessons: List<Session>) {
+// `others` are the sessions that are to be locked along with this one.
+pub view Roster(plan: Plan, edit session: Session, edit others: List<Session>) {
   live players = plan.schedule.sitting(@session.id)?.players else []
 
   fn set_locked(is_locked: Bool) {
     seated = copy @players
-    @lessons = if is_locked { plan.locked_lessons(@session) } else { [] }
+    @others = if is_locked { plan.locked_along_with(@session) } else { [] }
     if is_locked { @session.lock(seated) } else { @session.unlock() }
   }
 
@@ -33,7 +33,7 @@ pub view Roster(plan: Plan, edit session: Session, edit lessons: List<Session>) 
       disabled={@players.is_empty() and not @session.is_locked}
       on.change={set_locked(checked)}
     />
-    "Lock these seats, and this game's earlier ones"
+    "Lock these seats, and all that are taken by the time it ends"
   </label>
 }
 

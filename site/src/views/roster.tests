@@ -4,7 +4,7 @@ import ../rules/fixtures { at, book, room }
 
 with test_tabs
 
-const lock = "Lock these seats, and this game's earlier ones"
+const lock = "Lock these seats, and all that are taken by the time it ends"
 
 test "someone who's left out loses their seat, until that's pressed again" {
   tab = open_day(small_day())
@@ -35,11 +35,12 @@ test "a locked table keeps its players, even from a first-impression test" {
   expect tab.texts(css(".outcome p")) == ["Cy is needed at Bramble, 12:00–12:45."]
 }
 
-test "a lock takes in the game's earlier session, unless it's turned off again" {
+test "a lock takes in the sessions that start before it ends, unless it's turned off again" {
   var day = small_day()
   book(edit day, 0, at(13), (2, 2), audience: :experienced)
+  book(edit day, 1, at(14), (1, 1))
   tab = open_day(day)
-  for (clicks, locks) in [(2, 0), (1, 2)] {
+  for (clicks, locks) in [(2, 0), (1, 3)] {
     tab.click("Azure at 13:00, Table 0")
     for _ in 0..clicks { tab.click(lock) }
     tab.click("Save")

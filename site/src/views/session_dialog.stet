@@ -25,8 +25,8 @@ table audience_hint(audience: Audience) -> Str {
 
 pub view SessionDialog(original: Session) {
   var session = original
-  var lessons: List<Session> = []
-  live preview = Plan.of(store.day.with_sessions(@lessons + [@session]))
+  var others: List<Session> = []
+  live preview = Plan.of(store.day.with_sessions(@others + [@session]))
   live is_new = not store.day.sessions.has(original.id)
 
   <dialog.AlertDialog class="roomy" aria-labelledby="dialog-title" on.close={store.close_editor()}>
@@ -41,7 +41,7 @@ pub view SessionDialog(original: Session) {
         </div>
         <div class="stack">
           <Outcome plan={@preview} before={store.plan} session={@session}/>
-          <Roster plan={@preview} session={edit @session} lessons={edit @lessons}/>
+          <Roster plan={@preview} session={edit @session} others={edit @others}/>
         </div>
       </div>
       <FormButtons
