@@ -1,6 +1,6 @@
 import test_tabs { css, open_tab, role }
 import ../pages { open_day, small_day }
-import ../rules/fixtures { at, book, room }
+import ../rules/fixtures { at, book, people, room, set_hours }
 
 with test_tabs
 
@@ -57,6 +57,25 @@ test "locking a session that has been played leaves the morning's players where 
   // These are the players of Lantern Market, Iron Orchard and Tidepool, as on a first visit.
   expect tab.texts(css(".session-card .token.new"))[..6]
     == ["Wen", "Felix", "Sam", "Omar", "Theo", "Bea"].map(name => "{name} (new)")
+}
+
+test "someone who was locked in is seated again once their hours are put right" {
+  var day = room(4, games: 1)
+  var morning = copy day.session(book(edit day, 0, at(10), (1, 3)))
+  morning.lock(people([1, 3]))
+  book(edit day, 0, at(13), (1, 1), audience: :experienced)
+  set_hours(edit day, 3, at(11), at(12))
+  tab = open_day(day.with_sessions([morning]))
+  tab.click("Azure at 13:00, Table 0")
+  tab.click(lock)
+  tab.click("Save")
+
+  tab.click(role(:tab, "People"))
+  tab.click("Edit Di")
+  tab.type("Arrives", "10:00")
+  tab.click("Save")
+  tab.click(role(:tab, "Tables"))
+  expect tab.texts(css(".session-card .token.new")) == ["Bo (new)", "Di (new)"]
 }
 
 test "a session that's short while people are free says where its designer is playing" {
