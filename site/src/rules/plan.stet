@@ -80,6 +80,11 @@ pub fn Plan.span_of(self, session: Session) -> Span {
 // Returns the other sessions that start before this one ends, locked as they're seated now. Once it
 // has been played their players have sat down too, and its lock alone could reshuffle them.
 pub fn Plan.locked_along_with(self, session: Session) -> List<Session> {
+  // What the host has locked stays as they left it, even if someone in it can't be seated just now.
+  claim every other in result {
+    @schedule.day.sessions.get(other.id) is some(before) and not before.is_locked
+  }
+
   end = session.span(@schedule.sitting(session.id)?.teach_minutes() else 0).end
   @schedule.sittings
     .filter(sitting => sitting.session.id != session.id and sitting.span.start < end)
