@@ -57,7 +57,7 @@ The tests expect the planner never to fail those checks. Apart from the locks, t
 - A session that can't reach its fewest players doesn't go ahead. It holds nobody, teaches nobody and earns no minutes.
 - When sessions compete, locked ones choose first, then first-impression tests, and then the rest, each by starting time. Every table that can gets its fewest players before spare seats are filled.
 - Among locked sessions, those that can have all of their players with no unlocked session's help choose first. If one of the rest needs an unlocked session to teach someone, that session chooses along with it. So where two locks clash and the earlier needs such a lesson, the later wins until the lesson is locked too. The dialog shows what that would empty.
-- A locked session that can't have all of its players goes ahead with the others, if they're enough.
+- A locked session that can't have all of its players goes ahead with the others, if they're enough. The rest stay in its lock, unless its seats are all taken when a later lock takes it in.
 - A session that fills only after a search of the whole day's seats takes its turn, in that same order, after those that fill without one. So it never displaces them.
 - When a session is short of players, its reason names the earliest overlapping session that its designer plays in. The overlap goes by the times on its card, which include teaching unless it's for people who know the game.
 - Players with no game give minutes and receive none, so the designers' balances together fall short of zero by that much.

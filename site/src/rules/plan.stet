@@ -80,14 +80,16 @@ pub fn Plan.span_of(self, session: Session) -> Span {
 // Returns the other sessions that start before this one ends, locked as they're seated now. Once it
 // has been played their players have sat down too, and its lock alone could reshuffle them.
 pub fn Plan.locked_along_with(self, session: Session) -> List<Session> {
-  // What the host has locked stays as they left it, even if someone in it can't be seated just now.
+  // Someone who was locked in, but can't be seated just now, stays in if there's a seat for them.
   claim every other in result {
-    @schedule.day.sessions.get(other.id) is some(before) and not before.is_locked
+    @schedule.day.sessions.get(other.id) is some(before)
+      and (not before.is_locked or other.asked_for.size == before.most)
   }
 
   end = session.span(@schedule.sitting(session.id)?.teach_minutes() else 0).end
   @schedule.sittings
     .filter(sitting => sitting.session.id != session.id and sitting.span.start < end)
+    .filter(sitting => not sitting.session.is_locked or sitting.players.size == sitting.session.most)
     .map(sitting => {
       var other = sitting.session
       other.lock(sitting.players)
