@@ -25,6 +25,19 @@ test "someone who's asked for gets the only seat" {
   expect tab.texts(css(".session-card .token")) == ["Di (new)", "Ann", "Cy"]
 }
 
+test "they're still asked for once the session has been locked and unlocked" {
+  tab = open_day(small_day())
+  tab.click("Azure at 10:00, Table 0")
+  tab.type("Most players", "1")
+  tab.click("Ask for Di")
+  tab.click(lock)
+  tab.click("Save")
+  tab.reload()
+  tab.click("Azure at 10:00, Table 0")
+  tab.click(lock)
+  expect tab.texts(css(".note")) == ["Free", "Free", "Seated, new to it"]
+}
+
 test "a locked table keeps its players, even from a first-impression test" {
   tab = open_day(small_day())
   tab.click("Bramble at 12:00, Table 1")
