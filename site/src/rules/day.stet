@@ -127,10 +127,21 @@ pub fn Session.set_wish(edit self, person: PersonId, wish: Wish) {
 }
 
 pub fn Session.lock(edit self, players: List<PersonId>) {
+  claim @is_locked and @asked_for == players
+
+  // However often a session is locked, unlocking it gives back all that the host had decided.
+  claim @unlocked() == if old @is_locked { (old self).unlocked() } else { old self }
+
   (@is_locked, @asked_for) = (true, players)
 }
 
 pub fn Session.unlock(edit self) { (@is_locked, @asked_for) = (false, []) }
+
+pub spec fn Session.unlocked(self) -> Session {
+  var session = self
+  session.unlock()
+  session
+}
 
 pub fn Day.new(title: Str) -> Day {
   Day { title, people: Map(), games: Map(), tables: Map(), sessions: Map() }

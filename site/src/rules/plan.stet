@@ -89,7 +89,9 @@ pub fn Plan.locked_along_with(self, session: Session) -> List<Session> {
   end = session.span(@schedule.sitting(session.id)?.teach_minutes() else 0).end
   @schedule.sittings
     .filter(sitting => sitting.session.id != session.id and sitting.span.start < end)
-    .filter(sitting => not sitting.session.is_locked or sitting.players.size == sitting.session.most)
+    .filter(
+      sitting => not sitting.session.is_locked or sitting.players.size == sitting.session.most
+    )
     .map(sitting => {
       var other = sitting.session
       other.lock(sitting.players)
