@@ -32,6 +32,7 @@ These are **proved**, for every seating that the page can work out:
 These are **proved** of a day:
 
 - Every designer, past player, and person asked for or left out is among its people. Every session has a game and a table, and starts on a quarter hour before 24:00. A new id is never one that's in use.
+- Unlocking a session undoes its lock exactly, so those who were asked for before still are.
 - Removing a person leaves no mention of them. Their games go too, as do the sessions of a game or a table that's removed, and no other person, game, table or session is lost.
 - The next meeting has the same people, tables and games, and no sessions. A game's past players are then just those it had, and those who were seated at it today.
 

@@ -51,8 +51,9 @@ pub data Session {
   audience: Audience,
   asked_for: List<PersonId> = [],  // These people are seated first, if the rules allow it.
   left_out: List<PersonId> = [],
-  is_locked: Bool = false,  // A locked session takes only those who were asked for.
-} where fewest <= most
+  is_locked: Bool = false,         // A locked session takes only those who were asked for.
+  set_aside: List<PersonId> = [],  // These were asked for before it was locked.
+} where fewest <= most and (is_locked or set_aside.is_empty())
 
 pub type Day {
   pub title: Text,
@@ -71,15 +72,17 @@ pub type Day {
   // allow(slow-guard): it looks each mention up once.
   claim every _, game in @games { are_among(game.known_by, @people) }
   // allow(slow-guard): it looks each mention up once.
-  claim every _, session in @sessions {
-    are_among(session.asked_for, @people) and are_among(session.left_out, @people)
-  }
+  claim every _, session in @sessions { session.names_only(@people) }
   claim every _, session in @sessions { can_start_at(session.start) }
 
 pub Day is Json
 
 fn are_among(ids: [PersonId], people: Map<PersonId, Person>) -> Bool {
   ids.all(id => people.has(id))
+}
+
+fn Session.names_only(self, people: Map<PersonId, Person>) -> Bool {
+  are_among(@asked_for, people) and are_among(@left_out, people) and are_among(@set_aside, people)
 }
 
 pub fn can_start_at(time: Int) -> Bool {
@@ -117,8 +120,11 @@ pub fn Session.wish_for(self, person: PersonId) -> Wish {
 }
 
 pub fn Session.set_wish(edit self, person: PersonId, wish: Wish) {
+  claim if wish is :automatic { identical(self, (old self).without(person)) }
+
   @asked_for.retain(other => other != person)
   @left_out.retain(other => other != person)
+  @set_aside.retain(other => other != person)
   match wish {
     :automatic => {}
     :ask_for => @asked_for.push(person)
@@ -132,10 +138,13 @@ pub fn Session.lock(edit self, players: List<PersonId>) {
   // However often a session is locked, unlocking it gives back all that the host had decided.
   claim @unlocked() == if old @is_locked { (old self).unlocked() } else { old self }
 
-  (@is_locked, @asked_for) = (true, players)
+  set_aside = if @is_locked { @set_aside } else { @asked_for }
+  self = Session { ..self, is_locked: true, asked_for: players, set_aside }
 }
 
-pub fn Session.unlock(edit self) { (@is_locked, @asked_for) = (false, []) }
+pub fn Session.unlock(edit self) {
+  self = Session { ..self, is_locked: false, asked_for: @set_aside, set_aside: [] }
+}
 
 pub spec fn Session.unlocked(self) -> Session {
   var session = self
@@ -232,7 +241,7 @@ pub fn Day.put_game(edit self, game: Game) {
 pub fn Day.put_session(edit self, session: Session) {
   require Int(session.id) <= last_id and can_start_at(session.start)
   require @games.has(session.game) and @tables.has(session.table)
-  require are_among(session.asked_for, @people) and are_among(session.left_out, @people)
+  require session.names_only(@people)
 
   @sessions[session.id] = session
 }
@@ -326,12 +335,14 @@ spec fn Session.without(self, person: PersonId) -> Session {
     ..self,
     asked_for: @asked_for.filter(it => it != person),
     left_out: @left_out.filter(it => it != person),
+    set_aside: @set_aside.filter(it => it != person),
   }
 }
 
 spec fn mentions(day: Day, person: PersonId) -> Bool {
   any _, game in day.games { game.designer == person or game.known_by.has(person) }
     or any _, it in day.sessions { it.asked_for.has(person) or it.left_out.has(person) }
+    or any _, it in day.sessions { it.set_aside.has(person) }
 }
 
 spec fn keeps_just<K: Key, V: Equal>(

@@ -14,6 +14,19 @@ test "removing a designer removes their game, its sessions and what they knew" {
   expect day.game(GameId(1)).known_by == people([3])
 }
 
+test "someone who's removed while a session is locked isn't asked for once it's unlocked" {
+  var day = room(5, games: 1)
+  var session = Session {
+    ..day.session(book(edit day, 0, at(10), (1, 2))),
+    asked_for: people([3, 4]),
+  }
+
+  session.lock(people([1]))
+  day.put_session(session)
+  day.remove_person(PersonId(3))
+  expect day.session(session.id).set_aside == people([4])
+}
+
 test "removing a table or a game removes only its own sessions" {
   var day = room(3)
   book(edit day, 0, at(10), (1, 2))
@@ -51,6 +64,12 @@ test "a saved day is refused if it names a player who isn't among its people" {
     expect is_read_with("{list}\":[{named}", "{list}\":[{named},3")
     expect not is_read_with("{list}\":[{named}", "{list}\":[{named},5")
   }
+}
+
+test "a locked session that was saved with no list of earlier requests is still read" {
+  expect is_read_with(`"is_locked":false,"set_aside":[]`, `"is_locked":true`)
+  expect is_read_with(`false,"set_aside":[]`, `true,"set_aside":[3]`)
+  expect not is_read_with(`false,"set_aside":[]`, `true,"set_aside":[5]`)
 }
 
 test "a saved session has to start on a quarter hour, before midnight" {
