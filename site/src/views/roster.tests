@@ -1,5 +1,6 @@
-import test_tabs { css, open_tab, role }
+import test_tabs { BrowserTab, css, open_tab, role }
 import ../pages { open_day, small_day }
+import ../rules/day { Session }
 import ../rules/fixtures { at, book, people, room, set_hours }
 
 with test_tabs
@@ -59,6 +60,30 @@ test "a lock takes in the sessions that start before it ends, unless it's turned
     tab.click("Save")
     expect tab.count(css("[aria-label='Seats locked']")) == locks
   }
+}
+
+// Each game has a session for one, at 10:00, 12:00 and 14:00, and there are guests enough.
+fn open_three_sessions() -> BrowserTab {
+  var day = room(9)
+  for game in 0..3 {
+    id = book(edit day, game, at(10 + 2 * game), (1, 1))
+    day.put_session(Session { ..day.session(id), asked_for: people([3 + game]) })
+  }
+
+  open_day(day)
+}
+
+fn locked_titles(tab: BrowserTab) -> List<Text> {
+  tab.texts(css(".session-card:has([aria-label='Seats locked']) .title"))
+}
+
+test "a session that's locked and then moved to the morning doesn't lock the noon table" {
+  tab = open_three_sessions()
+  tab.click("Comet at 14:00, Table 2")
+  tab.click(lock)
+  tab.type("Starts", "10:00")
+  tab.click("Save")
+  expect locked_titles(tab) == ["Azure", "Comet"]
 }
 
 test "locking a session that has been played leaves the morning's players where they sat" {
