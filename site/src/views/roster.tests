@@ -1,5 +1,6 @@
 import test_tabs { BrowserTab, css, open_tab, role }
 import ../pages { open_day, small_day }
+import ../rules/clock
 import ../rules/day { Session }
 import ../rules/fixtures { at, book, people, room, set_hours }
 
@@ -84,6 +85,22 @@ test "a session that's locked and then moved to the morning doesn't lock the noo
   tab.type("Starts", "10:00")
   tab.click("Save")
   expect locked_titles(tab) == ["Azure", "Comet"]
+}
+
+test "whenever the switch is pressed, just those that start before the saved end are locked" {
+  (start, length) = (each(at(10, minute: 45), at(11), at(12), at(15)), each(60, 120))
+  is_pressed_first = each(true, false)
+  tab = open_three_sessions()
+  tab.click("Azure at 10:00, Table 0")
+  if is_pressed_first { tab.click(lock) }
+  tab.type("Starts", clock.time_label(start))
+  tab.type("Playing time", clock.length_label(length))
+  if not is_pressed_first { tab.click(lock) }
+  tab.click("Save")
+
+  // Azure takes a quarter of an hour to teach.
+  begun = [("Bramble", at(12)), ("Comet", at(14))].filter(it => it.1 < start + 15 + length)
+  expect locked_titles(tab) == (["Azure"] + begun.map(it => it.0)).map(it => "{it}")
 }
 
 test "locking a session that has been played leaves the morning's players where they sat" {
