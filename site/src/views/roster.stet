@@ -5,13 +5,13 @@ import ../rules/plan { Plan }
 import ../rules/standing { Standing }
 import ./tokens { Meeple }
 
-// `others` are the sessions that are to be locked along with this one.
-pub view Roster(plan: Plan, edit session: Session, edit others: List<Session>) {
+// `plan_at_lock` is the plan as it was when the switch was turned on.
+pub view Roster(plan: Plan, edit session: Session, edit plan_at_lock: Plan?) {
   live players = plan.schedule.sitting(@session.id)?.players else []
 
   fn set_locked(is_locked: Bool) {
     seated = copy @players
-    @others = if is_locked { plan.locked_along_with(@session) } else { [] }
+    @plan_at_lock = if is_locked { plan } else { none }
     if is_locked { @session.lock(seated) } else { @session.unlock() }
   }
 

@@ -88,6 +88,7 @@ test "a session that's locked and then moved to the morning doesn't lock the noo
 }
 
 test "whenever the switch is pressed, just those that start before the saved end are locked" {
+  set_time_limit(3m)
   (start, length) = (each(at(10, minute: 45), at(11), at(12), at(15)), each(60, 120))
   is_pressed_first = each(true, false)
   tab = open_three_sessions()

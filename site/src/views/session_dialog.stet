@@ -25,7 +25,8 @@ table audience_hint(audience: Audience) -> Str {
 
 pub view SessionDialog(original: Session) {
   var session = original
-  var others: List<Session> = []
+  var plan_at_lock: Plan? = none
+  live others = @plan_at_lock?.locked_along_with(@session) else []
   live preview = Plan.of(store.day.with_sessions(@others + [@session]))
   live is_new = not store.day.sessions.has(original.id)
 
@@ -41,7 +42,7 @@ pub view SessionDialog(original: Session) {
         </div>
         <div class="stack">
           <Outcome plan={@preview} before={store.plan} session={@session}/>
-          <Roster plan={@preview} session={edit @session} others={edit @others}/>
+          <Roster plan={@preview} session={edit @session} plan_at_lock={edit @plan_at_lock}/>
         </div>
       </div>
       <FormButtons
