@@ -51,6 +51,18 @@ test "a dialog closes if another tab replaces the day" {
   expect first.is_visible("Set up your day")
 }
 
+test "planning the next meeting doesn't lose someone whom another tab has just added" {
+  first = open_day(small_day())
+  choose(first, "Plan the next meeting…")
+  second = open_tab("/")
+  second.click(role(:tab, "People"))
+  second.click("Add people")
+  second.type("Names", "Zed")
+  second.click("Add them")
+  if first.is_visible("Replace it") { first.click("Replace it") }
+  expect second.is_visible("Edit Zed")
+}
+
 test "a saved day that can't be read is reported" {
   tab = open_day(small_day())
   tab.store(:local, "day", "damaged")
