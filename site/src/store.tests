@@ -1,0 +1,34 @@
+import json
+import test_tabs { css, role }
+import ./pages { open_day, small_day }
+
+with test_tabs
+
+// Each row is the tab to start from, the clicks that raise a question, and its yes.
+const questions: List<(Text, List<Text>, Text)> = [
+  ("Tables", ["Day", "Plan the next meeting…"], "Replace it"),
+  ("Tables", ["Day", "Start an empty day…"], "Replace it"),
+  ("Tables", ["Day", "Load the sample…"], "Replace it"),
+  ("Tables", ["Edit Table 0", "Remove"], "Remove anyway"),
+  ("People", ["Edit Ann", "Remove"], "Remove anyway"),
+  ("Games", ["Edit Azure", "Remove"], "Remove anyway"),
+]
+
+test "a yes changes the day that was asked about, and never one that another tab saved since" {
+  set_time_limit(3m)
+  (view, clicks, yes) = questions[each(0..questions.size)]
+  is_overtaken = each(false, true)
+  tab = open_day(small_day())
+  tab.click(role(:tab, view))
+  for target in clicks { tab.click(target) }
+
+  // This has the same ids as the small day, for other people, games and tables.
+  var theirs = sample.sample_day()
+  theirs.title = "Saved elsewhere"
+  if is_overtaken { tab.store(:local, "day", json.encode(theirs)) }
+  if tab.is_visible(yes) { tab.click(yes) }
+
+  stored = json.try_decode<Day>(tab.stored(:local, "day") else "") else panic("a day is saved")
+  expect tab.count(css("dialog")) == 0
+  expect if is_overtaken { stored == theirs } else { stored != small_day() }
+}
