@@ -15,7 +15,7 @@ It opens on a sample day, which has one table that can't fill. To begin your own
 - **Move** it by dragging, or with the arrow keys. The seats and balances follow as you go, and the board marks the times where it would fill. Its bottom edge, or Shift with Up or Down, changes its length. On a touch screen, rest a finger on it first.
 - **Click** it to see why each person is or isn't seated. You can ask for someone, leave someone out, or lock the seats. Any change may reshuffle the seats that aren't locked, so lock a session once it has been played. That also locks every session that starts before it ends, so the one that ends last locks the whole day.
 - **People** and **Games** have the hours, teaching times and past players. **Handouts** has a card for each person.
-- **Day** saves or opens a file, or plans the next meeting, where today's players are no longer new. Any change can be undone until you reload, or another tab changes the day.
+- **Day** saves or opens a file, or plans the next meeting, where today's players are no longer new. Any change can be undone until you reload, or another tab changes the day, which also closes any dialog or question.
 
 ## The rules
 

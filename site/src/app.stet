@@ -17,6 +17,10 @@ import ./views/setup { Setup }
 import ./views/table_dialog { TableDialog }
 import ./views/tables_tab { TablesTab }
 
+// The store withdraws its question if another tab changes the day. Any other would outlive the day
+// that it was about.
+claim never uses dialog.confirm except [store.replace_if_agreed]
+
 table Tab  | label: Str {
   tables   | "Tables"
   people   | "People"

@@ -1,6 +1,7 @@
 // The day that's open, which is kept in the browser, and the history of changes to it.
 import storage
 import extra/undo
+import widgets/dialog
 import widgets/toasts
 import ./rules/day { Day, Game, Person, Session, Table }
 import ./rules/plan { Plan }
@@ -8,6 +9,8 @@ import ./rules/sample
 
 // What a dialog is editing. It may not have been added to the day yet.
 pub type Subject = session(Session) | person(Person) | game(Game) | table(Table) | title | file
+
+pub data Question { title: Text, detail: Text, accept: Text, is_destructive: Bool = false }
 
 var history = undo.History<Day>.new(max_steps: 200)
 
@@ -40,6 +43,15 @@ pub fn change(make_change: fn(edit Day)) {
   save(next)
 }
 
+pub action replace_if_agreed(next: Day, question: Question) {
+  skip if running
+
+  Question { title, detail, accept, is_destructive } = question
+  if await dialog.confirm(title, detail: detail, accept: accept, is_destructive: is_destructive) {
+    finish_editing(day => day = next)
+  }
+}
+
 pub fn undo_change() {
   var next = copy @day
   @history.undo(edit next)
@@ -58,12 +70,13 @@ fn save(next: Day) {
   @saved.set(next)
 }
 
-// Undo, or a dialog that was opened earlier, could erase what the other tab has done.
+// Undo, or a dialog or a question from earlier, could erase what the other tab has done.
 fn follow_other_tab() {
-  if @editing is not none {
+  if @editing is not none or replace_if_agreed.running {
     toasts.show("Another tab changed this day, so your edit was closed.", kind: :warning)
   }
 
+  replace_if_agreed.stop()
   close_editor()
   @history.clear()
   @previous = none

@@ -42,12 +42,12 @@ fn download() {
   Files.download(File([json.encode(store.day)], "{store.day.title}.json"))
 }
 
-action replace_day(next: Day, detail: Text) {
-  skip if running
-
-  if await dialog.confirm("Replace this day?", detail: detail, accept: "Replace it") {
-    store.change(day => day = next)
-  }
+fn replace_day(next: Day, detail: Text) {
+  store.replace_if_agreed(next, store.Question {
+    title: "Replace this day?",
+    detail,
+    accept: "Replace it",
+  })
 }
 
 pub view TitleDialog() {

@@ -59,7 +59,8 @@ test "planning the next meeting doesn't lose someone whom another tab has just a
   second.click("Add people")
   second.type("Names", "Zed")
   second.click("Add them")
-  if first.is_visible("Replace it") { first.click("Replace it") }
+  expect first.count(css("dialog")) == 0
+  expect first.is_visible("Another tab changed this day, so your edit was closed.")
   expect second.is_visible("Edit Zed")
 }
 

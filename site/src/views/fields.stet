@@ -1,7 +1,7 @@
 // The parts that the dialogs share.
 import icons { Icon }
-import widgets/dialog
 import ../rules/clock { quarter_hour }
+import ../rules/day { Day }
 import ../store
 
 const times_of_day = List.filled_by(clock.midnight / quarter_hour + 1, at => at * quarter_hour)
@@ -38,16 +38,17 @@ pub view Problem(message: Text?) {
   if message is some(text) { <p class="alert danger" role="alert">{text}</p> }
 }
 
-// It asks only if `count` other things would go too.
-pub fn confirm_removal(name: Str, count: Int, noun: Str) -> Bool {
-  if count == 0 { return true }
-  detail = "This also removes {count.with_noun(noun)}."
-  await dialog.confirm(
-    "Remove {name}?",
-    detail: detail,
+// It asks first only if `count` other things would go too.
+pub fn remove_and_close(name: Str, count: Int, noun: Str, remove: fn(edit Day)) {
+  if count == 0 { return store.finish_editing(remove) }
+  var next = copy store.day
+  remove(edit next)
+  store.replace_if_agreed(next, store.Question {
+    title: "Remove {name}?",
+    detail: "This also removes {count.with_noun(noun)}.",
     accept: "Remove anyway",
     is_destructive: true,
-  )
+  })
 }
 
 pub view FormButtons(add_label: Str, is_new: Bool, on.remove) {

@@ -7,7 +7,7 @@ import ../rules/clock
 import ../rules/day { Color, Game, Person, PersonId, longest_teaching }
 import ../rules/names
 import ../store
-import ./fields { FormButtons, NumberSelect, Problem, confirm_removal }
+import ./fields { FormButtons, NumberSelect, Problem, remove_and_close }
 import ./tokens { Meeple }
 
 const teach_lengths = List.filled_by(longest_teaching / 5, at => (at + 1) * 5)
@@ -26,13 +26,9 @@ pub view GameDialog(original: Game) {
     }
   }
 
-  action remove() {
-    skip if running
-
+  fn remove() {
     sessions = store.day.sessions.count((_, session) => session.game == original.id)
-    if await confirm_removal(original.title, sessions, "session") {
-      store.finish_editing(day => day.remove_game(original.id))
-    }
+    remove_and_close(original.title, sessions, "session", day => day.remove_game(original.id))
   }
 
   <dialog.AlertDialog aria-labelledby="dialog-title" on.close={store.close_editor()}>

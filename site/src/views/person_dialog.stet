@@ -4,7 +4,7 @@ import widgets/dialog
 import ../rules/day { Person, PersonId }
 import ../rules/names
 import ../store
-import ./fields { FormButtons, Problem, TimeSelect, confirm_removal }
+import ./fields { FormButtons, Problem, TimeSelect, remove_and_close }
 
 pub view PersonDialog(original: Person) {
   var typed = original.name
@@ -27,12 +27,9 @@ pub view PersonDialog(original: Person) {
     })
   }
 
-  action remove() {
-    skip if running
-
-    if await confirm_removal(original.name, store.day.games_by(original.id).size, "game") {
-      store.finish_editing(day => day.remove_person(original.id))
-    }
+  fn remove() {
+    games = store.day.games_by(original.id).size
+    remove_and_close(original.name, games, "game", day => day.remove_person(original.id))
   }
 
   <dialog.AlertDialog aria-labelledby="dialog-title" on.close={store.close_editor()}>

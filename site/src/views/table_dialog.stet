@@ -4,7 +4,7 @@ import widgets/dialog
 import ../rules/day { Table, TableId }
 import ../rules/names
 import ../store
-import ./fields { FormButtons, Problem, confirm_removal }
+import ./fields { FormButtons, Problem, remove_and_close }
 
 pub fn add_table() {
   id = TableId(store.day.unused_id())
@@ -25,13 +25,9 @@ pub view TableDialog(original: Table) {
     }
   }
 
-  action remove() {
-    skip if running
-
+  fn remove() {
     sessions = store.day.sessions.count((_, session) => session.table == original.id)
-    if await confirm_removal(original.name, sessions, "session") {
-      store.finish_editing(day => day.remove_table(original.id))
-    }
+    remove_and_close(original.name, sessions, "session", day => day.remove_table(original.id))
   }
 
   <dialog.AlertDialog aria-labelledby="dialog-title" on.close={store.close_editor()}>
