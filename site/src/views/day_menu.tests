@@ -17,6 +17,18 @@ test "at the next meeting, nobody is new to a game that they played at this one"
   expect tab.texts(css("header + .crowd h3")) == [3, 2, 0].map(count => "Played it before: {count}")
 }
 
+test "nor is the one who ran it, when a co-designer brings it in their place" {
+  tab = open_day(small_day())
+  choose(tab, "Plan the next meeting…")
+  tab.click("Replace it")
+  tab.click(role(:tab, "Games"))
+  tab.click("Edit Azure")
+  tab.type("Designer", "Bo")
+  tab.click("Save")
+  expect tab.texts(css(".crowd h3"))[..3]
+    == ["Played it before: 3", "Learning it today: 0", "Still new after today: 0"]
+}
+
 test "a saved file brings the day back, and any other file changes nothing" {
   tab = open_day(small_day())
   choose(tab, "Save to a file")
