@@ -12,6 +12,12 @@ pub fn after(schedule: Schedule) -> Day {
     result.games.get(id) is some(next) and remembers(next, game, schedule.sittings)
   }
 
+  // Nobody who was at a game's table is new to it next time, whoever runs it then.
+  claim every sitting in schedule.sittings {
+    result.games.get(sitting.session.game) is some(next)
+      and every person: PersonId { not sitting.involves(person) or next.known_by.has(person) }
+  }
+
   var day = schedule.day
   day.title = "The next playtest day"
   day.clear_sessions()
