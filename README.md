@@ -34,7 +34,7 @@ These are **proved** of a day:
 - Every designer, past player, and person asked for or left out is among its people. Every session has a game and a table, and starts on a quarter hour before 24:00. A new id is never one that's in use.
 - Unlocking a session undoes its lock exactly, so those who were asked for before still are.
 - Removing a person leaves no mention of them. Their games go too, as do the sessions of a game or a table that's removed, and no other person, game, table or session is lost.
-- The next meeting has the same people, tables and games, and no sessions. A game's past players are then just those it had, and those who were seated at it today.
+- The next meeting has the same people, tables and games, and no sessions. A game's past players are then just those it had, and those who played or ran it today.
 
 A planner proposes the seats. It's **proved** that once it has seated someone who was asked for, or opened a session, none of its later steps takes that back. It isn't proved to keep the rules of seating, so the proofs above rest on what's **checked at run time**:
 

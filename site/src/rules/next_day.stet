@@ -25,11 +25,15 @@ pub fn after(schedule: Schedule) -> Day {
   day
 }
 
-// Those who have played a game before are those who had already, and those who played it today.
-// Nothing else about the game changes.
+// Those who have played a game before are those who had already, and those who played or ran it
+// today. Nothing else about the game changes.
 spec fn remembers(next: Game, game: Game, sittings: [Sitting]) -> Bool {
   next == Game { ..game, known_by: next.known_by } and every person: PersonId {
-    played = any sitting in sittings { sitting.game.id == game.id and sitting.players.has(person) }
+    played = any sitting in sittings {
+      sitting.game.id == game.id
+        and (sitting.players.has(person) or sitting.game.designer == person)
+    }
+
     next.known_by.has(person) == (game.known_by.has(person) or played)
   }
 }
@@ -42,6 +46,7 @@ fn with_new_players(game: Game, sittings: [Sitting]) -> Game {
     if sitting.game.id != game.id { continue }
     learners = sitting.players.filter(player => not known_by.has(player))
     known_by += learners
+    if not known_by.has(sitting.game.designer) { known_by.push(sitting.game.designer) }
   }
 
   Game { ..game, known_by }

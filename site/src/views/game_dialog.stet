@@ -67,6 +67,12 @@ view PastPlayers(designer: PersonId, edit chosen: List<PersonId>) {
   var search = ""
   live people = store.day.people.values().filter(person => person.id != designer)
 
+  // The designer isn't listed, but still has to know the game if it passes to someone else.
+  fn choose(options: List<Option>) {
+    listed = @people.filter(it => options.has(option_for(it))).map(it => it.id)
+    @chosen = listed + @chosen.filter(it => it == designer)
+  }
+
   <div class="past-players">
     <label for="past-players">"Played it before today"</label>
     <combobox.MultiSelect
@@ -74,7 +80,7 @@ view PastPlayers(designer: PersonId, edit chosen: List<PersonId>) {
       chosen={@people.filter(it => @chosen.has(it.id)).map(option_for)}
       options={@people.filter(it => text_search.contains(it.name, @search)).map(option_for)}
       on.search={@search = value}
-      on.change={@chosen = @people.filter(it => value.has(option_for(it))).map(it => it.id)}
+      on.change={choose(value)}
     />
   </div>
 }

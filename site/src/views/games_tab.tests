@@ -30,6 +30,18 @@ test "a game's teaching time and past players change its sessions" {
   expect tab.texts(css(".session-card .token"))[..3] == ["Bo (new)", "Cy", "Di (new)"]
 }
 
+test "adding a past player doesn't make the page forget that the designer has played it" {
+  tab = open_games()
+  tab.click("Edit Bramble")
+  tab.type("Designer", "Ann")
+  tab.type("Played it before today", "di")
+  tab.click(css("[role=listbox] [role=option]"))
+  tab.type("Designer", "Bo")
+  tab.click("Save")
+  expect tab.texts(css("article:nth-child(2) .token")) == ["Ann", "Cy", "Di"]
+  expect tab.texts(css("header + .crowd h3"))[1] == "Played it before: 3"
+}
+
 test "a new game needs a name of its own, and makes its designer one of those with a balance" {
   tab = open_games()
   tab.click("New game")
