@@ -33,7 +33,7 @@ pub view Roster(plan: Plan, edit session: Session, edit plan_at_lock: Plan?) {
       disabled={@players.is_empty() and not @session.is_locked}
       on.change={set_locked(checked)}
     />
-    "Lock these seats, and all that are taken by the time it ends"
+    "Lock it, and all sessions that start before it ends"
   </label>
 }
 

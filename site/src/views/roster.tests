@@ -6,7 +6,7 @@ import ../rules/fixtures { at, book, people, room, set_hours }
 
 with test_tabs
 
-const lock = "Lock these seats, and all that are taken by the time it ends"
+const lock = "Lock it, and all sessions that start before it ends"
 
 test "someone who's left out loses their seat, until that's pressed again" {
   tab = open_day(small_day())
