@@ -7,13 +7,20 @@ It runs in the browser with no server, and keeps your day there. It's written in
     stet run --watch    # serves the page, and prints its address
     stet release        # proves it, tests it and writes it to site/dist
 
+## Questions for the owner
+
+- **Should a locked session be a record that nothing can change?** It's still checked against the day as it is now. Remove one of its three players, or shorten their hours, and a session that needed three stops going ahead. Its other players are then new again, and can be seated at a first-impression test. With enough left, it drops the one player with no warning. A record would keep them all, but could break the rules that are proved below.
+- **Should someone be able to miss a meeting?** The only way to leave them out of the day is to remove them, which forgets what they've played. If they come back, they're new to everything.
+- **Should a move be offered onto a table that only seems to be taken?** The marks and suggested moves avoid sessions that can't fill, and teaching time that isn't being used. So the page may find no clear time although a move there would work.
+- **Should a saved day that can't be read be offered as a file?** The page says so and shows the sample. After the next change the old text is only in the browser's storage, under "day.unread".
+
 ## Using it
 
 It opens on a sample day, which has one table that can't fill. To begin your own, choose **Day → Start an empty day**.
 
 - **Draw** a session by dragging on a bare table, and give it a player range and the kind of players it needs.
-- **Move** it by dragging, or with the arrow keys. The seats and balances follow as you go, and the board marks the times where it would fill. Its bottom edge, or Shift with Up or Down, changes its length. On a touch screen, rest a finger on it first.
-- **Click** it to see why each person is or isn't seated. You can ask for someone, leave someone out, or lock the seats. Any change may reshuffle the seats that aren't locked, so lock a session once it has been played. That also locks every session that starts before it ends, so the one that ends last locks the whole day.
+- **Move** it by dragging, or with the arrow keys. The seats and balances follow as you go, and the board marks the clear times where it would fill. Its bottom edge, or Shift with Up or Down, changes its length. On a touch screen, rest a finger on it first.
+- **Click** it to see why each person is or isn't seated. You can ask for someone, leave someone out, or lock the seats. Any change may reshuffle the seats that aren't locked, so lock a session once it has been played. That also locks every session that starts before it ends, so the one that ends last locks the whole day. A lock may reshuffle later sessions, and the dialog warns if it would empty one. Sessions are unlocked one at a time.
 - **People** and **Games** have the hours, teaching times and past players. **Handouts** has a card for each person.
 - **Day** saves or opens a file, or plans the next meeting, where today's players are no longer new. Any change can be undone until you reload, or another tab changes the day, which also closes any dialog or question.
 
@@ -32,7 +39,7 @@ These are **proved**, for every seating that the page can work out:
 These are **proved** of a day:
 
 - Every designer, past player, and person asked for or left out is among its people. Every session has a game and a table, and starts on a quarter hour before 24:00. A new id is never one that's in use.
-- Unlocking a session undoes its lock exactly, so those who were asked for before still are.
+- Locking a session and then unlocking it leaves it as it was, with the same people asked for.
 - Removing a person leaves no mention of them. Their games go too, as do the sessions of a game or a table that's removed, and no other person, game, table or session is lost.
 - The next meeting has the same people, tables and games, and no sessions. A game's past players are then just those it had, and those who played or ran it today.
 
@@ -46,7 +53,7 @@ The tests expect the planner never to fail those checks. Apart from the locks, t
 
 - That a session is left unfilled only if no seating fills it along with all those that go ahead. To fill it, the page may change any seat that isn't asked for or locked, and teaching time may come or go. It never empties another session.
   - **Up to six people and five sessions,** the search never gives up, so "Can't fill" is always true. The tests compare over 20,000 such days with trying every seating. Of those, 4,000 draw on all the times that a day may have: any hours, 1 to 60 minutes of teaching, and 15 to 480 of play.
-  - **On a larger day,** it stops after 40,000 steps, a few milliseconds, on each try at a session. So it can miss a seating, and did on **2 of 10,000** generated days, as judged by the same search with no limit. Those days had 14 people, about three in five of them coming late or leaving early, 8 games, and about 15 sessions on 3 tables. The tests repeat the first 1,000. Misses on still larger days haven't been counted.
+  - **On a larger day,** it stops after 40,000 steps, a few milliseconds, on each try at a session. So it can miss a seating, and did on **2 of 10,000** generated days, as judged by the same search with no limit. Those days had 14 people, about three in five of them coming late or leaving early, 8 games, and about 15 sessions on 3 tables. The tests repeat the first 1,000. On days built so that every session could go ahead, it missed none on 200 with 30 people, or on 40 with 60.
 - That someone who's asked for gets a seat, unless it would cost a session that goes ahead, or another seat that was asked for. The same search does this, with the same limit, and the tests compare 6,000 small days with trying every seating.
 - That just after you lock a session, it and all that start before it ends have the same players and times, though see below for two locks that clash.
 - That newcomers are saved, and that seats go to designers who owe time. The balance is improved one seat at a time, and may not be the best possible.
