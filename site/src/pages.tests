@@ -1,6 +1,6 @@
 // What the page tests share.
 import json
-import test_tabs { BrowserTab, css, open_blank_tab }
+import test_tabs { BrowserTab, css, open_blank_tab, role }
 import ./rules/day { Day }
 import ./rules/fixtures { at, book, room, set_hours, set_known_by }
 
@@ -35,4 +35,10 @@ pub fn times(tab: BrowserTab) -> List<Text> {
 pub fn point(tab: BrowserTab, column: Int, time: Int) {
   width = tab.bounding_box(css("#surface")).width / 3.0
   tab.point_at(css("#surface"), (F64(column) + 0.5) * width, F64(time - at(10)) * 104.0 / 60.0)
+}
+
+// Whether the Tables tab shows that these minutes are given, and as many received.
+pub fn has_total(tab: BrowserTab, minutes: Int) -> Bool {
+  tab.click(role(:tab, "Tables"))
+  tab.texts(css(".totals dd"))[1] == "{minutes} received = {minutes} given"
 }

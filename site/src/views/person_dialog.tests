@@ -1,0 +1,45 @@
+import test_tabs { BrowserTab, css, role }
+import ../pages { has_total, open_day, times }
+import ../rules/fixtures { at, book, room, set_known_by }
+
+with test_tabs
+
+const away = "Away this meeting"
+
+fn switch_away(tab: BrowserTab, name: Str) {
+  tab.click(role(:tab, "People"))
+  tab.click("Edit {name}")
+  tab.click(away)
+  tab.click("Save")
+}
+
+test "someone who misses a meeting still knows their games at the next" {
+  var day = room(4, games: 1)
+  set_known_by(edit day, 0, [1])
+  book(edit day, 0, at(10), (1, 3))
+  tab = open_day(day)
+  switch_away(tab, "Bo")
+  expect has_total(tab, 150) and times(tab) == ["10:00–11:15"]
+  expect tab.texts(css(".session-card .token")) == ["Cy (new)", "Di (new)", "1 spare"]
+  expect tab.is_visible("2 of 3 seats taken, in 1 session. Everyone has a table.")
+  tab.click(role(:tab, "Handouts"))
+  expect tab.texts(css("article h2")) == ["Ann", "Cy", "Di"]
+
+  for target in ["Day", "Plan the next meeting…", "Replace it"] { tab.click(target) }
+  tab.click(role(:tab, "People"))
+  tab.click("Edit Bo")
+  expect tab.is_checked(away)
+  tab.click(away)
+  tab.click("Save")
+
+  tab.click(role(:tab, "Tables"))
+  tab.click("New session")
+  tab.type("Starts", "10:00")
+  tab.type("Most players", "1")
+  tab.click("First impressions")
+  expect tab.texts(css(".outcome p")) == ["Needs 1 newcomer, and has none."]
+  tab.type("Fewest players", "3")
+  tab.click("Knows the game")
+  tab.click("Add session")
+  expect tab.texts(css(".session-card .token")) == ["Bo", "Cy", "Di"] and has_total(tab, 180)
+}
