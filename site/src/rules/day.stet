@@ -25,8 +25,13 @@ pub type Audience = newcomers | anyone | experienced
 // What the host wants for one person at one session.
 pub type Wish = automatic | ask_for | leave_out
 
-pub data Person { key id: PersonId, name: Text, arrives: TimeOfDay, leaves: TimeOfDay }
-  where arrives < leaves
+pub data Person {
+  key id: PersonId,
+  name: Text,
+  arrives: TimeOfDay,
+  leaves: TimeOfDay,
+  is_away: Bool = false,  // They miss this meeting, and keep their hours for another.
+} where arrives < leaves
 
 pub data Game {
   key id: GameId,
@@ -221,6 +226,13 @@ fn Day.uses(self, id: Int) -> Bool {
 
 pub fn Day.put_person(edit self, person: Person) {
   require Int(person.id) <= last_id
+
+  // Nothing else changes, so marking someone away and back again leaves the day as it was.
+  claim identical(self, Day { ..old self, people: @people })
+  claim if (old @people).has(person.id) { @people.keys() == (old @people).keys() }
+  claim every id: PersonId {
+    @people.get(id) == if id == person.id { some(person) } else { (old @people).get(id) }
+  }
 
   @people[person.id] = person
 }

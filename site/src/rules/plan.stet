@@ -86,6 +86,14 @@ pub fn Plan.locked_along_with(self, session: Session) -> List<Session> {
       and (not before.is_locked or other.asked_for.size == before.most)
   }
 
+  // Someone who's away stays in, whoever has their seat.
+  claim every other in result {
+    @schedule.day.sessions.get(other.id) is some(before) and every id in before.asked_for {
+      not (before.is_locked and @schedule.day.people.get(id)?.is_away == true)
+        or other.asked_for.has(id)
+    }
+  }
+
   end = session.span(@schedule.sitting(session.id)?.teach_minutes() else 0).end
   @schedule.sittings
     .filter(sitting => sitting.session.id != session.id and sitting.span.start < end)

@@ -30,6 +30,10 @@ pub type Schedule { pub readonly day: Day, pub readonly sittings: List<Sitting> 
     is_present(@day, sitting.game.designer, sitting.span)
       and every player in sitting.players { is_present(@day, player, sitting.span) }
   }
+  // Someone who's away neither plays nor runs anything.
+  claim every sitting in @sittings {
+    every id, person in @day.people { not (person.is_away and is_at(sitting, id)) }
+  }
   // A player is new just if they've never played the game, earlier today or before.
   claim every sitting in @sittings {
     every person: PersonId {
