@@ -10,7 +10,6 @@ It runs in the browser with no server, and keeps your day there. It's written in
 ## Questions for the owner
 
 - **Should a locked session be a record that nothing can change?** It's still checked against the day as it is now. Remove one of its three players, or shorten their hours, and a session that needed three stops going ahead. Its other players are then new again, and can be seated at a first-impression test. With enough left, it drops the one player with no warning. A record would keep them all, but could break the rules that are proved below.
-- **Should someone be able to miss a meeting?** The only way to leave them out of the day is to remove them, which forgets what they've played. If they come back, they're new to everything.
 - **Should a move be offered onto a table that only seems to be taken?** The marks and suggested moves avoid sessions that can't fill, and teaching time that isn't being used. So the page may find no clear time although a move there would work.
 - **Should a saved day that can't be read be offered as a file?** The page says so and shows the sample. After the next change the old text is only in the browser's storage, under "day.unread".
 
@@ -21,7 +20,8 @@ It opens on a sample day, which has one table that can't fill. To begin your own
 - **Draw** a session by dragging on a bare table, and give it a player range and the kind of players it needs.
 - **Move** it by dragging, or with the arrow keys. The seats and balances follow as you go, and the board marks the clear times where it would fill. Its bottom edge, or Shift with Up or Down, changes its length. On a touch screen, rest a finger on it first.
 - **Click** it to see why each person is or isn't seated. You can ask for someone, leave someone out, or lock the seats. Any change may reshuffle the seats that aren't locked, so lock a session once it has been played. That also locks every session that starts before it ends, so the one that ends last locks the whole day. A lock may reshuffle later sessions, and the dialog warns if it would empty one. Sessions are unlocked one at a time.
-- **People** and **Games** have the hours, teaching times and past players. **Handouts** has a card for each person.
+- **People** and **Games** have the hours, teaching times and past players. **Handouts** has a card for each person who's coming.
+- **Away this meeting**, in a person's dialog, takes them off every table, and their own sessions can't fill. They keep their hours, games, sessions and past plays, and the requests and locks that name them. They stay away, at the next meeting too, until you switch them back.
 - **Day** saves or opens a file, or plans the next meeting, where today's players are no longer new. Any change can be undone until you reload, or another tab changes the day, which also closes any dialog or question.
 
 ## The rules
@@ -31,7 +31,7 @@ These are **proved**, for every seating that the page can work out:
 - Nobody counts as new to a game after an earlier session of it, whether that was today or before. Every other player counts as new.
 - Teaching time is added just when someone is new, and counts toward the next two rules.
 - Nobody plays or runs two sessions that overlap, and no table holds two at once.
-- Nobody is seated before they arrive or past their leaving time.
+- Nobody is seated before they arrive or past their leaving time. Someone who's away neither plays nor runs anything.
 - A session goes ahead only within its player range, with the kind of players it needs, and with nobody who was left out.
 - Each player gives a session's whole length, and its designer receives that from each. The minutes given and received total the same.
 - Each session either goes ahead or has a reason, and never both. Whether the reason is true is only tested.
@@ -40,13 +40,14 @@ These are **proved** of a day:
 
 - Every designer, past player, and person asked for or left out is among its people. Every session has a game and a table, and starts on a quarter hour before 24:00. A new id is never one that's in use.
 - Locking a session and then unlocking it leaves it as it was, with the same people asked for.
+- Saving a person changes nothing else, so marking them away and back again leaves the day as it was. That the dialog saves their other details unchanged is only tested.
 - Removing a person leaves no mention of them. Their games go too, as do the sessions of a game or a table that's removed, and no other person, game, table or session is lost.
 - The next meeting has the same people, tables and games, and no sessions. A game's past players are then just those it had, and those who played or ran it today.
 
 A planner proposes the seats. It's **proved** that once it has seated someone who was asked for, or opened a session, none of its later steps takes that back. It isn't proved to keep the rules of seating, so the proofs above rest on what's **checked at run time**:
 
 - **Each table that's proposed.** A `Schedule` is proved to accept it just if it keeps the rules, when tables come in order of their starts. One that's refused stays empty, and says "No seating was found."
-- **The locks, on every plan.** If the locked sessions keep the rules by themselves, each goes ahead with all of its players. That's proved, but by way of this check: should the planner lose one of them, only locked sessions would go ahead. The proof doesn't cover a day on which two locks clash, or one names someone who can't play or needs a lesson that isn't locked.
+- **The locks, on every plan.** If the locked sessions keep the rules by themselves, each goes ahead with all of its players. That's proved, but by way of this check: should the planner lose one of them, only locked sessions would go ahead. The proof doesn't cover a day on which two locks clash, or one names someone who's away or can't play, or needs a lesson that isn't locked.
 - **A day that's read from a file or the browser.** It's refused if it names someone or something that it lacks, starts a session off the quarter hour or at 24:00, or uses the largest id. An edit that did so would panic, and change nothing.
 
 The tests expect the planner never to fail those checks. Apart from the locks, the proofs don't say that any table fills. These are **only tested**:
@@ -65,11 +66,12 @@ The tests expect the planner never to fail those checks. Apart from the locks, t
 - A session that can't reach its fewest players doesn't go ahead. It holds nobody, teaches nobody and earns no minutes.
 - When sessions compete, locked ones choose first, then first-impression tests, and then the rest, each by starting time. Every table that can gets its fewest players before spare seats are filled.
 - Among locked sessions, those that can have all of their players with no unlocked session's help choose first. If one of the rest needs an unlocked session to teach someone, that session chooses along with it. So where two locks clash and the earlier needs such a lesson, the later wins until the lesson is locked too. The dialog shows what that would empty.
-- A locked session that can't have all of its players goes ahead with the others, if they're enough. The rest stay in its lock, unless its seats are all taken when a later lock takes it in.
+- A locked session that can't have all of its players goes ahead with the others, if they're enough. The rest stay in its lock, unless its seats are all taken when a later lock takes it in. Someone who's away stays in it even then.
 - A session that fills only after a search of the whole day's seats takes its turn, in that same order, after those that fill without one. So it never displaces them.
 - When a session is short of players, its reason names the earliest overlapping session that its designer plays in. The overlap goes by the times on its card, which include teaching unless it's for people who know the game.
 - Players with no game give minutes and receive none, so the designers' balances together fall short of zero by that much.
-- The board takes in everyone's hours, within one calendar day. Sessions start on quarter hours.
+- The board takes in every session, and the hours of everyone who isn't away, within one calendar day. Sessions start on quarter hours.
+- A new session starts out with the game that has the fewest. Games whose designers are away come last.
 - Planning for 14 people and 15 sessions takes about 2 ms, and took 32 ms on the slowest of those 10,000 days. For 60 people and 60 sessions it takes a tenth or two of a second. Once people times sessions is over 1,000, the board doesn't mark times during a drag, and looks for a better time only when asked.
 
 ## The code

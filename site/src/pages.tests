@@ -2,7 +2,7 @@
 import json
 import test_tabs { BrowserTab, css, open_blank_tab, role }
 import ./rules/day { Day }
-import ./rules/fixtures { at, book, room, set_hours, set_known_by }
+import ./rules/fixtures { at, book, people, room, set_hours, set_known_by }
 
 // This day has only one possible seating, so its figures can be worked out by hand.
 // - Ann's Azure runs 10:00–11:15 for Bo, Cy and Di, who all have to be taught.
@@ -16,6 +16,17 @@ pub fn small_day() -> Day {
   book(edit day, 1, at(12), (2, 2), audience: :experienced, play_minutes: 45)
   book(edit day, 2, at(15), (3, 3), audience: :newcomers)
   day
+}
+
+// Ann's Azure is the only game, and there's one table.
+// - At 10:00 there's a session for exactly 3, which is locked with Bo, Cy and Di.
+// - At 14:00 there's one for exactly 2 newcomers, who are Ed and Flo.
+pub fn locked_day() -> Day {
+  var day = room(6, games: 1)
+  var morning = copy day.session(book(edit day, 0, at(10), (3, 3)))
+  morning.lock(people([1, 2, 3]))
+  book(edit day, 0, at(14), (2, 2), audience: :newcomers)
+  day.with_sessions([morning])
 }
 
 pub fn open_day(day: Day) -> BrowserTab {
@@ -35,6 +46,10 @@ pub fn times(tab: BrowserTab) -> List<Text> {
 pub fn point(tab: BrowserTab, column: Int, time: Int) {
   width = tab.bounding_box(css("#surface")).width / 3.0
   tab.point_at(css("#surface"), (F64(column) + 0.5) * width, F64(time - at(10)) * 104.0 / 60.0)
+}
+
+pub fn saved_day(tab: BrowserTab) -> Day {
+  json.try_decode<Day>(tab.stored(:local, "day") else "") else panic("a day is saved")
 }
 
 // Whether the Tables tab shows that these minutes are given, and as many received.

@@ -1,6 +1,6 @@
 import json
 import test_tabs { css, role }
-import ./pages { open_day, small_day }
+import ./pages { open_day, saved_day, small_day }
 
 with test_tabs
 
@@ -28,7 +28,7 @@ test "a yes changes the day that was asked about, and never one that another tab
   if is_overtaken { tab.store(:local, "day", json.encode(theirs)) }
   if tab.is_visible(yes) { tab.click(yes) }
 
-  stored = json.try_decode<Day>(tab.stored(:local, "day") else "") else panic("a day is saved")
+  stored = saved_day(tab)
   expect tab.count(css("dialog")) == 0
   expect if is_overtaken { stored == theirs } else { stored != small_day() }
 }

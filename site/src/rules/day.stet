@@ -102,6 +102,8 @@ pub table Audience.admits(self, is_new: Bool) -> Bool {
 
 pub fn Person.hours(self) -> Span { Span { start: @arrives, end: @leaves } }
 
+pub fn Person.is_here_for(self, span: Span) -> Bool { not @is_away and @hours().covers(span) }
+
 pub fn Game.was_known_by(self, person: PersonId) -> Bool {
   person == @designer or @known_by.has(person)
 }
@@ -174,6 +176,15 @@ pub fn Day.table(self, id: TableId) -> read Table {
 pub fn Day.session(self, id: SessionId) -> read Session {
   @sessions.get(id) else panic("there's no such session")
 }
+
+pub fn Day.is_away(self, id: PersonId) -> Bool {
+  claim result == (any _, person in @people { person.id == id and person.is_away })
+
+  @people.get(id) is some(person) and person.is_away
+}
+
+// Returns everyone who isn't away.
+pub fn Day.attending(self) -> List<Person> { @people.values().filter(person => not person.is_away) }
 
 pub fn Day.games_by(self, designer: PersonId) -> List<Game> {
   @games.values().filter(game => game.designer == designer)

@@ -72,6 +72,12 @@ test "a locked session that was saved with no list of earlier requests is still 
   expect not is_read_with(`false,"set_aside":[]`, `true,"set_aside":[5]`)
 }
 
+test "nobody is away in a day that was saved before anyone could be" {
+  older = saved_day().replace(`,"is_away":false`, "")
+  expect not older.contains("is_away")
+  expect json.try_decode<Day>(older).map(day => day.attending().size) == 4
+}
+
 test "a saved session has to start on a quarter hour, before midnight" {
   starts = [-15, 0, 1, 607, 615, 1425, 1439, 1440]
   expect starts.filter(it => is_read_with(`"start":600`, `"start":` + "{it}")) == [0, 615, 1425]

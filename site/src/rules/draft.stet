@@ -207,6 +207,7 @@ fn Draft.count_seats(edit self, person: Attendee, change: Int) {
 }
 
 fn Draft.can_keep_diary(self, person: Attendee) -> Bool {
+  if @people[person].is_away { return @diaries[person].is_empty() }
   var free_from: Int = @people[person].arrives
   for slot in @diaries[person] {
     is_welcome = @is_allowed(person, slot) and @session(slot).audience.admits(@is_new(person, slot))

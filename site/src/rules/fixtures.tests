@@ -34,6 +34,10 @@ pub fn set_hours(edit day: Day, person: Int, arrives: TimeOfDay, leaves: TimeOfD
   day.put_person(Person { id: PersonId(person), name, arrives, leaves })
 }
 
+pub fn set_away(edit day: Day, person: Int) {
+  day.put_person(Person { ..day.person(PersonId(person)), is_away: true })
+}
+
 pub fn set_known_by(edit day: Day, game: Int, known_by: [Int]) {
   day.put_game(Game { ..day.game(GameId(game)), known_by: people(known_by) })
 }

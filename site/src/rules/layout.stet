@@ -8,9 +8,10 @@ const usual_hours = Span { start: 10 * hour, end: 17 * hour }
 // Sessions that overlap on a table share its column, each in one of several lanes.
 pub data Placement { session: Session, span: Span, column: Int, lane: Int = 0, lanes: Int = 1 }
 
-// Returns the whole hours that take in every person's stay and every session's playing time.
+// Returns the whole hours that take in every session's playing time, and the stay of everyone who
+// isn't away.
 pub fn board_hours(day: Day) -> Span {
-  spans = day.people.values().map(person => person.hours())
+  spans = day.attending().map(person => person.hours())
     + day.sessions.values().map(session => session.span(0))
   start = spans.map(span => span.start).min() else return usual_hours
   end = spans.map(span => span.end).max() else return usual_hours

@@ -1,4 +1,4 @@
-import ./fixtures { at, book, odd_day, room, set_hours }
+import ./fixtures { at, book, odd_day, room, set_away, set_hours }
 
 test "the board has whole hours, and grows to fit people and sessions" {
   var day = room(3)
@@ -6,6 +6,15 @@ test "the board has whole hours, and grows to fit people and sessions" {
   book(edit day, 0, at(18, minute: 15), (1, 1))
   expect board_hours(day).label() == "9:00–20:00"
   expect board_hours(Day("Empty")).label() == "10:00–17:00"
+}
+
+test "someone who's away doesn't stretch the board, though their sessions stay on it" {
+  var day = room(3)
+  set_hours(edit day, 0, at(7), at(23))
+  set_away(edit day, 0)
+  expect board_hours(day).label() == "10:00–18:00"
+  book(edit day, 0, at(19), (1, 1))
+  expect board_hours(day).label() == "10:00–20:00"
 }
 
 test "only sessions that overlap on a table share its column" {

@@ -52,12 +52,16 @@ pub fn lengthened(day: Day, session: Session, minutes: Int) -> Session {
   Session { ..session, play_minutes: min(wanted, room).clamp(shortest_play, longest_play) }
 }
 
-// Returns a session to start from, of the game that has the fewest so far. It's none until the day
-// has a game and a table.
+// Returns a session to start from, of the game that has the fewest so far. Games whose designers
+// are away come last. It's none until the day has a game and a table.
 pub fn fresh_session(day: Day) -> Session? {
   claim if result is some(fresh) { can_start_at(fresh.start) }
 
-  game = try day.games.keys().min_by(id => day.sessions.count((_, session) => session.game == id))
+  game = try day.games.keys().min_by(id => {
+    is_away = day.is_away(day.game(id).designer)
+    (is_away, day.sessions.count((_, session) => session.game == id))
+  })
+
   Session {
     id: SessionId(day.unused_id()),
     game,

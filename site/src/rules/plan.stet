@@ -4,7 +4,7 @@ import ./day { Day, PersonId, Session, SessionId }
 import ./ledger { Ledger, minutes_given, minutes_received, player_minutes }
 import ./locks
 import ./planner { Proposal, Shortfall }
-import ./schedule { Schedule }
+import ./schedule { Schedule, Sitting }
 
 pub type Plan {
   pub readonly schedule: Schedule,
@@ -80,29 +80,38 @@ pub fn Plan.span_of(self, session: Session) -> Span {
 // Returns the other sessions that start before this one ends, locked as they're seated now. Once it
 // has been played their players have sat down too, and its lock alone could reshuffle them.
 pub fn Plan.locked_along_with(self, session: Session) -> List<Session> {
-  // Someone who was locked in, but can't be seated just now, stays in if there's a seat for them.
-  claim every other in result {
-    @schedule.day.sessions.get(other.id) is some(before)
-      and (not before.is_locked or other.asked_for.size == before.most)
-  }
-
-  // Someone who's away stays in, whoever has their seat.
-  claim every other in result {
-    @schedule.day.sessions.get(other.id) is some(before) and every id in before.asked_for {
-      not (before.is_locked and @schedule.day.people.get(id)?.is_away == true)
-        or other.asked_for.has(id)
-    }
-  }
+  claim every other in result { respects_earlier_lock(@schedule.day, other) }
 
   end = session.span(@schedule.sitting(session.id)?.teach_minutes() else 0).end
-  @schedule.sittings
-    .filter(sitting => sitting.session.id != session.id and sitting.span.start < end)
-    .filter(
-      sitting => not sitting.session.is_locked or sitting.players.size == sitting.session.most
-    )
-    .map(sitting => {
-      var other = sitting.session
-      other.lock(sitting.players)
-      other
-    })
+  var others = List<Session>()
+  for sitting in @schedule.sittings {
+    if sitting.session.id == session.id or sitting.span.start >= end { continue }
+    if sitting.session.is_locked and sitting.players.size < sitting.session.most { continue }
+    others.push(locked_as_seated(@schedule.day, sitting))
+  }
+
+  others
+}
+
+// Someone who was locked in, but can't be seated just now, stays in if there's a seat for them.
+// Someone who's away stays in, whoever has their seat.
+spec fn respects_earlier_lock(day: Day, session: Session) -> Bool {
+  before = day.sessions.get(session.id) else return false
+  if not before.is_locked { return true }
+  session.asked_for.count(id => not day.is_away(id)) == before.most
+    and every id in before.asked_for { not day.is_away(id) or session.asked_for.has(id) }
+}
+
+fn locked_as_seated(day: Day, sitting: Sitting) -> Session {
+  proved require day.sessions.get(sitting.session.id) == sitting.session
+  proved require every player in sitting.players { not day.is_away(player) }
+  proved require not sitting.session.is_locked or sitting.players.size == sitting.session.most
+  claim respects_earlier_lock(day, result)
+
+  var session = copy sitting.session
+  away = if session.is_locked { session.asked_for.filter(id => day.is_away(id)) } else { [] }
+  prove away.count(id => not day.is_away(id)) == 0
+  prove sitting.players.count(id => not day.is_away(id)) == sitting.players.size
+  session.lock(sitting.players + away)
+  session
 }

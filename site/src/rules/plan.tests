@@ -1,5 +1,5 @@
 import ./day { PersonId }
-import ./fixtures { at, book, people, room, set_hours, set_known_by }
+import ./fixtures { at, book, people, room, set_away, set_hours, set_known_by }
 import ./wording
 
 fn players(plan: Plan, id: SessionId) -> List<PersonId> {
@@ -292,6 +292,16 @@ test "but while the earlier needs a lesson that isn't locked, the later has them
   later.lock(people([3]))
   expect seating(Plan.of(day.with_sessions([earlier, later]))) is [[_], [], [3]]
   expect seating(Plan.of(day.with_sessions([lesson, earlier, later]))) == [[3], [3], []]
+}
+
+test "someone who's away stays in a lock that a later one takes in, though their seat is taken" {
+  var day = room(4, games: 1)
+  var morning = copy day.session(book(edit day, 0, at(10), (2, 2)))
+  morning.lock(people([1, 2, 3]))
+  later = book(edit day, 0, at(14), (1, 1))
+  set_away(edit day, 1)
+  others = Plan.of(day.with_sessions([morning])).locked_along_with(day.session(later))
+  expect others.map(it => it.asked_for) == [people([2, 3, 1])]
 }
 
 test "a proposal that drops a locked player is set aside" {

@@ -9,6 +9,7 @@ import ./reseating
 import ./sharing
 
 // Why a session can't go ahead. `too_few` has the number of players who could be found.
+// `designer_away` is for one who's away for the whole meeting, or for any of the session.
 // `refused` is for a slip of the planner's, when a Plan doesn't accept what it proposed.
 pub type Shortfall =
   | table_taken(by: SessionId)
@@ -183,7 +184,7 @@ fn seat_designer(edit draft: Draft, slot: Slot) {
   claim draft.keeps_fixed_seats(old draft)
 
   designer = draft.designer(slot)
-  if not draft.people[designer].hours().covers(draft.span(slot)) { fail Shortfall.designer_away }
+  if not draft.people[designer].is_here_for(draft.span(slot)) { fail Shortfall.designer_away }
   if draft.rival_for_table(slot) is some(rival) {
     fail Shortfall.table_taken(draft.session(rival).id)
   }

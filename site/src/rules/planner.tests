@@ -2,7 +2,7 @@
 import random
 import ./day { Audience, Wish }
 import ./fixtures { at, book, club, convention, likely_audience, room, set_hours, set_known_by }
-import ./fixtures { odd_day, usual_day }
+import ./fixtures { odd_day, set_away, usual_day }
 import ./plan { Plan }
 import ./schedule { Schedule }
 
@@ -85,6 +85,13 @@ fn with_wishes(take day: Day, seed: u64) -> Day {
   day
 }
 
+// One or two are away, who may be designers, or be asked for or locked in.
+fn with_absences(take day: Day, seed: u64) -> Day {
+  var rng = random.new(seed)
+  for _ in 0..rng.between(1, 2) { set_away(edit day, rng.below(day.people.size)) }
+  day
+}
+
 data Seat { session: SessionId, person: PersonId }
 
 // Returns the seats that the host asked for or locked, at the sessions that go ahead.
@@ -147,6 +154,7 @@ type SessionCount = Int where 0 <= it <= 12
 test "every proposal keeps the rules" (seed: u64, headcount: Headcount, sessions: SessionCount) {
   for plain in [crowded_day(seed, headcount, sessions), odd_day(seed, headcount, sessions)] {
     expect is_accepted(plain) and is_accepted(with_wishes(plain, seed))
+    expect is_accepted(with_absences(with_wishes(plain, seed), seed))
   }
 }
 
@@ -194,6 +202,16 @@ test "nor could it on 2,000 small days with odd times, with or without wishes" {
   set_time_limit(5m)
   expect seeds(2000).filter(it => missed_a_seating(odd_day(it, 6, 5))) == []
   expect seeds(2000).filter(it => missed_a_seating(with_a_few_wishes(odd_day(it, 6, 5), it))) == []
+}
+
+test "nor could it on 2,000 small days when someone is away, and no wish is passed over" {
+  set_time_limit(5m)
+  for seed in seeds(1000) {
+    for plain in [with_a_few_wishes(teaching_day(seed), seed), odd_day(seed, 6, 5)] {
+      day = with_absences(plain, seed)
+      expect is_accepted(day) and not missed_a_seating(day) and not missed_a_wish(day)
+    }
+  }
 }
 
 test "nor could it on a small day from any other seed" (seed: u64) {
@@ -308,6 +326,16 @@ test "nor does it on days that already have wishes and locks" {
   expect seeds(600).filter(it => not can_be_locked(with_wishes(crowded_day(it, 8, 10), it))) == []
 }
 
+test "nor on days when someone is away" {
+  set_time_limit(5m)
+  expect seeds(1000)
+      .filter(it => not can_be_locked(with_absences(with_wishes(odd_day(it, 6, 5), it), it)))
+    == []
+  expect seeds(600)
+      .filter(it => not can_be_locked(with_absences(with_wishes(crowded_day(it, 8, 10), it), it)))
+    == []
+}
+
 test "nor where it needs another locked table to have been taught already" {
   seed: u64 = each(11257, 14444, 18915)
   expect can_be_locked(with_wishes(crowded_day(seed, 8, 10), seed))
@@ -322,6 +350,7 @@ fn is_borne_out(plan: Plan, session: Session, shortfall: Shortfall) -> Bool {
   with_its_designer = beside.filter(it => it.involves(designer.id)).map(it => it.session.id)
   is_away = not designer.hours().covers(card)
   match shortfall {
+    _ if designer.is_away => shortfall is :designer_away
     :table_taken(other) => on_its_table.has(other)
     :designer_busy(other) => with_its_designer.has(other)
     :designer_away => is_away
@@ -336,9 +365,11 @@ fn has_a_false_reason(day: Day) -> Bool {
   plan.shortfalls.any((id, shortfall) => not is_borne_out(plan, day.session(id), shortfall))
 }
 
-test "on 3,000 days, the board bears out every reason" {
+test "on 4,000 days, the board bears out every reason" {
   set_time_limit(5m)
   expect seeds(1000).filter(it => has_a_false_reason(odd_day(it, 8, 10))) == []
   expect seeds(1000).filter(it => has_a_false_reason(with_wishes(crowded_day(it, 8, 10), it))) == []
   expect seeds(1000).filter(it => has_a_false_reason(usual_day(it))) == []
+  expect seeds(1000).filter(it => has_a_false_reason(with_absences(crowded_day(it, 8, 10), it)))
+    == []
 }

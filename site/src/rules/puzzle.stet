@@ -64,16 +64,16 @@ fn Puzzle.stand_ins(self, slot: Slot, count: Int) -> List<Fact> {
 
 // `lessons` are the game's earlier slots.
 fn Puzzle.add_seat(edit self, draft: Draft, person: Attendee, slot: Slot, lessons: [Slot]) {
-  (session, seat, hours) = (draft.session(slot), @seats[slot][person], draft.people[person].hours())
+  (session, seat, who) = (draft.session(slot), @seats[slot][person], draft.people[person])
   knew_before = draft.bookings[slot].knew_before[person]
   is_welcome = person == draft.designer(slot)
     or (draft.is_allowed(person, slot) and not (knew_before and session.audience is :newcomers))
-  if not is_welcome or not hours.covers(session.span(0)) {
+  if not is_welcome or not who.is_here_for(session.span(0)) {
     @solver.always(opposite(seat))
     return
   }
 
-  if not hours.covers(draft.taught_span(slot)) { @solver.not_all([seat, @can_teach[slot]]) }
+  if not who.is_here_for(draft.taught_span(slot)) { @solver.not_all([seat, @can_teach[slot]]) }
   if not knew_before {
     @solver.at_least(1, [opposite(seat), @can_teach[slot]] + lessons.map(it => @seats[it][person]))
   }

@@ -42,7 +42,7 @@ pub fn candidates(draft: Draft, slot: Slot, passes: fn(Attendee) -> Bool) -> Lis
   span = draft.span(slot)
   var ranked = List<(Bool, Int, Size, Attendee)>()
   for person, diary in draft.diaries {
-    if passes(person) and draft.people[person].hours().covers(span) and not diary.has(slot) {
+    if passes(person) and draft.people[person].is_here_for(span) and not diary.has(slot) {
       ranked.push((draft.is_new(person, slot), draft.credit(person), diary.size, person))
     }
   }

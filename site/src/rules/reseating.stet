@@ -62,7 +62,7 @@ pub fn open_more(edit draft: Draft, turns: [Slot], limit: Int?) -> Bool {
 // drag, and on a large day it's much quicker to see than a puzzle is to build.
 fn is_hopeless(draft: Draft, slot: Slot) -> Bool {
   (session, designer) = (draft.session(slot), draft.designer(slot))
-  not draft.people[designer].hours().covers(session.span(0)) or draft.open_slots().any(other => {
+  not draft.people[designer].is_here_for(session.span(0)) or draft.open_slots().any(other => {
     draft.session(other).span(0).overlaps(session.span(0))
       and (draft.session(other).table == session.table or draft.designer(other) == designer)
   })
@@ -77,7 +77,7 @@ fn passed_over(draft: Draft, slot: Slot) -> List<Attendee> {
   draft.attendees().filter(person => {
     draft.is_fixed(person, slot)
       and not draft.diaries[person].has(slot)
-      and draft.people[person].hours().covers(session.span(0))
+      and draft.people[person].is_here_for(session.span(0))
   })
 }
 

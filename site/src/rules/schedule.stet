@@ -114,9 +114,12 @@ pub fn Sitting.teach_minutes(self) -> Int { @span.minutes() - @session.play_minu
 
 fn is_present(day: Day, id: PersonId, span: Span) -> Bool {
   claim result
-    == (day.people.get(id) is some(who) and who.arrives <= span.start and span.end <= who.leaves)
+    == (day.people.get(id) is some(who)
+      and not who.is_away
+      and who.arrives <= span.start
+      and span.end <= who.leaves)
 
-  day.people.get(id) is some(person) and person.hours().covers(span)
+  day.people.get(id) is some(person) and person.is_here_for(span)
 }
 
 fn knows(sittings: [Sitting], person: PersonId, game: Game, time: Int) -> Bool {

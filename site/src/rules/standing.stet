@@ -24,6 +24,7 @@ fn explain(plan: Plan, session: Session, person: Person) -> (Status, Text) {
     return (:seated, if is_new { "Seated, new to it" } else { "Seated, knows it" })
   }
 
+  if person.is_away { return (:away, "Away") }
   if not session.allows(person.id) { return (:left_out, "Left out") }
 
   span = plan.span_of(session)

@@ -1,5 +1,5 @@
 import ./day { Day, SessionId }
-import ./fixtures { at, book, room, set_hours, set_known_by }
+import ./fixtures { at, book, people, room, set_away, set_hours, set_known_by }
 
 fn notes(day: Day, id: SessionId) -> List<Text> {
   roster(Plan.of(day), day.session(id)).map(it => "{it.person.name}: {it.note}")
@@ -32,4 +32,18 @@ test "a spare seat stays empty if teaching would run into the table's next sessi
   first = book(edit day, 0, at(10), (1, 2))
   book(edit day, 1, at(11), (1, 1), table: 0)
   expect notes(day, first) == ["Bo: Seated, knows it", "Cy: New, with no time to teach"]
+}
+
+test "someone who's away is listed as that, whatever the host wished for them" {
+  var day = room(5, games: 1)
+  id = book(edit day, 0, at(10), (1, 4))
+  day.put_session(Session {
+    ..day.session(id),
+    asked_for: people([1, 4]),
+    left_out: people([2]),
+    is_locked: each(false, true),
+  })
+
+  for person in 1..=3 { set_away(edit day, person) }
+  expect notes(day, id) == ["Bo: Away", "Cy: Away", "Di: Away", "Ed: Seated, new to it"]
 }

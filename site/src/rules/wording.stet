@@ -43,7 +43,7 @@ pub fn summary(plan: Plan) -> Text {
   sittings = plan.schedule.sittings
   taken = sittings.sum(sitting => sitting.players.size)
   offered = sittings.sum(sitting => sitting.session.most)
-  idle = plan.day().people.values().filter(person => plan.schedule.itinerary(person.id).is_empty())
+  idle = plan.day().attending().filter(person => plan.schedule.itinerary(person.id).is_empty())
   ending = if idle.is_empty() {
     "Everyone has a table."
   } else {
@@ -79,6 +79,7 @@ pub fn why_unfilled(plan: Plan, session: Session) -> Text {
     :refused => "No seating was found."
     :table_taken(other) => "The table is taken by {title_and_span(plan, other)}."
     :designer_busy(other) => "{designer.name} is needed at {title_and_span(plan, other)}."
+    :designer_away if designer.is_away => "{designer.name} is away."
     :designer_away => "{designer.name} is only here {designer.hours().label()}."
     :no_time_to_teach => "Too few know the game, and there's no time to teach it."
     :too_few(found) => {

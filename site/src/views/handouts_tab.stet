@@ -1,4 +1,4 @@
-// A card for each person, which says where to be and when.
+// A card for each person who isn't away, which says where to be and when.
 import browser
 import widgets/toasts
 import ../rules/day { Person }
@@ -19,9 +19,11 @@ pub action copy_schedule() {
 pub view HandoutsTab() {
   if store.day.people.is_empty() {
     <p class="empty">"Everyone you add will get a card here."</p>
+  } else if store.day.attending().is_empty() {
+    <p class="empty">"Everyone is away."</p>
   }
   <div class="handouts">
-    for person in store.day.people.values() { <Handout person={person}/> }
+    for person in store.day.attending() { <Handout person={person}/> }
   </div>
 }
 

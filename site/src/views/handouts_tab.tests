@@ -1,5 +1,6 @@
 import test_tabs { css, role }
 import ../pages { open_day, small_day }
+import ../rules/fixtures { room, set_away }
 
 with test_tabs
 
@@ -16,6 +17,14 @@ test "a handout says where to be, when, and in what part" {
     "Table 1 · you know it",
   ]
   expect tab.texts(css("article:last-child .stop .hint")) == ["Table 0 · new to you"]
+}
+
+test "if everyone is away, it says so" {
+  var day = room(1, games: 1)
+  set_away(edit day, 0)
+  tab = open_day(day)
+  tab.click(role(:tab, "Handouts"))
+  expect tab.is_visible("Everyone is away.") and tab.count(css("article")) == 0
 }
 
 test "the copied schedule has just the sessions that go ahead" {

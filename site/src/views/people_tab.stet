@@ -1,4 +1,4 @@
-// Everyone who's coming, with a picture of each one's day.
+// Everyone in the group, with a picture of each one's day.
 import fields
 import extra/data_table { column }
 import ../rules/clock { Span }
@@ -21,7 +21,7 @@ fn row_for(person: Person) -> Row {
   Row {
     id: Int(person.id),
     name: person.name,
-    leaves: person.leaves,
+    leaves: if person.is_away { 0 } else { person.leaves },
     given: store.plan.ledger.given_by(person.id),
     received: store.plan.ledger.received_by(person.id),
   }
@@ -40,15 +40,16 @@ pub view PeopleTab() {
 
   <section class="panel">
     <p class="hint">
-      "Click a name to change their hours. A solid block is a session that they run, and a pale one is a game that they play."
+      "Click a name to change their hours, or to mark them away. A solid block is a session that they run, and a pale one is a game that they play."
     </p>
     <data_table.Table table={@table} label="People" empty="Nobody is coming yet." cards={false}>
       view cell(row, field) {
         person = store.day.people.get(PersonId(row.id)) else return
         match field {
           "name" => <Name person={person}/>
+          "leaves" if person.is_away => <span class="badge">"Away"</span>
           "leaves" => "{person.hours().label()}"
-          "day" => <Timeline person={person}/>
+          "day" => if not person.is_away { <Timeline person={person}/> }
           "given" => "{row.given.with_commas()} min"
           else => "{row.received.with_commas()} min"
         }

@@ -10,6 +10,7 @@ pub view PersonDialog(original: Person) {
   var typed = original.name
   var arrives: Int = original.arrives
   var leaves: Int = original.leaves
+  var is_away = original.is_away
   var problem: Text? = none
   live is_new = not store.day.people.has(original.id)
 
@@ -22,7 +23,7 @@ pub view PersonDialog(original: Person) {
     store.finish_editing(day => {
       for name in entered {
         id = if @is_new { PersonId(day.unused_id()) } else { original.id }
-        day.put_person(Person { id, name, arrives: @arrives, leaves: @leaves })
+        day.put_person(Person { id, name, arrives: @arrives, leaves: @leaves, is_away: @is_away })
       }
     })
   }
@@ -52,6 +53,9 @@ pub view PersonDialog(original: Person) {
         <TimeSelect label="Arrives" time={@arrives} on.pick={@arrives = value}/>
         <TimeSelect label="Leaves" time={@leaves} on.pick={@leaves = value}/>
       </div>
+      <label>
+        <input type="checkbox" role="switch" checked={edit @is_away}/>"Away this meeting"
+      </label>
       <Problem message={@problem}/>
       <FormButtons add_label="Add them" is_new={@is_new} on.remove={remove()}/>
     </form>

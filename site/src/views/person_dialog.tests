@@ -1,5 +1,5 @@
 import test_tabs { BrowserTab, css, role }
-import ../pages { has_total, open_day, times }
+import ../pages { has_total, locked_day, open_day, saved_day, times }
 import ../rules/fixtures { at, book, room, set_known_by }
 
 with test_tabs
@@ -42,4 +42,19 @@ test "someone who misses a meeting still knows their games at the next" {
   tab.click("Knows the game")
   tab.click("Add session")
   expect tab.texts(css(".session-card .token")) == ["Bo", "Cy", "Di"] and has_total(tab, 180)
+}
+
+test "a designer who's away runs nothing, and has their sessions and locks again once they're back" {
+  tab = open_day(locked_day())
+  switch_away(tab, "Ann")
+  expect tab.texts(css("tbody tr > :nth-child(2)"))
+    == ["Away"] + List<Text>.filled(5, "10:00–18:00")
+  expect tab.count(css(".stay")) == 5
+  expect has_total(tab, 0) and tab.texts(css(".why")) == List.filled(2, "Can't fill. Ann is away.")
+
+  tab.reload()
+  switch_away(tab, "Ann")
+  expect tab.count(css("dialog")) == 0 and has_total(tab, 375) and saved_day(tab) == locked_day()
+  expect tab.texts(css(".session-card:has([aria-label='Seats locked']) .token"))
+    == ["Bo (new)", "Cy (new)", "Di (new)"]
 }
