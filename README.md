@@ -9,7 +9,6 @@ It runs in the browser with no server, and keeps your day there. It's written in
 
 ## Questions for the owner
 
-- **Should a locked session be a record that nothing can change?** It's still checked against the day as it is now. Remove one of its three players, or shorten their hours, and a session that needed three stops going ahead. Its other players are then new again, and can be seated at a first-impression test. With enough left, it drops the one player with no warning. A record would keep them all, but could break the rules that are proved below.
 - **Should a move be offered onto a table that only seems to be taken?** The marks and suggested moves avoid sessions that can't fill, and teaching time that isn't being used. So the page may find no clear time although a move there would work.
 - **Should a saved day that can't be read be offered as a file?** The page says so and shows the sample. After the next change the old text is only in the browser's storage, under "day.unread".
 
@@ -22,6 +21,7 @@ It opens on a sample day, which has one table that can't fill. To begin your own
 - **Click** it to see why each person is or isn't seated. You can ask for someone, leave someone out, or lock the seats. Any change may reshuffle the seats that aren't locked, so lock a session once it has been played. That also locks every session that starts before it ends, so the one that ends last locks the whole day. A lock may reshuffle later sessions, and the dialog warns if it would empty one. Sessions are unlocked one at a time.
 - **People** and **Games** have the hours, teaching times and past players. **Handouts** has a card for each person who's coming.
 - **Away this meeting**, in a person's dialog, takes them off every table, and their own sessions can't fill. They keep their hours, games, sessions and past plays, and the requests and locks that name them. They stay away, at the next meeting too, until you switch them back.
+- **Before a change to a person, a game or a table costs anyone a locked seat,** the page asks, and names each session with those who'd lose their seats. A lock still has to keep the rules of seating, so if you agree, it's forgotten that they played there. Changing a session itself, Undo, Redo and the Day menu don't ask this.
 - **Day** saves or opens a file, or plans the next meeting, where today's players are no longer new. Any change can be undone until you reload, or another tab changes the day, which also closes any dialog or question.
 
 ## The rules
@@ -43,6 +43,8 @@ These are **proved** of a day:
 - Saving a person changes nothing else, so marking them away and back again leaves the day as it was. That the dialog saves their other details unchanged is only tested.
 - Removing a person leaves no mention of them. Their games go too, as do the sessions of a game or a table that's removed, and no other person, game, table or session is lost.
 - The next meeting has the same people, tables and games, and no sessions. A game's past players are then just those it had, and those who played or ran it today.
+
+It's **proved** that comparing two seatings finds just those who lose a seat at a locked session, in order of the sessions' starts. That every change to a person, a game or a table is compared, and what the question then says, are only tested, though package.stet keeps their dialogs from saving in any other way.
 
 A planner proposes the seats. It's **proved** that once it has seated someone who was asked for, or opened a session, none of its later steps takes that back. It isn't proved to keep the rules of seating, so the proofs above rest on what's **checked at run time**:
 

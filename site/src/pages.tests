@@ -1,7 +1,7 @@
 // What the page tests share.
 import json
 import test_tabs { BrowserTab, css, open_blank_tab, role }
-import ./rules/day { Day }
+import ./rules/day { Day, Seats }
 import ./rules/fixtures { at, book, people, room, set_hours, set_known_by }
 
 // This day has only one possible seating, so its figures can be worked out by hand.
@@ -21,9 +21,9 @@ pub fn small_day() -> Day {
 // Ann's Azure is the only game, and there's one table.
 // - At 10:00 there's a session for exactly 3, which is locked with Bo, Cy and Di.
 // - At 14:00 there's one for exactly 2 newcomers, who are Ed and Flo.
-pub fn locked_day() -> Day {
+pub fn locked_day(fewest: Seats = 3) -> Day {
   var day = room(6, games: 1)
-  var morning = copy day.session(book(edit day, 0, at(10), (3, 3)))
+  var morning = copy day.session(book(edit day, 0, at(10), (fewest, 3)))
   morning.lock(people([1, 2, 3]))
   book(edit day, 0, at(14), (2, 2), audience: :newcomers)
   day.with_sessions([morning])

@@ -1,6 +1,6 @@
 import json
 import test_tabs { css, role }
-import ./pages { open_day, saved_day, small_day }
+import ./pages { locked_day, open_day, saved_day }
 
 with test_tabs
 
@@ -12,17 +12,19 @@ const questions: List<(Text, List<Text>, Text)> = [
   ("Tables", ["Edit Table 0", "Remove"], "Remove anyway"),
   ("People", ["Edit Ann", "Remove"], "Remove anyway"),
   ("Games", ["Edit Azure", "Remove"], "Remove anyway"),
+  ("People", ["Edit Di", "Remove"], "Remove anyway"),
+  ("People", ["Edit Di", "Away this meeting", "Save"], "Save anyway"),
 ]
 
 test "a yes changes the day that was asked about, and never one that another tab saved since" {
   set_time_limit(3m)
   (view, clicks, yes) = questions[each(0..questions.size)]
   is_overtaken = each(false, true)
-  tab = open_day(small_day())
+  tab = open_day(locked_day())
   tab.click(role(:tab, view))
   for target in clicks { tab.click(target) }
 
-  // This has the same ids as the small day, for other people, games and tables.
+  // This has the same ids as the locked day, for other people, games and tables.
   var theirs = sample.sample_day()
   theirs.title = "Saved elsewhere"
   if is_overtaken { tab.store(:local, "day", json.encode(theirs)) }
@@ -30,5 +32,5 @@ test "a yes changes the day that was asked about, and never one that another tab
 
   stored = saved_day(tab)
   expect tab.count(css("dialog")) == 0
-  expect if is_overtaken { stored == theirs } else { stored != small_day() }
+  expect if is_overtaken { stored == theirs } else { stored != locked_day() }
 }

@@ -1,6 +1,7 @@
 // The words in which the page describes a plan.
 import ./clock { time_label }
 import ./day { Audience, Day, PersonId, Session, SessionId }
+import ./losses { Loss }
 import ./plan { Plan }
 import ./schedule { Sitting }
 
@@ -100,4 +101,19 @@ pub fn why_unfilled(plan: Plan, session: Session) -> Text {
 fn title_and_span(plan: Plan, id: SessionId) -> Text {
   session = plan.day().session(id)
   "{plan.day().game(session.game).title}, {plan.span_of(session).label()}"
+}
+
+pub fn describe_losses(day: Day, losses: [Loss]) -> Text {
+  sentences = losses.map(loss => {
+    names = loss.players.map(player => day.person(player).name)
+    "{session_name(day, loss.session)} is locked, and would lose {listed(names)}."
+  })
+
+  subject = if losses.size == 1 { "it has" } else { "they have" }
+  "{sentences.join(" ")} If {subject} been played, that will be forgotten."
+}
+
+fn listed(names: [Text]) -> Text {
+  if names.size < 2 { return names.join("") }
+  "{names[..names.size - 1].join(", ")} and {names[names.size - 1]}"
 }

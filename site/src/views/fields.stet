@@ -2,6 +2,8 @@
 import icons { Icon }
 import ../rules/clock { quarter_hour }
 import ../rules/day { Day }
+import ../rules/losses
+import ../rules/wording
 import ../store
 
 const times_of_day = List.filled_by(clock.midnight / quarter_hour + 1, at => at * quarter_hour)
@@ -38,15 +40,46 @@ pub view Problem(message: Text?) {
   if message is some(text) { <p class="alert danger" role="alert">{text}</p> }
 }
 
-// It asks first only if `count` other things would go too.
-pub fn remove_and_close(name: Str, count: Int, noun: Str, remove: fn(edit Day)) {
-  if count == 0 { return store.finish_editing(remove) }
+// It asks first only if someone would lose a locked seat.
+pub fn save_and_close(save: fn(edit Day)) {
+  finish_or_ask(save, "Save this change?", "Save anyway")
+}
+
+// It asks first only if `count` other things would go too, or someone would lose a locked seat.
+pub fn remove_and_close(
+  name: Str,
+  count: Int,
+  noun: Str,
+  remove: fn(edit Day),
+  advice: Str? = none,
+) {
+  warning: Text? = if count > 0 { "This also removes {count.with_noun(noun)}." } else { none }
+  finish_or_ask(remove, "Remove {name}?", "Remove anyway", warning: warning, advice: advice)
+}
+
+// A warning is always a reason to ask. The advice is given only if a locked seat is at stake.
+fn finish_or_ask(
+  make_change: fn(edit Day),
+  title: Str,
+  accept: Str,
+  warning: Text? = none,
+  advice: Str? = none,
+) {
   var next = copy store.day
-  remove(edit next)
+  make_change(edit next)
+  var sentences = List<Text>()
+  if warning is some(text) { sentences.push(text) }
+  lost = losses.of_change(store.plan, next)
+  if not lost.is_empty() {
+    sentences.push(wording.describe_losses(store.day, lost))
+    if advice is some(text) { sentences.push(text) }
+  }
+
+  if sentences.is_empty() { return store.finish_editing(day => day = copy next) }
   store.replace_if_agreed(next, store.Question {
-    title: "Remove {name}?",
-    detail: "This also removes {count.with_noun(noun)}.",
-    accept: "Remove anyway",
+    title,
+    detail: sentences.join(" "),
+    accept,
     is_destructive: true,
   })
 }

@@ -2,7 +2,7 @@ import random
 import test_tabs { BrowserTab, css, role }
 import ../pages { has_total, locked_day, open_day, saved_day }
 import ../rules/day { Audience }
-import ../rules/fixtures { at, book, club }
+import ../rules/fixtures { at, book, club, people, set_hours }
 import ../rules/plan { Plan }
 
 with test_tabs
@@ -33,6 +33,81 @@ test "removing someone who has played at a locked session asks first, and is one
   expect has_total(tab, 150) and tab.texts(css(".problem strong")) == ["Azure at 10:00"]
   tab.click("Undo")
   expect has_total(tab, 375) and tab.is_disabled("Undo")
+}
+
+fn have_di_leave_at(tab: BrowserTab, time: Str) {
+  open_editor(tab, "People", "Di")
+  tab.type("Leaves", time)
+  tab.click("Save")
+}
+
+test "an earlier leaving time is asked about only if it's before the locked session ends" {
+  tab = open_day(locked_day())
+  have_di_leave_at(tab, "12:00")
+  expect tab.count(css("dialog")) == 0 and has_total(tab, 375)
+  have_di_leave_at(tab, "11:00")
+  expect tab.is_visible(all_three)
+
+  // The dialog is still there, with what was typed.
+  tab.press("escape")
+  tab.click("Save")
+  tab.click("Save anyway")
+  expect has_total(tab, 150)
+}
+
+test "if the others can go ahead, only the one who leaves is named" {
+  tab = open_day(locked_day(fewest: 2))
+  have_di_leave_at(tab, "11:00")
+  expect tab.is_visible("Azure at 10:00 is locked, and would lose Di. {forgotten}")
+  tab.click("Save anyway")
+  expect has_total(tab, 300)
+}
+
+fn open_with_di_leaving_just_after() -> BrowserTab {
+  var day = locked_day()
+  set_hours(edit day, 3, at(10), at(11, minute: 15))
+  open_day(day)
+}
+
+test "a longer teaching time is asked about, if a locked player can't stay for it" {
+  tab = open_with_di_leaving_just_after()
+  open_editor(tab, "Games", "Azure")
+  tab.type("Time to teach", "30 min")
+  tab.click("Save")
+  expect tab.is_visible(all_three)
+  tab.click("Save anyway")
+  expect has_total(tab, 180)
+}
+
+test "a table's sessions and its locked seats are in one question" {
+  tab = open_with_di_leaving_just_after()
+  open_editor(tab, "Tables", "Table 0")
+  tab.click("Remove")
+  expect tab.is_visible("This also removes 2 sessions. {all_three}")
+  tab.click("Remove anyway")
+  expect tab.count(css("dialog")) == 0 and saved_day(tab).tables.is_empty()
+}
+
+test "a later lock that needs the lost lesson is named too" {
+  var day = locked_day()
+  var later = copy day.session(book(edit day, 0, at(12), (1, 1), audience: :experienced))
+  later.lock(people([1]))
+  tab = open_day(day.with_sessions([later]))
+  have_di_leave_at(tab, "11:00")
+  expect tab.texts(css("dialog p")) == [
+    "Azure at 10:00 is locked, and would lose Bo, Cy and Di. Azure at 12:00 is locked, and would lose Bo. If they have been played, that will be forgotten.",
+  ]
+}
+
+test "nothing is asked about a seat that isn't locked, or when a session itself is changed" {
+  tab = open_day(locked_day())
+  open_editor(tab, "People", "Ed")
+  tab.click("Remove")
+  expect tab.count(css("dialog")) == 0 and has_total(tab, 225)
+  tab.click("Azure at 10:00, Table 0")
+  tab.type("Fewest players", "4")
+  tab.click("Save")
+  expect tab.count(css("dialog")) == 0 and has_total(tab, 150)
 }
 
 // Six people have two sessions of each of three games. Most of those that go ahead are locked, so a
@@ -92,7 +167,8 @@ fn attempt(tab: BrowserTab, day: Day, change: Change, edit rng: random.Rng) {
     :pass_game_on => tab.type("Designer", name)
     :rename_table => tab.type("Name", "Porch")
     :add_past_player => {
-      tab.type("Played it before today", day.people.values()[3 + rng.below(3)].name)
+      fresh = day.people.values().filter(it => not game.was_known_by(it.id))
+      tab.type("Played it before today", fresh[rng.below(fresh.size)].name)
       tab.click(css("[role=listbox] [role=option]"))
     }
   }

@@ -7,7 +7,7 @@ import ../rules/clock
 import ../rules/day { Color, Game, Person, PersonId, longest_teaching }
 import ../rules/names
 import ../store
-import ./fields { FormButtons, NumberSelect, Problem, remove_and_close }
+import ./fields { FormButtons, NumberSelect, Problem, remove_and_close, save_and_close }
 import ./tokens { Meeple }
 
 const teach_lengths = List.filled_by(longest_teaching / 5, at => (at + 1) * 5)
@@ -22,7 +22,7 @@ pub view GameDialog(original: Game) {
     others = store.day.games.values().filter(other => other.id != original.id)
     @problem = names.problem([title], others.map(other => other.title))
     if @problem is none {
-      store.finish_editing(day => day.put_game(Game { ..@game, title }))
+      save_and_close(day => day.put_game(Game { ..@game, title }))
     }
   }
 

@@ -4,7 +4,7 @@ import widgets/dialog
 import ../rules/day { Person, PersonId }
 import ../rules/names
 import ../store
-import ./fields { FormButtons, Problem, TimeSelect, remove_and_close }
+import ./fields { FormButtons, Problem, TimeSelect, remove_and_close, save_and_close }
 
 pub view PersonDialog(original: Person) {
   var typed = original.name
@@ -20,7 +20,7 @@ pub view PersonDialog(original: Person) {
     @problem = names.problem(entered, others.map(person => person.name))
     if @leaves <= @arrives { @problem = "The leaving time has to be after the arrival." }
     if @problem is not none { return }
-    store.finish_editing(day => {
+    save_and_close(day => {
       for name in entered {
         id = if @is_new { PersonId(day.unused_id()) } else { original.id }
         day.put_person(Person { id, name, arrives: @arrives, leaves: @leaves, is_away: @is_away })
@@ -30,7 +30,14 @@ pub view PersonDialog(original: Person) {
 
   fn remove() {
     games = store.day.games_by(original.id).size
-    remove_and_close(original.name, games, "game", day => day.remove_person(original.id))
+    advice = "Instead, you could set a leaving time for {original.name}, or mark them away."
+    remove_and_close(
+      original.name,
+      games,
+      "game",
+      day => day.remove_person(original.id),
+      advice: advice,
+    )
   }
 
   <dialog.AlertDialog aria-labelledby="dialog-title" on.close={store.close_editor()}>

@@ -47,6 +47,8 @@ test "someone who misses a meeting still knows their games at the next" {
 test "a designer who's away runs nothing, and has their sessions and locks again once they're back" {
   tab = open_day(locked_day())
   switch_away(tab, "Ann")
+  expect tab.has_text(css("body"), "Azure at 10:00 is locked, and would lose Bo, Cy and Di.")
+  tab.click("Save anyway")
   expect tab.texts(css("tbody tr > :nth-child(2)"))
     == ["Away"] + List<Text>.filled(5, "10:00–18:00")
   expect tab.count(css(".stay")) == 5

@@ -4,7 +4,7 @@ import widgets/dialog
 import ../rules/day { Table, TableId }
 import ../rules/names
 import ../store
-import ./fields { FormButtons, Problem, remove_and_close }
+import ./fields { FormButtons, Problem, remove_and_close, save_and_close }
 
 pub fn add_table() {
   id = TableId(store.day.unused_id())
@@ -21,7 +21,7 @@ pub view TableDialog(original: Table) {
     others = store.day.tables.values().filter(other => other.id != original.id)
     @problem = names.problem([name], others.map(other => other.name))
     if @problem is none {
-      store.finish_editing(day => day.put_table(Table { ..original, name }))
+      save_and_close(day => day.put_table(Table { ..original, name }))
     }
   }
 
