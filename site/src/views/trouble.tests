@@ -1,5 +1,5 @@
 import test_tabs { css, wait }
-import ../pages { open_day, small_day }
+import ../pages { has_total, open_day, small_day }
 import ../rules/fixtures { at, book, room, set_hours, set_known_by }
 
 with test_tabs
@@ -19,6 +19,34 @@ test "it says so if no move would help" {
   wait(2s)
   expect tab.has_text(css(".problem"), "No clear time was found")
     and tab.count(css(".problem button")) == 0
+}
+
+// Nobody needs teaching, so the second session fits exactly once the first has ended.
+fn two_hour_day() -> Day {
+  var day = room(3, games: 1)
+  for person in 0..3 { set_hours(edit day, person, at(10), at(12)) }
+  set_known_by(edit day, 0, [1, 2])
+  for start in [at(10), at(10, minute: 30)] { book(edit day, 0, start, (2, 2)) }
+  day
+}
+
+test "a move is offered over teaching time that isn't used" {
+  tab = open_day(two_hour_day())
+  wait(2s)
+  tab.click("Move to 11:00, Table 0")
+  expect tab.is_visible("Every table fills") and has_total(tab, 240)
+}
+
+test "and over a session that can't fill, for which there's no move" {
+  var day = two_hour_day()
+  book(edit day, 0, at(11), (5, 5))
+  tab = open_day(day)
+  no_move = css(".problem", showing: "No clear time was found")
+  wait(2s)
+  expect tab.count(no_move) == 1 and tab.has_text(no_move, "Azure at 11:00")
+  tab.click("Move to 11:00, Table 0")
+  wait(2s)
+  expect tab.count(css(".problem")) == 1 and tab.count(no_move) == 1 and has_total(tab, 240)
 }
 
 test "a very large day is searched only when the host asks" {
