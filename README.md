@@ -9,7 +9,6 @@ It runs in the browser with no server, and keeps your day there. It's written in
 
 ## Questions for the owner
 
-- **Should a move be offered onto a table that only seems to be taken?** The marks and suggested moves avoid sessions that can't fill, and teaching time that isn't being used. So the page may find no clear time although a move there would work.
 - **Should a saved day that can't be read be offered as a file?** The page says so and shows the sample. After the next change the old text is only in the browser's storage, under "day.unread".
 
 ## Using it
@@ -18,7 +17,8 @@ It opens on a sample day, which has one table that can't fill. To begin your own
 
 - **Draw** a session by dragging on a bare table, and give it a player range and the kind of players it needs.
 - **Move** it by dragging, or with the arrow keys. The seats and balances follow as you go, and the board marks the clear times where it would fill. Its bottom edge, or Shift with Up or Down, changes its length. On a touch screen, rest a finger on it first.
-- **Click** it to see why each person is or isn't seated. You can ask for someone, leave someone out, or lock the seats. Any change may reshuffle the seats that aren't locked, so lock a session once it has been played. That also locks every session that starts before it ends, so the one that ends last locks the whole day. A lock may reshuffle later sessions, and the dialog warns if it would empty one. Sessions are unlocked one at a time.
+- **A session that can't fill** is offered a move after which it fills and empties no other. A clear table comes first. Failing that, every start and table is tried, even over unused teaching time or a session that can't fill. It takes the nearest start and the earlier on a tie, then its own table, and then the leftmost.
+- **Click** a session to see why each person is or isn't seated. You can ask for someone, leave someone out, or lock the seats. Any change may reshuffle the seats that aren't locked, so lock a session once it has been played. That also locks every session that starts before it ends, so the one that ends last locks the whole day. A lock may reshuffle later sessions, and the dialog warns if it would empty one. Sessions are unlocked one at a time.
 - **People** and **Games** have the hours, teaching times and past players. **Handouts** has a card for each person who's coming.
 - **Away this meeting**, in a person's dialog, takes them off every table, and their own sessions can't fill. They keep their hours, games, sessions and past plays, and the requests and locks that name them. They stay away, at the next meeting too, until you switch them back.
 - **Before a change to a person, a game or a table costs anyone a locked seat,** the page asks, and names each session with those who'd lose their seats. A lock still has to keep the rules of seating, so if you agree, it's forgotten that they played there. Changing a session itself, Undo, Redo and the Day menu don't ask this.
@@ -46,6 +46,8 @@ These are **proved** of a day:
 
 It's **proved** that comparing two seatings finds just those who lose a seat at a locked session, in order of the sessions' starts. That every change to a person, a game or a table is compared, and what the question then says, are only tested, though package.stet keeps their dialogs from saving in any other way.
 
+It's **proved** that a move passes the page's check just if its session then fills, and all that went ahead still do. That the page offers the best such move, and says "No clear time was found" only if there's none, is only tested, by making every move on 210 days.
+
 A planner proposes the seats. It's **proved** that once it has seated someone who was asked for, or opened a session, none of its later steps takes that back. It isn't proved to keep the rules of seating, so the proofs above rest on what's **checked at run time**:
 
 - **Each table that's proposed.** A `Schedule` is proved to accept it just if it keeps the rules, when tables come in order of their starts. One that's refused stays empty, and says "No seating was found."
@@ -60,7 +62,7 @@ The tests expect the planner never to fail those checks. Apart from the locks, t
 - That someone who's asked for gets a seat, unless it would cost a session that goes ahead, or another seat that was asked for. The same search does this, with the same limit, and the tests compare 6,000 small days with trying every seating.
 - That just after you lock a session, it and all that start before it ends have the same players and times, though see below for two locks that clash.
 - That newcomers are saved, and that seats go to designers who owe time. The balance is improved one seat at a time, and may not be the best possible.
-- The reasons, the suggested moves, dragging, saving, and all that the page draws.
+- The reasons, the marks during a drag, dragging, saving, and all that the page draws.
 
 ## Where the brief was silent
 

@@ -270,6 +270,8 @@ pub fn Day.put_session(edit self, session: Session) {
 }
 
 pub fn Day.with_sessions(take self, sessions: [Session]) -> Day {
+  claim every id, _ in old @sessions { result.sessions.has(id) }
+
   // allow(slow-guard): it looks each mention up once.
   for session in sessions { @put_session(session) }
   self

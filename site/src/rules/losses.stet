@@ -46,7 +46,8 @@ fn between(before: Schedule, after: Schedule) -> List<Loss> {
 
 fn unseated(sitting: Sitting, after: Schedule) -> List<PersonId> {
   claim every person: PersonId {
-    result.has(person) == (sitting.players.has(person) and not plays(after, sitting.session.id, person))
+    result.has(person)
+      == (sitting.players.has(person) and not plays(after, sitting.session.id, person))
   }
 
   kept = after.sitting(sitting.session.id)?.players else []

@@ -24,31 +24,71 @@ pub fn starts_to_try(day: Day, session: Session) -> List<Int> {
 // another. Its own table comes first.
 pub fn openings_at(plan: Plan, session: Session, start: Int) -> List<Opening> {
   day = plan.day()
-  options = day.tables.keys()
-    .sorted_by(table => table != session.table)
-    .map(table => Session { ..session, table, start })
-    .filter(option => has_table_to_itself(day, option))
+  options = on_each_table(day, session, start).filter(option => has_table_to_itself(day, option))
 
   // One clear table seats the same people as another, so one plan answers for all of them.
   first = options.first() else return []
   trial = Plan.of(day.with_sessions([first]))
   if not trial.fills(session.id) { return [] }
-  is_costly = trial.unfilled().any(other => plan.fills(other.id))
+  is_costly = empties_another(plan, trial)
   options.map(option => Opening { session: option, is_costly })
 }
 
 // Returns the session at the nearest opening that isn't costly, if the day is quick to search.
 pub fn good_place(plan: Plan, session: Session) -> Session? {
   if not is_quick_to_search(plan.day()) { return none }
-  for start in starts_to_try(plan.day(), session) {
-    if good_place_at(plan, session, start) is some(placed) { return placed }
-  }
-
-  none
+  clear_moves(plan.day(), session).first_where(moved => is_good_move(plan, moved))
 }
 
-pub fn good_place_at(plan: Plan, session: Session, start: Int) -> Session? {
-  openings_at(plan, session, start).first_where(opening => not opening.is_costly)?.session
+// Returns the moves that might fill the session, the best first. Those to a clear table come before
+// any that lie on teaching time, or on a session that can't fill.
+pub fn moves_to_try(plan: Plan, session: Session) -> List<Session> {
+  day = plan.day()
+  clear_moves(day, session)
+    + starts_to_try(day, session)
+      .flat_map(start => on_each_table(day, session, start))
+      .filter(moved => not has_table_to_itself(day, moved) and not lies_on_play(plan, moved))
+}
+
+pub fn is_good_move(plan: Plan, moved: Session) -> Bool {
+  // The session fills, and every one that went ahead still does.
+  spec after = Plan.of(plan.day().with_sessions([moved]))
+  claim result
+    == (after.fills(moved.id) and every it in plan.schedule.sittings { after.fills(it.session.id) })
+
+  trial = Plan.of(plan.day().with_sessions([moved]))
+  trial.fills(moved.id) and not empties_another(plan, trial)
+}
+
+fn empties_another(plan: Plan, trial: Plan) -> Bool {
+  proved require every id, _ in plan.day().sessions { trial.day().sessions.has(id) }
+  claim result == any sitting in plan.schedule.sittings { not trial.fills(sitting.session.id) }
+
+  trial.unfilled().any(other => plan.fills(other.id))
+}
+
+// It has one table for each start, since one clear table seats the same people as another.
+fn clear_moves(day: Day, session: Session) -> List<Session> {
+  starts_to_try(day, session).filter_map(start => {
+    on_each_table(day, session, start).filter(it => has_table_to_itself(day, it)).first()
+  })
+}
+
+// Its own table comes first, and then the rest from the left.
+fn on_each_table(day: Day, session: Session, start: Int) -> List<Session> {
+  day.tables.keys()
+    .sorted_by(table => table != session.table)
+    .map(table => Session { ..session, table, start })
+}
+
+// Whether it overlaps a session that goes ahead on its table, even if neither is taught. The two
+// can't both fill, so this saves a plan.
+fn lies_on_play(plan: Plan, session: Session) -> Bool {
+  plan.schedule.sittings.any(other => {
+    other.session.id != session.id
+      and other.session.table == session.table
+      and other.session.span(0).overlaps(session.span(0))
+  })
 }
 
 fn has_table_to_itself(day: Day, session: Session) -> Bool {

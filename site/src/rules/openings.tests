@@ -1,4 +1,8 @@
-import ./fixtures { at, book, odd_day, room, usual_day }
+import random
+import ./day { Game, GameId, PersonId, TableId }
+import ./fixtures {
+  at, book, likely_audience, odd_day, people, room, set_hours, set_known_by, usual_day,
+}
 import ./sample
 
 test "a time is costly if another table would lose its players" {
@@ -55,7 +59,9 @@ fn harmless_moves(plan: Plan, session: Session) -> List<Session> {
   ranked.sorted_by(it => it.0).map(it => it.1)
 }
 
-fn offered(plan: Plan, session: Session) -> Session? { good_place(plan, session) }
+fn offered(plan: Plan, session: Session) -> Session? {
+  moves_to_try(plan, session).first_where(moved => is_good_move(plan, moved))
+}
 
 // Returns how many of the day's offers were of a table that isn't clear.
 fn expect_the_best_offers(day: Day) -> Int {
@@ -72,10 +78,49 @@ fn expect_the_best_offers(day: Day) -> Int {
   shared
 }
 
+// Four hours and two tables, with more sessions than fit, and games that most people know.
+fn short_day(seed: u64) -> Day {
+  var rng = random.new(seed), day = room(5, games: 2)
+  for person in 0..5 { set_hours(edit day, person, at(10), at(14)) }
+  for game in 0..2 {
+    set_known_by(edit day, game, List.filled_by(6, _ => rng.below(5)))
+  }
+
+  for _ in 0..5 {
+    (start, seats) = (at(10) + 15 * rng.below(13), rng.between(1, 3))
+    audience = likely_audience(edit rng, day, 0)
+    book(edit day, rng.below(2), start, (seats, seats), audience: audience, table: rng.below(2))
+  }
+
+  day
+}
+
 test "the best harmless move is offered, a marked one if there is one, whenever there's any" {
   set_time_limit(5m)
   var shared = 0
   for seed in 0..100 { shared += expect_the_best_offers(odd_day(u64(seed), 6, 5)) }
   for seed in 0..10 { shared += expect_the_best_offers(usual_day(u64(seed))) }
+  for seed in 0..100 { shared += expect_the_best_offers(short_day(u64(seed))) }
   expect shared >= 10
+}
+
+test "of the tables that only seem taken, it's the nearest start, its own table and then the leftmost" {
+  var day = room(3)
+  for person in 0..3 { set_hours(edit day, person, at(10), at(14)) }
+  set_known_by(edit day, 0, [1, 2])
+  book(edit day, 0, at(11, minute: 30), (2, 2))
+  id = book(edit day, 0, at(11, minute: 30), (2, 2), table: 2)
+  for table in 0..3 {
+    book(edit day, 1, at(10), (5, 5), table: table, play_minutes: 240)
+  }
+
+  session = copy day.session(id)
+  expect offered(Plan.of(day), session) == Session { ..session, start: at(10, minute: 30) }
+
+  // Its own table is now in use for the whole day.
+  for person in [3, 4] { set_hours(edit day, person, at(10), at(14)) }
+  day.put_game(Game { ..day.game(GameId(2)), designer: PersonId(3), known_by: people([4]) })
+  book(edit day, 2, at(10), (1, 1), audience: :experienced, play_minutes: 240)
+  expect offered(Plan.of(day), session)
+    == Session { ..session, start: at(10, minute: 30), table: TableId(0) }
 }

@@ -21,9 +21,7 @@ pub view GameDialog(original: Game) {
     title: Text = unicode.trim(@game.title)
     others = store.day.games.values().filter(other => other.id != original.id)
     @problem = names.problem([title], others.map(other => other.title))
-    if @problem is none {
-      save_and_close(day => day.put_game(Game { ..@game, title }))
-    }
+    if @problem is none { save_and_close(day => day.put_game(Game { ..@game, title })) }
   }
 
   fn remove() {

@@ -37,7 +37,7 @@ pub view Trouble(plan: Plan) {
 
 type Search = looking | found(Session) | exhausted
 
-// Offers the nearest move that fills the session and empties no other table.
+// Offers the best move that fills the session and empties no other table.
 view Remedy(session: Session) {
   var search = Search.looking
   var asked_about: Day? = none
@@ -48,9 +48,9 @@ view Remedy(session: Session) {
     restart on store.day
 
     @search = :looking
-    for start in openings.starts_to_try(store.day, session) {
+    for moved in openings.moves_to_try(store.plan, session) {
       await sleep(1ms)
-      if openings.good_place_at(store.plan, session, start) is some(moved) {
+      if openings.is_good_move(store.plan, moved) {
         @search = :found(moved)
         return
       }

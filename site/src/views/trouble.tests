@@ -49,6 +49,19 @@ test "and over a session that can't fill, for which there's no move" {
   expect tab.count(css(".problem")) == 1 and tab.count(no_move) == 1 and has_total(tab, 240)
 }
 
+test "the offer follows a session that's moved and still can't fill" {
+  var day = room(3, games: 1)
+  set_known_by(edit day, 0, [1, 2])
+  book(edit day, 0, at(13), (2, 2), audience: :experienced, play_minutes: 120)
+  book(edit day, 0, at(13, minute: 30), (2, 2), audience: :experienced)
+  tab = open_day(day)
+  wait(2s)
+  expect tab.is_visible("Move to 12:00, Table 0")
+  tab.press_in("Azure at 13:30, Table 0", "down")
+  wait(2s)
+  expect tab.is_visible("Move to 15:00, Table 0")
+}
+
 test "a very large day is searched only when the host asks" {
   var day = small_day()
   for person in 4..340 { set_hours(edit day, person, at(10), at(10, minute: 15)) }
