@@ -1,5 +1,6 @@
-import test_tabs { css, open_tab }
+import test_tabs { BrowserTab, css, open_tab, wait }
 import ../pages { open_day, small_day, times }
+import ../rules/fixtures { at, book, room }
 
 with test_tabs
 
@@ -49,6 +50,32 @@ test "keys stop at the board's edges, and a session keeps the focus from table t
   expect tab.is_disabled("Undo")
   for key in ["right", "right", "right", "shift+down"] { tab.press(key) }
   expect tab.is_focused("Azure at 10:00, Table 2") and times(tab)[0] == "10:00–11:30"
+}
+
+// Whether the only card has the focus, and is all in the window and clear of the ruler, once it has
+// come to rest. It may be out by a pixel, since a page scrolls by whole ones.
+fn is_card_in_view(tab: BrowserTab, window_height: Int) -> Bool {
+  wait(500ms)
+  [card, ruler, board] = [".cover", ".ruler", ".board"].map(it => tab.bounding_box(css(it)))
+    else panic("there are three")
+  tab.is_focused(css(".cover"))
+    and card.y >= -1.0
+    and card.y + card.height <= F64(window_height) + 1.0
+    and card.x >= ruler.x + ruler.width - 1.0
+    and card.x + card.width <= board.x + board.width + 1.0
+}
+
+test "the view follows a card that the keys move down and up" {
+  set_time_limit(2m)
+  var day = room(6, games: 1)
+  book(edit day, 0, at(10), (1, 3))
+  tab = open_day(day)
+  tab.resize(1400, 600)
+  tab.focus("Azure at 10:00, Table 0")
+  for _ in 0..24 { tab.press("down") }
+  expect times(tab) == ["16:00–17:15"] and is_card_in_view(tab, 600)
+  for _ in 0..24 { tab.press("up") }
+  expect times(tab) == ["10:00–11:15"] and is_card_in_view(tab, 600)
 }
 
 test "a session says what is in its way" {
