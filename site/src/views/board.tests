@@ -1,5 +1,7 @@
+import random
 import test_tabs { BrowserTab, css, open_tab, wait }
 import ../pages { open_day, small_day, times }
+import ../rules/day { Table, TableId }
 import ../rules/fixtures { at, book, room }
 
 with test_tabs
@@ -76,6 +78,29 @@ test "the view follows a card that the keys move down and up" {
   expect times(tab) == ["16:00–17:15"] and is_card_in_view(tab, 600)
   for _ in 0..24 { tab.press("up") }
   expect times(tab) == ["10:00–11:15"] and is_card_in_view(tab, 600)
+}
+
+test "whichever way the keys take a card, and in any window, it's in view after each run of them" {
+  set_time_limit(5m)
+  (width, height) = each((390, 700), (1000, 500))
+  var rng = random.new(u64(width)), day = room(6, games: 1)
+  for table in 1..6 {
+    day.put_table(Table { id: TableId(table), name: "Table {table}" })
+  }
+
+  book(edit day, 0, at(10), (1, 3))
+  tab = open_day(day)
+  tab.resize(width, height)
+  tab.focus(css(".cover"))
+  for key in [
+    "right", "down", "shift+down", "left", "down", "right", "up", "shift+up", "left", "up",
+  ] {
+    for _ in 0..if key is "up" | "down" { rng.between(10, 14) } else { rng.between(3, 5) } {
+      tab.press(key)
+    }
+
+    expect is_card_in_view(tab, height)
+  }
 }
 
 test "a session says what is in its way" {
