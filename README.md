@@ -16,7 +16,7 @@ It runs in the browser with no server, and keeps your day there. It's written in
 It opens on a sample day, which has one table that can't fill. To begin your own, choose **Day → Start an empty day**.
 
 - **Draw** a session by dragging on a bare table, and give it a player range and the kind of players it needs.
-- **Move** it by dragging, or with the arrow keys. The seats and balances follow as you go, and the board marks the clear times where it would fill. Its bottom edge, or Shift with Up or Down, changes its length. On a touch screen, rest a finger on it first.
+- **Move** it by dragging, or with the arrow keys, which keep it in view. The seats and balances follow as you go, and the board marks the clear times where it would fill. Its bottom edge, or Shift with Up or Down, changes its length. On a touch screen, rest a finger on it first.
 - **A session that can't fill** is offered a move after which it fills and empties no other. A clear table comes first. Failing that, every start and table is tried, even over unused teaching time or a session that can't fill. It takes the nearest start and the earlier on a tie, then its own table, and then the leftmost.
 - **Click** a session to see why each person is or isn't seated. You can ask for someone, leave someone out, or lock the seats. Any change may reshuffle the seats that aren't locked, so lock a session once it has been played. That also locks every session that starts before it ends, so the one that ends last locks the whole day. A lock may reshuffle later sessions, and the dialog warns if it would empty one. Sessions are unlocked one at a time.
 - **People** and **Games** have the hours, teaching times and past players. **Handouts** has a card for each person who's coming.

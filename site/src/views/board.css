@@ -1,9 +1,11 @@
 .board {
   --table-width: 13rem;
+  --ruler-width: 2.75rem;
   display: grid;
-  grid-template-columns: 2.75rem minmax(min-content, 1fr);
+  grid-template-columns: var(--ruler-width) minmax(min-content, 1fr);
   padding-bottom: 0.75rem;
   overflow-x: auto;
+  scroll-padding-left: var(--ruler-width);
 }
 
 .table-names, #surface {
@@ -49,7 +51,11 @@
   padding: 2px 9px 1px;
   transition: 0.12s ease-out;
   transition-property: top, left, width, height;
+  scroll-margin-block: 0.5rem;
 }
+
+/* The view follows a card that the keys move, and would fall short if it were still sliding. */
+.placed:focus-within:not(.held) { transition: none; }
 
 .cover {
   position: absolute;

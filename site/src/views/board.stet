@@ -79,6 +79,7 @@ view PlacedSession(placement: Placement) {
   width = 100.0 / F64(store.day.tables.size * lanes)
 
   <div
+    id={card_id(session.id)}
     class="placed"
     class.held={hand.held?.id == session.id}
     style.top="{percent_of(span.start - @hours.start, @hours)}%"
@@ -102,6 +103,8 @@ view PlacedSession(placement: Placement) {
   </div>
 }
 
+fn card_id(id: SessionId) -> HtmlName { "session-{Int(id)}" }
+
 fn nudge(id: SessionId, key: KeyEvent) {
   if key.alt or key.ctrl or key.meta { return }
   (across, down) = match key.key {
@@ -123,4 +126,6 @@ fn nudge(id: SessionId, key: KeyEvent) {
 
     day.put_session(nudged)
   })
+
+  Window.scroll_into_view(card_id(id))
 }
