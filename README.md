@@ -7,10 +7,6 @@ It runs in the browser with no server, and keeps your day there. It's written in
     stet run --watch    # serves the page, and prints its address
     stet release        # proves it, tests it and writes it to site/dist
 
-## Questions for the owner
-
-- **Should a saved day that can't be read be offered as a file?** The page says so and shows the sample. After the next change the old text is only in the browser's storage, under "day.unread".
-
 ## Using it
 
 It opens on a sample day, which has one table that can't fill. To begin your own, choose **Day → Start an empty day**.
@@ -60,7 +56,7 @@ The tests expect the planner never to fail those checks. Apart from the locks, t
   - **Up to six people and five sessions,** the search never gives up, so "Can't fill" is always true. The tests compare over 20,000 such days with trying every seating. Of those, 4,000 draw on all the times that a day may have: any hours, 1 to 60 minutes of teaching, and 15 to 480 of play.
   - **On a larger day,** it stops after 40,000 steps, a few milliseconds, on each try at a session. So it can miss a seating, and did on **2 of 10,000** generated days, as judged by the same search with no limit. Those days had 14 people, about three in five of them coming late or leaving early, 8 games, and about 15 sessions on 3 tables. The tests repeat the first 1,000. On days built so that every session could go ahead, it missed none on 200 with 30 people, or on 40 with 60.
 - That someone who's asked for gets a seat, unless it would cost a session that goes ahead, or another seat that was asked for. The same search does this, with the same limit, and the tests compare 6,000 small days with trying every seating.
-- That just after you lock a session, it and all that start before it ends have the same players and times, though see below for two locks that clash.
+- That just after you lock a session, it and all that start before it ends have the same players and times, though see Limits for two locks that clash.
 - That newcomers are saved, and that seats go to designers who owe time. The balance is improved one seat at a time, and may not be the best possible.
 - The reasons, the marks during a drag, dragging, saving, and all that the page draws.
 
@@ -69,14 +65,19 @@ The tests expect the planner never to fail those checks. Apart from the locks, t
 - A designer runs their own session. They don't count toward its player range, and give no minutes there.
 - A session that can't reach its fewest players doesn't go ahead. It holds nobody, teaches nobody and earns no minutes.
 - When sessions compete, locked ones choose first, then first-impression tests, and then the rest, each by starting time. Every table that can gets its fewest players before spare seats are filled.
-- Among locked sessions, those that can have all of their players with no unlocked session's help choose first. If one of the rest needs an unlocked session to teach someone, that session chooses along with it. So where two locks clash and the earlier needs such a lesson, the later wins until the lesson is locked too. The dialog shows what that would empty.
+- Among locked sessions, those that can have all of their players with no unlocked session's help choose first. If one of the rest needs an unlocked session to teach someone, that session chooses along with it.
 - A locked session that can't have all of its players goes ahead with the others, if they're enough. The rest stay in its lock, unless its seats are all taken when a later lock takes it in. Someone who's away stays in it even then.
-- A session that fills only after a search of the whole day's seats takes its turn, in that same order, after those that fill without one. So it never displaces them.
 - When a session is short of players, its reason names the earliest overlapping session that its designer plays in. The overlap goes by the times on its card, which include teaching unless it's for people who know the game.
 - Players with no game give minutes and receive none, so the designers' balances together fall short of zero by that much.
 - The board takes in every session, and the hours of everyone who isn't away, within one calendar day. Sessions start on quarter hours.
 - A new session starts out with the game that has the fewest. Games whose designers are away come last.
-- Planning for 14 people and 15 sessions takes about 2 ms, and took 32 ms on the slowest of those 10,000 days. For 60 people and 60 sessions it takes a tenth or two of a second. Once people times sessions is over 1,000, the board doesn't mark times during a drag, and looks for a better time only when asked.
+- Planning for 14 people and 15 sessions takes about 2 ms, and took 32 ms on the slowest of those 10,000 days. For 60 people and 60 sessions it takes a tenth or two of a second. Once people times sessions is over 1,000, the board doesn't mark times during a drag, and looks for a better time only when asked. That takes a plan for each move that it tries, and about 80 of them if none works on a day of that size.
+
+## Limits
+
+- **Two locks can clash,** and no seating keeps both. The earlier wins, unless it needs a lesson that isn't locked. Then the later wins until the lesson is locked too, so a new lock can change which wins. The dialog shows what that would empty.
+- **A session that fills only after a search** of the whole day's seats takes its turn, in the order above, after those that fill without one. So it never displaces them, even if it's a first-impression test.
+- **A saved day that can't be read** isn't offered as a file. The page says so and shows the sample. After the next change the old text is only in the browser's storage, under "day.unread".
 
 ## The code
 
