@@ -42,6 +42,8 @@ view Remedy(session: Session) {
   var search = Search.looking
   var asked_about: Day? = none
   live is_wanted = openings.is_quick_to_search(store.day) or @asked_about == store.day
+  live is_designer_away =
+    store.day.games.get(session.game) is some(game) and store.day.is_away(game.designer)
 
   task look {
     run while @is_wanted
@@ -70,6 +72,9 @@ view Remedy(session: Session) {
         "Move to {clock.time_label(moved.start)}, {store.day.tables.get(moved.table)?.name else ""}"
       </button>
     }
-    :exhausted => <p class="hint">"No clear time was found for it. Try changing who it needs."</p>
+    :exhausted => <p class="hint">
+      "No clear time was found for it."
+      if not @is_designer_away { " Try changing who it needs." }
+    </p>
   }
 }

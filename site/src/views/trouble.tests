@@ -1,6 +1,6 @@
 import test_tabs { css, wait }
 import ../pages { has_total, open_day, small_day }
-import ../rules/fixtures { at, book, room, set_hours, set_known_by }
+import ../rules/fixtures { at, book, room, set_away, set_hours, set_known_by }
 
 with test_tabs
 
@@ -19,6 +19,18 @@ test "it says so if no move would help" {
   wait(2s)
   expect tab.has_text(css(".problem"), "No clear time was found")
     and tab.count(css(".problem button")) == 0
+}
+
+test "the host isn't told to change who a session needs, if its designer is away" {
+  var day = room(3, games: 2)
+  for game in 0..2 { book(edit day, game, at(10), (5, 5)) }
+  set_away(edit day, 0)
+  tab = open_day(day)
+  wait(2s)
+  expect tab.texts(css(".problem p:last-child")) == [
+    "No clear time was found for it.",
+    "No clear time was found for it. Try changing who it needs.",
+  ]
 }
 
 // Nobody needs teaching, so the second session fits exactly once the first has ended.
