@@ -108,6 +108,7 @@ html, body { background: var(--paper); }
 [role="tabpanel"] { margin: 0; padding: 0; }
 
 dialog { background: var(--sheet); }
+dialog h2 + p { margin-top: 0.5rem; white-space: pre-line; }
 dialog.roomy { width: min(54rem, 100vw - 1.5rem); max-width: none; }
 
 .pairs {

@@ -110,7 +110,7 @@ pub fn describe_losses(day: Day, losses: [Loss]) -> Text {
   })
 
   subject = if losses.size == 1 { "it has" } else { "they have" }
-  "{sentences.join(" ")} If {subject} been played, that will be forgotten."
+  (sentences + ["If {subject} been played, that will be forgotten."]).join("\n")
 }
 
 fn listed(names: [Text]) -> Text {

@@ -15,13 +15,14 @@ fn open_editor(tab: BrowserTab, view: Str, name: Str) {
   tab.click("Edit {name}")
 }
 
+fn question(tab: BrowserTab) -> Text { tab.texts(css("dialog:not(:has(input)) p")).join("") }
+
 test "removing someone who has played at a locked session asks first, and is one step" {
   tab = open_day(locked_day())
   open_editor(tab, "People", "Di")
   tab.click("Remove")
-  expect tab.is_visible(
-    "{all_three} Instead, you could set a leaving time for Di, or mark them away."
-  )
+  expect question(tab)
+    == "{all_three} Instead, you could set a leaving time for Di, or mark them away."
   tab.click(css("dialog:not(:has(input)) button", text: "Cancel"))
   tab.click("Cancel")
   expect tab.is_visible("Edit Di") and has_total(tab, 375) and saved_day(tab) == locked_day()
@@ -46,7 +47,7 @@ test "an earlier leaving time is asked about only if it's before the locked sess
   have_di_leave_at(tab, "12:00")
   expect tab.count(css("dialog")) == 0 and has_total(tab, 375)
   have_di_leave_at(tab, "11:00")
-  expect tab.is_visible(all_three)
+  expect question(tab) == all_three
 
   // The dialog is still there, with what was typed.
   tab.press("escape")
@@ -58,7 +59,7 @@ test "an earlier leaving time is asked about only if it's before the locked sess
 test "if the others can go ahead, only the one who leaves is named" {
   tab = open_day(locked_day(fewest: 2))
   have_di_leave_at(tab, "11:00")
-  expect tab.is_visible("Azure at 10:00 is locked, and would lose Di. {forgotten}")
+  expect question(tab) == "Azure at 10:00 is locked, and would lose Di. {forgotten}"
   tab.click("Save anyway")
   expect has_total(tab, 300)
 }
@@ -74,7 +75,7 @@ test "a longer teaching time is asked about, if a locked player can't stay for i
   open_editor(tab, "Games", "Azure")
   tab.type("Time to teach", "30 min")
   tab.click("Save")
-  expect tab.is_visible(all_three)
+  expect question(tab) == all_three
   tab.click("Save anyway")
   expect has_total(tab, 180)
 }
@@ -83,7 +84,7 @@ test "a table's sessions and its locked seats are in one question" {
   tab = open_with_di_leaving_just_after()
   open_editor(tab, "Tables", "Table 0")
   tab.click("Remove")
-  expect tab.is_visible("This also removes 2 sessions. {all_three}")
+  expect question(tab) == "This also removes 2 sessions. {all_three}"
   tab.click("Remove anyway")
   expect tab.count(css("dialog")) == 0 and saved_day(tab).tables.is_empty()
 }
@@ -94,9 +95,8 @@ test "a later lock that needs the lost lesson is named too" {
   later.lock(people([1]))
   tab = open_day(day.with_sessions([later]))
   have_di_leave_at(tab, "11:00")
-  expect tab.texts(css("dialog p")) == [
-    "Azure at 10:00 is locked, and would lose Bo, Cy and Di. Azure at 12:00 is locked, and would lose Bo. If they have been played, that will be forgotten.",
-  ]
+  expect question(tab)
+    == "Azure at 10:00 is locked, and would lose Bo, Cy and Di. Azure at 12:00 is locked, and would lose Bo. If they have been played, that will be forgotten."
 }
 
 test "nothing is asked about a seat that isn't locked, or when a session itself is changed" {
@@ -207,15 +207,13 @@ test "no change to a person, a game or a table costs a locked seat that the host
   tab = open_day(day)
   for change in Change.all {
     attempt(tab, day, change, edit rng)
-    var question = ""
+    asked = question(tab)
     if tab.count(css("dialog")) > 0 {
       expect saved_day(tab) == day
-      question = tab.texts(css("dialog:not(:has(input)) p")).join("")
       tab.click(if tab.is_visible("Save anyway") { "Save anyway" } else { "Remove anyway" })
     }
 
-    told =
-      question.split('.').list().map(it => "{it.trim()}").filter(it => it.contains("is locked"))
+    told = asked.split('.').list().map(it => "{it.trim()}").filter(it => it.contains("is locked"))
     expect told == sentences_for_lost_seats(day, saved_day(tab)) and tab.count(css("dialog")) == 0
     if saved_day(tab) != day { tab.click("Undo") }
     expect saved_day(tab) == day and tab.is_disabled("Undo")
