@@ -20,6 +20,21 @@ It opens on a sample day, which has one table that can't fill. To begin your own
 - **Before a change to a person, a game or a table costs anyone a locked seat,** the page asks, and names each session with those who'd lose their seats. A lock still has to keep the rules of seating, so if you agree, it's forgotten that they played there. Changing a session itself, Undo, Redo and the Day menu don't ask this.
 - **Day** saves or opens a file, or plans the next meeting, where today's players are no longer new. Any change can be undone until you reload, or another tab changes the day, which also closes any dialog or question.
 
+## Once the cards are out
+
+**Mark as handed out,** under Handouts, remembers everyone's card and changes no seat. Pressing it again remembers the cards as they are then, and **Take back** forgets them. Each is one step of Undo. They're saved with the day, and the next meeting has none.
+
+A handed-out seat is a player at a session. It follows the session when that's moved or edited, unless its game changes. It's remembered while it can't be had, so reversing a change brings it back. Nobody and nothing that's added later inherits one. While cards are out, this is the order of importance:
+
+1. The rules of seating, and locks.
+2. Filling sessions. One that wasn't handed out never empties one that was, unless it's locked.
+3. Those you ask for.
+4. Losing as few handed-out seats as possible.
+5. Giving as few new seats as possible. But someone who had no card then takes spare seats, wherever that changes no other card.
+6. Saving newcomers, and balancing minutes.
+
+**A list beside the board says who to tell,** and follows a drag. It names each person whose card has gained or lost a line, or has one whose times, game, table or part differ, with what's "No longer" true and what's true "Now". A new name or new hours are no change, and nobody who's away is listed. Handouts marks those cards "Changed", and **Only changed cards** shows and prints just those.
+
 ## The rules
 
 These are **proved**, for every seating that the page can work out:
