@@ -1,6 +1,7 @@
 // All that the host decides. Who sits where isn't kept here, since it's worked out from this.
 import json { Json }
 import ./clock { Span, TimeOfDay }
+import ./handouts { Handouts, Line }
 
 pub const most_seats = 12
 pub const shortest_play = 15
@@ -66,6 +67,7 @@ pub type Day {
   pub readonly games: Map<GameId, Game>,
   pub readonly tables: Map<TableId, Table>,
   pub readonly sessions: Map<SessionId, Session>,
+  pub readonly handouts: Handouts? = none,
 }
   claim every id, person in @people { person.id == id and Int(id) <= last_id }
   claim every id, table in @tables { table.id == id and Int(id) <= last_id }
@@ -79,6 +81,7 @@ pub type Day {
   // allow(slow-guard): it looks each mention up once.
   claim every _, session in @sessions { session.names_only(@people) }
   claim every _, session in @sessions { can_start_at(session.start) }
+  claim @handouts is not some(out) or every id, _ in out.cards { @people.has(id) }
 
 pub Day is Json
 
@@ -186,6 +189,9 @@ pub fn Day.is_away(self, id: PersonId) -> Bool {
 // Returns everyone who isn't away.
 pub fn Day.attending(self) -> List<Person> { @people.values().filter(person => not person.is_away) }
 
+// Someone who had no card counts as having had an empty one.
+pub fn Day.card_held_by(self, id: PersonId) -> List<Line> { @handouts?.cards.get(id) else [] }
+
 pub fn Day.games_by(self, designer: PersonId) -> List<Game> {
   @games.values().filter(game => game.designer == designer)
 }
@@ -211,20 +217,27 @@ pub fn Day.longest_span(self, session: Session) -> Span {
   session.span(if session.audience is :experienced { 0 } else { @game(session.game).teach_minutes })
 }
 
-// Returns a number that nothing in this day has as its id.
+// Returns a number that nothing in this day has as its id, or had when the cards were handed out.
 pub fn Day.unused_id(self) -> Int {
   claim not @people.has(PersonId(result)) and not @games.has(GameId(result))
   claim not @tables.has(TableId(result)) and not @sessions.has(SessionId(result))
+  claim every id, _ in @people {
+    every line in @card_held_by(id) {
+      Int(line.session) != result and Int(line.game) != result and Int(line.table) != result
+    }
+  }
 
   var highest = 0
   for id, _ in @people { highest = max(highest, Int(id)) }
   for id, _ in @games { highest = max(highest, Int(id)) }
   for id, _ in @tables { highest = max(highest, Int(id)) }
   for id, _ in @sessions { highest = max(highest, Int(id)) }
+  on_cards = @handouts?.ids() else []
+  for id in on_cards { highest = max(highest, id) }
 
   // Only a file that was edited by hand can have run out of numbers, and then they start again.
   var id = if highest < last_id { highest + 1 } else { 0 }
-  while @uses(id) { id += 1 }
+  while @uses(id) or on_cards.has(id) { id += 1 }
   id
 }
 
@@ -277,6 +290,22 @@ pub fn Day.with_sessions(take self, sessions: [Session]) -> Day {
   self
 }
 
+pub fn Day.hand_out(edit self, cards: Map<PersonId, List<Line>>) {
+  require cards.all((id, _) => @people.has(id))
+
+  @handouts = Handouts { cards }
+}
+
+pub fn Day.take_back(edit self) {
+  claim @handouts is none and @differs_only_in_handouts(old self)
+
+  @handouts = none
+}
+
+pub spec fn Day.differs_only_in_handouts(self, other: Day) -> Bool {
+  identical(self, Day { ..other, handouts: @handouts })
+}
+
 pub fn Day.clear_sessions(edit self) { @sessions = Map() }
 
 pub fn Day.remove_session(edit self, id: SessionId) {
@@ -320,6 +349,9 @@ pub fn Day.remove_person(edit self, id: PersonId) {
     not @games.has(session.game) or @sessions.get(session.id) == session.without(id)
   }
 
+  claim every other, _ in @people { @card_held_by(other) == (old self).card_held_by(other) }
+
+  if edit @handouts is some(out) { out.cards.retain((other, _) => other != id) }
   @games.retain((_, game) => game.designer != id)
   @sessions.retain((_, session) => @games.has(session.game))
   forget_past_player(edit @games, id)
@@ -330,6 +362,7 @@ pub fn Day.remove_person(edit self, id: PersonId) {
 fn Day.drop_person(edit self, id: PersonId) {
   proved require not mentions(self, id)
   claim identical(@games, old @games) and identical(@sessions, old @sessions)
+  claim identical(@handouts, old @handouts)
   claim @tables == old @tables and keeps_just(@people, old @people, it => it.id != id)
 
   @people.retain((other, _) => other != id)
@@ -368,6 +401,7 @@ spec fn mentions(day: Day, person: PersonId) -> Bool {
   any _, game in day.games { game.designer == person or game.known_by.has(person) }
     or any _, it in day.sessions { it.asked_for.has(person) or it.left_out.has(person) }
     or any _, it in day.sessions { it.set_aside.has(person) }
+    or (day.handouts is some(out) and out.cards.has(person))
 }
 
 spec fn keeps_just<K: Key, V: Equal>(

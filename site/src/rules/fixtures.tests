@@ -4,7 +4,9 @@ import ./day { Audience, Color, Day, Game, GameId, Person, PersonId, PlayMinutes
 import ./day {
   SessionId, Table, TableId, longest_play, longest_teaching, most_seats, shortest_play,
 }
+import ./cards
 import ./clock { Span, TimeOfDay, midnight }
+import ./plan { Plan }
 
 pub fn at(hour: Int, minute: Int = 0) -> TimeOfDay { hour * 60 + minute }
 
@@ -65,6 +67,33 @@ pub fn book(
   })
 
   id
+}
+
+pub fn hand_out(day: Day) -> Day { cards.handed_out(Plan.of(day).schedule) }
+
+// The ticket's day, before its cards are out. Flo leaves at 12:00, and these are asked for.
+// - Cy, Di and Ed at Azure, at 10:00 on Left, which is for 2–3 of anyone.
+// - Cy and Di at Bramble, at 12:00 on Right, which is for 2 of anyone.
+// - Cy and Di at Azure, at 14:00 on Left, which is for 2 who know it.
+pub fn requested_day() -> Day {
+  var day = room(6, games: 2)
+  set_hours(edit day, 5, at(10), at(12))
+  for number, name in ["Left", "Right"] { day.put_table(Table { id: TableId(number), name }) }
+  for (id, asked_for) in [
+    (book(edit day, 0, at(10), (2, 3)), people([2, 3, 4])),
+    (book(edit day, 1, at(12), (2, 2)), people([2, 3])),
+    (book(edit day, 0, at(14), (2, 2), audience: :experienced), people([2, 3])),
+  ] {
+    day.put_session(Session { ..day.session(id), asked_for })
+  }
+
+  day
+}
+
+// The same, with those seats handed out and every request cleared.
+pub fn handed_out_day() -> Day {
+  day = hand_out(requested_day())
+  day.with_sessions(day.sessions.values().map(it => Session { ..it, asked_for: [] }))
 }
 
 // Over half of the people come late or leave early, the games take 10 to 30 minutes to teach, and a

@@ -2,11 +2,11 @@
 import ./day { Day, Game, PersonId }
 import ./schedule { Schedule, Sitting }
 
-// Returns a day with the same people, games and tables, and no sessions.
+// Returns a day with the same people, games and tables, and no sessions or cards.
 pub fn after(schedule: Schedule) -> Day {
   claim identical(result.people, schedule.day.people)
   claim identical(result.tables, schedule.day.tables)
-  claim result.sessions.is_empty()
+  claim result.sessions.is_empty() and result.handouts is none
   claim every id, _ in result.games { schedule.day.games.has(id) }
   claim every id, game in schedule.day.games {
     result.games.get(id) is some(next) and remembers(next, game, schedule.sittings)
@@ -21,6 +21,7 @@ pub fn after(schedule: Schedule) -> Day {
   var day = schedule.day
   day.title = "The next playtest day"
   day.clear_sessions()
+  day.take_back()
   for _, game in schedule.day.games { day.put_game(with_new_players(game, schedule.sittings)) }
   day
 }

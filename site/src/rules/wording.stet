@@ -1,6 +1,6 @@
 // The words in which the page describes a plan.
 import ./clock { time_label }
-import ./day { Audience, Day, PersonId, Session, SessionId }
+import ./day { Audience, Day, Session, SessionId }
 import ./losses { Loss }
 import ./plan { Plan }
 import ./schedule { Sitting }
@@ -52,11 +52,6 @@ pub fn summary(plan: Plan) -> Text {
   }
 
   "{taken} of {offered.with_noun("seat")} taken, in {sittings.size.with_noun("session")}. {ending}"
-}
-
-pub fn part_in(sitting: Sitting, person: PersonId) -> Text {
-  if person == sitting.game.designer { return "you run it" }
-  if sitting.newcomers.has(person) { "new to you" } else { "you know it" }
 }
 
 // Returns the whole schedule as plain text.

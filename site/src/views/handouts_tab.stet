@@ -1,6 +1,7 @@
 // A card for each person who isn't away, which says where to be and when.
 import browser
 import widgets/toasts
+import ../rules/cards
 import ../rules/day { Person }
 import ../rules/wording
 import ../store
@@ -28,24 +29,22 @@ pub view HandoutsTab() {
 }
 
 view Handout(person: Person) {
-  itinerary = store.plan.schedule.itinerary(person.id)
+  card = cards.card_for(store.plan.schedule, person.id)
 
   <article class="panel">
     <header><h2>{person.name}</h2><span class="hint">{person.hours().label()}</span></header>
-    if itinerary.is_empty() {
+    if card.is_empty() {
       <p class="hint">"You aren't seated yet, so ask the host."</p>
     }
-    for sitting in itinerary key sitting.session.id {
+    for line in card key line.session {
       <div
         class="stop"
-        data-color={sitting.game.color}
-        class.running={sitting.game.designer == person.id}
+        data-color={store.plan.day().game(line.game).color}
+        class.running={line.part is :runs}
       >
-        <span class="time">{sitting.span.label()}</span>
-        <strong><Meeple/>{sitting.game.title}</strong>
-        <span class="hint">
-          "{store.plan.day().table(sitting.session.table).name} · {wording.part_in(sitting, person.id)}"
-        </span>
+        <span class="time">{line.span.label()}</span>
+        <strong><Meeple/>{line.title}</strong>
+        <span class="hint">"{line.table_name} · {line.part.label}"</span>
       </div>
     }
   </article>
