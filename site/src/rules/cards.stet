@@ -1,7 +1,10 @@
 // What each person's card says, and how that differs from the one that they were handed.
-import ./day { Day, PersonId }
+import ./day { Day, Person, PersonId }
 import ./handouts { Handouts, Line, Part }
 import ./schedule { Schedule, Sitting }
+
+// What someone has to be told. Each list is in order of its lines' starts.
+pub data Change { person: Person, no_longer: List<Line>, now: List<Line> }
 
 // Returns a line for each session that the person plays or runs, in order of their starts.
 pub fn card_for(schedule: Schedule, person: PersonId) -> List<Line> {
@@ -39,4 +42,65 @@ pub fn handed_out(schedule: Schedule) -> Day {
 
   day.hand_out(cards)
   day
+}
+
+// Returns a change for each person whose card has changed, in the order of the day's people.
+pub fn changes(schedule: Schedule) -> List<Change> {
+  spec day = schedule.day
+  claim result.map(it => it.person) == day.people.values().filter(it => {
+    day.handouts is not none and not it.is_away and has_changed(schedule, it.id)
+  })
+
+  // Someone who crosses out and adds the lines that they're told has a card that's right.
+  claim every change in result {
+    (held, wanted) = (day.card_held_by(change.person.id), card_for(schedule, change.person.id))
+    are_just_the_missing(change.no_longer, held, wanted)
+      and are_just_the_missing(change.now, wanted, held)
+  }
+
+  if schedule.day.handouts is none { return [] }
+  schedule.day.attending()
+    .map(person => change_for(schedule, person))
+    .filter(change => not change.no_longer.is_empty() or not change.now.is_empty())
+}
+
+fn change_for(schedule: Schedule, person: Person) -> Change {
+  (held, wanted) = (schedule.day.card_held_by(person.id), card_for(schedule, person.id))
+  Change { person, no_longer: missing(held, wanted), now: missing(wanted, held) }
+}
+
+// Returns the lines that the card lacks. Names don't count, and nor does which session a line is
+// for, since a card doesn't show that.
+fn missing(lines: [Line], card: [Line]) -> List<Line> {
+  claim are_just_the_missing(result, lines, card)
+
+  lines
+    .filter(line => {
+      not card.any(it => {
+        (it.span, it.game, it.table, it.part) == (line.span, line.game, line.table, line.part)
+      })
+    })
+    .sorted_by(line => line.span.start)
+}
+
+// The claims use these definitions of their own, so that a slip in the code can't change them too.
+spec fn has_changed(schedule: Schedule, person: PersonId) -> Bool {
+  (held, wanted) = (schedule.day.card_held_by(person), card_for(schedule, person))
+  any line in held { not says(wanted, line) } or any line in wanted { not says(held, line) }
+}
+
+spec fn says(card: [Line], line: Line) -> Bool {
+  any it in card {
+    it.span.start == line.span.start
+      and it.span.end == line.span.end
+      and it.game == line.game
+      and it.table == line.table
+      and it.part == line.part
+  }
+}
+
+spec fn are_just_the_missing(found: [Line], lines: [Line], card: [Line]) -> Bool {
+  every line in found { lines.has(line) and not says(card, line) }
+    and every line in lines { says(card, line) or found.has(line) }
+    and every at in 1..found.size { found[at - 1].span.start <= found[at].span.start }
 }

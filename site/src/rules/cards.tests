@@ -1,5 +1,6 @@
 import json
-import ./day { GameId, TableId }
+import ./day { Game, GameId, Session, SessionId, Table, TableId }
+import ./fixtures { at, set_known_by }
 import ./fixtures { hand_out, handed_out_day, people, requested_day, set_away, set_hours }
 import ./next_day
 import ./plan { Plan }
@@ -46,6 +47,85 @@ test "the id of something that's gone isn't given out again while it's on a card
 test "someone who takes a removed person's id doesn't get their card" {
   var day = handed_out_day()
   day.remove_person(PersonId(4))
-  set_hours(edit day, 4, 600, 1080)
+  set_hours(edit day, 4, at(10), at(18))
   expect day.handouts?.cards.keys() == people([0, 1, 2, 3, 5])
+}
+
+// Only those who are asked for may play on this day, so it's plain who sits where.
+fn fixed_day() -> Day {
+  day = requested_day()
+  hand_out(day.with_sessions(day.sessions.values().map(session => {
+    Session { ..session, left_out: day.people.keys().filter(it => not session.asked_for.has(it)) }
+  })))
+}
+
+fn told(day: Day) -> List<Text> {
+  changes(Plan.of(day).schedule).flat_map(change => {
+    words(change.no_longer).map(it => "{change.person.name} loses {it}")
+      + words(change.now).map(it => "{change.person.name} gains {it}")
+  })
+}
+
+test "new names and hours change no card, and nor does anything while none are out" {
+  var day = fixed_day()
+  day.put_table(Table { id: TableId(0), name: "Porch" })
+  day.put_game(Game { ..day.game(GameId(0)), title: "Amber", color: :red })
+  day.put_person(Person { ..day.person(PersonId(2)), name: "Cyrus", leaves: at(16) })
+  expect told(day) == [] and told(requested_day()) == []
+}
+
+test "a line changes with its times, its table or its part" {
+  day = fixed_day()
+  last = day.sessions_in_order()[2]
+  expect told(day.with_sessions([Session { ..last, play_minutes: 90 }]))[..2] == [
+    "Ann loses 14:00–15:00 Azure, Left, you run it",
+    "Ann gains 14:00–15:30 Azure, Left, you run it",
+  ]
+  expect told(day.with_sessions([Session { ..last, table: TableId(1) }]))[..2] == [
+    "Ann loses 14:00–15:00 Azure, Left, you run it",
+    "Ann gains 14:00–15:00 Azure, Right, you run it",
+  ]
+
+  var known = day
+  set_known_by(edit known, 0, [4])
+  expect told(known) == [
+    "Ed loses 10:00–11:15 Azure, Left, new to you",
+    "Ed gains 10:00–11:15 Azure, Left, you know it",
+  ]
+}
+
+test "a line changes with its game, even if that has the same designer and name" {
+  var day = fixed_day()
+  day.put_game(Game { ..day.game(GameId(1)), id: GameId(20) })
+  day.put_session(Session { ..day.sessions_in_order()[1], game: GameId(20) })
+  expect changes(Plan.of(day).schedule).map(it => it.person.name) == ["Bo", "Cy", "Di"]
+}
+
+test "a session that's drawn again just as it was changes no card" {
+  var day = fixed_day()
+  last = day.sessions_in_order()[2]
+  day.remove_session(last.id)
+  day.put_session(Session { ..last, id: SessionId(day.unused_id()) })
+  expect told(day) == []
+}
+
+test "a table that's gone is still named, and nobody who's away or removed is listed" {
+  var day = fixed_day()
+  day.remove_table(TableId(0))
+  day.remove_person(PersonId(3))
+  for person in [1, 2] { set_away(edit day, person) }
+  expect told(day) == [
+    "Ann loses 10:00–11:15 Azure, Left, you run it",
+    "Ann loses 14:00–15:00 Azure, Left, you run it",
+    "Ed loses 10:00–11:15 Azure, Left, new to you",
+  ]
+}
+
+test "someone who had no card is listed only once they have a seat" {
+  var day = fixed_day()
+  set_hours(edit day, 6, at(16), at(18))
+  expect told(day) == []
+  set_hours(edit day, 6, at(10), at(12))
+  day.put_session(Session { ..day.sessions_in_order()[0], most: 4 })
+  expect told(day) == ["Gus gains 10:00–11:15 Azure, Left, new to you"]
 }
