@@ -83,6 +83,25 @@ pub fn Solver.solve(edit self, wanted: [Fact], step_limit: Int?) -> Bool {
   false
 }
 
+// Goes from an answer to one in which as many of the facts hold as can, and from then on allows
+// none with fewer. If the steps run out, it settles for the most that it has found.
+pub fn Solver.maximize(edit self, facts: [Fact], step_limit: Int?) {
+  possible = facts.filter(fact => not @is_ruled_out(fact))
+  loop {
+    // With all the others held there's little to search, so these are seldom cut short.
+    for fact in possible {
+      if not @holds[fact] {
+        _ = @solve(possible.filter(it => @holds[it]) + [fact], step_limit)
+      }
+    }
+
+    // The rule asks for one more than there are, unless it's excused.
+    is_excused = @add_fact(true)
+    @at_least(possible.count(fact => @holds[fact]) + 1, possible + [is_excused])
+    if not @solve([opposite(is_excused)], step_limit) { return @always(is_excused) }
+  }
+}
+
 // A search can get lost after a bad first choice. So it starts over, with more steps each time, and
 // then begins with the rules that gave it trouble.
 fn Solver.search_afresh(edit self, step_limit: Int?) -> Outcome {

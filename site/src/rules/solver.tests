@@ -12,11 +12,14 @@ fn some_facts(edit rng: random.Rng, count: Int) -> List<Fact> {
   List.filled_by(count, _ => rng.below(2 * fact_count))
 }
 
-test "as rules are added, it finds an answer just when trying them all does" (seed: u64) {
-  answers = List.filled_by(1 << fact_count, bits => {
+fn every_answer() -> List<List<Bool>> {
+  List.filled_by(1 << fact_count, bits => {
     List.filled_by(2 * fact_count, fact => (bits >> (fact / 2)) & 1 == fact % 2)
   })
+}
 
+test "as rules are added, it finds an answer just when trying them all does" (seed: u64) {
+  answers = every_answer()
   var rng = random.new(seed), solver = Solver(), rules = List<PlainRule>()
   for _ in 0..fact_count { _ = solver.add_fact(rng.below(2) == 0) }
   for _ in 0..16 {
@@ -50,4 +53,36 @@ test "a fact that always holds outlasts a search that fails" {
   solver.always(fact)
   expect not solver.solve([opposite(fact)], none)
   expect solver.solve([], none) and solver.holds[fact]
+}
+
+test "it makes the most of one goal, and then of each next one at no cost to those" (seed: u64) {
+  var rng = random.new(seed), solver = Solver(), rules = List<PlainRule>()
+  for _ in 0..fact_count { _ = solver.add_fact(rng.below(2) == 0) }
+  for _ in 0..6 {
+    facts = some_facts(edit rng, rng.between(2, 5))
+    needed = rng.between(1, facts.size / 2)
+    solver.at_least(needed, copy facts)
+    rules.push(PlainRule { needed, facts })
+  }
+
+  if not solver.solve([], none) { return }
+  for _ in 0..3 {
+    goal = some_facts(edit rng, rng.between(0, 6))
+    counts =
+      every_answer().filter(it => are_kept(rules, it)).map(it => goal.count(fact => it[fact]))
+    solver.maximize(goal, none)
+    rules.push(PlainRule { needed: counts.max() else panic("there's an answer"), facts: goal })
+    expect are_kept(rules, solver.holds)
+  }
+}
+
+test "it gives up one fact for two, but with no steps it keeps what it had" {
+  var solver = Solver()
+  facts = [true, false, false].map(guess => solver.add_fact(guess))
+  for other in facts[1..] { solver.not_all([facts[0], other]) }
+  var hurried = copy solver
+  hurried.maximize(facts, 0)
+  solver.maximize(facts, none)
+  expect facts.map(it => solver.holds[it]) == [false, true, true]
+  expect facts.count(it => hurried.holds[it]) >= 1 and hurried.solve([], 1)
 }
