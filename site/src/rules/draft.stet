@@ -3,6 +3,7 @@
 // since a Schedule checks whatever comes of it.
 import ./clock { Span }
 import ./day { Day, Game, Person, PersonId, Session }
+import ./handouts { Line }
 
 // A session's position among the day's sessions, in order of their starts.
 pub type Slot = Size
@@ -11,7 +12,16 @@ pub type Slot = Size
 pub type Attendee = Size
 
 // `knew_before` says, for each attendee, whether they knew the game before today.
-pub data Booking { session: Session, game: Game, designer: Attendee, knew_before: List<Bool> }
+// `handed_out` has those whose cards seat them there, and `card_span` the times that the cards
+// give.
+pub data Booking {
+  session: Session,
+  game: Game,
+  designer: Attendee,
+  knew_before: List<Bool>,
+  handed_out: List<Attendee> = [],
+  card_span: Span? = none,
+}
 
 pub type Draft {
   // The planner copies a draft for each thing that it tries, so what never changes is shared.
@@ -29,10 +39,16 @@ pub type Draft {
 
 pub fn Draft.new(day: Day) -> Draft {
   people = day.people.values()
+  cards = people.map(person => day.card_held_by(person.id))
   bookings = day.sessions_in_order().map(session => {
     game = day.game(session.game)
     designer = people.find_where(it => it.id == game.designer) else panic("a game has a designer")
-    Booking { session, game, designer, knew_before: people.map(it => game.was_known_by(it.id)) }
+    Booking {
+      session,
+      game,
+      designer,
+      knew_before: people.map(it => game.was_known_by(it.id)),
+    }.with_cards(cards)
   })
 
   Draft {
@@ -43,6 +59,33 @@ pub fn Draft.new(day: Day) -> Draft {
     people: Frozen.of(people),
     bookings: Frozen.of(bookings),
   }
+}
+
+// A line for another game doesn't count, though it will again if the game is changed back.
+fn Booking.with_cards(take self, cards: [List<Line>]) -> Booking {
+  for person, card in cards {
+    line = card.first_where(it => it.session == @session.id and it.game == @game.id) else continue
+    @card_span = line.span
+    if line.part is not :runs and person != @designer { @handed_out.push(person) }
+  }
+
+  self
+}
+
+// Returns a draft of the same day that has just these seats.
+pub fn Draft.with_seats(self, is_seated: fn(Attendee, Slot) -> Bool) -> Draft {
+  var draft = copy self
+  for person in @attendees() {
+    draft.write_diary(person, @slots().filter(slot => is_seated(person, slot)))
+  }
+
+  draft
+}
+
+pub fn Draft.was_handed_out(self, slot: Slot) -> Bool { @bookings[slot].card_span is not none }
+
+pub fn Draft.is_on_card(self, person: Attendee, slot: Slot) -> Bool {
+  @bookings[slot].handed_out.has(person)
 }
 
 pub fn Draft.session(self, slot: Slot) -> read Session { @bookings[slot].session }

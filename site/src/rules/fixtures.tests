@@ -2,7 +2,7 @@
 import random
 import ./day { Audience, Color, Day, Game, GameId, Person, PersonId, PlayMinutes, Seats, Session }
 import ./day {
-  SessionId, Table, TableId, longest_play, longest_teaching, most_seats, shortest_play,
+  SessionId, Table, TableId, Wish, longest_play, longest_teaching, most_seats, shortest_play,
 }
 import ./cards
 import ./clock { Span, TimeOfDay, midnight }
@@ -241,4 +241,47 @@ pub fn convention() -> Day {
   }
 
   day
+}
+
+// Makes one of the changes that a host might, after the cards are out. It keeps a small day small.
+pub fn upset(edit day: Day, edit rng: random.Rng) {
+  var person = copy (rng.choice(day.people.values()) else return)
+  var game = copy (rng.choice(day.games.values()) else return)
+  var session = copy (rng.choice(day.sessions.values()) else return)
+  (id, fewest) = (day.unused_id(), rng.between(1, 3))
+  start = (session.start + 15 * rng.between(-6, 6)).clamp(0, at(23, minute: 45))
+  time = rng.between(person.arrives, person.leaves - 1)
+  match rng.below(18) {
+    0 | 1 => person.is_away = not person.is_away
+    2 => person.arrives = time
+    3 => person.leaves = time + 1
+    4 if day.people.size != 6 => person = Person { ..person, id: PersonId(id), is_away: false }
+    4 | 5 => return day.remove_person(person.id)
+    6 | 7 => session.start = start
+    8 => session.play_minutes = 15 * rng.between(1, 8)
+    9 => session = Session { ..session, fewest, most: fewest + rng.below(3) }
+    10 => session.audience = Audience.all[rng.below(3)]
+    11 => session.game = game.id
+    12 => session.set_wish(person.id, :ask_for)
+    13 => session.set_wish(person.id, Wish.all[rng.below(3)])
+    14 => game.designer = person.id
+    15 => game.known_by.push(person.id)
+    else => {
+      if day.sessions.size == 5 { day.remove_session(session.id) }
+      (table, audience) = (rng.below(day.tables.size), Audience.all[rng.below(3)])
+      book(edit day, Int(game.id), start, (fewest, fewest + 1), audience: audience, table: table)
+      return
+    }
+  }
+
+  day.put_person(person)
+  day.put_game(game)
+  day.put_session(session)
+}
+
+// Hands the day's cards out, and then makes one to three changes.
+pub fn handed_out_and_changed(day: Day, seed: u64) -> Day {
+  var rng = random.new(seed +% 1), changed = hand_out(day)
+  for _ in 0..rng.between(1, 3) { upset(edit changed, edit rng) }
+  changed
 }

@@ -7,7 +7,7 @@ import ./plan { Plan }
 import ./schedule { Schedule }
 
 // The sessions are crowded into a few hours, so that they compete for people and tables.
-fn crowded_day(seed: u64, headcount: Int, session_count: Int) -> Day {
+pub fn crowded_day(seed: u64, headcount: Int, session_count: Int) -> Day {
   var rng = random.new(seed), day = room(headcount)
   for person in 0..headcount {
     if rng.below(3) > 0 { continue }
@@ -29,7 +29,7 @@ fn crowded_day(seed: u64, headcount: Int, session_count: Int) -> Day {
 }
 
 // Up to six people and five sessions, spread out so that a game can be taught and then tested.
-fn teaching_day(seed: u64) -> Day {
+pub fn teaching_day(seed: u64) -> Day {
   var rng = random.new(seed)
   (headcount, games) = (rng.between(4, 6), rng.between(1, 3))
   var day = club(edit rng, headcount, games)
@@ -66,12 +66,12 @@ fn cut_to_a_seating(take day: Day, seed: u64) -> Day {
   day
 }
 
-fn with_a_few_wishes(take day: Day, seed: u64) -> Day {
+pub fn with_a_few_wishes(take day: Day, seed: u64) -> Day {
   var rng = random.new(seed)
   day.with_sessions(rng.sample(with_wishes(day, seed).sessions.values(), 2))
 }
 
-fn with_wishes(take day: Day, seed: u64) -> Day {
+pub fn with_wishes(take day: Day, seed: u64) -> Day {
   var rng = random.new(seed)
   for id in day.sessions.keys() {
     var session = Session { ..day.session(id), is_locked: rng.below(5) == 0 }
@@ -86,16 +86,16 @@ fn with_wishes(take day: Day, seed: u64) -> Day {
 }
 
 // One or two are away, who may be designers, or be asked for or locked in.
-fn with_absences(take day: Day, seed: u64) -> Day {
+pub fn with_absences(take day: Day, seed: u64) -> Day {
   var rng = random.new(seed)
   for _ in 0..rng.between(1, 2) { set_away(edit day, rng.below(day.people.size)) }
   day
 }
 
-data Seat { session: SessionId, person: PersonId }
+pub data Seat { session: SessionId, person: PersonId }
 
 // Returns the seats that the host asked for or locked, at the sessions that go ahead.
-fn wishes(schedule: Schedule, are_met: Bool = true) -> List<Seat> {
+pub fn wishes(schedule: Schedule, are_met: Bool = true) -> List<Seat> {
   schedule.sittings.flat_map(sitting => {
     sitting.session.asked_for
       .filter(person => sitting.players.has(person) == are_met)
@@ -105,7 +105,7 @@ fn wishes(schedule: Schedule, are_met: Bool = true) -> List<Seat> {
 
 // Whether any seating at all fills these sessions, and has the seats that are to be kept. It tries
 // every group of people at each.
-fn can_all_fill(kept: [Seat], schedule: Schedule, sessions: [Session]) -> Bool {
+pub fn can_all_fill(kept: [Seat], schedule: Schedule, sessions: [Session]) -> Bool {
   session = sessions.first() else return true
   everyone = schedule.day.people.keys()
   for group in 0..(1 << everyone.size) {
@@ -128,11 +128,11 @@ fn could_fill_another(schedule: Schedule) -> Bool {
   })
 }
 
-fn missed_a_seating(day: Day) -> Bool { could_fill_another(Plan.of(day).schedule) }
+pub fn missed_a_seating(day: Day) -> Bool { could_fill_another(Plan.of(day).schedule) }
 
 // Whether someone who was asked for could have had their seat, at no cost to a session that goes
 // ahead or to another wish.
-fn missed_a_wish(day: Day) -> Bool {
+pub fn missed_a_wish(day: Day) -> Bool {
   schedule = Plan.of(day).schedule
   sessions = schedule.sittings.map(it => it.session)
   wishes(schedule, are_met: false).any(seat => {
@@ -141,7 +141,7 @@ fn missed_a_wish(day: Day) -> Bool {
 }
 
 // A Plan hides a slip of the planner's, so this compares it with what was proposed.
-fn is_accepted(day: Day) -> Bool {
+pub fn is_accepted(day: Day) -> Bool {
   (proposal, plan) = (propose(day), Plan.of(day))
   proposal.players == Map.of(plan.schedule.sittings, it => (it.session.id, it.players))
     and proposal.shortfalls == plan.shortfalls
@@ -177,7 +177,7 @@ test "a locked morning stays as it is when the afternoon goes" (seed: u64, headc
   }
 }
 
-fn seeds(count: Int) -> List<u64> { List.filled_by(count, seed => u64(seed)) }
+pub fn seeds(count: Int) -> List<u64> { List.filled_by(count, seed => u64(seed)) }
 
 test "on 3,000 small, crowded days, what can't fill couldn't have under any seating" {
   set_time_limit(5m)
@@ -301,7 +301,7 @@ test "a table that's refilled by way of a lesson isn't refilled again" {
 
 // Whether the host can lock any session that goes ahead, once it has been played, and still see the
 // players and times of every table that had sat down by then.
-fn can_be_locked(day: Day) -> Bool {
+pub fn can_be_locked(day: Day) -> Bool {
   plan = Plan.of(day)
   plan.schedule.sittings.all(sitting => {
     var session = copy sitting.session
@@ -360,7 +360,7 @@ fn is_borne_out(plan: Plan, session: Session, shortfall: Shortfall) -> Bool {
   }
 }
 
-fn has_a_false_reason(day: Day) -> Bool {
+pub fn has_a_false_reason(day: Day) -> Bool {
   plan = Plan.of(day)
   plan.shortfalls.any((id, shortfall) => not is_borne_out(plan, day.session(id), shortfall))
 }

@@ -82,7 +82,7 @@ fn passed_over(draft: Draft, slot: Slot) -> List<Attendee> {
 }
 
 // Fills the seat for good, if that can be done while the waiting slots stay closed.
-fn secure(edit puzzle: Puzzle, seat: Fact, waiting: [Slot], limit: Int?) -> Bool {
+pub fn secure(edit puzzle: Puzzle, seat: Fact, waiting: [Slot], limit: Int?) -> Bool {
   closed = waiting.map(slot => opposite(puzzle.goes_ahead[slot]))
   if not puzzle.solver.solve([seat] + closed, limit) { return false }
   puzzle.solver.always(seat)

@@ -1,0 +1,97 @@
+// Seats a day whose cards are out. Each aim in turn is met as far as it can be, and is then a rule
+// for those that follow.
+import ./draft { Attendee, Draft, Slot }
+import ./puzzle { Puzzle }
+import ./reseating
+import ./solver { Fact, opposite }
+
+// Returns a seating of the sessions that are to go ahead. `usual` is the day as it would be seated
+// with no cards out, and locked sessions keep the players that they have there.
+pub fn with_sessions_chosen(usual: Draft, turns: [Slot], limit: Int?) -> Draft {
+  var puzzle = starting_point(usual, limit)
+  handed_out = turns.filter(slot => usual.was_handed_out(slot))
+  others = turns.filter(slot => not handed_out.has(slot))
+
+  // The others stay closed at first, or one could take a side by teaching some of the players.
+  closed = others.filter(slot => not usual.session(slot).is_locked)
+  open_each(edit puzzle, handed_out, closed, limit)
+  if not closed.is_empty() { open_each(edit puzzle, handed_out, [], limit) }
+
+  // A request that's on a card gives way only to a session that would fill with no cards out.
+  open_each(edit puzzle, others.filter(slot => usual.is_open(slot)), [], limit)
+  puzzle.solver.maximize(requests_on_cards(puzzle, usual), limit)
+  open_each(edit puzzle, others.filter(slot => not usual.is_open(slot)), [], limit)
+  answer(puzzle, usual)
+}
+
+// Returns the best seating of the draft's open sessions.
+pub fn with_players_chosen(draft: Draft, turns: [Slot], limit: Int?) -> Draft {
+  var puzzle = Puzzle.of(draft)
+  keep_locked_seats(edit puzzle, draft)
+  for slot, goes_ahead in puzzle.goes_ahead {
+    puzzle.solver.always(if draft.is_open(slot) { goes_ahead } else { opposite(goes_ahead) })
+  }
+
+  puzzle.solver.maximize(requests_on_cards(puzzle, draft), limit)
+  for slot in turns {
+    asked_for = draft.attendees().filter(person => draft.is_fixed(person, slot))
+    puzzle.solver.maximize(asked_for.map(person => puzzle.seats[slot][person]), limit)
+  }
+
+  puzzle.solver.maximize(
+    seats_where(puzzle, draft, (person, slot) => draft.is_on_card(person, slot)),
+    limit,
+  )
+  new_seats = seats_where(puzzle, draft, (person, slot) => not draft.is_on_card(person, slot))
+  puzzle.solver.maximize(new_seats.map(opposite), limit)
+  answer(puzzle, draft)
+}
+
+// Returns a puzzle whose answer is near to the cards, or is the usual seating if none is found.
+fn starting_point(usual: Draft, limit: Int?) -> Puzzle {
+  var puzzle = Puzzle.of(usual.with_seats((person, slot) => {
+    usual.is_on_card(person, slot)
+      or (person == usual.designer(slot) and usual.was_handed_out(slot))
+  }))
+
+  keep_locked_seats(edit puzzle, usual)
+  if puzzle.solver.solve([], limit) { return puzzle }
+  puzzle = Puzzle.of(usual)
+  keep_locked_seats(edit puzzle, usual)
+  puzzle
+}
+
+fn keep_locked_seats(edit puzzle: Puzzle, draft: Draft) {
+  for person, diary in draft.diaries {
+    for slot in diary {
+      if draft.session(slot).is_locked { puzzle.solver.always(puzzle.seats[slot][person]) }
+    }
+  }
+}
+
+fn open_each(edit puzzle: Puzzle, slots: [Slot], closed: [Slot], limit: Int?) {
+  for slot in slots {
+    _ = reseating.secure(edit puzzle, puzzle.goes_ahead[slot], closed, limit)
+  }
+}
+
+fn requests_on_cards(puzzle: Puzzle, draft: Draft) -> List<Fact> {
+  seats_where(
+    puzzle,
+    draft,
+    (person, slot) => draft.is_on_card(person, slot) and draft.is_fixed(person, slot),
+  )
+}
+
+// It leaves out the designers' seats.
+fn seats_where(puzzle: Puzzle, draft: Draft, passes: fn(Attendee, Slot) -> Bool) -> List<Fact> {
+  draft.slots().flat_map(slot => {
+    draft.attendees()
+      .filter(person => person != draft.designer(slot) and passes(person, slot))
+      .map(person => puzzle.seats[slot][person])
+  })
+}
+
+fn answer(puzzle: Puzzle, draft: Draft) -> Draft {
+  draft.with_seats((person, slot) => puzzle.solver.holds[puzzle.seats[slot][person]])
+}

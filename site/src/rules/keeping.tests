@@ -1,0 +1,195 @@
+import ./day { Day, GameId, PersonId, Session, SessionId }
+import ./fixtures { at, book, handed_out_day, people, room, set_away, set_hours, set_known_by }
+import ./fixtures { hand_out, handed_out_and_changed, odd_day, usual_day }
+import ./plan { Plan }
+import ./planner { Seat, can_all_fill, crowded_day, seeds, teaching_day, wishes }
+import ./schedule { Schedule }
+
+// Returns each session's players, in order of their starts.
+pub fn seating(day: Day) -> List<List<Int>> {
+  schedule = Plan.of(day).schedule
+  day.sessions_in_order().map(it => (schedule.sitting(it.id)?.players else []).map(id => Int(id)))
+}
+
+test "the seats stay once the requests are cleared, and a spare one stays empty" {
+  var day = handed_out_day()
+  expect seating(day) == [[2, 3, 4], [2, 3], [2, 3]]
+  set_away(edit day, 4)
+  expect seating(day) == [[2, 3], [2, 3], [2, 3]]
+}
+
+test "a session whose game changes has no seats handed out, until it's changed back" {
+  day = handed_out_day()
+  first = day.sessions_in_order()[0]
+  changed = day.with_sessions([Session { ..first, game: GameId(1), fewest: 1 }])
+  expect seating(changed)[0].size == 1
+  expect seating(changed.with_sessions([first])) == seating(day)
+}
+
+test "a session that's added in place of another has only its fewest players" {
+  var day = handed_out_day()
+  day.remove_session(day.sessions_in_order()[2].id)
+  book(edit day, 0, at(14), (1, 2), audience: :experienced)
+  expect seating(day)[2].size == 1
+}
+
+test "but it has more if another session needs them taught there" {
+  var day = hand_out(room(5, games: 1))
+  book(edit day, 0, at(10), (1, 4))
+  book(edit day, 0, at(14), (3, 4), audience: :experienced)
+  expect seating(day).map(it => it.size) == [3, 3]
+}
+
+test "a new first-impression test empties a handed-out session only once it's locked" {
+  var day = handed_out_day()
+  var added = copy day.session(book(edit day, 1, at(10), (3, 3), audience: :newcomers))
+  expect seating(day) == [[2, 3, 4], [], [2, 3], [2, 3]]
+  added.lock(people([3, 4, 5]))
+  expect seating(day.with_sessions([added]))[..2] == [[], [3, 4, 5]]
+}
+
+test "a new lesson fills a handed-out session, but not if that would empty another" {
+  var day = room(4, games: 2)
+  set_known_by(edit day, 0, [3])
+  first = book(edit day, 0, at(13), (1, 1), audience: :experienced)
+  book(edit day, 1, at(15), (1, 1), table: 0)
+  day = hand_out(day)
+  set_away(edit day, 3)
+  book(edit day, 0, at(10), (1, 1))
+  expect seating(day) is [[_], [_], [_]]
+  expect seating(day.with_sessions([Session { ..day.session(first), start: at(15) }]))
+    is [[_], [], [_]]
+}
+
+// Bo, Cy and Di know Azure, but Bo leaves before the second session, so that needs Ed to learn it.
+fn day_that_needs_ed_taught() -> Day {
+  var day = room(5, games: 1)
+  set_hours(edit day, 1, at(10), at(14))
+  set_known_by(edit day, 0, [1, 2, 3])
+  book(edit day, 0, at(13), (3, 3))
+  book(edit day, 0, at(16), (3, 3), audience: :experienced)
+  day
+}
+
+fn asking_for_bo(day: Day) -> Day {
+  day.with_sessions([Session { ..day.sessions_in_order()[0], asked_for: people([1]) }])
+}
+
+test "a new request never empties a handed-out session, though one that's on a card stays" {
+  day = day_that_needs_ed_taught()
+  expect seating(asking_for_bo(hand_out(day))) == [[2, 3, 4], [2, 3, 4]]
+  var asked = hand_out(asking_for_bo(day))
+  set_hours(edit asked, 2, at(11), at(18))
+  expect seating(asked) == [[1, 2, 3], []]
+}
+
+test "a request that's on a card gives way to a session that would fill with no cards out" {
+  var day = hand_out(fixtures.requested_day())
+  book(edit day, 1, at(10), (2, 2), audience: :newcomers)
+  expect seating(day) == [[2, 3], [4, 5], [2, 3], [2, 3]]
+}
+
+// The rest compare the planner with trying every seating, by the ticket's own words.
+fn has_line_for(day: Day, person: PersonId, session: Session, as_player: Bool) -> Bool {
+  day.card_held_by(person).any(line => {
+    line.session == session.id
+      and line.game == session.game
+      and (not as_player or line.part is not :runs)
+  })
+}
+
+fn was_handed_out(day: Day, session: Session) -> Bool {
+  day.people.keys().any(person => has_line_for(day, person, session, false))
+}
+
+fn holders(day: Day, session: Session) -> List<PersonId> {
+  day.people.keys().filter(person => has_line_for(day, person, session, true))
+}
+
+// Returns how many handed-out seats are lost at these tables, and how many new ones are given.
+fn cost(schedule: Schedule) -> (Int, Int) {
+  var lost = 0, given = 0
+  for sitting in schedule.sittings {
+    held = holders(schedule.day, sitting.session)
+    lost += held.count(person => not sitting.players.has(person))
+    given += sitting.players.count(person => not held.has(person))
+  }
+
+  (lost, given)
+}
+
+// Whether any seating of these sessions has the seats that are to be kept, and costs less.
+fn can_cost_less(than: (Int, Int), kept: [Seat], schedule: Schedule, sessions: [Session]) -> Bool {
+  if cost(schedule) >= than { return false }
+  session = sessions.first() else return true
+  everyone = schedule.day.people.keys()
+  for group in 0..(1 << everyone.size) {
+    players = List
+      .filled_by(everyone.size, at => at)
+      .filter(at => (group >> at) & 1 == 1)
+      .map(at => everyone[at])
+    if not session.fewest <= players.size <= session.most { continue }
+    if kept.any(seat => seat.session == session.id and not players.has(seat.person)) { continue }
+    var next = schedule
+    if next.seat(session.id, players) and can_cost_less(than, kept, next, sessions[1..]) {
+      return true
+    }
+  }
+
+  false
+}
+
+fn costs_too_much(schedule: Schedule) -> Bool {
+  sessions = schedule.sittings.map(it => it.session)
+  can_cost_less(cost(schedule), wishes(schedule), Schedule(schedule.day), sessions)
+}
+
+// Whether a handed-out session is unfilled that could go ahead but for a request, or for sessions
+// that are neither handed out nor locked.
+fn empties_a_handed_out_session(schedule: Schedule) -> Bool {
+  day = schedule.day
+  locked_seats = wishes(schedule).filter(seat => day.session(seat.session).is_locked)
+  sessions = day.sessions_in_order().filter(it => it.is_locked or was_handed_out(day, it))
+  sessions.filter(it => was_handed_out(day, it) and schedule.sitting(it.id) is none).any(extra => {
+    wanted = sessions.filter(it => it.id == extra.id or schedule.sitting(it.id) is not none)
+    can_all_fill(locked_seats, Schedule(day), wanted)
+  })
+}
+
+fn loses_a_locked_seat(schedule: Schedule) -> Bool {
+  var day = schedule.day
+  day.take_back()
+  wishes(Plan.of(day).schedule)
+    .any(seat => day.session(seat.session).is_locked and not wishes(schedule).has(seat))
+}
+
+fn small_days(seed: u64) -> List<Day> {
+  [teaching_day(seed), crowded_day(seed, 6, 5), odd_day(seed, 5, 5)]
+    .flat_map(day => [day, planner.with_a_few_wishes(day, seed)])
+    .map(day => handed_out_and_changed(day, seed))
+}
+
+fn faults(day: Day) -> List<Text> {
+  schedule = Plan.of(day).schedule
+  checks = [
+    ("breaks a rule", not planner.is_accepted(day)),
+    ("loses a locked seat", loses_a_locked_seat(schedule)),
+    ("misses a seating", planner.missed_a_seating(day)),
+    ("gives a false reason", planner.has_a_false_reason(day)),
+    ("empties a handed-out session", empties_a_handed_out_session(schedule)),
+    ("misses a request", planner.missed_a_wish(day)),
+    ("costs too much", costs_too_much(schedule)),
+  ]
+
+  checks.filter(it => it.1).map(it => "{it.0}")
+}
+
+test "on 6,000 small days that have changed, no seating is better by the order of importance" {
+  set_time_limit(5m)
+  expect seeds(1000).flat_map(seed => small_days(seed).flat_map(faults).map(it => (seed, it))) == []
+}
+
+test "nor is it on a small day from any other seed" (seed: u64) {
+  set_time_limit(5m)
+  expect small_days(seed).flat_map(faults) == []
+}
