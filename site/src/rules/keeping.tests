@@ -1,4 +1,4 @@
-import ./day { Day, GameId, PersonId, Session, SessionId }
+import ./day { Day, Game, GameId, PersonId, Session, SessionId }
 import ./fixtures { at, book, handed_out_day, people, room, set_away, set_hours, set_known_by }
 import ./fixtures { hand_out, handed_out_and_changed, odd_day, usual_day }
 import ./plan { Plan }
@@ -87,6 +87,47 @@ test "a request that's on a card gives way to a session that would fill with no 
   var day = hand_out(fixtures.requested_day())
   book(edit day, 1, at(10), (2, 2), audience: :newcomers)
   expect seating(day) == [[2, 3], [4, 5], [2, 3], [2, 3]]
+}
+
+test "a stand-in is a guest who knows the game, before one who'd have to be taught" {
+  var day = room(7, games: 1)
+  knower = each(2, 4, 6)
+  set_known_by(edit day, 0, [1, knower])
+  book(edit day, 0, at(10), (1, 1))
+  day = hand_out(day)
+  set_away(edit day, 1)
+  expect seating(day) == [[knower]]
+}
+
+// The person runs Comet for Ann at 16:00, so they owe her time.
+fn give_a_game_to(edit day: Day, person: Int) {
+  day.put_game(Game { ..day.game(GameId(2)), designer: PersonId(person) })
+  id = book(edit day, 2, at(16), (1, 1))
+  day.put_session(Session { ..day.session(id), asked_for: people([0]) })
+}
+
+test "a new seat goes to a designer who owes time, along with any lesson that it needs" {
+  var day = room(7)
+  debtor = each(4, 5, 6)
+  give_a_game_to(edit day, debtor)
+  first = book(edit day, 0, at(10), (1, 1))
+  day.put_session(Session { ..day.session(first), asked_for: people([3]) })
+  is_a_lesson = each(false, true)
+  if is_a_lesson { book(edit day, 0, at(12), (1, 1), audience: :experienced) }
+  day = hand_out(day)
+  set_away(edit day, 3)
+  seats = seating(day)
+  expect seats[0] == [debtor] and (not is_a_lesson or seats[1] == [debtor])
+}
+
+test "if one of two has to lose a seat, it isn't the one who owes time" {
+  var day = room(5)
+  debtor = each(3, 4)
+  give_a_game_to(edit day, debtor)
+  id = book(edit day, 0, at(10), (2, 2))
+  day = hand_out(day.with_sessions([Session { ..day.session(id), asked_for: people([3, 4]) }]))
+  day.put_session(Session { ..day.session(id), asked_for: [], fewest: 1, most: 1 })
+  expect seating(day) == [[debtor], [0]]
 }
 
 // The rest compare the planner with trying every seating, by the ticket's own words.

@@ -66,6 +66,8 @@ fn keep_to_cards(edit draft: Draft, step_limit: Int?) -> Map<SessionId, Shortfal
   draft = keeping.with_sessions_chosen(draft, turns(draft), step_limit)
   loop {
     draft = keeping.with_players_chosen(draft, turns(draft), step_limit)
+    sharing.offer_new_seats(edit draft)
+    sharing.even_out(edit draft)
     unfilled = draft.slots().count(slot => not draft.is_open(slot))
     shortfalls = open_sessions(edit draft, turns(draft))
     if shortfalls.size == unfilled { return shortfalls }

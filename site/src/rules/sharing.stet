@@ -37,7 +37,44 @@ pub fn fill_spare_seats(edit draft: Draft) {
   }
 }
 
-// Passes seats from designers who are ahead to those who owe time, for as long as that helps.
+// The search that keeps to the cards takes whoever comes to hand for a new seat. So each is offered
+// again, to those whom recruiting would have asked first.
+pub fn offer_new_seats(edit draft: Draft) {
+  claim draft.keeps_fixed_seats(old draft)
+
+  for slot in draft.open_slots() {
+    for giver in draft.players(slot) {
+      if draft.is_on_card(giver, slot) or offer(edit draft, giver, [slot]) { continue }
+
+      // A lesson can change hands only along with the seats that it's for.
+      later = draft.diaries[giver].filter(it => it > slot and draft.is_same_game(it, slot))
+      if not later.any(it => draft.is_on_card(giver, it)) { _ = offer(edit draft, giver, [slot] + later) }
+    }
+  }
+}
+
+// Gives the seats to the first who can take them all, who may be the giver. Returns false, and
+// changes nothing, if the giver can't leave them.
+fn offer(edit draft: Draft, giver: Attendee, seats: [Slot]) -> Bool {
+  claim draft.keeps_fixed_seats(old draft)
+
+  var trial = draft
+  for slot in seats.reversed() {
+    if not trial.leave(giver, slot) { return false }
+  }
+
+  for taker in recruiting.candidates(trial, seats[0], it => not seats.any(slot => trial.diaries[it].has(slot))) {
+    if trial.set_diary(taker, trial.diaries[taker] + seats) {
+      draft = trial
+      return true
+    }
+  }
+
+  false
+}
+
+// Passes seats from designers who are ahead to those who owe time, for as long as that helps. A
+// handed-out seat passes only to someone who was handed one there too.
 pub fn even_out(edit draft: Draft) {
   claim draft.keeps_fixed_seats(old draft)
 
@@ -57,6 +94,7 @@ fn pass_on_a_seat(edit draft: Draft, slot: Slot) -> Bool {
   takers = recruiting.candidates(draft, slot, person => draft.might_join(person, slot))
   for giver in draft.players(slot) {
     for taker in takers {
+      if draft.is_on_card(giver, slot) and not draft.is_on_card(taker, slot) { continue }
       if not looks_fairer(draft, slot, giver, taker) { continue }
       var trial = draft
 
