@@ -281,7 +281,13 @@ pub fn upset(edit day: Day, edit rng: random.Rng) {
 
 // Hands the day's cards out, and then makes one to three changes.
 pub fn handed_out_and_changed(day: Day, seed: u64) -> Day {
-  var rng = random.new(seed +% 1), changed = hand_out(day)
+  var rng = random.new(seed +% 1), changed = day
+
+  // Now and then someone comes who was to be away, and so has no card.
+  latecomer = day.people.values()[rng.below(day.people.size)]
+  if rng.below(4) == 0 { changed.put_person(Person { ..latecomer, is_away: true }) }
+  changed = hand_out(changed)
+  changed.put_person(latecomer)
   for _ in 0..rng.between(1, 3) { upset(edit changed, edit rng) }
   changed
 }

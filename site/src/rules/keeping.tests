@@ -1,9 +1,11 @@
 import ./day { Day, Game, GameId, PersonId, Session, SessionId }
 import ./fixtures { at, book, handed_out_day, people, room, set_away, set_hours, set_known_by }
 import ./fixtures { hand_out, handed_out_and_changed, odd_day, usual_day }
+import ./handouts { Line }
 import ./plan { Plan }
 import ./planner { Seat, can_all_fill, crowded_day, seeds, teaching_day, wishes }
 import ./schedule { Schedule }
+import ./cards
 
 // Returns each session's players, in order of their starts.
 pub fn seating(day: Day) -> List<List<Int>> {
@@ -130,6 +132,42 @@ test "if one of two has to lose a seat, it isn't the one who owes time" {
   expect seating(day) == [[debtor], [0]]
 }
 
+test "someone who had no card takes a spare seat, unless teaching them would change a card" {
+  var day = room(4, games: 1)
+  set_known_by(edit day, 0, [1])
+  set_hours(edit day, 2, at(16), at(18))
+  set_away(edit day, 3)
+  id = book(edit day, 0, at(10), (1, 1))
+  day = hand_out(day)
+  day.put_session(Session { ..day.session(id), most: 4 })
+  for person in 2..=4 { set_hours(edit day, person, at(10), at(18)) }
+  expect seating(day) == [[1]]
+
+  // Cy had an empty card, Di was away, and Ed is new.
+  set_known_by(edit day, 0, [1, 2, 3, 4])
+  expect seating(day) == [[1, 3, 4]]
+}
+
+test "they may be taught, if that brings back the times on the other cards" {
+  var day = room(3, games: 1)
+  set_known_by(edit day, 0, [1])
+  book(edit day, 0, at(10), (1, 2))
+  day = hand_out(day)
+  set_away(edit day, 2)
+  set_hours(edit day, 3, at(10), at(18))
+  expect cards.changes(Plan.of(day).schedule).map(it => it.person.name) == ["Di"]
+}
+
+test "they're saved for a first-impression test that has a spare seat" {
+  var day = room(3, games: 1)
+  book(edit day, 0, at(10), (1, 3))
+  book(edit day, 0, at(14), (1, 1), audience: :newcomers)
+  day = hand_out(day)
+  day.put_session(Session { ..day.sessions_in_order()[1], most: 2 })
+  set_hours(edit day, 3, at(10), at(18))
+  expect seating(day) is [[_], [_, 3]]
+}
+
 // The rest compare the planner with trying every seating, by the ticket's own words.
 fn has_line_for(day: Day, person: PersonId, session: Session, as_player: Bool) -> Bool {
   day.card_held_by(person).any(line => {
@@ -204,6 +242,46 @@ fn loses_a_locked_seat(schedule: Schedule) -> Bool {
     .any(seat => day.session(seat.session).is_locked and not wishes(schedule).has(seat))
 }
 
+// Returns the day as it would be if all who had no card had been handed an empty one.
+fn with_empty_cards(take day: Day) -> Day {
+  day.hand_out(Map.of(day.people.keys(), id => (id, day.card_held_by(id))))
+  day
+}
+
+// Whether each of the others has the same lines, but for times that are back as they were printed.
+fn changes_no_other_card(before: Schedule, after: Schedule, takers: [PersonId]) -> Bool {
+  before.day.people.keys().filter(it => not takers.has(it)).all(person => {
+    (was, now) = (cards.card_for(before, person), cards.card_for(after, person))
+    was.size == now.size and now.all(line => {
+      printed = before.day.people.keys().flat_map(it => before.day.card_held_by(it))
+      is_as_printed =
+        printed.any(it => (it.session, it.game, it.span) == (line.session, line.game, line.span))
+      was.any(it => it == line or (is_as_printed and it == Line { ..line, span: it.span }))
+    })
+  })
+}
+
+fn with_one_more(schedule: Schedule, seat: Seat) -> Schedule? {
+  var next = Schedule(schedule.day)
+  for sitting in schedule.sittings {
+    added = if sitting.session.id == seat.session { [seat.person] } else { List<PersonId>() }
+    if not next.seat(sitting.session.id, sitting.players + added) { return none }
+  }
+
+  next
+}
+
+// `plain` has the seats that there'd be if everyone had had a card.
+fn shares_spare_seats_wrongly(plain: Schedule, schedule: Schedule) -> Bool {
+  takers = schedule.day.people.keys().filter(it => schedule.day.handouts?.cards.get(it) is none)
+  not changes_no_other_card(plain, schedule, takers) or takers.any(person => {
+    schedule.sittings.any(sitting => {
+      with_one_more(schedule, Seat { session: sitting.session.id, person }) is some(next)
+        and changes_no_other_card(schedule, next, [person])
+    })
+  })
+}
+
 fn small_days(seed: u64) -> List<Day> {
   [teaching_day(seed), crowded_day(seed, 6, 5), odd_day(seed, 5, 5)]
     .flat_map(day => [day, planner.with_a_few_wishes(day, seed)])
@@ -211,7 +289,7 @@ fn small_days(seed: u64) -> List<Day> {
 }
 
 fn faults(day: Day) -> List<Text> {
-  schedule = Plan.of(day).schedule
+  (schedule, plain) = (Plan.of(day).schedule, Plan.of(with_empty_cards(day)).schedule)
   checks = [
     ("breaks a rule", not planner.is_accepted(day)),
     ("loses a locked seat", loses_a_locked_seat(schedule)),
@@ -219,7 +297,8 @@ fn faults(day: Day) -> List<Text> {
     ("gives a false reason", planner.has_a_false_reason(day)),
     ("empties a handed-out session", empties_a_handed_out_session(schedule)),
     ("misses a request", planner.missed_a_wish(day)),
-    ("costs too much", costs_too_much(schedule)),
+    ("costs too much", costs_too_much(plain)),
+    ("shares spare seats wrongly", shares_spare_seats_wrongly(plain, schedule)),
   ]
 
   checks.filter(it => it.1).map(it => "{it.0}")

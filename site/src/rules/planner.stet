@@ -3,6 +3,7 @@
 // or anyone who was asked for.
 import ./day { Day, PersonId, Session, SessionId }
 import ./draft { Draft, Slot }
+import ./handouts { Handouts }
 import ./keeping
 import ./locks
 import ./recruiting
@@ -27,7 +28,7 @@ pub fn propose(day: Day) -> Proposal { propose_within(day, reseating.step_limit(
 fn propose_within(day: Day, step_limit: Int?) -> Proposal {
   var draft = with_settled_locks(day)
   var shortfalls = complete(edit draft, step_limit)
-  if day.handouts is not none { shortfalls = keep_to_cards(edit draft, step_limit) }
+  if day.handouts is some(handouts) { shortfalls = keep_to_cards(edit draft, handouts, step_limit) }
   players = Map.of(draft.open_slots(), slot => (draft.session(slot).id, draft.player_ids(slot)))
   Proposal { players, shortfalls }
 }
@@ -62,12 +63,14 @@ fn complete(edit draft: Draft, step_limit: Int?) -> Map<SessionId, Shortfall> {
 
 // Seats the day afresh, as near to the cards as it can, and returns why any session is unfilled.
 // Where the search stops short, recruiting may still fill one.
-fn keep_to_cards(edit draft: Draft, step_limit: Int?) -> Map<SessionId, Shortfall> {
+fn keep_to_cards(edit draft: Draft, handouts: Handouts, step_limit: Int?) -> Map<SessionId, Shortfall> {
+  without_cards = draft.attendees().filter(it => not handouts.cards.has(draft.people[it].id))
   draft = keeping.with_sessions_chosen(draft, turns(draft), step_limit)
   loop {
     draft = keeping.with_players_chosen(draft, turns(draft), step_limit)
     sharing.offer_new_seats(edit draft)
     sharing.even_out(edit draft)
+    sharing.seat_those_without_cards(edit draft, without_cards)
     unfilled = draft.slots().count(slot => not draft.is_open(slot))
     shortfalls = open_sessions(edit draft, turns(draft))
     if shortfalls.size == unfilled { return shortfalls }

@@ -37,6 +37,41 @@ pub fn fill_spare_seats(edit draft: Draft) {
   }
 }
 
+// While cards are out, spare seats are only for those who had none. First-impression tests fill up
+// first, and then the tables take turns, as above.
+pub fn seat_those_without_cards(edit draft: Draft, without_cards: [Attendee]) {
+  claim draft.keeps_fixed_seats(old draft)
+
+  open = draft.open_slots()
+  for slots in [open.filter(it => draft.session(it).audience is :newcomers), open] {
+    var is_growing = true
+    while is_growing {
+      is_growing = false
+      for slot in slots {
+        if not draft.is_full(slot) and slip_in(edit draft, without_cards, slot) { is_growing = true }
+      }
+    }
+  }
+}
+
+// One more player can change another's card only by adding or saving teaching time. That's allowed
+// if it brings back the times that were handed out.
+fn slip_in(edit draft: Draft, people: [Attendee], slot: Slot) -> Bool {
+  claim draft.keeps_fixed_seats(old draft)
+
+  for person in recruiting.candidates(draft, slot, it => people.has(it)) {
+    var trial = draft
+    if not trial.join(person, slot) { continue }
+    moved = trial.diaries[person].filter(it => trial.span(it) != draft.span(it))
+    if moved.all(it => draft.bookings[it].card_span == trial.span(it)) {
+      draft = trial
+      return true
+    }
+  }
+
+  false
+}
+
 // The search that keeps to the cards takes whoever comes to hand for a new seat. So each is offered
 // again, to those whom recruiting would have asked first.
 pub fn offer_new_seats(edit draft: Draft) {
