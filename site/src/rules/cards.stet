@@ -40,7 +40,7 @@ pub fn handed_out(schedule: Schedule) -> Day {
     if not person.is_away { cards[id] = card_for(schedule, id) }
   }
 
-  day.hand_out(cards)
+  day.hand_out(Handouts { cards, fingerprint: day.fingerprint() })
   day
 }
 

@@ -1,5 +1,6 @@
 // All that the host decides. Who sits where isn't kept here, since it's worked out from this.
 import json { Json }
+import xxh
 import ./clock { Span, TimeOfDay }
 import ./handouts { Handouts, Line }
 
@@ -290,10 +291,20 @@ pub fn Day.with_sessions(take self, sessions: [Session]) -> Day {
   self
 }
 
-pub fn Day.hand_out(edit self, cards: Map<PersonId, List<Line>>) {
-  require cards.all((id, _) => @people.has(id))
+pub fn Day.hand_out(edit self, handouts: Handouts) {
+  require handouts.cards.all((id, _) => @people.has(id))
 
-  @handouts = Handouts { cards }
+  @handouts = handouts
+}
+
+data Terms is Json { people: List<Person>, games: List<Game>, sessions: List<Session> }
+
+// Returns a digest of all that the seats depend on, apart from the cards. That's neither names nor
+// colors.
+pub fn Day.fingerprint(self) -> Text {
+  people = @people.values().map(person => Person { ..person, name: "" })
+  games = @games.values().map(game => Game { ..game, title: "", color: :red })
+  xxh.xxh64(json.encode(Terms { people, games, sessions: @sessions.values() }), 0).hex(16)
 }
 
 pub fn Day.take_back(edit self) {

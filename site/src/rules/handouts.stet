@@ -19,8 +19,9 @@ pub data Line {
   part: Part,
 }
 
-// Everyone who wasn't away has a card, even if there's nothing on it.
-pub data Handouts { cards: Map<PersonId, List<Line>> }
+// Everyone who wasn't away has a card, even if there's nothing on it. The fingerprint is the day's,
+// as it was then.
+pub data Handouts { cards: Map<PersonId, List<Line>>, fingerprint: Text }
 
 // Returns the ids of the sessions, games and tables on the cards.
 pub fn Handouts.ids(self) -> List<Int> {

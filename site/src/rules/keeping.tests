@@ -1,7 +1,8 @@
-import ./day { Day, Game, GameId, PersonId, Session, SessionId }
+import json
+import ./day { Day, Game, GameId, Person, PersonId, Session, SessionId }
 import ./fixtures { at, book, handed_out_day, people, room, set_away, set_hours, set_known_by }
 import ./fixtures { hand_out, handed_out_and_changed, odd_day, usual_day }
-import ./handouts { Line }
+import ./handouts { Handouts, Line }
 import ./plan { Plan }
 import ./planner { Seat, can_all_fill, crowded_day, seeds, teaching_day, wishes }
 import ./schedule { Schedule }
@@ -244,7 +245,12 @@ fn loses_a_locked_seat(schedule: Schedule) -> Bool {
 
 // Returns the day as it would be if all who had no card had been handed an empty one.
 fn with_empty_cards(take day: Day) -> Day {
-  day.hand_out(Map.of(day.people.keys(), id => (id, day.card_held_by(id))))
+  handouts = copy (day.handouts else panic("the cards are out"))
+  day.hand_out(Handouts {
+    ..handouts,
+    cards: Map.of(day.people.keys(), id => (id, day.card_held_by(id))),
+  })
+
   day
 }
 
@@ -312,4 +318,42 @@ test "on 6,000 small days that have changed, no seating is better by the order o
 test "nor is it on a small day from any other seed" (seed: u64) {
   set_time_limit(5m)
   expect small_days(seed).flat_map(faults) == []
+}
+
+// Whether the seats and the reasons are as they were, and nobody has to be told anything.
+fn is_unchanged_by_handing_out(day: Day) -> Bool {
+  (before, after) = (Plan.of(day), Plan.of(hand_out(day)))
+  before.schedule.sittings == after.schedule.sittings
+    and before.shortfalls == after.shortfalls
+    and cards.changes(after.schedule) == []
+}
+
+test "handing out changes no seat, the first time or any other" (seed: u64) {
+  set_time_limit(5m)
+  for plain in [usual_day(seed), crowded_day(seed, 8, 10), odd_day(seed, 6, 5)] {
+    for day in [plain, planner.with_absences(planner.with_wishes(plain, seed), seed)] {
+      expect is_unchanged_by_handing_out(day)
+      expect is_unchanged_by_handing_out(handed_out_and_changed(day, seed))
+    }
+  }
+}
+
+test "nor does it where another search would find more, even after a new name or a reload" {
+  expect is_unchanged_by_handing_out(handed_out_and_changed(usual_day(5438), 5438))
+  day = usual_day(each(52, 4042))
+  expect is_unchanged_by_handing_out(day)
+
+  var renamed = json.decode<Day>(json.encode(hand_out(day)))
+  renamed.put_person(Person { ..day.person(PersonId(0)), name: "Anna" })
+  renamed.put_game(Game { ..day.game(GameId(0)), title: "Amber", color: :pink })
+  expect seating(renamed) == seating(day)
+}
+
+test "cards that were edited in a file can't break a rule of seating" {
+  var day = hand_out(fixtures.requested_day())
+  var handouts = copy (day.handouts else panic("the cards are out"))
+  handouts.cards[PersonId(5)] = day.card_held_by(PersonId(2))
+  if each(false, true) { handouts.fingerprint = "" }
+  day.hand_out(handouts)
+  expect planner.is_accepted(day) and Plan.of(day).unfilled() == []
 }

@@ -8,6 +8,7 @@ import ./keeping
 import ./locks
 import ./recruiting
 import ./reseating
+import ./schedule { Schedule }
 import ./sharing
 
 // Why a session can't go ahead. `too_few` has the number of players who could be found.
@@ -26,19 +27,41 @@ pub data Proposal { players: Map<SessionId, List<PersonId>>, shortfalls: Map<Ses
 pub fn propose(day: Day) -> Proposal { propose_within(day, reseating.step_limit(day)) }
 
 fn propose_within(day: Day, step_limit: Int?) -> Proposal {
-  var draft = with_settled_locks(day)
+  // A search that starts from the cards could find what the last one gave up on, and handing them
+  // out mustn't change a seat. So there's none until the day has changed.
+  if day.handouts is some(handouts) and handouts.fingerprint == day.fingerprint() {
+    var as_printed = drafted(as_handed_out(day))
+    reasons = open_sessions(edit as_printed, turns(as_printed))
+    return proposal(as_printed, reasons)
+  }
+
+  var draft = drafted(locks.settled(day))
   var shortfalls = complete(edit draft, step_limit)
   if day.handouts is some(handouts) { shortfalls = keep_to_cards(edit draft, handouts, step_limit) }
+  proposal(draft, shortfalls)
+}
+
+fn proposal(draft: Draft, shortfalls: Map<SessionId, Shortfall>) -> Proposal {
   players = Map.of(draft.open_slots(), slot => (draft.session(slot).id, draft.player_ids(slot)))
   Proposal { players, shortfalls }
 }
 
-fn with_settled_locks(day: Day) -> Draft {
-  (settled, people) = (locks.settled(day), day.people.keys())
-  var draft = Draft(day)
+// It goes by way of a Schedule, since the cards in a file could say anything.
+fn as_handed_out(day: Day) -> Schedule {
+  var schedule = Schedule(day)
+  for booking in Draft(day).bookings {
+    _ = schedule.seat(booking.session.id, booking.handed_out.map(it => day.people.keys()[it]))
+  }
+
+  schedule
+}
+
+fn drafted(schedule: Schedule) -> Draft {
+  people = schedule.day.people.keys()
+  var draft = Draft(schedule.day)
   ids = draft.bookings.map(booking => booking.session.id)
   draft.reseat((person, slot) => {
-    settled.sitting(ids[slot]) is some(sitting) and sitting.involves(people[person])
+    schedule.sitting(ids[slot]) is some(sitting) and sitting.involves(people[person])
   })
 
   draft
