@@ -3,6 +3,7 @@ import storage
 import extra/undo
 import widgets/dialog
 import widgets/toasts
+import ./rules/cards
 import ./rules/day { Day, Game, Person, Session, Table }
 import ./rules/plan { Plan }
 import ./rules/sample
@@ -42,6 +43,10 @@ pub fn change(make_change: fn(edit Day)) {
   if next != @day { @history.record(@day) }
   save(next)
 }
+
+pub fn hand_out() { change(day => day = cards.handed_out(@plan.schedule)) }
+
+pub fn take_back() { change(day => day.take_back()) }
 
 pub action replace_if_agreed(next: Day, question: Question) {
   skip if running

@@ -1,3 +1,5 @@
+.controls { margin-bottom: 0.9rem; }
+
 .handouts {
   display: grid;
   grid-template-columns: repeat(auto-fill, minmax(min(19rem, 100%), 1fr));
@@ -9,10 +11,13 @@ article { break-inside: avoid; }
 header {
   display: flex;
   align-items: baseline;
-  justify-content: space-between;
+  gap: 0.5rem;
   padding-bottom: 0.4rem;
   border-bottom: 2px dotted var(--border);
 }
+
+header .badge, header .hint { flex: none; }
+header .hint { margin-inline-start: auto; }
 
 .stop {
   display: grid;
@@ -29,5 +34,6 @@ header {
 .time { font-size: 0.82rem; font-variant-numeric: tabular-nums; }
 
 @media print {
+  .controls { display: none; }
   article { border: 1px dashed #888; }
 }
