@@ -16,6 +16,7 @@ import ./views/session_dialog { SessionDialog }
 import ./views/setup { Setup }
 import ./views/table_dialog { TableDialog }
 import ./views/tables_tab { TablesTab }
+import ./views/tell_list { TellList }
 
 // The store withdraws its question if another tab changes the day. Any other would outlive the day
 // that it was about.
@@ -71,7 +72,11 @@ view Page() {
     <main>
       <tabs.Panel id="views">
         match @shown_tab {
-          :tables => if @is_set_up { <TablesTab/> } else { <Setup/> }
+          :tables if @is_set_up => <TablesTab/>
+          :tables => {
+            <Setup/>
+            <TellList plan={store.plan}/>
+          }
           :people => <PeopleTab/>
           :games => <GamesTab/>
           :handouts => <HandoutsTab/>

@@ -57,3 +57,9 @@ pub fn has_total(tab: BrowserTab, minutes: Int) -> Bool {
   tab.click(role(:tab, "Tables"))
   tab.texts(css(".totals dd"))[1] == "{minutes} received = {minutes} given"
 }
+
+// Returns the heading of the list of who to tell, and then each name and line in it.
+pub fn told(tab: BrowserTab) -> List<Text> {
+  tab.click(role(:tab, "Tables"))
+  tab.texts(css(".tell :is(h2, h3, p)"))
+}

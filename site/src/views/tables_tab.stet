@@ -7,6 +7,7 @@ import ../rules/wording
 import ../store
 import ./balances { Balances }
 import ./board { Board }
+import ./tell_list { TellList }
 import ./tokens { AudienceIcon, PlayerToken }
 import ./trouble { Trouble }
 
@@ -26,6 +27,7 @@ pub view TablesTab() {
     </div>
     <aside>
       <Trouble plan={hand.plan}/>
+      <TellList plan={hand.plan}/>
       <Balances plan={hand.plan} before={hand.baseline.ledger}/>
     </aside>
   </div>
