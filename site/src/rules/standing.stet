@@ -48,6 +48,8 @@ fn explain(plan: Plan, session: Session, person: Person) -> (Status, Text) {
 
   is_untaught = span.minutes() == session.play_minutes
   if is_new and is_untaught and players.size < session.most {
+    // While cards are out, a spare seat may stay empty though there's time.
+    if plan.day().handouts is not none { return (:free, "New, and would need teaching") }
     return (:unsuited, "New, with no time to teach")
   }
 

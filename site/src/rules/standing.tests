@@ -1,5 +1,5 @@
 import ./day { Day, SessionId }
-import ./fixtures { at, book, people, room, set_away, set_hours, set_known_by }
+import ./fixtures { at, book, hand_out, people, room, set_away, set_hours, set_known_by }
 
 fn notes(day: Day, id: SessionId) -> List<Text> {
   roster(Plan.of(day), day.session(id)).map(it => "{it.person.name}: {it.note}")
@@ -46,4 +46,13 @@ test "someone who's away is listed as that, whatever the host wished for them" {
 
   for person in 1..=3 { set_away(edit day, person) }
   expect notes(day, id) == ["Bo: Away", "Cy: Away", "Di: Away", "Ed: Seated, new to it"]
+}
+
+test "while cards are out, a spare seat isn't put down to a lack of time" {
+  var day = room(2, games: 1)
+  set_known_by(edit day, 0, [1])
+  id = book(edit day, 0, at(10), (1, 2))
+  day = hand_out(day)
+  set_hours(edit day, 2, at(10), at(18))
+  expect notes(day, id) == ["Bo: Seated, knows it", "Cy: New, and would need teaching"]
 }
