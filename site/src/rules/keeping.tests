@@ -267,11 +267,15 @@ fn changes_no_other_card(before: Schedule, after: Schedule, takers: [PersonId]) 
   })
 }
 
-fn with_one_more(schedule: Schedule, seat: Seat) -> Schedule? {
+fn with_one_more(schedule: Schedule, seat: Seat, in_place_of: PersonId? = none) -> Schedule? {
   var next = Schedule(schedule.day)
   for sitting in schedule.sittings {
-    added = if sitting.session.id == seat.session { [seat.person] } else { List<PersonId>() }
-    if not next.seat(sitting.session.id, sitting.players + added) { return none }
+    var players = copy sitting.players
+    if sitting.session.id == seat.session {
+      players = players.filter(it => it != in_place_of) + [seat.person]
+    }
+
+    if not next.seat(sitting.session.id, players) { return none }
   }
 
   next
@@ -356,4 +360,63 @@ test "cards that were edited in a file can't break a rule of seating" {
   if each(false, true) { handouts.fingerprint = "" }
   day.hand_out(handouts)
   expect planner.is_accepted(day) and Plan.of(day).unfilled() == []
+}
+
+// Whether someone has lost a seat that they could simply sit down in, or take from a stand-in.
+fn loses_a_seat_for_nothing(schedule: Schedule) -> Bool {
+  schedule.sittings.any(sitting => {
+    held = holders(schedule.day, sitting.session)
+    stand_ins =
+      sitting.players.filter(it => not held.has(it) and not sitting.session.asked_for.has(it))
+    held.filter(it => not sitting.players.has(it)).any(person => {
+      seat = Seat { session: sitting.session.id, person }
+      with_one_more(schedule, seat) is not none
+        or stand_ins.any(it => with_one_more(schedule, seat, in_place_of: it) is not none)
+    })
+  })
+}
+
+fn expect_sound_seats(day: Day) {
+  schedule = Plan.of(day).schedule
+  expect planner.is_accepted(day) and not planner.has_a_false_reason(day)
+  expect not loses_a_locked_seat(schedule) and not loses_a_seat_for_nothing(schedule)
+}
+
+test "on a larger day too, the rules and locks are kept, and no seat is lost for nothing" (
+  seed: u64,
+) {
+  set_time_limit(5m)
+  for plain in [usual_day(seed), crowded_day(seed, 10, 12), odd_day(seed, 14, 12)] {
+    expect_sound_seats(handed_out_and_changed(plain, seed))
+    expect_sound_seats(handed_out_and_changed(planner.with_wishes(plain, seed), seed))
+  }
+}
+
+test "so it is at a convention, even when a third of the people go home" {
+  set_time_limit(5m)
+  var day = hand_out(fixtures.convention())
+  expect_sound_seats(handed_out_and_changed(day, 1))
+  for person in 40..60 { set_away(edit day, person) }
+  expect_sound_seats(day)
+  expect is_unchanged_by_handing_out(day)
+}
+
+test "while cards are out, locking a session still changes nothing that has been played" {
+  set_time_limit(5m)
+  expect seeds(300).filter(it => not small_days(it).all(planner.can_be_locked)) == []
+  expect seeds(30).all(it => planner.can_be_locked(handed_out_and_changed(usual_day(it), it)))
+}
+
+fn stops_short(day: Day) -> Bool {
+  (quick, patient) = (planner.seats_within(day, 40_000), planner.seats_within(day, 40_000_000))
+  quick.sittings.map(it => it.session) != patient.sittings.map(it => it.session)
+    or cost(quick) != cost(patient)
+}
+
+// README.md's figure comes from running this on 10,000 days.
+test "the limit on steps costs nothing on the first 500 usual days that have changed" {
+  set_time_limit(5m)
+  expect seeds(500)
+      .filter(it => stops_short(with_empty_cards(handed_out_and_changed(usual_day(it), it))))
+    == []
 }

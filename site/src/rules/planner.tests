@@ -44,7 +44,7 @@ pub fn teaching_day(seed: u64) -> Day {
 }
 
 // Seats people at random, and has each session need no more than it got. So all can go ahead.
-fn cut_to_a_seating(take day: Day, seed: u64) -> Day {
+pub fn cut_to_a_seating(take day: Day, seed: u64) -> Day {
   sessions = day.sessions_in_order()
   var rng = random.new(seed)
   var schedule = Schedule(day.with_sessions(sessions.map(it => Session { ..it, fewest: 1 })))
@@ -244,6 +244,12 @@ test "on 500 usual days where every session could go ahead, every one does" {
 fn gave_up_too_soon(day: Day) -> Bool {
   filled = propose(day).players
   propose_within(day, none).players.any((id, _) => not filled.has(id))
+}
+
+pub fn seats_within(day: Day, step_limit: Int) -> Schedule {
+  var schedule = Schedule(day)
+  for id, players in propose_within(day, step_limit).players { expect schedule.seat(id, players) }
+  schedule
 }
 
 // README.md's figure comes from running this on 10,000 days.
