@@ -8,6 +8,16 @@ pub data Change { person: Person, no_longer: List<Line>, now: List<Line> }
 
 // Returns a line for each session that the person plays or runs, in order of their starts.
 pub fn card_for(schedule: Schedule, person: PersonId) -> List<Line> {
+  claim every line in result {
+    any sitting in schedule.sittings { is_true_of(line, sitting, person) }
+  }
+
+  claim every sitting in schedule.sittings {
+    if sitting.game.designer == person or sitting.players.has(person) {
+      any line in result { is_true_of(line, sitting, person) }
+    }
+  }
+
   schedule.itinerary(person).map(sitting => line_for(schedule.day, sitting, person))
 }
 
@@ -58,13 +68,27 @@ pub fn changes(schedule: Schedule) -> List<Change> {
       and are_just_the_missing(change.now, wanted, held)
   }
 
+  // This is the harm that the list is there to prevent: someone who isn't told, and misses a table.
+  claim day.handouts is none or every id, _ in day.people {
+    any change in result { change.person.id == id } or knows_where_to_be(schedule, id)
+  }
+
   if schedule.day.handouts is none { return [] }
-  schedule.day.attending()
-    .map(person => change_for(schedule, person))
-    .filter(change => not change.no_longer.is_empty() or not change.now.is_empty())
+  var found = List<Change>()
+  for person in schedule.day.people.values() {
+    change = change_for(schedule, person)
+    if not person.is_away and not change.is_empty() { found.push(change) }
+  }
+
+  found
 }
 
+fn Change.is_empty(self) -> Bool { @no_longer.is_empty() and @now.is_empty() }
+
 fn change_for(schedule: Schedule, person: Person) -> Change {
+  claim result.is_empty() == not has_changed(schedule, person.id)
+  claim not result.is_empty() or knows_where_to_be(schedule, person.id)
+
   (held, wanted) = (schedule.day.card_held_by(person.id), card_for(schedule, person.id))
   Change { person, no_longer: missing(held, wanted), now: missing(wanted, held) }
 }
@@ -84,6 +108,17 @@ fn missing(lines: [Line], card: [Line]) -> List<Line> {
 }
 
 // The claims use these definitions of their own, so that a slip in the code can't change them too.
+spec fn is_true_of(line: Line, sitting: Sitting, person: PersonId) -> Bool {
+  (line.session, line.game, line.table)
+      == (sitting.session.id, sitting.game.id, sitting.session.table)
+    and line.span == sitting.span
+    and match line.part {
+      :runs => sitting.game.designer == person
+      :learns => sitting.players.has(person) and sitting.newcomers.has(person)
+      :knows => sitting.players.has(person) and not sitting.newcomers.has(person)
+    }
+}
+
 spec fn has_changed(schedule: Schedule, person: PersonId) -> Bool {
   (held, wanted) = (schedule.day.card_held_by(person), card_for(schedule, person))
   any line in held { not says(wanted, line) } or any line in wanted { not says(held, line) }
@@ -103,4 +138,12 @@ spec fn are_just_the_missing(found: [Line], lines: [Line], card: [Line]) -> Bool
   every line in found { lines.has(line) and not says(card, line) }
     and every line in lines { says(card, line) or found.has(line) }
     and every at in 1..found.size { found[at - 1].span.start <= found[at].span.start }
+}
+
+spec fn knows_where_to_be(schedule: Schedule, person: PersonId) -> Bool {
+  every sitting in schedule.sittings {
+    not sitting.involves(person) or any line in schedule.day.card_held_by(person) {
+      line.span == sitting.span and line.table == sitting.session.table
+    }
+  }
 }

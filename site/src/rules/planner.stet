@@ -86,7 +86,11 @@ fn complete(edit draft: Draft, step_limit: Int?) -> Map<SessionId, Shortfall> {
 
 // Seats the day afresh, as near to the cards as it can, and returns why any session is unfilled.
 // Where the search stops short, recruiting may still fill one.
-fn keep_to_cards(edit draft: Draft, handouts: Handouts, step_limit: Int?) -> Map<SessionId, Shortfall> {
+fn keep_to_cards(
+  edit draft: Draft,
+  handouts: Handouts,
+  step_limit: Int?,
+) -> Map<SessionId, Shortfall> {
   without_cards = draft.attendees().filter(it => not handouts.cards.has(draft.people[it].id))
   draft = keeping.with_sessions_chosen(draft, turns(draft), step_limit)
   loop {

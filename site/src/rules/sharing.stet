@@ -48,7 +48,9 @@ pub fn seat_those_without_cards(edit draft: Draft, without_cards: [Attendee]) {
     while is_growing {
       is_growing = false
       for slot in slots {
-        if not draft.is_full(slot) and slip_in(edit draft, without_cards, slot) { is_growing = true }
+        if not draft.is_full(slot) and slip_in(edit draft, without_cards, slot) {
+          is_growing = true
+        }
       }
     }
   }
@@ -83,7 +85,9 @@ pub fn offer_new_seats(edit draft: Draft) {
 
       // A lesson can change hands only along with the seats that it's for.
       later = draft.diaries[giver].filter(it => it > slot and draft.is_same_game(it, slot))
-      if not later.any(it => draft.is_on_card(giver, it)) { _ = offer(edit draft, giver, [slot] + later) }
+      if not later.any(it => draft.is_on_card(giver, it)) {
+        _ = offer(edit draft, giver, [slot] + later)
+      }
     }
   }
 }
@@ -98,7 +102,11 @@ fn offer(edit draft: Draft, giver: Attendee, seats: [Slot]) -> Bool {
     if not trial.leave(giver, slot) { return false }
   }
 
-  for taker in recruiting.candidates(trial, seats[0], it => not seats.any(slot => trial.diaries[it].has(slot))) {
+  for taker in recruiting.candidates(
+    trial,
+    seats[0],
+    it => not seats.any(slot => trial.diaries[it].has(slot)),
+  ) {
     if trial.set_diary(taker, trial.diaries[taker] + seats) {
       draft = trial
       return true
