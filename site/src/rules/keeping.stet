@@ -6,13 +6,15 @@ import ./reseating
 import ./solver { Fact, opposite }
 
 // Returns a seating of the sessions that are to go ahead. `usual` is the day as it would be seated
-// with no cards out, and locked sessions keep the players that they have there.
+// with no cards out, which settles what the locks get.
 pub fn with_sessions_chosen(usual: Draft, turns: [Slot], limit: Int?) -> Draft {
   var puzzle = starting_point(usual, limit)
+  puzzle.solver.maximize(locks_on_cards(puzzle, usual), limit)
   handed_out = turns.filter(slot => usual.was_handed_out(slot))
   others = turns.filter(slot => not handed_out.has(slot))
 
-  // The others stay closed at first, or one could take a side by teaching some of the players.
+  // The others stay closed at first, since one could empty a handed-out session by teaching the
+  // players for its rival.
   closed = others.filter(slot => not usual.session(slot).is_locked)
   open_each(edit puzzle, handed_out, closed, limit)
   if not closed.is_empty() { open_each(edit puzzle, handed_out, [], limit) }
@@ -27,21 +29,20 @@ pub fn with_sessions_chosen(usual: Draft, turns: [Slot], limit: Int?) -> Draft {
 // Returns the best seating of the draft's open sessions.
 pub fn with_players_chosen(draft: Draft, turns: [Slot], limit: Int?) -> Draft {
   var puzzle = Puzzle.of(draft)
-  keep_locked_seats(edit puzzle, draft)
+  keep_locks(edit puzzle, draft)
   for slot, goes_ahead in puzzle.goes_ahead {
     puzzle.solver.always(if draft.is_open(slot) { goes_ahead } else { opposite(goes_ahead) })
   }
 
+  puzzle.solver.maximize(locks_on_cards(puzzle, draft), limit)
   puzzle.solver.maximize(requests_on_cards(puzzle, draft), limit)
   for slot in turns {
     asked_for = draft.attendees().filter(person => draft.is_fixed(person, slot))
     puzzle.solver.maximize(asked_for.map(person => puzzle.seats[slot][person]), limit)
   }
 
-  puzzle.solver.maximize(
-    seats_where(puzzle, draft, (person, slot) => draft.is_on_card(person, slot)),
-    limit,
-  )
+  kept_seats = seats_where(puzzle, draft, (person, slot) => draft.is_on_card(person, slot))
+  puzzle.solver.maximize(kept_seats, limit)
   new_seats = seats_where(puzzle, draft, (person, slot) => not draft.is_on_card(person, slot))
   puzzle.solver.maximize(new_seats.map(opposite), limit)
   answer(puzzle, draft)
@@ -54,19 +55,26 @@ fn starting_point(usual: Draft, limit: Int?) -> Puzzle {
       or (person == usual.designer(slot) and usual.was_handed_out(slot))
   }))
 
-  keep_locked_seats(edit puzzle, usual)
+  keep_locks(edit puzzle, usual)
   if puzzle.solver.solve([], limit) { return puzzle }
   puzzle = Puzzle.of(usual)
-  keep_locked_seats(edit puzzle, usual)
+  keep_locks(edit puzzle, usual)
   puzzle
 }
 
-fn keep_locked_seats(edit puzzle: Puzzle, draft: Draft) {
-  for person, diary in draft.diaries {
-    for slot in diary {
-      if draft.session(slot).is_locked { puzzle.solver.always(puzzle.seats[slot][person]) }
-    }
+// Each locked session keeps as many players as it has in the draft. That's the same people, unless
+// it can't have all whom it names.
+fn keep_locks(edit puzzle: Puzzle, draft: Draft) {
+  for slot in draft.open_slots().filter(it => draft.session(it).is_locked) {
+    puzzle.solver.always(puzzle.goes_ahead[slot])
+    puzzle.solver.at_least(draft.player_counts[slot] + 1, puzzle.seats[slot])
   }
+}
+
+fn locks_on_cards(puzzle: Puzzle, draft: Draft) -> List<Fact> {
+  seats_where(puzzle, draft, (person, slot) => {
+    draft.is_on_card(person, slot) and draft.session(slot).is_locked and draft.is_open(slot)
+  })
 }
 
 fn open_each(edit puzzle: Puzzle, slots: [Slot], closed: [Slot], limit: Int?) {
@@ -76,11 +84,9 @@ fn open_each(edit puzzle: Puzzle, slots: [Slot], closed: [Slot], limit: Int?) {
 }
 
 fn requests_on_cards(puzzle: Puzzle, draft: Draft) -> List<Fact> {
-  seats_where(
-    puzzle,
-    draft,
-    (person, slot) => draft.is_on_card(person, slot) and draft.is_fixed(person, slot),
-  )
+  seats_where(puzzle, draft, (person, slot) => {
+    draft.is_on_card(person, slot) and draft.is_fixed(person, slot)
+  })
 }
 
 // It leaves out the designers' seats.

@@ -64,6 +64,17 @@ test "a new lesson fills a handed-out session, but not if that would empty anoth
     is [[_], [], [_]]
 }
 
+test "a lock that names more people than it has seats keeps the one who was handed a card" {
+  var day = room(5, games: 1)
+  var session = copy day.session(book(edit day, 0, at(10), (1, 1)))
+  session.lock(people([3, 4]))
+  day = hand_out(day.with_sessions([session]))
+  set_known_by(edit day, 0, [4])
+  expect seating(day) == [[3]]
+  day.take_back()
+  expect seating(day) == [[4]]
+}
+
 // Bo, Cy and Di know Azure, but Bo leaves before the second session, so that needs Ed to learn it.
 fn day_that_needs_ed_taught() -> Day {
   var day = room(5, games: 1)
@@ -236,11 +247,13 @@ fn empties_a_handed_out_session(schedule: Schedule) -> Bool {
   })
 }
 
+// Whether a locked session has fewer of its players than it would with no cards out.
 fn loses_a_locked_seat(schedule: Schedule) -> Bool {
   var day = schedule.day
   day.take_back()
-  wishes(Plan.of(day).schedule)
-    .any(seat => day.session(seat.session).is_locked and not wishes(schedule).has(seat))
+  Plan.of(day).schedule.sittings.filter(it => it.session.is_locked).any(usual => {
+    (schedule.sitting(usual.session.id)?.players.size else 0) < usual.players.size
+  })
 }
 
 // Returns the day as it would be if all who had no card had been handed an empty one.
