@@ -104,6 +104,15 @@ test "the best harmless move is offered, a marked one if there is one, whenever 
   expect shared >= 10
 }
 
+test "while cards are out, the marks are still true and the best move is still offered" {
+  set_time_limit(5m)
+  for seed in 0..20 {
+    day = fixtures.handed_out_and_changed(short_day(u64(seed)), u64(seed))
+    expect_true_openings(day)
+    _ = expect_the_best_offers(day)
+  }
+}
+
 test "of the tables that only seem taken, it's the nearest start, its own table and then the leftmost" {
   var day = room(3)
   for person in 0..3 { set_hours(edit day, person, at(10), at(14)) }
