@@ -49,17 +49,23 @@ These are **proved**, for every seating that the page can work out:
 
 These are **proved** of a day:
 
-- Every designer, past player, and person asked for or left out is among its people. Every session has a game and a table, and starts on a quarter hour before 24:00. A new id is never one that's in use.
+- Every designer, past player, and person asked for or left out is among its people. Every session has a game and a table, and starts on a quarter hour before 24:00. A new id is never one that's in use, or that a handed-out card names.
 - Locking a session and then unlocking it leaves it as it was, with the same people asked for.
 - Saving a person changes nothing else, so marking them away and back again leaves the day as it was. That the dialog saves their other details unchanged is only tested.
-- Removing a person leaves no mention of them. Their games go too, as do the sessions of a game or a table that's removed, and no other person, game, table or session is lost.
-- The next meeting has the same people, tables and games, and no sessions. A game's past players are then just those it had, and those who played or ran it today.
+- Removing a person leaves no mention of them. Their card and their games go too, as do the sessions of a game or a table that's removed, and no other person, game, table or session is lost.
+- The next meeting has the same people, tables and games, and no sessions or cards. A game's past players are then just those it had, and those who played or ran it today.
+
+These are **proved** of the cards, and the rules of seating above hold whether or not they're out:
+
+- A card has a line for just the sessions that its holder plays or runs, with the right times, game, table and part. The names on it are only tested.
+- Handing out remembers the card of everyone who isn't away, and changes nothing else in the day. Taking back forgets them, and changes nothing else either.
+- The list names exactly those who aren't away and whose cards have changed, in the order of Handouts. Each has just the lines that they've lost and gained, by start. So nobody who's left off it is due at a table or a time that their card lacks.
 
 It's **proved** that comparing two seatings finds just those who lose a seat at a locked session, in order of the sessions' starts. That every change to a person, a game or a table is compared, and what the question then says, are only tested, though package.stet keeps their dialogs from saving in any other way.
 
 It's **proved** that a move passes the page's check just if its session then fills, and all that went ahead still do. That the page offers the best such move, and says "No clear time was found" only if there's none, is only tested, by making every move on 210 days.
 
-A planner proposes the seats. It's **proved** that once it has seated someone who was asked for, or opened a session, none of its later steps takes that back. It isn't proved to keep the rules of seating, so the proofs above rest on what's **checked at run time**:
+A planner proposes the seats. It's **proved** that once it has seated someone who was asked for, or opened a session, none of its later steps takes that back. While cards are out it then seats the day afresh, which that proof doesn't cover. It isn't proved to keep the rules of seating, so the proofs above rest on what's **checked at run time**:
 
 - **Each table that's proposed.** A `Schedule` is proved to accept it just if it keeps the rules, when tables come in order of their starts. One that's refused stays empty, and says "No seating was found."
 - **The locks, on every plan.** If the locked sessions keep the rules by themselves, each goes ahead with all of its players. That's proved, but by way of this check: should the planner lose one of them, only locked sessions would go ahead. The proof doesn't cover a day on which two locks clash, or one names someone who's away or can't play, or needs a lesson that isn't locked.
@@ -73,6 +79,10 @@ The tests expect the planner never to fail those checks. Apart from the locks, t
 - That someone who's asked for gets a seat, unless it would cost a session that goes ahead, or another seat that was asked for. The same search does this, with the same limit, and the tests compare 6,000 small days with trying every seating.
 - That just after you lock a session, it and all that start before it ends have the same players and times, though see Limits for two locks that clash.
 - That newcomers are saved, and that seats go to designers who owe time. The balance is improved one seat at a time, and may not be the best possible.
+- That handing out changes no seat. The cards keep a fingerprint of the day, and are followed with no search until more than a name or a color changes.
+- The order of importance while cards are out, and so that a handed-out seat is lost only to a rule of seating, a lock, a request, or a session that otherwise couldn't fill.
+  - **Up to six people and five sessions,** the seats lost and given are the fewest possible, for the sessions that go ahead and the requests that are met. The tests compare 6,000 such days with trying every seating.
+  - **On a larger day,** each try has the same 40,000 steps, so the search may stop short. It did on **7 of 10,000** days of 14 people, as judged by the same search with 1,000 times the steps. Those were the days above, with one to three changes after handing out. Three lost one seat too many, three gave one too many, and one left a session unfilled. The tests repeat the first 500. They also check, on days of up to 60 people, that nobody loses a seat that they could simply sit down in, or take from a stand-in.
 - The reasons, the marks during a drag, dragging, saving, and all that the page draws.
 
 ## Where the brief was silent
@@ -86,7 +96,11 @@ The tests expect the planner never to fail those checks. Apart from the locks, t
 - Players with no game give minutes and receive none, so the designers' balances together fall short of zero by that much.
 - The board takes in every session, and the hours of everyone who isn't away, within one calendar day. Sessions start on quarter hours.
 - A new session starts out with the game that has the fewest. Games whose designers are away come last.
-- Planning for 14 people and 15 sessions takes about 2 ms, and took 32 ms on the slowest of those 10,000 days. For 60 people and 60 sessions it takes a tenth or two of a second. Once people times sessions is over 1,000, the board doesn't mark times during a drag, and looks for a better time only when asked. That takes a plan for each move that it tries, and about 80 of them if none works on a day of that size.
+- While cards are out, sessions that compete go in the order above, however many seats each has. Handed-out ones choose first, then those that would fill with no cards out, and then the rest. A session counts as handed out while it's on anyone's card.
+- A request never empties a handed-out session. One for a seat that's on a card still keeps out a session that wouldn't fill with no cards out either, or handing out could change seats.
+- Someone who had no card may add or save teaching time at a spare seat only if that brings back the times that were handed out. A stand-in is chosen as any player is, even if teaching them then changes the others' times.
+- A "No longer" line has the names that were on the card. A session that's removed and drawn again inherits no seats, but changes no card that comes out the same.
+- Planning for 14 people and 15 sessions takes about 2 ms, and took 32 ms on the slowest of those 10,000 days. For 60 people and 60 sessions it takes a tenth or two of a second. While cards are out, it's about 5 ms for 14 people, and was 35 ms on the slowest of 3,000 days, and it's a quarter of a second for 60. Once people times sessions is over 1,000, the board doesn't mark times during a drag, and looks for a better time only when asked. That takes a plan for each move that it tries, and about 80 of them if none works on a day of that size.
 
 ## Limits
 
@@ -96,12 +110,13 @@ The tests expect the planner never to fail those checks. Apart from the locks, t
 
 ## The code
 
-site/src/rules has no vars or views. Start with day.stet, schedule.stet, ledger.stet, locks.stet and plan.stet, which have the main claims, and then planner.stet. What recruiting.stet can't fill goes to reseating.stet, and puzzle.stet states the rules for its solver, so a change to the rules of seating belongs there too. The page's state is in store.stet and hand.stet, and its views are in site/src/views.
+site/src/rules has no vars or views. Start with day.stet, schedule.stet, ledger.stet, locks.stet and plan.stet, which have the main claims, and then planner.stet. What recruiting.stet can't fill goes to reseating.stet, and puzzle.stet states the rules for its solver, so a change to the rules of seating belongs there too. While cards are out, keeping.stet uses that solver to choose the sessions and their players, and cards.stet works out who to tell. The page's state is in store.stet and hand.stet, and its views are in site/src/views.
 
 It uses Stet's look, data table, dialogs, menus, tabs, toasts, tooltips, shortcuts, MultiSelect, uploads, icons and undo. It leaves out these parts:
 
 - extra/sortable's lists, since a session has a time and not a place in an order. Its `dragging` helper does follow the pointer.
 - extra/zoomable, since a drag on the board draws a session and can't also pan.
+- extra/data_table for the list of who to tell, since that's a few lines under each name, with nothing to sort.
 - extra/panes, since the sidebar has one useful width, and is stacked with the board on a phone.
 - widgets/range_slider, since hours and player ranges are exact values, which are easier to pick from a list.
 - avatar, since a meeple in the color of a designer's game ties them to their cards.
