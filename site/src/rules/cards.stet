@@ -75,7 +75,11 @@ pub fn changes(schedule: Schedule) -> List<Change> {
 
   if schedule.day.handouts is none { return [] }
   var found = List<Change>()
-  for person in schedule.day.people.values() {
+  people = schedule.day.people.values()
+  for at, person in people {
+    invariant found.map(it => it.person)
+      == people[..at].filter(it => not it.is_away and has_changed(schedule, it.id))
+
     change = change_for(schedule, person)
     if not person.is_away and not change.is_empty() { found.push(change) }
   }
