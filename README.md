@@ -18,7 +18,7 @@ It opens on a sample day, which has one table that can't fill. To begin your own
 - **People** and **Games** have the hours, teaching times and past players. **Handouts** has a card for each person who's coming.
 - **Away this meeting**, in a person's dialog, takes them off every table, and their own sessions can't fill. They keep their hours, games, sessions and past plays, and the requests and locks that name them. They stay away, at the next meeting too, until you switch them back.
 - **Before a change to a person, a game or a table costs anyone a locked seat,** the page asks, and names each session with those who'd lose their seats. A lock still has to keep the rules of seating, so if you agree, it's forgotten that they played there. Changing a session itself, Undo, Redo and the Day menu don't ask this.
-- **Day** saves or opens a file, or plans the next meeting, where today's players are no longer new. Any change can be undone until you reload, or another tab changes the day, which also closes any dialog or question.
+- **Day** saves or opens a file, or plans the next meeting, where today's players are no longer new and everyone's minutes are carried over. Any change can be undone until you reload, or another tab changes the day, which also closes any dialog or question.
 
 ## Once the cards are out
 
@@ -34,6 +34,14 @@ A handed-out seat is a player at a session. It follows the session when that's m
 6. Saving newcomers, and balancing minutes.
 
 **A list beside the board says who to tell,** and follows a drag. It names each person whose card has gained or lost a line, or has one whose times, game, table or part differ, with what's "No longer" true and what's true "Now". A new name or new hours are no change, and nobody who's away is listed. Handouts marks those cards "Changed", and **Only changed cards** shows and prints just those.
+
+## From one meeting to the next
+
+**Plan the next meeting** carries over each person's minutes given and received, on top of any that were carried before. That's for everyone, with or without a game, and away or not. It changes nobody's balance, and nothing that you do to today's sessions changes what was carried. Someone who's added later starts with none.
+
+**Give and take** covers every meeting so far, and a designer whose carried balance isn't zero has it under their name, as "+120 carried over". The minutes under People are today's alone. Seats go to designers who owe time by the whole balance, and all that comes before balancing minutes still does.
+
+**Day → Clear carried minutes** starts a new season, and is one step of Undo. It's disabled while nothing is carried. Carried minutes are saved with the day. Older saved days, the sample and an empty day have none.
 
 ## The rules
 
@@ -93,7 +101,8 @@ The tests expect the planner never to fail those checks. Apart from the locks, t
 - Among locked sessions, those that can have all of their players with no unlocked session's help choose first. If one of the rest needs an unlocked session to teach someone, that session chooses along with it.
 - A locked session that can't have all of its players goes ahead with the others, if they're enough. The rest stay in its lock, unless its seats are all taken when a later lock takes it in. Someone who's away stays in it even then.
 - When a session is short of players, its reason names the earliest overlapping session that its designer plays in. The overlap goes by the times on its card, which include teaching unless it's for people who know the game.
-- Players with no game give minutes and receive none, so the designers' balances together fall short of zero by that much.
+- Players with no game give minutes and receive none today, so the designers' balances together fall short of zero by that much. For a seat, they neither owe time nor are owed it, whatever they've carried over. If they received minutes for a game that they once had, "Give and take" has a line for those.
+- Removing a person changes nobody else's carried minutes. Their own stay in "In all", on lines for people who were removed, so that the minutes given and received still total the same. Clearing carried minutes clears those too.
 - The board takes in every session, and the hours of everyone who isn't away, within one calendar day. Sessions start on quarter hours.
 - A new session starts out with the game that has the fewest. Games whose designers are away come last.
 - While cards are out, sessions that compete go in the order above, however many seats each has. Handed-out ones choose first, then those that would fill with no cards out, and then the rest. A session counts as handed out while it's on anyone's card.
