@@ -3,12 +3,14 @@ import json { Json }
 import xxh
 import ./clock { Span, TimeOfDay }
 import ./handouts { Handouts, Line }
+import ./ledger { Ledger }
 
 pub const most_seats = 12
 pub const shortest_play = 15
 pub const longest_play = 8 * clock.hour
 pub const longest_teaching = clock.hour
 const last_id = Int.max_value() - 1  // So every id has a number after it.
+const most_carried = 1 << 56         // So an Int still has room for today's minutes.
 
 pub type PersonId = distinct Int
 pub type GameId = distinct Int
@@ -69,6 +71,7 @@ pub type Day {
   pub readonly tables: Map<TableId, Table>,
   pub readonly sessions: Map<SessionId, Session>,
   pub readonly handouts: Handouts? = none,
+  pub readonly carried: Ledger = Ledger(),  // These are the minutes of the earlier meetings.
 }
   claim every id, person in @people { person.id == id and Int(id) <= last_id }
   claim every id, table in @tables { table.id == id and Int(id) <= last_id }
@@ -83,6 +86,8 @@ pub type Day {
   claim every _, session in @sessions { session.names_only(@people) }
   claim every _, session in @sessions { can_start_at(session.start) }
   claim @handouts is not some(out) or every id, _ in out.cards { @people.has(id) }
+  // allow(slow-guard): it looks each mention up once.
+  claim @carried.names_only(@people) and @carried.total() <= most_carried
 
 pub Day is Json
 
@@ -317,6 +322,12 @@ pub spec fn Day.differs_only_in_handouts(self, other: Day) -> Bool {
   identical(self, Day { ..other, handouts: @handouts })
 }
 
+pub fn Day.carry_over(edit self, ledger: Ledger) {
+  require ledger.names_only(@people) and ledger.totals().0 <= most_carried
+
+  @carried = ledger
+}
+
 pub fn Day.clear_sessions(edit self) { @sessions = Map() }
 
 pub fn Day.remove_session(edit self, id: SessionId) {
@@ -363,6 +374,7 @@ pub fn Day.remove_person(edit self, id: PersonId) {
   claim every other, _ in @people { @card_held_by(other) == (old self).card_held_by(other) }
 
   if edit @handouts is some(out) { out.cards.retain((other, _) => other != id) }
+  @carried.remove_person(id)
   @games.retain((_, game) => game.designer != id)
   @sessions.retain((_, session) => @games.has(session.game))
   forget_past_player(edit @games, id)
@@ -373,7 +385,7 @@ pub fn Day.remove_person(edit self, id: PersonId) {
 fn Day.drop_person(edit self, id: PersonId) {
   proved require not mentions(self, id)
   claim identical(@games, old @games) and identical(@sessions, old @sessions)
-  claim identical(@handouts, old @handouts)
+  claim identical(@handouts, old @handouts) and identical(@carried, old @carried)
   claim @tables == old @tables and keeps_just(@people, old @people, it => it.id != id)
 
   @people.retain((other, _) => other != id)
@@ -413,6 +425,7 @@ spec fn mentions(day: Day, person: PersonId) -> Bool {
     or any _, it in day.sessions { it.asked_for.has(person) or it.left_out.has(person) }
     or any _, it in day.sessions { it.set_aside.has(person) }
     or (day.handouts is some(out) and out.cards.has(person))
+    or day.carried.mentions(person)
 }
 
 spec fn keeps_just<K: Key, V: Equal>(

@@ -1,4 +1,5 @@
 // Short ways to write a day in a test.
+import json
 import random
 import ./day { Audience, Color, Day, Game, GameId, Person, PersonId, PlayMinutes, Seats, Session }
 import ./day {
@@ -6,6 +7,7 @@ import ./day {
 }
 import ./cards
 import ./clock { Span, TimeOfDay, midnight }
+import ./next_day
 import ./plan { Plan }
 
 pub fn at(hour: Int, minute: Int = 0) -> TimeOfDay { hour * 60 + minute }
@@ -70,6 +72,27 @@ pub fn book(
 }
 
 pub fn hand_out(day: Day) -> Day { cards.handed_out(Plan.of(day).schedule) }
+
+pub fn next_meeting(day: Day) -> Day { next_day.after(Plan.of(day).schedule) }
+
+// Returns the day's file, as if these people had carried over these minutes.
+pub fn saved_with(day: Day, given: [(Int, Int)], received: [(Int, Int)]) -> Text {
+  rest = json.encode(day).cut_text(`,"carried":`).0
+  "{rest},\"carried\":\{\"given\":{as_object(given)},\"received\":{as_object(received)}}}"
+}
+
+fn as_object(minutes: [(Int, Int)]) -> Text { json.encode(Map.of(minutes, it => it)) }
+
+// Ann, Bo and Cy have games, and Di has none. There's one table, and only one possible seating.
+// - Bo's Bramble runs 10:00–11:15 for Ann, Cy and Di.
+// - Ann's Azure runs 12:00–12:45 for Bo, Cy and Di.
+pub fn first_meeting() -> Day {
+  var day = room(4)
+  for table in [1, 2] { day.remove_table(TableId(table)) }
+  book(edit day, 1, at(10), (3, 3), table: 0)
+  book(edit day, 0, at(12), (3, 3), play_minutes: 30)
+  day
+}
 
 // The ticket's day, before its cards are out. Flo leaves at 12:00, and these are asked for.
 // - Cy, Di and Ed at Azure, at 10:00 on Left, which is for 2–3 of anyone.

@@ -1,10 +1,24 @@
 // Player-minutes. Each player gives the whole length of a sitting, teaching included, and its
 // designer receives that much from each of them.
-import ./day { PersonId }
+import json { Json }
+import ./day { Person, PersonId }
 import ./schedule { Sitting }
 
-pub type Ledger { given: Map<PersonId, Int> = Map(), received: Map<PersonId, Int> = Map() }
-  claim @given.values().sum() == @received.values().sum()
+type Minutes = Int where it >= 0
+
+// The minutes of people who've been removed stay in the totals, since others still have the other
+// side of them.
+pub type Ledger {
+  given: Map<PersonId, Minutes> = Map(),
+  received: Map<PersonId, Minutes> = Map(),
+  pub readonly given_by_removed: Minutes = 0,
+  pub readonly received_by_removed: Minutes = 0,
+}
+  claim @given.values().sum() + @given_by_removed == @received.values().sum() + @received_by_removed
+
+pub Ledger is Json
+
+pub fn Ledger.new() -> Ledger { Ledger {} }
 
 pub fn Ledger.of(sittings: [Sitting]) -> Ledger {
   claim every person: PersonId {
@@ -17,7 +31,22 @@ pub fn Ledger.of(sittings: [Sitting]) -> Ledger {
 
   claim result.total() == sittings.sum(player_minutes)
 
-  var ledger = Ledger {}
+  Ledger().plus(sittings)
+}
+
+pub fn Ledger.plus(self, sittings: [Sitting]) -> Ledger {
+  claim every person: PersonId {
+    result.given_by(person) == @given_by(person) + sittings.sum(it => minutes_given(it, person))
+  }
+
+  claim every person: PersonId {
+    result.received_by(person)
+      == @received_by(person) + sittings.sum(it => minutes_received(it, person))
+  }
+
+  claim result.total() == @total() + sittings.sum(player_minutes)
+
+  var ledger = self
   for sitting in sittings { ledger.record(sitting) }
   ledger
 }
@@ -35,7 +64,7 @@ pub spec fn player_minutes(sitting: Sitting) -> Int {
   sitting.players.size * (sitting.span.end - sitting.span.start)
 }
 
-pub spec fn Ledger.total(self) -> Int { @given.values().sum() }
+pub spec fn Ledger.total(self) -> Int { @given.values().sum() + @given_by_removed }
 
 fn Ledger.record(edit self, sitting: Sitting) {
   claim every person: PersonId {
@@ -67,6 +96,27 @@ fn Ledger.record(edit self, sitting: Sitting) {
   }
 }
 
+pub fn Ledger.remove_person(edit self, person: PersonId) {
+  claim not @mentions(person) and @total() == (old self).total()
+  claim every other: PersonId {
+    other == person
+      or (@given_by(other) == (old self).given_by(other)
+        and @received_by(other) == (old self).received_by(other)
+        and @mentions(other) == (old self).mentions(other))
+  }
+
+  @given_by_removed += @given.swap_remove(person) else 0
+  @received_by_removed += @received.swap_remove(person) else 0
+}
+
+pub spec fn Ledger.mentions(self, person: PersonId) -> Bool {
+  @given.has(person) or @received.has(person)
+}
+
+pub fn Ledger.names_only(self, people: Map<PersonId, Person>) -> Bool {
+  @given.all((id, _) => people.has(id)) and @received.all((id, _) => people.has(id))
+}
+
 pub fn Ledger.given_by(self, person: PersonId) -> Int { @given.get(person) else 0 }
 
 pub fn Ledger.received_by(self, person: PersonId) -> Int { @received.get(person) else 0 }
@@ -79,5 +129,5 @@ pub fn Ledger.totals(self) -> (Int, Int) {
   claim result.0 == result.1
   claim result.0 == @total()
 
-  (@given.values().sum(), @received.values().sum())
+  (@given.values().sum() + @given_by_removed, @received.values().sum() + @received_by_removed)
 }

@@ -1,4 +1,4 @@
-// Carries what people have learned over to the group's next meeting.
+// Carries what people have learned, given and received over to the group's next meeting.
 import ./day { Day, Game, PersonId }
 import ./schedule { Schedule, Sitting }
 
@@ -22,6 +22,7 @@ pub fn after(schedule: Schedule) -> Day {
   day.title = "The next playtest day"
   day.clear_sessions()
   day.take_back()
+  day.carry_over(schedule.day.carried.plus(schedule.sittings))
   for _, game in schedule.day.games { day.put_game(with_new_players(game, schedule.sittings)) }
   day
 }
