@@ -58,6 +58,19 @@ fn reasons(schedule: Schedule, proposal: Proposal) -> Map<SessionId, Shortfall> 
 
 pub fn Plan.day(self) -> read Day { @schedule.day }
 
+// Returns the minutes of every meeting so far, where `ledger` has only today's.
+pub fn Plan.so_far(self) -> Ledger {
+  spec carried = @schedule.day.carried
+  claim every person: PersonId {
+    result.given_by(person) == carried.given_by(person) + @ledger.given_by(person)
+      and result.received_by(person) == carried.received_by(person) + @ledger.received_by(person)
+  }
+
+  claim result.total() == carried.total() + @ledger.total()
+
+  @day().carried.plus(@schedule.sittings)
+}
+
 pub fn Plan.fills(self, id: SessionId) -> Bool {
   claim result == goes_ahead(@schedule, id)
 

@@ -14,7 +14,10 @@
 .balances li { margin: 0; }
 .who { display: flex; grid-column: 1 / -1; align-items: center; gap: 0.4rem; min-width: 0; }
 .name { flex: 1; overflow: hidden; font-weight: 600; text-overflow: ellipsis; white-space: nowrap; }
-.net, .side, .totals dd { font-variant-numeric: tabular-nums; }
+.net, .carried, .side, .totals dd { font-variant-numeric: tabular-nums; }
+
+/* It has a line of its own, so that it never crowds a name on a phone. */
+.carried { grid-column: 1 / -1; font-size: 0.875rem; line-height: 1.2; text-align: end; }
 
 .shift {
   padding: 0 0.45rem;

@@ -1,5 +1,5 @@
-// Each designer's minutes given against their minutes received.
-import ../rules/day { Person }
+// Each designer's minutes given against their minutes received, over every meeting so far.
+import ../rules/day { Day, Person }
 import ../rules/ledger { Ledger }
 import ../rules/plan { Plan }
 import ../rules/wording { signed }
@@ -7,12 +7,13 @@ import ./tokens { Meeple }
 
 // Each balance is marked with how far it has moved since `before`.
 pub view Balances(plan: Plan, before: Ledger) {
-  (day, ledger) = (plan.day(), plan.ledger)
+  (day, ledger) = (plan.day(), plan.so_far())
   designers = day.designers()
   guests = day.people.keys().filter(person => day.games_by(person).is_empty())
   longest_bar =
     designers.map(it => max(ledger.given_by(it.id), ledger.received_by(it.id))).max() else 0
   (given, received) = ledger.totals()
+  received_by_guests = guests.sum(guest => ledger.received_by(guest))
 
   <section class="panel" aria-labelledby="balances-title">
     <h2 id="balances-title">"Give and take"</h2>
@@ -22,14 +23,26 @@ pub view Balances(plan: Plan, before: Ledger) {
     }
     <ul class="balances">
       for designer in designers {
-        <Balance plan={plan} before={before} designer={designer} longest_bar={max(longest_bar, 1)}/>
+        <Balance
+          day={day}
+          ledger={ledger}
+          before={before}
+          designer={designer}
+          longest_bar={max(longest_bar, 1)}
+        />
       }
     </ul>
     <dl class="totals">
-      <div>
-        <dt>"Given by players with no game"</dt>
-        <dd>{guests.sum(guest => ledger.given_by(guest)).with_commas()}</dd>
-      </div>
+      <Total label="Given by players with no game" minutes={guests.sum(it => ledger.given_by(it))}/>
+      if received_by_guests > 0 {
+        <Total label="Received by players with no game" minutes={received_by_guests}/>
+      }
+      if ledger.given_by_removed > 0 {
+        <Total label="Given by people since removed" minutes={ledger.given_by_removed}/>
+      }
+      if ledger.received_by_removed > 0 {
+        <Total label="Received by people since removed" minutes={ledger.received_by_removed}/>
+      }
       <div>
         <dt>"In all"</dt>
         <dd>"{received.with_commas()} received = {given.with_commas()} given"</dd>
@@ -38,11 +51,18 @@ pub view Balances(plan: Plan, before: Ledger) {
   </section>
 }
 
-view Balance(plan: Plan, before: Ledger, designer: Person, longest_bar: Int) {
-  ledger = plan.ledger
+view Total(label: Str, minutes: Int) {
+  <div>
+    <dt>{label}</dt>
+    <dd>{minutes.with_commas()}</dd>
+  </div>
+}
+
+view Balance(day: Day, ledger: Ledger, before: Ledger, designer: Person, longest_bar: Int) {
+  carried = day.carried.balance(designer.id)
   shift = ledger.balance(designer.id) - before.balance(designer.id)
 
-  <li data-color={plan.day().games_by(designer.id).first()?.color}>
+  <li data-color={day.games_by(designer.id).first()?.color}>
     <div class="who">
       <Meeple/>
       <span class="name">{designer.name}</span>
@@ -53,6 +73,7 @@ view Balance(plan: Plan, before: Ledger, designer: Person, longest_bar: Int) {
       }
       <strong class="net">"{signed(ledger.balance(designer.id))} min"</strong>
     </div>
+    if carried != 0 { <div class="carried">"{signed(carried)} carried over"</div> }
     <div class="side received">
       <Bar minutes={ledger.received_by(designer.id)} longest={longest_bar} label="received"/>
     </div>

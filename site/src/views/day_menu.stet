@@ -22,7 +22,7 @@ pub view DayMenu() {
     <MenuItem
       on.click={replace_day(
         next_day.after(store.plan.schedule),
-        "The sessions are cleared, and everyone who's seated today will count as knowing their games.",
+        "The sessions are cleared, and everyone who's seated today will count as knowing their games. Everyone keeps their minutes given and received.",
       )}
     >
       "Plan the next meeting…"

@@ -28,7 +28,7 @@ pub view TablesTab() {
     <aside>
       <Trouble plan={hand.plan}/>
       <TellList plan={hand.plan}/>
-      <Balances plan={hand.plan} before={hand.baseline.ledger}/>
+      <Balances plan={hand.plan} before={hand.baseline.so_far()}/>
     </aside>
   </div>
 }
