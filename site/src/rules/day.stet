@@ -305,7 +305,7 @@ pub fn Day.hand_out(edit self, handouts: Handouts) {
 data Terms is Json { people: List<Person>, games: List<Game>, sessions: List<Session> }
 
 // Returns a digest of all that the seats depend on, apart from the cards. That's neither names nor
-// colors.
+// colors, nor the carried minutes, since balancing never moves a handed-out seat.
 pub fn Day.fingerprint(self) -> Text {
   people = @people.values().map(person => Person { ..person, name: "" })
   games = @games.values().map(game => Game { ..game, title: "", color: :red })

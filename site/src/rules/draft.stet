@@ -28,6 +28,7 @@ pub type Draft {
   pub readonly people: Frozen<List<Person>>,
   pub readonly bookings: Frozen<List<Booking>>,
   pub readonly has_a_game: Frozen<List<Bool>>,
+  carried_balances: Frozen<List<Int>>,
   // Each attendee's diary has the slots that they play in or run, in order.
   pub readonly diaries: List<List<Slot>>,
   pub readonly player_counts: List<Int>,
@@ -56,6 +57,7 @@ pub fn Draft.new(day: Day) -> Draft {
     player_counts: List.filled(bookings.size, 0),
     newcomer_counts: List.filled(bookings.size, 0),
     has_a_game: Frozen.of(people.map(person => not day.games_by(person.id).is_empty())),
+    carried_balances: Frozen.of(people.map(person => day.carried.balance(person.id))),
     people: Frozen.of(people),
     bookings: Frozen.of(bookings),
   }
@@ -271,11 +273,11 @@ fn Draft.has_time_to_teach(self, person: Attendee, slot: Slot) -> Bool {
     and @players(slot).all(player => @can_keep_diary(player))
 }
 
-// Returns a designer's minutes given less their minutes received. It's 0 for someone who has no
-// game, since they neither owe time nor are owed it.
+// Returns a designer's minutes given less their minutes received, over every meeting so far. It's 0
+// for someone who has no game, since they neither owe time nor are owed it.
 pub fn Draft.credit(self, person: Attendee) -> Int {
   if not @has_a_game[person] { return 0 }
-  @diaries[person].sum(slot => {
+  @carried_balances[person] + @diaries[person].sum(slot => {
     @span(slot).minutes() * if @designer(slot) == person { -@player_counts[slot] } else { 1 }
   })
 }

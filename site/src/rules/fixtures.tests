@@ -81,6 +81,22 @@ pub fn saved_with(day: Day, given: [(Int, Int)], received: [(Int, Int)]) -> Text
   "{rest},\"carried\":\{\"given\":{as_object(given)},\"received\":{as_object(received)}}}"
 }
 
+// Each debt is a person, and the minutes that they received from `to` at earlier meetings.
+pub fn owing(day: Day, debts: [(Int, Int)], to: Int) -> Day {
+  json.decode<Day>(saved_with(day, [(to, debts.sum(debt => debt.1))], debts))
+}
+
+// Gives everyone up to 1,500 carried minutes each way, which is what a few meetings would.
+pub fn with_a_past(day: Day, seed: u64) -> Day {
+  var rng = random.new(seed +% 2)
+  ids = day.people.keys().map(id => Int(id))
+  given = ids.map(id => (id, rng.below(1500)))
+  var takers = copy ids
+  rng.shuffle(edit takers)
+  received = List.filled_by(ids.size, at => (takers[at], given[at].1))
+  json.decode<Day>(saved_with(day, given, received))
+}
+
 fn as_object(minutes: [(Int, Int)]) -> Text { json.encode(Map.of(minutes, it => it)) }
 
 // Ann, Bo and Cy have games, and Di has none. There's one table, and only one possible seating.

@@ -1,7 +1,7 @@
 import json
 import ./day { Day, Game, GameId, Person, PersonId, Session, SessionId }
 import ./fixtures { at, book, handed_out_day, people, room, set_away, set_hours, set_known_by }
-import ./fixtures { hand_out, handed_out_and_changed, odd_day, usual_day }
+import ./fixtures { hand_out, handed_out_and_changed, odd_day, owing, usual_day, with_a_past }
 import ./handouts { Handouts, Line }
 import ./plan { Plan }
 import ./planner { Seat, can_all_fill, crowded_day, seeds, teaching_day, wishes }
@@ -142,6 +142,17 @@ test "if one of two has to lose a seat, it isn't the one who owes time" {
   day = hand_out(day.with_sessions([Session { ..day.session(id), asked_for: people([3, 4]) }]))
   day.put_session(Session { ..day.session(id), asked_for: [], fewest: 1, most: 1 })
   expect seating(day) == [[debtor], [0]]
+}
+
+test "a carried debt wins a new seat, but never one that was handed to someone else" {
+  var day = room(5)
+  debtor = each(1, 2)
+  book(edit day, 0, at(10), (1, 1))
+  day = owing(hand_out(day), [(debtor, 600)], to: 3)
+  set_hours(edit day, 4, at(11), at(18))
+  expect seating(day) == [[3]]
+  set_away(edit day, 3)
+  expect seating(day) == [[debtor]]
 }
 
 test "someone who had no card takes a spare seat, unless teaching them would change a card" {
@@ -337,6 +348,12 @@ test "nor is it on a small day from any other seed" (seed: u64) {
   expect small_days(seed).flat_map(faults) == []
 }
 
+test "nor is it with minutes carried over" {
+  set_time_limit(5m)
+  expect seeds(300).filter(seed => small_days(seed).any(it => faults(with_a_past(it, seed)) != []))
+    == []
+}
+
 // Whether the seats and the reasons are as they were, and nobody has to be told anything.
 fn is_unchanged_by_handing_out(day: Day) -> Bool {
   (before, after) = (Plan.of(day), Plan.of(hand_out(day)))
@@ -353,6 +370,13 @@ test "handing out changes no seat, the first time or any other" (seed: u64) {
       expect is_unchanged_by_handing_out(handed_out_and_changed(day, seed))
     }
   }
+}
+
+test "nor does it with minutes carried over, which then move no seat by changing" (seed: u64) {
+  set_time_limit(5m)
+  day = with_a_past(usual_day(seed), seed)
+  expect is_unchanged_by_handing_out(day)
+  expect seating(with_a_past(hand_out(day), seed +% 1)) == seating(day)
 }
 
 test "nor does it where another search would find more, even after a new name or a reload" {

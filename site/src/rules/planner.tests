@@ -2,7 +2,7 @@
 import random
 import ./day { Audience, Wish }
 import ./fixtures { at, book, club, convention, likely_audience, room, set_hours, set_known_by }
-import ./fixtures { odd_day, set_away, usual_day }
+import ./fixtures { odd_day, set_away, usual_day, with_a_past }
 import ./plan { Plan }
 import ./schedule { Schedule }
 
@@ -218,6 +218,17 @@ test "nor could it on a small day from any other seed" (seed: u64) {
   set_time_limit(5m)
   for day in [teaching_day(seed), crowded_day(seed, 6, 5), odd_day(seed, 6, 5)] {
     expect not missed_a_seating(day) and not missed_a_seating(with_wishes(day, seed))
+  }
+}
+
+test "with minutes carried over, a small day still misses no seating and no request" {
+  set_time_limit(5m)
+  for seed in seeds(1000) {
+    for plain in [teaching_day(seed), crowded_day(seed, 6, 5), odd_day(seed, 6, 5)] {
+      day = with_a_past(with_a_few_wishes(plain, seed), seed)
+      expect is_accepted(day) and not missed_a_seating(day) and not missed_a_wish(day)
+      expect not has_a_false_reason(day) and can_be_locked(day)
+    }
   }
 }
 

@@ -153,15 +153,18 @@ fn pass_on_a_seat(edit draft: Draft, slot: Slot) -> Bool {
 }
 
 // Squaring makes one large debt count for more than several small ones.
-fn imbalance(draft: Draft) -> Int { draft.attendees().sum(person => draft.credit(person).pow(2)) }
+fn imbalance(draft: Draft) -> i128 { draft.attendees().sum(person => squared(draft.credit(person))) }
+
+// Carried minutes grow with each meeting, so a square needs more room than an Int has.
+fn squared(minutes: Int) -> i128 { i128(minutes) * minutes }
 
 fn looks_fairer(draft: Draft, slot: Slot, giver: Attendee, taker: Attendee) -> Bool {
   minutes = draft.span(slot).minutes()
   added_imbalance(draft, giver, -minutes) + added_imbalance(draft, taker, minutes) < 0
 }
 
-fn added_imbalance(draft: Draft, person: Attendee, minutes: Int) -> Int {
+fn added_imbalance(draft: Draft, person: Attendee, minutes: Int) -> i128 {
   if not draft.has_a_game[person] { return 0 }
   credit = draft.credit(person)
-  (credit + minutes).pow(2) - credit.pow(2)
+  squared(credit + minutes) - squared(credit)
 }
