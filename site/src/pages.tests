@@ -55,7 +55,8 @@ pub fn saved_day(tab: BrowserTab) -> Day {
 // Whether the Tables tab shows that these minutes are given, and as many received.
 pub fn has_total(tab: BrowserTab, minutes: Int) -> Bool {
   tab.click(role(:tab, "Tables"))
-  tab.texts(css(".totals dd"))[1] == "{minutes} received = {minutes} given"
+  written = minutes.with_commas()
+  tab.texts(css(".totals dd")).last() == "{written} received = {written} given"
 }
 
 // Returns the heading of the list of who to tell, and then each name and line in it.

@@ -48,6 +48,8 @@ pub fn hand_out() { change(day => day = cards.handed_out(@plan.schedule)) }
 
 pub fn take_back() { change(day => day.take_back()) }
 
+pub fn clear_carried() { change(day => day.clear_carried()) }
+
 pub action replace_if_agreed(next: Day, question: Question) {
   skip if running
 

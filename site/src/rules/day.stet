@@ -328,6 +328,8 @@ pub fn Day.carry_over(edit self, ledger: Ledger) {
   @carried = ledger
 }
 
+pub fn Day.clear_carried(edit self) { @carried = Ledger() }
+
 pub fn Day.clear_sessions(edit self) { @sessions = Map() }
 
 pub fn Day.remove_session(edit self, id: SessionId) {

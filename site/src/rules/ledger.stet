@@ -124,6 +124,8 @@ pub fn Ledger.received_by(self, person: PersonId) -> Int { @received.get(person)
 // This is positive for someone who has given more than they've received.
 pub fn Ledger.balance(self, person: PersonId) -> Int { @given_by(person) - @received_by(person) }
 
+pub fn Ledger.is_empty(self) -> Bool { @totals().0 == 0 }
+
 // Returns all the minutes given, and then all the minutes received.
 pub fn Ledger.totals(self) -> (Int, Int) {
   claim result.0 == result.1

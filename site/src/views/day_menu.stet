@@ -27,6 +27,9 @@ pub view DayMenu() {
     >
       "Plan the next meeting…"
     </MenuItem>
+    <MenuItem disabled={store.day.carried.is_empty()} on.click={store.clear_carried()}>
+      "Clear carried minutes"
+    </MenuItem>
     <MenuItem
       on.click={replace_day(Day("Playtest day"), "You'll start with no people, games or tables.")}
     >

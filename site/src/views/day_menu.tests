@@ -1,5 +1,7 @@
 import test_tabs { BrowserTab, css, open_tab, role }
-import ../pages { open_day, small_day, times }
+import ../pages { has_total, open_day, saved_day, small_day, times }
+import ../rules/day { PersonId }
+import ../rules/fixtures { at, book, next_meeting, room }
 
 with test_tabs
 
@@ -27,6 +29,25 @@ test "nor is the one who ran it, when a co-designer brings it in their place" {
   tab.click("Save")
   expect tab.texts(css(".crowd h3"))[..3]
     == ["Played it before: 3", "Learning it today: 0", "Still new after today: 0"]
+}
+
+test "carried minutes can be cleared, even if all came out even, or their owners were removed" {
+  var day = room(3)
+  for game in [0, 1] { book(edit day, game, at(10 + 2 * game), (1, 1)) }
+  day = next_meeting(day)
+  if each(false, true) {
+    for person in [0, 1] { day.remove_person(PersonId(person)) }
+  }
+
+  tab = open_day(day)
+  expect has_total(tab, 150)
+  choose(tab, "Clear carried minutes")
+  expect has_total(tab, 0)
+  tab.click("Undo")
+  expect saved_day(tab) == day and tab.is_disabled("Undo")
+  tab.click("Redo")
+  tab.click("Day")
+  expect tab.is_disabled("Clear carried minutes")
 }
 
 test "a saved file brings the day back, and any other file changes nothing" {
