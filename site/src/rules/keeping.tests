@@ -3,6 +3,7 @@ import ./day { Day, Game, GameId, Person, PersonId, Session, SessionId }
 import ./fixtures { at, book, handed_out_day, people, room, set_away, set_hours, set_known_by }
 import ./fixtures { hand_out, handed_out_and_changed, odd_day, owing, usual_day, with_a_past }
 import ./handouts { Handouts, Line }
+import ./ledger { Ledger }
 import ./plan { Plan }
 import ./planner { Seat, can_all_fill, crowded_day, seeds, teaching_day, wishes }
 import ./schedule { Schedule }
@@ -411,6 +412,31 @@ fn loses_a_seat_for_nothing(schedule: Schedule) -> Bool {
         or stand_ins.any(it => with_one_more(schedule, seat, in_place_of: it) is not none)
     })
   })
+}
+
+// Whether the person could play for longer by taking a seat that wasn't handed out.
+fn could_give_more(schedule: Schedule, person: PersonId) -> Bool {
+  balance = Ledger.of(schedule.sittings).balance(person)
+  schedule.sittings.any(sitting => {
+    seat = Seat { session: sitting.session.id, person }
+    sitting.players.filter(it => not holders(schedule.day, sitting.session).has(it)).any(other => {
+      with_one_more(schedule, seat, in_place_of: other) is some(next)
+        and Ledger.of(next.sittings).balance(person) > balance
+    })
+  })
+}
+
+test "a designer who's deep in debt has every seat that they could simply take, cards or not" {
+  set_time_limit(5m)
+  expect seeds(500).filter(seed => {
+    debtor = Int(seed % 8)
+    day = owing(usual_day(seed), [(debtor, 1_000_000)], to: 13)
+    var changed = hand_out(usual_day(seed))
+    set_away(edit changed, 12)
+    [day, owing(changed, [(debtor, 1_000_000)], to: 13)].any(
+      it => could_give_more(Plan.of(it).schedule, PersonId(debtor))
+    )
+  }) == []
 }
 
 fn expect_sound_seats(day: Day) {

@@ -37,8 +37,39 @@ fn propose_within(day: Day, step_limit: Int?) -> Proposal {
 
   var draft = drafted(locks.settled(day))
   var shortfalls = complete(edit draft, step_limit)
+
+  // Asking those who owe time first can use up a player whom another table needs. If the carried
+  // minutes have cost anything that way, they only pass on the seats that there'd be without them.
+  if not day.carried.is_empty() {
+    plain = as_if_nothing_was_carried(day, step_limit)
+    if draft.slots().any(slot => is_worse_off(slot, draft, plain)) {
+      draft = draft.with_seats((person, slot) => plain.diaries[person].has(slot))
+      sharing.offer_new_seats(edit draft)
+      shortfalls = share_out(edit draft)
+    }
+  }
+
   if day.handouts is some(handouts) { shortfalls = keep_to_cards(edit draft, handouts, step_limit) }
   proposal(draft, shortfalls)
+}
+
+fn as_if_nothing_was_carried(take day: Day, step_limit: Int?) -> Draft {
+  day.clear_carried()
+  var draft = drafted(locks.settled(day))
+  _ = complete(edit draft, step_limit)
+  draft
+}
+
+// Whether the slot has less in the draft than in the other, of anything that comes before the
+// balance. Its designer's seat is among the fixed ones, so that includes going ahead at all.
+fn is_worse_off(slot: Slot, draft: Draft, other: Draft) -> Bool {
+  is_first_impression = draft.session(slot).audience is :newcomers
+  fixed_seats(draft, slot) < fixed_seats(other, slot)
+    or (is_first_impression and draft.player_counts[slot] < other.player_counts[slot])
+}
+
+fn fixed_seats(draft: Draft, slot: Slot) -> Int {
+  draft.attendees().count(it => draft.diaries[it].has(slot) and draft.is_fixed(it, slot))
 }
 
 fn proposal(draft: Draft, shortfalls: Map<SessionId, Shortfall>) -> Proposal {

@@ -232,6 +232,30 @@ test "with minutes carried over, a small day still misses no seating and no requ
   }
 }
 
+// Whether a session that goes ahead with nothing carried over loses anything to the carried
+// minutes: its place, a seat that was asked for, or a player at a first-impression test.
+fn is_worse_with_a_past(day: Day, seed: u64) -> Bool {
+  (plain, carried) = (Plan.of(day).schedule, Plan.of(with_a_past(day, seed)).schedule)
+  plain.sittings.any(before => {
+    session = before.session
+    after = carried.sitting(session.id) else return true
+    session.asked_for.count(it => after.players.has(it))
+        < session.asked_for.count(it => before.players.has(it))
+      or (session.audience is :newcomers and after.players.size < before.players.size)
+  })
+}
+
+test "on 2,000 days, carried minutes cost nothing that comes before the balance" {
+  set_time_limit(5m)
+  for seed in seeds(500) {
+    for plain in [usual_day(seed), crowded_day(seed, 8, 10)] {
+      for day in [plain, with_a_few_wishes(plain, seed)] {
+        expect not is_worse_with_a_past(day, seed) and is_accepted(with_a_past(day, seed))
+      }
+    }
+  }
+}
+
 test "on the odd days, sessions go ahead at each limit of the times that a day may have" {
   sittings = seeds(2000).flat_map(seed => Plan.of(odd_day(seed, 6, 5)).schedule.sittings)
   expect [1, 60].all(minutes => sittings.any(it => it.teach_minutes() == minutes))

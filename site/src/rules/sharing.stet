@@ -74,8 +74,8 @@ fn slip_in(edit draft: Draft, people: [Attendee], slot: Slot) -> Bool {
   false
 }
 
-// The search that keeps to the cards takes whoever comes to hand for a new seat. So each is offered
-// again, to those whom recruiting would have asked first.
+// Offers each seat that isn't on a card again, to those whom recruiting would have asked first. It's
+// for seats that were chosen without the whole balance, as by the search that keeps to the cards.
 pub fn offer_new_seats(edit draft: Draft) {
   claim draft.keeps_fixed_seats(old draft)
 
