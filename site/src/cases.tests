@@ -1,6 +1,6 @@
 // What the host does once the cards are out, from end to end.
 import test_tabs { BrowserTab, css, role }
-import ./pages { has_total, open_day, told }
+import ./pages { click_all, has_total, open_day, seats, set_leaving_time, switch_away, told }
 import ./rules/fixtures { handed_out_day, requested_day }
 
 with test_tabs
@@ -11,31 +11,9 @@ const morning = "Azure at 10:00, Left"
 const noon = "Bramble at 12:00, Right"
 const afternoon = "Azure at 14:00, Left"
 
-// Returns the players of each session that goes ahead, in the order that those were added.
-fn seats(tab: BrowserTab) -> List<Text> {
-  tab.click(role(:tab, "Tables"))
-  tab.texts(css(".session-card .tokens"))
-    .map(it => it.replace(" (new)", "").replace(" 1 spare", ""))
-}
-
 fn names_told(tab: BrowserTab) -> List<Text> {
   tab.click(role(:tab, "Tables"))
   tab.texts(css(".tell h3"))
-}
-
-fn click_all(tab: BrowserTab, view: Str, targets: [Text]) {
-  tab.click(role(:tab, view))
-  for target in targets { tab.click(target) }
-}
-
-fn set_leaving_time(tab: BrowserTab, name: Str, time: Str) {
-  click_all(tab, "People", ["Edit {name}"])
-  tab.type("Leaves", time)
-  tab.click("Save")
-}
-
-fn switch_away(tab: BrowserTab, name: Str) {
-  click_all(tab, "People", ["Edit {name}", "Away this meeting", "Save"])
 }
 
 fn set_field(tab: BrowserTab, target: Str, field: Str, value: Str) {

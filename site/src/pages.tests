@@ -64,3 +64,25 @@ pub fn told(tab: BrowserTab) -> List<Text> {
   tab.click(role(:tab, "Tables"))
   tab.texts(css(".tell :is(h2, h3, p)"))
 }
+
+// Returns the players of each session that goes ahead, in the order that those were added.
+pub fn seats(tab: BrowserTab) -> List<Text> {
+  tab.click(role(:tab, "Tables"))
+  tab.texts(css(".session-card .tokens"))
+    .map(it => it.replace(" (new)", "").replace(" 1 spare", ""))
+}
+
+pub fn click_all(tab: BrowserTab, view: Str, targets: [Text]) {
+  tab.click(role(:tab, view))
+  for target in targets { tab.click(target) }
+}
+
+pub fn set_leaving_time(tab: BrowserTab, name: Str, time: Str) {
+  click_all(tab, "People", ["Edit {name}"])
+  tab.type("Leaves", time)
+  tab.click("Save")
+}
+
+pub fn switch_away(tab: BrowserTab, name: Str) {
+  click_all(tab, "People", ["Edit {name}", "Away this meeting", "Save"])
+}
