@@ -227,6 +227,7 @@ pub fn Day.longest_span(self, session: Session) -> Span {
 pub fn Day.unused_id(self) -> Int {
   claim not @people.has(PersonId(result)) and not @games.has(GameId(result))
   claim not @tables.has(TableId(result)) and not @sessions.has(SessionId(result))
+  claim @carried.given_by(PersonId(result)) == 0 and @carried.received_by(PersonId(result)) == 0
   claim every id, _ in @people {
     every line in @card_held_by(id) {
       Int(line.session) != result and Int(line.game) != result and Int(line.table) != result
@@ -269,6 +270,7 @@ pub fn Day.put_person(edit self, person: Person) {
 
 pub fn Day.put_table(edit self, table: Table) {
   require Int(table.id) <= last_id
+  claim identical(@carried, old @carried)
 
   @tables[table.id] = table
 }
@@ -276,6 +278,7 @@ pub fn Day.put_table(edit self, table: Table) {
 pub fn Day.put_game(edit self, game: Game) {
   require Int(game.id) <= last_id
   require @people.has(game.designer) and are_among(game.known_by, @people)
+  claim identical(@carried, old @carried)
 
   @games[game.id] = game
 }
@@ -284,12 +287,14 @@ pub fn Day.put_session(edit self, session: Session) {
   require Int(session.id) <= last_id and can_start_at(session.start)
   require @games.has(session.game) and @tables.has(session.table)
   require session.names_only(@people)
+  claim identical(@carried, old @carried)
 
   @sessions[session.id] = session
 }
 
 pub fn Day.with_sessions(take self, sessions: [Session]) -> Day {
   claim every id, _ in old @sessions { result.sessions.has(id) }
+  claim identical(result.carried, old @carried)
 
   // allow(slow-guard): it looks each mention up once.
   for session in sessions { @put_session(session) }
@@ -323,18 +328,25 @@ pub spec fn Day.differs_only_in_handouts(self, other: Day) -> Bool {
 }
 
 pub fn Day.carry_over(edit self, ledger: Ledger) {
-  require ledger.names_only(@people) and ledger.totals().0 <= most_carried
+  proved require ledger.names_only(@people)
+  require ledger.totals().0 <= most_carried
 
   @carried = ledger
 }
 
-pub fn Day.clear_carried(edit self) { @carried = Ledger() }
+pub fn Day.clear_carried(edit self) {
+  claim identical(self, Day { ..old self, carried: @carried }) and @carried.total() == 0
+  claim every id: PersonId { @carried.given_by(id) == 0 and @carried.received_by(id) == 0 }
+
+  @carried = Ledger()
+}
 
 pub fn Day.clear_sessions(edit self) { @sessions = Map() }
 
 pub fn Day.remove_session(edit self, id: SessionId) {
   claim @people == old @people and @games == old @games and @tables == old @tables
   claim keeps_just(@sessions, old @sessions, it => it.id != id)
+  claim identical(@carried, old @carried)
 
   @sessions.retain((other, _) => other != id)
 }
@@ -344,6 +356,7 @@ pub fn Day.remove_table(edit self, id: TableId) {
   claim @people == old @people and @games == old @games
   claim keeps_just(@tables, old @tables, it => it.id != id)
   claim keeps_just(@sessions, old @sessions, it => it.table != id)
+  claim identical(@carried, old @carried)
 
   @sessions.retain((_, session) => session.table != id)
   @tables.retain((other, _) => other != id)
@@ -354,6 +367,7 @@ pub fn Day.remove_game(edit self, id: GameId) {
   claim @people == old @people and @tables == old @tables
   claim keeps_just(@games, old @games, it => it.id != id)
   claim keeps_just(@sessions, old @sessions, it => it.game != id)
+  claim identical(@carried, old @carried)
 
   @sessions.retain((_, session) => session.game != id)
   @games.retain((other, _) => other != id)
@@ -374,6 +388,10 @@ pub fn Day.remove_person(edit self, id: PersonId) {
   }
 
   claim every other, _ in @people { @card_held_by(other) == (old self).card_held_by(other) }
+  claim @carried.total() == (old @carried).total() and every other, _ in @people {
+    @carried.given_by(other) == (old @carried).given_by(other)
+      and @carried.received_by(other) == (old @carried).received_by(other)
+  }
 
   if edit @handouts is some(out) { out.cards.retain((other, _) => other != id) }
   @carried.remove_person(id)

@@ -45,6 +45,9 @@ pub fn Ledger.plus(self, sittings: [Sitting]) -> Ledger {
   }
 
   claim result.total() == @total() + sittings.sum(player_minutes)
+  claim every person: PersonId {
+    not result.mentions(person) or @mentions(person) or any it in sittings { it.involves(person) }
+  }
 
   var ledger = self
   for sitting in sittings { ledger.record(sitting) }
@@ -76,6 +79,9 @@ fn Ledger.record(edit self, sitting: Sitting) {
   }
 
   claim @total() == (old self).total() + player_minutes(sitting)
+  claim every person: PersonId {
+    not @mentions(person) or (old self).mentions(person) or sitting.involves(person)
+  }
 
   minutes = sitting.span.minutes()
   for at, player in sitting.players {

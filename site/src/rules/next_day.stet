@@ -1,5 +1,7 @@
 // Carries what people have learned, given and received over to the group's next meeting.
 import ./day { Day, Game, PersonId }
+import ./ledger { minutes_given, minutes_received, player_minutes }
+import ./plan { Plan }
 import ./schedule { Schedule, Sitting }
 
 // Returns a day with the same people, games and tables, and no sessions or cards.
@@ -18,6 +20,16 @@ pub fn after(schedule: Schedule) -> Day {
       and every person: PersonId { not sitting.involves(person) or next.known_by.has(person) }
   }
 
+  // Everyone's minutes go on top of those that they'd carried already.
+  spec carried = schedule.day.carried
+  claim result.carried.total() == carried.total() + schedule.sittings.sum(player_minutes)
+  claim every person: PersonId {
+    result.carried.given_by(person)
+        == carried.given_by(person) + schedule.sittings.sum(it => minutes_given(it, person))
+      and result.carried.received_by(person)
+        == carried.received_by(person) + schedule.sittings.sum(it => minutes_received(it, person))
+  }
+
   var day = schedule.day
   day.title = "The next playtest day"
   day.clear_sessions()
@@ -25,6 +37,13 @@ pub fn after(schedule: Schedule) -> Day {
   day.carry_over(schedule.day.carried.plus(schedule.sittings))
   for _, game in schedule.day.games { day.put_game(with_new_players(game, schedule.sittings)) }
   day
+}
+
+// This is the harm that carrying over must never do: a minute that's forgotten, or counted twice.
+pub proof fn nobodys_balance_changes(today: Plan, next: Plan, person: PersonId) {
+  require identical(next.schedule.day, after(today.schedule))
+  claim next.so_far().balance(person) == today.so_far().balance(person)
+  claim next.so_far().total() == today.so_far().total()
 }
 
 // Those who have played a game before are those who had already, and those who played or ran it

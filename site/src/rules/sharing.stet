@@ -74,8 +74,9 @@ fn slip_in(edit draft: Draft, people: [Attendee], slot: Slot) -> Bool {
   false
 }
 
-// Offers each seat that isn't on a card again, to those whom recruiting would have asked first. It's
-// for seats that were chosen without the whole balance, as by the search that keeps to the cards.
+// Offers each seat that isn't on a card again, to those whom recruiting would have asked first.
+// It's for seats that were chosen without the whole balance, as by the search that keeps to the
+// cards.
 pub fn offer_new_seats(edit draft: Draft) {
   claim draft.keeps_fixed_seats(old draft)
 
@@ -153,7 +154,9 @@ fn pass_on_a_seat(edit draft: Draft, slot: Slot) -> Bool {
 }
 
 // Squaring makes one large debt count for more than several small ones.
-fn imbalance(draft: Draft) -> i128 { draft.attendees().sum(person => squared(draft.credit(person))) }
+fn imbalance(draft: Draft) -> i128 {
+  draft.attendees().sum(person => squared(draft.credit(person)))
+}
 
 // Carried minutes grow with each meeting, so a square needs more room than an Int has.
 fn squared(minutes: Int) -> i128 { i128(minutes) * minutes }
