@@ -35,10 +35,19 @@
   color: var(--muted-foreground);
   font-size: 0.72rem;
   line-height: 1;
+  white-space: nowrap;
 }
 
 .received { flex-direction: row-reverse; }
-.bar { height: 11px; border-radius: 0 6px 6px 0; background: var(--game); transition: width 0.2s; }
+
+.bar {
+  flex: none;
+  height: 11px;
+  border-radius: 0 6px 6px 0;
+  background: var(--game);
+  transition: width 0.2s;
+}
+
 .received .bar { border-radius: 6px 0 0 6px; opacity: 0.45; }
 
 .totals {

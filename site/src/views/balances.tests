@@ -1,7 +1,7 @@
 import test_tabs { css }
 import ../pages { open_day, small_day }
 import ../rules/day { Day, GameId, Person, PersonId }
-import ../rules/fixtures { at, book, first_meeting, next_meeting, room }
+import ../rules/fixtures { at, book, first_meeting, next_meeting, owing, room }
 
 with test_tabs
 
@@ -83,4 +83,13 @@ test "on a phone, what's carried over has one whole line, even under a long name
   (name, line) = (tab.bounding_boxes(css(".who"))[0], tab.bounding_boxes(css(".carried"))[0])
   expect line.y >= name.y + name.height and 16.0 <= line.height < 24.0
   expect not tab.overflows_horizontally(css("html"))
+}
+
+test "after many meetings, a bar's figure still has one line, inside the panel" {
+  tab = open_day(owing(room(3), [(0, 123_456)], to: 1))
+  tab.resize(360, 700)
+  panel = tab.bounding_box(css(".panel:has(.balances)"))
+  expect tab.bounding_boxes(css(".bar + span")).all(box => {
+    box.height < 16.0 and panel.x < box.x and box.x + box.width < panel.x + panel.width
+  })
 }
