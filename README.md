@@ -39,7 +39,7 @@ A handed-out seat is a player at a session. It follows the session when that's m
 
 **Plan the next meeting** carries over each person's minutes given and received, on top of any that were carried before. That's for everyone, with or without a game, and away or not. It changes nobody's balance, and nothing that you do to today's sessions changes what was carried. Someone who's added later starts with none.
 
-**Give and take** covers every meeting so far, and a designer whose carried balance isn't zero has it under their name, as "+120 carried over". The minutes under People are today's alone. Seats go to designers who owe time by the whole balance, and all that comes before balancing minutes still does.
+**Give and take** covers every meeting so far, and a designer whose carried balance isn't zero has it under their name, as "+120 carried over". The minutes under People are today's alone. Seats go to designers who owe time by the whole balance, and all that comes before balancing minutes still does. So where going by it would cost a session, a request or a player at a first-impression test, the page starts from the seats that there'd be with nothing carried, and only passes those on.
 
 **Day → Clear carried minutes** starts a new season, and is one step of Undo. It's disabled while nothing is carried. Carried minutes are saved with the day. Older saved days, the sample and an empty day have none.
 
@@ -60,8 +60,15 @@ These are **proved** of a day:
 - Every designer, past player, and person asked for or left out is among its people. Every session has a game and a table, and starts on a quarter hour before 24:00. A new id is never one that's in use, or that a handed-out card names.
 - Locking a session and then unlocking it leaves it as it was, with the same people asked for.
 - Saving a person changes nothing else, so marking them away and back again leaves the day as it was. That the dialog saves their other details unchanged is only tested.
-- Removing a person leaves no mention of them. Their card and their games go too, as do the sessions of a game or a table that's removed, and no other person, game, table or session is lost.
+- Removing a person leaves no mention of them. Their card and their games go too, as do the sessions of a game or a table that's removed, and no other person, game, table or session is lost. Everyone else's carried minutes stay as they were, and so does the total.
 - The next meeting has the same people, tables and games, and no sessions or cards. A game's past players are then just those it had, and those who played or ran it today.
+
+These are **proved** of carried minutes:
+
+- The next meeting carries each person's minutes given and received today, on top of those carried before. So planning it changes nobody's balance, nor the total.
+- Saving or removing a session, a game or a table changes nobody's carried minutes. Nor does saving a person, handing out or taking back.
+- Someone with a new id has none. Clearing them sets everyone's to zero, and changes nothing else in the day.
+- Each person's minutes so far are the carried ones plus today's, and the minutes given and received still total the same. That "Give and take" draws those figures is only tested.
 
 These are **proved** of the cards, and the rules of seating above hold whether or not they're out:
 
@@ -73,11 +80,11 @@ It's **proved** that comparing two seatings finds just those who lose a seat at 
 
 It's **proved** that a move passes the page's check just if its session then fills, and all that went ahead still do. That the page offers the best such move, and says "No clear time was found" only if there's none, is only tested, by making every move on 210 days.
 
-A planner proposes the seats. It's **proved** that once it has seated someone who was asked for, or opened a session, none of its later steps takes that back. While cards are out it then seats the day afresh, which that proof doesn't cover. It isn't proved to keep the rules of seating, so the proofs above rest on what's **checked at run time**:
+A planner proposes the seats. It's **proved** that once it has seated someone who was asked for, or opened a session, none of its later steps takes that back. With minutes carried over it seats the day twice and chooses between them, and while cards are out it then seats the day afresh. That proof covers neither. It isn't proved to keep the rules of seating, so the proofs above rest on what's **checked at run time**:
 
 - **Each table that's proposed.** A `Schedule` is proved to accept it just if it keeps the rules, when tables come in order of their starts. One that's refused stays empty, and says "No seating was found."
 - **The locks, on every plan.** If the locked sessions keep the rules by themselves, each goes ahead with all of its players. That's proved, but by way of this check: should the planner lose one of them, only locked sessions would go ahead. The proof doesn't cover a day on which two locks clash, or one names someone who's away or can't play, or needs a lesson that isn't locked.
-- **A day that's read from a file or the browser.** It's refused if it names someone or something that it lacks, starts a session off the quarter hour or at 24:00, or uses the largest id. An edit that did so would panic, and change nothing.
+- **A day that's read from a file or the browser.** It's refused if it names someone or something that it lacks, starts a session off the quarter hour or at 24:00, or uses the largest id. It's also refused if its carried minutes are negative, don't total the same each way, or total over 2^56, which leaves room to add today's. An edit that did so would panic, and change nothing.
 
 The tests expect the planner never to fail those checks. Apart from the locks, the proofs don't say that any table fills. These are **only tested**:
 
@@ -87,7 +94,8 @@ The tests expect the planner never to fail those checks. Apart from the locks, t
 - That someone who's asked for gets a seat, unless it would cost a session that goes ahead, or another seat that was asked for. The same search does this, with the same limit, and the tests compare 6,000 small days with trying every seating.
 - That just after you lock a session, it and all that start before it ends have the same players and times, though see Limits for two locks that clash.
 - That newcomers are saved, and that seats go to designers who owe time. The balance is improved one seat at a time, and may not be the best possible.
-- That handing out changes no seat. The cards keep a fingerprint of the day, and are followed with no search until more than a name or a color changes.
+- That carried minutes cost nothing that comes before the balance. With no cards out, the tests compare 2,000 days with and without them. They also compare 3,000 small days that have them with trying every seating, and 1,800 more whose cards are out.
+- That handing out changes no seat. The cards keep a fingerprint of the day, and are followed with no search until more than a name, a color or the carried minutes change.
 - The order of importance while cards are out, and so that a handed-out seat is lost only to a rule of seating, a lock, a request, or a session that otherwise couldn't fill.
   - **Up to six people and five sessions,** the seats lost and given are the fewest possible, for the sessions that go ahead and the requests that are met. The tests compare 6,000 such days with trying every seating.
   - **On a larger day,** each try has the same 40,000 steps, so the search may stop short. It did on **7 of 10,000** days of 14 people, as judged by the same search with 1,000 times the steps. Those were the days above, with one to three changes after handing out. Three lost one seat too many, three gave one too many, and one left a session unfilled. The tests repeat the first 500. They also check, on days of up to 60 people, that nobody loses a seat that they could simply sit down in, or take from a stand-in.
@@ -101,7 +109,7 @@ The tests expect the planner never to fail those checks. Apart from the locks, t
 - Among locked sessions, those that can have all of their players with no unlocked session's help choose first. If one of the rest needs an unlocked session to teach someone, that session chooses along with it.
 - A locked session that can't have all of its players goes ahead with the others, if they're enough. The rest stay in its lock, unless its seats are all taken when a later lock takes it in. Someone who's away stays in it even then.
 - When a session is short of players, its reason names the earliest overlapping session that its designer plays in. The overlap goes by the times on its card, which include teaching unless it's for people who know the game.
-- Players with no game give minutes and receive none today, so the designers' balances together fall short of zero by that much. For a seat, they neither owe time nor are owed it, whatever they've carried over. If they received minutes for a game that they once had, "Give and take" has a line for those.
+- Players with no game give minutes and receive none, so the designers' balances together fall short of zero by that much. If one carried over minutes received for a game that they once had, "Give and take" has a line for those. For a seat, they neither owe time nor are owed it, whatever they've carried over.
 - Removing a person changes nobody else's carried minutes. Their own stay in "In all", on lines for people who were removed, so that the minutes given and received still total the same. Clearing carried minutes clears those too.
 - The board takes in every session, and the hours of everyone who isn't away, within one calendar day. Sessions start on quarter hours.
 - A new session starts out with the game that has the fewest. Games whose designers are away come last.
@@ -109,7 +117,7 @@ The tests expect the planner never to fail those checks. Apart from the locks, t
 - A request never empties a handed-out session. One for a seat that's on a card still keeps out a session that wouldn't fill with no cards out either, or handing out could change seats.
 - Someone who had no card may add or save teaching time at a spare seat only if that brings back the times that were handed out. A stand-in is chosen as any player is, even if teaching them then changes the others' times.
 - A "No longer" line has the names that were on the card. A session that's removed and drawn again inherits no seats, but changes no card that comes out the same.
-- Planning for 14 people and 15 sessions takes about 2 ms, and took 32 ms on the slowest of those 10,000 days. For 60 people and 60 sessions it takes a tenth or two of a second. While cards are out, it's about 5 ms for 14 people, and was 35 ms on the slowest of 3,000 days, and it's a quarter of a second for 60. Once people times sessions is over 1,000, the board doesn't mark times during a drag, and looks for a better time only when asked. That takes a plan for each move that it tries, and about 80 of them if none works on a day of that size.
+- Planning for 14 people and 15 sessions takes about 2 ms, and took 32 ms on the slowest of those 10,000 days. For 60 people and 60 sessions it takes a tenth or two of a second. While cards are out, it's about 5 ms for 14 people, and was 35 ms on the slowest of 3,000 days, and it's a quarter of a second for 60. With minutes carried over, a plan takes up to about twice as long. Once people times sessions is over 1,000, the board doesn't mark times during a drag, and looks for a better time only when asked. That takes a plan for each move that it tries, and about 80 of them if none works on a day of that size.
 
 ## Limits
 
@@ -119,7 +127,7 @@ The tests expect the planner never to fail those checks. Apart from the locks, t
 
 ## The code
 
-site/src/rules has no vars or views. Start with day.stet, schedule.stet, ledger.stet, locks.stet and plan.stet, which have the main claims, and then planner.stet. What recruiting.stet can't fill goes to reseating.stet, and puzzle.stet states the rules for its solver, so a change to the rules of seating belongs there too. While cards are out, keeping.stet uses that solver to choose the sessions and their players, and cards.stet works out who to tell. The page's state is in store.stet and hand.stet, and its views are in site/src/views.
+site/src/rules has no vars or views. Start with day.stet, schedule.stet, ledger.stet, locks.stet and plan.stet, which have the main claims, and then planner.stet. What recruiting.stet can't fill goes to reseating.stet, and puzzle.stet states the rules for its solver, so a change to the rules of seating belongs there too. While cards are out, keeping.stet uses that solver to choose the sessions and their players, and cards.stet works out who to tell. next_day.stet carries the minutes over. The page's state is in store.stet and hand.stet, and its views are in site/src/views.
 
 It uses Stet's look, data table, dialogs, menus, tabs, toasts, tooltips, shortcuts, MultiSelect, uploads, icons and undo. It leaves out these parts:
 
