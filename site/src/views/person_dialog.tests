@@ -41,7 +41,9 @@ test "someone who misses a meeting still knows their games at the next" {
   tab.type("Fewest players", "3")
   tab.click("Knows the game")
   tab.click("Add session")
-  expect tab.texts(css(".session-card .token")) == ["Bo", "Cy", "Di"] and has_total(tab, 180)
+  expect tab.texts(css(".session-card .token")) == ["Bo", "Cy", "Di"] and has_total(tab, 150 + 180)
+  tab.click(role(:tab, "People"))
+  expect tab.texts(css("tbody tr > :nth-child(5)")) == ["180 min", "0 min", "0 min", "0 min"]
 }
 
 test "a designer who's away runs nothing, and has their sessions and locks again once they're back" {
