@@ -47,6 +47,11 @@ pub fn handed_out(schedule: Schedule) -> Day {
 
   var day = schedule.day, cards = Map<PersonId, List<Line>>()
   for id, person in schedule.day.people {
+    invariant every other, who in schedule.day.people {
+      has_a_card = not _rest.has(other) and not who.is_away
+      cards.get(other) == if has_a_card { some(card_for(schedule, other)) } else { none }
+    }
+
     if not person.is_away { cards[id] = card_for(schedule, id) }
   }
 
