@@ -45,9 +45,14 @@ A handed-out seat is a player at a session. It follows the session when that's m
 
 ## The rules
 
+Two things go for all of the proofs:
+
+- **They go by the seats on the board, and not by who really sat down.** If a change reshuffles a session that has been played, that also changes who counts as new, and the minutes that are carried over. So lock what has been played.
+- **"Changes nothing else" means what you entered, and not the seats.** Those are worked out afresh after each change. Saving a person, unlocking, taking back the cards or clearing carried minutes can all move them.
+
 These are **proved**, for every seating that the page can work out:
 
-- Nobody counts as new to a game after an earlier session of it, whether that was today or before. Every other player counts as new.
+- Nobody counts as new to a game if they played it earlier today, or are among its past players. Every other player counts as new.
 - Teaching time is added just when someone is new, and counts toward the next two rules.
 - Nobody plays or runs two sessions that overlap, and no table holds two at once.
 - Nobody is seated before they arrive or past their leaving time. Someone who's away neither plays nor runs anything.
@@ -55,38 +60,42 @@ These are **proved**, for every seating that the page can work out:
 - Each player gives a session's whole length, and its designer receives that from each. The minutes given and received total the same.
 - Each session either goes ahead or has a reason, and never both. Whether the reason is true is only tested.
 
-These are **proved** of a day:
+These are **proved** of what you enter:
 
-- Every designer, past player, and person asked for or left out is among its people. Every session has a game and a table, and starts on a quarter hour before 24:00. A new id is never one that's in use, or that a handed-out card names.
-- Locking a session and then unlocking it leaves it as it was, with the same people asked for.
+- Every designer, past player, and person asked for or left out is among the day's people. Every session has a game and a table, and starts on a quarter hour before 24:00.
+- Something that you add never gets the id of anything in the day, or of a session, a game or a table on a handed-out card. It may get the id of a person who was removed.
+- Locking a session and then unlocking it gives back its settings, with the same people asked for. The sessions that were locked along with it stay locked.
 - Saving a person changes nothing else, so marking them away and back again leaves the day as it was. That the dialog saves their other details unchanged is only tested.
-- Removing a person leaves no mention of them. Their card and their games go too, as do the sessions of a game or a table that's removed, and no other person, game, table or session is lost. Everyone else's carried minutes stay as they were, and so does the total.
+- Removing a person removes their card, their games and every mention of them. Removing a game or a table removes its sessions. No other person, game, table or session is lost.
 - The next meeting has the same people, tables and games, and no sessions or cards. A game's past players are then just those it had, and those who played or ran it today.
 
 These are **proved** of carried minutes:
 
 - The next meeting carries each person's minutes given and received today, on top of those carried before. So planning it changes nobody's balance, nor the total.
 - Saving or removing a session, a game or a table changes nobody's carried minutes. Nor does saving a person, handing out or taking back.
-- Someone with a new id has none. Clearing them sets everyone's to zero, and changes nothing else in the day.
+- Removing a person changes neither anyone else's carried minutes nor the total that's carried.
+- Someone who's added has none. Clearing them sets everyone's to zero, and changes nothing else.
 - Each person's minutes so far are the carried ones plus today's, and the minutes given and received still total the same. That "Give and take" draws those figures is only tested.
 
 These are **proved** of the cards, and the rules of seating above hold whether or not they're out:
 
 - A card has a line for just the sessions that its holder plays or runs, with the right times, game, table and part. The names on it are only tested.
-- Handing out remembers the card of everyone who isn't away, and changes nothing else in the day. Taking back forgets them, and changes nothing else either.
-- The list names exactly those who aren't away and whose cards have changed, in the order of Handouts. Each has just the lines that they've lost and gained, by start. So nobody who's left off it is due at a table or a time that their card lacks.
+- Handing out remembers the card of everyone who isn't away, and taking back forgets them all. Neither changes anything else.
+- The list of who to tell names exactly those who aren't away and whose cards have changed, in the order of Handouts. Each has just the lines that they've lost and gained, earliest first. So nobody who's left off it is due at a table or a time that their card lacks. A renamed table counts as the same one, so nobody is told its new name.
 
-It's **proved** that comparing two seatings finds just those who lose a seat at a locked session, in order of the sessions' starts. That every change to a person, a game or a table is compared, and what the question then says, are only tested, though package.stet keeps their dialogs from saving in any other way.
+These are **proved in part**:
 
-It's **proved** that a move passes the page's check just if its session then fills, and all that went ahead still do. That the page offers the best such move, and says "No clear time was found" only if there's none, is only tested, by making every move on 210 days.
+- **The question about locked seats.** Given the seats before and after a change, it's proved that the page finds just those who lose a locked one, earliest session first. That it asks before every change to a person, a game or a table, and what it then says, are only tested. Those dialogs can't save in any other way, though, by a limit in package.stet.
+- **The move that's offered.** It's proved that a move passes the page's check just if its session then fills, and all that went ahead still do. They may have other players. That the page offers the best such move, and says "No clear time was found" only if there's none, is only tested, by making every move on 210 days.
+- **Requests, and sessions that fill.** A planner proposes the seats, in several steps. It's proved that no step unseats someone who was asked for, or a session's designer, once they've sat down. That doesn't cover the extra steps that it takes when minutes are carried over or cards are out.
 
-A planner proposes the seats. It's **proved** that once it has seated someone who was asked for, or opened a session, none of its later steps takes that back. With minutes carried over it seats the day twice and chooses between them, and while cards are out it then seats the day afresh. That proof covers neither. It isn't proved to keep the rules of seating, so the proofs above rest on what's **checked at run time**:
+The planner isn't proved to keep the rules of seating, so the proofs above rest on what's **checked at run time**:
 
-- **Each table that's proposed.** A `Schedule` is proved to accept it just if it keeps the rules, when tables come in order of their starts. One that's refused stays empty, and says "No seating was found."
-- **The locks, on every plan.** If the locked sessions keep the rules by themselves, each goes ahead with all of its players. That's proved, but by way of this check: should the planner lose one of them, only locked sessions would go ahead. The proof doesn't cover a day on which two locks clash, or one names someone who's away or can't play, or needs a lesson that isn't locked.
-- **A day that's read from a file or the browser.** It's refused if it names someone or something that it lacks, starts a session off the quarter hour or at 24:00, or uses the largest id. It's also refused if its carried minutes are negative, don't total the same each way, or total over 2^56, which leaves room to add today's. An edit that did so would panic, and change nothing.
+- **Each table that's proposed.** The check is proved to accept it just if it keeps the rules, when tables come in order of their starts. One that's refused stays empty, and says "No seating was found."
+- **The locks, on every plan.** If the locked sessions keep the rules by themselves, each goes ahead with all of its players. That's proved, but by way of this check: should the planner lose one of them, only locked sessions would go ahead. One faulty lock leaves all of the day's locks outside the proof. A lock is faulty if it clashes with another, names too many or too few, names someone who's away or can't play, or needs a lesson that isn't locked.
+- **A day that's read from a file or the browser.** It's refused if it names someone or something that it lacks, starts a session off the quarter hour or at 24:00, or uses the largest id. It's also refused if its carried minutes are negative, don't total the same each way, or total over 2^56, which leaves room to add today's. An edit on the page that broke these rules would fail, and change nothing.
 
-The tests expect the planner never to fail those checks. Apart from the locks, the proofs don't say that any table fills. These are **only tested**:
+The tests expect the planner never to fail those checks. Apart from the locks, the proofs don't say that any table fills. The rest is **only tested**, and REVIEWS.md has two cases where it goes wrong while cards are out:
 
 - That a session is left unfilled only if no seating fills it along with all those that go ahead. To fill it, the page may change any seat that isn't asked for or locked, and teaching time may come or go. It never empties another session.
   - **Up to six people and five sessions,** the search never gives up, so "Can't fill" is always true. The tests compare over 20,000 such days with trying every seating. Of those, 4,000 draw on all the times that a day may have: any hours, 1 to 60 minutes of teaching, and 15 to 480 of play.
