@@ -86,3 +86,15 @@ pub fn set_leaving_time(tab: BrowserTab, name: Str, time: Str) {
 pub fn switch_away(tab: BrowserTab, name: Str) {
   click_all(tab, "People", ["Edit {name}", "Away this meeting", "Save"])
 }
+
+pub fn add_person(tab: BrowserTab, name: Str) {
+  click_all(tab, "People", ["Add people"])
+  tab.type("Names", name)
+  tab.click("Add them")
+}
+
+// Returns what the card of each session that can't fill says, in the order that those were added.
+pub fn reasons(tab: BrowserTab) -> List<Text> {
+  tab.click(role(:tab, "Tables"))
+  tab.texts(css(".why")).map(it => it.replace("Can't fill. ", ""))
+}

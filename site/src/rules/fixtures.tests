@@ -33,6 +33,14 @@ pub fn room(headcount: Int, games: Int = 3) -> Day {
   day
 }
 
+// The same people and games, but there's one table, and everyone leaves at 17:00.
+pub fn one_table(headcount: Int, games: Int) -> Day {
+  var day = room(headcount, games: games)
+  for number in 0..headcount { set_hours(edit day, number, at(10), at(17)) }
+  for number in 1..games { day.remove_table(TableId(number)) }
+  day
+}
+
 pub fn set_hours(edit day: Day, person: Int, arrives: TimeOfDay, leaves: TimeOfDay) {
   name = ["Ann", "Bo", "Cy", "Di", "Ed", "Flo", "Gus"].get(person) else "Guest {person}"
   day.put_person(Person { id: PersonId(person), name, arrives, leaves })
@@ -46,7 +54,7 @@ pub fn set_known_by(edit day: Day, game: Int, known_by: [Int]) {
   day.put_game(Game { ..day.game(GameId(game)), known_by: people(known_by) })
 }
 
-// Unless a table is given, each game is played at the table that has its number.
+// Unless a table is given, each game is played at the table that has its number, or at the only one.
 pub fn book(
   edit day: Day,
   game: Int,
@@ -60,7 +68,7 @@ pub fn book(
   day.put_session(Session {
     id,
     game: GameId(game),
-    table: TableId(table else game),
+    table: TableId(table else if day.tables.size == 1 { 0 } else { game }),
     start,
     play_minutes,
     fewest: seats.0,
@@ -98,6 +106,14 @@ pub fn with_a_past(day: Day, seed: u64) -> Day {
 }
 
 fn as_object(minutes: [(Int, Int)]) -> Text { json.encode(Map.of(minutes, it => it)) }
+
+// Ann's Azure at 10:00 is for exactly 3, and can't fill. Ann and Cy play Bo's Bramble at 14:00.
+pub fn empty_morning() -> Day {
+  var day = one_table(3, 2)
+  book(edit day, 0, at(10), (3, 3))
+  book(edit day, 1, at(14), (2, 2))
+  day
+}
 
 // Ann, Bo and Cy have games, and Di has none. There's one table, and only one possible seating.
 // - Bo's Bramble runs 10:00–11:15 for Ann, Cy and Di.
