@@ -90,9 +90,21 @@ pub fn Plan.span_of(self, session: Session) -> Span {
   @schedule.sitting(session.id)?.span else @day().longest_span(session)
 }
 
+// Returns the day with a session that the host has just locked, and may have changed since.
+pub fn Plan.with_lock(self, session: Session) -> Day {
+  require session.is_locked
+
+  // Whatever starts before the end on its card is locked, so no later change can seat others there.
+  claim every _, it in result.sessions {
+    it.is_locked or it.start >= Plan.of(result).span_of(session).end
+  }
+
+  @day().with_sessions(@locked_along_with(session) + [session])
+}
+
 // Returns the other sessions that start before this one ends, locked as they're seated now. Once it
 // has been played their players have sat down too, and its lock alone could reshuffle them.
-pub fn Plan.locked_along_with(self, session: Session) -> List<Session> {
+fn Plan.locked_along_with(self, session: Session) -> List<Session> {
   claim every other in result { respects_earlier_lock(@schedule.day, other) }
 
   end = session.span(@schedule.sitting(session.id)?.teach_minutes() else 0).end

@@ -329,10 +329,11 @@ test "someone who's away stays in a lock that a later one takes in, though their
   var day = room(4, games: 1)
   var morning = copy day.session(book(edit day, 0, at(10), (2, 2)))
   morning.lock(people([1, 2, 3]))
-  later = book(edit day, 0, at(14), (1, 1))
+  var later = copy day.session(book(edit day, 0, at(14), (1, 1)))
+  later.lock(people([2]))
   set_away(edit day, 1)
-  others = Plan.of(day.with_sessions([morning])).locked_along_with(day.session(later))
-  expect others.map(it => it.asked_for) == [people([2, 3, 1])]
+  saved = Plan.of(day.with_sessions([morning])).with_lock(later)
+  expect saved.session(morning.id).asked_for == people([2, 3, 1])
 }
 
 test "a proposal that drops a locked player is set aside" {

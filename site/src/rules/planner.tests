@@ -347,7 +347,7 @@ pub fn can_be_locked(day: Day) -> Bool {
   plan.schedule.sittings.all(sitting => {
     var session = copy sitting.session
     session.lock(sitting.players)
-    locked = Plan.of(day.with_sessions(plan.locked_along_with(session) + [session]))
+    locked = Plan.of(plan.with_lock(session))
     plan.schedule.sittings.filter(it => it.span.start < sitting.span.end).all(played => {
       locked.schedule.sitting(played.session.id) is some(now)
         and (now.players, now.span) == (played.players, played.span)

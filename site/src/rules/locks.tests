@@ -1,0 +1,64 @@
+// Locks each session of many days, and then changes the rest of the day.
+import random
+import ./day { PersonId }
+import ./fixtures { at, handed_out_and_changed, odd_day, set_hours, upset }
+import ./plan { Plan }
+import ./planner { crowded_day, seeds, with_absences, with_wishes }
+
+fn days(seed: u64) -> List<Day> {
+  [crowded_day(seed, 6, 6), odd_day(seed, 6, 5)].flat_map(day => {
+    [day, with_absences(with_wishes(day, seed), seed), handed_out_and_changed(day, seed)]
+  })
+}
+
+fn players(plan: Plan, session: Session) -> List<PersonId> {
+  plan.schedule.sitting(session.id)?.players else []
+}
+
+// The host turns on the session's switch, and may change more in its dialog before saving.
+fn locked(plan: Plan, take session: Session, edit rng: random.Rng) -> Day {
+  session.lock(players(plan, session))
+  games = plan.day().games.keys()
+  match rng.below(6) {
+    0 => session.game = games[rng.below(games.size)]
+    1 => session.start = 15 * rng.between(36, 60)
+    2 => session = Session { ..session, fewest: session.most }
+    else => {}
+  }
+
+  plan.with_lock(session)
+}
+
+fn expect_the_past_to_stay(day: Day, seed: u64) {
+  var rng = random.new(seed)
+  before = Plan.of(day)
+  for session in day.sessions.values().filter(it => not it.is_locked) {
+    saved = locked(before, session, edit rng)
+    end = Plan.of(saved).span_of(saved.session(session.id)).end
+    past = saved.sessions.values().filter(it => it.start < end)
+    expect past.all(it => it.is_locked)
+
+    var later = copy saved
+    for _ in 0..3 { upset(edit later, edit rng) }
+    for _ in 0..3 { set_hours(edit later, later.unused_id(), 0, at(24)) }
+    after = Plan.of(later)
+    for now in past.filter(it => later.sessions.get(it.id) == it) {
+      was = day.session(now.id)
+      if was.is_locked and not before.fills(was.id) { expect now == was }
+      allowed = if was.is_locked { was.asked_for } else { players(before, was) }
+      expect players(after, now).all(it => allowed.has(it))
+    }
+  }
+}
+
+test "on 1,200 days, no later change seats anyone new at a session that a lock took in" {
+  set_time_limit(5m)
+  for seed in seeds(200) {
+    for day in days(seed) { expect_the_past_to_stay(day, seed) }
+  }
+}
+
+test "nor does it on a day from any other seed" (seed: u64) {
+  set_time_limit(5m)
+  for day in days(seed) { expect_the_past_to_stay(day, seed) }
+}
