@@ -15,6 +15,7 @@ It opens on a sample day, which has one table that can't fill. To begin your own
 - **Move** it by dragging, or with the arrow keys, which keep it in view. The seats and balances follow as you go, and the board marks the clear times where it would fill. Its bottom edge, or Shift with Up or Down, changes its length. On a touch screen, rest a finger on it first.
 - **A session that can't fill** is offered a move after which it fills and empties no other. A clear table comes first. Failing that, every start and table is tried, even over unused teaching time or a session that can't fill. It takes the nearest start and the earlier on a tie, then its own table, and then the leftmost.
 - **Click** a session to see why each person is or isn't seated. You can ask for someone, leave someone out, or lock the seats. Any change may reshuffle the seats that aren't locked, so lock a session once it has been played. That also locks every session that starts before it ends, so the one that ends last locks the whole day. A lock may reshuffle later sessions, and the dialog warns if it would empty one. Sessions are unlocked one at a time.
+- **A lock takes in a session that can't fill, too,** with no players, so that it can't go ahead once its time is past. One that's already locked keeps its lock as it is. Its own switch works as well, and goes by the end time on its card. A session that's locked with nobody says "It's locked with no players.", in place of any other reason, and is offered no move or advice. Unlocking it gives back its requests.
 - **People** and **Games** have the hours, teaching times and past players. **Handouts** has a card for each person who's coming.
 - **Away this meeting**, in a person's dialog, takes them off every table, and their own sessions can't fill. They keep their hours, games, sessions and past plays, and the requests and locks that name them. They stay away, at the next meeting too, until you switch them back.
 - **Before a change to a person, a game or a table costs anyone a locked seat,** the page asks, and names each session with those who'd lose their seats. A lock still has to keep the rules of seating, so if you agree, it's forgotten that they played there. Changing a session itself, Undo, Redo and the Day menu don't ask this.
@@ -56,7 +57,7 @@ These are **proved**, for every seating that the page can work out:
 - Teaching time is added just when someone is new, and counts toward the next two rules.
 - Nobody plays or runs two sessions that overlap, and no table holds two at once.
 - Nobody is seated before they arrive or past their leaving time. Someone who's away neither plays nor runs anything.
-- A session goes ahead only within its player range, with the kind of players it needs, and with nobody who was left out.
+- A session goes ahead only within its player range, with the kind of players it needs, and with nobody who was left out. A locked one seats nobody who isn't in its lock.
 - Each player gives a session's whole length, and its designer receives that from each. The minutes given and received total the same.
 - Each session either goes ahead or has a reason, and never both. Whether the reason is true is only tested.
 
@@ -64,6 +65,7 @@ These are **proved** of what you enter:
 
 - Every designer, past player, and person asked for or left out is among the day's people. Every session has a game and a table, and starts on a quarter hour before 24:00.
 - Something that you add never gets the id of anything in the day, or of a session, a game or a table on a handed-out card. It may get the id of a person who was removed.
+- Locking a session leaves none unlocked that starts before the end on its card. One that can't fill is locked with nobody, or keeps the lock that it had. That the dialog's switch does this is only tested.
 - Locking a session and then unlocking it gives back its settings, with the same people asked for. The sessions that were locked along with it stay locked.
 - Saving a person changes nothing else, so marking them away and back again leaves the day as it was. That the dialog saves their other details unchanged is only tested.
 - Removing a person removes their card, their games and every mention of them. Removing a game or a table removes its sessions. No other person, game, table or session is lost.
@@ -92,7 +94,7 @@ These are **proved in part**:
 The planner isn't proved to keep the rules of seating, so the proofs above rest on what's **checked at run time**:
 
 - **Each table that's proposed.** The check is proved to accept it just if it keeps the rules, when tables come in order of their starts. One that's refused stays empty, and says "No seating was found."
-- **The locks, on every plan.** If the locked sessions keep the rules by themselves, each goes ahead with all of its players. That's proved, but by way of this check: should the planner lose one of them, only locked sessions would go ahead. One faulty lock leaves all of the day's locks outside the proof. A lock is faulty if it clashes with another, names too many or too few, names someone who's away or can't play, or needs a lesson that isn't locked.
+- **The locks, on every plan.** If the locked sessions keep the rules by themselves, each goes ahead with all of its players. That's proved, but by way of this check: should the planner lose one of them, only locked sessions would go ahead. One faulty lock leaves all of the day's locks outside the proof. A lock is faulty if it clashes with another, names too many or too few, names someone who's away or can't play, or needs a lesson that isn't locked. One that names nobody isn't faulty, and leaves the proof of the others as it is.
 - **A day that's read from a file or the browser.** It's refused if it names someone or something that it lacks, starts a session off the quarter hour or at 24:00, or uses the largest id. It's also refused if its carried minutes are negative, don't total the same each way, or total over 2^56, which leaves room to add today's. An edit on the page that broke these rules would fail, and change nothing.
 
 The tests expect the planner never to fail those checks. Apart from the locks, the proofs don't say that any table fills. The rest is **only tested**, and REVIEWS.md has two cases where it goes wrong while cards are out:

@@ -1,7 +1,8 @@
 // What a lock does to the sessions that can't fill, from end to end.
 import test_tabs { BrowserTab, css, role, wait }
 import ./pages { add_person, click_all, has_total, open_day, reasons, seats, set_leaving_time }
-import ./rules/fixtures { at, book, empty_morning, one_table }
+import ./rules/day { Audience }
+import ./rules/fixtures { at, book, empty_morning, one_table, room }
 
 with test_tabs
 
@@ -74,4 +75,17 @@ test "those whom a later test no longer needs aren't seated in a morning that's 
   set_leaving_time(tab, "Cy", "14:00")
   expect has_total(tab, 150)
   expect reasons(tab) == [no_players, "Needs 2 newcomers, and has only 1."]
+}
+
+test "its lock goes by the end on its card, which has teaching time unless all have to know it" {
+  (audience, locks) = each((Audience.anyone, 2), (Audience.experienced, 1))
+  var day = room(3)
+  book(edit day, 0, at(10), (3, 3), audience: audience)
+  for game in [1, 2] {
+    book(edit day, game, at(11, minute: 15 * (game - 1)), (1, 1))
+  }
+
+  tab = open_day(day)
+  click_all(tab, "Tables", [morning, lock, "Save"])
+  expect lock_count(tab) == locks
 }

@@ -125,6 +125,8 @@ pub fn Session.allows(self, person: PersonId) -> Bool {
   not @left_out.has(person) and (not @is_locked or @asked_for.has(person))
 }
 
+pub fn Session.is_locked_empty(self) -> Bool { @is_locked and @asked_for.is_empty() }
+
 pub fn Session.wish_for(self, person: PersonId) -> Wish {
   if not @allows(person) {
     :leave_out

@@ -54,7 +54,7 @@ pub fn set_known_by(edit day: Day, game: Int, known_by: [Int]) {
   day.put_game(Game { ..day.game(GameId(game)), known_by: people(known_by) })
 }
 
-// Unless a table is given, each game is played at the table that has its number, or at the only one.
+// Unless a table is given or there's only one, a game is played at the table that has its number.
 pub fn book(
   edit day: Day,
   game: Int,

@@ -3,12 +3,12 @@ import ./day { Day, Session }
 import ./schedule { Schedule, Sitting, has_one_like, is_like, leads_up_to }
 
 // If the locked sessions keep the rules by themselves, each goes ahead with all of its players,
-// whatever else the day has.
+// whatever else the day has. One that's locked with nobody never goes ahead, and doesn't count.
 pub spec fn are_kept(schedule: Schedule) -> Bool {
   every wanted: Schedule {
     if is_just_the_locks(wanted, schedule.day) {
       every _, session in schedule.day.sessions {
-        not session.is_locked or has_all_it_asked_for(schedule, session)
+        not has_locked_seats(session) or has_all_it_asked_for(schedule, session)
       }
     }
   }
@@ -19,8 +19,13 @@ spec fn is_just_the_locks(schedule: Schedule, day: Day) -> Bool {
   identical(schedule.day, day)
     and every sitting in schedule.sittings { is_as_locked(sitting) }
     and every _, session in day.sessions {
-      not session.is_locked or any sitting in schedule.sittings { sitting.session == session }
+      not has_locked_seats(session)
+        or any sitting in schedule.sittings { sitting.session == session }
     }
+}
+
+spec fn has_locked_seats(session: Session) -> Bool {
+  session.is_locked and session.asked_for.size > 0
 }
 
 spec fn is_as_locked(sitting: Sitting) -> Bool {
@@ -72,7 +77,7 @@ pub fn settled(day: Day) -> Schedule {
       if is_just_the_locks(wanted, day) { agree_on(sessions[..at], schedule, wanted) }
     }
 
-    if not session.is_locked { continue }
+    if not session.is_locked or session.is_locked_empty() { continue }
     spec before = schedule
     prove every it in sessions[..at] { it != session and it.start <= session.start }
     prove every _, it in day.sessions { it.start >= session.start or sessions[..at].has(it) }

@@ -62,3 +62,23 @@ test "nor does it on a day from any other seed" (seed: u64) {
   set_time_limit(5m)
   for day in days(seed) { expect_the_past_to_stay(day, seed) }
 }
+
+// Returns the players of each locked session that goes ahead.
+fn locked_seats(day: Day) -> List<(Session, List<PersonId>)> {
+  sittings = Plan.of(day).schedule.sittings
+  sittings.filter(it => it.session.is_locked).map(it => (it.session, it.players))
+}
+
+test "a session that's locked with nobody does nothing to the other locks, even faulty ones" {
+  set_time_limit(5m)
+  for seed in seeds(200) {
+    for day in days(seed) {
+      for id, session in day.sessions {
+        var emptied = copy session, without = copy day
+        emptied.lock([])
+        without.remove_session(id)
+        expect locked_seats(day.with_sessions([emptied])) == locked_seats(without)
+      }
+    }
+  }
+}

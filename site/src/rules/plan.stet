@@ -87,6 +87,14 @@ pub fn Plan.unfilled(self) -> List<Session> {
 // A session that can't fill is given the time that it would take if it had newcomers, unless it
 // can't have any.
 pub fn Plan.span_of(self, session: Session) -> Span {
+  claim if @schedule.day.sessions.get(session.id) == session {
+    result.end <= @schedule.day.longest_span(session).end
+  }
+
+  prove every it in @schedule.sittings {
+    it.newcomers.is_empty() or it.players.has(it.newcomers[0])
+  }
+
   @schedule.sitting(session.id)?.span else @day().longest_span(session)
 }
 
@@ -95,48 +103,68 @@ pub fn Plan.with_lock(self, session: Session) -> Day {
   require session.is_locked
 
   // Whatever starts before the end on its card is locked, so no later change can seat others there.
-  claim every _, it in result.sessions {
-    it.is_locked or it.start >= Plan.of(result).span_of(session).end
+  claim if Plan.of(result) returns saved {
+    every _, it in result.sessions { it.is_locked or it.start >= saved.span_of(session).end }
   }
 
-  @day().with_sessions(@locked_along_with(session) + [session])
+  // Its card has teaching time if anyone is new, or if it can't fill. Only a plan can tell.
+  untaught = @with_lock_until(session.span(0).end, session)
+  if Plan.of(untaught).span_of(session) == session.span(0) { return untaught }
+  @with_lock_until(@day().longest_span(session).end, session)
 }
 
-// Returns the other sessions that start before this one ends, locked as they're seated now. Once it
-// has been played their players have sat down too, and its lock alone could reshuffle them.
-fn Plan.locked_along_with(self, session: Session) -> List<Session> {
-  claim every other in result { respects_earlier_lock(@schedule.day, other) }
-
-  end = session.span(@schedule.sitting(session.id)?.teach_minutes() else 0).end
-  var others = List<Session>()
-  for sitting in @schedule.sittings {
-    if sitting.session.id == session.id or sitting.span.start >= end { continue }
-    if sitting.session.is_locked and sitting.players.size < sitting.session.most { continue }
-    others.push(locked_as_seated(@schedule.day, sitting))
+// The other sessions that start before `end` are locked as they're seated now. Once this one has
+// been played their players have sat down too, and its lock alone could reshuffle them.
+fn Plan.with_lock_until(self, end: Int, session: Session) -> Day {
+  proved require session.is_locked
+  claim every _, it in result.sessions { it.is_locked or it.start >= end }
+  claim every id, it in result.sessions {
+    id == session.id or respects_earlier_lock(@schedule.day, it)
   }
 
-  others
+  claim result.sessions.get(session.id) == session and identical(result.games, @schedule.day.games)
+
+  var day = copy @schedule.day
+  for id, other in @schedule.day.sessions {
+    invariant every key, it in day.sessions {
+      respects_earlier_lock(@schedule.day, it)
+        and if _rest.has(key) {
+          @schedule.day.sessions.get(key) == it
+        } else {
+          it.is_locked or it.start >= end
+        }
+    }
+
+    if other.start < end { day.put_session(@taken_in(other)) }
+  }
+
+  day.put_session(session)
+  day
+}
+
+// A session that can't fill is locked with nobody, so that it can't go ahead once its time is past.
+fn Plan.taken_in(self, take session: Session) -> Session {
+  proved require @schedule.day.sessions.get(session.id) == session
+  claim result.is_locked and result.id == (old session).id
+  claim respects_earlier_lock(@schedule.day, result)
+  claim if not goes_ahead(@schedule, result.id) {
+    if (old session).is_locked { result == old session } else { result.asked_for.is_empty() }
+  }
+
+  players = @schedule.sitting(session.id)?.players else []
+  if session.is_locked and players.size < session.most { return session }
+  away = if session.is_locked { session.asked_for.filter(id => @day().is_away(id)) } else { [] }
+  prove away.count(id => not @day().is_away(id)) == 0
+  prove players.count(id => not @day().is_away(id)) == players.size
+  session.lock(players + away)
+  session
 }
 
 // Someone who was locked in, but can't be seated just now, stays in if there's a seat for them.
 // Someone who's away stays in, whoever has their seat.
 spec fn respects_earlier_lock(day: Day, session: Session) -> Bool {
   before = day.sessions.get(session.id) else return false
-  if not before.is_locked { return true }
+  if not before.is_locked or session == before { return true }
   session.asked_for.count(id => not day.is_away(id)) == before.most
     and every id in before.asked_for { not day.is_away(id) or session.asked_for.has(id) }
-}
-
-fn locked_as_seated(day: Day, sitting: Sitting) -> Session {
-  proved require day.sessions.get(sitting.session.id) == sitting.session
-  proved require every player in sitting.players { not day.is_away(player) }
-  proved require not sitting.session.is_locked or sitting.players.size == sitting.session.most
-  claim respects_earlier_lock(day, result)
-
-  var session = copy sitting.session
-  away = if session.is_locked { session.asked_for.filter(id => day.is_away(id)) } else { [] }
-  prove away.count(id => not day.is_away(id)) == 0
-  prove sitting.players.count(id => not day.is_away(id)) == sitting.players.size
-  session.lock(sitting.players + away)
-  session
 }

@@ -15,6 +15,7 @@ import ./sharing
 // `designer_away` is for one who's away for the whole meeting, or for any of the session.
 // `refused` is for a slip of the planner's, when a Plan doesn't accept what it proposed.
 pub type Shortfall =
+  | locked_empty
   | table_taken(by: SessionId)
   | designer_away
   | designer_busy(at: SessionId)
@@ -197,6 +198,7 @@ fn turn(session: Session) -> Int {
 fn opened(draft: Draft, slot: Slot) -> Draft {
   claim if succeeds { result.keeps_fixed_seats(draft) }
 
+  if draft.session(slot).is_locked_empty() { fail Shortfall.locked_empty }
   plain = gathered(copy draft, slot)
   if not plain.is_short(slot) { return plain }
   found = plain.player_counts[slot]

@@ -391,13 +391,14 @@ fn is_borne_out(plan: Plan, session: Session, shortfall: Shortfall) -> Bool {
   with_its_designer = beside.filter(it => it.involves(designer.id)).map(it => it.session.id)
   is_away = not designer.hours().covers(card)
   match shortfall {
+    _ if session.is_locked and session.asked_for == [] => shortfall is :locked_empty
     _ if designer.is_away => shortfall is :designer_away
     :table_taken(other) => on_its_table.has(other)
     :designer_busy(other) => with_its_designer.has(other)
     :designer_away => is_away
     :no_time_to_teach => is_away or on_its_table != [] or with_its_designer != []
     :too_few(found) => 0 <= found < session.fewest
-    :refused => false
+    :locked_empty | :refused => false
   }
 }
 

@@ -58,10 +58,11 @@ pub fn open_more(edit draft: Draft, turns: [Slot], limit: Int?) -> Bool {
   true
 }
 
-// Whether the slot lacks its table or its designer, whoever plays where. That's often so during a
-// drag, and on a large day it's much quicker to see than a puzzle is to build.
+// Whether the slot takes nobody, or lacks its table or its designer, whoever plays where. That's
+// often so during a drag, and on a large day it's much quicker to see than a puzzle is to build.
 fn is_hopeless(draft: Draft, slot: Slot) -> Bool {
   (session, designer) = (draft.session(slot), draft.designer(slot))
+  if session.is_locked_empty() { return true }
   not draft.people[designer].is_here_for(session.span(0)) or draft.open_slots().any(other => {
     draft.session(other).span(0).overlaps(session.span(0))
       and (draft.session(other).table == session.table or draft.designer(other) == designer)

@@ -73,6 +73,7 @@ pub fn why_unfilled(plan: Plan, session: Session) -> Text {
   designer = day.person(day.game(session.game).designer)
   match plan.shortfalls.get(session.id) else :refused {
     :refused => "No seating was found."
+    :locked_empty => "It's locked with no players."
     :table_taken(other) => "The table is taken by {title_and_span(plan, other)}."
     :designer_busy(other) => "{designer.name} is needed at {title_and_span(plan, other)}."
     :designer_away if designer.is_away => "{designer.name} is away."

@@ -30,7 +30,6 @@ pub view Roster(plan: Plan, edit session: Session, edit plan_at_lock: Plan?) {
       type="checkbox"
       role="switch"
       checked={@session.is_locked}
-      disabled={@players.is_empty() and not @session.is_locked}
       on.change={set_locked(checked)}
     />
     "Lock it, and all sessions that start before it ends"

@@ -12,7 +12,7 @@ test "someone who's left out loses their seat, until that's pressed again" {
   tab = open_day(small_day())
   tab.click("Azure at 10:00, Table 0")
   tab.click("Leave out Cy")
-  expect tab.texts(css(".note")) == ["Free", "Left out", "Free"] and tab.is_disabled(lock)
+  expect tab.texts(css(".note")) == ["Free", "Left out", "Free"] and not tab.is_disabled(lock)
   tab.click("Leave out Cy")
   expect tab.texts(css(".note")) == List.filled(3, "Seated, new to it")
 }

@@ -26,7 +26,8 @@ table audience_hint(audience: Audience) -> Str {
 pub view SessionDialog(original: Session) {
   var session = original
   var plan_at_lock: Plan? = none
-  live preview = Plan.of(@plan_at_lock?.with_lock(@session) else store.day.with_sessions([@session]))
+  live preview =
+    Plan.of(@plan_at_lock?.with_lock(@session) else store.day.with_sessions([@session]))
   live is_new = not store.day.sessions.has(original.id)
 
   <dialog.AlertDialog class="roomy" aria-labelledby="dialog-title" on.close={store.close_editor()}>

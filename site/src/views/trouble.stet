@@ -29,7 +29,7 @@ pub view Trouble(plan: Plan) {
       <div class="problem">
         <strong>{wording.session_name(plan.day(), session)}</strong>
         <p class="hint">{wording.why_unfilled(plan, session)}</p>
-        if hand.held is none { <Remedy session={session}/> }
+        if hand.held is none and not session.is_locked_empty() { <Remedy session={session}/> }
       </div>
     }
   </section>
