@@ -1,7 +1,9 @@
 // What the host does once the cards are out, from end to end.
 import test_tabs { BrowserTab, css, role }
 import ./pages { click_all, has_total, open_day, seats, set_leaving_time, switch_away, told }
-import ./rules/fixtures { handed_out_day, requested_day }
+import ./pages { add_person }
+import ./rules/day { Day, Seats }
+import ./rules/fixtures { at, book, handed_out_day, one_table, requested_day, set_hours }
 
 with test_tabs
 
@@ -154,4 +156,38 @@ test "someone who's asked for takes a handed-out seat, until the request is clea
   expect has_total(tab, 495)
   click_all(tab, "Tables", [noon, "Ask for Ann", "Save"])
   expect is_as_handed_out(tab)
+}
+
+// Cy leaves at 14:00, and Azure is at 10:00.
+fn day_for_a_guest(seats: (Seats, Seats)) -> Day {
+  var day = one_table(3, 1)
+  set_hours(edit day, 2, at(10), at(14))
+  book(edit day, 0, at(10), seats)
+  day
+}
+
+// Zed is the last to be added, so Yan gets Zed's id.
+fn open_with_yan_for_zed(day: Day) -> BrowserTab {
+  tab = open_day(day)
+  add_person(tab, "Zed")
+  click_all(tab, "Handouts", ["Mark as handed out"])
+  click_all(tab, "People", ["Edit Zed", "Remove"])
+  add_person(tab, "Yan")
+  tab
+}
+
+test "a guest who replaces another, with the same hours, stands in" {
+  var day = day_for_a_guest((2, 2))
+  for hour in [12, 14] { book(edit day, 0, at(hour), (2, 2), audience: :experienced) }
+  tab = open_with_yan_for_zed(day)
+  for _ in 0..2 {
+    expect seats(tab) == ["Bo Yan", "Bo Yan", "Bo Yan"]
+    expect names_told(tab) == ["Yan"] and has_total(tab, 390)
+    tab.reload()
+  }
+}
+
+test "and takes a spare seat" {
+  tab = open_with_yan_for_zed(day_for_a_guest((1, 3)))
+  expect seats(tab) == ["Bo Cy Yan"] and names_told(tab) == ["Yan"] and has_total(tab, 225)
 }
