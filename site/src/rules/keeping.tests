@@ -1,4 +1,5 @@
 import json
+import random
 import ./day { Day, Game, GameId, Person, PersonId, Session, SessionId }
 import ./fixtures { at, book, handed_out_day, people, room, set_away, set_hours, set_known_by }
 import ./fixtures { hand_out, handed_out_and_changed, odd_day, owing, usual_day, with_a_past }
@@ -227,10 +228,7 @@ fn can_cost_less(than: (Int, Int), kept: [Seat], schedule: Schedule, sessions: [
   session = sessions.first() else return true
   everyone = schedule.day.people.keys()
   for group in 0..(1 << everyone.size) {
-    players = List
-      .filled_by(everyone.size, at => at)
-      .filter(at => (group >> at) & 1 == 1)
-      .map(at => everyone[at])
+    players = planner.members(group, everyone)
     if not session.fewest <= players.size <= session.most { continue }
     if kept.any(seat => seat.session == session.id and not players.has(seat.person)) { continue }
     var next = schedule
@@ -353,6 +351,44 @@ test "nor is it with minutes carried over" {
   set_time_limit(5m)
   expect seeds(300).filter(seed => small_days(seed).any(it => faults(with_a_past(it, seed)) != []))
     == []
+}
+
+// Adds a guest or a session that's just like one of the day's own.
+fn with_a_twin(take day: Day, id: Int, is_a_guest: Bool, seed: u64) -> Day {
+  var rng = random.new(seed)
+  if is_a_guest {
+    day.put_person(Person { ..day.people.values()[rng.below(day.people.size)], id: PersonId(id) })
+  } else if rng.choice(day.sessions.values()) is some(session) {
+    day.put_session(Session { ..session, id: SessionId(id) })
+  }
+
+  day
+}
+
+// Returns each session's players by their places in the day, whatever their ids are.
+fn places(day: Day) -> List<List<Size?>> {
+  seating(day).map(players => players.map(it => day.people.keys().find(PersonId(it))))
+}
+
+test "on 1,800 days, what replaces a guest or a session gets the best seating, whatever its id" {
+  set_time_limit(5m)
+  for seed in seeds(300) {
+    for day in [crowded_day(seed, 5, 4), odd_day(seed, 5, 4), crowded_day(seed, 4, 2)] {
+      for is_a_guest in [true, false] {
+        id = day.unused_id()
+        var removed = hand_out(with_a_twin(day, id, is_a_guest, seed))
+        if is_a_guest {
+          removed.remove_person(PersonId(id))
+        } else {
+          removed.remove_session(SessionId(id))
+        }
+
+        replaced = with_a_twin(removed, removed.unused_id(), is_a_guest, seed)
+        with_a_new_id = with_a_twin(removed, id + 100, is_a_guest, seed)
+        expect faults(with_a_new_id) == [] and places(replaced) == places(with_a_new_id)
+      }
+    }
+  }
 }
 
 // Whether the seats and the reasons are as they were, and nobody has to be told anything.

@@ -103,13 +103,23 @@ pub fn wishes(schedule: Schedule, are_met: Bool = true) -> List<Seat> {
   })
 }
 
+// A group has a bit for each place in the list.
+pub fn members(group: Int, everyone: [PersonId]) -> List<PersonId> {
+  var found = List<PersonId>()
+  for place, person in everyone {
+    if (group >> place) & 1 == 1 { found.push(person) }
+  }
+
+  found
+}
+
 // Whether any seating at all fills these sessions, and has the seats that are to be kept. It tries
 // every group of people at each.
 pub fn can_all_fill(kept: [Seat], schedule: Schedule, sessions: [Session]) -> Bool {
   session = sessions.first() else return true
   everyone = schedule.day.people.keys()
   for group in 0..(1 << everyone.size) {
-    players = everyone.filter(person => (group >> Int(person)) & 1 == 1)
+    players = members(group, everyone)
     if not session.fewest <= players.size <= session.most { continue }
     if kept.any(seat => seat.session == session.id and not players.has(seat.person)) { continue }
     var next = schedule
