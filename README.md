@@ -25,7 +25,7 @@ It opens on a sample day, which has one table that can't fill. To begin your own
 
 **Mark as handed out,** under Handouts, remembers everyone's card and changes no seat. Pressing it again remembers the cards as they are then, and **Take back** forgets them. Each is one step of Undo. They're saved with the day, and the next meeting has none.
 
-A handed-out seat is a player at a session. It follows the session when that's moved or edited, unless its game changes. It's remembered while it can't be had, so reversing a change brings it back. Nobody and nothing that's added later inherits one. While cards are out, this is the order of importance:
+A handed-out seat is a player at a session. It follows the session when that's moved or edited, unless its game changes. It's remembered while it can't be had, so reversing a change brings it back. Nobody and nothing that's added later inherits one, and someone who's added later had no card, whoever was removed before. While cards are out, this is the order of importance:
 
 1. The rules of seating, and locks.
 2. Filling sessions. One that wasn't handed out never empties one that was, unless it's locked.
@@ -106,7 +106,7 @@ The tests expect the planner never to fail those checks. Apart from the locks, t
 - That just after you lock a session, it and all that start before it ends have the same players and times, though see Limits for two locks that clash.
 - That newcomers are saved, and that seats go to designers who owe time. The balance is improved one seat at a time, and may not be the best possible.
 - That carried minutes cost nothing that comes before the balance. With no cards out, the tests compare 2,000 days with and without them. They also compare 3,000 small days that have them with trying every seating, and 1,800 more whose cards are out.
-- That handing out changes no seat. The cards keep a fingerprint of the day, and are followed with no search until more than a name, a color or the carried minutes change.
+- That handing out changes no seat. The cards keep a fingerprint of the day, and are followed with no search until more than a name, a color or the carried minutes change, or someone is here who has no card.
 - The order of importance while cards are out, and so that a handed-out seat is lost only to a rule of seating, a lock, a request, or a session that otherwise couldn't fill.
   - **Up to six people and five sessions,** the seats lost and given are the fewest possible, for the sessions that go ahead and the requests that are met. The tests compare 6,000 such days with trying every seating.
   - **On a larger day,** each try has the same 40,000 steps, so the search may stop short. It did on **7 of 10,000** days of 14 people, as judged by the same search with 1,000 times the steps. Those were the days above, with one to three changes after handing out. Three lost one seat too many, three gave one too many, and one left a session unfilled. The tests repeat the first 500. They also check, on days of up to 60 people, that nobody loses a seat that they could simply sit down in, or take from a stand-in.

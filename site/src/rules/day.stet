@@ -319,6 +319,13 @@ pub fn Day.fingerprint(self) -> Text {
   xxh.xxh64(json.encode(Terms { people, games, sessions: @sessions.values() }), 0).hex(16)
 }
 
+// Whether the cards are out, and the seats depend on nothing that has changed since. Someone who
+// takes a removed person's id and hours leaves the fingerprint as it was, but has no card.
+pub fn Day.is_as_handed_out(self) -> Bool {
+  handouts = @handouts else return false
+  handouts.fingerprint == @fingerprint() and @attending().all(it => handouts.cards.has(it.id))
+}
+
 pub fn Day.take_back(edit self) {
   claim @handouts is none and @differs_only_in_handouts(old self)
 

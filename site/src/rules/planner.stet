@@ -30,7 +30,7 @@ pub fn propose(day: Day) -> Proposal { propose_within(day, reseating.step_limit(
 fn propose_within(day: Day, step_limit: Int?) -> Proposal {
   // A search that starts from the cards could find what the last one gave up on, and handing them
   // out mustn't change a seat. So there's none until the day has changed.
-  if day.handouts is some(handouts) and handouts.fingerprint == day.fingerprint() {
+  if day.is_as_handed_out() {
     var as_printed = drafted(as_handed_out(day))
     reasons = open_sessions(edit as_printed, turns(as_printed))
     return proposal(as_printed, reasons)
