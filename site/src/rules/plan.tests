@@ -1,5 +1,5 @@
 import ./day { PersonId }
-import ./fixtures { at, book, owing, people, room, set_away, set_hours, set_known_by }
+import ./fixtures { at, book, one_table, owing, people, room, set_away, set_hours, set_known_by }
 import ./wording
 
 fn players(plan: Plan, id: SessionId) -> List<PersonId> {
@@ -71,6 +71,17 @@ test "a first-impression test's spare seats are filled before an earlier table's
   afternoon = book(edit day, 0, at(14), (1, 3), audience: :newcomers)
   plan = Plan.of(day)
   expect (players(plan, morning).size, players(plan, afternoon).size) == (2, 3)
+}
+
+test "a spare seat doesn't use up a newcomer whom a first-impression test has room for" {
+  var day = one_table(4, 1)
+  for person in [1, 2] { set_hours(edit day, person, at(10), at(14)) }
+  book(edit day, 0, at(10), (1, 2))
+  book(edit day, 0, at(12), (1, 2), audience: :newcomers)
+  book(edit day, 0, at(15), (1, 1), audience: :experienced)
+  plan = Plan.of(day)
+  expect seating(plan) is [[3], [1, 2], [3]] | [[1], [2, 3], [3]] | [[2], [1, 3], [3]]
+  expect plan.ledger.totals() == (285, 285)
 }
 
 test "tables that run together share the spare players" {
