@@ -104,7 +104,8 @@ The tests expect the planner never to fail those checks. Apart from the locks, t
   - **On a larger day,** it stops after 40,000 steps, a few milliseconds, on each try at a session. So it can miss a seating, and did on **2 of 10,000** generated days, as judged by the same search with no limit. Those days had 14 people, about three in five of them coming late or leaving early, 8 games, and about 15 sessions on 3 tables. The tests repeat the first 1,000. On days built so that every session could go ahead, it missed none on 200 with 30 people, or on 40 with 60.
 - That someone who's asked for gets a seat, unless it would cost a session that goes ahead, or another seat that was asked for. The same search does this, with the same limit, and the tests compare 6,000 small days with trying every seating.
 - That just after you lock a session, it and all that start before it ends have the same players and times, though see Limits for two locks that clash.
-- That newcomers are saved, and that seats go to designers who owe time. The balance is improved one seat at a time, and may not be the best possible.
+- That newcomers are saved. With no cards out, nobody holds spare seats at other kinds of session, of any game, if giving them up would let them take an empty seat at a first-impression test, with nobody else moving. A seat that's locked or asked for isn't spare. The tests try every such move on 8,000 days.
+- That seats go to designers who owe time. The balance is improved one seat at a time, and may not be the best possible.
 - That carried minutes cost nothing that comes before the balance. With no cards out, the tests compare 2,000 days with and without them. They also compare 3,000 small days that have them with trying every seating, and 1,800 more whose cards are out.
 - That handing out changes no seat. The cards keep a fingerprint of the day, and are followed with no search until more than a name, a color or the carried minutes change, or someone is here who has no card.
 - The order of importance while cards are out, and so that a handed-out seat is lost only to a rule of seating, a lock, a request, or a session that otherwise couldn't fill.

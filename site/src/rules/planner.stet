@@ -147,7 +147,7 @@ fn share_out(edit draft: Draft) -> Map<SessionId, Shortfall> {
     sharing.fill_spare_seats(edit draft)
     unfilled = draft.slots().count(slot => not draft.is_open(slot))
     shortfalls = open_sessions(edit draft, turns(draft))
-    if shortfalls.size == unfilled { return shortfalls }
+    if shortfalls.size == unfilled and not sharing.save_newcomers(edit draft) { return shortfalls }
   }
 }
 

@@ -120,7 +120,7 @@ fn Search.try_route(edit self, edit draft: Draft, person: Attendee, route: List<
 }
 
 // Whether the person has to give up a seat that they hold, to take one that's wanted.
-fn are_exclusive(draft: Draft, person: Attendee, held: Slot, wanted: Slot) -> Bool {
+pub fn are_exclusive(draft: Draft, person: Attendee, held: Slot, wanted: Slot) -> Bool {
   spoils_a_first_impression = draft.is_same_game(held, wanted)
     and person != draft.designer(wanted)
     and draft.session(max(held, wanted)).audience is :newcomers

@@ -1,11 +1,34 @@
-// Looks for a newcomer whom a first-impression test could have had, by trying every way to free
-// one.
-import ./day { Day, PersonId, Session, SessionId }
-import ./fixtures { convention, odd_day, usual_day, with_a_past }
+import ./clock { TimeOfDay }
+import ./day { Audience, Day, PersonId, Seats, Session, SessionId }
+import ./fixtures { at, book, convention, odd_day, room, set_known_by, usual_day, with_a_past }
 import ./plan { Plan }
 import ./planner { crowded_day, seeds, teaching_day, with_a_few_wishes }
 import ./schedule { Schedule }
 
+// Di has a spare seat at Bramble while the test of Azure has room. She plays Bramble again at
+// 12:00, and is then the only player of Comet. Returns her slots once newcomers have been saved.
+fn diary_of_di(audience: Audience, fewest: Seats, comet: TimeOfDay) -> List<Slot> {
+  var day = room(6)
+  set_known_by(edit day, 0, [2, 5])
+  book(edit day, 0, at(10), (1, 2), audience: :newcomers)
+  book(edit day, 1, at(10), (1, 2))
+  book(edit day, 1, at(12), (fewest, 2), audience: audience)
+  book(edit day, 2, comet, (1, 1))
+  diaries: List<List<Slot>> = [[0], [1, 2], [3], [1, 2, 3], [0], [1, 2]]
+  var draft = Draft(day).with_seats((person, slot) => diaries[person].has(slot))
+  _ = save_newcomers(edit draft)
+  draft.diaries[3]
+}
+
+test diary_of_di {
+  :anyone, 1, at(14)      => [0, 2, 3]  // She's taught at 12:00 instead.
+  :anyone, 1, at(13)      => [0, 3]     // That would run into Comet.
+  :experienced, 1, at(14) => [0, 3]
+  :anyone, 2, at(13)      => [1, 2, 3]  // She's needed at 12:00.
+  :experienced, 2, at(14) => [1, 2, 3]
+}
+
+// The rest try every way to free a newcomer, by the proved Schedule.
 fn can_move(schedule: Schedule, person: PersonId, from: [SessionId], to: SessionId) -> Bool {
   var next = Schedule(schedule.day)
   for sitting in schedule.sittings {
