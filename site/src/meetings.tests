@@ -141,6 +141,24 @@ test "a handed-out seat stays when the carried minutes are cleared" {
   expect balances(tab)[..2] == ["0", "+75"] and has_total(tab, 75)
 }
 
+test "a debt doesn't take someone who had no card from a first-impression test" {
+  tab = open_second_meeting()
+  set_leaving_time(tab, "Ann", "12:00")
+  switch_away(tab, "Bo")
+  click_all(tab, "Tables", ["New session", "First impressions"])
+  for (field, value) in [
+    ("Game", "Comet"), ("Starts", "14:00"), ("Fewest players", "1"), ("Most players", "2"),
+  ] {
+    tab.type(field, value)
+  }
+
+  tab.click("Add session")
+  click_all(tab, "Handouts", ["Mark as handed out"])
+  switch_away(tab, "Bo")
+  add_session(tab, "Comet", "1")
+  expect seats(tab) == ["Bo Di", "Ann"] and has_total(tab, 585)
+}
+
 fn add_game(tab: BrowserTab, title: Str, designer: Str) {
   click_all(tab, "Games", ["New game"])
   tab.type("Name", title)
