@@ -261,6 +261,11 @@ fn odd_length(edit rng: random.Rng, shortest: Int, longest: Int) -> Int {
   }
 }
 
+// Each session can take many more players than it needs.
+pub fn roomy(day: Day) -> Day {
+  day.with_sessions(day.sessions.values().map(it => Session { ..it, fewest: 1, most: it.most + 2 }))
+}
+
 // Sixty people and sixty sessions, which is more than they can fill.
 pub fn convention() -> Day {
   var rng = random.new(1), day = room(60)

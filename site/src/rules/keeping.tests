@@ -353,6 +353,39 @@ test "nor is it with minutes carried over" {
     == []
 }
 
+// Hands out the cards with some people away, and with only the first-impression tests and a few
+// other sessions. The rest then come, so there are new seats to give and spare ones to take.
+fn handed_out_early(day: Day, seed: u64) -> Day {
+  var rng = random.new(seed), early = day
+  for person in rng.sample(day.people.values(), day.people.size / 3) {
+    early.put_person(Person { ..person, is_away: true })
+  }
+
+  for id, session in day.sessions {
+    if session.audience is not :newcomers and rng.below(2) == 0 { early.remove_session(id) }
+  }
+
+  early = hand_out(early)
+  for _, person in day.people { early.put_person(person) }
+  early.with_sessions(day.sessions.values())
+}
+
+fn small_days_with_latecomers(seed: u64) -> List<Day> {
+  [teaching_day(seed), crowded_day(seed, 6, 5)]
+    .flat_map(day => [day, fixtures.roomy(day)])
+    .map(day => handed_out_early(day, seed))
+}
+
+test "on 6,000 days whose cards are out, carried minutes cost nothing that comes before the balance" {
+  set_time_limit(5m)
+  expect seeds(500).filter(seed => {
+    large = [usual_day(seed), fixtures.roomy(usual_day(seed))].map(it => handed_out_early(it, seed))
+    (small_days(seed) + small_days_with_latecomers(seed) + large).any(day => {
+      planner.is_worse_with_a_past(day, seed) or not planner.is_accepted(with_a_past(day, seed))
+    })
+  }) == []
+}
+
 // Adds a guest or a session that's just like one of the day's own.
 fn with_a_twin(take day: Day, id: Int, is_a_guest: Bool, seed: u64) -> Day {
   var rng = random.new(seed)

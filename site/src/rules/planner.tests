@@ -244,7 +244,7 @@ test "with minutes carried over, a small day still misses no seating and no requ
 
 // Whether a session that goes ahead with nothing carried over loses anything to the carried
 // minutes: its place, a seat that was asked for, or a player at a first-impression test.
-fn is_worse_with_a_past(day: Day, seed: u64) -> Bool {
+pub fn is_worse_with_a_past(day: Day, seed: u64) -> Bool {
   (plain, carried) = (Plan.of(day).schedule, Plan.of(with_a_past(day, seed)).schedule)
   plain.sittings.any(before => {
     session = before.session

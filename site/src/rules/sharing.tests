@@ -1,6 +1,6 @@
 import ./clock { TimeOfDay }
 import ./day { Audience, Day, PersonId, Seats, Session, SessionId }
-import ./fixtures { at, book, convention, odd_day, room, set_known_by, usual_day, with_a_past }
+import ./fixtures { at, book, convention, odd_day, room, roomy, set_known_by, usual_day, with_a_past }
 import ./plan { Plan }
 import ./planner { crowded_day, seeds, teaching_day, with_a_few_wishes }
 import ./schedule { Schedule }
@@ -59,11 +59,6 @@ fn wastes_a_newcomer(day: Day) -> Bool {
 
     tests.any(test => choices.any(from => can_move(schedule, person, from, test.session.id)))
   })
-}
-
-// Each session can take many more players than it needs.
-fn roomy(day: Day) -> Day {
-  day.with_sessions(day.sessions.values().map(it => Session { ..it, fewest: 1, most: it.most + 2 }))
 }
 
 fn days(seed: u64) -> List<Day> {
