@@ -40,7 +40,7 @@ A handed-out seat is a player at a session. It follows the session when that's m
 
 **Plan the next meeting** carries over each person's minutes given and received, on top of any that were carried before. That's for everyone, with or without a game, and away or not. It changes nobody's balance, and nothing that you do to today's sessions changes what was carried. Someone who's added later starts with none.
 
-**Give and take** covers every meeting so far, and a designer whose carried balance isn't zero has it under their name, as "+120 carried over". The minutes under People are today's alone. Seats go to designers who owe time by the whole balance, and all that comes before balancing minutes still does. So where going by it would cost a session, a request or a player at a first-impression test, the page starts from the seats that there'd be with nothing carried, and only passes those on.
+**Give and take** covers every meeting so far, and a designer whose carried balance isn't zero has it under their name, as "+120 carried over". The minutes under People are today's alone. Seats go to designers who owe time by the whole balance, and all that comes before balancing minutes still does. So where going by it would cost a session, a request or a player at a first-impression test, the page starts from the seats that there'd be with nothing carried, and only passes those on. That's so whether or not the cards are out.
 
 **Day → Clear carried minutes** starts a new season, and is one step of Undo. It's disabled while nothing is carried. Carried minutes are saved with the day. Older saved days, the sample and an empty day have none.
 
@@ -97,7 +97,7 @@ The planner isn't proved to keep the rules of seating, so the proofs above rest 
 - **The locks, on every plan.** If the locked sessions keep the rules by themselves, each goes ahead with all of its players. That's proved, but by way of this check: should the planner lose one of them, only locked sessions would go ahead. One faulty lock leaves all of the day's locks outside the proof. A lock is faulty if it clashes with another, names too many or too few, names someone who's away or can't play, or needs a lesson that isn't locked. One that names nobody isn't faulty, and leaves the proof of the others as it is.
 - **A day that's read from a file or the browser.** It's refused if it names someone or something that it lacks, starts a session off the quarter hour or at 24:00, or uses the largest id. It's also refused if its carried minutes are negative, don't total the same each way, or total over 2^56, which leaves room to add today's. An edit on the page that broke these rules would fail, and change nothing.
 
-The tests expect the planner never to fail those checks. Apart from the locks, the proofs don't say that any table fills. The rest is **only tested**, and REVIEWS.md has two cases where it goes wrong while cards are out:
+The tests expect the planner never to fail those checks. Apart from the locks, the proofs don't say that any table fills. The rest is **only tested**:
 
 - That a session is left unfilled only if no seating fills it along with all those that go ahead. To fill it, the page may change any seat that isn't asked for or locked, and teaching time may come or go. It never empties another session.
   - **Up to six people and five sessions,** the search never gives up, so "Can't fill" is always true. The tests compare over 20,000 such days with trying every seating. Of those, 4,000 draw on all the times that a day may have: any hours, 1 to 60 minutes of teaching, and 15 to 480 of play.
@@ -106,7 +106,7 @@ The tests expect the planner never to fail those checks. Apart from the locks, t
 - That just after you lock a session, it and all that start before it ends have the same players and times, though see Limits for two locks that clash.
 - That newcomers are saved. With no cards out, nobody holds spare seats at other kinds of session, of any game, if giving them up would let them take an empty seat at a first-impression test, with nobody else moving. A seat that's locked or asked for isn't spare. The tests try every such move on 8,000 days.
 - That seats go to designers who owe time. The balance is improved one seat at a time, and may not be the best possible.
-- That carried minutes cost nothing that comes before the balance. With no cards out, the tests compare 2,000 days with and without them. They also compare 3,000 small days that have them with trying every seating, and 1,800 more whose cards are out.
+- That carried minutes cost nothing that comes before the balance. The tests compare 2,000 days with and without them, and 6,000 more whose cards are out. They also compare 3,000 small days that have them with trying every seating, and 3,000 more whose cards are out.
 - That handing out changes no seat. The cards keep a fingerprint of the day, and are followed with no search until more than a name, a color or the carried minutes change, or someone is here who has no card.
 - The order of importance while cards are out, and so that a handed-out seat is lost only to a rule of seating, a lock, a request, or a session that otherwise couldn't fill.
   - **Up to six people and five sessions,** the seats lost and given are the fewest possible, for the sessions that go ahead and the requests that are met. The tests compare 6,000 such days with trying every seating.

@@ -84,6 +84,10 @@ pub fn Draft.with_seats(self, is_seated: fn(Attendee, Slot) -> Bool) -> Draft {
   draft
 }
 
+pub fn Draft.with_seats_of(self, other: Draft) -> Draft {
+  @with_seats((person, slot) => other.diaries[person].has(slot))
+}
+
 pub fn Draft.was_handed_out(self, slot: Slot) -> Bool { @bookings[slot].card_span is not none }
 
 pub fn Draft.is_on_card(self, person: Attendee, slot: Slot) -> Bool {

@@ -304,10 +304,38 @@ fn with_one_more(schedule: Schedule, seat: Seat, in_place_of: PersonId? = none) 
   next
 }
 
+// Returns each seating that's left when these people give up any of their seats.
+fn without_some_seats(schedule: Schedule, takers: [PersonId]) -> List<Schedule> {
+  var found: List<Schedule> = [Schedule(schedule.day)]
+  for sitting in schedule.sittings {
+    theirs = sitting.players.filter(it => takers.has(it))
+    found = found.flat_map(before => {
+      List.filled_by(1 << theirs.size, group => planner.members(group, theirs)).filter_map(gone => {
+        var next = copy before
+        is_seated = next.seat(sitting.session.id, sitting.players.filter(it => not gone.has(it)))
+        if is_seated { some(next) } else { none }
+      })
+    })
+  }
+
+  found
+}
+
+// Carried minutes may have to leave a stand-in's seat to someone else, so that one who had no card
+// is free for a first-impression test. Any of the cheapest seatings will then do to start from.
+fn adds_just_spare_seats(plain: Schedule, schedule: Schedule, takers: [PersonId]) -> Bool {
+  if changes_no_other_card(plain, schedule, takers) { return true }
+  tests = schedule.sittings.filter(it => it.session.audience is :newcomers)
+  not schedule.day.carried.is_empty()
+    and tests.any(test => takers.any(it => test.players.has(it)))
+    and without_some_seats(schedule, takers)
+      .any(it => not costs_too_much(it) and changes_no_other_card(it, schedule, takers))
+}
+
 // `plain` has the seats that there'd be if everyone had had a card.
 fn shares_spare_seats_wrongly(plain: Schedule, schedule: Schedule) -> Bool {
   takers = schedule.day.people.keys().filter(it => schedule.day.handouts?.cards.get(it) is none)
-  not changes_no_other_card(plain, schedule, takers) or takers.any(person => {
+  not adds_just_spare_seats(plain, schedule, takers) or takers.any(person => {
     schedule.sittings.any(sitting => {
       with_one_more(schedule, Seat { session: sitting.session.id, person }) is some(next)
         and changes_no_other_card(schedule, next, [person])
@@ -384,6 +412,28 @@ test "on 6,000 days whose cards are out, carried minutes cost nothing that comes
       planner.is_worse_with_a_past(day, seed) or not planner.is_accepted(with_a_past(day, seed))
     })
   }) == []
+}
+
+test "the small ones among them are still seated by the order of importance, and can be handed out" {
+  set_time_limit(5m)
+  expect seeds(300).filter(seed => {
+    small_days_with_latecomers(seed)
+      .map(it => with_a_past(it, seed))
+      .any(day => faults(day) != [] or not is_unchanged_by_handing_out(day))
+  }) == []
+}
+
+test "a debt that can't have one new seat, for a first impression's sake, still wins another" {
+  var day = room(4)
+  set_hours(edit day, 0, at(10), at(14))
+  set_away(edit day, 1)
+  book(edit day, 2, at(14), (1, 2), audience: :newcomers)
+  day = hand_out(day)
+  set_hours(edit day, 1, at(10), at(18))
+  book(edit day, 2, at(10), (1, 1))
+  book(edit day, 0, at(12), (1, 1))
+  expect seating(day) == [[0], [2], [1, 3]]
+  expect seating(owing(day, [(1, 600)], to: 3)) == [[0], [1], [1, 3]]
 }
 
 // Adds a guest or a session that's just like one of the day's own.

@@ -2,8 +2,7 @@
 // way to fill each of the rest. All that's proved of them is that no step unseats a designer,
 // or anyone who was asked for.
 import ./day { Day, PersonId, Session, SessionId }
-import ./draft { Draft, Slot }
-import ./handouts { Handouts }
+import ./draft { Attendee, Draft, Slot }
 import ./keeping
 import ./locks
 import ./recruiting
@@ -41,32 +40,45 @@ fn propose_within(day: Day, step_limit: Int?) -> Proposal {
 
   // Asking those who owe time first can use up a player whom another table needs. If the carried
   // minutes have cost anything that way, they only pass on the seats that there'd be without them.
-  if not day.carried.is_empty() {
-    plain = as_if_nothing_was_carried(day, step_limit)
-    if draft.slots().any(slot => is_worse_off(slot, draft, plain)) {
-      draft = draft.with_seats((person, slot) => plain.diaries[person].has(slot))
-      sharing.offer_new_seats(edit draft)
-      shortfalls = share_out(edit draft)
+  plain = as_if_nothing_was_carried(day, step_limit)
+  if plain is some(other) and is_worse_off(draft, other) {
+    draft = draft.with_seats_of(other)
+    sharing.offer_new_seats(edit draft)
+    shortfalls = share_out(edit draft)
+  }
+
+  handouts = day.handouts else return proposal(draft, shortfalls)
+  without_cards = draft.attendees().filter(it => not handouts.cards.has(draft.people[it].id))
+  kept = kept_to_cards(draft, without_cards, step_limit)
+
+  // The cards have the day seated afresh, so the same can happen again.
+  if plain is some(other) {
+    kept_plain = kept_to_cards(other, without_cards, step_limit)
+    if is_worse_off(kept.draft, kept_plain.draft) {
+      return passed_on(draft.with_seats_of(kept_plain.needed), kept_plain.draft, without_cards)
     }
   }
 
-  if day.handouts is some(handouts) { shortfalls = keep_to_cards(edit draft, handouts, step_limit) }
-  proposal(draft, shortfalls)
+  proposal(kept.draft, kept.shortfalls)
 }
 
-fn as_if_nothing_was_carried(take day: Day, step_limit: Int?) -> Draft {
+// It's none if nothing is.
+fn as_if_nothing_was_carried(take day: Day, step_limit: Int?) -> Draft? {
+  if day.carried.is_empty() { return none }
   day.clear_carried()
   var draft = drafted(locks.settled(day))
   _ = complete(edit draft, step_limit)
   draft
 }
 
-// Whether the slot has less in the draft than in the other, of anything that comes before the
+// Whether any slot has less in the draft than in the other, of anything that comes before the
 // balance. Its designer's seat is among the fixed ones, so that includes going ahead at all.
-fn is_worse_off(slot: Slot, draft: Draft, other: Draft) -> Bool {
-  is_first_impression = draft.session(slot).audience is :newcomers
-  fixed_seats(draft, slot) < fixed_seats(other, slot)
-    or (is_first_impression and draft.player_counts[slot] < other.player_counts[slot])
+fn is_worse_off(draft: Draft, other: Draft) -> Bool {
+  draft.slots().any(slot => {
+    is_first_impression = draft.session(slot).audience is :newcomers
+    fixed_seats(draft, slot) < fixed_seats(other, slot)
+      or (is_first_impression and draft.player_counts[slot] < other.player_counts[slot])
+  })
 }
 
 fn fixed_seats(draft: Draft, slot: Slot) -> Int {
@@ -116,24 +128,48 @@ fn complete(edit draft: Draft, step_limit: Int?) -> Map<SessionId, Shortfall> {
   shortfalls
 }
 
-// Seats the day afresh, as near to the cards as it can, and returns why any session is unfilled.
-// Where the search stops short, recruiting may still fill one.
-fn keep_to_cards(
-  edit draft: Draft,
-  handouts: Handouts,
-  step_limit: Int?,
-) -> Map<SessionId, Shortfall> {
-  without_cards = draft.attendees().filter(it => not handouts.cards.has(draft.people[it].id))
-  draft = keeping.with_sessions_chosen(draft, turns(draft), step_limit)
+// `needed` is the draft as it was before those who had no card took spare seats.
+data Kept { needed: Draft, draft: Draft, shortfalls: Map<SessionId, Shortfall> }
+
+// Seats the day afresh, as near to the cards as it can. Where the search stops short, recruiting
+// may still fill a session.
+fn kept_to_cards(usual: Draft, without_cards: [Attendee], step_limit: Int?) -> Kept {
+  var draft = keeping.with_sessions_chosen(usual, turns(usual), step_limit)
   loop {
     draft = keeping.with_players_chosen(draft, turns(draft), step_limit)
     sharing.offer_new_seats(edit draft)
     sharing.even_out(edit draft)
+    needed = copy draft
     sharing.seat_those_without_cards(edit draft, without_cards)
     unfilled = draft.slots().count(slot => not draft.is_open(slot))
     shortfalls = open_sessions(edit draft, turns(draft))
-    if shortfalls.size == unfilled { return shortfalls }
+    if shortfalls.size == unfilled { return Kept { needed, draft, shortfalls } }
   }
+}
+
+// Starts from the seats that are needed with nothing carried, and passes each on by the whole
+// balance, unless the day would then end up worse off than `plain`.
+fn passed_on(take needed: Draft, plain: Draft, without_cards: [Attendee]) -> Proposal {
+  sharing.offer_new_seats(edit needed, allows: it => topped_up(it, plain, without_cards) is not none)
+  sharing.even_out(edit needed, allows: it => topped_up(it, plain, without_cards) is not none)
+  var draft = topped_up(needed, plain, without_cards) else panic("plain was topped up this way")
+  loop {
+    unfilled = draft.slots().count(slot => not draft.is_open(slot))
+    shortfalls = open_sessions(edit draft, turns(draft))
+    if shortfalls.size == unfilled { return proposal(draft, shortfalls) }
+  }
+}
+
+// Gives spare seats to those who had no card, by the whole balance or else by today's. It's none if
+// both leave the draft worse off than `plain`.
+fn topped_up(needed: Draft, plain: Draft, without_cards: [Attendee]) -> Draft? {
+  for start in [needed, plain.with_seats_of(needed)] {
+    var trial = copy start
+    sharing.seat_those_without_cards(edit trial, without_cards)
+    if not is_worse_off(trial, plain) { return needed.with_seats_of(trial) }
+  }
+
+  none
 }
 
 // Fills the spare seats, and returns why any session is still unfilled. Spare seats teach more
