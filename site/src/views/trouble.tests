@@ -1,6 +1,7 @@
 import test_tabs { css, wait }
-import ../pages { has_total, open_day, small_day }
-import ../rules/fixtures { at, book, room, set_away, set_hours, set_known_by }
+import ../pages { has_total, open_day, reasons, small_day }
+import ../rules/day { Seats }
+import ../rules/fixtures { at, book, one_table, room, set_away, set_hours, set_known_by }
 
 with test_tabs
 
@@ -88,4 +89,34 @@ test "it names those who have nothing to do" {
   var day = room(4)
   book(edit day, 0, at(10), (1, 1))
   expect open_day(day).is_visible("1 of 1 seat taken, in 1 session. Not seated all day: Bo, Cy.")
+}
+
+// Everyone leaves at 12:00, so there's no time to teach Azure at 11:00.
+fn last_hour(known_by: [Int], fewest: Seats) -> Day {
+  var day = one_table(3, 1)
+  for person in 0..3 { set_hours(edit day, person, at(10), at(12)) }
+  set_known_by(edit day, 0, known_by)
+  book(edit day, 0, at(11), (fewest, 3))
+  day
+}
+
+test "teaching time is blamed only if enough people could play but for that" {
+  expect reasons(open_day(last_hour([1, 2], 3))) == ["Needs 3 players, and has only 2."]
+  expect reasons(open_day(last_hour([1], 3))) == ["Needs 3 players, and has only 1."]
+  expect reasons(open_day(last_hour([1], 2)))
+    == ["Too few know the game, and there's no time to teach it."]
+}
+
+test "a session fills once its fewest players are lowered to the count that it gave" {
+  var day = one_table(3, 1)
+  set_hours(edit day, 1, at(10), at(14))
+  book(edit day, 0, at(10), (1, 1))
+  book(edit day, 0, at(12), (1, 1), audience: :experienced)
+  book(edit day, 0, at(15), (2, 2), audience: :experienced)
+  tab = open_day(day)
+  expect reasons(tab) == ["Needs 2 experienced players, and has only 1."]
+  tab.click("Azure at 15:00, Table 0")
+  tab.type("Fewest players", "1")
+  tab.click("Save")
+  expect tab.is_visible("Every table fills")
 }
