@@ -1,0 +1,135 @@
+// Compares each reason with trying every seating, by a plain model of the rules.
+import ./clock { Span }
+import ./day { Day, Game, PersonId, Session, SessionId }
+import ./fixtures { handed_out_and_changed, odd_day, set_hours, with_a_past }
+import ./plan { Plan }
+import ./planner { Seat, Shortfall, crowded_day, members, seeds, teaching_day, wishes }
+
+data Played { session: Session, players: List<PersonId>, everyone: List<PersonId>, span: Span }
+
+// Returns the table, if it may follow those that are done.
+fn played(
+  day: Day,
+  done: [Played],
+  session: Session,
+  players: [PersonId],
+  teaching: Int,
+) -> Played? {
+  game = day.game(session.game)
+  newcomers = players.count(person => {
+    not game.known_by.has(person)
+      and not done.any(it => it.session.game == game.id and it.players.has(person))
+  })
+
+  end = session.start + session.play_minutes + if newcomers > 0 { teaching } else { 0 }
+  everyone = players + [game.designer]
+  is_fit = match session.audience {
+    :newcomers => newcomers == players.size
+    :experienced => newcomers == 0
+    :anyone => true
+  }
+
+  are_welcome = players.all(it => {
+    it != game.designer
+      and not session.left_out.has(it)
+      and (not session.is_locked or session.asked_for.has(it))
+  })
+
+  are_here = everyone.all(id => {
+    person = day.person(id)
+    not person.is_away and person.arrives <= session.start and end <= person.leaves
+  })
+
+  are_free = done.all(other => {
+    other.span.end <= session.start
+      or (other.session.table != session.table and not everyone.any(it => other.everyone.has(it)))
+  })
+
+  if not (is_fit and are_welcome and are_here and are_free) { return none }
+  Played { session, players, everyone, span: Span { start: session.start, end } }
+}
+
+// `untimed` is a session at which teaching takes no time.
+fn can_seat(day: Day, kept: [Seat], untimed: SessionId?, done: [Played], rest: [Session]) -> Bool {
+  session = rest.first() else return true
+  teaching = if untimed == session.id { 0 } else { day.game(session.game).teach_minutes }
+  everyone = day.people.keys()
+  for group in 0..(1 << everyone.size) {
+    players = members(group, everyone)
+    if not session.fewest <= players.size <= session.most { continue }
+    if kept.any(seat => seat.session == session.id and not players.has(seat.person)) { continue }
+    table = played(day, done, session, players, teaching) else continue
+    if can_seat(day, kept, untimed, done + [table], rest[1..]) { return true }
+  }
+
+  false
+}
+
+// It keeps the sessions that go ahead, the locks, and the requests that are met.
+fn can_add(plan: Plan, session: Session, is_untimed: Bool = false) -> Bool {
+  sessions = (plan.schedule.sittings.map(it => it.session) + [session]).sorted_by(
+    it => (it.start, Int(it.id))
+  )
+  untimed = if is_untimed { some(session.id) } else { none }
+  can_seat(plan.day(), wishes(plan.schedule), untimed, [], sessions)
+}
+
+fn most_players(plan: Plan, session: Session) -> Int {
+  for count in reverse 1..=session.most {
+    if can_add(plan, Session { ..session, fewest: count, most: count }) { return count }
+  }
+
+  0
+}
+
+fn is_true(plan: Plan, session: Session, shortfall: Shortfall) -> Bool {
+  designer = plan.day().game(session.game).designer
+  match shortfall {
+    :too_few(found) => found == most_players(plan, session)
+    :no_time_to_teach => can_add(plan, session, is_untimed: true)
+    // Someone who only plays there isn't needed, if this session could have players without that.
+    :designer_busy(other) if plan.schedule.sitting(other)?.game.designer != designer =>
+      most_players(plan, session) == 0
+    else => true
+  }
+}
+
+fn untrue_reasons(day: Day) -> List<Shortfall> {
+  plan = Plan.of(day)
+  plan.shortfalls.keys()
+    .filter(id => not is_true(plan, day.session(id), plan.shortfalls[id]))
+    .map(id => plan.shortfalls[id])
+}
+
+// The designers leave as their last sessions' play ends, so those have no time to teach.
+fn hurried(take day: Day) -> Day {
+  for session in day.sessions_in_order() {
+    designer = day.game(session.game).designer
+    set_hours(edit day, Int(designer), 0, session.span(0).end)
+  }
+
+  day
+}
+
+fn days(seed: u64) -> List<Day> {
+  [
+    teaching_day(seed),
+    crowded_day(seed, 6, 5),
+    hurried(crowded_day(seed, 5, 4)),
+    odd_day(seed, 6, 5),
+  ].flat_map(day => {
+    wished = planner.with_a_few_wishes(day, seed)
+    [day, with_a_past(wished, seed), handed_out_and_changed(wished, seed)]
+  })
+}
+
+test "on 6,000 small days, each count is exact, and teaching or a designer's seat is rightly blamed" {
+  set_time_limit(5m)
+  expect seeds(500).flat_map(seed => days(seed).flat_map(untrue_reasons).map(it => (seed, it)))
+    == []
+}
+
+test "so it is on a small day from any other seed" (seed: u64) {
+  set_time_limit(5m)
+  expect days(seed).flat_map(untrue_reasons) == []
+}
