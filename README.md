@@ -111,7 +111,10 @@ The tests expect the planner never to fail those checks. Apart from the locks, t
 - The order of importance while cards are out, and so that a handed-out seat is lost only to a rule of seating, a lock, a request, or a session that otherwise couldn't fill.
   - **Up to six people and five sessions,** the seats lost and given are the fewest possible, for the sessions that go ahead and the requests that are met. The tests compare 6,000 such days with trying every seating.
   - **On a larger day,** each try has the same 40,000 steps, so the search may stop short. It did on **7 of 10,000** days of 14 people, as judged by the same search with 1,000 times the steps. Those were the days above, with one to three changes after handing out. Three lost one seat too many, three gave one too many, and one left a session unfilled. The tests repeat the first 500. They also check, on days of up to 60 people, that nobody loses a seat that they could simply sit down in, or take from a stand-in.
-- The reasons, the marks during a drag, dragging, saving, and all that the page draws.
+- That a reason is true. Teaching time is blamed only if enough people could play but for that. The count in "Needs 3 players, and has only 2" is the most that the session could get, keeping the other sessions that go ahead, the locks, and the requests that are met.
+  - **Up to six people and five sessions,** the count is exact. The tests compare 6,000 such days with trying every seating.
+  - **On a larger day, the count may be low,** since the search has the same limit on steps. It may also stand in for a reason about teaching time that the search couldn't confirm.
+- The marks during a drag, dragging, saving, and all that the page draws.
 
 ## Where the brief was silent
 
@@ -120,6 +123,7 @@ The tests expect the planner never to fail those checks. Apart from the locks, t
 - When sessions compete, locked ones choose first, then first-impression tests, and then the rest, each by starting time. Every table that can gets its fewest players before spare seats are filled.
 - Among locked sessions, those that can have all of their players with no unlocked session's help choose first. If one of the rest needs an unlocked session to teach someone, that session chooses along with it.
 - A locked session that can't have all of its players goes ahead with the others, if they're enough. The rest stay in its lock, unless its seats are all taken when a later lock takes it in. Someone who's away stays in it even then.
+- Teaching time is blamed where the table or the designer has no time for it. If it's the newcomers who can't stay, the reason is a count. A designer is said to be needed as a player elsewhere only if their own session could get nobody.
 - When a session is short of players, its reason names the earliest overlapping session that its designer plays in. The overlap goes by the times on its card, which include teaching unless it's for people who know the game.
 - Players with no game give minutes and receive none, so the designers' balances together fall short of zero by that much. If one carried over minutes received for a game that they once had, "Give and take" has a line for those. For a seat, they neither owe time nor are owed it, whatever they've carried over.
 - Removing a person changes nobody else's carried minutes. Their own stay in "In all", on lines for people who were removed, so that the minutes given and received still total the same. Clearing carried minutes clears those too.
@@ -139,7 +143,7 @@ The tests expect the planner never to fail those checks. Apart from the locks, t
 
 ## The code
 
-site/src/rules has no vars or views. Start with day.stet, schedule.stet, ledger.stet, locks.stet and plan.stet, which have the main claims, and then planner.stet. What recruiting.stet can't fill goes to reseating.stet, and puzzle.stet states the rules for its solver, so a change to the rules of seating belongs there too. While cards are out, keeping.stet uses that solver to choose the sessions and their players, and cards.stet works out who to tell. next_day.stet carries the minutes over. The page's state is in store.stet and hand.stet, and its views are in site/src/views.
+site/src/rules has no vars or views. Start with day.stet, schedule.stet, ledger.stet, locks.stet and plan.stet, which have the main claims, and then planner.stet. What recruiting.stet can't fill goes to reseating.stet, and puzzle.stet states the rules for its solver, so a change to the rules of seating belongs there too. shortages.stet uses that solver to check the reasons. While cards are out, keeping.stet uses it to choose the sessions and their players, and cards.stet works out who to tell. next_day.stet carries the minutes over. The page's state is in store.stet and hand.stet, and its views are in site/src/views.
 
 It uses Stet's look, data table, dialogs, menus, tabs, toasts, tooltips, shortcuts, MultiSelect, uploads, icons and undo. It leaves out these parts:
 

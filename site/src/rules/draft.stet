@@ -88,6 +88,15 @@ pub fn Draft.with_seats_of(self, other: Draft) -> Draft {
   @with_seats((person, slot) => other.diaries[person].has(slot))
 }
 
+// Returns the draft with other terms for some slots, at which nobody may be seated.
+pub fn Draft.with_bookings(take self, slots: [Slot], change: fn(Booking) -> Booking) -> Draft {
+  @bookings = Frozen.of(@slots().map(slot => {
+    if slots.has(slot) { change(@bookings[slot]) } else { @bookings[slot] }
+  }))
+
+  self
+}
+
 pub fn Draft.was_handed_out(self, slot: Slot) -> Bool { @bookings[slot].card_span is not none }
 
 pub fn Draft.is_on_card(self, person: Attendee, slot: Slot) -> Bool {

@@ -9,8 +9,9 @@ import ./recruiting
 import ./reseating
 import ./schedule { Schedule }
 import ./sharing
+import ./shortages
 
-// Why a session can't go ahead. `too_few` has the number of players who could be found.
+// Why a session can't go ahead. `too_few` has the most players that it could get.
 // `designer_away` is for one who's away for the whole meeting, or for any of the session.
 // `refused` is for a slip of the planner's, when a Plan doesn't accept what it proposed.
 pub type Shortfall =
@@ -22,17 +23,26 @@ pub type Shortfall =
   | too_few(found: Int)
   | refused
 
-pub data Proposal { players: Map<SessionId, List<PersonId>>, shortfalls: Map<SessionId, Shortfall> }
+pub type Shortfalls = Map<SessionId, Shortfall>
+
+pub data Proposal { players: Map<SessionId, List<PersonId>>, shortfalls: Shortfalls }
 
 pub fn propose(day: Day) -> Proposal { propose_within(day, reseating.step_limit(day)) }
 
 fn propose_within(day: Day, step_limit: Int?) -> Proposal {
+  (draft, reasons) = seated(day, step_limit)
+  players = Map.of(draft.open_slots(), slot => (draft.session(slot).id, draft.player_ids(slot)))
+  Proposal { players, shortfalls: shortages.verified(draft, reasons, reseating.step_limit(day)) }
+}
+
+// Returns the seats, and where recruiting gave up on each session that's unfilled.
+fn seated(day: Day, step_limit: Int?) -> (Draft, Shortfalls) {
   // A search that starts from the cards could find what the last one gave up on, and handing them
   // out mustn't change a seat. So there's none until the day has changed.
   if day.is_as_handed_out() {
     var as_printed = drafted(as_handed_out(day))
     reasons = open_sessions(edit as_printed, turns(as_printed))
-    return proposal(as_printed, reasons)
+    return (as_printed, reasons)
   }
 
   var draft = drafted(locks.settled(day))
@@ -47,7 +57,7 @@ fn propose_within(day: Day, step_limit: Int?) -> Proposal {
     shortfalls = share_out(edit draft)
   }
 
-  handouts = day.handouts else return proposal(draft, shortfalls)
+  handouts = day.handouts else return (draft, shortfalls)
   without_cards = draft.attendees().filter(it => not handouts.cards.has(draft.people[it].id))
   kept = kept_to_cards(draft, without_cards, step_limit)
 
@@ -59,7 +69,7 @@ fn propose_within(day: Day, step_limit: Int?) -> Proposal {
     }
   }
 
-  proposal(kept.draft, kept.shortfalls)
+  (kept.draft, kept.shortfalls)
 }
 
 // It's none if nothing is.
@@ -85,11 +95,6 @@ fn fixed_seats(draft: Draft, slot: Slot) -> Int {
   draft.attendees().count(it => draft.diaries[it].has(slot) and draft.is_fixed(it, slot))
 }
 
-fn proposal(draft: Draft, shortfalls: Map<SessionId, Shortfall>) -> Proposal {
-  players = Map.of(draft.open_slots(), slot => (draft.session(slot).id, draft.player_ids(slot)))
-  Proposal { players, shortfalls }
-}
-
 // It goes by way of a Schedule, since the cards in a file could say anything.
 fn as_handed_out(day: Day) -> Schedule {
   var schedule = Schedule(day)
@@ -112,7 +117,7 @@ fn drafted(schedule: Schedule) -> Draft {
 }
 
 // Seats the rest of the day, and returns why any session is unfilled.
-fn complete(edit draft: Draft, step_limit: Int?) -> Map<SessionId, Shortfall> {
+fn complete(edit draft: Draft, step_limit: Int?) -> Shortfalls {
   claim draft.keeps_fixed_seats(old draft)
 
   locked = draft.slots().filter(slot => draft.session(slot).is_locked)
@@ -129,7 +134,7 @@ fn complete(edit draft: Draft, step_limit: Int?) -> Map<SessionId, Shortfall> {
 }
 
 // `needed` is the draft as it was before those who had no card took spare seats.
-data Kept { needed: Draft, draft: Draft, shortfalls: Map<SessionId, Shortfall> }
+data Kept { needed: Draft, draft: Draft, shortfalls: Shortfalls }
 
 // Seats the day afresh, as near to the cards as it can. Where the search stops short, recruiting
 // may still fill a session.
@@ -149,14 +154,17 @@ fn kept_to_cards(usual: Draft, without_cards: [Attendee], step_limit: Int?) -> K
 
 // Starts from the seats that are needed with nothing carried, and passes each on by the whole
 // balance, unless the day would then end up worse off than `plain`.
-fn passed_on(take needed: Draft, plain: Draft, without_cards: [Attendee]) -> Proposal {
-  sharing.offer_new_seats(edit needed, allows: it => topped_up(it, plain, without_cards) is not none)
+fn passed_on(take needed: Draft, plain: Draft, without_cards: [Attendee]) -> (Draft, Shortfalls) {
+  sharing.offer_new_seats(
+    edit needed,
+    allows: it => topped_up(it, plain, without_cards) is not none,
+  )
   sharing.even_out(edit needed, allows: it => topped_up(it, plain, without_cards) is not none)
   var draft = topped_up(needed, plain, without_cards) else panic("plain was topped up this way")
   loop {
     unfilled = draft.slots().count(slot => not draft.is_open(slot))
     shortfalls = open_sessions(edit draft, turns(draft))
-    if shortfalls.size == unfilled { return proposal(draft, shortfalls) }
+    if shortfalls.size == unfilled { return (draft, shortfalls) }
   }
 }
 
@@ -174,7 +182,7 @@ fn topped_up(needed: Draft, plain: Draft, without_cards: [Attendee]) -> Draft? {
 
 // Fills the spare seats, and returns why any session is still unfilled. Spare seats teach more
 // people the games, which may let another session go ahead after all.
-fn share_out(edit draft: Draft) -> Map<SessionId, Shortfall> {
+fn share_out(edit draft: Draft) -> Shortfalls {
   claim draft.keeps_fixed_seats(old draft)
 
   loop {
@@ -189,10 +197,10 @@ fn share_out(edit draft: Draft) -> Map<SessionId, Shortfall> {
 
 // Gives each slot that isn't open yet its fewest players, and returns why any went without.
 // One that has opened is never closed for another's sake.
-fn open_sessions(edit draft: Draft, slots: [Slot]) -> Map<SessionId, Shortfall> {
+fn open_sessions(edit draft: Draft, slots: [Slot]) -> Shortfalls {
   claim draft.keeps_fixed_seats(old draft)
 
-  var shortfalls = Map<SessionId, Shortfall>()
+  var shortfalls = Shortfalls()
   for slot in slots {
     if draft.is_open(slot) { continue }
     draft = opened(draft, slot) catch shortfall {

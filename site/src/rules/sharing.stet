@@ -210,7 +210,10 @@ fn pass_on_a_seat(edit draft: Draft, slot: Slot, allows: fn(Draft) -> Bool) -> B
       var trial = draft
 
       // An exchange can add or remove teaching time, so it's measured as well as estimated.
-      if trial.leave(giver, slot) and trial.join(taker, slot) and imbalance(trial) < before and allows(trial) {
+      if trial.leave(giver, slot)
+          and trial.join(taker, slot)
+          and imbalance(trial) < before
+          and allows(trial) {
         draft = trial
         return true
       }

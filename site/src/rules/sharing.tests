@@ -1,6 +1,8 @@
 import ./clock { TimeOfDay }
 import ./day { Audience, Day, PersonId, Seats, Session, SessionId }
-import ./fixtures { at, book, convention, odd_day, room, roomy, set_known_by, usual_day, with_a_past }
+import ./fixtures {
+  at, book, convention, odd_day, room, roomy, set_known_by, usual_day, with_a_past,
+}
 import ./plan { Plan }
 import ./planner { crowded_day, seeds, teaching_day, with_a_few_wishes }
 import ./schedule { Schedule }

@@ -1,6 +1,6 @@
 // Compares each reason with trying every seating, by a plain model of the rules.
 import ./clock { Span }
-import ./day { Day, Game, PersonId, Session, SessionId }
+import ./day { Day, PersonId, SessionId }
 import ./fixtures { handed_out_and_changed, odd_day, set_hours, with_a_past }
 import ./plan { Plan }
 import ./planner { Seat, Shortfall, crowded_day, members, seeds, teaching_day, wishes }
@@ -132,4 +132,20 @@ test "on 6,000 small days, each count is exact, and teaching or a designer's sea
 test "so it is on a small day from any other seed" (seed: u64) {
   set_time_limit(5m)
   expect days(seed).flat_map(untrue_reasons) == []
+}
+
+test "on 600 larger days, no count is too high, and teaching is still rightly blamed" {
+  set_time_limit(5m)
+  for seed in seeds(300) {
+    for day in [crowded_day(seed, 8, 6), hurried(crowded_day(seed, 7, 6))] {
+      plan = Plan.of(day)
+      for id, shortfall in plan.shortfalls {
+        session = day.session(id)
+        if shortfall is :no_time_to_teach { expect can_add(plan, session, is_untimed: true) }
+        if shortfall is :too_few(found) and found > 0 {
+          expect can_add(plan, Session { ..session, fewest: found, most: found })
+        }
+      }
+    }
+  }
 }

@@ -53,5 +53,20 @@ fn explain(plan: Plan, session: Session, person: Person) -> (Status, Text) {
     return (:unsuited, "New, with no time to teach")
   }
 
+  // They aren't in the count that the session gives, so they mustn't look free.
+  is_short = plan.shortfalls.get(session.id) is some(:too_few(_))
+  if is_new and is_short and not has_time_to_teach(plan, session) {
+    return (:unsuited, "New, with no time to teach")
+  }
+
   (:free, "Free")
+}
+
+// Whether a session that can't fill could have its table and designer for all the time on its card.
+fn has_time_to_teach(plan: Plan, session: Session) -> Bool {
+  (designer, span) = (plan.day().game(session.game).designer, plan.span_of(session))
+  plan.day().person(designer).is_here_for(span) and not plan.schedule.sittings.any(other => {
+    other.span.overlaps(span)
+      and (other.session.table == session.table or other.game.designer == designer)
+  })
 }

@@ -56,3 +56,11 @@ test "while cards are out, a spare seat isn't put down to a lack of time" {
   set_hours(edit day, 2, at(10), at(18))
   expect notes(day, id) == ["Bo: Seated, knows it", "Cy: New, and would need teaching"]
 }
+
+test "someone who isn't counted, for lack of time to teach them, doesn't look free" {
+  var day = room(3, games: 1)
+  set_known_by(edit day, 0, [1])
+  set_hours(edit day, 0, at(10), at(11))
+  id = book(edit day, 0, at(10), (3, 3))
+  expect notes(day, id) == ["Bo: Free", "Cy: New, with no time to teach"]
+}
