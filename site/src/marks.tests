@@ -1,7 +1,8 @@
 // When balances are marked "up" and "down".
 import json
+import random
 import test_tabs { BrowserTab, css, role }
-import ./pages { add_person, click_all, has_total, open_day }
+import ./pages { add_person, click_all, has_total, open_day, saved_day, small_day }
 import ./rules/day { Day }
 import ./rules/fixtures { empty_morning }
 
@@ -35,4 +36,61 @@ test "nobody is marked against another day's people, and the next change marks a
   expect marks(tab) == [] and has_total(tab, 150)
   add_person(tab, "Di")
   expect marks(tab) == ["Ann down 225", "Bo up 75"]
+}
+
+type Step = add_guest | next_meeting | sample | file | same_file | empty_day | undo | redo
+
+// Returns each designer's balance, as the page shows it.
+fn balances(tab: BrowserTab) -> Map<Text, Int> {
+  tab.click(role(:tab, "Tables"))
+  Map.of(tab.texts(css(".who :is(.name, .net)")).chunks(2).list(), pair => {
+    figure = pair[1].replace("−", "-").replace(",", "").replace(" min", "")
+    (pair[0], figure.to_int() else panic("a balance is a number"))
+  })
+}
+
+fn moves_between(before: Map<Text, Int>, after: Map<Text, Int>) -> List<Text> {
+  after.keys().filter(name => after[name] != before[name]).map(name => {
+    shift = after[name] - before[name]
+    "{name} {if shift > 0 { "up" } else { "down" }} {shift.abs()}"
+  })
+}
+
+test "after any steps, the marks are what the last one did, unless it went to another day" {
+  set_time_limit(5m)
+  var rng = random.new(u64(each(0..4)))
+  tab = open_day(empty_morning())
+
+  // These say, of each step that can be undone or redone, whether it went to another day.
+  var done = List<Bool>(), undone = List<Bool>()
+  for number in 0..20 {
+    step = rng.choice(Step.all[..] + [Step.add_guest, :undo, :undo, :redo]) else return
+    (day, before) = (saved_day(tab), balances(tab))
+    var is_another_day = step is :sample | :file | :same_file | :empty_day
+    match step {
+      :add_guest => add_person(tab, "Guest {number}")
+      :next_meeting => click_all(tab, "Tables", ["Day", "Plan the next meeting…", "Replace it"])
+      :sample => load_sample(tab)
+      :file => open_file(tab, if number % 2 == 0 { empty_morning() } else { small_day() })
+      :same_file => open_file(tab, day)
+      :empty_day => click_all(tab, "Tables", ["Day", "Start an empty day…", "Replace it"])
+      :undo => {
+        is_another_day = done.pop() else continue
+        undone.push(is_another_day)
+        tab.click("Undo")
+      }
+      :redo => {
+        is_another_day = undone.pop() else continue
+        done.push(is_another_day)
+        tab.click("Redo")
+      }
+    }
+
+    if step is not :undo | :redo and saved_day(tab) != day {
+      done.push(is_another_day)
+      undone.clear()
+    }
+
+    expect marks(tab) == if is_another_day { [] } else { moves_between(before, balances(tab)) }
+  }
 }
