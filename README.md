@@ -19,7 +19,8 @@ It opens on a sample day, which has one table that can't fill. To begin your own
 - **People** and **Games** have the hours, teaching times and past players. **Handouts** has a card for each person who's coming.
 - **Away this meeting**, in a person's dialog, takes them off every table, and their own sessions can't fill. They keep their hours, games, sessions and past plays, and the requests and locks that name them. They stay away, at the next meeting too, until you switch them back.
 - **Before a change to a person, a game or a table costs anyone a locked seat,** the page asks, and names each session with those who'd lose their seats. A lock still has to keep the rules of seating, so if you agree, it's forgotten that they played there. Changing a session itself, Undo, Redo and the Day menu don't ask this.
-- **Day** saves or opens a file, or plans the next meeting, where today's players are no longer new and everyone's minutes are carried over. Any change can be undone until you reload, or another tab changes the day, which also closes any dialog or question.
+- **Day** saves or opens a file, or plans the next meeting, where today's players are no longer new and everyone's minutes are carried over. The last 200 changes can be undone until you reload, or another tab changes the day, which also closes any dialog or question.
+- **A balance is marked "up" or "down"** by what the latest change did to it. Nobody is marked after loading the sample, opening a file or starting an empty day, nor after undoing or redoing one of those.
 
 ## Once the cards are out
 

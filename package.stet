@@ -7,5 +7,6 @@ limits site
   // locked seat. The others here change only a session, or the whole day.
   only site/src/store, site/src/hand, site/src/views/board, site/src/views/trouble may use site/src/store.change
   only site/src/store, site/src/views/fields, site/src/views/session_dialog, site/src/views/day_menu may use site/src/store.finish_editing, site/src/store.replace_if_agreed
+  only site/src/store, site/src/views/day_menu may use site/src/store.load
 
 ui site/

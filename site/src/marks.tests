@@ -38,6 +38,15 @@ test "nobody is marked against another day's people, and the next change marks a
   expect marks(tab) == ["Ann down 225", "Bo up 75"]
 }
 
+test "loading the day that's already open clears the marks, and isn't a step of Undo" {
+  tab = open_day(empty_morning())
+  add_person(tab, "Di")
+  open_file(tab, saved_day(tab))
+  expect marks(tab) == []
+  tab.click("Undo")
+  expect marks(tab) == ["Ann up 225", "Bo down 75"]
+}
+
 type Step = add_guest | next_meeting | sample | file | same_file | empty_day | undo | redo
 
 // Returns each designer's balance, as the page shows it.

@@ -13,17 +13,24 @@ pub type Subject = session(Session) | person(Person) | game(Game) | table(Table)
 
 pub data Question { title: Text, detail: Text, accept: Text, is_destructive: Bool = false }
 
-var history = undo.History<Day>.new(max_steps: 200)
+// `loads` counts the times that another day has taken this one's place. An id stands for the same
+// person only in versions that have the same count.
+data Version { day: Day, loads: Int }
+
+var history = undo.History<Version>.new(max_steps: 200)
+var loads = 0
 
 live saved = storage.slot("day", sample.sample_day(), on.outside_change: follow_other_tab())
 
 pub live day = @saved.value
+live version = Version { day: @day, loads: @loads }
 pub live plan = Plan.of(@day)
 pub live is_unreadable = @saved.is_unreadable
 pub live can_undo = @history.can_undo()
 pub live can_redo = @history.can_redo()
 
-// The plan as it was before the latest change, so that the page can show what that did.
+// The plan as it was before the latest change, so that the page can show what that did. It's
+// none if that was another day.
 pub var previous: Plan? = none
 
 pub var editing: Subject? = none
@@ -38,10 +45,18 @@ pub fn finish_editing(make_change: fn(edit Day)) {
 }
 
 pub fn change(make_change: fn(edit Day)) {
-  var next = copy @day
-  make_change(edit next)
-  if next != @day { @history.record(@day) }
+  var next = copy @version
+  make_change(edit next.day)
+  if next.day != @day { @history.record(@version) }
   save(next)
+}
+
+// Puts another day in this one's place, as one step of Undo.
+pub fn load(day: Day) {
+  if day != @day { @history.record(@version) }
+  save(Version { day, loads: @loads + 1 })
+  @previous = none
+  close_editor()
 }
 
 pub fn hand_out() { change(day => day = cards.handed_out(@plan.schedule)) }
@@ -50,31 +65,32 @@ pub fn take_back() { change(day => day.take_back()) }
 
 pub fn clear_carried() { change(day => day.clear_carried()) }
 
-pub action replace_if_agreed(next: Day, question: Question) {
+pub action replace_if_agreed(next: Day, question: Question, is_another_day: Bool = false) {
   skip if running
 
   Question { title, detail, accept, is_destructive } = question
   if await dialog.confirm(title, detail: detail, accept: accept, is_destructive: is_destructive) {
-    finish_editing(day => day = next)
+    if is_another_day { load(next) } else { finish_editing(day => day = next) }
   }
 }
 
 pub fn undo_change() {
-  var next = copy @day
+  var next = copy @version
   @history.undo(edit next)
   save(next)
 }
 
 pub fn redo_change() {
-  var next = copy @day
+  var next = copy @version
   @history.redo(edit next)
   save(next)
 }
 
-fn save(next: Day) {
-  if next == @day { return }
-  @previous = @plan
-  @saved.set(next)
+fn save(next: Version) {
+  if next.day == @day { return }
+  @previous = if next.loads == @loads { @plan } else { none }
+  @loads = next.loads
+  @saved.set(next.day)
 }
 
 // Undo, or a dialog or a question from earlier, could erase what the other tab has done.

@@ -23,6 +23,7 @@ pub view DayMenu() {
       on.click={replace_day(
         next_day.after(store.plan.schedule),
         "The sessions are cleared, and everyone who's seated today will count as knowing their games. Everyone keeps their minutes given and received.",
+        is_another_day: false,
       )}
     >
       "Plan the next meeting…"
@@ -45,12 +46,9 @@ fn download() {
   Files.download(File([json.encode(store.day)], "{store.day.title}.json"))
 }
 
-fn replace_day(next: Day, detail: Text) {
-  store.replace_if_agreed(next, store.Question {
-    title: "Replace this day?",
-    detail,
-    accept: "Replace it",
-  })
+fn replace_day(next: Day, detail: Text, is_another_day: Bool = true) {
+  question = store.Question { title: "Replace this day?", detail, accept: "Replace it" }
+  store.replace_if_agreed(next, question, is_another_day: is_another_day)
 }
 
 pub view TitleDialog() {
@@ -78,7 +76,7 @@ pub view FileDialog() {
     text = await Files.read_text(file)
     if json.try_decode<Day>(text else "") is some(opened) {
       toasts.show("Opened “{opened.title}”.")
-      store.finish_editing(day => day = opened)
+      store.load(opened)
     } else {
       @has_failed = true
     }
