@@ -173,7 +173,7 @@ fn offer(edit draft: Draft, giver: Attendee, seats: [Slot], allows: fn(Draft) ->
     it => not seats.any(slot => vacated.diaries[it].has(slot)),
   ) {
     if not trial.set_diary(taker, trial.diaries[taker] + seats) { continue }
-    if allows(trial) {
+    if taker == giver or allows(trial) {
       draft = trial
       return true
     }
