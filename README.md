@@ -134,7 +134,7 @@ The tests expect the planner never to fail those checks. Apart from the locks, t
 - A request never empties a handed-out session. One for a seat that's on a card still keeps out a session that wouldn't fill with no cards out either, or handing out could change seats.
 - Someone who had no card may add or save teaching time at a spare seat only if that brings back the times that were handed out. A stand-in is chosen as any player is, even if teaching them then changes the others' times.
 - A "No longer" line has the names that were on the card. A session that's removed and drawn again inherits no seats, but changes no card that comes out the same.
-- Planning for 14 people and 15 sessions takes about 2 ms, and took 32 ms on the slowest of those 10,000 days. For 60 people and 60 sessions it takes a tenth or two of a second. While cards are out, it's about 5 ms for 14 people, and was 35 ms on the slowest of 3,000 days, and it's a quarter of a second for 60. With minutes carried over, a plan takes up to about twice as long. Once people times sessions is over 1,000, the board doesn't mark times during a drag, and looks for a better time only when asked. That takes a plan for each move that it tries, and about 80 of them if none works on a day of that size.
+- Planning for 14 people and 15 sessions takes about 2 ms, and took 32 ms on the slowest of those 10,000 days. For 60 people and 60 sessions it takes a tenth or two of a second. While cards are out, it's about 5 ms for 14 people, and was 35 ms on the slowest of 3,000 days, and it's a quarter of a second for 60. With minutes carried over, a plan takes up to about twice as long. Checking the reasons adds to these times, by about 60% for 14 people and 10% for 60. Once people times sessions is over 1,000, the board doesn't mark times during a drag, and looks for a better time only when asked. That takes a plan for each move that it tries, and about 80 of them if none works on a day of that size.
 
 ## Limits
 

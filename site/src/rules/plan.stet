@@ -107,6 +107,8 @@ pub fn Plan.with_lock(self, session: Session) -> Day {
     every _, it in result.sessions { it.is_locked or it.start >= saved.span_of(session).end }
   }
 
+  claim every id, it in result.sessions { id == session.id or is_as_played(@schedule, it) }
+
   // Its card has teaching time if anyone is new, or if it can't fill. Only a plan can tell.
   untaught = @with_lock_until(session.span(0).end, session)
   if Plan.of(untaught).span_of(session) == session.span(0) { return untaught }
@@ -118,16 +120,13 @@ pub fn Plan.with_lock(self, session: Session) -> Day {
 fn Plan.with_lock_until(self, end: Int, session: Session) -> Day {
   proved require session.is_locked
   claim every _, it in result.sessions { it.is_locked or it.start >= end }
-  claim every id, it in result.sessions {
-    id == session.id or respects_earlier_lock(@schedule.day, it)
-  }
-
+  claim every id, it in result.sessions { id == session.id or is_as_played(@schedule, it) }
   claim result.sessions.get(session.id) == session and identical(result.games, @schedule.day.games)
 
   var day = copy @schedule.day
   for id, other in @schedule.day.sessions {
     invariant every key, it in day.sessions {
-      respects_earlier_lock(@schedule.day, it)
+      is_as_played(@schedule, it)
         and if _rest.has(key) {
           @schedule.day.sessions.get(key) == it
         } else {
@@ -146,10 +145,7 @@ fn Plan.with_lock_until(self, end: Int, session: Session) -> Day {
 fn Plan.taken_in(self, take session: Session) -> Session {
   proved require @schedule.day.sessions.get(session.id) == session
   claim result.is_locked and result.id == (old session).id
-  claim respects_earlier_lock(@schedule.day, result)
-  claim if not goes_ahead(@schedule, result.id) {
-    if (old session).is_locked { result == old session } else { result.asked_for.is_empty() }
-  }
+  claim is_as_played(@schedule, result)
 
   players = @schedule.sitting(session.id)?.players else []
   if session.is_locked and players.size < session.most { return session }
@@ -158,6 +154,15 @@ fn Plan.taken_in(self, take session: Session) -> Session {
   prove players.count(id => not @day().is_away(id)) == players.size
   session.lock(players + away)
   session
+}
+
+// A session that can't fill is left as it was, or gets its first lock, which names nobody.
+spec fn is_as_played(schedule: Schedule, session: Session) -> Bool {
+  before = schedule.day.sessions.get(session.id) else return false
+  respects_earlier_lock(schedule.day, session)
+    and (goes_ahead(schedule, session.id)
+      or session == before
+      or (not before.is_locked and session.is_locked and session.asked_for.size == 0))
 }
 
 // Someone who was locked in, but can't be seated just now, stays in if there's a seat for them.
