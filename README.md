@@ -124,7 +124,7 @@ The tests expect the planner never to fail those checks. Apart from the locks, t
 - When sessions compete, locked ones choose first, then first-impression tests, and then the rest, each by starting time. Every table that can gets its fewest players before spare seats are filled.
 - Among locked sessions, those that can have all of their players with no unlocked session's help choose first. If one of the rest needs an unlocked session to teach someone, that session chooses along with it.
 - A locked session that can't have all of its players goes ahead with the others, if they're enough. The rest stay in its lock, unless its seats are all taken when a later lock takes it in. Someone who's away stays in it even then.
-- Teaching time is blamed where the table or the designer has no time for it. If it's the newcomers who can't stay, the reason is a count. A designer is said to be needed as a player elsewhere only if their own session could get nobody.
+- Teaching time is blamed where the table or the designer has no time for it. If it's the newcomers who can't stay, the reason is a count. A designer who plays elsewhere is said to be needed there only if they're asked for or locked in, or if the search finds nobody for their own session.
 - When a session is short of players, its reason names the earliest overlapping session that its designer plays in. The overlap goes by the times on its card, which include teaching unless it's for people who know the game.
 - Players with no game give minutes and receive none, so the designers' balances together fall short of zero by that much. If one carried over minutes received for a game that they once had, "Give and take" has a line for those. For a seat, they neither owe time nor are owed it, whatever they've carried over.
 - Removing a person changes nobody else's carried minutes. Their own stay in "In all", on lines for people who were removed, so that the minutes given and received still total the same. Clearing carried minutes clears those too.

@@ -56,7 +56,7 @@ fn raise_counts(edit shortfalls: Shortfalls, draft: Draft, limit: Int?) {
 }
 
 // Returns how many players the slot is known to get, or none if its reason stands without a count.
-// A designer who only plays at another table may not be needed there after all.
+// A designer whose seat at another table isn't fixed may not be needed there after all.
 fn known_count(draft: Draft, slot: Slot, shortfalls: Shortfalls) -> Int? {
   match try shortfalls.get(draft.session(slot).id) {
     :too_few(found) => found

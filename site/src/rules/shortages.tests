@@ -1,6 +1,7 @@
 // Compares each reason with trying every seating, by a plain model of the rules.
 import ./clock { Span }
 import ./day { Day, PersonId, SessionId }
+import ./fixtures { at, book, people, room, set_known_by }
 import ./fixtures { handed_out_and_changed, odd_day, set_hours, with_a_past }
 import ./plan { Plan }
 import ./planner { Seat, Shortfall, crowded_day, members, seeds, teaching_day, wishes }
@@ -87,9 +88,12 @@ fn is_true(plan: Plan, session: Session, shortfall: Shortfall) -> Bool {
   match shortfall {
     :too_few(found) => found == most_players(plan, session)
     :no_time_to_teach => can_add(plan, session, is_untimed: true)
-    // Someone who only plays there isn't needed, if this session could have players without that.
-    :designer_busy(other) if plan.schedule.sitting(other)?.game.designer != designer =>
-      most_players(plan, session) == 0
+    :designer_busy(other) => {
+      there = plan.day().session(other)
+      plan.day().game(there.game).designer == designer
+        or there.asked_for.has(designer)
+        or most_players(plan, session) == 0
+    }
     else => true
   }
 }
@@ -148,4 +152,13 @@ test "on 600 larger days, no count is too high, and teaching is still rightly bl
       }
     }
   }
+}
+
+test "a designer who's asked for at another table is needed there, even for its teaching time" {
+  var day = room(5, games: 2)
+  set_known_by(edit day, 0, [1, 3])
+  first = book(edit day, 0, at(10), (2, 3))
+  day.put_session(Session { ..day.session(first), asked_for: people([1]) })
+  second = book(edit day, 1, at(11), (5, 5))
+  expect Plan.of(day).shortfalls.get(second) == :designer_busy(first)
 }
