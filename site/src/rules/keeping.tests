@@ -1,20 +1,19 @@
 import json
 import random
+import ./cards
+import ./checks { Seat, can_all_fill, can_be_locked, has_a_false_reason, is_accepted }
+import ./checks { is_worse_with_a_past, members, missed_a_seating, missed_a_wish, wishes }
 import ./day { Day, Game, GameId, Person, PersonId, Session, SessionId }
-import ./fixtures { at, book, handed_out_day, people, room, set_away, set_hours, set_known_by }
-import ./fixtures { hand_out, handed_out_and_changed, odd_day, owing, usual_day, with_a_past }
+import ./drawn_days { convention, crowded_day, handed_out_and_changed, handed_out_early, odd_day }
+import ./drawn_days { roomy, seeds, small_changed_days, small_days_with_latecomers, usual_day }
+import ./drawn_days { with_a_past, with_absences, with_wishes }
+import ./fixtures { at, book, day_that_needs_ed_taught, hand_out, handed_out_day, owing, people }
+import ./fixtures { room, seating, set_away, set_hours, set_known_by }
 import ./handouts { Handouts, Line }
 import ./ledger { Ledger }
 import ./plan { Plan }
-import ./planner { Seat, can_all_fill, crowded_day, seeds, teaching_day, wishes }
+import ./planner
 import ./schedule { Schedule }
-import ./cards
-
-// Returns each session's players, in order of their starts.
-pub fn seating(day: Day) -> List<List<Int>> {
-  schedule = Plan.of(day).schedule
-  day.sessions_in_order().map(it => (schedule.sitting(it.id)?.players else []).map(id => Int(id)))
-}
 
 test "the seats stay once the requests are cleared, and a spare one stays empty" {
   var day = handed_out_day()
@@ -75,16 +74,6 @@ test "a lock that names more people than it has seats keeps the one who was hand
   expect seating(day) == [[3]]
   day.take_back()
   expect seating(day) == [[4]]
-}
-
-// Bo, Cy and Di know Azure, but Bo leaves before the second session, so that needs Ed to learn it.
-fn day_that_needs_ed_taught() -> Day {
-  var day = room(5, games: 1)
-  set_hours(edit day, 1, at(10), at(14))
-  set_known_by(edit day, 0, [1, 2, 3])
-  book(edit day, 0, at(13), (3, 3))
-  book(edit day, 0, at(16), (3, 3), audience: :experienced)
-  day
 }
 
 fn asking_for_bo(day: Day) -> Day {
@@ -193,7 +182,7 @@ test "they're saved for a first-impression test that has a spare seat" {
   expect seating(day) is [[_], [_, 3]]
 }
 
-// The rest compare the planner with trying every seating, by the ticket's own words.
+// The rest compare the planner with trying every seating, by README.md's order of importance.
 fn has_line_for(day: Day, person: PersonId, session: Session, as_player: Bool) -> Bool {
   day.card_held_by(person).any(line => {
     line.session == session.id
@@ -228,7 +217,7 @@ fn can_cost_less(than: (Int, Int), kept: [Seat], schedule: Schedule, sessions: [
   session = sessions.first() else return true
   everyone = schedule.day.people.keys()
   for group in 0..(1 << everyone.size) {
-    players = planner.members(group, everyone)
+    players = members(group, everyone)
     if not session.fewest <= players.size <= session.most { continue }
     if kept.any(seat => seat.session == session.id and not players.has(seat.person)) { continue }
     var next = schedule
@@ -310,7 +299,7 @@ fn without_some_seats(schedule: Schedule, takers: [PersonId]) -> List<Schedule> 
   for sitting in schedule.sittings {
     theirs = sitting.players.filter(it => takers.has(it))
     found = found.flat_map(before => {
-      List.filled_by(1 << theirs.size, group => planner.members(group, theirs)).filter_map(gone => {
+      List.filled_by(1 << theirs.size, group => members(group, theirs)).filter_map(gone => {
         var next = copy before
         is_seated = next.seat(sitting.session.id, sitting.players.filter(it => not gone.has(it)))
         if is_seated { some(next) } else { none }
@@ -343,21 +332,15 @@ fn shares_spare_seats_wrongly(plain: Schedule, schedule: Schedule) -> Bool {
   })
 }
 
-fn small_days(seed: u64) -> List<Day> {
-  [teaching_day(seed), crowded_day(seed, 6, 5), odd_day(seed, 5, 5)]
-    .flat_map(day => [day, planner.with_a_few_wishes(day, seed)])
-    .map(day => handed_out_and_changed(day, seed))
-}
-
 fn faults(day: Day) -> List<Text> {
   (schedule, plain) = (Plan.of(day).schedule, Plan.of(with_empty_cards(day)).schedule)
   checks = [
-    ("breaks a rule", not planner.is_accepted(day)),
+    ("breaks a rule", not is_accepted(day)),
     ("loses a locked seat", loses_a_locked_seat(schedule)),
-    ("misses a seating", planner.missed_a_seating(day)),
-    ("gives a false reason", planner.has_a_false_reason(day)),
+    ("misses a seating", missed_a_seating(day)),
+    ("gives a false reason", has_a_false_reason(day)),
     ("empties a handed-out session", empties_a_handed_out_session(schedule)),
-    ("misses a request", planner.missed_a_wish(day)),
+    ("misses a request", missed_a_wish(day)),
     ("costs too much", costs_too_much(plain)),
     ("shares spare seats wrongly", shares_spare_seats_wrongly(plain, schedule)),
   ]
@@ -367,49 +350,29 @@ fn faults(day: Day) -> List<Text> {
 
 test "on 6,000 small days that have changed, no seating is better by the order of importance" {
   set_time_limit(5m)
-  expect seeds(1000).flat_map(seed => small_days(seed).flat_map(faults).map(it => (seed, it))) == []
+  expect seeds(1000)
+      .flat_map(seed => small_changed_days(seed).flat_map(faults).map(it => (seed, it)))
+    == []
 }
 
 test "nor is it on a small day from any other seed" (seed: u64) {
   set_time_limit(5m)
-  expect small_days(seed).flat_map(faults) == []
+  expect small_changed_days(seed).flat_map(faults) == []
 }
 
 test "nor is it with minutes carried over" {
   set_time_limit(5m)
-  expect seeds(300).filter(seed => small_days(seed).any(it => faults(with_a_past(it, seed)) != []))
+  expect seeds(300)
+      .filter(seed => small_changed_days(seed).any(it => faults(with_a_past(it, seed)) != []))
     == []
-}
-
-// Hands out the cards with some people away, and with only the first-impression tests and a few
-// other sessions. The rest then come, so there are new seats to give and spare ones to take.
-fn handed_out_early(day: Day, seed: u64) -> Day {
-  var rng = random.new(seed), early = day
-  for person in rng.sample(day.people.values(), day.people.size / 3) {
-    early.put_person(Person { ..person, is_away: true })
-  }
-
-  for id, session in day.sessions {
-    if session.audience is not :newcomers and rng.below(2) == 0 { early.remove_session(id) }
-  }
-
-  early = hand_out(early)
-  for _, person in day.people { early.put_person(person) }
-  early.with_sessions(day.sessions.values())
-}
-
-fn small_days_with_latecomers(seed: u64) -> List<Day> {
-  [teaching_day(seed), crowded_day(seed, 6, 5)]
-    .flat_map(day => [day, fixtures.roomy(day)])
-    .map(day => handed_out_early(day, seed))
 }
 
 test "on 6,000 days whose cards are out, carried minutes cost nothing that comes before the balance" {
   set_time_limit(5m)
   expect seeds(500).filter(seed => {
-    large = [usual_day(seed), fixtures.roomy(usual_day(seed))].map(it => handed_out_early(it, seed))
-    (small_days(seed) + small_days_with_latecomers(seed) + large).any(day => {
-      planner.is_worse_with_a_past(day, seed) or not planner.is_accepted(with_a_past(day, seed))
+    large = [usual_day(seed), roomy(usual_day(seed))].map(it => handed_out_early(it, seed))
+    (small_changed_days(seed) + small_days_with_latecomers(seed) + large).any(day => {
+      is_worse_with_a_past(day, seed) or not is_accepted(with_a_past(day, seed))
     })
   }) == []
 }
@@ -485,7 +448,7 @@ fn is_unchanged_by_handing_out(day: Day) -> Bool {
 test "handing out changes no seat, the first time or any other" (seed: u64) {
   set_time_limit(5m)
   for plain in [usual_day(seed), crowded_day(seed, 8, 10), odd_day(seed, 6, 5)] {
-    for day in [plain, planner.with_absences(planner.with_wishes(plain, seed), seed)] {
+    for day in [plain, with_absences(with_wishes(plain, seed), seed)] {
       expect is_unchanged_by_handing_out(day)
       expect is_unchanged_by_handing_out(handed_out_and_changed(day, seed))
     }
@@ -516,7 +479,7 @@ test "cards that were edited in a file can't break a rule of seating" {
   handouts.cards[PersonId(5)] = day.card_held_by(PersonId(2))
   if each(false, true) { handouts.fingerprint = "" }
   day.hand_out(handouts)
-  expect planner.is_accepted(day) and Plan.of(day).unfilled() == []
+  expect is_accepted(day) and Plan.of(day).unfilled() == []
 }
 
 // Whether someone has lost a seat that they could simply sit down in, or take from a stand-in.
@@ -560,7 +523,7 @@ test "a designer who's deep in debt has every seat that they could simply take, 
 
 fn expect_sound_seats(day: Day) {
   schedule = Plan.of(day).schedule
-  expect planner.is_accepted(day) and not planner.has_a_false_reason(day)
+  expect is_accepted(day) and not has_a_false_reason(day)
   expect not loses_a_locked_seat(schedule) and not loses_a_seat_for_nothing(schedule)
 }
 
@@ -570,13 +533,13 @@ test "on a larger day too, the rules and locks are kept, and no seat is lost for
   set_time_limit(5m)
   for plain in [usual_day(seed), crowded_day(seed, 10, 12), odd_day(seed, 14, 12)] {
     expect_sound_seats(handed_out_and_changed(plain, seed))
-    expect_sound_seats(handed_out_and_changed(planner.with_wishes(plain, seed), seed))
+    expect_sound_seats(handed_out_and_changed(with_wishes(plain, seed), seed))
   }
 }
 
 test "so it is at a convention, even when a third of the people go home" {
   set_time_limit(5m)
-  var day = hand_out(fixtures.convention())
+  var day = hand_out(convention())
   expect_sound_seats(handed_out_and_changed(day, 1))
   for person in 40..60 { set_away(edit day, person) }
   expect_sound_seats(day)
@@ -585,12 +548,21 @@ test "so it is at a convention, even when a third of the people go home" {
 
 test "while cards are out, locking a session still changes nothing that has been played" {
   set_time_limit(5m)
-  expect seeds(300).filter(it => not small_days(it).all(planner.can_be_locked)) == []
-  expect seeds(30).all(it => planner.can_be_locked(handed_out_and_changed(usual_day(it), it)))
+  expect seeds(300).filter(it => not small_changed_days(it).all(can_be_locked)) == []
+  expect seeds(30).all(it => can_be_locked(handed_out_and_changed(usual_day(it), it)))
+}
+
+fn seats_within(day: Day, step_limit: Int) -> Schedule {
+  var schedule = Schedule(day)
+  for id, players in planner.propose_within(day, step_limit).players {
+    expect schedule.seat(id, players)
+  }
+
+  schedule
 }
 
 fn stops_short(day: Day) -> Bool {
-  (quick, patient) = (planner.seats_within(day, 40_000), planner.seats_within(day, 40_000_000))
+  (quick, patient) = (seats_within(day, 40_000), seats_within(day, 40_000_000))
   quick.sittings.map(it => it.session) != patient.sittings.map(it => it.session)
     or cost(quick) != cost(patient)
 }

@@ -1,4 +1,5 @@
-import ./fixtures { at, book, odd_day, room, set_away, set_hours }
+import ./drawn_days { odd_day }
+import ./fixtures { at, book, room, set_away, set_hours }
 
 test "the board has whole hours, and grows to fit people and sessions" {
   var day = room(3)

@@ -1,9 +1,10 @@
 // Locks each session of many days, and then changes the rest of the day.
 import random
 import ./day { PersonId }
-import ./fixtures { at, handed_out_and_changed, odd_day, set_hours, upset }
+import ./drawn_days { crowded_day, handed_out_and_changed, odd_day, seeds, upset, with_absences }
+import ./drawn_days { with_wishes }
+import ./fixtures { at, players, set_hours }
 import ./plan { Plan }
-import ./planner { crowded_day, seeds, with_absences, with_wishes }
 
 fn days(seed: u64) -> List<Day> {
   [crowded_day(seed, 6, 6), odd_day(seed, 6, 5)].flat_map(day => {
@@ -11,13 +12,9 @@ fn days(seed: u64) -> List<Day> {
   })
 }
 
-fn players(plan: Plan, session: Session) -> List<PersonId> {
-  plan.schedule.sitting(session.id)?.players else []
-}
-
 // The host turns on the session's switch, and may change more in its dialog before saving.
 fn locked(plan: Plan, take session: Session, edit rng: random.Rng) -> Day {
-  session.lock(players(plan, session))
+  session.lock(players(plan, session.id))
   games = plan.day().games.keys()
   match rng.below(6) {
     0 => session.game = games[rng.below(games.size)]
@@ -45,8 +42,8 @@ fn expect_the_past_to_stay(day: Day, seed: u64) {
     for now in past.filter(it => later.sessions.get(it.id) == it) {
       was = day.session(now.id)
       if was.is_locked and not before.fills(was.id) { expect now == was }
-      allowed = if was.is_locked { was.asked_for } else { players(before, was) }
-      expect players(after, now).all(it => allowed.has(it))
+      allowed = if was.is_locked { was.asked_for } else { players(before, was.id) }
+      expect players(after, now.id).all(it => allowed.has(it))
     }
   }
 }

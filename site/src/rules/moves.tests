@@ -1,4 +1,5 @@
-import ./fixtures { at, book, odd_day, room, set_away }
+import ./drawn_days { odd_day }
+import ./fixtures { at, book, room, set_away }
 
 type Column = Int where -1 <= it <= 3
 type Minute = Int where -60 <= it <= 1500

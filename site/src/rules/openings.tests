@@ -1,8 +1,7 @@
 import random
 import ./day { Game, GameId, PersonId, TableId }
-import ./fixtures {
-  at, book, likely_audience, odd_day, people, room, set_hours, set_known_by, usual_day,
-}
+import ./drawn_days { handed_out_and_changed, likely_audience, odd_day, usual_day }
+import ./fixtures { at, book, people, room, set_hours, set_known_by }
 import ./sample
 
 test "a time is costly if another table would lose its players" {
@@ -107,7 +106,7 @@ test "the best harmless move is offered, a marked one if there is one, whenever 
 test "while cards are out, the marks are still true and the best move is still offered" {
   set_time_limit(5m)
   for seed in 0..20 {
-    day = fixtures.handed_out_and_changed(short_day(u64(seed)), u64(seed))
+    day = handed_out_and_changed(short_day(u64(seed)), u64(seed))
     expect_true_openings(day)
     _ = expect_the_best_offers(day)
   }

@@ -1,15 +1,6 @@
-import ./day { PersonId }
-import ./fixtures { at, book, one_table, owing, people, room, set_away, set_hours, set_known_by }
+import ./fixtures { at, book, day_that_needs_ed_taught, one_table, owing, people, players, room }
+import ./fixtures { seating, send_home, set_away, set_hours, set_known_by }
 import ./wording
-
-fn players(plan: Plan, id: SessionId) -> List<PersonId> {
-  plan.schedule.sitting(id)?.players else []
-}
-
-// Leaves the people with no time in which to play.
-fn send_home(edit day: Day, numbers: [Int]) {
-  for person in numbers { set_hours(edit day, person, at(8), at(9)) }
-}
 
 test "a morning table leaves the newcomers whom the afternoon's first-impression test needs" {
   var day = room(7)
@@ -80,7 +71,7 @@ test "a spare seat doesn't use up a newcomer whom a first-impression test has ro
   book(edit day, 0, at(12), (1, 2), audience: :newcomers)
   book(edit day, 0, at(15), (1, 1), audience: :experienced)
   plan = Plan.of(day)
-  expect seating(plan) is [[3], [1, 2], [3]] | [[1], [2, 3], [3]] | [[2], [1, 3], [3]]
+  expect seating(day) is [[3], [1, 2], [3]] | [[1], [2, 3], [3]] | [[2], [1, 3], [3]]
   expect plan.ledger.totals() == (285, 285)
 }
 
@@ -148,7 +139,7 @@ test "so it does between two who were asked for, and for a seat that needs a les
     day.put_session(Session { ..day.session(id), asked_for: people([1, 2]) })
   }
 
-  expect seating(Plan.of(owing(day, [(debtor, 300)], to: 0))) == [[debtor], [debtor]]
+  expect seating(owing(day, [(debtor, 300)], to: 0)) == [[debtor], [debtor]]
 }
 
 test "someone with no game owes no time, whatever they carried over" {
@@ -164,26 +155,11 @@ test "between two guests, an open table takes the one who knows the game" {
   expect players(Plan.of(day), id) == people([4])
 }
 
-// Returns each session's players, in order of their starts.
-fn seating(plan: Plan) -> List<List<Int>> {
-  plan.day().sessions_in_order().map(session => players(plan, session.id).map(id => Int(id)))
-}
-
-// Bo, Cy and Di know Azure, but Bo leaves before the second session, so that needs Ed to learn it.
-fn day_that_needs_ed_taught() -> Day {
-  var day = room(5, games: 1)
-  set_hours(edit day, 1, at(10), at(14))
-  set_known_by(edit day, 0, [1, 2, 3])
-  book(edit day, 0, at(13), (3, 3))
-  book(edit day, 0, at(16), (3, 3), audience: :experienced)
-  day
-}
-
 test "a newcomer is taught in place of someone who leaves, however many came for the morning" {
   var day = day_that_needs_ed_taught()
   for guest in 0..each(0, 9, 100) { set_hours(edit day, 5 + guest, at(10), at(12)) }
   plan = Plan.of(day)
-  expect seating(plan) == [[2, 3, 4], [2, 3, 4]]
+  expect seating(day) == [[2, 3, 4], [2, 3, 4]]
   lesson = plan.schedule.sittings[0]
   expect lesson.span.label() == "13:00–14:15" and lesson.newcomers == people([4])
   expect plan.ledger.totals() == (405, 405)
@@ -193,7 +169,7 @@ test "someone who was asked for keeps their seat, though a later session then ca
   var day = day_that_needs_ed_taught()
   day.put_session(Session { ..day.sessions_in_order()[0], asked_for: people([1]) })
   plan = Plan.of(day)
-  expect seating(plan) == [[1, 2, 3], []]
+  expect seating(day) == [[1, 2, 3], []]
   expect plan.schedule.sittings[0].span.label() == "13:00–14:00"
   expect plan.ledger.totals() == (180, 180)
 }
@@ -205,7 +181,7 @@ test "one lesson teaches the players of two later sessions" {
   book(edit day, 0, at(14), (2, 2), audience: :experienced)
   book(edit day, 0, at(16, minute: 30), (3, 3), audience: :experienced)
   plan = Plan.of(day)
-  expect seating(plan) is [[2, 3, 4], [_, _], [2, 3, 4]]
+  expect seating(day) is [[2, 3, 4], [_, _], [2, 3, 4]]
   expect plan.ledger.totals() == (525, 525)
 }
 
@@ -215,7 +191,7 @@ test "a second session gains teaching time, so that a third has its players" {
   book(edit day, 0, at(10, minute: 30), (2, 2))
   book(edit day, 0, at(14), (2, 2))
   book(edit day, 0, at(16), (2, 2), audience: :experienced)
-  expect seating(Plan.of(day)) is [[_, _], [2, 3], [2, 3]]
+  expect seating(day) is [[_, _], [2, 3], [2, 3]]
 }
 
 test "a lesson may run into another game's session, if someone else can play that" {
@@ -225,7 +201,7 @@ test "a lesson may run into another game's session, if someone else can play tha
   book(edit day, 1, at(12), (1, 1), audience: :newcomers)
   book(edit day, 0, at(14), (2, 2), audience: :experienced)
   plan = Plan.of(day)
-  expect seating(plan) is [[2], [3], [1, 2]] | [[3], [2], [1, 3]]
+  expect seating(day) is [[2], [3], [1, 2]] | [[3], [2], [1, 3]]
   expect plan.schedule.sittings[0].span.label() == "11:00–12:15"
   expect plan.ledger.totals() == (270, 270)
 }
@@ -240,7 +216,7 @@ test "three tables change their players, to free a designer and the one who know
 
   book(edit day, 2, at(14), (1, 1), audience: :experienced)
   plan = Plan.of(day)
-  expect seating(plan) == [[3, 4], [2, 5], [3, 4], [5]]
+  expect seating(day) == [[3, 4], [2, 5], [3, 4], [5]]
   expect plan.ledger.totals() == (510, 510)
 }
 
@@ -251,7 +227,7 @@ test "a session that fills by reseating has the people it asked for, if it can" 
   book(edit day, 0, at(13), (3, 3))
   id = book(edit day, 0, at(16), (3, 3), audience: :experienced)
   day.put_session(Session { ..day.session(id), asked_for: people([1, 4, 5]) })
-  expect seating(Plan.of(day)) is [[_, 4, 5], [_, 4, 5]]
+  expect seating(day) is [[_, 4, 5], [_, 4, 5]]
 }
 
 test "someone who's asked for is taught, though that means new players for two other tables" {
@@ -262,16 +238,16 @@ test "someone who's asked for is taught, though that means new players for two o
   book(edit day, 1, at(13), (2, 2), audience: :experienced)
   id = book(edit day, 0, at(15), (1, 1), audience: :experienced)
   day.put_session(Session { ..day.session(id), asked_for: people([3]) })
-  expect seating(Plan.of(day)) == [[3], [2, 4], [3]]
+  expect seating(day) == [[3], [2, 4], [3]]
 }
 
 test "if reseating could fill either of two sessions, the one whose turn is first gets it" {
   var day = day_that_needs_ed_taught()
   var later =
     copy day.session(book(edit day, 0, at(16, minute: 30), (3, 3), audience: :experienced))
-  expect seating(Plan.of(day)) == [[2, 3, 4], [2, 3, 4], []]
+  expect seating(day) == [[2, 3, 4], [2, 3, 4], []]
   later.lock(people([2, 3, 4]))
-  expect seating(Plan.of(day.with_sessions([later]))) == [[2, 3, 4], [], [2, 3, 4]]
+  expect seating(day.with_sessions([later])) == [[2, 3, 4], [], [2, 3, 4]]
 }
 
 test "after reseating, a first-impression test still has the first pick of the spare players" {
@@ -280,7 +256,7 @@ test "after reseating, a first-impression test still has the first pick of the s
   book(edit day, 1, at(11), (2, 3))
   book(edit day, 0, at(12), (1, 2), audience: :newcomers)
   book(edit day, 1, at(14), (3, 5), audience: :experienced)
-  expect seating(Plan.of(day)).map(it => it.size) == [2, 2, 3]
+  expect seating(day).map(it => it.size) == [2, 2, 3]
 }
 
 test "a locked session chooses first, even if its players learn the game at one that isn't" {
@@ -293,7 +269,7 @@ test "a locked session chooses first, even if its players learn the game at one 
   // Only Ed could fill this, and he's locked in.
   book(edit day, 1, at(14), (1, 1), audience: :newcomers)
   set_known_by(edit day, 1, [2, 3])
-  expect seating(Plan.of(day.with_sessions([locked]))) == [[4], [3, 4], []]
+  expect seating(day.with_sessions([locked])) == [[4], [3, 4], []]
 }
 
 test "a session that wins a locked one no player waits for its turn" {
@@ -303,7 +279,7 @@ test "a session that wins a locked one no player waits for its turn" {
   book(edit day, 1, at(10), (1, 1), audience: :newcomers, table: 0)
   var locked = copy day.session(book(edit day, 0, at(14), (1, 2)))
   locked.lock(people([3, 4]))
-  expect seating(Plan.of(day.with_sessions([locked]))) is [[], [_], [3]]
+  expect seating(day.with_sessions([locked])) is [[], [_], [3]]
 }
 
 test "a lock that can't be kept whole doesn't take a player from one that can" {
@@ -312,7 +288,7 @@ test "a lock that can't be kept whole doesn't take a player from one that can" {
   var whole = copy day.session(book(edit day, 1, at(10, minute: 30), (1, 1)))
   overfull.lock(people([3, 4]))
   whole.lock(people([3]))
-  expect seating(Plan.of(day.with_sessions([overfull, whole]))) == [[4], [3]]
+  expect seating(day.with_sessions([overfull, whole])) == [[4], [3]]
 }
 
 test "of two locked sessions that need the same player, the earlier has them" {
@@ -321,7 +297,7 @@ test "of two locked sessions that need the same player, the earlier has them" {
   var earlier = copy day.session(book(edit day, 0, at(10), (1, 1)))
   later.lock(people([3, 4]))
   earlier.lock(people([3]))
-  expect seating(Plan.of(day.with_sessions([earlier, later]))) == [[3], [4]]
+  expect seating(day.with_sessions([earlier, later])) == [[3], [4]]
 }
 
 test "but while the earlier needs a lesson that isn't locked, the later has them" {
@@ -332,8 +308,8 @@ test "but while the earlier needs a lesson that isn't locked, the later has them
   lesson.lock(people([3]))
   earlier.lock(people([3]))
   later.lock(people([3]))
-  expect seating(Plan.of(day.with_sessions([earlier, later]))) is [[_], [], [3]]
-  expect seating(Plan.of(day.with_sessions([lesson, earlier, later]))) == [[3], [3], []]
+  expect seating(day.with_sessions([earlier, later])) is [[_], [], [3]]
+  expect seating(day.with_sessions([lesson, earlier, later])) == [[3], [3], []]
 }
 
 test "someone who's away stays in a lock that a later one takes in, though their seat is taken" {
@@ -352,9 +328,11 @@ test "a proposal that drops a locked player is set aside" {
   other = book(edit day, 0, at(10), (1, 1))
   var locked = copy day.session(book(edit day, 1, at(10, minute: 30), (1, 2)))
   locked.lock(people([3, 4]))
-  players = Map.of_pairs([(other, people([3])), (locked.id, people([4]))])
-  plan = Plan.checked(day.with_sessions([locked]), Proposal { players, shortfalls: Map() })
-  expect seating(plan) == [[], [3, 4]] and plan.shortfalls.get(other) == :refused
+  proposed = Map.of_pairs([(other, people([3])), (locked.id, people([4]))])
+  proposal = Proposal { players: proposed, shortfalls: Map() }
+  plan = Plan.checked(day.with_sessions([locked]), proposal)
+  expect players(plan, other) == [] and players(plan, locked.id) == people([3, 4])
+  expect plan.shortfalls.get(other) == :refused
 }
 
 test "whatever is proposed, a session has a reason just if it doesn't go ahead" {
@@ -366,7 +344,7 @@ test "whatever is proposed, a session has a reason just if it doesn't go ahead" 
     shortfalls: Map.of([seated, short], id => (id, Shortfall.too_few(0))),
   })
 
-  expect seating(plan) == [[3], [], [], []]
+  expect day.sessions.keys().map(id => players(plan, id)) == [people([3]), [], [], []]
   expect plan.shortfalls.keys() == [clashing, forgotten, short]
   expect plan.shortfalls.values() == [:refused, :refused, :too_few(0)]
   expect wording.why_unfilled(plan, day.session(clashing)) == "No seating was found."

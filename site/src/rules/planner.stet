@@ -29,7 +29,8 @@ pub data Proposal { players: Map<SessionId, List<PersonId>>, shortfalls: Shortfa
 
 pub fn propose(day: Day) -> Proposal { propose_within(day, reseating.step_limit(day)) }
 
-fn propose_within(day: Day, step_limit: Int?) -> Proposal {
+// The tests pass other limits, to see what the usual one costs.
+pub fn propose_within(day: Day, step_limit: Int?) -> Proposal {
   (draft, reasons) = seated(day, step_limit)
   players = Map.of(draft.open_slots(), slot => (draft.session(slot).id, draft.player_ids(slot)))
   Proposal { players, shortfalls: shortages.verified(draft, reasons, reseating.step_limit(day)) }

@@ -1,162 +1,10 @@
 // Tries the planner on many days, against the proved Schedule and an exhaustive search.
-import random
-import ./day { Audience, Wish }
-import ./fixtures { at, book, club, convention, likely_audience, room, set_hours, set_known_by }
-import ./fixtures { odd_day, set_away, usual_day, with_a_past }
+import ./checks { can_be_locked, could_fill_another, has_a_false_reason, is_accepted }
+import ./checks { is_worse_with_a_past, missed_a_seating, missed_a_wish, wishes }
+import ./drawn_days { convention, crowded_day, cut_to_a_seating, odd_day, seeds, teaching_day }
+import ./drawn_days { usual_day, with_a_few_wishes, with_a_past, with_absences, with_wishes }
+import ./fixtures { at }
 import ./plan { Plan }
-import ./schedule { Schedule }
-
-// The sessions are crowded into a few hours, so that they compete for people and tables.
-pub fn crowded_day(seed: u64, headcount: Int, session_count: Int) -> Day {
-  var rng = random.new(seed), day = room(headcount)
-  for person in 0..headcount {
-    if rng.below(3) > 0 { continue }
-    set_hours(edit day, person, at(10 + rng.below(3)), at(13 + rng.below(3)))
-  }
-
-  for game in 0..3 {
-    set_known_by(edit day, game, List.filled_by(rng.below(headcount), _ => rng.below(headcount)))
-  }
-
-  for _ in 0..session_count {
-    fewest = 1 + rng.below(3)
-    seats = (fewest, fewest + rng.below(3))
-    (game, table, audience) = (rng.below(3), rng.below(3), Audience.all[rng.below(3)])
-    book(edit day, game, at(10) + 15 * rng.below(20), seats, audience: audience, table: table)
-  }
-
-  day
-}
-
-// Up to six people and five sessions, spread out so that a game can be taught and then tested.
-pub fn teaching_day(seed: u64) -> Day {
-  var rng = random.new(seed)
-  (headcount, games) = (rng.between(4, 6), rng.between(1, 3))
-  var day = club(edit rng, headcount, games)
-  for start in List.filled_by(rng.between(3, 5), _ => at(10) + 15 * rng.below(28)).sorted() {
-    (game, fewest, minutes) = (rng.below(games), rng.between(1, 3), 15 * rng.between(2, 6))
-    seats = (fewest, fewest + rng.below(4) / 3)
-    audience = likely_audience(edit rng, day, game)
-    book(edit day, game, start, seats, audience: audience, play_minutes: minutes)
-  }
-
-  day
-}
-
-// Seats people at random, and has each session need no more than it got. So all can go ahead.
-pub fn cut_to_a_seating(take day: Day, seed: u64) -> Day {
-  sessions = day.sessions_in_order()
-  var rng = random.new(seed)
-  var schedule = Schedule(day.with_sessions(sessions.map(it => Session { ..it, fewest: 1 })))
-  for session in sessions {
-    var players = List<PersonId>()
-    for person in rng.sample(day.people.keys(), day.people.size) {
-      if players.size == session.fewest { break }
-      var trial = copy schedule
-      if trial.seat(session.id, players + [person]) { players.push(person) }
-    }
-
-    if schedule.seat(session.id, players) {
-      day.put_session(Session { ..session, fewest: players.size })
-    } else {
-      day.remove_session(session.id)
-    }
-  }
-
-  day
-}
-
-pub fn with_a_few_wishes(take day: Day, seed: u64) -> Day {
-  var rng = random.new(seed)
-  day.with_sessions(rng.sample(with_wishes(day, seed).sessions.values(), 2))
-}
-
-pub fn with_wishes(take day: Day, seed: u64) -> Day {
-  var rng = random.new(seed)
-  for id in day.sessions.keys() {
-    var session = Session { ..day.session(id), is_locked: rng.below(5) == 0 }
-    for person in day.people.keys() {
-      if rng.below(2) == 0 { session.set_wish(person, Wish.all[rng.below(3)]) }
-    }
-
-    day.put_session(session)
-  }
-
-  day
-}
-
-// One or two are away, who may be designers, or be asked for or locked in.
-pub fn with_absences(take day: Day, seed: u64) -> Day {
-  var rng = random.new(seed)
-  for _ in 0..rng.between(1, 2) { set_away(edit day, rng.below(day.people.size)) }
-  day
-}
-
-pub data Seat { session: SessionId, person: PersonId }
-
-// Returns the seats that the host asked for or locked, at the sessions that go ahead.
-pub fn wishes(schedule: Schedule, are_met: Bool = true) -> List<Seat> {
-  schedule.sittings.flat_map(sitting => {
-    sitting.session.asked_for
-      .filter(person => sitting.players.has(person) == are_met)
-      .map(person => Seat { session: sitting.session.id, person })
-  })
-}
-
-// A group has a bit for each place in the list.
-pub fn members(group: Int, everyone: [PersonId]) -> List<PersonId> {
-  var found = List<PersonId>()
-  for place, person in everyone {
-    if (group >> place) & 1 == 1 { found.push(person) }
-  }
-
-  found
-}
-
-// Whether any seating at all fills these sessions, and has the seats that are to be kept. It tries
-// every group of people at each.
-pub fn can_all_fill(kept: [Seat], schedule: Schedule, sessions: [Session]) -> Bool {
-  session = sessions.first() else return true
-  everyone = schedule.day.people.keys()
-  for group in 0..(1 << everyone.size) {
-    players = members(group, everyone)
-    if not session.fewest <= players.size <= session.most { continue }
-    if kept.any(seat => seat.session == session.id and not players.has(seat.person)) { continue }
-    var next = schedule
-    if next.seat(session.id, players) and can_all_fill(kept, next, sessions[1..]) { return true }
-  }
-
-  false
-}
-
-// Whether a session was left unfilled that could have gone ahead along with all the filled ones.
-fn could_fill_another(schedule: Schedule) -> Bool {
-  sessions = schedule.day.sessions_in_order()
-  sessions.filter(it => schedule.sitting(it.id) is none).any(extra => {
-    wanted = sessions.filter(it => it.id == extra.id or schedule.sitting(it.id) is not none)
-    can_all_fill(wishes(schedule), Schedule(schedule.day), wanted)
-  })
-}
-
-pub fn missed_a_seating(day: Day) -> Bool { could_fill_another(Plan.of(day).schedule) }
-
-// Whether someone who was asked for could have had their seat, at no cost to a session that goes
-// ahead or to another wish.
-pub fn missed_a_wish(day: Day) -> Bool {
-  schedule = Plan.of(day).schedule
-  sessions = schedule.sittings.map(it => it.session)
-  wishes(schedule, are_met: false).any(seat => {
-    can_all_fill(wishes(schedule) + [seat], Schedule(day), sessions)
-  })
-}
-
-// A Plan hides a slip of the planner's, so this compares it with what was proposed.
-pub fn is_accepted(day: Day) -> Bool {
-  (proposal, plan) = (propose(day), Plan.of(day))
-  proposal.players == Map.of(plan.schedule.sittings, it => (it.session.id, it.players))
-    and proposal.shortfalls == plan.shortfalls
-    and not plan.shortfalls.values().has(:refused)
-}
 
 type Headcount = Int where 3 <= it <= 14
 type SessionCount = Int where 0 <= it <= 12
@@ -186,8 +34,6 @@ test "a locked morning stays as it is when the afternoon goes" (seed: u64, headc
     }
   }
 }
-
-pub fn seeds(count: Int) -> List<u64> { List.filled_by(count, seed => u64(seed)) }
 
 test "on 3,000 small, crowded days, what can't fill couldn't have under any seating" {
   set_time_limit(5m)
@@ -242,19 +88,6 @@ test "with minutes carried over, a small day still misses no seating and no requ
   }
 }
 
-// Whether a session that goes ahead with nothing carried over loses anything to the carried
-// minutes: its place, a seat that was asked for, or a player at a first-impression test.
-pub fn is_worse_with_a_past(day: Day, seed: u64) -> Bool {
-  (plain, carried) = (Plan.of(day).schedule, Plan.of(with_a_past(day, seed)).schedule)
-  plain.sittings.any(before => {
-    session = before.session
-    after = carried.sitting(session.id) else return true
-    session.asked_for.count(it => after.players.has(it))
-        < session.asked_for.count(it => before.players.has(it))
-      or (session.audience is :newcomers and after.players.size < before.players.size)
-  })
-}
-
 test "on 2,000 days, carried minutes cost nothing that comes before the balance" {
   set_time_limit(5m)
   for seed in seeds(500) {
@@ -289,12 +122,6 @@ test "on 500 usual days where every session could go ahead, every one does" {
 fn gave_up_too_soon(day: Day) -> Bool {
   filled = propose(day).players
   propose_within(day, none).players.any((id, _) => not filled.has(id))
-}
-
-pub fn seats_within(day: Day, step_limit: Int) -> Schedule {
-  var schedule = Schedule(day)
-  for id, players in propose_within(day, step_limit).players { expect schedule.seat(id, players) }
-  schedule
 }
 
 // README.md's figure comes from running this on 10,000 days.
@@ -350,21 +177,6 @@ test "a table that's refilled by way of a lesson isn't refilled again" {
   expect is_accepted(plain) and is_accepted(with_wishes(plain, 49895))
 }
 
-// Whether the host can lock any session that goes ahead, once it has been played, and still see the
-// players and times of every table that had sat down by then.
-pub fn can_be_locked(day: Day) -> Bool {
-  plan = Plan.of(day)
-  plan.schedule.sittings.all(sitting => {
-    var session = copy sitting.session
-    session.lock(sitting.players)
-    locked = Plan.of(plan.with_lock(session))
-    plan.schedule.sittings.filter(it => it.span.start < sitting.span.end).all(played => {
-      locked.schedule.sitting(played.session.id) is some(now)
-        and (now.players, now.span) == (played.players, played.span)
-    })
-  })
-}
-
 test "locking a session changes nothing that has been played" (seed: u64, headcount: Headcount) {
   expect can_be_locked(crowded_day(seed, headcount, 10))
   expect can_be_locked(odd_day(seed, headcount, 10))
@@ -390,31 +202,6 @@ test "nor on days when someone is away" {
 test "nor where it needs another locked table to have been taught already" {
   seed: u64 = each(11257, 14444, 18915)
   expect can_be_locked(with_wishes(crowded_day(seed, 8, 10), seed))
-}
-
-// Whether the host would see that this is so, from the session's card and the others on the board.
-fn is_borne_out(plan: Plan, session: Session, shortfall: Shortfall) -> Bool {
-  designer = plan.day().person(plan.day().game(session.game).designer)
-  card = plan.span_of(session)
-  beside = plan.schedule.sittings.filter(it => it.span.overlaps(card))
-  on_its_table = beside.filter(it => it.session.table == session.table).map(it => it.session.id)
-  with_its_designer = beside.filter(it => it.involves(designer.id)).map(it => it.session.id)
-  is_away = not designer.hours().covers(card)
-  match shortfall {
-    _ if session.is_locked and session.asked_for == [] => shortfall is :locked_empty
-    _ if designer.is_away => shortfall is :designer_away
-    :table_taken(other) => on_its_table.has(other)
-    :designer_busy(other) => with_its_designer.has(other)
-    :designer_away => is_away
-    :no_time_to_teach => is_away or on_its_table != [] or with_its_designer != []
-    :too_few(found) => 0 <= found < session.fewest
-    :locked_empty | :refused => false
-  }
-}
-
-pub fn has_a_false_reason(day: Day) -> Bool {
-  plan = Plan.of(day)
-  plan.shortfalls.any((id, shortfall) => not is_borne_out(plan, day.session(id), shortfall))
 }
 
 test "on 4,000 days, the board bears out every reason" {

@@ -1,10 +1,10 @@
+import ./checks { is_accepted }
 import ./clock { TimeOfDay }
-import ./day { Audience, Day, PersonId, Seats, Session, SessionId }
-import ./fixtures {
-  at, book, convention, odd_day, room, roomy, set_known_by, usual_day, with_a_past,
-}
+import ./day { Audience, Day, PersonId, Seats, SessionId }
+import ./drawn_days { convention, crowded_day, odd_day, roomy, seeds, teaching_day, usual_day }
+import ./drawn_days { with_a_few_wishes, with_a_past }
+import ./fixtures { at, book, room, set_known_by }
 import ./plan { Plan }
-import ./planner { crowded_day, seeds, teaching_day, with_a_few_wishes }
 import ./schedule { Schedule }
 
 // Di has a spare seat at Bramble while the test of Azure has room. She plays Bramble again at
@@ -69,7 +69,7 @@ fn days(seed: u64) -> List<Day> {
     .flat_map(day => [day, with_a_past(with_a_few_wishes(day, seed), seed)])
 }
 
-fn is_sound(day: Day) -> Bool { planner.is_accepted(day) and not wastes_a_newcomer(day) }
+fn is_sound(day: Day) -> Bool { is_accepted(day) and not wastes_a_newcomer(day) }
 
 test "on 8,000 days, nobody holds spare seats that keep them from a first-impression test" {
   set_time_limit(5m)

@@ -1,10 +1,12 @@
 // Compares each reason with trying every seating, by a plain model of the rules.
+import ./checks { Seat, members, wishes }
 import ./clock { Span }
 import ./day { Day, PersonId, SessionId }
-import ./fixtures { at, book, people, room, set_known_by }
-import ./fixtures { handed_out_and_changed, odd_day, set_hours, with_a_past }
+import ./drawn_days { crowded_day, handed_out_and_changed, odd_day, seeds, teaching_day }
+import ./drawn_days { with_a_few_wishes, with_a_past }
+import ./fixtures { at, book, people, room, set_hours, set_known_by }
 import ./plan { Plan }
-import ./planner { Seat, Shortfall, crowded_day, members, seeds, teaching_day, wishes }
+import ./planner { Shortfall }
 
 data Played { session: Session, players: List<PersonId>, everyone: List<PersonId>, span: Span }
 
@@ -122,7 +124,7 @@ fn days(seed: u64) -> List<Day> {
     hurried(crowded_day(seed, 5, 4)),
     odd_day(seed, 6, 5),
   ].flat_map(day => {
-    wished = planner.with_a_few_wishes(day, seed)
+    wished = with_a_few_wishes(day, seed)
     [day, with_a_past(wished, seed), handed_out_and_changed(wished, seed)]
   })
 }

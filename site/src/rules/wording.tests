@@ -1,4 +1,4 @@
-import ./fixtures { usual_day }
+import ./drawn_days { usual_day }
 import ./standing
 
 // Goes through the session minute by minute, and looks for its designer at every table.

@@ -2,7 +2,8 @@ import random
 import test_tabs { BrowserTab, css, role }
 import ../pages { has_total, locked_day, open_day, saved_day }
 import ../rules/day { Audience }
-import ../rules/fixtures { at, book, club, people, set_hours }
+import ../rules/drawn_days { club }
+import ../rules/fixtures { at, book, people, set_hours }
 import ../rules/plan { Plan }
 
 with test_tabs
