@@ -1,7 +1,8 @@
 // What the host does once the cards are out, from end to end.
 import test_tabs { BrowserTab, css, role }
-import ./pages { click_all, has_total, open_day, seats, set_leaving_time, switch_away, told }
-import ./pages { add_person }
+import ./pages { add_person, click_all, hand_out_cards, has_total, names_told, open_day, open_file }
+import ./pages { plan_next_meeting, save_to_file, saved_day, seats, set_leaving_time }
+import ./pages { start_empty_day, switch_away, switch_lock, told }
 import ./rules/day { Day, Seats }
 import ./rules/fixtures { at, book, handed_out_day, one_table, requested_day, set_hours }
 
@@ -12,11 +13,6 @@ const as_handed_out: List<Text> = ["Cy Di Ed", "Cy Di", "Cy Di"]
 const morning = "Azure at 10:00, Left"
 const noon = "Bramble at 12:00, Right"
 const afternoon = "Azure at 14:00, Left"
-
-fn names_told(tab: BrowserTab) -> List<Text> {
-  tab.click(role(:tab, "Tables"))
-  tab.texts(css(".tell h3"))
-}
 
 fn set_field(tab: BrowserTab, target: Str, field: Str, value: Str) {
   click_all(tab, "Tables", [target])
@@ -31,27 +27,26 @@ fn is_as_handed_out(tab: BrowserTab) -> Bool {
 test "the seats last through a reload and a file, until the cards are taken back" {
   set_time_limit(2m)
   tab = open_day(requested_day())
-  click_all(tab, "Handouts", ["Mark as handed out"])
+  hand_out_cards(tab)
   click_all(tab, "Tables", [morning, "Ask for Cy", "Ask for Di", "Ask for Ed", "Save"])
   for session in [noon, afternoon] {
     click_all(tab, "Tables", [session, "Ask for Cy", "Ask for Di", "Save"])
   }
 
-  expect pages.saved_day(tab) == handed_out_day() and is_as_handed_out(tab)
+  expect saved_day(tab) == handed_out_day() and is_as_handed_out(tab)
   tab.reload()
   expect is_as_handed_out(tab)
 
-  click_all(tab, "Tables", ["Day", "Save to a file"])
-  tab.add_file("day.json", "application/json", tab.downloads()[0].body)
-  click_all(tab, "Tables", ["Day", "Start an empty day…", "Replace it", "Day", "Open a file…"])
-  tab.drop_files(css(".drop-zone"), ["day.json"])
+  file = save_to_file(tab)
+  start_empty_day(tab)
+  open_file(tab, file)
   expect is_as_handed_out(tab)
 
   click_all(tab, "Handouts", ["Take back"])
   expect told(tab) == [] and seats(tab)[0].contains("Bo") and seats(tab)[1].contains("Ann")
   tab.click("Undo")
   expect is_as_handed_out(tab)
-  click_all(tab, "Tables", ["Day", "Plan the next meeting…", "Replace it"])
+  plan_next_meeting(tab)
   expect told(tab) == []
 }
 
@@ -92,7 +87,7 @@ test "a handed-out seat goes to someone who has to learn the game for a later se
 
 test "but not if the seat is locked" {
   tab = open_day(handed_out_day())
-  click_all(tab, "Tables", [morning, "Lock it, and all sessions that start before it ends", "Save"])
+  switch_lock(tab, morning)
   expect is_as_handed_out(tab)
   for name in ["Di", "Ed"] { set_leaving_time(tab, name, "13:30") }
   expect seats(tab) == ["Cy Di Ed", "Cy Di"] and has_total(tab, 375)
@@ -139,9 +134,7 @@ test "someone who's added takes spare seats, once that changes no other card" {
   click_all(tab, "Tables", [afternoon, "Anyone"])
   tab.type("Most players", "3")
   tab.click("Save")
-  click_all(tab, "People", ["Add people"])
-  tab.type("Names", "Gus")
-  tab.click("Add them")
+  add_person(tab, "Gus")
   expect is_as_handed_out(tab)
   switch_away(tab, "Ed")
   expect seats(tab) == ["Cy Di Gus", "Cy Di", "Cy Di Gus"] and has_total(tab, 555)
@@ -159,10 +152,10 @@ test "someone who's asked for takes a handed-out seat, until the request is clea
 }
 
 // Cy leaves at 14:00, and Azure is at 10:00.
-fn day_for_a_guest(seats: (Seats, Seats)) -> Day {
+fn day_for_a_guest(range: (Seats, Seats)) -> Day {
   var day = one_table(3, 1)
   set_hours(edit day, 2, at(10), at(14))
-  book(edit day, 0, at(10), seats)
+  book(edit day, 0, at(10), range)
   day
 }
 
@@ -170,7 +163,7 @@ fn day_for_a_guest(seats: (Seats, Seats)) -> Day {
 fn open_with_yan_for_zed(day: Day) -> BrowserTab {
   tab = open_day(day)
   add_person(tab, "Zed")
-  click_all(tab, "Handouts", ["Mark as handed out"])
+  hand_out_cards(tab)
   click_all(tab, "People", ["Edit Zed", "Remove"])
   add_person(tab, "Yan")
   tab

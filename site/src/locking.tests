@@ -1,25 +1,20 @@
 // What a lock does to the sessions that can't fill, from end to end.
-import test_tabs { BrowserTab, css, role, wait }
-import ./pages { add_person, click_all, has_total, open_day, reasons, seats, set_leaving_time }
+import test_tabs { BrowserTab, css, wait }
+import ./pages { add_person, click_all, has_total, lock_count, lock_switch, open_day }
+import ./pages { plan_next_meeting, reasons, seats, set_leaving_time, switch_lock }
 import ./rules/day { Audience }
 import ./rules/fixtures { at, book, empty_morning, one_table, room }
 
 with test_tabs
 
-const lock = "Lock it, and all sessions that start before it ends"
 const no_players = "It's locked with no players."
 const morning = "Azure at 10:00, Table 0"
-
-fn lock_count(tab: BrowserTab) -> Int {
-  tab.click(role(:tab, "Tables"))
-  tab.count(css("[aria-label='Seats locked']"))
-}
 
 // Cy is asked for in the morning. The afternoon is locked, and then Di is added.
 fn open_locked_day() -> BrowserTab {
   tab = open_day(empty_morning())
   click_all(tab, "Tables", [morning, "Ask for Cy", "Save"])
-  click_all(tab, "Tables", ["Bramble at 14:00, Table 0", lock, "Save"])
+  switch_lock(tab, "Bramble at 14:00, Table 0")
   add_person(tab, "Di")
   tab
 }
@@ -33,7 +28,8 @@ test "a morning that couldn't fill stays empty once the day is locked, and carri
     tab.reload()
   }
 
-  click_all(tab, "Tables", ["Day", "Plan the next meeting…", "Replace it", "New session"])
+  plan_next_meeting(tab)
+  tab.click("New session")
   expect tab.texts(css(".carried")) == ["+75 carried over", "−150 carried over"]
   for (field, value) in [("Game", "Azure"), ("Fewest players", "3"), ("Most players", "3")] {
     tab.type(field, value)
@@ -48,7 +44,7 @@ test "unlocking it gives back its requests, and lets it fill" {
   tab = open_locked_day()
   click_all(tab, "Tables", [morning])
   expect tab.texts(css(".outcome p")) == [no_players]
-  tab.click(lock)
+  tab.click(lock_switch)
   expect tab.attribute("Ask for Cy", "aria-pressed") == "true"
   tab.click("Save")
   expect seats(tab) == ["Bo Cy Di", "Ann Cy"] and lock_count(tab) == 1 and has_total(tab, 375)
@@ -59,7 +55,7 @@ test "a session that can't fill can be locked itself, which takes in the earlier
   book(edit day, 1, at(10), (2, 2))
   book(edit day, 0, at(14), (3, 3))
   tab = open_day(day)
-  click_all(tab, "Tables", ["Azure at 14:00, Table 0", lock, "Save"])
+  switch_lock(tab, "Azure at 14:00, Table 0")
   add_person(tab, "Di")
   expect lock_count(tab) == 2 and seats(tab) == ["Ann Cy"] and reasons(tab) == [no_players]
   expect has_total(tab, 150)
@@ -71,7 +67,7 @@ test "those whom a later test no longer needs aren't seated in a morning that's 
   book(edit day, 1, at(12), (2, 2))
   book(edit day, 0, at(15), (2, 2), audience: :newcomers)
   tab = open_day(day)
-  click_all(tab, "Tables", ["Bramble at 12:00, Table 0", lock, "Save"])
+  switch_lock(tab, "Bramble at 12:00, Table 0")
   set_leaving_time(tab, "Cy", "14:00")
   expect has_total(tab, 150)
   expect reasons(tab) == [no_players, "Needs 2 newcomers, and has only 1."]
@@ -86,6 +82,6 @@ test "its lock goes by the end on its card, which has teaching time unless all h
   }
 
   tab = open_day(day)
-  click_all(tab, "Tables", [morning, lock, "Save"])
+  switch_lock(tab, morning)
   expect lock_count(tab) == locks
 }

@@ -1,27 +1,15 @@
 // When balances are marked "up" and "down".
 import json
 import random
-import test_tabs { BrowserTab, css, role }
-import ./pages { add_person, click_all, has_total, open_day, saved_day, small_day }
+import test_tabs { BrowserTab, css }
+import ./pages { add_person, balances, has_total, load_sample, marks, open_day, open_file }
+import ./pages { plan_next_meeting, saved_day, small_day, start_empty_day }
 import ./rules/day { Day }
 import ./rules/fixtures { empty_morning }
 
 with test_tabs
 
-fn marks(tab: BrowserTab) -> List<Text> {
-  tab.click(role(:tab, "Tables"))
-  tab.texts(css(".who:has(.shift) :is(.name, .shift)")).chunks(2).map(it => it.join(" "))
-}
-
-fn load_sample(tab: BrowserTab) {
-  click_all(tab, "Tables", ["Day", "Load the sample…", "Replace it"])
-}
-
-fn open_file(tab: BrowserTab, day: Day) {
-  tab.add_file("day.json", "application/json", json.encode(day).bytes)
-  click_all(tab, "Tables", ["Day", "Open a file…"])
-  tab.drop_files(css(".drop-zone"), ["day.json"])
-}
+fn load(tab: BrowserTab, day: Day) { open_file(tab, json.encode(day).bytes) }
 
 test "nobody is marked against another day's people, and the next change marks as usual" {
   tab = open_day(empty_morning())
@@ -32,7 +20,7 @@ test "nobody is marked against another day's people, and the next change marks a
     expect marks(tab) == [] and has_total(tab, total)
   }
 
-  open_file(tab, empty_morning())
+  load(tab, empty_morning())
   expect marks(tab) == [] and has_total(tab, 150)
   add_person(tab, "Di")
   expect marks(tab) == ["Ann down 225", "Bo up 75"]
@@ -41,7 +29,7 @@ test "nobody is marked against another day's people, and the next change marks a
 test "loading the day that's already open clears the marks, and isn't a step of Undo" {
   tab = open_day(empty_morning())
   add_person(tab, "Di")
-  open_file(tab, saved_day(tab))
+  load(tab, saved_day(tab))
   expect marks(tab) == []
   tab.click("Undo")
   expect marks(tab) == ["Ann up 225", "Bo down 75"]
@@ -49,13 +37,13 @@ test "loading the day that's already open clears the marks, and isn't a step of 
 
 type Step = add_guest | next_meeting | sample | file | same_file | empty_day | undo | redo
 
-// Returns each designer's balance, as the page shows it.
-fn balances(tab: BrowserTab) -> Map<Text, Int> {
-  tab.click(role(:tab, "Tables"))
-  Map.of(tab.texts(css(".who :is(.name, .net)")).chunks(2).list(), pair => {
-    figure = pair[1].replace("−", "-").replace(",", "").replace(" min", "")
-    (pair[0], figure.to_int() else panic("a balance is a number"))
+fn minutes_by_name(tab: BrowserTab) -> Map<Text, Int> {
+  minutes = balances(tab).map(figure => {
+    figure.replace("−", "-").replace(",", "").to_int() else panic("a balance is a number")
   })
+
+  names = tab.texts(css(".who .name"))
+  Map.of_pairs(List.filled_by(names.size, row => (names[row], minutes[row])))
 }
 
 fn moves_between(before: Map<Text, Int>, after: Map<Text, Int>) -> List<Text> {
@@ -74,15 +62,15 @@ test "after any steps, the marks are what the last one did, unless it went to an
   var done = List<Bool>(), undone = List<Bool>()
   for number in 0..20 {
     step = rng.choice(Step.all[..] + [Step.add_guest, :undo, :undo, :redo]) else return
-    (day, before) = (saved_day(tab), balances(tab))
+    (day, before) = (saved_day(tab), minutes_by_name(tab))
     var is_another_day = step is :sample | :file | :same_file | :empty_day
     match step {
       :add_guest => add_person(tab, "Guest {number}")
-      :next_meeting => click_all(tab, "Tables", ["Day", "Plan the next meeting…", "Replace it"])
+      :next_meeting => plan_next_meeting(tab)
       :sample => load_sample(tab)
-      :file => open_file(tab, if number % 2 == 0 { empty_morning() } else { small_day() })
-      :same_file => open_file(tab, day)
-      :empty_day => click_all(tab, "Tables", ["Day", "Start an empty day…", "Replace it"])
+      :file => load(tab, if number % 2 == 0 { empty_morning() } else { small_day() })
+      :same_file => load(tab, day)
+      :empty_day => start_empty_day(tab)
       :undo => {
         is_another_day = done.pop() else continue
         undone.push(is_another_day)
@@ -100,6 +88,7 @@ test "after any steps, the marks are what the last one did, unless it went to an
       undone.clear()
     }
 
-    expect marks(tab) == if is_another_day { [] } else { moves_between(before, balances(tab)) }
+    expect marks(tab)
+      == if is_another_day { [] } else { moves_between(before, minutes_by_name(tab)) }
   }
 }

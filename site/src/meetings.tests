@@ -1,31 +1,19 @@
 // What the host does at the meeting after the first, from end to end.
 import test_tabs { BrowserTab, css, role }
-import ./pages { click_all, has_total, open_day, seats, set_leaving_time, switch_away, times, told }
+import ./pages { add_person, balances, carried, choose, click_all, hand_out_cards, has_total }
+import ./pages { load_sample, open_day, open_editor, open_file, plan_next_meeting, save_to_file }
+import ./pages { seats, set_leaving_time, start_empty_day, switch_away, times, told }
 import ./rules/fixtures { first_meeting }
 
 with test_tabs
 
 const from_the_first: List<Text> = ["−60", "−180", "+120"]
 
-fn plan_next(tab: BrowserTab) {
-  click_all(tab, "Tables", ["Day", "Plan the next meeting…", "Replace it"])
-}
-
 fn open_second_meeting() -> BrowserTab {
   tab = open_day(first_meeting())
   expect has_first_figures(tab)
-  plan_next(tab)
+  plan_next_meeting(tab)
   tab
-}
-
-fn balances(tab: BrowserTab) -> List<Text> {
-  tab.click(role(:tab, "Tables"))
-  tab.texts(css(".net")).map(it => it.replace(" min", ""))
-}
-
-fn carried(tab: BrowserTab) -> List<Text> {
-  tab.click(role(:tab, "Tables"))
-  tab.texts(css(".carried")).map(it => it.replace(" carried over", ""))
 }
 
 fn has_totals(tab: BrowserTab, from_guests: Int, in_all: Int) -> Bool {
@@ -76,12 +64,10 @@ test "the next meeting starts with the same figures, which last through a reload
   tab.reload()
   expect_all_carried_over(tab)
 
-  click_all(tab, "Tables", ["Day", "Save to a file"])
-  tab.add_file("day.json", "application/json", tab.downloads()[0].body)
-  click_all(tab, "Tables", ["Day", "Start an empty day…", "Replace it"])
+  file = save_to_file(tab)
+  start_empty_day(tab)
   expect not can_clear(tab)
-  click_all(tab, "Tables", ["Day", "Open a file…"])
-  tab.drop_files(css(".drop-zone"), ["day.json"])
+  open_file(tab, file)
   expect has_first_figures(tab) and carried(tab) == from_the_first
   tab.reload()
   expect_all_carried_over(tab)
@@ -95,7 +81,7 @@ test "Undo brings back the first meeting, and the sample has nothing carried ove
   tab.click("Redo")
   expect tab.screen().contains("carried over") and can_clear(tab)
   expect_all_carried_over(tab)
-  click_all(tab, "Tables", ["Day", "Load the sample…", "Replace it"])
+  load_sample(tab)
   expect not tab.screen().contains("carried over") and has_total(tab, 2070)
 }
 
@@ -107,7 +93,7 @@ test "today's minutes go on top, and are carried over in their turn" {
   expect balances(tab) == ["−240", "−120", "+180"] and carried(tab) == from_the_first
   expect has_totals(tab, 180, 540)
   for _ in 0..2 {
-    plan_next(tab)
+    plan_next_meeting(tab)
     expect balances(tab) == ["−240", "−120", "+180"] and carried(tab) == balances(tab)
     expect has_totals(tab, 180, 540)
   }
@@ -117,7 +103,7 @@ test "the seat goes to the one who owes the most, until the carried minutes are 
   tab = open_with_comet()
   expect seats(tab) == ["Bo"] and balances(tab) == ["−60", "−105", "+45"]
   expect has_totals(tab, 120, 435)
-  click_all(tab, "Tables", ["Day", "Clear carried minutes"])
+  choose(tab, "Clear carried minutes")
   expect seats(tab) == ["Ann"] and balances(tab) == ["+75", "0", "−75"] and has_total(tab, 75)
   tab.click("Undo")
   expect seats(tab) == ["Bo"] and has_total(tab, 435)
@@ -136,7 +122,8 @@ test "a request comes before what's owed, and so does a leaving time" {
 
 test "a handed-out seat stays when the carried minutes are cleared" {
   tab = open_with_comet()
-  click_all(tab, "Handouts", ["Mark as handed out", "Day", "Clear carried minutes"])
+  hand_out_cards(tab)
+  choose(tab, "Clear carried minutes")
   expect seats(tab) == ["Bo"] and told(tab) == ["Every card is up to date."]
   expect balances(tab)[..2] == ["0", "+75"] and has_total(tab, 75)
 }
@@ -153,7 +140,7 @@ test "a debt doesn't take someone who had no card from a first-impression test" 
   }
 
   tab.click("Add session")
-  click_all(tab, "Handouts", ["Mark as handed out"])
+  hand_out_cards(tab)
   switch_away(tab, "Bo")
   add_session(tab, "Comet", "1")
   expect seats(tab) == ["Bo Di", "Ann"] and has_total(tab, 585)
@@ -172,13 +159,11 @@ test "carried minutes stay with a person who gets a game or a new name, and a ne
   add_game(tab, "Dune", "Di")
   expect balances(tab) == with_di and carried(tab) == with_di and has_totals(tab, 0, 360)
 
-  click_all(tab, "People", ["Add people"])
-  tab.type("Names", "Ed")
-  tab.click("Add them")
+  add_person(tab, "Ed")
   add_game(tab, "Ember", "Ed")
   expect balances(tab) == with_di + ["0"] and carried(tab) == with_di and has_total(tab, 360)
 
-  click_all(tab, "People", ["Edit Bo"])
+  open_editor(tab, "People", "Bo")
   tab.type("Name", "Boris")
   tab.type("Arrives", "11:00")
   tab.click("Save")

@@ -1,8 +1,11 @@
-// What the page tests share.
+// What the page tests share: days to open, the host's steps, and ways to read the page back.
 import json
 import test_tabs { BrowserTab, css, open_blank_tab, role }
 import ./rules/day { Day, Seats }
 import ./rules/fixtures { at, book, people, room, set_hours, set_known_by }
+
+pub const lock_switch = "Lock it, and all sessions that start before it ends"
+pub const away_switch = "Away this meeting"
 
 // This day has only one possible seating, so its figures can be worked out by hand.
 // - Ann's Azure runs 10:00–11:15 for Bo, Cy and Di, who all have to be taught.
@@ -37,15 +40,77 @@ pub fn open_day(day: Day) -> BrowserTab {
   tab
 }
 
-// Returns each card's start and end, in the order that the sessions were added.
-pub fn times(tab: BrowserTab) -> List<Text> {
-  tab.texts(css(".session-card .when")).map(line => "{line.cut(' ').0}")
-}
-
 // Points at the middle of one of the small day's three tables, where an hour is 104 pixels.
 pub fn point(tab: BrowserTab, column: Int, time: Int) {
   width = tab.bounding_box(css("#surface")).width / 3.0
   tab.point_at(css("#surface"), (F64(column) + 0.5) * width, F64(time - at(10)) * 104.0 / 60.0)
+}
+
+pub fn click_all(tab: BrowserTab, view: Str, targets: [Text]) {
+  tab.click(role(:tab, view))
+  for target in targets { tab.click(target) }
+}
+
+pub fn open_editor(tab: BrowserTab, view: Str, name: Str) { click_all(tab, view, ["Edit {name}"]) }
+
+pub fn add_person(tab: BrowserTab, name: Str) {
+  click_all(tab, "People", ["Add people"])
+  tab.type("Names", name)
+  tab.click("Add them")
+}
+
+pub fn set_leaving_time(tab: BrowserTab, name: Str, time: Str) {
+  open_editor(tab, "People", name)
+  tab.type("Leaves", time)
+  tab.click("Save")
+}
+
+pub fn switch_away(tab: BrowserTab, name: Str) {
+  click_all(tab, "People", ["Edit {name}", away_switch, "Save"])
+}
+
+pub fn switch_lock(tab: BrowserTab, session: Str) {
+  click_all(tab, "Tables", [session, lock_switch, "Save"])
+}
+
+pub fn hand_out_cards(tab: BrowserTab) { click_all(tab, "Handouts", ["Mark as handed out"]) }
+
+// Chooses an item of the Day menu.
+pub fn choose(tab: BrowserTab, item: Str) {
+  tab.click("Day")
+  tab.click(item)
+}
+
+pub fn plan_next_meeting(tab: BrowserTab) { replace_day(tab, "Plan the next meeting…") }
+
+pub fn start_empty_day(tab: BrowserTab) { replace_day(tab, "Start an empty day…") }
+
+pub fn load_sample(tab: BrowserTab) { replace_day(tab, "Load the sample…") }
+
+fn replace_day(tab: BrowserTab, item: Str) {
+  choose(tab, item)
+  tab.click("Replace it")
+}
+
+// Returns what the file holds.
+pub fn save_to_file(tab: BrowserTab) -> List<u8> {
+  choose(tab, "Save to a file")
+  tab.downloads()[0].body
+}
+
+pub fn open_file(tab: BrowserTab, contents: [u8]) {
+  choose(tab, "Open a file…")
+  drop_file(tab, contents)
+}
+
+pub fn drop_file(tab: BrowserTab, contents: [u8]) {
+  tab.add_file("day.json", "application/json", contents)
+  tab.drop_files(css(".drop-zone"), ["day.json"])
+}
+
+// Returns each card's start and end, in the order that the sessions were added.
+pub fn times(tab: BrowserTab) -> List<Text> {
+  tab.texts(css(".session-card .when")).map(line => "{line.cut(' ').0}")
 }
 
 pub fn saved_day(tab: BrowserTab) -> Day {
@@ -65,6 +130,11 @@ pub fn told(tab: BrowserTab) -> List<Text> {
   tab.texts(css(".tell :is(h2, h3, p)"))
 }
 
+pub fn names_told(tab: BrowserTab) -> List<Text> {
+  tab.click(role(:tab, "Tables"))
+  tab.texts(css(".tell h3"))
+}
+
 // Returns the players of each session that goes ahead, in the order that those were added.
 pub fn seats(tab: BrowserTab) -> List<Text> {
   tab.click(role(:tab, "Tables"))
@@ -72,29 +142,30 @@ pub fn seats(tab: BrowserTab) -> List<Text> {
     .map(it => it.replace(" (new)", "").replace(" 1 spare", ""))
 }
 
-pub fn click_all(tab: BrowserTab, view: Str, targets: [Text]) {
-  tab.click(role(:tab, view))
-  for target in targets { tab.click(target) }
-}
-
-pub fn set_leaving_time(tab: BrowserTab, name: Str, time: Str) {
-  click_all(tab, "People", ["Edit {name}"])
-  tab.type("Leaves", time)
-  tab.click("Save")
-}
-
-pub fn switch_away(tab: BrowserTab, name: Str) {
-  click_all(tab, "People", ["Edit {name}", "Away this meeting", "Save"])
-}
-
-pub fn add_person(tab: BrowserTab, name: Str) {
-  click_all(tab, "People", ["Add people"])
-  tab.type("Names", name)
-  tab.click("Add them")
-}
-
 // Returns what the card of each session that can't fill says, in the order that those were added.
 pub fn reasons(tab: BrowserTab) -> List<Text> {
   tab.click(role(:tab, "Tables"))
   tab.texts(css(".why")).map(it => it.replace("Can't fill. ", ""))
+}
+
+pub fn lock_count(tab: BrowserTab) -> Int {
+  tab.click(role(:tab, "Tables"))
+  tab.count(css("[aria-label='Seats locked']"))
+}
+
+// Returns each designer's balance, as it's written.
+pub fn balances(tab: BrowserTab) -> List<Text> {
+  tab.click(role(:tab, "Tables"))
+  tab.texts(css(".net")).map(it => it.replace(" min", ""))
+}
+
+pub fn carried(tab: BrowserTab) -> List<Text> {
+  tab.click(role(:tab, "Tables"))
+  tab.texts(css(".carried")).map(it => it.replace(" carried over", ""))
+}
+
+// Returns the marks beside the balances, each as in "Ann up 75".
+pub fn marks(tab: BrowserTab) -> List<Text> {
+  tab.click(role(:tab, "Tables"))
+  tab.texts(css(".who:has(.shift) :is(.name, .shift)")).chunks(2).map(it => it.join(" "))
 }

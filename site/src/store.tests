@@ -1,6 +1,6 @@
 import json
-import test_tabs { css, role }
-import ./pages { locked_day, open_day, saved_day }
+import test_tabs { css }
+import ./pages { away_switch, click_all, locked_day, open_day, saved_day }
 
 with test_tabs
 
@@ -13,7 +13,7 @@ const questions: List<(Text, List<Text>, Text)> = [
   ("People", ["Edit Ann", "Remove"], "Remove anyway"),
   ("Games", ["Edit Azure", "Remove"], "Remove anyway"),
   ("People", ["Edit Di", "Remove"], "Remove anyway"),
-  ("People", ["Edit Di", "Away this meeting", "Save"], "Save anyway"),
+  ("People", ["Edit Di", away_switch, "Save"], "Save anyway"),
 ]
 
 test "a yes changes the day that was asked about, and never one that another tab saved since" {
@@ -21,8 +21,7 @@ test "a yes changes the day that was asked about, and never one that another tab
   (view, clicks, yes) = questions[each(0..questions.size)]
   is_overtaken = each(false, true)
   tab = open_day(locked_day())
-  tab.click(role(:tab, view))
-  for target in clicks { tab.click(target) }
+  click_all(tab, view, clicks)
 
   // This has the same ids as the locked day, for other people, games and tables.
   var theirs = sample.sample_day()

@@ -1,19 +1,14 @@
-import test_tabs { BrowserTab, css, open_tab, role }
-import ../pages { has_total, open_day, saved_day, small_day, times }
+import test_tabs { css, open_tab, role }
+import ../pages { add_person, choose, drop_file, has_total, open_day, open_editor, open_file }
+import ../pages { plan_next_meeting, save_to_file, saved_day, small_day, start_empty_day, times }
 import ../rules/day { PersonId }
 import ../rules/fixtures { at, book, next_meeting, room }
 
 with test_tabs
 
-fn choose(tab: BrowserTab, item: Str) {
-  tab.click("Day")
-  tab.click(item)
-}
-
 test "at the next meeting, nobody is new to a game that they played at this one" {
   tab = open_day(small_day())
-  choose(tab, "Plan the next meeting…")
-  tab.click("Replace it")
+  plan_next_meeting(tab)
   expect times(tab) == []
   tab.click(role(:tab, "Games"))
   expect tab.texts(css("header + .crowd h3")) == [3, 2, 0].map(count => "Played it before: {count}")
@@ -21,10 +16,8 @@ test "at the next meeting, nobody is new to a game that they played at this one"
 
 test "nor is the one who ran it, when a co-designer brings it in their place" {
   tab = open_day(small_day())
-  choose(tab, "Plan the next meeting…")
-  tab.click("Replace it")
-  tab.click(role(:tab, "Games"))
-  tab.click("Edit Azure")
+  plan_next_meeting(tab)
+  open_editor(tab, "Games", "Azure")
   tab.type("Designer", "Bo")
   tab.click("Save")
   expect tab.texts(css(".crowd h3"))[..3]
@@ -52,15 +45,11 @@ test "carried minutes can be cleared, even if all came out even, or their owners
 
 test "a saved file brings the day back, and any other file changes nothing" {
   tab = open_day(small_day())
-  choose(tab, "Save to a file")
-  tab.add_file("day.json", "application/json", tab.downloads()[0].body)
-  tab.add_file("other.json", "application/json", `{"title":"A recipe"}`.bytes)
-  choose(tab, "Start an empty day…")
-  tab.click("Replace it")
-  choose(tab, "Open a file…")
-  tab.drop_files(css(".drop-zone"), ["other.json"])
+  file = save_to_file(tab)
+  start_empty_day(tab)
+  open_file(tab, `{"title":"A recipe"}`.bytes)
   expect tab.is_visible("That isn't a day that this page saved.")
-  tab.drop_files(css(".drop-zone"), ["day.json"])
+  drop_file(tab, file)
   expect times(tab) == ["10:00–11:15", "12:00–12:45", "15:00–16:15"]
 }
 
@@ -78,8 +67,7 @@ test "a dialog closes if another tab replaces the day" {
   first = open_day(small_day())
   first.click("Comet at 15:00, Table 2")
   second = open_tab("/")
-  choose(second, "Start an empty day…")
-  second.click("Replace it")
+  start_empty_day(second)
   expect first.is_visible("Another tab changed this day, so your edit was closed.")
   expect first.is_visible("Set up your day")
 }
@@ -88,10 +76,7 @@ test "planning the next meeting doesn't lose someone whom another tab has just a
   first = open_day(small_day())
   choose(first, "Plan the next meeting…")
   second = open_tab("/")
-  second.click(role(:tab, "People"))
-  second.click("Add people")
-  second.type("Names", "Zed")
-  second.click("Add them")
+  add_person(second, "Zed")
   expect first.count(css("dialog")) == 0
   expect first.is_visible("Another tab changed this day, so your edit was closed.")
   expect second.is_visible("Edit Zed")

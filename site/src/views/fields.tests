@@ -1,6 +1,7 @@
 import random
-import test_tabs { BrowserTab, css, role }
-import ../pages { has_total, locked_day, open_day, saved_day }
+import test_tabs { BrowserTab, css }
+import ../pages { away_switch, click_all, has_total, locked_day, open_day, open_editor, saved_day }
+import ../pages { set_leaving_time }
 import ../rules/day { Audience }
 import ../rules/drawn_days { club }
 import ../rules/fixtures { at, book, people, set_hours }
@@ -10,11 +11,6 @@ with test_tabs
 
 const forgotten = "If it has been played, that will be forgotten."
 const all_three = "Azure at 10:00 is locked, and would lose Bo, Cy and Di. {forgotten}"
-
-fn open_editor(tab: BrowserTab, view: Str, name: Str) {
-  tab.click(role(:tab, view))
-  tab.click("Edit {name}")
-}
 
 fn question(tab: BrowserTab) -> Text { tab.texts(css("dialog:not(:has(input)) p")).join("") }
 
@@ -37,17 +33,11 @@ test "removing someone who has played at a locked session asks first, and is one
   expect has_total(tab, 375) and tab.is_disabled("Undo")
 }
 
-fn have_di_leave_at(tab: BrowserTab, time: Str) {
-  open_editor(tab, "People", "Di")
-  tab.type("Leaves", time)
-  tab.click("Save")
-}
-
 test "an earlier leaving time is asked about only if it's before the locked session ends" {
   tab = open_day(locked_day())
-  have_di_leave_at(tab, "12:00")
+  set_leaving_time(tab, "Di", "12:00")
   expect tab.count(css("dialog")) == 0 and has_total(tab, 375)
-  have_di_leave_at(tab, "11:00")
+  set_leaving_time(tab, "Di", "11:00")
   expect question(tab) == all_three
 
   // The dialog is still there, with what was typed.
@@ -59,7 +49,7 @@ test "an earlier leaving time is asked about only if it's before the locked sess
 
 test "if the others can go ahead, only the one who leaves is named" {
   tab = open_day(locked_day(fewest: 2))
-  have_di_leave_at(tab, "11:00")
+  set_leaving_time(tab, "Di", "11:00")
   expect question(tab) == "Azure at 10:00 is locked, and would lose Di. {forgotten}"
   tab.click("Save anyway")
   expect has_total(tab, 300)
@@ -95,7 +85,7 @@ test "a later lock that needs the lost lesson is named too" {
   var later = copy day.session(book(edit day, 0, at(12), (1, 1), audience: :experienced))
   later.lock(people([1]))
   tab = open_day(day.with_sessions([later]))
-  have_di_leave_at(tab, "11:00")
+  set_leaving_time(tab, "Di", "11:00")
   expect question(tab)
     == "Azure at 10:00 is locked, and would lose Bo, Cy and Di. Azure at 12:00 is locked, and would lose Bo. If they have been played, that will be forgotten."
 }
@@ -152,17 +142,14 @@ fn attempt(tab: BrowserTab, day: Day, change: Change, edit rng: random.Rng) {
     :teach_longer | :pass_game_on | :add_past_player | :remove_game =>
       open_editor(tab, "Games", game.title)
     :rename_table | :remove_table => open_editor(tab, "Tables", "Table {rng.below(3)}")
-    :add_person => {
-      tab.click(role(:tab, "People"))
-      tab.click("Add people")
-    }
+    :add_person => click_all(tab, "People", ["Add people"])
   }
 
   match change {
     :remove_person | :remove_game | :remove_table => return tab.click("Remove")
     :arrive_late => tab.type("Arrives", "13:15")
     :leave_early => tab.type("Leaves", "13:15")
-    :go_away => tab.click("Away this meeting")
+    :go_away => tab.click(away_switch)
     :add_person => tab.type("Names", "Zed")
     :teach_longer => tab.type("Time to teach", "1 h")
     :pass_game_on => tab.type("Designer", name)

@@ -1,17 +1,9 @@
-import test_tabs { BrowserTab, css, role }
-import ../pages { has_total, locked_day, open_day, saved_day, times }
+import test_tabs { css, role }
+import ../pages { away_switch, has_total, locked_day, open_day, open_editor, plan_next_meeting }
+import ../pages { saved_day, switch_away, times }
 import ../rules/fixtures { at, book, room, set_known_by }
 
 with test_tabs
-
-const away = "Away this meeting"
-
-fn switch_away(tab: BrowserTab, name: Str) {
-  tab.click(role(:tab, "People"))
-  tab.click("Edit {name}")
-  tab.click(away)
-  tab.click("Save")
-}
 
 test "someone who misses a meeting still knows their games at the next" {
   var day = room(4, games: 1)
@@ -25,11 +17,10 @@ test "someone who misses a meeting still knows their games at the next" {
   tab.click(role(:tab, "Handouts"))
   expect tab.texts(css("article h2")) == ["Ann", "Cy", "Di"]
 
-  for target in ["Day", "Plan the next meeting…", "Replace it"] { tab.click(target) }
-  tab.click(role(:tab, "People"))
-  tab.click("Edit Bo")
-  expect tab.is_checked(away)
-  tab.click(away)
+  plan_next_meeting(tab)
+  open_editor(tab, "People", "Bo")
+  expect tab.is_checked(away_switch)
+  tab.click(away_switch)
   tab.click("Save")
 
   tab.click(role(:tab, "Tables"))

@@ -1,18 +1,16 @@
 import test_tabs { BrowserTab, css, open_tab, role }
-import ../pages { open_day, small_day }
+import ../pages { add_person, lock_switch, open_day, open_editor, small_day, switch_lock }
 import ../rules/clock
-import ../rules/day { Session }
 import ../rules/fixtures { at, book, people, room, set_hours }
 
 with test_tabs
-
-const lock = "Lock it, and all sessions that start before it ends"
 
 test "someone who's left out loses their seat, until that's pressed again" {
   tab = open_day(small_day())
   tab.click("Azure at 10:00, Table 0")
   tab.click("Leave out Cy")
-  expect tab.texts(css(".note")) == ["Free", "Left out", "Free"] and not tab.is_disabled(lock)
+  expect tab.texts(css(".note")) == ["Free", "Left out", "Free"]
+    and not tab.is_disabled(lock_switch)
   tab.click("Leave out Cy")
   expect tab.texts(css(".note")) == List.filled(3, "Seated, new to it")
 }
@@ -32,19 +30,17 @@ test "they're still asked for once the session has been locked and unlocked" {
   tab.click("Azure at 10:00, Table 0")
   tab.type("Most players", "1")
   tab.click("Ask for Di")
-  tab.click(lock)
+  tab.click(lock_switch)
   tab.click("Save")
   tab.reload()
   tab.click("Azure at 10:00, Table 0")
-  tab.click(lock)
+  tab.click(lock_switch)
   expect tab.texts(css(".note")) == ["Free", "Free", "Seated, new to it"]
 }
 
 test "a locked table keeps its players, even from a first-impression test" {
   tab = open_day(small_day())
-  tab.click("Bramble at 12:00, Table 1")
-  tab.click(lock)
-  tab.click("Save")
+  switch_lock(tab, "Bramble at 12:00, Table 1")
   tab.click("Comet at 15:00, Table 2")
   tab.type("Starts", "12:00")
   expect tab.texts(css(".outcome p")) == ["Cy is needed at Bramble, 12:00–12:45."]
@@ -57,7 +53,7 @@ test "a lock takes in the sessions that start before it ends, unless it's turned
   tab = open_day(day)
   for (clicks, locks) in [(2, 0), (1, 3)] {
     tab.click("Azure at 13:00, Table 0")
-    for _ in 0..clicks { tab.click(lock) }
+    for _ in 0..clicks { tab.click(lock_switch) }
     tab.click("Save")
     expect tab.count(css("[aria-label='Seats locked']")) == locks
   }
@@ -81,7 +77,7 @@ fn locked_titles(tab: BrowserTab) -> List<Text> {
 test "a session that's locked and then moved to the morning doesn't lock the noon table" {
   tab = open_three_sessions()
   tab.click("Comet at 14:00, Table 2")
-  tab.click(lock)
+  tab.click(lock_switch)
   tab.type("Starts", "10:00")
   tab.click("Save")
   expect locked_titles(tab) == ["Azure", "Comet"]
@@ -93,10 +89,10 @@ test "whenever the switch is pressed, just those that start before the saved end
   is_pressed_first = each(true, false)
   tab = open_three_sessions()
   tab.click("Azure at 10:00, Table 0")
-  if is_pressed_first { tab.click(lock) }
+  if is_pressed_first { tab.click(lock_switch) }
   tab.type("Starts", clock.time_label(start))
   tab.type("Playing time", clock.length_label(length))
-  if not is_pressed_first { tab.click(lock) }
+  if not is_pressed_first { tab.click(lock_switch) }
   tab.click("Save")
 
   // Azure takes a quarter of an hour to teach.
@@ -106,9 +102,7 @@ test "whenever the switch is pressed, just those that start before the saved end
 
 test "locking a session that has been played leaves the morning's players where they sat" {
   tab = open_tab("/")
-  tab.click("Moth & Flame at 11:30, Corner booth")
-  tab.click(lock)
-  tab.click("Save")
+  switch_lock(tab, "Moth & Flame at 11:30, Corner booth")
 
   // These are the players of Lantern Market, Iron Orchard and Tidepool, as on a first visit.
   expect tab.texts(css(".session-card .token.new"))[..6]
@@ -122,12 +116,9 @@ test "someone who was locked in is seated again once their hours are put right" 
   book(edit day, 0, at(13), (1, 1), audience: :experienced)
   set_hours(edit day, 3, at(11), at(12))
   tab = open_day(day.with_sessions([morning]))
-  tab.click("Azure at 13:00, Table 0")
-  tab.click(lock)
-  tab.click("Save")
+  switch_lock(tab, "Azure at 13:00, Table 0")
 
-  tab.click(role(:tab, "People"))
-  tab.click("Edit Di")
+  open_editor(tab, "People", "Di")
   tab.type("Arrives", "10:00")
   tab.click("Save")
   tab.click(role(:tab, "Tables"))
@@ -150,10 +141,7 @@ test "a session that's short while people are free says where its designer is pl
 
 test "Undo can't take a person away while a dialog is asking for them" {
   tab = open_day(small_day())
-  tab.click(role(:tab, "People"))
-  tab.click("Add people")
-  tab.type("Names", "Zed")
-  tab.click("Add them")
+  add_person(tab, "Zed")
   tab.click(role(:tab, "Tables"))
   tab.click("Comet at 15:00, Table 2")
   tab.click("Ask for Zed")
