@@ -1,14 +1,115 @@
-// What a lock does to the sessions that can't fill, from end to end.
-import test_tabs { BrowserTab, css, wait }
-import ./pages { add_person, click_all, has_total, lock_count, lock_switch, open_day }
-import ./pages { plan_next_meeting, reasons, seats, set_leaving_time, switch_lock }
-import ./rules/day { Audience }
-import ./rules/fixtures { at, book, empty_morning, one_table, room }
+// What the host does with locks, from end to end.
+import test_tabs { BrowserTab, css, open_tab, role, wait }
+import ./pages { add_person, click_all, has_total, lock_count, lock_switch, open_day, open_editor }
+import ./pages { plan_next_meeting, reasons, seats, set_leaving_time, small_day, switch_lock }
+import ./rules/clock
+import ./rules/day { Audience, Session }
+import ./rules/fixtures { at, book, empty_morning, one_table, people, room, set_hours }
 
 with test_tabs
 
 const no_players = "It's locked with no players."
 const morning = "Azure at 10:00, Table 0"
+
+test "someone who was asked for still is, once the session has been locked and unlocked" {
+  tab = open_day(small_day())
+  tab.click("Azure at 10:00, Table 0")
+  tab.type("Most players", "1")
+  tab.click("Ask for Di")
+  tab.click(lock_switch)
+  tab.click("Save")
+  tab.reload()
+  tab.click("Azure at 10:00, Table 0")
+  tab.click(lock_switch)
+  expect tab.texts(css(".note")) == ["Free", "Free", "Seated, new to it"]
+}
+
+test "a locked table keeps its players, even from a first-impression test" {
+  tab = open_day(small_day())
+  switch_lock(tab, "Bramble at 12:00, Table 1")
+  tab.click("Comet at 15:00, Table 2")
+  tab.type("Starts", "12:00")
+  expect tab.texts(css(".outcome p")) == ["Cy is needed at Bramble, 12:00–12:45."]
+}
+
+test "a lock takes in the sessions that start before it ends, unless it's turned off again" {
+  var day = small_day()
+  book(edit day, 0, at(13), (2, 2), audience: :experienced)
+  book(edit day, 1, at(14), (1, 1))
+  tab = open_day(day)
+  for (clicks, locks) in [(2, 0), (1, 3)] {
+    tab.click("Azure at 13:00, Table 0")
+    for _ in 0..clicks { tab.click(lock_switch) }
+    tab.click("Save")
+    expect lock_count(tab) == locks
+  }
+}
+
+// Each game has a session for one, at 10:00, 12:00 and 14:00, and there are guests enough.
+fn open_three_sessions() -> BrowserTab {
+  var day = room(9)
+  for game in 0..3 {
+    id = book(edit day, game, at(10 + 2 * game), (1, 1))
+    day.put_session(Session { ..day.session(id), asked_for: people([3 + game]) })
+  }
+
+  open_day(day)
+}
+
+fn locked_titles(tab: BrowserTab) -> List<Text> {
+  tab.texts(css(".session-card:has([aria-label='Seats locked']) .title"))
+}
+
+test "a session that's locked and then moved to the morning doesn't lock the noon table" {
+  tab = open_three_sessions()
+  tab.click("Comet at 14:00, Table 2")
+  tab.click(lock_switch)
+  tab.type("Starts", "10:00")
+  tab.click("Save")
+  expect locked_titles(tab) == ["Azure", "Comet"]
+}
+
+test "whenever the switch is pressed, just those that start before the saved end are locked" {
+  set_time_limit(3m)
+  (start, length) = (each(at(10, minute: 45), at(11), at(12), at(15)), each(60, 120))
+  is_pressed_first = each(true, false)
+  tab = open_three_sessions()
+  tab.click("Azure at 10:00, Table 0")
+  if is_pressed_first { tab.click(lock_switch) }
+  tab.type("Starts", clock.time_label(start))
+  tab.type("Playing time", clock.length_label(length))
+  if not is_pressed_first { tab.click(lock_switch) }
+  tab.click("Save")
+
+  // Azure takes a quarter of an hour to teach.
+  begun = [("Bramble", at(12)), ("Comet", at(14))].filter(it => it.1 < start + 15 + length)
+  expect locked_titles(tab) == (["Azure"] + begun.map(it => it.0)).map(it => "{it}")
+}
+
+test "locking a session that has been played leaves the morning's players where they sat" {
+  tab = open_tab("/")
+  switch_lock(tab, "Moth & Flame at 11:30, Corner booth")
+
+  // These are the players of Lantern Market, Iron Orchard and Tidepool, as on a first visit.
+  expect tab.texts(css(".session-card .token.new"))[..6]
+    == ["Wen", "Felix", "Sam", "Omar", "Theo", "Bea"].map(name => "{name} (new)")
+}
+
+test "someone who was locked in is seated again once their hours are put right" {
+  var day = room(4, games: 1)
+  var first = copy day.session(book(edit day, 0, at(10), (1, 3)))
+  first.lock(people([1, 3]))
+  book(edit day, 0, at(13), (1, 1), audience: :experienced)
+  set_hours(edit day, 3, at(11), at(12))
+  tab = open_day(day.with_sessions([first]))
+  switch_lock(tab, "Azure at 13:00, Table 0")
+
+  open_editor(tab, "People", "Di")
+  tab.type("Arrives", "10:00")
+  tab.click("Save")
+  tab.click(role(:tab, "Tables"))
+  expect tab.texts(css(".session-card .token.new")) == ["Bo (new)", "Di (new)"]
+}
 
 // Cy is asked for in the morning. The afternoon is locked, and then Di is added.
 fn open_locked_day() -> BrowserTab {
@@ -40,7 +141,7 @@ test "a morning that couldn't fill stays empty once the day is locked, and carri
   expect seats(tab) == ["Bo Cy Di"]
 }
 
-test "unlocking it gives back its requests, and lets it fill" {
+test "unlocking a session that couldn't fill gives back its requests, and lets it fill" {
   tab = open_locked_day()
   click_all(tab, "Tables", [morning])
   expect tab.texts(css(".outcome p")) == [no_players]
@@ -73,7 +174,7 @@ test "those whom a later test no longer needs aren't seated in a morning that's 
   expect reasons(tab) == [no_players, "Needs 2 newcomers, and has only 1."]
 }
 
-test "its lock goes by the end on its card, which has teaching time unless all have to know it" {
+test "an unfilled session's lock goes by its card, which has teaching time unless all must know it" {
   (audience, locks) = each((Audience.anyone, 2), (Audience.experienced, 1))
   var day = room(3)
   book(edit day, 0, at(10), (3, 3), audience: audience)

@@ -8,6 +8,8 @@ import ./fixtures { at, book, hand_out, people, room, saved_with, set_away, set_
 import ./fixtures { set_known_by }
 import ./schedule { Schedule }
 
+pub type Headcount = Int where 3 <= it <= 14
+
 pub fn seeds(count: Int) -> List<u64> { List.filled_by(count, seed => u64(seed)) }
 
 // Over half of the people come late or leave early, the games take 10 to 30 minutes to teach, and a

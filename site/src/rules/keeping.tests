@@ -1,8 +1,8 @@
 import json
 import random
 import ./cards
-import ./checks { Seat, can_all_fill, can_be_locked, has_a_false_reason, is_accepted }
-import ./checks { is_worse_with_a_past, members, missed_a_seating, missed_a_wish, wishes }
+import ./checks { Seat, can_all_fill, has_a_false_reason, is_accepted, is_worse_with_a_past }
+import ./checks { members, missed_a_seating, missed_a_wish, wishes }
 import ./day { Day, Game, GameId, Person, PersonId, Session, SessionId }
 import ./drawn_days { convention, crowded_day, handed_out_and_changed, handed_out_early, odd_day }
 import ./drawn_days { roomy, seeds, small_changed_days, small_days_with_latecomers, usual_day }
@@ -544,12 +544,6 @@ test "so it is at a convention, even when a third of the people go home" {
   for person in 40..60 { set_away(edit day, person) }
   expect_sound_seats(day)
   expect is_unchanged_by_handing_out(day)
-}
-
-test "while cards are out, locking a session still changes nothing that has been played" {
-  set_time_limit(5m)
-  expect seeds(300).filter(it => not small_changed_days(it).all(can_be_locked)) == []
-  expect seeds(30).all(it => can_be_locked(handed_out_and_changed(usual_day(it), it)))
 }
 
 fn seats_within(day: Day, step_limit: Int) -> Schedule {

@@ -1,10 +1,128 @@
-// Locks each session of many days, and then changes the rest of the day.
+// What a lock takes in and keeps. ../locking.tests has the same from the host's side.
 import random
+import ./checks { can_be_locked }
 import ./day { PersonId }
-import ./drawn_days { crowded_day, handed_out_and_changed, odd_day, seeds, upset, with_absences }
-import ./drawn_days { with_wishes }
-import ./fixtures { at, players, set_hours }
+import ./drawn_days { Headcount, crowded_day, handed_out_and_changed, odd_day, seeds }
+import ./drawn_days { small_changed_days, upset, usual_day, with_absences, with_wishes }
+import ./fixtures { at, book, people, players, room, seating, send_home, set_away, set_hours }
+import ./fixtures { set_known_by }
 import ./plan { Plan }
+
+test "a locked session chooses first, even if its players learn the game at one that isn't" {
+  var day = room(5)
+  book(edit day, 0, at(10), (1, 1))
+  var locked = copy day.session(book(edit day, 0, at(14), (each(1, 2), 2), audience: :experienced))
+  set_known_by(edit day, 0, [3])
+  locked.lock(people([3, 4]))
+
+  // Only Ed could fill this, and he's locked in.
+  book(edit day, 1, at(14), (1, 1), audience: :newcomers)
+  set_known_by(edit day, 1, [2, 3])
+  expect seating(day.with_sessions([locked])) == [[4], [3, 4], []]
+}
+
+test "a session that wins a locked one no player waits for its turn" {
+  var day = room(5)
+  send_home(edit day, [4])
+  book(edit day, 0, at(10), (1, 1))
+  book(edit day, 1, at(10), (1, 1), audience: :newcomers, table: 0)
+  var locked = copy day.session(book(edit day, 0, at(14), (1, 2)))
+  locked.lock(people([3, 4]))
+  expect seating(day.with_sessions([locked])) is [[], [_], [3]]
+}
+
+test "a lock that can't be kept whole doesn't take a player from one that can" {
+  var day = room(5)
+  var overfull = copy day.session(book(edit day, 0, at(10), (1, 1)))
+  var whole = copy day.session(book(edit day, 1, at(10, minute: 30), (1, 1)))
+  overfull.lock(people([3, 4]))
+  whole.lock(people([3]))
+  expect seating(day.with_sessions([overfull, whole])) == [[4], [3]]
+}
+
+test "of two locked sessions that need the same player, the earlier has them" {
+  var day = room(5)
+  var later = copy day.session(book(edit day, 1, at(10, minute: 30), (1, 2)))
+  var earlier = copy day.session(book(edit day, 0, at(10), (1, 1)))
+  later.lock(people([3, 4]))
+  earlier.lock(people([3]))
+  expect seating(day.with_sessions([earlier, later])) == [[3], [4]]
+}
+
+test "of two locks that clash, the later wins while the earlier needs a lesson that isn't locked" {
+  var day = room(5)
+  var lesson = copy day.session(book(edit day, 0, at(10), (1, 1)))
+  var earlier = copy day.session(book(edit day, 0, at(13), (1, 1), audience: :experienced))
+  var later = copy day.session(book(edit day, 1, at(13, minute: 30), (1, 1)))
+  lesson.lock(people([3]))
+  earlier.lock(people([3]))
+  later.lock(people([3]))
+  expect seating(day.with_sessions([earlier, later])) is [[_], [], [3]]
+  expect seating(day.with_sessions([lesson, earlier, later])) == [[3], [3], []]
+}
+
+test "someone who's away stays in a lock that a later one takes in, though their seat is taken" {
+  var day = room(4, games: 1)
+  var morning = copy day.session(book(edit day, 0, at(10), (2, 2)))
+  morning.lock(people([1, 2, 3]))
+  var later = copy day.session(book(edit day, 0, at(14), (1, 1)))
+  later.lock(people([2]))
+  set_away(edit day, 1)
+  saved = Plan.of(day.with_sessions([morning])).with_lock(later)
+  expect saved.session(morning.id).asked_for == people([2, 3, 1])
+}
+
+test "a locked morning stays as it is when the afternoon goes" (seed: u64, headcount: Headcount) {
+  var day = crowded_day(seed, headcount, 10)
+  morning = Plan.of(day).schedule.sittings.filter(sitting => sitting.span.start < at(12))
+  for sitting in morning {
+    var session = copy sitting.session
+    session.lock(sitting.players)
+    day.put_session(session)
+  }
+
+  for session in day.sessions_in_order() {
+    if session.start < at(12) { continue }
+    day.remove_session(session.id)
+    schedule = Plan.of(day).schedule
+    for sitting in morning {
+      expect schedule.sitting(sitting.session.id)?.players == sitting.players
+    }
+  }
+}
+
+test "locking a session changes nothing that has been played" (seed: u64, headcount: Headcount) {
+  expect can_be_locked(crowded_day(seed, headcount, 10))
+  expect can_be_locked(odd_day(seed, headcount, 10))
+  expect can_be_locked(usual_day(seed))
+}
+
+test "locking changes nothing that has been played, on days that already have wishes and locks" {
+  set_time_limit(5m)
+  expect seeds(2000).filter(it => not can_be_locked(with_wishes(odd_day(it, 6, 5), it))) == []
+  expect seeds(600).filter(it => not can_be_locked(with_wishes(crowded_day(it, 8, 10), it))) == []
+}
+
+test "locking changes nothing that has been played, on days when someone is away" {
+  set_time_limit(5m)
+  expect seeds(1000)
+      .filter(it => not can_be_locked(with_absences(with_wishes(odd_day(it, 6, 5), it), it)))
+    == []
+  expect seeds(600)
+      .filter(it => not can_be_locked(with_absences(with_wishes(crowded_day(it, 8, 10), it), it)))
+    == []
+}
+
+test "locking changes nothing that has been played, where another locked table has to teach first" {
+  seed: u64 = each(11257, 14444, 18915)
+  expect can_be_locked(with_wishes(crowded_day(seed, 8, 10), seed))
+}
+
+test "while cards are out, locking a session still changes nothing that has been played" {
+  set_time_limit(5m)
+  expect seeds(300).filter(it => not small_changed_days(it).all(can_be_locked)) == []
+  expect seeds(30).all(it => can_be_locked(handed_out_and_changed(usual_day(it), it)))
+}
 
 fn days(seed: u64) -> List<Day> {
   [crowded_day(seed, 6, 6), odd_day(seed, 6, 5)].flat_map(day => {
@@ -55,7 +173,7 @@ test "on 1,200 days, no later change seats anyone new at a session that a lock t
   }
 }
 
-test "nor does it on a day from any other seed" (seed: u64) {
+test "on a day from any seed, no later change seats anyone new where a lock took in" (seed: u64) {
   set_time_limit(5m)
   for day in days(seed) { expect_the_past_to_stay(day, seed) }
 }

@@ -1,5 +1,5 @@
 import ./fixtures { at, book, day_that_needs_ed_taught, one_table, owing, people, players, room }
-import ./fixtures { seating, send_home, set_away, set_hours, set_known_by }
+import ./fixtures { seating, send_home, set_hours, set_known_by }
 import ./wording
 
 test "a morning table leaves the newcomers whom the afternoon's first-impression test needs" {
@@ -257,70 +257,6 @@ test "after reseating, a first-impression test still has the first pick of the s
   book(edit day, 0, at(12), (1, 2), audience: :newcomers)
   book(edit day, 1, at(14), (3, 5), audience: :experienced)
   expect seating(day).map(it => it.size) == [2, 2, 3]
-}
-
-test "a locked session chooses first, even if its players learn the game at one that isn't" {
-  var day = room(5)
-  book(edit day, 0, at(10), (1, 1))
-  var locked = copy day.session(book(edit day, 0, at(14), (each(1, 2), 2), audience: :experienced))
-  set_known_by(edit day, 0, [3])
-  locked.lock(people([3, 4]))
-
-  // Only Ed could fill this, and he's locked in.
-  book(edit day, 1, at(14), (1, 1), audience: :newcomers)
-  set_known_by(edit day, 1, [2, 3])
-  expect seating(day.with_sessions([locked])) == [[4], [3, 4], []]
-}
-
-test "a session that wins a locked one no player waits for its turn" {
-  var day = room(5)
-  send_home(edit day, [4])
-  book(edit day, 0, at(10), (1, 1))
-  book(edit day, 1, at(10), (1, 1), audience: :newcomers, table: 0)
-  var locked = copy day.session(book(edit day, 0, at(14), (1, 2)))
-  locked.lock(people([3, 4]))
-  expect seating(day.with_sessions([locked])) is [[], [_], [3]]
-}
-
-test "a lock that can't be kept whole doesn't take a player from one that can" {
-  var day = room(5)
-  var overfull = copy day.session(book(edit day, 0, at(10), (1, 1)))
-  var whole = copy day.session(book(edit day, 1, at(10, minute: 30), (1, 1)))
-  overfull.lock(people([3, 4]))
-  whole.lock(people([3]))
-  expect seating(day.with_sessions([overfull, whole])) == [[4], [3]]
-}
-
-test "of two locked sessions that need the same player, the earlier has them" {
-  var day = room(5)
-  var later = copy day.session(book(edit day, 1, at(10, minute: 30), (1, 2)))
-  var earlier = copy day.session(book(edit day, 0, at(10), (1, 1)))
-  later.lock(people([3, 4]))
-  earlier.lock(people([3]))
-  expect seating(day.with_sessions([earlier, later])) == [[3], [4]]
-}
-
-test "but while the earlier needs a lesson that isn't locked, the later has them" {
-  var day = room(5)
-  var lesson = copy day.session(book(edit day, 0, at(10), (1, 1)))
-  var earlier = copy day.session(book(edit day, 0, at(13), (1, 1), audience: :experienced))
-  var later = copy day.session(book(edit day, 1, at(13, minute: 30), (1, 1)))
-  lesson.lock(people([3]))
-  earlier.lock(people([3]))
-  later.lock(people([3]))
-  expect seating(day.with_sessions([earlier, later])) is [[_], [], [3]]
-  expect seating(day.with_sessions([lesson, earlier, later])) == [[3], [3], []]
-}
-
-test "someone who's away stays in a lock that a later one takes in, though their seat is taken" {
-  var day = room(4, games: 1)
-  var morning = copy day.session(book(edit day, 0, at(10), (2, 2)))
-  morning.lock(people([1, 2, 3]))
-  var later = copy day.session(book(edit day, 0, at(14), (1, 1)))
-  later.lock(people([2]))
-  set_away(edit day, 1)
-  saved = Plan.of(day.with_sessions([morning])).with_lock(later)
-  expect saved.session(morning.id).asked_for == people([2, 3, 1])
 }
 
 test "a proposal that drops a locked player is set aside" {

@@ -1,37 +1,18 @@
 // Tries the planner on many days, against the proved Schedule and an exhaustive search.
 import ./checks { can_be_locked, could_fill_another, has_a_false_reason, is_accepted }
 import ./checks { is_worse_with_a_past, missed_a_seating, missed_a_wish, wishes }
-import ./drawn_days { convention, crowded_day, cut_to_a_seating, odd_day, seeds, teaching_day }
-import ./drawn_days { usual_day, with_a_few_wishes, with_a_past, with_absences, with_wishes }
+import ./drawn_days { Headcount, convention, crowded_day, cut_to_a_seating, odd_day, seeds }
+import ./drawn_days { teaching_day, usual_day, with_a_few_wishes, with_a_past, with_absences }
+import ./drawn_days { with_wishes }
 import ./fixtures { at }
 import ./plan { Plan }
 
-type Headcount = Int where 3 <= it <= 14
 type SessionCount = Int where 0 <= it <= 12
 
 test "every proposal keeps the rules" (seed: u64, headcount: Headcount, sessions: SessionCount) {
   for plain in [crowded_day(seed, headcount, sessions), odd_day(seed, headcount, sessions)] {
     expect is_accepted(plain) and is_accepted(with_wishes(plain, seed))
     expect is_accepted(with_absences(with_wishes(plain, seed), seed))
-  }
-}
-
-test "a locked morning stays as it is when the afternoon goes" (seed: u64, headcount: Headcount) {
-  var day = crowded_day(seed, headcount, 10)
-  morning = Plan.of(day).schedule.sittings.filter(sitting => sitting.span.start < at(12))
-  for sitting in morning {
-    var session = copy sitting.session
-    session.lock(sitting.players)
-    day.put_session(session)
-  }
-
-  for session in day.sessions_in_order() {
-    if session.start < at(12) { continue }
-    day.remove_session(session.id)
-    schedule = Plan.of(day).schedule
-    for sitting in morning {
-      expect schedule.sitting(sitting.session.id)?.players == sitting.players
-    }
   }
 }
 
@@ -175,33 +156,6 @@ test "a convention's proposal keeps the rules too, and fills most tables" {
 test "a table that's refilled by way of a lesson isn't refilled again" {
   plain = crowded_day(49895, 14, 16)
   expect is_accepted(plain) and is_accepted(with_wishes(plain, 49895))
-}
-
-test "locking a session changes nothing that has been played" (seed: u64, headcount: Headcount) {
-  expect can_be_locked(crowded_day(seed, headcount, 10))
-  expect can_be_locked(odd_day(seed, headcount, 10))
-  expect can_be_locked(usual_day(seed))
-}
-
-test "nor does it on days that already have wishes and locks" {
-  set_time_limit(5m)
-  expect seeds(2000).filter(it => not can_be_locked(with_wishes(odd_day(it, 6, 5), it))) == []
-  expect seeds(600).filter(it => not can_be_locked(with_wishes(crowded_day(it, 8, 10), it))) == []
-}
-
-test "nor on days when someone is away" {
-  set_time_limit(5m)
-  expect seeds(1000)
-      .filter(it => not can_be_locked(with_absences(with_wishes(odd_day(it, 6, 5), it), it)))
-    == []
-  expect seeds(600)
-      .filter(it => not can_be_locked(with_absences(with_wishes(crowded_day(it, 8, 10), it), it)))
-    == []
-}
-
-test "nor where it needs another locked table to have been taught already" {
-  seed: u64 = each(11257, 14444, 18915)
-  expect can_be_locked(with_wishes(crowded_day(seed, 8, 10), seed))
 }
 
 test "on 4,000 days, the board bears out every reason" {
