@@ -99,8 +99,9 @@ pub fn can_be_locked(day: Day) -> Bool {
   })
 }
 
-// Whether the host would see that this is so, from the session's card and the others on the board.
-fn is_borne_out(plan: Plan, session: Session, shortfall: Shortfall) -> Bool {
+// Whether the session's card and the others on the board bear the reason out. Any count below the
+// fewest passes, so it's quick on a day of any size. shortages.tests has the exact check.
+fn is_plausible(plan: Plan, session: Session, shortfall: Shortfall) -> Bool {
   designer = plan.day().person(plan.day().game(session.game).designer)
   card = plan.span_of(session)
   beside = plan.schedule.sittings.filter(it => it.span.overlaps(card))
@@ -119,7 +120,7 @@ fn is_borne_out(plan: Plan, session: Session, shortfall: Shortfall) -> Bool {
   }
 }
 
-pub fn has_a_false_reason(day: Day) -> Bool {
+pub fn has_an_implausible_reason(day: Day) -> Bool {
   plan = Plan.of(day)
-  plan.shortfalls.any((id, shortfall) => not is_borne_out(plan, day.session(id), shortfall))
+  plan.shortfalls.any((id, shortfall) => not is_plausible(plan, day.session(id), shortfall))
 }

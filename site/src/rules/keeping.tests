@@ -1,7 +1,7 @@
 import json
 import random
 import ./cards
-import ./checks { Seat, can_all_fill, has_a_false_reason, is_accepted, is_worse_with_a_past }
+import ./checks { Seat, can_all_fill, has_an_implausible_reason, is_accepted, is_worse_with_a_past }
 import ./checks { members, missed_a_seating, missed_a_wish, wishes }
 import ./day { Day, Game, GameId, Person, PersonId, Session, SessionId }
 import ./drawn_days { convention, crowded_day, handed_out_and_changed, handed_out_early, odd_day }
@@ -338,7 +338,7 @@ fn faults(day: Day) -> List<Text> {
     ("breaks a rule", not is_accepted(day)),
     ("loses a locked seat", loses_a_locked_seat(schedule)),
     ("misses a seating", missed_a_seating(day)),
-    ("gives a false reason", has_a_false_reason(day)),
+    ("gives an implausible reason", has_an_implausible_reason(day)),
     ("empties a handed-out session", empties_a_handed_out_session(schedule)),
     ("misses a request", missed_a_wish(day)),
     ("costs too much", costs_too_much(plain)),
@@ -523,7 +523,7 @@ test "a designer who's deep in debt has every seat that they could simply take, 
 
 fn expect_sound_seats(day: Day) {
   schedule = Plan.of(day).schedule
-  expect is_accepted(day) and not has_a_false_reason(day)
+  expect is_accepted(day) and not has_an_implausible_reason(day)
   expect not loses_a_locked_seat(schedule) and not loses_a_seat_for_nothing(schedule)
 }
 

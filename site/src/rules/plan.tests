@@ -39,23 +39,6 @@ test "a designer and a scarce player are taken from a table that can replace the
   expect players(plan, first) == people([3, 4]) and players(plan, second) == people([2])
 }
 
-test "each session that can't fill has a reason, and holds nobody" {
-  var day = room(3)
-  full = book(edit day, 0, at(10), (2, 2))
-  same_table = book(edit day, 1, at(11), (1, 1), table: 0)
-  needed_elsewhere = book(edit day, 2, at(11), (1, 1))
-  too_large = book(edit day, 1, at(13), (3, 4))
-  too_tight = book(edit day, 1, at(17), (1, 1))
-  too_late = book(edit day, 2, at(17, minute: 30), (1, 1))
-  plan = Plan.of(day)
-  expect plan.shortfalls.get(same_table) == :table_taken(full)
-  expect plan.shortfalls.get(needed_elsewhere) == :designer_busy(full)
-  expect plan.shortfalls.get(too_large) == :too_few(2)
-  expect plan.shortfalls.get(too_tight) == :no_time_to_teach
-  expect plan.shortfalls.get(too_late) == :designer_away
-  expect plan.unfilled().size == 5 and plan.ledger.totals() == (150, 150)
-}
-
 test "a first-impression test's spare seats are filled before an earlier table's" {
   var day = room(6)
   morning = book(edit day, 0, at(10), (1, 5))

@@ -1,13 +1,40 @@
-// Compares each reason with trying every seating, by a plain model of the rules.
-import ./checks { Seat, members, wishes }
+import ./checks { Seat, has_an_implausible_reason, members, wishes }
 import ./clock { Span }
 import ./day { Day, PersonId, SessionId }
-import ./drawn_days { crowded_day, handed_out_and_changed, odd_day, seeds, teaching_day }
-import ./drawn_days { with_a_few_wishes, with_a_past }
+import ./drawn_days { crowded_day, handed_out_and_changed, odd_day, seeds, teaching_day, usual_day }
+import ./drawn_days { with_a_few_wishes, with_a_past, with_absences, with_wishes }
 import ./fixtures { at, book, people, room, set_hours, set_known_by }
 import ./plan { Plan }
 import ./planner { Shortfall }
 
+test "each session that can't fill has a reason, and holds nobody" {
+  var day = room(3)
+  full = book(edit day, 0, at(10), (2, 2))
+  same_table = book(edit day, 1, at(11), (1, 1), table: 0)
+  needed_elsewhere = book(edit day, 2, at(11), (1, 1))
+  too_large = book(edit day, 1, at(13), (3, 4))
+  too_tight = book(edit day, 1, at(17), (1, 1))
+  too_late = book(edit day, 2, at(17, minute: 30), (1, 1))
+  plan = Plan.of(day)
+  expect plan.shortfalls.get(same_table) == :table_taken(full)
+  expect plan.shortfalls.get(needed_elsewhere) == :designer_busy(full)
+  expect plan.shortfalls.get(too_large) == :too_few(2)
+  expect plan.shortfalls.get(too_tight) == :no_time_to_teach
+  expect plan.shortfalls.get(too_late) == :designer_away
+  expect plan.unfilled().size == 5 and plan.ledger.totals() == (150, 150)
+}
+
+test "a designer who's asked for at another table is needed there, even for its teaching time" {
+  var day = room(5, games: 2)
+  set_known_by(edit day, 0, [1, 3])
+  first = book(edit day, 0, at(10), (2, 3))
+  day.put_session(Session { ..day.session(first), asked_for: people([1]) })
+  second = book(edit day, 1, at(11), (5, 5))
+  expect Plan.of(day).shortfalls.get(second) == :designer_busy(first)
+}
+
+// The rest compare each reason with trying every seating, by a plain model of the rules. It's kept
+// apart from Schedule, so that one slip can't change both.
 data Played { session: Session, players: List<PersonId>, everyone: List<PersonId>, span: Span }
 
 // Returns the table, if it may follow those that are done.
@@ -85,7 +112,8 @@ fn most_players(plan: Plan, session: Session) -> Int {
   0
 }
 
-fn is_true(plan: Plan, session: Session, shortfall: Shortfall) -> Bool {
+// Only these reasons take a search to check. `has_an_implausible_reason` covers the others.
+fn is_exact(plan: Plan, session: Session, shortfall: Shortfall) -> Bool {
   designer = plan.day().game(session.game).designer
   match shortfall {
     :too_few(found) => found == most_players(plan, session)
@@ -100,10 +128,10 @@ fn is_true(plan: Plan, session: Session, shortfall: Shortfall) -> Bool {
   }
 }
 
-fn untrue_reasons(day: Day) -> List<Shortfall> {
+fn inexact_reasons(day: Day) -> List<Shortfall> {
   plan = Plan.of(day)
   plan.shortfalls.keys()
-    .filter(id => not is_true(plan, day.session(id), plan.shortfalls[id]))
+    .filter(id => not is_exact(plan, day.session(id), plan.shortfalls[id]))
     .map(id => plan.shortfalls[id])
 }
 
@@ -131,13 +159,13 @@ fn days(seed: u64) -> List<Day> {
 
 test "on 6,000 small days, each count is exact, and teaching or a designer's seat is rightly blamed" {
   set_time_limit(5m)
-  expect seeds(500).flat_map(seed => days(seed).flat_map(untrue_reasons).map(it => (seed, it)))
+  expect seeds(500).flat_map(seed => days(seed).flat_map(inexact_reasons).map(it => (seed, it)))
     == []
 }
 
-test "so it is on a small day from any other seed" (seed: u64) {
+test "on a small day from any seed, each count is exact, and each blame is right" (seed: u64) {
   set_time_limit(5m)
-  expect days(seed).flat_map(untrue_reasons) == []
+  expect days(seed).flat_map(inexact_reasons) == []
 }
 
 test "on 600 larger days, no count is too high, and teaching is still rightly blamed" {
@@ -156,11 +184,14 @@ test "on 600 larger days, no count is too high, and teaching is still rightly bl
   }
 }
 
-test "a designer who's asked for at another table is needed there, even for its teaching time" {
-  var day = room(5, games: 2)
-  set_known_by(edit day, 0, [1, 3])
-  first = book(edit day, 0, at(10), (2, 3))
-  day.put_session(Session { ..day.session(first), asked_for: people([1]) })
-  second = book(edit day, 1, at(11), (5, 5))
-  expect Plan.of(day).shortfalls.get(second) == :designer_busy(first)
+test "on 4,000 days, the board bears out every reason" {
+  set_time_limit(5m)
+  expect seeds(1000).filter(it => has_an_implausible_reason(odd_day(it, 8, 10))) == []
+  expect seeds(1000)
+      .filter(it => has_an_implausible_reason(with_wishes(crowded_day(it, 8, 10), it)))
+    == []
+  expect seeds(1000).filter(it => has_an_implausible_reason(usual_day(it))) == []
+  expect seeds(1000)
+      .filter(it => has_an_implausible_reason(with_absences(crowded_day(it, 8, 10), it)))
+    == []
 }
