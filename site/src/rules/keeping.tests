@@ -37,7 +37,7 @@ test "a session that's added in place of another has only its fewest players" {
   expect seating(day)[2].size == 1
 }
 
-test "but it has more if another session needs them taught there" {
+test "a session that's added has more than its fewest players, if another needs them taught" {
   var day = hand_out(room(5, games: 1))
   book(edit day, 0, at(10), (1, 4))
   book(edit day, 0, at(14), (3, 4), audience: :experienced)
@@ -162,7 +162,7 @@ test "someone who had no card takes a spare seat, unless teaching them would cha
   expect seating(day) == [[1, 3, 4]]
 }
 
-test "they may be taught, if that brings back the times on the other cards" {
+test "someone who had no card may be taught, if that brings back the times on the other cards" {
   var day = room(3, games: 1)
   set_known_by(edit day, 0, [1])
   book(edit day, 0, at(10), (1, 2))
@@ -172,7 +172,7 @@ test "they may be taught, if that brings back the times on the other cards" {
   expect cards.changes(Plan.of(day).schedule).map(it => it.person.name) == ["Di"]
 }
 
-test "they're saved for a first-impression test that has a spare seat" {
+test "someone who had no card is saved for a first-impression test that has a spare seat" {
   var day = room(3, games: 1)
   book(edit day, 0, at(10), (1, 3))
   book(edit day, 0, at(14), (1, 1), audience: :newcomers)
@@ -355,12 +355,14 @@ test "on 6,000 small days that have changed, no seating is better by the order o
     == []
 }
 
-test "nor is it on a small day from any other seed" (seed: u64) {
+test "on a changed small day from any seed, no seating is better by the order of importance" (
+  seed: u64,
+) {
   set_time_limit(5m)
   expect small_changed_days(seed).flat_map(faults) == []
 }
 
-test "nor is it with minutes carried over" {
+test "with carried minutes, no seating of a changed small day is better by the order of importance" {
   set_time_limit(5m)
   expect seeds(300)
       .filter(seed => small_changed_days(seed).any(it => faults(with_a_past(it, seed)) != []))
@@ -377,7 +379,7 @@ test "on 6,000 days whose cards are out, carried minutes cost nothing that comes
   }) == []
 }
 
-test "the small ones among them are still seated by the order of importance, and can be handed out" {
+test "small days with latecomers and debts keep the order of importance, and can be handed out" {
   set_time_limit(5m)
   expect seeds(300).filter(seed => {
     small_days_with_latecomers(seed)
@@ -455,14 +457,16 @@ test "handing out changes no seat, the first time or any other" (seed: u64) {
   }
 }
 
-test "nor does it with minutes carried over, which then move no seat by changing" (seed: u64) {
+test "handing out changes no seat with minutes carried over, and nor does changing those" (
+  seed: u64,
+) {
   set_time_limit(5m)
   day = with_a_past(usual_day(seed), seed)
   expect is_unchanged_by_handing_out(day)
   expect seating(with_a_past(hand_out(day), seed +% 1)) == seating(day)
 }
 
-test "nor does it where another search would find more, even after a new name or a reload" {
+test "handing out changes no seat where another search would find more, even after a reload" {
   expect is_unchanged_by_handing_out(handed_out_and_changed(usual_day(5438), 5438))
   day = usual_day(each(52, 4042))
   expect is_unchanged_by_handing_out(day)
@@ -537,7 +541,7 @@ test "on a larger day too, the rules and locks are kept, and no seat is lost for
   }
 }
 
-test "so it is at a convention, even when a third of the people go home" {
+test "a convention keeps its rules, locks and handed-out seats, even when a third go home" {
   set_time_limit(5m)
   var day = hand_out(convention())
   expect_sound_seats(handed_out_and_changed(day, 1))

@@ -34,7 +34,7 @@ test "each of the sample day's openings does what it says, when the move is made
   expect_true_openings(sample.sample_day())
 }
 
-test "so does each opening on a day with odd times" {
+test "each opening on a day with odd times does what it says, when the move is made" {
   set_time_limit(5m)
   expect_true_openings(odd_day(u64(each(0..20)), 6, 5))
 }

@@ -113,7 +113,7 @@ test "a seat goes by the carried balance and today's together" {
   expect players(Plan.of(owing(day, [(1, 1 << 56)], to: 2)), id) == people([1])
 }
 
-test "so it does between two who were asked for, and for a seat that needs a lesson" {
+test "a carried debt decides between two who were asked for, and wins a seat that needs a lesson" {
   var day = room(4)
   debtor = each(1, 2)
   id = book(edit day, 0, at(10), (1, 1))

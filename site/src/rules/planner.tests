@@ -21,7 +21,7 @@ test "on 3,000 small, crowded days, what can't fill couldn't have under any seat
   expect seeds(3000).filter(seed => missed_a_seating(crowded_day(seed, 6, 5))) == []
 }
 
-test "nor could it on crowded days where a table has to change several players at once" {
+test "no seating is missed on crowded days where a table has to change several players at once" {
   expect not missed_a_seating(crowded_day(each(5672, 9283, 9563), 6, 5))
 }
 
@@ -30,18 +30,18 @@ test "on 10,000 small teaching days, what can't fill couldn't have under any sea
   expect seeds(10000).filter(seed => missed_a_seating(teaching_day(seed))) == []
 }
 
-test "nor could it once the host has asked for people, left some out or locked them in" {
+test "no seating is missed once the host has asked for people, left some out or locked them in" {
   set_time_limit(5m)
   expect seeds(10000).filter(it => missed_a_seating(with_a_few_wishes(teaching_day(it), it))) == []
 }
 
-test "nor could it on 2,000 small days with odd times, with or without wishes" {
+test "no seating is missed on 2,000 small days with odd times, with or without wishes" {
   set_time_limit(5m)
   expect seeds(2000).filter(it => missed_a_seating(odd_day(it, 6, 5))) == []
   expect seeds(2000).filter(it => missed_a_seating(with_a_few_wishes(odd_day(it, 6, 5), it))) == []
 }
 
-test "nor could it on 2,000 small days when someone is away, and no wish is passed over" {
+test "no seating or request is missed on 2,000 small days when someone is away" {
   set_time_limit(5m)
   for seed in seeds(1000) {
     for plain in [with_a_few_wishes(teaching_day(seed), seed), odd_day(seed, 6, 5)] {
@@ -51,7 +51,7 @@ test "nor could it on 2,000 small days when someone is away, and no wish is pass
   }
 }
 
-test "nor could it on a small day from any other seed" (seed: u64) {
+test "no seating is missed on a small day from any seed" (seed: u64) {
   set_time_limit(5m)
   for day in [teaching_day(seed), crowded_day(seed, 6, 5), odd_day(seed, 6, 5)] {
     expect not missed_a_seating(day) and not missed_a_seating(with_wishes(day, seed))

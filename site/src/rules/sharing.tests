@@ -76,12 +76,12 @@ test "on 8,000 days, nobody holds spare seats that keep them from a first-impres
   expect seeds(500).filter(seed => not days(seed).all(is_sound)) == []
 }
 
-test "nor do they on a day from any other seed" (seed: u64) {
+test "on a day from any seed, no spare seats keep anyone from a first-impression test" (seed: u64) {
   set_time_limit(5m)
   expect days(seed).all(is_sound)
 }
 
-test "nor at a convention" {
+test "at a convention, no spare seats keep anyone from a first-impression test" {
   set_time_limit(5m)
   expect is_sound(convention()) and is_sound(roomy(convention()))
 }

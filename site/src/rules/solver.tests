@@ -18,7 +18,7 @@ fn every_answer() -> List<List<Bool>> {
   })
 }
 
-test "as rules are added, it finds an answer just when trying them all does" (seed: u64) {
+test "as rules are added, a search finds an answer just when trying them all does" (seed: u64) {
   answers = every_answer()
   var rng = random.new(seed), solver = Solver(), rules = List<PlainRule>()
   for _ in 0..fact_count { _ = solver.add_fact(rng.below(2) == 0) }
@@ -39,7 +39,7 @@ test "as rules are added, it finds an answer just when trying them all does" (se
   }
 }
 
-test "it stops when its steps run out, and leaves the guess as it was" {
+test "a search stops when its steps run out, and leaves the guess as it was" {
   var solver = Solver()
   facts = List.filled_by(20, _ => solver.add_fact(false))
   solver.at_least(10, facts)
@@ -55,7 +55,7 @@ test "a fact that always holds outlasts a search that fails" {
   expect solver.solve([], none) and solver.holds[fact]
 }
 
-test "it makes the most of one goal, and then of each next one at no cost to those" (seed: u64) {
+test "maximize makes the most of each goal, at no cost to the earlier ones" (seed: u64) {
   var rng = random.new(seed), solver = Solver(), rules = List<PlainRule>()
   for _ in 0..fact_count { _ = solver.add_fact(rng.below(2) == 0) }
   for _ in 0..6 {
@@ -76,7 +76,7 @@ test "it makes the most of one goal, and then of each next one at no cost to tho
   }
 }
 
-test "it gives up one fact for two, but with no steps it keeps what it had" {
+test "maximize gives up one fact for two, but with no steps it keeps what it had" {
   var solver = Solver()
   facts = [true, false, false].map(guess => solver.add_fact(guess))
   for other in facts[1..] { solver.not_all([facts[0], other]) }

@@ -14,7 +14,7 @@ test "at the next meeting, nobody is new to a game that they played at this one"
   expect tab.texts(css("header + .crowd h3")) == [3, 2, 0].map(count => "Played it before: {count}")
 }
 
-test "nor is the one who ran it, when a co-designer brings it in their place" {
+test "whoever ran a game isn't new to it at the next meeting, when a co-designer brings it" {
   tab = open_day(small_day())
   plan_next_meeting(tab)
   open_editor(tab, "Games", "Azure")

@@ -19,7 +19,7 @@ test "a handout says where to be, when, and in what part" {
   expect tab.texts(css("article:last-child .stop .hint")) == ["Table 0 · new to you"]
 }
 
-test "if everyone is away, it says so" {
+test "Handouts says so if everyone is away" {
   var day = room(1, games: 1)
   set_away(edit day, 0)
   tab = open_day(day)

@@ -24,7 +24,7 @@ test "the list follows a drag, and goes back with it" {
   expect tab.texts(css(".tell h2")) == ["Every card is up to date."]
 }
 
-test "it's still there once the last game is gone, and the board with it" {
+test "the list is still there once the last game is gone, and the board with it" {
   var day = handed_out_day()
   for game in 0..2 { day.remove_game(GameId(game)) }
   expect told(open_day(day))[..4] == [

@@ -13,7 +13,7 @@ test "the nearest time that works is offered, and one click moves the session th
   expect tab.is_visible("8 of 9 seats taken, in 3 sessions. Everyone has a table.")
 }
 
-test "it says so if no move would help" {
+test "the host is told if no move would help" {
   var day = small_day()
   set_known_by(edit day, 2, [3])
   tab = open_day(day)
@@ -50,7 +50,7 @@ test "a move is offered over teaching time that isn't used" {
   expect tab.is_visible("Every table fills") and has_total(tab, 240)
 }
 
-test "and over a session that can't fill, for which there's no move" {
+test "a move is offered over a session that can't fill, and has no move of its own" {
   var day = two_hour_day()
   book(edit day, 0, at(11), (5, 5))
   tab = open_day(day)
@@ -85,7 +85,7 @@ test "a very large day is searched only when the host asks" {
   expect tab.is_visible("Move to 13:15, Table 2")
 }
 
-test "it names those who have nothing to do" {
+test "the summary names those who have nothing to do" {
   var day = room(4)
   book(edit day, 0, at(10), (1, 1))
   expect open_day(day).is_visible("1 of 1 seat taken, in 1 session. Not seated all day: Bo, Cy.")

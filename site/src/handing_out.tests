@@ -85,7 +85,7 @@ test "a handed-out seat goes to someone who has to learn the game for a later se
   expect has_total(tab, 495)
 }
 
-test "but not if the seat is locked" {
+test "a handed-out seat that's locked doesn't go to someone who has to learn the game" {
   tab = open_day(handed_out_day())
   switch_lock(tab, morning)
   expect is_as_handed_out(tab)
@@ -180,7 +180,7 @@ test "a guest who replaces another, with the same hours, stands in" {
   }
 }
 
-test "and takes a spare seat" {
+test "a guest who replaces another, with the same hours, takes a spare seat" {
   tab = open_with_yan_for_zed(day_for_a_guest((1, 3)))
   expect seats(tab) == ["Bo Cy Yan"] and names_told(tab) == ["Yan"] and has_total(tab, 225)
 }
