@@ -1,7 +1,8 @@
 // What the host does with locks, from end to end.
 import test_tabs { BrowserTab, css, open_tab, role, wait }
-import ./pages { add_person, click_all, has_total, lock_count, lock_switch, open_day, open_editor }
-import ./pages { plan_next_meeting, reasons, seats, set_leaving_time, small_day, switch_lock }
+import ./pages { add_person, click_all, hand_out_cards, has_total, lock_count, lock_switch }
+import ./pages { open_day, open_editor, plan_next_meeting, reasons, seats, set_leaving_time }
+import ./pages { small_day, switch_lock, told }
 import ./rules/clock
 import ./rules/day { Audience, Session }
 import ./rules/fixtures { at, book, empty_morning, one_table, people, room, set_hours }
@@ -10,6 +11,7 @@ with test_tabs
 
 const no_players = "It's locked with no players."
 const morning = "Azure at 10:00, Table 0"
+const afternoon = "Bramble at 14:00, Table 0"
 
 test "someone who was asked for still is, once the session has been locked and unlocked" {
   tab = open_day(small_day())
@@ -115,7 +117,7 @@ test "someone who was locked in is seated again once their hours are put right" 
 fn open_locked_day() -> BrowserTab {
   tab = open_day(empty_morning())
   click_all(tab, "Tables", [morning, "Ask for Cy", "Save"])
-  switch_lock(tab, "Bramble at 14:00, Table 0")
+  switch_lock(tab, afternoon)
   add_person(tab, "Di")
   tab
 }
@@ -149,6 +151,44 @@ test "unlocking a session that couldn't fill gives back its requests, and lets i
   expect tab.attribute("Ask for Cy", "aria-pressed") == "true"
   tab.click("Save")
   expect seats(tab) == ["Bo Cy Di", "Ann Cy"] and lock_count(tab) == 1 and has_total(tab, 375)
+}
+
+test "a session that's locked with nobody fills once enough people are asked for, and stays locked" {
+  tab = open_day(empty_morning())
+  switch_lock(tab, afternoon)
+  add_person(tab, "Di")
+  click_all(tab, "Tables", [morning, "Ask for Bo", "Save"])
+  expect reasons(tab) == ["Needs 3 players, and has only 1."] and has_total(tab, 150)
+  click_all(tab, "Tables", [morning, "Ask for Cy", "Ask for Di", "Save"])
+  expect seats(tab) == ["Bo Cy Di", "Ann Cy"] and lock_count(tab) == 2 and has_total(tab, 375)
+}
+
+test "while cards are out, an empty lock changes no card, and unlocking it tells all at its table" {
+  tab = open_day(empty_morning())
+  hand_out_cards(tab)
+  switch_lock(tab, afternoon)
+  add_person(tab, "Di")
+  expect reasons(tab) == [no_players] and told(tab) == ["Every card is up to date."]
+  switch_lock(tab, morning)
+  expect seats(tab) == ["Bo Cy Di", "Ann Cy"] and has_total(tab, 375)
+  now = "Now 10:00–11:15, Azure, Table 0"
+  expect told(tab)
+    == ["Tell 4 people", "Ann", "{now}, you run it"]
+      + ["Bo", "Cy", "Di"].flat_map(name => ["{name}", "{now}, new to you"])
+}
+
+test "a lock whose only player is removed has nobody, until it's unlocked" {
+  var day = one_table(3, 1)
+  book(edit day, 0, at(10), (1, 1))
+  tab = open_day(day)
+  expect seats(tab) == ["Bo"]
+  switch_lock(tab, morning)
+  click_all(tab, "People", ["Edit Bo", "Remove", "Remove anyway"])
+  expect has_total(tab, 0)
+  wait(2s)
+  expect tab.texts(css(".problem > *")) == ["Azure at 10:00", no_players]
+  switch_lock(tab, morning)
+  expect seats(tab) == ["Cy"] and has_total(tab, 75)
 }
 
 test "a session that can't fill can be locked itself, which takes in the earlier ones" {

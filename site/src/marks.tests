@@ -2,8 +2,8 @@
 import json
 import random
 import test_tabs { BrowserTab, css }
-import ./pages { add_person, balances, has_total, load_sample, marks, open_day, open_file }
-import ./pages { plan_next_meeting, saved_day, small_day, start_empty_day }
+import ./pages { add_person, balances, choose, has_total, load_sample, marks, open_day, open_file }
+import ./pages { plan_next_meeting, saved_day, small_day, start_empty_day, times }
 import ./rules/day { Day }
 import ./rules/fixtures { empty_morning }
 
@@ -33,6 +33,18 @@ test "loading the day that's already open clears the marks, and isn't a step of 
   expect marks(tab) == []
   tab.click("Undo")
   expect marks(tab) == ["Ann up 225", "Bo down 75"]
+}
+
+test "the next meeting marks nobody, while clearing the carried minutes and undoing that both do" {
+  tab = open_day(empty_morning())
+  plan_next_meeting(tab)
+  expect balances(tab) == ["+75", "−150"] and marks(tab) == []
+  choose(tab, "Clear carried minutes")
+  expect balances(tab) == ["0", "0"] and marks(tab) == ["Ann down 75", "Bo up 150"]
+  tab.click("Undo")
+  expect marks(tab) == ["Ann up 75", "Bo down 150"]
+  tab.click("Undo")
+  expect times(tab) == ["10:00–11:15", "14:00–15:15"] and marks(tab) == [] and has_total(tab, 150)
 }
 
 type Step = add_guest | next_meeting | sample | file | same_file | empty_day | undo | redo

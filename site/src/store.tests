@@ -1,6 +1,8 @@
 import json
-import test_tabs { css }
-import ./pages { away_switch, click_all, locked_day, open_day, saved_day }
+import test_tabs { css, role }
+import ./pages { add_person, away_switch, click_all, has_total, locked_day, open_day, saved_day }
+import ./pages { seats }
+import ./rules/fixtures { empty_morning }
 
 with test_tabs
 
@@ -32,4 +34,23 @@ test "a yes changes the day that was asked about, and never one that another tab
   stored = saved_day(tab)
   expect tab.count(css("dialog")) == 0
   expect if is_overtaken { stored == theirs } else { stored != locked_day() }
+}
+
+test "Undo goes back just 200 changes" {
+  set_time_limit(3m)
+  tab = open_day(empty_morning())
+  add_person(tab, "Di")
+  tab.click(role(:tab, "Tables"))
+  tab.focus("Bramble at 14:00, Table 0")
+  for _ in 0..100 {
+    for key in ["down", "up"] { tab.press(key) }
+  }
+
+  for _ in 0..200 {
+    expect not tab.is_disabled("Undo")
+    tab.click("Undo")
+  }
+
+  expect tab.is_disabled("Undo") and tab.is_visible("Bramble at 14:00, Table 0")
+  expect seats(tab) == ["Bo Cy Di", "Ann Cy"] and has_total(tab, 375)
 }

@@ -1,5 +1,5 @@
-import test_tabs { css, wait }
-import ../pages { has_total, open_day, reasons, small_day }
+import test_tabs { css, role, wait }
+import ../pages { has_total, open_day, reasons, small_day, switch_away }
 import ../rules/day { Seats }
 import ../rules/fixtures { at, book, one_table, room, set_away, set_hours, set_known_by }
 
@@ -32,6 +32,21 @@ test "the host isn't told to change who a session needs, if its designer is away
     "No clear time was found for it.",
     "No clear time was found for it. Try changing who it needs.",
   ]
+}
+
+test "a designer who has left is offered an earlier time, but one who's away is offered nothing" {
+  var day = one_table(3, 1)
+  set_hours(edit day, 0, at(10), at(12))
+  book(edit day, 0, at(14), (2, 2))
+  tab = open_day(day)
+  wait(2s)
+  expect tab.texts(css(".problem > *"))
+    == ["Azure at 14:00", "Ann is only here 10:00–12:00.", "Move to 10:45, Table 0"]
+  switch_away(tab, "Ann")
+  tab.click(role(:tab, "Tables"))
+  wait(2s)
+  expect tab.texts(css(".problem > *"))
+    == ["Azure at 14:00", "Ann is away.", "No clear time was found for it."]
 }
 
 // Nobody needs teaching, so the second session fits exactly once the first has ended.
