@@ -2,8 +2,9 @@
 import ./day { Day, PersonId, Session, SessionId }
 import ./drawn_days { with_a_past }
 import ./plan { Plan }
-import ./planner { Shortfall }
+import ./planner
 import ./schedule { Schedule }
+import ./shortfall { Shortfall }
 
 pub data Seat { session: SessionId, person: PersonId }
 
@@ -107,16 +108,16 @@ fn is_plausible(plan: Plan, session: Session, shortfall: Shortfall) -> Bool {
   beside = plan.schedule.sittings.filter(it => it.span.overlaps(card))
   on_its_table = beside.filter(it => it.session.table == session.table).map(it => it.session.id)
   with_its_designer = beside.filter(it => it.involves(designer.id)).map(it => it.session.id)
-  is_away = not designer.hours().covers(card)
+  is_outside_hours = not designer.hours().covers(card)
   match shortfall {
     _ if session.is_locked and session.asked_for == [] => shortfall is :locked_empty
     _ if designer.is_away => shortfall is :designer_away
     :table_taken(other) => on_its_table.has(other)
     :designer_busy(other) => with_its_designer.has(other)
-    :designer_away => is_away
-    :no_time_to_teach => is_away or on_its_table != [] or with_its_designer != []
+    :outside_designers_hours => is_outside_hours
+    :no_time_to_teach => is_outside_hours or on_its_table != [] or with_its_designer != []
     :too_few(found) => 0 <= found < session.fewest
-    :locked_empty | :refused => false
+    :locked_empty | :designer_away | :refused => false
   }
 }
 

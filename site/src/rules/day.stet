@@ -1,4 +1,5 @@
-// All that the host decides. Who sits where isn't kept here, since it's worked out from this.
+// All that the host decides, along with the cards that are out and the minutes carried over. The
+// seats on the board aren't kept, since they're worked out from all of this.
 import json { Json }
 import xxh
 import ./clock { Span, TimeOfDay }

@@ -3,8 +3,9 @@ import ./clock { Span }
 import ./day { Day, PersonId, Session, SessionId }
 import ./ledger { Ledger, minutes_given, minutes_received, player_minutes }
 import ./locks
-import ./planner { Proposal, Shortfall }
+import ./planner { Proposal }
 import ./schedule { Schedule, Sitting }
+import ./shortfall { Shortfall }
 
 pub type Plan {
   pub readonly schedule: Schedule,

@@ -10,20 +10,7 @@ import ./reseating
 import ./schedule { Schedule }
 import ./sharing
 import ./shortages
-
-// Why a session can't go ahead. `too_few` has the most players that it could get.
-// `designer_away` is for one who's away for the whole meeting, or for any of the session.
-// `refused` is for a slip of the planner's, when a Plan doesn't accept what it proposed.
-pub type Shortfall =
-  | locked_empty
-  | table_taken(by: SessionId)
-  | designer_away
-  | designer_busy(at: SessionId)
-  | no_time_to_teach
-  | too_few(found: Int)
-  | refused
-
-pub type Shortfalls = Map<SessionId, Shortfall>
+import ./shortfall { Shortfall, Shortfalls }
 
 pub data Proposal { players: Map<SessionId, List<PersonId>>, shortfalls: Shortfalls }
 
@@ -308,7 +295,11 @@ fn seat_designer(edit draft: Draft, slot: Slot) {
   claim draft.keeps_fixed_seats(old draft)
 
   designer = draft.designer(slot)
-  if not draft.people[designer].is_here_for(draft.span(slot)) { fail Shortfall.designer_away }
+  if draft.people[designer].is_away { fail Shortfall.designer_away }
+  if not draft.people[designer].hours().covers(draft.span(slot)) {
+    fail Shortfall.outside_designers_hours
+  }
+
   if draft.rival_for_table(slot) is some(rival) {
     fail Shortfall.table_taken(draft.session(rival).id)
   }

@@ -48,8 +48,8 @@ pub fn Puzzle.of(draft: Draft) -> Puzzle {
 fn Puzzle.add_session(edit self, draft: Draft, slot: Slot) {
   session = draft.session(slot)
   players = @seats[slot].filter(seat => seat != @goes_ahead[slot])
-  @solver.at_least(session.fewest, players + @stand_ins(slot, session.fewest))
-  @solver.at_most(session.most, players + @stand_ins(slot, session.most))
+  @solver.at_least(session.fewest, players + @padding(slot, session.fewest))
+  @solver.at_most(session.most, players + @padding(slot, session.most))
   match session.audience {
     :newcomers => @solver.always(@can_teach[slot])
     :experienced => @solver.always(opposite(@can_teach[slot]))
@@ -57,8 +57,8 @@ fn Puzzle.add_session(edit self, draft: Draft, slot: Slot) {
   }
 }
 
-// These count as that many people if the slot doesn't go ahead, so that it needs and takes nobody.
-fn Puzzle.stand_ins(self, slot: Slot, count: Int) -> List<Fact> {
+// This counts as that many people if the slot doesn't go ahead, so that it needs and takes nobody.
+fn Puzzle.padding(self, slot: Slot, count: Int) -> List<Fact> {
   List.filled(count, opposite(@goes_ahead[slot]))
 }
 
@@ -110,9 +110,9 @@ fn Puzzle.add_rivals(edit self, draft: Draft, rivals: [Slot], people: [Attendee]
     heads.push(is_at_one)
   }
 
-  stand_ins = rivals.flat_map(slot => {
-    @stand_ins(slot, draft.session(slot).fewest + people.count(it => it == draft.designer(slot)))
+  padding = rivals.flat_map(slot => {
+    @padding(slot, draft.session(slot).fewest + people.count(it => it == draft.designer(slot)))
   })
 
-  @solver.at_least(stand_ins.size, heads + stand_ins)
+  @solver.at_least(padding.size, heads + padding)
 }

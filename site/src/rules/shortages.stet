@@ -2,8 +2,8 @@
 // change every seat checks what it says.
 import ./day { Session }
 import ./draft { Booking, Draft, Slot }
-import ./planner { Shortfalls }
 import ./puzzle { Puzzle }
+import ./shortfall { Shortfalls }
 import ./solver { Fact, opposite }
 
 // Returns the reasons, with a count in place of each that the search doesn't bear out. If the steps

@@ -5,7 +5,7 @@ import ./drawn_days { crowded_day, handed_out_and_changed, odd_day, seeds, teach
 import ./drawn_days { with_a_few_wishes, with_a_past, with_absences, with_wishes }
 import ./fixtures { at, book, people, room, set_hours, set_known_by }
 import ./plan { Plan }
-import ./planner { Shortfall }
+import ./shortfall { Shortfall }
 
 test "each session that can't fill has a reason, and holds nobody" {
   var day = room(3)
@@ -20,7 +20,7 @@ test "each session that can't fill has a reason, and holds nobody" {
   expect plan.shortfalls.get(needed_elsewhere) == :designer_busy(full)
   expect plan.shortfalls.get(too_large) == :too_few(2)
   expect plan.shortfalls.get(too_tight) == :no_time_to_teach
-  expect plan.shortfalls.get(too_late) == :designer_away
+  expect plan.shortfalls.get(too_late) == :outside_designers_hours
   expect plan.unfilled().size == 5 and plan.ledger.totals() == (150, 150)
 }
 

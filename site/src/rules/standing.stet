@@ -3,7 +3,7 @@ import ./clock { time_label }
 import ./day { Person, Session }
 import ./plan { Plan }
 
-pub type Status = seated | free | saved | busy | unsuited | away | left_out
+pub type Status = seated | free | saved | busy | unsuited | away | outside_hours | left_out
 
 pub data Standing { person: Person, status: Status, note: Text }
 
@@ -28,8 +28,14 @@ fn explain(plan: Plan, session: Session, person: Person) -> (Status, Text) {
   if not session.allows(person.id) { return (:left_out, "Left out") }
 
   span = plan.span_of(session)
-  if person.arrives > span.start { return (:away, "Arrives at {time_label(person.arrives)}") }
-  if person.leaves < span.end { return (:away, "Leaves at {time_label(person.leaves)}") }
+  if person.arrives > span.start {
+    return (:outside_hours, "Arrives at {time_label(person.arrives)}")
+  }
+
+  if person.leaves < span.end {
+    return (:outside_hours, "Leaves at {time_label(person.leaves)}")
+  }
+
   if not session.audience.admits(is_new) {
     return (:unsuited, if is_new { "Hasn't played it yet" } else { "Has already played it" })
   }

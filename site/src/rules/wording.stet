@@ -76,8 +76,8 @@ pub fn why_unfilled(plan: Plan, session: Session) -> Text {
     :locked_empty => "It's locked with no players."
     :table_taken(other) => "The table is taken by {title_and_span(plan, other)}."
     :designer_busy(other) => "{designer.name} is needed at {title_and_span(plan, other)}."
-    :designer_away if designer.is_away => "{designer.name} is away."
-    :designer_away => "{designer.name} is only here {designer.hours().label()}."
+    :designer_away => "{designer.name} is away."
+    :outside_designers_hours => "{designer.name} is only here {designer.hours().label()}."
     :no_time_to_teach => "Too few know the game, and there's no time to teach it."
     :too_few(found) => {
       needed = session.fewest.with_noun(player_noun(session.audience))
