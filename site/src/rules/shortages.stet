@@ -9,48 +9,51 @@ import ./solver { Fact, opposite }
 // Returns the reasons, with a count in place of each that the search doesn't bear out. If the steps
 // run out, a count may be low.
 pub fn verified(draft: Draft, take shortfalls: Shortfalls, limit: Int?) -> Shortfalls {
-  check_teaching(edit shortfalls, draft, limit)
-  raise_counts(edit shortfalls, draft, limit)
+  misblamed = short_even_without_teaching(draft, shortfalls, limit)
+  var counts = Map<Slot, Int>()
+  for slot in draft.slots() {
+    known = if misblamed.has(slot) { some(0) } else { known_count(draft, slot, shortfalls) }
+    if known is some(count) { counts[slot] = count }
+  }
+
+  raise_counts(edit counts, draft, limit)
+  for slot, count in counts {
+    id = draft.session(slot).id
+    is_designer_needed = count == 0 and shortfalls[id] is :designer_busy(_)
+    if not is_designer_needed { shortfalls[id] = :too_few(count) }
+  }
+
   shortfalls
 }
 
-// Teaching time keeps the blame only if enough people could play but for that.
-fn check_teaching(edit shortfalls: Shortfalls, draft: Draft, limit: Int?) {
+// Returns the slots that blame teaching time, though too few could play even if it took none.
+fn short_even_without_teaching(draft: Draft, shortfalls: Shortfalls, limit: Int?) -> List<Slot> {
   slots = draft.slots().filter(it => shortfalls.get(draft.session(it).id) == :no_time_to_teach)
-  if slots.is_empty() { return }
+  if slots.is_empty() { return [] }
 
   // Teaching takes no time at a table where everyone knows the game.
   var puzzle = puzzle_for(slots, draft, booking => {
     Booking { ..booking, knew_before: booking.knew_before.map(_ => true) }
   })
 
-  for slot in slots {
-    if not puzzle.solver.solve(opening_only(slot, slots, puzzle), limit) {
-      shortfalls[draft.session(slot).id] = :too_few(0)
-    }
-  }
+  slots.filter(slot => not puzzle.solver.solve(opening_only(slot, slots, puzzle), limit))
 }
 
 // Each count goes up for as long as some seating gives its session one more player.
-fn raise_counts(edit shortfalls: Shortfalls, draft: Draft, limit: Int?) {
-  slots = draft.slots().filter(slot => {
-    known_count(draft, slot, shortfalls) is some(known) and known + 1 < draft.session(slot).fewest
-  })
-
+fn raise_counts(edit counts: Map<Slot, Int>, draft: Draft, limit: Int?) {
+  slots = counts.keys().filter(slot => counts[slot] + 1 < draft.session(slot).fewest)
   if slots.is_empty() { return }
   var puzzle = puzzle_for(slots, draft, booking => {
     Booking { ..booking, session: Session { ..booking.session, fewest: 1 } }
   })
 
   for slot in slots {
-    known = known_count(draft, slot, shortfalls) else continue
-    for count in known + 1..draft.session(slot).fewest {
-      // The rule asks for that many and the designer, unless it's excused.
-      is_excused = puzzle.solver.add_fact(true)
-      puzzle.solver.at_least(count + 1, puzzle.seats[slot] + List.filled(count + 1, is_excused))
-      wanted = opening_only(slot, slots, puzzle) + [opposite(is_excused)]
+    for count in counts[slot] + 1..draft.session(slot).fewest {
+      // The designer has one of the seats.
+      has_that_many = puzzle.solver.aim_for(count + 1, copy puzzle.seats[slot], 0)
+      wanted = opening_only(slot, slots, puzzle) + [has_that_many]
       if not puzzle.solver.solve(wanted, limit) { break }
-      shortfalls[draft.session(slot).id] = :too_few(count)
+      counts[slot] = count
     }
   }
 }

@@ -68,6 +68,15 @@ pub fn Solver.at_most(edit self, allowed: Int, facts: [Fact]) {
 
 pub fn Solver.not_all(edit self, facts: [Fact]) { @at_most(facts.size - 1, facts) }
 
+// Returns a new fact. While it holds, `wanted` of these have to, and otherwise only `fallback`. A
+// rule can't be taken back, so this is how a search asks for more than there may be.
+pub fn Solver.aim_for(edit self, wanted: Int, facts: [Fact], fallback: Int) -> Fact {
+  // The excuse is listed often enough to make up the difference by itself.
+  is_excused = @add_fact(true)
+  @at_least(wanted, facts + List.filled(wanted - fallback, is_excused))
+  opposite(is_excused)
+}
+
 // Looks for an answer in which the wanted facts hold. Returns false, with `holds` as it was, if
 // there's none or the steps run out.
 pub fn Solver.solve(edit self, wanted: [Fact], step_limit: Int?) -> Bool {
@@ -95,10 +104,9 @@ pub fn Solver.maximize(edit self, facts: [Fact], step_limit: Int?) {
       }
     }
 
-    // The rule asks for one more than there are, unless it's excused.
-    is_excused = @add_fact(true)
-    @at_least(possible.count(fact => @holds[fact]) + 1, possible + [is_excused])
-    if not @solve([opposite(is_excused)], step_limit) { return @always(is_excused) }
+    held = possible.count(fact => @holds[fact])
+    has_more = @aim_for(held + 1, possible, held)
+    if not @solve([has_more], step_limit) { return @always(opposite(has_more)) }
   }
 }
 

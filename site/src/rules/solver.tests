@@ -55,6 +55,16 @@ test "a fact that always holds outlasts a search that fails" {
   expect solver.solve([], none) and solver.holds[fact]
 }
 
+test "an aim binds only a search that wants it, while its fallback binds them all" {
+  var solver = Solver()
+  facts = List.filled_by(4, _ => solver.add_fact(false))
+  solver.at_most(3, facts)
+  (has_three, has_four) = (solver.aim_for(3, facts, 1), solver.aim_for(4, facts, 0))
+  expect not solver.solve([has_four], none) and not solver.solve(facts.map(opposite), none)
+  expect solver.solve(facts[1..].map(opposite), none)
+  expect solver.solve([has_three], none) and facts.count(fact => solver.holds[fact]) == 3
+}
+
 test "maximize makes the most of each goal, at no cost to the earlier ones" (seed: u64) {
   var rng = random.new(seed), solver = Solver(), rules = List<PlainRule>()
   for _ in 0..fact_count { _ = solver.add_fact(rng.below(2) == 0) }

@@ -52,20 +52,24 @@ fn explain(plan: Plan, session: Session, person: Person) -> (Status, Text) {
     }
   }
 
-  is_untaught = span.minutes() == session.play_minutes
-  if is_new and is_untaught and players.size < session.most {
-    // While cards are out, a spare seat may stay empty though there's time.
-    if plan.day().handouts is not none { return (:free, "New, and would need teaching") }
-    return (:unsuited, "New, with no time to teach")
+  if not (is_new and is_teaching_in_the_way(plan, session)) { return (:free, "Free") }
+
+  // While cards are out, a spare seat may stay empty though there's time.
+  if plan.fills(session.id) and plan.day().handouts is not none {
+    return (:free, "New, and would need teaching")
   }
 
-  // They aren't in the count that the session gives, so they mustn't look free.
-  is_short = plan.shortfalls.get(session.id) is some(:too_few(_))
-  if is_new and is_short and not has_time_to_teach(plan, session) {
-    return (:unsuited, "New, with no time to teach")
+  (:unsuited, "New, with no time to teach")
+}
+
+// Whether newcomers are missing from a spare seat, or from the count of a session that's short of
+// players, because they'd have to be taught.
+fn is_teaching_in_the_way(plan: Plan, session: Session) -> Bool {
+  if plan.schedule.sitting(session.id) is some(sitting) {
+    return sitting.newcomers.is_empty() and sitting.players.size < session.most
   }
 
-  (:free, "Free")
+  plan.shortfalls.get(session.id) is some(:too_few(_)) and not has_time_to_teach(plan, session)
 }
 
 // Whether a session that can't fill could have its table and designer for all the time on its card.
