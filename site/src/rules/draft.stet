@@ -116,6 +116,11 @@ pub fn Draft.is_open(self, slot: Slot) -> Bool { @diaries[@designer(slot)].has(s
 
 pub fn Draft.open_slots(self) -> List<Slot> { @slots().filter(slot => @is_open(slot)) }
 
+// Returns the first-impression tests that are open.
+pub fn Draft.open_tests(self) -> List<Slot> {
+  @slots().filter(slot => @session(slot).audience is :newcomers and @is_open(slot))
+}
+
 pub fn Draft.players(self, slot: Slot) -> List<Attendee> {
   @attendees().filter(person => person != @designer(slot) and @diaries[person].has(slot))
 }

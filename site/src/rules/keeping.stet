@@ -2,7 +2,9 @@
 // for those that follow.
 import ./draft { Attendee, Draft, Slot }
 import ./puzzle { Puzzle }
+import ./recruiting
 import ./reseating
+import ./sharing
 import ./solver { Fact, opposite }
 
 // Returns a seating of the sessions that are to go ahead. `usual` is the day as it would be seated
@@ -46,6 +48,34 @@ pub fn with_players_chosen(draft: Draft, turns: [Slot], limit: Int?) -> Draft {
   new_seats = seats_where(puzzle, draft, (person, slot) => not draft.is_on_card(person, slot))
   puzzle.solver.maximize(new_seats.map(opposite), limit)
   answer(puzzle, draft)
+}
+
+// While cards are out, spare seats are only for those who had none. First-impression tests fill up
+// first.
+pub fn seat_those_without_cards(edit draft: Draft, without_cards: [Attendee]) {
+  claim draft.keeps_fixed_seats(old draft)
+
+  for slots in [draft.open_tests(), draft.open_slots()] {
+    sharing.take_turns(edit draft, slots, (it, slot) => slip_in(edit it, without_cards, slot))
+  }
+}
+
+// One more player can change another's card only by adding or saving teaching time. That's allowed
+// if it brings back the times that were handed out.
+fn slip_in(edit draft: Draft, people: [Attendee], slot: Slot) -> Bool {
+  claim draft.keeps_fixed_seats(old draft)
+
+  for person in recruiting.candidates(draft, slot, it => people.has(it)) {
+    var trial = draft
+    if not trial.join(person, slot) { continue }
+    moved = trial.diaries[person].filter(it => trial.span(it) != draft.span(it))
+    if moved.all(it => draft.bookings[it].card_span == trial.span(it)) {
+      draft = trial
+      return true
+    }
+  }
+
+  false
 }
 
 // Returns a puzzle whose answer is near to the cards, or is the usual seating if none is found.

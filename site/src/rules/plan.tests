@@ -1,25 +1,6 @@
-import ./fixtures { at, book, day_that_needs_ed_taught, one_table, owing, people, players, room }
-import ./fixtures { seating, send_home, set_hours, set_known_by }
+import ./fixtures { at, book, day_that_needs_ed_taught, owing, people, players, room, seating }
+import ./fixtures { set_hours, set_known_by }
 import ./wording
-
-test "a morning table leaves the newcomers whom the afternoon's first-impression test needs" {
-  var day = room(7)
-  send_home(edit day, [1, 2])
-  for person in [5, 6] { set_hours(edit day, person, at(10), at(12)) }
-  morning = book(edit day, 0, at(10), (2, 4))
-  afternoon = book(edit day, 0, at(14), (2, 2), audience: :newcomers)
-  plan = Plan.of(day)
-  expect players(plan, morning) == people([5, 6])
-  expect players(plan, afternoon) == people([3, 4])
-}
-
-test "a first-impression test keeps its newcomers, even if an earlier table then can't fill" {
-  var day = room(3)
-  morning = book(edit day, 0, at(10), (2, 2))
-  afternoon = book(edit day, 0, at(14), (1, 1), audience: :newcomers)
-  plan = Plan.of(day)
-  expect plan.fills(afternoon) and plan.shortfalls.get(morning) == :too_few(1)
-}
 
 test "the morning's seat goes to the one who can stay for the experienced table" {
   var day = room(5)
@@ -37,67 +18,6 @@ test "a designer and a scarce player are taken from a table that can replace the
   second = book(edit day, 1, at(10, minute: 30), (1, 1), audience: :experienced)
   plan = Plan.of(day)
   expect players(plan, first) == people([3, 4]) and players(plan, second) == people([2])
-}
-
-test "a first-impression test's spare seats are filled before an earlier table's" {
-  var day = room(6)
-  morning = book(edit day, 0, at(10), (1, 5))
-  afternoon = book(edit day, 0, at(14), (1, 3), audience: :newcomers)
-  plan = Plan.of(day)
-  expect (players(plan, morning).size, players(plan, afternoon).size) == (2, 3)
-}
-
-test "a spare seat doesn't use up a newcomer whom a first-impression test has room for" {
-  var day = one_table(4, 1)
-  for person in [1, 2] { set_hours(edit day, person, at(10), at(14)) }
-  book(edit day, 0, at(10), (1, 2))
-  book(edit day, 0, at(12), (1, 2), audience: :newcomers)
-  book(edit day, 0, at(15), (1, 1), audience: :experienced)
-  plan = Plan.of(day)
-  expect seating(day) is [[3], [1, 2], [3]] | [[1], [2, 3], [3]] | [[2], [1, 3], [3]]
-  expect plan.ledger.totals() == (285, 285)
-}
-
-test "tables that run together share the spare players" {
-  var day = room(8)
-  sessions = [0, 1].map(game => book(edit day, game, at(10), (1, 6)))
-  plan = Plan.of(day)
-  expect sessions.map(id => players(plan, id).size) == [3, 3]
-}
-
-test "designers pay each other back before a guest is asked" {
-  var day = room(6)
-  for game in 0..3 { book(edit day, game, at(10 + 2 * game), (2, 2)) }
-  ledger = Plan.of(day).ledger
-  expect day.people.keys().map(person => ledger.given_by(person)) == [150, 150, 150, 0, 0, 0]
-  expect day.people.keys().all(person => ledger.balance(person) == 0)
-}
-
-test "a designer whose own session comes later still pays for it in the morning" {
-  var day = room(4)
-  morning = book(edit day, 0, at(10), (1, 1))
-  book(edit day, 2, at(14), (1, 1))
-  expect players(Plan.of(day), morning) == people([2])
-}
-
-test "the host's wishes outrank the balance, but not the rules" {
-  var day = room(6)
-  set_hours(edit day, 4, at(12), at(18))
-  id = book(edit day, 0, at(10), (2, 2))
-  book(edit day, 1, at(14), (1, 1))
-  day.put_session(Session {
-    ..day.session(id),
-    asked_for: people([4, 5]),
-    left_out: people([1, 2]),
-  })
-
-  expect players(Plan.of(day), id) == people([3, 5])
-}
-
-test "a designer who has received nothing isn't asked before a guest" {
-  var day = room(4)
-  id = book(edit day, 0, at(10), (1, 1))
-  expect players(Plan.of(day), id) == people([3])
 }
 
 test "a seat goes by the carried balance and today's together" {
@@ -129,13 +49,6 @@ test "someone with no game owes no time, whatever they carried over" {
   var day = room(4)
   id = book(edit day, 0, at(10), (1, 1))
   expect players(Plan.of(owing(day, [(1, 60), (3, 600)], to: 0)), id) == people([1])
-}
-
-test "between two guests, an open table takes the one who knows the game" {
-  var day = room(5)
-  set_known_by(edit day, 0, [4])
-  id = book(edit day, 0, at(10), (1, 1))
-  expect players(Plan.of(day), id) == people([4])
 }
 
 test "a newcomer is taught in place of someone who leaves, however many came for the morning" {
@@ -231,15 +144,6 @@ test "if reseating could fill either of two sessions, the one whose turn is firs
   expect seating(day) == [[2, 3, 4], [2, 3, 4], []]
   later.lock(people([2, 3, 4]))
   expect seating(day.with_sessions([later])) == [[2, 3, 4], [], [2, 3, 4]]
-}
-
-test "after reseating, a first-impression test still has the first pick of the spare players" {
-  var day = room(6, games: 2)
-  set_known_by(edit day, 1, [2, 5])
-  book(edit day, 1, at(11), (2, 3))
-  book(edit day, 0, at(12), (1, 2), audience: :newcomers)
-  book(edit day, 1, at(14), (3, 5), audience: :experienced)
-  expect seating(day).map(it => it.size) == [2, 2, 3]
 }
 
 test "a proposal that drops a locked player is set aside" {

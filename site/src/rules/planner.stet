@@ -1,10 +1,12 @@
 // Proposes who should sit where. Recruiting fills most sessions, and reseating then searches for a
 // way to fill each of the rest. All that's proved of them is that no step unseats a designer,
 // or anyone who was asked for.
+import ./balancing
 import ./day { Day, PersonId, Session, SessionId }
 import ./draft { Attendee, Draft, Slot }
 import ./keeping
 import ./locks
+import ./newcomers
 import ./recruiting
 import ./reseating
 import ./schedule { Schedule }
@@ -41,7 +43,7 @@ fn seated(day: Day, step_limit: Int?) -> (Draft, Shortfalls) {
   plain = as_if_nothing_was_carried(day, step_limit)
   if plain is some(other) and is_worse_off(draft, other) {
     draft = draft.with_seats_of(other)
-    sharing.offer_new_seats(edit draft)
+    balancing.offer_new_seats(edit draft)
     shortfalls = share_out(edit draft)
   }
 
@@ -130,10 +132,10 @@ fn kept_to_cards(usual: Draft, without_cards: [Attendee], step_limit: Int?) -> K
   var draft = keeping.with_sessions_chosen(usual, turns(usual), step_limit)
   loop {
     draft = keeping.with_players_chosen(draft, turns(draft), step_limit)
-    sharing.offer_new_seats(edit draft)
-    sharing.even_out(edit draft)
+    balancing.offer_new_seats(edit draft)
+    balancing.even_out(edit draft)
     needed = copy draft
-    sharing.seat_those_without_cards(edit draft, without_cards)
+    keeping.seat_those_without_cards(edit draft, without_cards)
     unfilled = draft.slots().count(slot => not draft.is_open(slot))
     shortfalls = open_sessions(edit draft, turns(draft))
     if shortfalls.size == unfilled { return Kept { needed, draft, shortfalls } }
@@ -143,11 +145,11 @@ fn kept_to_cards(usual: Draft, without_cards: [Attendee], step_limit: Int?) -> K
 // Starts from the seats that are needed with nothing carried, and passes each on by the whole
 // balance, unless the day would then end up worse off than `plain`.
 fn passed_on(take needed: Draft, plain: Draft, without_cards: [Attendee]) -> (Draft, Shortfalls) {
-  sharing.offer_new_seats(
+  balancing.offer_new_seats(
     edit needed,
     allows: it => topped_up(it, plain, without_cards) is not none,
   )
-  sharing.even_out(edit needed, allows: it => topped_up(it, plain, without_cards) is not none)
+  balancing.even_out(edit needed, allows: it => topped_up(it, plain, without_cards) is not none)
   var draft = topped_up(needed, plain, without_cards) else panic("plain was topped up this way")
   loop {
     unfilled = draft.slots().count(slot => not draft.is_open(slot))
@@ -161,7 +163,7 @@ fn passed_on(take needed: Draft, plain: Draft, without_cards: [Attendee]) -> (Dr
 fn topped_up(needed: Draft, plain: Draft, without_cards: [Attendee]) -> Draft? {
   for start in [needed, plain.with_seats_of(needed)] {
     var trial = copy start
-    sharing.seat_those_without_cards(edit trial, without_cards)
+    keeping.seat_those_without_cards(edit trial, without_cards)
     if not is_worse_off(trial, plain) { return needed.with_seats_of(trial) }
   }
 
@@ -175,11 +177,11 @@ fn share_out(edit draft: Draft) -> Shortfalls {
 
   loop {
     sharing.fill_spare_seats(edit draft)
-    sharing.even_out(edit draft)
+    balancing.even_out(edit draft)
     sharing.fill_spare_seats(edit draft)
     unfilled = draft.slots().count(slot => not draft.is_open(slot))
     shortfalls = open_sessions(edit draft, turns(draft))
-    if shortfalls.size == unfilled and not sharing.save_newcomers(edit draft) { return shortfalls }
+    if shortfalls.size == unfilled and not newcomers.save(edit draft) { return shortfalls }
   }
 }
 
