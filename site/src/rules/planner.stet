@@ -145,11 +145,8 @@ fn kept_to_cards(usual: Draft, without_cards: [Attendee], step_limit: Int?) -> K
 // Starts from the seats that are needed with nothing carried, and passes each on by the whole
 // balance, unless the day would then end up worse off than `plain`.
 fn passed_on(take needed: Draft, plain: Draft, without_cards: [Attendee]) -> (Draft, Shortfalls) {
-  balancing.offer_new_seats(
-    edit needed,
-    allows: it => topped_up(it, plain, without_cards) is not none,
-  )
-  balancing.even_out(edit needed, allows: it => topped_up(it, plain, without_cards) is not none)
+  balancing.offer_new_seats_if(edit needed, it => topped_up(it, plain, without_cards) is not none)
+  balancing.even_out_if(edit needed, it => topped_up(it, plain, without_cards) is not none)
   var draft = topped_up(needed, plain, without_cards) else panic("plain was topped up this way")
   loop {
     unfilled = draft.slots().count(slot => not draft.is_open(slot))
