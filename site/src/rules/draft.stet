@@ -109,6 +109,16 @@ pub fn Draft.designer(self, slot: Slot) -> Attendee { @bookings[slot].designer }
 
 pub fn Draft.slots(self) -> List<Slot> { List.filled_by(@bookings.size, slot => slot) }
 
+// Returns the slots in the order that they choose their players. Locked sessions are first, since
+// they may have been played already. First-impression tests are next, since their players are the
+// hardest to replace. Within each kind, earlier sessions go first.
+pub fn Draft.turns(self) -> List<Slot> {
+  @slots().sorted_by(slot => {
+    session = @session(slot)
+    if session.is_locked { 0 } else if session.audience is :newcomers { 1 } else { 2 }
+  })
+}
+
 pub fn Draft.attendees(self) -> List<Attendee> { List.filled_by(@people.size, person => person) }
 
 // A slot is open once its designer has sat down.

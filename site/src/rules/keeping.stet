@@ -9,9 +9,10 @@ import ./solver { Fact, opposite }
 
 // Returns a seating of the sessions that are to go ahead. `usual` is the day as it would be seated
 // with no cards out, which settles what the locks get.
-pub fn with_sessions_chosen(usual: Draft, turns: [Slot], limit: Int?) -> Draft {
+pub fn with_sessions_chosen(usual: Draft, limit: Int?) -> Draft {
   var puzzle = starting_point(usual, limit)
   puzzle.solver.maximize(locks_on_cards(puzzle, usual), limit)
+  turns = usual.turns()
   handed_out = turns.filter(slot => usual.was_handed_out(slot))
   others = turns.filter(slot => not handed_out.has(slot))
 
@@ -29,7 +30,7 @@ pub fn with_sessions_chosen(usual: Draft, turns: [Slot], limit: Int?) -> Draft {
 }
 
 // Returns the best seating of the draft's open sessions.
-pub fn with_players_chosen(draft: Draft, turns: [Slot], limit: Int?) -> Draft {
+pub fn with_players_chosen(draft: Draft, limit: Int?) -> Draft {
   var puzzle = Puzzle.of(draft)
   keep_locks(edit puzzle, draft)
   for slot, goes_ahead in puzzle.goes_ahead {
@@ -38,7 +39,7 @@ pub fn with_players_chosen(draft: Draft, turns: [Slot], limit: Int?) -> Draft {
 
   puzzle.solver.maximize(locks_on_cards(puzzle, draft), limit)
   puzzle.solver.maximize(requests_on_cards(puzzle, draft), limit)
-  for slot in turns {
+  for slot in draft.turns() {
     asked_for = draft.attendees().filter(person => draft.is_fixed(person, slot))
     puzzle.solver.maximize(asked_for.map(person => puzzle.seats[slot][person]), limit)
   }

@@ -2,17 +2,16 @@
 // way to fill each of the rest. All that's proved of them is that no step unseats a designer,
 // or anyone who was asked for.
 import ./balancing
-import ./day { Day, PersonId, Session, SessionId }
+import ./day { Day, PersonId, SessionId }
 import ./draft { Attendee, Draft, Slot }
+import ./gathering { Round }
 import ./keeping
 import ./locks
-import ./newcomers
-import ./recruiting
 import ./reseating
 import ./schedule { Schedule }
 import ./sharing
 import ./shortages
-import ./shortfall { Shortfall, Shortfalls }
+import ./shortfall { Shortfalls }
 
 pub data Proposal { players: Map<SessionId, List<PersonId>>, shortfalls: Shortfalls }
 
@@ -31,7 +30,7 @@ fn seated(day: Day, step_limit: Int?) -> (Draft, Shortfalls) {
   // out mustn't change a seat. So there's none until the day has changed.
   if day.is_as_handed_out() {
     var as_printed = drafted(as_handed_out(day))
-    reasons = open_sessions(edit as_printed, turns(as_printed))
+    reasons = gathering.open_the_rest(edit as_printed).shortfalls
     return (as_printed, reasons)
   }
 
@@ -44,7 +43,7 @@ fn seated(day: Day, step_limit: Int?) -> (Draft, Shortfalls) {
   if plain is some(other) and is_worse_off(draft, other) {
     draft = draft.with_seats_of(other)
     balancing.offer_new_seats(edit draft)
-    shortfalls = share_out(edit draft)
+    shortfalls = sharing.share_out(edit draft)
   }
 
   handouts = day.handouts else return (draft, shortfalls)
@@ -110,14 +109,12 @@ fn drafted(schedule: Schedule) -> Draft {
 fn complete(edit draft: Draft, step_limit: Int?) -> Shortfalls {
   claim draft.keeps_fixed_seats(old draft)
 
-  locked = draft.slots().filter(slot => draft.session(slot).is_locked)
-  _ = open_sessions(edit draft, locked)
-  for slot in locked { open_lessons_for(edit draft, slot) }
-  _ = open_sessions(edit draft, turns(draft))
-  var shortfalls = share_out(edit draft)
-  if reseating.open_more(edit draft, turns(draft), step_limit) {
+  gathering.open_locked(edit draft)
+  _ = gathering.open_the_rest(edit draft)
+  var shortfalls = sharing.share_out(edit draft)
+  if reseating.open_more(edit draft, step_limit) {
     sharing.clear_spare_seats(edit draft)
-    shortfalls = share_out(edit draft)
+    shortfalls = sharing.share_out(edit draft)
   }
 
   shortfalls
@@ -129,16 +126,15 @@ data Kept { needed: Draft, draft: Draft, shortfalls: Shortfalls }
 // Seats the day afresh, as near to the cards as it can. Where the search stops short, recruiting
 // may still fill a session.
 fn kept_to_cards(usual: Draft, without_cards: [Attendee], step_limit: Int?) -> Kept {
-  var draft = keeping.with_sessions_chosen(usual, turns(usual), step_limit)
+  var draft = keeping.with_sessions_chosen(usual, step_limit)
   loop {
-    draft = keeping.with_players_chosen(draft, turns(draft), step_limit)
+    draft = keeping.with_players_chosen(draft, step_limit)
     balancing.offer_new_seats(edit draft)
     balancing.even_out(edit draft)
     needed = copy draft
     keeping.seat_those_without_cards(edit draft, without_cards)
-    unfilled = draft.slots().count(slot => not draft.is_open(slot))
-    shortfalls = open_sessions(edit draft, turns(draft))
-    if shortfalls.size == unfilled { return Kept { needed, draft, shortfalls } }
+    Round { has_opened_any, shortfalls } = gathering.open_the_rest(edit draft)
+    if not has_opened_any { return Kept { needed, draft, shortfalls } }
   }
 }
 
@@ -149,9 +145,8 @@ fn passed_on(take needed: Draft, plain: Draft, without_cards: [Attendee]) -> (Dr
   balancing.even_out_if(edit needed, it => topped_up(it, plain, without_cards) is not none)
   var draft = topped_up(needed, plain, without_cards) else panic("plain was topped up this way")
   loop {
-    unfilled = draft.slots().count(slot => not draft.is_open(slot))
-    shortfalls = open_sessions(edit draft, turns(draft))
-    if shortfalls.size == unfilled { return (draft, shortfalls) }
+    Round { has_opened_any, shortfalls } = gathering.open_the_rest(edit draft)
+    if not has_opened_any { return (draft, shortfalls) }
   }
 }
 
@@ -165,146 +160,4 @@ fn topped_up(needed: Draft, plain: Draft, without_cards: [Attendee]) -> Draft? {
   }
 
   none
-}
-
-// Fills the spare seats, and returns why any session is still unfilled. Spare seats teach more
-// people the games, which may let another session go ahead after all.
-fn share_out(edit draft: Draft) -> Shortfalls {
-  claim draft.keeps_fixed_seats(old draft)
-
-  loop {
-    sharing.fill_spare_seats(edit draft)
-    balancing.even_out(edit draft)
-    sharing.fill_spare_seats(edit draft)
-    unfilled = draft.slots().count(slot => not draft.is_open(slot))
-    shortfalls = open_sessions(edit draft, turns(draft))
-    if shortfalls.size == unfilled and not newcomers.save(edit draft) { return shortfalls }
-  }
-}
-
-// Gives each slot that isn't open yet its fewest players, and returns why any went without.
-// One that has opened is never closed for another's sake.
-fn open_sessions(edit draft: Draft, slots: [Slot]) -> Shortfalls {
-  claim draft.keeps_fixed_seats(old draft)
-
-  var shortfalls = Shortfalls()
-  for slot in slots {
-    if draft.is_open(slot) { continue }
-    draft = opened(draft, slot) catch shortfall {
-      opened_by_skipping_a_lesson(draft, slot) else {
-        shortfalls[draft.session(slot).id] = shortfall
-        continue
-      }
-    }
-  }
-
-  shortfalls
-}
-
-// A locked session may need an earlier one that isn't locked, to teach its players or those of a
-// table whose teaching time is in its way. That opens out of turn, if it wins this one a player.
-fn open_lessons_for(edit draft: Draft, slot: Slot) {
-  claim draft.keeps_fixed_seats(old draft)
-
-  learners = [slot] + draft.open_slots().filter(it => draft.overlap(it, slot))
-  var trial = draft
-  for lesson in 0..slot {
-    invariant draft.keeps_fixed_seats(old draft) and trial.keeps_fixed_seats(draft)
-
-    if trial.is_open(lesson) or not learners.any(it => trial.is_same_game(lesson, it)) { continue }
-    trial = opened(trial, lesson) catch _ { continue }
-    trial = opened(trial, slot) catch _ { continue }
-    if trial.player_counts[slot] > draft.player_counts[slot] { draft = copy trial }
-  }
-}
-
-fn turns(draft: Draft) -> List<Slot> { draft.slots().sorted_by(it => turn(draft.session(it))) }
-
-// Locked sessions choose first, since they may have been played already. First-impression tests are
-// next, since their players are the hardest to replace. In each turn, earlier sessions go first.
-fn turn(session: Session) -> Int {
-  if session.is_locked { 0 } else if session.audience is :newcomers { 1 } else { 2 }
-}
-
-fn opened(draft: Draft, slot: Slot) -> Draft {
-  claim if succeeds { result.keeps_fixed_seats(draft) }
-
-  if draft.session(slot).is_locked_empty() { fail Shortfall.locked_empty }
-  plain = gathered(copy draft, slot)
-  if not plain.is_short(slot) { return plain }
-  found = plain.player_counts[slot]
-  if draft.session(slot).audience is :experienced { fail Shortfall.too_few(found) }
-
-  // Someone who sat down early may have left no time to teach, so try with that time set aside.
-  var held = copy draft
-  held.held_for_teaching = slot
-  var taught = gathered(held, slot) catch _ { fail Shortfall.no_time_to_teach }
-  if taught.is_short(slot) {
-    fail Shortfall.too_few(max(found, taught.player_counts[slot]))
-  }
-
-  taught.held_for_teaching = none
-  taught
-}
-
-// If only an earlier table's teaching time is in the way, that table may manage without newcomers.
-fn opened_by_skipping_a_lesson(draft: Draft, slot: Slot) -> Draft? {
-  claim if result is some(found) { found.keeps_fixed_seats(draft) }
-
-  for earlier in draft.open_slots() {
-    session = draft.session(earlier)
-    if session.audience is not :anyone or not draft.overlap(earlier, slot) { continue }
-    if session.span(0).overlaps(draft.span(slot)) { continue }
-
-    var trial = draft
-    for player in draft.players(earlier) {
-      if draft.is_new(player, earlier) { _ = trial.leave(player, earlier) }
-    }
-
-    trial = opened(trial, slot) catch _ { continue }
-    recruit_the_fewest(edit trial, earlier)
-    if not trial.is_short(earlier) { return trial }
-  }
-
-  none
-}
-
-// Seats the designer, those who were asked for, and as many of the fewest players as can be found.
-fn gathered(take draft: Draft, slot: Slot) -> Draft {
-  claim if succeeds { result.keeps_fixed_seats(old draft) }
-
-  if not draft.is_open(slot) { seat_designer(edit draft, slot) }
-  for person in recruiting.candidates(draft, slot, it => draft.is_fixed(it, slot)) {
-    if not draft.is_full(slot) { _ = recruiting.bring(edit draft, person, slot) }
-  }
-
-  recruit_the_fewest(edit draft, slot)
-  draft
-}
-
-fn recruit_the_fewest(edit draft: Draft, slot: Slot) {
-  claim draft.keeps_fixed_seats(old draft)
-
-  while draft.is_short(slot) {
-    if not recruiting.recruit(edit draft, slot, :may_shrink) { return }
-  }
-}
-
-fn seat_designer(edit draft: Draft, slot: Slot) {
-  claim draft.keeps_fixed_seats(old draft)
-
-  designer = draft.designer(slot)
-  if draft.people[designer].is_away { fail Shortfall.designer_away }
-  if not draft.people[designer].hours().covers(draft.span(slot)) {
-    fail Shortfall.outside_designers_hours
-  }
-
-  if draft.rival_for_table(slot) is some(rival) {
-    fail Shortfall.table_taken(draft.session(rival).id)
-  }
-
-  if recruiting.bring(edit draft, designer, slot) { return }
-  clash = draft.diaries[designer].first_where(other => draft.overlap(slot, other))
-    else panic("only a clash keeps a designer who's here from a free table")
-  fail Shortfall.designer_busy(draft.session(clash).id)
 }

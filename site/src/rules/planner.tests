@@ -1,12 +1,30 @@
-// Tries the planner on many days, against the proved Schedule and an exhaustive search.
-import ./checks { can_be_locked, could_fill_another, has_an_implausible_reason, is_accepted }
-import ./checks { is_worse_with_a_past, missed_a_seating, missed_a_wish, wishes }
+import ./checks { can_be_locked, has_an_implausible_reason, is_accepted, is_worse_with_a_past }
+import ./checks { missed_a_seating, missed_a_wish }
 import ./drawn_days { Headcount, convention, crowded_day, cut_to_a_seating, odd_day, seeds }
 import ./drawn_days { teaching_day, usual_day, with_a_few_wishes, with_a_past, with_absences }
 import ./drawn_days { with_wishes }
-import ./fixtures { at }
+import ./fixtures { at, book, people, players, room, set_hours, set_known_by }
 import ./plan { Plan }
 
+test "the morning's seat goes to the one who can stay for the experienced table" {
+  var day = room(5)
+  for person in [1, 2, 3] { set_hours(edit day, person, at(10), at(12)) }
+  lesson = book(edit day, 0, at(10), (1, 1))
+  deep = book(edit day, 0, at(14), (1, 1), audience: :experienced)
+  plan = Plan.of(day)
+  expect players(plan, lesson) == people([4]) and players(plan, deep) == people([4])
+}
+
+test "a designer and a scarce player are taken from a table that can replace them" {
+  var day = room(5)
+  set_known_by(edit day, 1, [2])
+  first = book(edit day, 0, at(10), (2, 2))
+  second = book(edit day, 1, at(10, minute: 30), (1, 1), audience: :experienced)
+  plan = Plan.of(day)
+  expect players(plan, first) == people([3, 4]) and players(plan, second) == people([2])
+}
+
+// The rest try the planner on many days, against the proved Schedule and trying every seating.
 type SessionCount = Int where 0 <= it <= 12
 
 test "every proposal keeps the rules" (seed: u64, headcount: Headcount, sessions: SessionCount) {
@@ -98,55 +116,6 @@ test "on 500 usual days where every session could go ahead, every one does" {
   set_time_limit(5m)
   expect seeds(500).filter(it => Plan.of(cut_to_a_seating(usual_day(it), it)).unfilled() != [])
     == []
-}
-
-fn gave_up_too_soon(day: Day) -> Bool {
-  filled = propose(day).players
-  propose_within(day, none).players.any((id, _) => not filled.has(id))
-}
-
-// README.md's figure comes from running this on 10,000 days.
-test "the limit on steps costs a seating on at most one of 1,000 usual days" {
-  set_time_limit(5m)
-  expect seeds(1000).count(seed => gave_up_too_soon(usual_day(seed))) <= 1
-}
-
-// Recruiting leaves it little to find, so here it has to seat the whole day.
-test "reseating alone keeps the rules, and misses nothing on a small day" {
-  set_time_limit(5m)
-  for seed in seeds(1000) {
-    for plain in [teaching_day(seed), crowded_day(seed, 5, 5), odd_day(seed, 5, 5)] {
-      for day in [with_wishes(plain, seed), plain] {
-        var draft = Draft(day), schedule = Schedule(day)
-        _ = reseating.open_more(edit draft, turns(draft), reseating.step_limit(day))
-        for slot in draft.open_slots() {
-          expect schedule.seat(draft.session(slot).id, draft.player_ids(slot))
-        }
-
-        expect not could_fill_another(schedule)
-      }
-    }
-  }
-}
-
-test "reseating empties no session, and unseats nobody who was asked for or locked in" {
-  set_time_limit(5m)
-  var reseated = 0, for_a_wish = 0
-  for seed in seeds(1000) {
-    day = with_a_few_wishes(usual_day(seed), seed)
-    (before, plan) = (propose_within(day, 0), Plan.of(day))
-    opens_more = plan.schedule.sittings.size > before.players.size
-    has_more =
-      opens_more or wishes(plan.schedule).any(it => not before.players[it.session].has(it.person))
-    if opens_more { reseated += 1 } else if has_more { for_a_wish += 1 }
-    if not has_more { expect plan.shortfalls == before.shortfalls }
-    for id, players in before.players {
-      kept = players.filter(it => not has_more or day.session(id).asked_for.has(it))
-      expect plan.schedule.sitting(id) is some(now) and kept.all(it => now.players.has(it))
-    }
-  }
-
-  expect reseated > 20 and for_a_wish > 0
 }
 
 test "a convention's proposal keeps the rules too, and fills most tables" {

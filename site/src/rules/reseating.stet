@@ -13,9 +13,10 @@ pub fn step_limit(day: Day) -> Int? {
 // Opens each slot, in its turn, if some seating fills it along with all that are open. Those stay
 // open, and keep the players who were asked for. Anyone else who was asked for is then seated if
 // they can be. Returns whether the draft changed.
-pub fn open_more(edit draft: Draft, turns: [Slot], limit: Int?) -> Bool {
+pub fn open_more(edit draft: Draft, limit: Int?) -> Bool {
   claim draft.keeps_fixed_seats(old draft)
 
+  turns = draft.turns()
   var waiting = turns.filter(slot => not draft.is_open(slot) and not is_hopeless(draft, slot))
   unfilled = waiting.size
   unmet = turns.flat_map(slot => passed_over(draft, slot).map(person => (slot, person)))

@@ -1,6 +1,24 @@
 // Shares out the seats that are left once every table that can go ahead has its fewest players.
+import ./balancing
 import ./draft { Draft, Slot }
+import ./gathering
+import ./newcomers
 import ./recruiting
+import ./shortfall { Shortfalls }
+
+// Fills the spare seats, and returns why any session is still unfilled. Spare seats teach more
+// people the games, which may let another session go ahead after all.
+pub fn share_out(edit draft: Draft) -> Shortfalls {
+  claim draft.keeps_fixed_seats(old draft)
+
+  loop {
+    fill_spare_seats(edit draft)
+    balancing.even_out(edit draft)
+    fill_spare_seats(edit draft)
+    round = gathering.open_the_rest(edit draft)
+    if not round.has_opened_any and not newcomers.save(edit draft) { return round.shortfalls }
+  }
+}
 
 // Takes each table back toward its fewest players, so that the rest can be shared out afresh. Later
 // tables go first, since nobody can leave a lesson that they still need.
@@ -14,7 +32,7 @@ pub fn clear_spare_seats(edit draft: Draft) {
   }
 }
 
-pub fn fill_spare_seats(edit draft: Draft) {
+fn fill_spare_seats(edit draft: Draft) {
   claim draft.keeps_fixed_seats(old draft)
 
   // First-impression tests fill right up before any other table can use up a newcomer.
