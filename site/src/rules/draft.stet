@@ -4,6 +4,8 @@
 import ./clock { Span }
 import ./day { Day, Game, Person, PersonId, Session }
 import ./handouts { Line }
+import ./schedule { Schedule }
+import ./shortfall { Shortfalls }
 
 // A session's position among the day's sessions, in order of their starts.
 pub type Slot = Size
@@ -28,6 +30,7 @@ pub type Draft {
   pub readonly people: Frozen<List<Person>>,
   pub readonly bookings: Frozen<List<Booking>>,
   pub readonly has_a_game: Frozen<List<Bool>>,
+  pub readonly had_a_card: Frozen<List<Bool>>,
   carried_balances: Frozen<List<Int>>,
   // Each attendee's diary has the slots that they play in or run, in order.
   pub readonly diaries: List<List<Slot>>,
@@ -37,6 +40,10 @@ pub type Draft {
   pub held_for_teaching: Slot? = none,
 }
   claim @diaries.size == @people.size
+
+// What a stage of the planner comes to, with why each session that isn't open couldn't be. If it
+// kept to the cards, `before_top_up` is the draft before those who had none took spare seats.
+pub data Seating { draft: Draft, shortfalls: Shortfalls, before_top_up: Draft? = none }
 
 pub fn Draft.new(day: Day) -> Draft {
   people = day.people.values()
@@ -57,10 +64,25 @@ pub fn Draft.new(day: Day) -> Draft {
     player_counts: List.filled(bookings.size, 0),
     newcomer_counts: List.filled(bookings.size, 0),
     has_a_game: Frozen.of(people.map(person => not day.games_by(person.id).is_empty())),
+    had_a_card: Frozen.of(
+      people.map(person => day.handouts is some(out) and out.cards.has(person.id))
+    ),
     carried_balances: Frozen.of(people.map(person => day.carried.balance(person.id))),
     people: Frozen.of(people),
     bookings: Frozen.of(bookings),
   }
+}
+
+// Returns a draft that has the schedule's seats.
+pub fn Draft.of(schedule: Schedule) -> Draft {
+  people = schedule.day.people.keys()
+  var draft = Draft(schedule.day)
+  ids = draft.bookings.map(booking => booking.session.id)
+  draft.reseat((person, slot) => {
+    schedule.sitting(ids[slot]) is some(sitting) and sitting.involves(people[person])
+  })
+
+  draft
 }
 
 // A line for another game doesn't count, though it will again if the game is changed back.

@@ -1,15 +1,47 @@
 // Seats a day whose cards are out. Each aim in turn is met as far as it can be, and is then a rule
 // for those that follow.
-import ./draft { Attendee, Draft, Slot }
+import ./balancing
+import ./day { Day }
+import ./draft { Attendee, Draft, Seating, Slot }
+import ./gathering { Round }
 import ./puzzle { Puzzle }
 import ./recruiting
 import ./reseating
+import ./schedule { Schedule }
 import ./sharing
 import ./solver { Fact, opposite }
 
-// Returns a seating of the sessions that are to go ahead. `usual` is the day as it would be seated
+// Seats everyone as their cards say. It goes by way of a Schedule, since the cards in a file could
+// say anything.
+pub fn as_printed(day: Day) -> Seating {
+  var schedule = Schedule(day)
+  for booking in Draft(day).bookings {
+    _ = schedule.seat(booking.session.id, booking.handed_out.map(it => day.people.keys()[it]))
+  }
+
+  var draft = Draft.of(schedule)
+  shortfalls = gathering.open_the_rest(edit draft).shortfalls
+  Seating { draft, shortfalls }
+}
+
+// Seats the day afresh, as near to the cards as it can. `usual` is the day as it would be seated
 // with no cards out, which settles what the locks get.
-pub fn with_sessions_chosen(usual: Draft, limit: Int?) -> Draft {
+pub fn kept_to_cards(usual: Draft, limit: Int?) -> Seating {
+  var draft = with_sessions_chosen(usual, limit)
+  loop {
+    var before_top_up = with_players_chosen(draft, limit)
+    balancing.offer_new_seats(edit before_top_up)
+    balancing.even_out(edit before_top_up)
+    draft = topped_up(copy before_top_up)
+
+    // Where the search stopped short, recruiting may still fill a session.
+    Round { has_opened_any, shortfalls } = gathering.open_the_rest(edit draft)
+    if not has_opened_any { return Seating { draft, shortfalls, before_top_up } }
+  }
+}
+
+// Returns a seating of the sessions that are to go ahead.
+fn with_sessions_chosen(usual: Draft, limit: Int?) -> Draft {
   var puzzle = starting_point(usual, limit)
   puzzle.solver.maximize(locks_on_cards(puzzle, usual), limit)
   turns = usual.turns()
@@ -30,7 +62,7 @@ pub fn with_sessions_chosen(usual: Draft, limit: Int?) -> Draft {
 }
 
 // Returns the best seating of the draft's open sessions.
-pub fn with_players_chosen(draft: Draft, limit: Int?) -> Draft {
+fn with_players_chosen(draft: Draft, limit: Int?) -> Draft {
   var puzzle = Puzzle.of(draft)
   keep_locks(edit puzzle, draft)
   for slot, goes_ahead in puzzle.goes_ahead {
@@ -51,22 +83,24 @@ pub fn with_players_chosen(draft: Draft, limit: Int?) -> Draft {
   answer(puzzle, draft)
 }
 
-// While cards are out, spare seats are only for those who had none. First-impression tests fill up
-// first.
-pub fn seat_those_without_cards(edit draft: Draft, without_cards: [Attendee]) {
-  claim draft.keeps_fixed_seats(old draft)
+// Gives spare seats to those who had no card, who are the only ones to take any while cards are
+// out. First-impression tests fill up first.
+pub fn topped_up(take draft: Draft) -> Draft {
+  claim result.keeps_fixed_seats(old draft)
 
   for slots in [draft.open_tests(), draft.open_slots()] {
-    sharing.take_turns(edit draft, slots, (it, slot) => slip_in(edit it, without_cards, slot))
+    sharing.take_turns(edit draft, slots, slip_in)
   }
+
+  draft
 }
 
 // One more player can change another's card only by adding or saving teaching time. That's allowed
 // if it brings back the times that were handed out.
-fn slip_in(edit draft: Draft, people: [Attendee], slot: Slot) -> Bool {
+fn slip_in(edit draft: Draft, slot: Slot) -> Bool {
   claim draft.keeps_fixed_seats(old draft)
 
-  for person in recruiting.candidates(draft, slot, it => people.has(it)) {
+  for person in recruiting.candidates(draft, slot, it => not draft.had_a_card[it]) {
     var trial = draft
     if not trial.join(person, slot) { continue }
     moved = trial.diaries[person].filter(it => trial.span(it) != draft.span(it))

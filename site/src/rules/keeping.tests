@@ -3,7 +3,7 @@ import random
 import ./cards
 import ./checks { Seat, can_all_fill, has_an_implausible_reason, is_accepted, is_worse_with_a_past }
 import ./checks { members, missed_a_seating, missed_a_wish, wishes }
-import ./day { Day, Game, GameId, Person, PersonId, Session, SessionId }
+import ./day { Game, GameId, Person, PersonId, Session, SessionId }
 import ./drawn_days { convention, crowded_day, handed_out_and_changed, handed_out_early, odd_day }
 import ./drawn_days { roomy, seeds, small_changed_days, small_days_with_latecomers, usual_day }
 import ./drawn_days { with_a_past, with_absences, with_wishes }
@@ -13,7 +13,6 @@ import ./handouts { Handouts, Line }
 import ./ledger { Ledger }
 import ./plan { Plan }
 import ./planner
-import ./schedule { Schedule }
 
 test "the seats stay once the requests are cleared, and a spare one stays empty" {
   var day = handed_out_day()
