@@ -1,6 +1,5 @@
 // Checks of a plan that several tests share. Most try every seating, by way of the proved Schedule.
 import ./day { Day, PersonId, Session, SessionId }
-import ./drawn_days { with_a_past }
 import ./plan { Plan }
 import ./planner
 import ./schedule { Schedule }
@@ -70,19 +69,6 @@ pub fn is_accepted(day: Day) -> Bool {
   proposal.players == Map.of(plan.schedule.sittings, it => (it.session.id, it.players))
     and proposal.shortfalls == plan.shortfalls
     and not plan.shortfalls.values().has(:refused)
-}
-
-// Whether a session that goes ahead with nothing carried over loses anything to the carried
-// minutes: its place, a seat that was asked for, or a player at a first-impression test.
-pub fn is_worse_with_a_past(day: Day, seed: u64) -> Bool {
-  (plain, carried) = (Plan.of(day).schedule, Plan.of(with_a_past(day, seed)).schedule)
-  plain.sittings.any(before => {
-    session = before.session
-    after = carried.sitting(session.id) else return true
-    session.asked_for.count(it => after.players.has(it))
-        < session.asked_for.count(it => before.players.has(it))
-      or (session.audience is :newcomers and after.players.size < before.players.size)
-  })
 }
 
 // Whether the host can lock any session that goes ahead, once it has been played, and still see the

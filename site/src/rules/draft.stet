@@ -110,6 +110,13 @@ pub fn Draft.with_seats_of(self, other: Draft) -> Draft {
   @with_seats((person, slot) => other.diaries[person].has(slot))
 }
 
+pub fn Draft.has_carried_balances(self) -> Bool { @carried_balances.any(balance => balance != 0) }
+
+// Returns a draft with the same seats, in which only today's minutes count.
+pub fn Draft.with_nothing_carried(self) -> Draft {
+  Draft { ..self, carried_balances: Frozen.of(List.filled(@people.size, 0)) }
+}
+
 // Returns the draft with other terms for some slots, at which nobody may be seated.
 pub fn Draft.with_bookings(take self, slots: [Slot], change: fn(Booking) -> Booking) -> Draft {
   @bookings = Frozen.of(@slots().map(slot => {

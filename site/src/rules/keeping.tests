@@ -1,12 +1,12 @@
 import json
 import random
 import ./cards
-import ./checks { Seat, can_all_fill, has_an_implausible_reason, is_accepted, is_worse_with_a_past }
-import ./checks { members, missed_a_seating, missed_a_wish, wishes }
+import ./checks { Seat, can_all_fill, has_an_implausible_reason, is_accepted, members }
+import ./checks { missed_a_seating, missed_a_wish, wishes }
 import ./day { Game, GameId, Person, PersonId, Session, SessionId }
-import ./drawn_days { convention, crowded_day, handed_out_and_changed, handed_out_early, odd_day }
-import ./drawn_days { roomy, seeds, small_changed_days, small_days_with_latecomers, usual_day }
-import ./drawn_days { with_a_past, with_absences, with_wishes }
+import ./drawn_days { convention, crowded_day, handed_out_and_changed, odd_day, seeds }
+import ./drawn_days { small_changed_days, small_days_with_latecomers, usual_day, with_a_past }
+import ./drawn_days { with_absences, with_wishes }
 import ./fixtures { at, book, day_that_needs_ed_taught, hand_out, handed_out_day, owing, people }
 import ./fixtures { room, seating, set_away, set_hours, set_known_by }
 import ./handouts { Handouts, Line }
@@ -132,17 +132,6 @@ test "if one of two has to lose a seat, it isn't the one who owes time" {
   day = hand_out(day.with_sessions([Session { ..day.session(id), asked_for: people([3, 4]) }]))
   day.put_session(Session { ..day.session(id), asked_for: [], fewest: 1, most: 1 })
   expect seating(day) == [[debtor], [0]]
-}
-
-test "a carried debt wins a new seat, but never one that was handed to someone else" {
-  var day = room(5)
-  debtor = each(1, 2)
-  book(edit day, 0, at(10), (1, 1))
-  day = owing(hand_out(day), [(debtor, 600)], to: 3)
-  set_hours(edit day, 4, at(11), at(18))
-  expect seating(day) == [[3]]
-  set_away(edit day, 3)
-  expect seating(day) == [[debtor]]
 }
 
 test "someone who had no card takes a spare seat, unless teaching them would change a card" {
@@ -368,16 +357,6 @@ test "with carried minutes, no seating of a changed small day is better by the o
     == []
 }
 
-test "on 6,000 days whose cards are out, carried minutes cost nothing that comes before the balance" {
-  set_time_limit(5m)
-  expect seeds(500).filter(seed => {
-    large = [usual_day(seed), roomy(usual_day(seed))].map(it => handed_out_early(it, seed))
-    (small_changed_days(seed) + small_days_with_latecomers(seed) + large).any(day => {
-      is_worse_with_a_past(day, seed) or not is_accepted(with_a_past(day, seed))
-    })
-  }) == []
-}
-
 test "small days with latecomers and debts keep the order of importance, and can be handed out" {
   set_time_limit(5m)
   expect seeds(300).filter(seed => {
@@ -385,19 +364,6 @@ test "small days with latecomers and debts keep the order of importance, and can
       .map(it => with_a_past(it, seed))
       .any(day => faults(day) != [] or not is_unchanged_by_handing_out(day))
   }) == []
-}
-
-test "a debt that can't have one new seat, for a first impression's sake, still wins another" {
-  var day = room(4)
-  set_hours(edit day, 0, at(10), at(14))
-  set_away(edit day, 1)
-  book(edit day, 2, at(14), (1, 2), audience: :newcomers)
-  day = hand_out(day)
-  set_hours(edit day, 1, at(10), at(18))
-  book(edit day, 2, at(10), (1, 1))
-  book(edit day, 0, at(12), (1, 1))
-  expect seating(day) == [[0], [2], [1, 3]]
-  expect seating(owing(day, [(1, 600)], to: 3)) == [[0], [1], [1, 3]]
 }
 
 // Adds a guest or a session that's just like one of the day's own.

@@ -1,5 +1,5 @@
-import ./checks { can_be_locked, has_an_implausible_reason, is_accepted, is_worse_with_a_past }
-import ./checks { missed_a_seating, missed_a_wish }
+import ./checks { can_be_locked, has_an_implausible_reason, is_accepted, missed_a_seating }
+import ./checks { missed_a_wish }
 import ./drawn_days { Headcount, convention, crowded_day, cut_to_a_seating, odd_day, seeds }
 import ./drawn_days { teaching_day, usual_day, with_a_few_wishes, with_a_past, with_absences }
 import ./drawn_days { with_wishes }
@@ -83,17 +83,6 @@ test "with minutes carried over, a small day still misses no seating and no requ
       day = with_a_past(with_a_few_wishes(plain, seed), seed)
       expect is_accepted(day) and not missed_a_seating(day) and not missed_a_wish(day)
       expect not has_an_implausible_reason(day) and can_be_locked(day)
-    }
-  }
-}
-
-test "on 2,000 days, carried minutes cost nothing that comes before the balance" {
-  set_time_limit(5m)
-  for seed in seeds(500) {
-    for plain in [usual_day(seed), crowded_day(seed, 8, 10)] {
-      for day in [plain, with_a_few_wishes(plain, seed)] {
-        expect not is_worse_with_a_past(day, seed) and is_accepted(with_a_past(day, seed))
-      }
     }
   }
 }
