@@ -1,4 +1,5 @@
-// The seats that the host has locked, which are settled before anything is planned.
+// The seats that the host has locked, which are settled before anything is planned, and the other
+// sessions that a new lock takes in.
 import ./day { Day, Session }
 import ./schedule { Schedule, Sitting, has_one_like, is_like, leads_up_to }
 
@@ -101,4 +102,73 @@ pub fn settled(day: Day) -> Schedule {
 spec fn agree_on(sessions: [Session], part: Schedule, whole: Schedule) -> Bool {
   every it in part.sittings { has_one_like(whole, it) }
     and every it in whole.sittings { not sessions.has(it.session) or has_one_like(part, it) }
+}
+
+// Returns the day with the session, whose lock takes in the others that start before `end`. Those
+// are locked as they're seated now. Once this one has been played their players have sat down too,
+// and its lock alone could reshuffle them.
+pub fn with_lock_until(schedule: Schedule, end: Int, session: Session) -> Day {
+  proved require session.is_locked
+  claim every _, it in result.sessions { it.is_locked or it.start >= end }
+  claim every id, it in result.sessions { id == session.id or is_as_played(schedule, it) }
+  claim result.sessions.get(session.id) == session and identical(result.games, schedule.day.games)
+
+  var day = copy schedule.day
+  for id, other in schedule.day.sessions {
+    invariant every key, it in day.sessions {
+      is_as_played(schedule, it)
+        and if _rest.has(key) {
+          schedule.day.sessions.get(key) == it
+        } else {
+          it.is_locked or it.start >= end
+        }
+    }
+
+    if other.start < end { day.put_session(taken_in(schedule, other)) }
+  }
+
+  day.put_session(session)
+  day
+}
+
+// A session that can't fill is locked with nobody, so that it can't go ahead once its time is past.
+fn taken_in(schedule: Schedule, take session: Session) -> Session {
+  proved require schedule.day.sessions.get(session.id) == session
+  claim result.is_locked and result.id == (old session).id
+  claim is_as_played(schedule, result)
+
+  players = schedule.sitting(session.id)?.players else []
+
+  // An earlier lock may name someone who can't be seated just now. While there's a seat for them to
+  // come back to, it stays as it is.
+  if session.is_locked and players.size < session.most { return session }
+
+  // Marking someone away loses nothing, so they stay in the lock whoever has their seat.
+  away = if session.is_locked {
+    session.asked_for.filter(id => schedule.day.is_away(id))
+  } else {
+    []
+  }
+
+  prove away.count(id => not schedule.day.is_away(id)) == 0
+  prove players.count(id => not schedule.day.is_away(id)) == players.size
+  session.lock(players + away)
+  session
+}
+
+// A session that can't fill is left as it was, or gets its first lock, which names nobody.
+pub spec fn is_as_played(schedule: Schedule, session: Session) -> Bool {
+  before = schedule.day.sessions.get(session.id) else return false
+  respects_earlier_lock(schedule.day, session)
+    and (schedule.goes_ahead(session.id)
+      or session == before
+      or (not before.is_locked and session.is_locked and session.asked_for.size == 0))
+}
+
+// An earlier lock changes only if all of its seats are taken, and never drops someone who's away.
+spec fn respects_earlier_lock(day: Day, session: Session) -> Bool {
+  before = day.sessions.get(session.id) else return false
+  if not before.is_locked or session == before { return true }
+  session.asked_for.count(id => not day.is_away(id)) == before.most
+    and every id in before.asked_for { not day.is_away(id) or session.asked_for.has(id) }
 }

@@ -14,7 +14,7 @@ pub type Plan {
 }
   // Each session either goes ahead or has a reason, and never both.
   claim every id: SessionId {
-    @shortfalls.has(id) == (@schedule.day.sessions.has(id) and not goes_ahead(@schedule, id))
+    @shortfalls.has(id) == (@schedule.day.sessions.has(id) and not @schedule.goes_ahead(id))
   }
   claim locks.are_kept(@schedule)
   claim every person: PersonId {
@@ -23,10 +23,6 @@ pub type Plan {
       and @ledger.received_by(person) == sittings.sum(it => minutes_received(it, person))
   }
   claim @ledger.total() == @schedule.sittings.sum(player_minutes)
-
-spec fn goes_ahead(schedule: Schedule, id: SessionId) -> Bool {
-  any sitting in schedule.sittings { sitting.session.id == id }
-}
 
 pub fn Plan.of(day: Day) -> Plan {
   claim identical(result.schedule.day, day)
@@ -46,7 +42,7 @@ fn Plan.checked(day: Day, proposal: Proposal) -> Plan {
 
 fn reasons(schedule: Schedule, proposal: Proposal) -> Map<SessionId, Shortfall> {
   claim every id: SessionId {
-    result.has(id) == (schedule.day.sessions.has(id) and not goes_ahead(schedule, id))
+    result.has(id) == (schedule.day.sessions.has(id) and not schedule.goes_ahead(id))
   }
 
   var shortfalls = Map<SessionId, Shortfall>()
@@ -73,7 +69,7 @@ pub fn Plan.so_far(self) -> Ledger {
 }
 
 pub fn Plan.fills(self, id: SessionId) -> Bool {
-  claim result == goes_ahead(@schedule, id)
+  claim result == @schedule.goes_ahead(id)
 
   @schedule.sitting(id) is not none
 }
@@ -99,7 +95,8 @@ pub fn Plan.span_of(self, session: Session) -> Span {
   @schedule.sitting(session.id)?.span else @day().longest_span(session)
 }
 
-// Returns the day with a session that the host has just locked, and may have changed since.
+// Returns the day with a session that the host has just locked, and may have changed since. This
+// finds where its card ends, and locks.stet takes in what starts before then.
 pub fn Plan.with_lock(self, session: Session) -> Day {
   require session.is_locked
 
@@ -108,69 +105,10 @@ pub fn Plan.with_lock(self, session: Session) -> Day {
     every _, it in result.sessions { it.is_locked or it.start >= saved.span_of(session).end }
   }
 
-  claim every id, it in result.sessions { id == session.id or is_as_played(@schedule, it) }
+  claim every id, it in result.sessions { id == session.id or locks.is_as_played(@schedule, it) }
 
   // Its card has teaching time if anyone is new, or if it can't fill. Only a plan can tell.
-  untaught = @with_lock_until(session.span(0).end, session)
+  untaught = locks.with_lock_until(@schedule, session.span(0).end, session)
   if Plan.of(untaught).span_of(session) == session.span(0) { return untaught }
-  @with_lock_until(@day().longest_span(session).end, session)
-}
-
-// The other sessions that start before `end` are locked as they're seated now. Once this one has
-// been played their players have sat down too, and its lock alone could reshuffle them.
-fn Plan.with_lock_until(self, end: Int, session: Session) -> Day {
-  proved require session.is_locked
-  claim every _, it in result.sessions { it.is_locked or it.start >= end }
-  claim every id, it in result.sessions { id == session.id or is_as_played(@schedule, it) }
-  claim result.sessions.get(session.id) == session and identical(result.games, @schedule.day.games)
-
-  var day = copy @schedule.day
-  for id, other in @schedule.day.sessions {
-    invariant every key, it in day.sessions {
-      is_as_played(@schedule, it)
-        and if _rest.has(key) {
-          @schedule.day.sessions.get(key) == it
-        } else {
-          it.is_locked or it.start >= end
-        }
-    }
-
-    if other.start < end { day.put_session(@taken_in(other)) }
-  }
-
-  day.put_session(session)
-  day
-}
-
-// A session that can't fill is locked with nobody, so that it can't go ahead once its time is past.
-fn Plan.taken_in(self, take session: Session) -> Session {
-  proved require @schedule.day.sessions.get(session.id) == session
-  claim result.is_locked and result.id == (old session).id
-  claim is_as_played(@schedule, result)
-
-  players = @schedule.sitting(session.id)?.players else []
-  if session.is_locked and players.size < session.most { return session }
-  away = if session.is_locked { session.asked_for.filter(id => @day().is_away(id)) } else { [] }
-  prove away.count(id => not @day().is_away(id)) == 0
-  prove players.count(id => not @day().is_away(id)) == players.size
-  session.lock(players + away)
-  session
-}
-
-// A session that can't fill is left as it was, or gets its first lock, which names nobody.
-spec fn is_as_played(schedule: Schedule, session: Session) -> Bool {
-  before = schedule.day.sessions.get(session.id) else return false
-  respects_earlier_lock(schedule.day, session)
-    and (goes_ahead(schedule, session.id)
-      or session == before
-      or (not before.is_locked and session.is_locked and session.asked_for.size == 0))
-}
-
-// Someone who was locked in, but can't be seated just now, stays in if there's a seat for them.
-// Someone who's away stays in, whoever has their seat.
-spec fn respects_earlier_lock(day: Day, session: Session) -> Bool {
-  before = day.sessions.get(session.id) else return false
-  if not before.is_locked or session == before { return true }
-  session.asked_for.count(id => not day.is_away(id)) == before.most
-    and every id in before.asked_for { not day.is_away(id) or session.asked_for.has(id) }
+  locks.with_lock_until(@schedule, @day().longest_span(session).end, session)
 }

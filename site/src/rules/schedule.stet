@@ -153,6 +153,10 @@ fn suits_its_session(sitting: Sitting) -> Bool {
 
 pub fn Schedule.new(day: Day) -> Schedule { Schedule { day } }
 
+pub spec fn Schedule.goes_ahead(self, id: SessionId) -> Bool {
+  any sitting in @sittings { sitting.session.id == id }
+}
+
 pub fn Schedule.sitting(self, id: SessionId) -> read Sitting? {
   claim if result is some(found) { @sittings.has(found) and found.session.id == id }
   claim every sitting in @sittings { sitting.session.id != id or result == sitting }

@@ -5,16 +5,7 @@ import ../rules/plan { Plan }
 import ../rules/standing { Standing }
 import ./tokens { Meeple }
 
-// `plan_at_lock` is the plan as it was when the switch was turned on.
-pub view Roster(plan: Plan, edit session: Session, edit plan_at_lock: Plan?) {
-  live players = plan.schedule.sitting(@session.id)?.players else []
-
-  fn set_locked(is_locked: Bool) {
-    seated = copy @players
-    @plan_at_lock = if is_locked { plan } else { none }
-    if is_locked { @session.lock(seated) } else { @session.unlock() }
-  }
-
+pub view Roster(plan: Plan, edit session: Session) {
   <ul class="roster" aria-label="Who can play">
     for entry in standing.roster(plan, @session) key entry.person.id {
       <Entry
@@ -25,15 +16,6 @@ pub view Roster(plan: Plan, edit session: Session, edit plan_at_lock: Plan?) {
       />
     }
   </ul>
-  <label>
-    <input
-      type="checkbox"
-      role="switch"
-      checked={@session.is_locked}
-      on.change={set_locked(checked)}
-    />
-    "Lock it, and all sessions that start before it ends"
-  </label>
 }
 
 view Entry(entry: Standing, wish: Wish, is_locked: Bool, on.wish: Wish) {

@@ -25,10 +25,25 @@ table audience_hint(audience: Audience) -> Str {
 
 pub view SessionDialog(original: Session) {
   var session = original
+
+  // This is the preview as it was when the lock was switched on. A locked session chooses first,
+  // which can reshuffle the ones that it takes in, so only that plan has the seats that the host
+  // saw.
   var plan_at_lock: Plan? = none
   live preview =
     Plan.of(@plan_at_lock?.with_lock(@session) else store.day.with_sessions([@session]))
   live is_new = not store.day.sessions.has(original.id)
+
+  fn set_locked(is_locked: Bool) {
+    if is_locked {
+      seen = copy @preview
+      @session.lock(seen.schedule.sitting(@session.id)?.players else [])
+      @plan_at_lock = seen
+    } else {
+      @session.unlock()
+      @plan_at_lock = none
+    }
+  }
 
   <dialog.AlertDialog class="roomy" aria-labelledby="dialog-title" on.close={store.close_editor()}>
     <form on.submit={store.finish_editing(day => day = @preview.day())}>
@@ -42,7 +57,16 @@ pub view SessionDialog(original: Session) {
         </div>
         <div class="stack">
           <Outcome plan={@preview} before={store.plan} session={@session}/>
-          <Roster plan={@preview} session={edit @session} plan_at_lock={edit @plan_at_lock}/>
+          <Roster plan={@preview} session={edit @session}/>
+          <label>
+            <input
+              type="checkbox"
+              role="switch"
+              checked={@session.is_locked}
+              on.change={set_locked(checked)}
+            />
+            "Lock it, and all sessions that start before it ends"
+          </label>
         </div>
       </div>
       <FormButtons
