@@ -13,6 +13,10 @@ pub type Subject = session(Session) | person(Person) | game(Game) | table(Table)
 
 pub data Question { title: Text, detail: Text, accept: Text, is_destructive: Bool = false }
 
+// What a yes would put in this day's place. Balances are compared only with a day that follows on
+// from this one, since another's ids stand for other people.
+pub type Replacement = follows_on(Day) | another(Day)
+
 // `loads` counts the times that another day has taken this one's place. An id stands for the same
 // person only in versions that have the same count.
 data Version { day: Day, loads: Int }
@@ -55,7 +59,6 @@ pub fn change(make_change: fn(edit Day)) {
 pub fn load(day: Day) {
   if day != @day { @history.record(@version) }
   save(Version { day, loads: @loads + 1 })
-  @previous = none
   close_editor()
 }
 
@@ -65,12 +68,15 @@ pub fn take_back() { change(day => day.take_back()) }
 
 pub fn clear_carried() { change(day => day.clear_carried()) }
 
-pub action replace_if_agreed(next: Day, question: Question, is_another_day: Bool = false) {
+pub action replace_if_agreed(replacement: Replacement, question: Question) {
   skip if running
 
   Question { title, detail, accept, is_destructive } = question
   if await dialog.confirm(title, detail: detail, accept: accept, is_destructive: is_destructive) {
-    if is_another_day { load(next) } else { finish_editing(day => day = next) }
+    match replacement {
+      :follows_on(next) => finish_editing(day => day = next)
+      :another(next) => load(next)
+    }
   }
 }
 
@@ -87,8 +93,9 @@ pub fn redo_change() {
 }
 
 fn save(next: Version) {
+  // Loading the day that's already open clears the marks too, though there's nothing to save.
+  if next.loads != @loads { @previous = none } else if next.day != @day { @previous = @plan }
   if next.day == @day { return }
-  @previous = if next.loads == @loads { @plan } else { none }
   @loads = next.loads
   @saved.set(next.day)
 }

@@ -21,9 +21,8 @@ pub view DayMenu() {
     <hr/>
     <MenuItem
       on.click={replace_day(
-        next_day.after(store.plan.schedule),
+        :follows_on(next_day.after(store.plan.schedule)),
         "The sessions are cleared, and everyone who's seated today will count as knowing their games. Everyone keeps their minutes given and received.",
-        is_another_day: false,
       )}
     >
       "Plan the next meeting…"
@@ -32,11 +31,16 @@ pub view DayMenu() {
       "Clear carried minutes"
     </MenuItem>
     <MenuItem
-      on.click={replace_day(Day("Playtest day"), "You'll start with no people, games or tables.")}
+      on.click={replace_day(
+        :another(Day("Playtest day")),
+        "You'll start with no people, games or tables.",
+      )}
     >
       "Start an empty day…"
     </MenuItem>
-    <MenuItem on.click={replace_day(sample.sample_day(), "The sample will take its place.")}>
+    <MenuItem
+      on.click={replace_day(:another(sample.sample_day()), "The sample will take its place.")}
+    >
       "Load the sample…"
     </MenuItem>
   </menus.Menu>
@@ -46,9 +50,9 @@ fn download() {
   Files.download(File([json.encode(store.day)], "{store.day.title}.json"))
 }
 
-fn replace_day(next: Day, detail: Text, is_another_day: Bool = true) {
+fn replace_day(replacement: store.Replacement, detail: Text) {
   question = store.Question { title: "Replace this day?", detail, accept: "Replace it" }
-  store.replace_if_agreed(next, question, is_another_day: is_another_day)
+  store.replace_if_agreed(replacement, question)
 }
 
 pub view TitleDialog() {

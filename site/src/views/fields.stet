@@ -76,7 +76,7 @@ fn finish_or_ask(
   }
 
   if sentences.is_empty() { return store.finish_editing(day => day = copy next) }
-  store.replace_if_agreed(next, store.Question {
+  store.replace_if_agreed(:follows_on(next), store.Question {
     title,
     detail: sentences.join("\n"),
     accept,
