@@ -138,9 +138,19 @@ The tests expect the planner never to fail those checks. Apart from the locks, t
 
 ## Limits
 
-- **Two locks can clash,** and no seating keeps both. The earlier wins, unless it needs a lesson that isn't locked. Then the later wins until the lesson is locked too, so a new lock can change which wins. The dialog shows what that would empty.
-- **A session that fills only after a search** of the whole day's seats takes its turn, in the order above, after those that fill without one. So it never displaces them, even if it's a first-impression test.
-- **A saved day that can't be read** isn't offered as a file. The page says so and shows the sample. After the next change the old text is only in the browser's storage, under "day.unread".
+- **What's carried over is the board as it stands, and not what was played.** Marking someone away for next time can empty today's unlocked sessions, and planning the next meeting doesn't warn of that. Lock what has been played, and plan the next meeting before you make changes for it.
+- **Editing a game rewrites its locked sessions' minutes,** with no question, if its teaching time or its designer changes. Make such a change after planning the next meeting.
+- **One arrow key can erase a locked session's play,** with no question, if a player can't stay for the new time. Undo it, or move the session back.
+- **Two locks can clash,** and no seating keeps both. The earlier wins, unless it needs a lesson that isn't locked. Then the later wins until the lesson is locked too, so a new lock can change which wins. The dialog shows what that would empty. The loser's reason may be only a count, such as "Needs 1 player, and has none." Unlock or move one of them.
+- **The offered move can be to a time that has passed,** and so can a new session's start, since a lock doesn't close the time before it. Check the time, and move the session yourself if it's too early.
+- **A session that fills only after a search** of the whole day's seats never displaces one that fills without it, even if it's a first-impression test. Move or remove the session that's in its way.
+- **With cards out, one absence can cost two sessions where one would do,** since sessions choose in a fixed order. Try removing the session that took a stand-in, and undo that if no fewer people have to be told.
+- **A carried debt can use up a newcomer** whom a later meeting's first-impression test could have had. Leave them out of the session, or ask for someone who knows the game.
+- **A designer can be new to their own game,** if it passes to someone else before a meeting where they ran it has been carried over. Add them under "Played it before today".
+- **Removing someone never mentions their carried minutes,** and after a reload their balance can't be brought back. Mark them away instead, or save the day to a file first.
+- **A saved day that can't be read** isn't offered as a file, and takes the season's minutes with it. The page shows the sample and a warning until the next change, after which the old text is only in the browser's storage, under "day.unread". Save to a file after each meeting.
+- **Printing the board can cut off tables.** Print the cards under Handouts, or use "Copy as text" there.
+- **A pasted line such as "Lee, Ann" becomes two people,** with no preview. Take the commas out of names first, or undo it.
 
 ## The code
 
